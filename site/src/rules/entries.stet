@@ -1,0 +1,64 @@
+// What a worker writes down about a tray. These are saved, and all else is worked out from them.
+import time { Date }
+import ./eggs { Count, EggCount, Removed }
+import ./moisture { Grams }
+
+pub type Tare = Int where 0 <= it <= 100_000, "Enter whole grams, from 0 to 100,000."
+
+// `weight` includes the empty tray, which weighs `tare`. So do the weights in a Check.
+pub data Setting { date: Date, eggs: EggCount, tare: Tare, weight: Grams }
+
+// One visit to a tray. It may have been weighed `before` any eggs were removed, `after`, or both.
+pub data Check {
+  date: Date,
+  before: Grams? = none,
+  removed: Removed = Removed {},
+  after: Grams? = none,
+  is_candled: Bool = false,
+}
+
+pub data Hatch { date: Date, ducklings: Count }
+
+pub data Entries {
+  setting: Setting,
+  checks: List<Check> = [],
+  transfer: Date? = none,
+  hatch: Hatch? = none,
+}
+
+// Why a tray's entries can't all be true.
+pub type Mistake =
+  | lighter_than_tray(Date)
+  | not_duck_eggs(grams_each: Int)
+  | too_many_removed(date: Date, remaining: Int)
+  | too_many_hatched(remaining: Int)
+  | nothing_to_weigh(Date)
+  | impossible_loss(Date)
+  | impossible_removal(date: Date, grams: Int, eggs: Int)
+  | before_setting(Date)
+  | after_hatch(Date)
+  | out_of_order
+
+// The tray's age in days. It's 0 on the day that it was set.
+pub fn Setting.day_of(self, date: Date) -> Int { time.days_between(@date, date) }
+
+pub fn Entries.dates(self) -> List<Date> {
+  var dates = @checks.map(check => check.date)
+  dates.push(@setting.date)
+  if @transfer is some(date) { dates.push(date) }
+  if @hatch is some(hatch) { dates.push(hatch.date) }
+
+  dates
+}
+
+// Fails unless the checks are in order, and everything is between the setting and the hatch.
+pub fn Entries.verify_dates(self) {
+  for i in 1..@checks.size {
+    if @checks[i].date < @checks[i - 1].date { fail Mistake.out_of_order }
+  }
+
+  for date in @dates() {
+    if date < @setting.date { fail Mistake.before_setting(date) }
+    if @hatch is some(hatch) and date > hatch.date { fail Mistake.after_hatch(date) }
+  }
+}

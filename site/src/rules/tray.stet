@@ -1,0 +1,175 @@
+// A tray, with its counts and its moisture loss. The only way to make or change one is to replay
+// all of its entries, so a correction to an old entry reaches every figure that follows from it.
+import time { Date }
+import ./eggs { EggCount, Tally }
+import ./entries { Check, Entries, Mistake, Setting }
+import ./moisture { Grams, Reading, Weighing }
+
+// These are far outside any duck's range, so they only stop a slip such as kilograms for grams.
+const lightest_egg = 20
+const heaviest_egg = 150
+
+// Where a weight was written down. The number is a check's position among the tray's checks.
+pub type Source = setting | before(Size) | after(Size)
+pub data Point { source: Source, reading: Reading }
+
+pub type Stage = incubating | in_hatcher | finished
+
+pub type Tray {
+  pub readonly entries: Entries,
+  pub readonly tally: Tally,
+  pub readonly points: List<Point>,
+}
+  claim is_tally_of(@entries, @tally)
+  claim are_points_of(@entries, @points)
+
+// The counts are just those that were written down.
+spec fn is_tally_of(entries: Entries, tally: Tally) -> Bool {
+  tally.set == entries.setting.eggs
+    and has_removals(entries.checks, tally)
+    and match entries.hatch {
+      some(hatch) => tally.hatched == hatch.ducklings and tally.remaining == 0
+      none => tally.hatched == 0 and tally.unhatched == 0
+    }
+}
+
+spec fn has_removals(checks: [Check], tally: Tally) -> Bool {
+  tally.infertile == checks.sum(check => check.removed.infertile)
+    and tally.dead == checks.sum(check => check.removed.dead)
+    and tally.cracked == checks.sum(check => check.removed.cracked)
+}
+
+// The loss starts at nothing, each weight is shared among the eggs that were on the tray at that
+// moment, and no step counts a removal as a loss.
+spec fn are_points_of(entries: Entries, points: [Point]) -> Bool {
+  points.size > 0
+    and points[0].reading.kept == moisture.whole
+    and every point in points { is_as_written(entries, point.source, point.reading.weighing) }
+    and every i in 1..points.size {
+      moisture.ignores_removal(points[i - 1].reading, points[i].reading)
+    }
+}
+
+spec fn is_as_written(entries: Entries, source: Source, weighing: Weighing) -> Bool {
+  (setting, checks) = (entries.setting, entries.checks)
+  (date, weight, checks_done) = match source {
+    :setting => (setting.date, some(setting.weight), 0)
+    :before(i) if i < checks.size => (checks[i].date, checks[i].before, i)
+    :after(i) if i < checks.size => (checks[i].date, checks[i].after, i + 1)
+    else => return false
+  }
+
+  weight is some(grams)
+    and weighing.grams == grams - setting.tare
+    and weighing.day == setting.day_of(date)
+    and weighing.eggs == setting.eggs - checks[..checks_done].sum(check => check.removed.total())
+}
+
+// Fails with the first Mistake that it finds.
+pub fn Tray.new(take entries: Entries) -> Tray {
+  claim if succeeds { identical(result.entries, entries) }
+
+  entries.verify_dates()
+  tally = count_eggs(entries)
+  points = follow_weights(entries)
+  Tray { entries, tally, points }
+}
+
+fn count_eggs(entries: Entries) -> Tally {
+  claim if succeeds { is_tally_of(entries, result) }
+
+  var tally = Tally(entries.setting.eggs)
+  for check in entries.checks {
+    if not tally.remove(check.removed) {
+      fail Mistake.too_many_removed(check.date, tally.remaining)
+    }
+  }
+
+  if entries.hatch is some(hatch) and not tally.hatch(hatch.ducklings) {
+    fail Mistake.too_many_hatched(tally.remaining)
+  }
+
+  tally
+}
+
+fn follow_weights(entries: Entries) -> List<Point> {
+  claim if succeeds { are_points_of(entries, result) }
+
+  setting = entries.setting
+  var points: List<Point> = [Point { source: :setting, reading: first_reading(setting) }]
+  var eggs: Int = setting.eggs
+  for i, check in entries.checks {
+    if check.before is some(weight) {
+      reading = next_reading(points, setting, check.date, weight, eggs)
+      points.push(Point { source: :before(i), reading })
+    }
+
+    eggs -= check.removed.total()
+    if check.after is some(weight) {
+      reading = next_reading(points, setting, check.date, weight, eggs)
+      points.push(Point { source: :after(i), reading })
+    }
+  }
+
+  points
+}
+
+fn first_reading(setting: Setting) -> Reading {
+  weighing = weigh(setting, setting.date, setting.weight, setting.eggs)
+  grams_each = weighing.grams / weighing.eggs
+  if not (lightest_egg <= grams_each <= heaviest_egg) { fail Mistake.not_duck_eggs(grams_each) }
+
+  Reading { weighing, kept: moisture.whole }
+}
+
+fn next_reading(
+  points: [Point],
+  setting: Setting,
+  date: Date,
+  weight: Grams,
+  eggs: Int,
+) -> Reading {
+  last = points[points.size - 1].reading
+  weighing = weigh(setting, date, weight, eggs)
+
+  // A weight that's only a new starting point shows no loss, so a slip in it has to be caught here.
+  (grams_out, eggs_out) = (last.weighing.grams - weighing.grams, last.weighing.eggs - eggs)
+  is_reweighed = weighing.day == last.day() and eggs_out > 0
+  if is_reweighed and not (0 < grams_out <= eggs_out * heaviest_egg) {
+    fail Mistake.impossible_removal(date, grams_out, eggs_out)
+  }
+
+  last.next(weighing) else fail Mistake.impossible_loss(date)
+}
+
+fn weigh(setting: Setting, date: Date, weight: Grams, eggs: Int) -> Weighing {
+  Weighing {
+    day: setting.day_of(date),
+    eggs: EggCount.of(eggs) else fail Mistake.nothing_to_weigh(date),
+    grams: Grams.of(weight - setting.tare) else fail Mistake.lighter_than_tray(date),
+  }
+}
+
+// A tray is finished once it's empty, even if that's because every egg was removed.
+pub fn Tray.stage(self) -> Stage {
+  if @tally.remaining == 0 { return :finished }
+  if @entries.transfer is none { :incubating } else { :in_hatcher }
+}
+
+pub fn Tray.day_of(self, date: Date) -> Int { @entries.setting.day_of(date) }
+
+pub fn Tray.latest(self) -> Reading { @points[@points.size - 1].reading }
+
+// The position among `points` of a check's first weight, if it has one.
+pub fn Tray.point_of(self, position: Size) -> Size? {
+  @points.find_where(point => point.source == :before(position) or point.source == :after(position))
+}
+
+// Only the entries are saved, so a tray that's loaded has been through the same rules.
+pub Tray is StandIn {
+  fn stand_in(self) -> Entries { @entries }
+
+  fn from_stand_in(take entries: Entries) -> Tray? {
+    Tray(entries) catch _ { return none }
+  }
+}
