@@ -62,3 +62,21 @@ pub fn Entries.verify_dates(self) {
     if @hatch is some(hatch) and date > hatch.date { fail Mistake.after_hatch(date) }
   }
 }
+
+// A check goes after any others of its date, since that's the order in which they were made.
+pub fn Entries.add_check(edit self, check: Check) -> ignorable Size {
+  position = @checks.count(other => other.date <= check.date)
+  @checks.insert(position, check)
+  position
+}
+
+// Returns the check's position, which only changes if its date has.
+pub fn Entries.correct_check(edit self, position: Size, check: Check) -> ignorable Size {
+  if @checks[position].date == check.date {
+    @checks[position] = check
+    return position
+  }
+
+  _ = @checks.remove(position)
+  @add_check(check)
+}

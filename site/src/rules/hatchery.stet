@@ -1,0 +1,168 @@
+// The whole log: the program, the incubators and their trays.
+import json { Json }
+import time { Date }
+import unicode
+import ./entries { Entries, Setting }
+import ./program { Program }
+import ./tray { Tray }
+
+pub type Humidity = Int where 1 <= it <= 99, "Enter a whole percentage from 1 to 99."
+
+pub data Adjustment { date: Date, from: Humidity }
+pub data Incubator { key id: Int, name: Text, humidity: Humidity, adjusted: Adjustment? = none }
+
+// A batch is a tray, with what it's called, whose eggs it has and where it is.
+pub data Label { name: Text, flock: Text, incubator: Int }
+pub data Batch { key id: Int, label: Label, tray: Tray }
+
+pub type Refusal =
+  | no_name
+  | no_flock
+  | no_incubator
+  | name_taken(Text)
+  | in_the_future(Date)
+  | incubator_in_use
+  | days_out_of_order
+  | gone
+
+pub type Hatchery {
+  pub readonly program: Program,
+  pub readonly incubators: List<Incubator> = [],
+  pub readonly batches: List<Batch> = [],
+  pub is_sample: Bool = false,
+  next_id: Int = 1,
+}
+  claim every batch in @batches { batch.id < @next_id }
+  claim every incubator in @incubators { incubator.id < @next_id }
+  // No incubating tray is left without an incubator, where it would get no advice.
+  claim every batch in @batches {
+    if batch.tray.stage() == :incubating {
+      @incubators.any(incubator => incubator.id == batch.label.incubator)
+    }
+  }
+
+pub Hatchery is Json
+
+pub fn Hatchery.new() -> Hatchery { Hatchery { program: program.common_duck } }
+
+pub fn Hatchery.batch(self, id: Int) -> Batch? { @batches.first_where(batch => batch.id == id) }
+
+pub fn Hatchery.incubator(self, id: Int) -> Incubator? {
+  @incubators.first_where(incubator => incubator.id == id)
+}
+
+// A tray that has been transferred or emptied no longer shares the incubator's air.
+pub fn Hatchery.batches_in(self, incubator: Int) -> List<Batch> {
+  @batches.filter(batch => batch.label.incubator == incubator and batch.tray.stage() == :incubating)
+}
+
+pub fn Hatchery.flock_names(self) -> List<Text> {
+  var names = List<Text>()
+  for batch in @batches {
+    if not names.has(batch.label.flock) { names.push(batch.label.flock) }
+  }
+
+  names
+}
+
+pub fn Hatchery.set_program(edit self, chosen: Program) {
+  if not chosen.is_in_order() { fail Refusal.days_out_of_order }
+  @program = chosen
+}
+
+pub fn Hatchery.add_incubator(edit self, name: Str, humidity: Humidity) -> ignorable Int {
+  id = @next_id
+  @incubators.push(Incubator { id, name: @incubator_name(id, name), humidity })
+  @next_id += 1
+  id
+}
+
+// Renames an incubator, and notes the day if its humidity has changed.
+pub fn Hatchery.adjust_incubator(edit self, id: Int, name: Str, humidity: Humidity, today: Date) {
+  position = @incubators.find_where(incubator => incubator.id == id) else fail Refusal.gone
+  tidy_name = @incubator_name(id, name)
+  edit incubator = @incubators[position]
+  incubator.name = tidy_name
+  if humidity == incubator.humidity { return }
+
+  // A second change on one day corrects the first.
+  if incubator.adjusted?.date != today {
+    incubator.adjusted = Adjustment { date: today, from: incubator.humidity }
+  }
+
+  incubator.humidity = humidity
+}
+
+pub fn Hatchery.remove_incubator(edit self, id: Int) {
+  if not @batches_in(id).is_empty() { fail Refusal.incubator_in_use }
+  @incubators.retain(incubator => incubator.id != id)
+}
+
+pub fn Hatchery.set_tray(edit self, label: Label, setting: Setting, today: Date) -> ignorable Int {
+  id = @next_id
+  @batches.push(@make_batch(id, label, Entries { setting }, today))
+  @next_id += 1
+  id
+}
+
+// Every later change to a tray goes through here, so a refused one leaves nothing half done.
+pub fn Hatchery.change_tray(
+  edit self,
+  id: Int,
+  today: Date,
+  change: fn(edit Label, edit Entries) fails Refusal,
+) {
+  claim if fails { identical(self, old self) }
+
+  position = @batches.find_where(batch => batch.id == id) else fail Refusal.gone
+  var label = copy @batches[position].label, entries = copy @batches[position].tray.entries
+  change(edit label, edit entries)
+  @batches[position] = @make_batch(id, label, entries, today)
+}
+
+pub fn Hatchery.remove_tray(edit self, id: Int) { @batches.retain(batch => batch.id != id) }
+
+fn Hatchery.make_batch(self, id: Int, label: Label, entries: Entries, today: Date) -> Batch {
+  if entries.dates().first_where(date => date > today) is some(date) {
+    fail Refusal.in_the_future(date)
+  }
+
+  batch = Batch { id, label: @tidy(label), tray: Tray(entries) }
+  if batch.tray.stage() == :incubating and @incubator(label.incubator) is none {
+    fail Refusal.no_incubator
+  }
+
+  if @batches.any(other => are_confusable(batch, other)) {
+    fail Refusal.name_taken(batch.label.name)
+  }
+
+  batch
+}
+
+// A tray's name can be used again once it's empty.
+fn are_confusable(a: Batch, b: Batch) -> Bool {
+  are_in_use = a.tray.stage() != :finished and b.tray.stage() != :finished
+  a.id != b.id and are_in_use and is_same_name(a.label.name, b.label.name)
+}
+
+// A flock keeps the spelling that it already has, so that its hatches are counted together.
+fn Hatchery.tidy(self, label: Label) -> Label {
+  (name, flock) = (unicode.trim(label.name), unicode.trim(label.flock))
+  if name.is_empty() { fail Refusal.no_name }
+  if flock.is_empty() { fail Refusal.no_flock }
+
+  known = @flock_names().first_where(other => is_same_name(other, flock))
+  Label { ..label, name, flock: known else flock }
+}
+
+fn Hatchery.incubator_name(self, id: Int, typed: Str) -> Text {
+  name = unicode.trim(typed)
+  if name.is_empty() { fail Refusal.no_name }
+  if @incubators.any(other => other.id != id and is_same_name(other.name, name)) {
+    fail Refusal.name_taken(name)
+  }
+
+  name
+}
+
+fn is_same_name(a: Str, b: Str) -> Bool { unicode.name_key(a) == unicode.name_key(b) }

@@ -1,0 +1,77 @@
+import ./eggs { Removed }
+import ./entries { Check, Hatch, Mistake }
+import ./examples { day, setting }
+
+const a1 = Label { name: "A1", flock: "Pekin", incubator: 1 }
+
+// The incubator's id is 1, and the tray's is 2.
+fn with_one_tray() -> Hatchery {
+  var hatchery = Hatchery()
+  hatchery.add_incubator("Left", 55)
+  hatchery.set_tray(a1, setting(), day(0))
+  hatchery
+}
+
+test "a tray's name is free again once it has hatched" {
+  var hatchery = with_one_tray()
+  expect hatchery.set_tray(Label { ..a1, name: " a1" }, setting(), day(0)) fails Refusal.name_taken(
+    _
+  )
+  hatchery.change_tray(2, day(28), (_, log) => log.hatch = Hatch { date: day(28), ducklings: 80 })
+  expect hatchery.set_tray(a1, setting(), day(28)) == 3
+}
+
+test "a flock is the same however it's typed, but Thai tone marks tell two apart" {
+  var hatchery = with_one_tray()
+  for i, flock in [" PEKIN ", "ขาว", "ข้าว"] {
+    hatchery.set_tray(Label { ..a1, name: "B{i}", flock }, setting(), day(0))
+  }
+
+  expect hatchery.flock_names() == ["Pekin", "ขาว", "ข้าว"]
+}
+
+test "nothing can be dated tomorrow" {
+  var hatchery = with_one_tray()
+  expect hatchery.change_tray(
+    2,
+    day(3),
+    (_, log) => log.transfer = day(4),
+  ) fails Refusal.in_the_future(_)
+}
+
+test "a removal that's written down late mends the weighings after it" {
+  var hatchery = with_one_tray()
+  hatchery.change_tray(2, day(10), (_, log) => log.add_check(Check { date: day(10), before: 6485 }))
+  expect hatchery.batches[0].tray.latest().loss() == 14.5
+
+  removal = Check { date: day(7), removed: Removed { infertile: 10 } }
+  hatchery.change_tray(2, day(10), (_, log) => log.add_check(removal))
+  expect hatchery.batches[0].tray.latest().loss() == 5.0
+}
+
+test "an incubating tray is never left without an incubator" {
+  var hatchery = with_one_tray()
+  expect hatchery.remove_incubator(1) fails Refusal.incubator_in_use
+  hatchery.change_tray(2, day(25), (_, log) => log.transfer = day(25))
+  hatchery.remove_incubator(1)
+  expect hatchery.change_tray(
+    2,
+    day(25),
+    (_, log) => log.transfer = none,
+  ) fails Refusal.no_incubator
+}
+
+test "two changes of humidity on one day count as one" {
+  var hatchery = with_one_tray()
+  hatchery.adjust_incubator(1, "Left", 85, day(3))
+  hatchery.adjust_incubator(1, "Left", 58, day(3))
+  expect hatchery.incubators[0].adjusted == Adjustment { date: day(3), from: 55 }
+}
+
+test "a saved log reads back, unless its eggs don't add up" {
+  var hatchery = with_one_tray()
+  hatchery.change_tray(2, day(28), (_, log) => log.hatch = Hatch { date: day(28), ducklings: 80 })
+  saved = json.encode(hatchery)
+  expect json.try_decode<Hatchery>(saved) == hatchery
+  expect json.try_decode<Hatchery>(saved.replace(`"ducklings":80`, `"ducklings":101`)) is none
+}
