@@ -1,6 +1,7 @@
 // Round numbers for the tests of the rules, so that each answer can be worked out by hand.
 import time { Date }
 import ./entries { Check, Entries, Hatch, Setting }
+import ./hatchery { Hatchery, Label }
 import ./tray { Tray }
 
 // Day 0 is the first of February.
@@ -13,4 +14,22 @@ pub fn setting() -> Setting { Setting { date: day(0), eggs: 100, tare: 500, weig
 
 pub fn tray_with(checks: List<Check>, transfer: Date? = none, hatch: Hatch? = none) -> Tray {
   Tray(Entries { setting: setting(), checks, transfer, hatch })
+}
+
+// The incubators are Left, Right and Spare, whose ids are 1, 2 and 3.
+pub fn three_incubators() -> Hatchery {
+  var log = Hatchery()
+  for name in ["Left", "Right", "Spare"] { log.add_incubator(name, 55) }
+
+  log
+}
+
+pub fn add(edit log: Hatchery, name: Str, tray: Tray, incubator: Int = 1, flock: Str = "Pekin") {
+  id = log.set_tray(Label { name, flock, incubator }, tray.entries.setting, day(60))
+  log.change_tray(id, day(60), (_, written) => written = tray.entries)
+}
+
+// A tray that had lost this many tenths of a percent on the given day.
+pub fn tray_at(age: Int, tenths: Int) -> Tray {
+  tray_with([Check { date: day(age), before: 7500 - 7 * tenths }])
 }

@@ -35,6 +35,7 @@ pub type Hatchery {
   claim every batch in @batches { batch.id < @next_id }
   claim every incubator in @incubators { incubator.id < @next_id }
   // No incubating tray is left without an incubator, where it would get no advice.
+  // allow(slow-guard): a hatchery has only a few incubators.
   claim every batch in @batches {
     if batch.tray.stage() == :incubating {
       @incubators.any(incubator => incubator.id == batch.label.incubator)

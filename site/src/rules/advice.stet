@@ -1,0 +1,144 @@
+// What to do about an incubator's humidity. Damp air slows drying, so eggs that have lost too much
+// need more humidity, and eggs that have lost too little need less.
+import ./hatchery { Batch, Hatchery, Incubator }
+import ./program { Comparison, Program, Standing }
+import ./tray { Tray }
+
+pub type Verdict = empty | unweighed | hold | more_humidity | less_humidity | conflict
+
+// `dry` and `wet` are the trays that the verdict rests on.
+pub data Advice { verdict: Verdict, dry: List<Batch>, wet: List<Batch> }
+
+// Humidity is changed by this many points at a time, and the next weighing shows if that was
+// enough.
+const humidity_step = 3
+
+// This is none until the tray has been weighed on a later day than it was set.
+pub fn latest_comparison(plan: Program, tray: Tray) -> Comparison? {
+  if tray.latest().day() > 0 { plan.compare(tray.latest()) } else { none }
+}
+
+pub fn standing(plan: Program, tray: Tray) -> Standing? {
+  claim (result == :dry) == is_too_dry(plan, tray)
+  claim (result == :wet) == is_too_wet(plan, tray)
+
+  latest_comparison(plan, tray)?.standing
+}
+
+// How much more than its target a tray had lost when it was last weighed, in tenths of a percent.
+spec fn excess_loss(plan: Program, tray: Tray) -> Int {
+  reading = tray.points[tray.points.size - 1].reading
+  if reading.weighing.day <= 0 { return 0 }
+  reading.loss().units - plan.target_on(reading.weighing.day).units
+}
+
+spec fn is_too_dry(plan: Program, tray: Tray) -> Bool {
+  opaque
+  excess_loss(plan, tray) > plan.tolerance.units
+}
+
+spec fn is_too_wet(plan: Program, tray: Tray) -> Bool {
+  opaque
+  excess_loss(plan, tray) < -plan.tolerance.units
+}
+
+spec fn is_in(batch: Batch, incubator: Int) -> Bool {
+  batch.label.incubator == incubator
+    and batch.tray.entries.transfer is none
+    and batch.tray.tally.remaining > 0
+}
+
+pub fn advise(log: Hatchery, incubator: Int) -> Advice {
+  spec inside = log.batches.filter(batch => is_in(batch, incubator))
+
+  // The trays that are named are all of those that are off target, and no others.
+  claim identical(result.dry, inside.filter(batch => is_too_dry(log.program, batch.tray)))
+  claim identical(result.wet, inside.filter(batch => is_too_wet(log.program, batch.tray)))
+  claim (result.verdict == :conflict) == (result.dry.size > 0 and result.wet.size > 0)
+  claim (result.verdict == :more_humidity) == (result.dry.size > 0 and result.wet.size == 0)
+  claim (result.verdict == :less_humidity) == (result.wet.size > 0 and result.dry.size == 0)
+
+  // No suggestion pushes a tray that's off target further off.
+  claim every batch in inside {
+    if is_too_wet(log.program, batch.tray) { result.verdict != :more_humidity }
+  }
+
+  claim every batch in inside {
+    if is_too_dry(log.program, batch.tray) { result.verdict != :less_humidity }
+  }
+
+  batches = log.batches_in(incubator)
+  prove identical(batches, inside)
+  dry = batches.filter(batch => standing(log.program, batch.tray) == :dry)
+  wet = batches.filter(batch => standing(log.program, batch.tray) == :wet)
+  proof filter_same(
+    batches,
+    batch => standing(log.program, batch.tray) == :dry,
+    batch => is_too_dry(log.program, batch.tray),
+  )
+  proof filter_same(
+    batches,
+    batch => standing(log.program, batch.tray) == :wet,
+    batch => is_too_wet(log.program, batch.tray),
+  )
+
+  is_any_weighed = batches.any(batch => standing(log.program, batch.tray) is not none)
+  verdict = decide(dry.size > 0, wet.size > 0, is_any_weighed, batches.size > 0)
+  Advice { verdict, dry, wet }
+}
+
+table decide(has_dry: Bool, has_wet: Bool, has_weights: Bool, has_trays: Bool) -> Verdict {
+  true  | true  | _     | _     => :conflict
+  true  | false | _     | _     => :more_humidity
+  false | true  | _     | _     => :less_humidity
+  false | false | true  | _     => :hold
+  false | false | false | true  => :unweighed
+  false | false | false | false => :empty
+}
+
+pub fn Advice.suggested_humidity(self, incubator: Incubator) -> hatchery.Humidity? {
+  claim if result is some(humidity) {
+    (@verdict == :more_humidity and humidity > incubator.humidity)
+      or (@verdict == :less_humidity and humidity < incubator.humidity)
+  }
+
+  match @verdict {
+    :more_humidity => hatchery.Humidity.of(incubator.humidity + humidity_step)
+    :less_humidity => hatchery.Humidity.of(incubator.humidity - humidity_step)
+    :empty | :unweighed | :hold | :conflict => none
+  }
+}
+
+// Whether the humidity has been moved the right way since the trays that ask for it were weighed.
+// Without this, the same weighings would ask for another step each time that one was made.
+pub fn Advice.is_followed(self, incubator: Incubator) -> Bool {
+  adjusted = incubator.adjusted else return false
+  is_right_way = (@verdict == :more_humidity and incubator.humidity > adjusted.from)
+    or (@verdict == :less_humidity and incubator.humidity < adjusted.from)
+
+  is_right_way
+    and (@dry + @wet).all(batch => batch.tray.latest().day() <= batch.tray.day_of(adjusted.date))
+}
+
+pub data Move { batch: Batch, to: Incubator }
+
+// A way out of a conflict is to move a tray to an incubator whose trays need the same change, or
+// failing that to an empty one. Only the smaller side is offered the empty one, or the conflict
+// could move there with them.
+pub fn ways_out(log: Hatchery, advice: Advice) -> List<Move> {
+  if advice.verdict != :conflict { return [] }
+
+  is_dry_smaller = advice.dry.size <= advice.wet.size
+  moves(log, advice.dry, :more_humidity, is_dry_smaller)
+    + moves(log, advice.wet, :less_humidity, not is_dry_smaller)
+}
+
+fn moves(log: Hatchery, batches: [Batch], need: Verdict, may_use_empty: Bool) -> List<Move> {
+  empty = if may_use_empty { first_with(log, :empty) } else { none }
+  to = (first_with(log, need) else empty) else return []
+  batches.map(batch => Move { batch, to })
+}
+
+fn first_with(log: Hatchery, verdict: Verdict) -> Incubator? {
+  log.incubators.first_where(incubator => advise(log, incubator.id).verdict == verdict)
+}

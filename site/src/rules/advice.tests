@@ -1,0 +1,59 @@
+import ./examples { add, day, three_incubators, tray_at, tray_with }
+
+fn names(batches: [Batch]) -> List<Text> { batches.map(batch => batch.label.name) }
+
+fn offered_moves(log: Hatchery) -> List<Text> {
+  ways_out(log, advise(log, 1)).map(move => "{move.batch.label.name} to {move.to.name}")
+}
+
+test "there's no advice until a tray has been weighed" {
+  var log = three_incubators()
+  expect advise(log, 1).verdict == :empty
+  add(edit log, "New", tray_with([]))
+  expect advise(log, 1).verdict == :unweighed
+  add(edit log, "Fine", tray_at(10, 50))
+  expect advise(log, 1).verdict == :hold
+}
+
+test "the same loss is too much for a young tray and too little for an old one" {
+  var log = three_incubators()
+  add(edit log, "Young", tray_at(6, 50))
+  add(edit log, "Fine", tray_at(10, 50))
+  expect advise(log, 1).suggested_humidity(log.incubators[0]) == 58
+
+  add(edit log, "Old", tray_at(14, 50))
+  add(edit log, "Older", tray_at(18, 50))
+  advice = advise(log, 1)
+  expect advice.verdict == :conflict and advice.suggested_humidity(log.incubators[0]) is none
+  expect names(advice.dry) == ["Young"] and names(advice.wet) == ["Old", "Older"]
+}
+
+test "a tray that's elsewhere causes no conflict" {
+  var log = three_incubators()
+  add(edit log, "Wet", tray_at(14, 50))
+  add(edit log, "Next door", tray_at(6, 50), incubator: 2)
+  add(edit log, "Transferred", tray_with(tray_at(6, 50).entries.checks, transfer: day(25)))
+  expect advise(log, 1).suggested_humidity(log.incubators[0]) == 52
+}
+
+test "advice that has been followed waits for a later weighing" {
+  var log = three_incubators()
+  add(edit log, "Dry", tray_at(6, 50))
+  log.adjust_incubator(1, "Left", 52, day(6))
+  expect not advise(log, 1).is_followed(log.incubators[0])
+  log.adjust_incubator(1, "Left", 58, day(6))
+  expect advise(log, 1).is_followed(log.incubators[0])
+  add(edit log, "Still dry", tray_at(7, 60))
+  expect not advise(log, 1).is_followed(log.incubators[0])
+}
+
+test "a tray in a conflict is offered an incubator that suits it" {
+  var log = three_incubators()
+  add(edit log, "Dry", tray_at(6, 50))
+  add(edit log, "Wet", tray_at(14, 50))
+  expect offered_moves(log) == ["Dry to Right"]
+  add(edit log, "Also wet", tray_at(14, 50), incubator: 2)
+  expect offered_moves(log) == ["Dry to Spare", "Wet to Right"]
+  add(edit log, "Fine", tray_at(10, 50), incubator: 3)
+  expect offered_moves(log) == ["Wet to Right"]
+}
