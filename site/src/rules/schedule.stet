@@ -1,0 +1,77 @@
+// What has to be done to each tray, and when.
+import time { Date }
+import ./hatchery { Batch, Hatchery }
+import ./program { Program }
+import ./tray { Tray }
+
+// These are in the order that they're done in, when several fall on one day.
+pub table Work | verb: Str {
+  weigh        | "Weigh"
+  candle       | "Candle"
+  transfer     | "Transfer"
+  hatch        | "Hatch"
+}
+
+pub data Milestone { work: Work, day: Int, is_done: Bool }
+pub data Job { date: Date, work: Work, batch: Batch }
+
+pub fn days_after(date: Date, days: Int) -> Date {
+  date.plus_days(days) else panic("the calendar runs to the year 9999")
+}
+
+// Every candling, the transfer and the hatch, whether or not they've been done.
+pub fn milestones(plan: Program, tray: Tray) -> List<Milestone> {
+  written = tray.entries
+  var found = plan.candling_days.map(day => {
+    Milestone { work: :candle, day, is_done: was_candled_for(plan, tray, day) }
+  })
+
+  found.push(Milestone {
+    work: :transfer,
+    day: plan.transfer_day,
+    is_done: written.transfer is not none,
+  })
+
+  found.push(Milestone { work: :hatch, day: plan.hatch_day, is_done: written.hatch is not none })
+  found
+}
+
+// A late candling counts, and so does one that's a day early, unless that day has its own.
+fn was_candled_for(plan: Program, tray: Tray, day: Int) -> Bool {
+  earliest = if plan.candling_days.any(other => other == day - 1) { day } else { day - 1 }
+  tray.entries.checks.any(check => check.is_candled and tray.day_of(check.date) >= earliest)
+}
+
+// What's still to do for one tray, soonest first. A job stays until it's done, however late.
+pub fn jobs_for(plan: Program, batch: Batch, today: Date) -> List<Job> {
+  tray = batch.tray
+  var open = milestones(plan, tray).filter(milestone => not milestone.is_done)
+  match tray.stage() {
+    :finished => open.clear()
+    :in_hatcher => open.retain(milestone => milestone.work == :hatch)
+    :incubating => if next_weighing(plan, tray, open, today) is some(day) {
+      open.push(Milestone { work: :weigh, day, is_done: false })
+    }
+  }
+
+  open.sort_by(milestone => (milestone.day, Int(milestone.work)))
+  open.map(due => Job {
+    date: days_after(tray.entries.setting.date, due.day),
+    work: due.work,
+    batch,
+  })
+}
+
+// A tray is weighed as it's candled, so a candling that's due by then stands for the weighing.
+fn next_weighing(plan: Program, tray: Tray, open: [Milestone], today: Date) -> Int? {
+  day = tray.latest().day() + plan.weigh_every
+  soonest = max(day, tray.day_of(today))
+  is_covered = open.any(milestone => milestone.work == :candle and milestone.day <= soonest)
+  if is_covered or day > plan.transfer_day { none } else { day }
+}
+
+pub fn jobs(log: Hatchery, today: Date) -> List<Job> {
+  log.batches
+    .flat_map(batch => jobs_for(log.program, batch, today))
+    .sorted_by(job => (job.date, Int(job.work)))
+}

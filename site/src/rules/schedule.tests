@@ -1,0 +1,41 @@
+import ./eggs { Removed }
+import ./entries { Check, Hatch }
+import ./examples { add, day, three_incubators, tray_at, tray_with }
+
+fn listed(tray: Tray, today: Int) -> Text {
+  var log = three_incubators()
+  add(edit log, "A1", tray)
+  jobs(log, day(today)).map(job => "{job.work.name} {tray.day_of(job.date)}").join(", ")
+}
+
+fn candled_on(age: Int) -> Tray {
+  tray_with([Check { date: day(age), before: 7300, is_candled: true }])
+}
+
+test "a new tray has all of its days ahead" {
+  expect listed(tray_with([]), 0)
+    == "weigh 3, candle 7, candle 14, candle 25, transfer 25, hatch 28"
+}
+
+test "a weighing isn't listed beside a candling that would include it" {
+  expect listed(tray_at(4, 20), 4).starts_with("candle 7, candle 14")
+  expect listed(tray_at(3, 15), 6).starts_with("weigh 6, candle 7")
+  expect listed(tray_at(3, 15), 7).starts_with("candle 7, candle 14")
+}
+
+test "a candling counts if it's late or a day early" {
+  expect listed(candled_on(5), 5).starts_with("candle 7, candle 14")
+  expect listed(candled_on(6), 6).starts_with("weigh 9, candle 14")
+  expect listed(candled_on(16), 16).starts_with("weigh 19, candle 25")
+}
+
+test "a weighing alone leaves the candling overdue" {
+  expect listed(tray_at(8, 40), 9).starts_with("candle 7, ")
+}
+
+test "weighing stops at the transfer, and everything stops once the tray is empty" {
+  expect listed(candled_on(25), 25) == "transfer 25, hatch 28"
+  expect listed(tray_with([], transfer: day(25)), 25) == "hatch 28"
+  expect listed(tray_with([], hatch: Hatch { date: day(28), ducklings: 80 }), 28) == ""
+  expect listed(tray_with([Check { date: day(7), removed: Removed { dead: 100 } }]), 7) == ""
+}
