@@ -1,0 +1,58 @@
+// How well each parent flock's eggs hatch.
+import ./eggs { Tally }
+import ./hatchery { Batch, Hatchery }
+import ./moisture { Percent }
+
+// The totals over some finished trays. `lost` eggs died, cracked or were left after the hatch.
+pub data Outcome { trays: Int, set: Int, infertile: Int, lost: Int, hatched: Int }
+
+pub data Flock { key name: Text, outcome: Outcome, eggs_in_progress: Int }
+
+// A tray that's still going is left out, or its eggs would count as having failed.
+pub fn outcome_of(batches: [Batch]) -> Outcome {
+  spec finished = batches.filter(batch => batch.tray.tally.remaining == 0)
+  claim result.set == finished.sum(batch => batch.tray.tally.set)
+  claim result.hatched == finished.sum(batch => batch.tray.tally.hatched)
+  claim result.set == result.infertile + result.lost + result.hatched
+
+  var total = Outcome { trays: 0, set: 0, infertile: 0, lost: 0, hatched: 0 }
+  for batch in batches {
+    if batch.tray.stage() == :finished { total.add(batch.tray.tally) }
+  }
+
+  total
+}
+
+fn Outcome.add(edit self, tally: Tally) {
+  @trays += 1
+  @set += tally.set
+  @infertile += tally.infertile
+  @lost += tally.dead + tally.cracked + tally.unhatched
+  @hatched += tally.hatched
+}
+
+pub fn Outcome.hatch_rate(self) -> Percent? { percent(@hatched, @set) }
+
+// An egg counts as fertile unless it was removed as infertile.
+pub fn Outcome.fertility(self) -> Percent? { percent(@set - @infertile, @set) }
+
+pub fn Outcome.hatch_of_fertile(self) -> Percent? { percent(@hatched, @set - @infertile) }
+
+pub fn percent(part: Int, whole: Int) -> Percent? {
+  if whole == 0 { none } else { Percent.from_ratio(100 * part, whole, :half_up) }
+}
+
+// The best hatch rate comes first, and flocks that have no result yet come last.
+pub fn ranked(log: Hatchery) -> List<Flock> {
+  var flocks = log.flock_names().map(name => {
+    own = log.batches.filter(batch => batch.label.flock == name)
+    Flock {
+      name,
+      outcome: outcome_of(own),
+      eggs_in_progress: own.sum(batch => batch.tray.tally.remaining),
+    }
+  })
+
+  flocks.sort_by(flock => -(flock.outcome.hatch_rate()?.units else -1))
+  flocks
+}
