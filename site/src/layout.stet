@@ -1,0 +1,31 @@
+// The frame around every screen.
+import icons { Icon }
+import router
+
+pub view Layout(children: view()) {
+  <div class="shell">
+    <header>
+      <a class="brand" href="/"><img src="/egg.svg" alt=""/>"Duck Egg Log"</a>
+      <nav>
+        <NavLink href="/" section="" icon={icons.sunrise}>"Today"</NavLink>
+      </nav>
+    </header>
+    <main class="flow">children()</main>
+  </div>
+}
+
+view NavLink(section: Str, icon: icons.Drawing, children: view(), ...a) {
+  <a aria-current={if (router.segments().first() else "") == section { "page" }} ...>
+    <Icon name={icon}/>
+    children()
+  </a>
+}
+
+pub view NotFound(what: Str) {
+  <title>"Not found · Duck Egg Log"</title>
+  <div class="empty">
+    <Icon name={icons.egg_off}/>
+    <h1>"There's no such {what}"</h1>
+    <a class="button" href="/">"Go to Today"</a>
+  </div>
+}

@@ -1,0 +1,46 @@
+// One incubator, with its advice and the trays that it rests on.
+import icons { Icon }
+import ../rules/advice
+import ../rules/hatchery { Batch, Incubator }
+import ../state
+import ../wording
+import ./advice_note { AdviceNote }
+import ./standing_badge { StandingBadge }
+
+pub view IncubatorCard(incubator: Incubator) {
+  live batches =
+    state.log.batches_in(incubator.id).sorted_by(batch => batch.tray.entries.setting.date)
+
+  <article class="card incubator" aria-label={incubator.name}>
+    <header>
+      <h3>{incubator.name}</h3>
+      <span class="humidity"><Icon name={icons.droplet}/>"{incubator.humidity}% humidity"</span>
+    </header>
+    <div class="findings">
+      <AdviceNote given={advice.advise(state.log, incubator.id)}/>
+      <ul class="list">
+        for batch in @batches { <TrayRow batch={batch}/> }
+      </ul>
+    </div>
+  </article>
+}
+
+view TrayRow(batch: Batch) {
+  live latest = advice.latest_comparison(state.plan, batch.tray)
+
+  <li class="tray-row">
+    <div>
+      <span><b>{batch.label.name}</b>" {batch.label.flock}"</span>
+      <small>
+        "Day {batch.tray.day_of(state.today)} · {wording.egg_count(batch.tray.tally.remaining)}"
+      </small>
+    </div>
+    if @latest is some(latest) {
+      <div class="loss">
+        <b>"{latest.loss}% lost"</b>
+        <small>"Day {latest.day} target {latest.target}%"</small>
+      </div>
+    }
+    <StandingBadge standing={@latest?.standing}/>
+  </li>
+}

@@ -1,0 +1,45 @@
+import test_tabs { css, open_blank_tab, open_tab, wait }
+import ../rules/examples { add, three_incubators }
+import ../visits { aged, days_ago, open_with, weighed }
+
+with test_tabs
+
+test "each incubator gets its own advice" {
+  var log = three_incubators()
+  add(edit log, "A1", weighed(11, 62))
+  add(edit log, "A2", aged(1))
+  add(edit log, "B1", weighed(21, 88), incubator: 2)
+  add(edit log, "Gone", aged(26, transfer: days_ago(1)), incubator: 3)
+  tab = open_with(log)
+
+  expect tab.texts(css("hgroup p")) == ["Monday, March 1, 2027 · 400 eggs in 4 trays"]
+  expect tab.texts(css(".advice h4")) == ["Raise the humidity", "Lower the humidity", "Empty"]
+  expect tab.texts(css(".tray-row")) == [
+    "A1 Pekin Day 11 · 100 eggs 6.2% lost Day 10 target 5.0% Losing too much",
+    "A2 Pekin Day 1 · 100 eggs Not weighed yet",
+    "B1 Pekin Day 21 · 100 eggs 8.8% lost Day 20 target 10.0% Losing too little",
+  ]
+}
+
+test "a conflict names the trays on each side, and not the one that's on target" {
+  var log = three_incubators()
+  for (name, age) in [("A1", 7), ("A2", 11), ("A3", 15), ("A4", 19)] {
+    add(edit log, name, weighed(age, 50))
+  }
+
+  expect open_with(log).texts(css("[aria-label=Left] .advice :is(h4, p)")) == [
+    "Conflict: these trays need opposite changes",
+    "Tray A1 has lost too much moisture, and needs more humidity.",
+    "Trays A3 and A4 have lost too little moisture, and need less humidity.",
+  ]
+}
+
+test "the day turns over at midnight in Thailand, without a reload" {
+  tab = open_blank_tab()
+  tab.set_time_zone("Asia/Bangkok")
+  tab.visit("/")
+  wait(7h + 58m)
+  expect tab.has_text(css("hgroup p"), "March 1,")
+  wait(4m)
+  expect tab.has_text(css("hgroup p"), "March 2,")
+}

@@ -1,0 +1,31 @@
+// Helpers for the page tests. Their clock starts on March 1, 2027.
+import json
+import test_tabs { BrowserTab, open_tab }
+import time { Date }
+import ./rules/entries { Check, Entries, Hatch, Setting }
+import ./rules/examples { day, setting }
+import ./rules/hatchery { Hatchery }
+import ./rules/tray { Tray }
+
+pub fn days_ago(count: Int) -> Date { day(28 - count) }
+
+// 100 eggs of 70 g on a tray of 500 g, which were set `age` days ago.
+pub fn aged(
+  age: Int,
+  checks: List<Check> = [],
+  transfer: Date? = none,
+  hatch: Hatch? = none,
+) -> Tray {
+  Tray(Entries { setting: Setting { ..setting(), date: days_ago(age) }, checks, transfer, hatch })
+}
+
+// The same tray, which had lost this many tenths of a percent yesterday.
+pub fn weighed(age: Int, tenths: Int) -> Tray {
+  aged(age, checks: [Check { date: days_ago(1), before: 7500 - 7 * tenths }])
+}
+
+pub fn open_with(log: Hatchery, address: Str = "/") -> BrowserTab {
+  tab = open_tab(address)
+  tab.store(:unsent, "hatchery", json.encode(log))
+  tab
+}

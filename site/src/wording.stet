@@ -1,0 +1,13 @@
+// Words that several screens share.
+import locale
+import time { Date }
+import ./rules/hatchery { Batch }
+
+pub fn short_date(date: Date) -> Text { locale.date(date, :month_and_day) }
+
+pub fn egg_count(count: Int) -> Text { count.with_noun("egg", "eggs") }
+
+pub fn tray_names(batches: [Batch]) -> Text {
+  noun = if batches.size == 1 { "Tray" } else { "Trays" }
+  "{noun} {locale.list(batches.map(batch => batch.label.name))}"
+}
