@@ -32,3 +32,19 @@ main.flow > section:not(.card) { border: 0; padding-top: 0; }
   color: var(--standing);
   background: color-mix(in oklab, var(--standing) 12%, var(--card));
 }
+
+.chart { display: block; width: 100%; max-width: 36rem; margin-inline: auto; }
+.chart text { font-size: 12px; fill: var(--standing, var(--muted-foreground)); }
+.chart .name { font-size: 13px; font-weight: 700; }
+.chart .grid-line { stroke: var(--border); }
+.chart .band { fill: var(--good); opacity: 0.12; }
+.chart .target { fill: none; stroke: var(--good); stroke-dasharray: 4 4; }
+.chart .dot { fill: var(--standing); stroke: var(--card); stroke-width: 1.5; }
+.chart .faded { opacity: 0.2; }
+
+.chart .trace {
+  fill: none;
+  stroke: var(--standing, var(--muted-foreground));
+  stroke-width: 2;
+  stroke-linejoin: round;
+}

@@ -1,5 +1,6 @@
 // One incubator, with its advice and the trays that it rests on.
 import icons { Icon }
+import ../charts/drift_chart { DriftChart }
 import ../rules/advice
 import ../rules/hatchery { Batch, Incubator }
 import ../state
@@ -8,6 +9,7 @@ import ./advice_note { AdviceNote }
 import ./standing_badge { StandingBadge }
 
 pub view IncubatorCard(incubator: Incubator) {
+  var pointed_at: Int? = none
   live batches =
     state.log.batches_in(incubator.id).sorted_by(batch => batch.tray.entries.setting.date)
 
@@ -19,16 +21,25 @@ pub view IncubatorCard(incubator: Incubator) {
     <div class="findings">
       <AdviceNote given={advice.advise(state.log, incubator.id)}/>
       <ul class="list">
-        for batch in @batches { <TrayRow batch={batch}/> }
+        for batch in @batches {
+          <TrayRow
+            batch={batch}
+            on.pointerenter={@pointed_at = batch.id}
+            on.pointerleave={@pointed_at = none}
+          />
+        }
       </ul>
     </div>
+    if not @batches.is_empty() {
+      <DriftChart plan={state.plan} batches={@batches} highlighted={@pointed_at}/>
+    }
   </article>
 }
 
-view TrayRow(batch: Batch) {
+view TrayRow(batch: Batch, ...li) {
   live latest = advice.latest_comparison(state.plan, batch.tray)
 
-  <li class="tray-row">
+  <li class="tray-row" ...>
     <div>
       <span><b>{batch.label.name}</b>" {batch.label.flock}"</span>
       <small>

@@ -1,0 +1,31 @@
+import test_tabs { css }
+import ../rules/examples { add, three_incubators }
+import ../visits { aged, open_with, weighed }
+
+with test_tabs
+
+// A day is 14.4 wide. The target is at 110, and with a reach of 2 points, each is 50 high.
+test "a dry tray's line rises above the band, and a wet one's falls below it" {
+  var log = three_incubators()
+  add(edit log, "Dry", weighed(11, 62))
+  add(edit log, "Wet", weighed(21, 90))
+  add(edit log, "New", aged(1))
+  tab = open_with(log)
+
+  expect tab.texts(css(".chart .level")) == ["+2.0%", "Target", "−2.0%"]
+  expect tab.attribute(css("[data-standing=dry] .trace"), "points") == "46,110 190,50"
+  expect tab.attribute(css("[data-standing=wet] .trace"), "points") == "46,110 334,160"
+  expect tab.attribute(css(".band"), "y") == "70" and tab.attribute(css(".band"), "height") == "80"
+  expect tab.texts(css(".chart .name")) == ["Dry", "Wet"]
+}
+
+test "a name that had no room shows while its row is pointed at" {
+  var log = three_incubators()
+  add(edit log, "A1", weighed(11, 61))
+  add(edit log, "A2", weighed(11, 62))
+  tab = open_with(log)
+
+  expect tab.texts(css(".chart .name")) == ["A2"]
+  tab.hover(css(".tray-row b", text: "A1"))
+  expect tab.texts(css(".chart .name")) == ["A1"]
+}
