@@ -48,3 +48,14 @@ main.flow > section:not(.card) { border: 0; padding-top: 0; }
   stroke-width: 2;
   stroke-linejoin: round;
 }
+
+/* These are the things that can become of an egg. */
+[data-fate="remaining"] { --fate: #a3d6c9; }
+[data-fate="hatched"] { --fate: #f7cd46; }
+[data-fate="unhatched"] { --fate: #a79c8c; }
+[data-fate="dead"] { --fate: #625649; }
+[data-fate="cracked"] { --fate: #e0a083; }
+[data-fate="infertile"] { --fate: #b3a586; }
+
+.legend { display: flex; flex-wrap: wrap; gap: 0.3rem 1.1rem; margin: 0; padding: 0; }
+.legend li { display: flex; align-items: center; gap: 0.4rem; margin: 0; font-size: 0.875rem; }

@@ -2,8 +2,9 @@
 import json
 import test_tabs { BrowserTab, open_tab }
 import time { Date }
+import ./rules/eggs { Removed }
 import ./rules/entries { Check, Entries, Hatch, Setting }
-import ./rules/examples { day, setting }
+import ./rules/examples { add, day, setting, three_incubators }
 import ./rules/hatchery { Hatchery }
 import ./rules/tray { Tray }
 
@@ -24,8 +25,22 @@ pub fn weighed(age: Int, tenths: Int) -> Tray {
   aged(age, checks: [Check { date: days_ago(1), before: 7500 - 7 * tenths }])
 }
 
+// The same tray, which had lost 6% on day 10, when ten heavy eggs were removed. That left 5,800 g.
+pub fn candled(age: Int, hatch: Hatch? = none) -> Tray {
+  removed = Removed { infertile: 6, dead: 3, cracked: 1 }
+  check = Check { date: days_ago(age - 10), before: 7080, removed, after: 6300, is_candled: true }
+  aged(age, checks: [check], hatch: hatch)
+}
+
 pub fn open_with(log: Hatchery, address: Str = "/") -> BrowserTab {
   tab = open_tab(address)
   tab.store(:unsent, "hatchery", json.encode(log))
   tab
+}
+
+// Opens the screen of a log's only tray, which is A1, in the incubator Left.
+pub fn open_tray(tray: Tray) -> BrowserTab {
+  var log = three_incubators()
+  add(edit log, "A1", tray)
+  open_with(log, address: "/trays/4")
 }

@@ -1,7 +1,7 @@
 // Words that several screens share.
 import locale
 import time { Date }
-import ./rules/hatchery { Batch }
+import ./rules/hatchery { Batch, Hatchery }
 
 pub fn short_date(date: Date) -> Text { locale.date(date, :month_and_day) }
 
@@ -10,4 +10,13 @@ pub fn egg_count(count: Int) -> Text { count.with_noun("egg", "eggs") }
 pub fn tray_names(batches: [Batch]) -> Text {
   noun = if batches.size == 1 { "Tray" } else { "Trays" }
   "{noun} {locale.list(batches.map(batch => batch.label.name))}"
+}
+
+pub fn whereabouts(log: Hatchery, batch: Batch) -> Text {
+  match batch.tray.stage() {
+    :incubating =>
+      log.incubator(batch.label.incubator)?.name else panic("Hatchery's claim rules this out")
+    :in_hatcher => "Hatcher"
+    :finished => "Finished"
+  }
 }

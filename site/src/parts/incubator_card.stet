@@ -41,7 +41,7 @@ view TrayRow(batch: Batch, ...li) {
 
   <li class="tray-row" ...>
     <div>
-      <span><b>{batch.label.name}</b>" {batch.label.flock}"</span>
+      <a href="/trays/{batch.id}"><b>{batch.label.name}</b>" {batch.label.flock}"</a>
       <small>
         "Day {batch.tray.day_of(state.today)} · {wording.egg_count(batch.tray.tally.remaining)}"
       </small>

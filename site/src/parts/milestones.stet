@@ -1,0 +1,35 @@
+// A tray's days for candling, transfer and hatch.
+import icons { Icon }
+import ../rules/program { Program }
+import ../rules/schedule { Milestone, Work }
+import ../rules/tray { Tray }
+import ../wording
+
+table symbol(work: Work) -> icons.Drawing {
+  :weigh    => icons.scale
+  :candle   => icons.flashlight
+  :transfer => icons.arrow_right_to_line
+  :hatch    => icons.bird
+}
+
+pub view WorkMark(work: Work, is_done: Bool = false, ...span) {
+  <span class="work-mark" data-work={work} class.done={is_done} ...>
+    <Icon name={if is_done { icons.check } else { symbol(work) }}/>
+  </span>
+}
+
+pub view Milestones(plan: Program, tray: Tray) {
+  <ol class="milestones" aria-label="Days for this tray">
+    for i, due in schedule.milestones(plan, tray) key i {
+      date = schedule.days_after(tray.entries.setting.date, due.day)
+      <li>
+        <WorkMark work={due.work} is_done={due.is_done}/>
+        <div>
+          <b>{due.work.verb}</b>
+          if due.is_done { <span class="muted">" done"</span> }
+          <small>"{wording.short_date(date)} · day {due.day}"</small>
+        </div>
+      </li>
+    }
+  </ol>
+}

@@ -1,0 +1,65 @@
+// Everything about one tray.
+import locale
+import ../charts/egg_tray { EggTray }
+import ../charts/loss_chart { LossChart }
+import ../layout { Layout, NotFound }
+import ../parts/milestones { Milestones }
+import ../parts/standing_badge { StandingBadge }
+import ../rules/advice
+import ../rules/hatchery { Batch }
+import ../rules/tray { Tray }
+import ../state
+import ../wording
+
+view TrayScreen(id: Int) at "/trays/{id}" in Layout {
+  if state.log.batch(id) is some(batch) {
+    <Details batch={batch}/>
+  } else {
+    <NotFound what="tray"/>
+  }
+}
+
+view Details(batch: Batch) {
+  <title>"Tray {batch.label.name} · Duck Egg Log"</title>
+  <header>
+    <hgroup>
+      <h1>"Tray {batch.label.name}"</h1>
+      <p>
+        "{batch.label.flock} · {wording.whereabouts(state.log, batch)} · "
+        "Set on {locale.date(batch.tray.entries.setting.date)}"
+        if batch.tray.stage() != :finished { " · Day {batch.tray.day_of(state.today)}" }
+      </p>
+    </hgroup>
+  </header>
+  <div class="columns">
+    <Moisture tray={batch.tray}/>
+    <article class="card stack">
+      <h2>"Eggs"</h2>
+      <EggTray tally={batch.tray.tally}/>
+    </article>
+  </div>
+  <div class="card"><Milestones plan={state.plan} tray={batch.tray}/></div>
+}
+
+view Moisture(tray: Tray) {
+  live latest = advice.latest_comparison(state.plan, tray)
+
+  <article class="card stack">
+    <div class="row">
+      <h2>"Moisture loss"</h2>
+      <span class="end"><StandingBadge standing={@latest?.standing}/></span>
+    </div>
+    <p class="latest">
+      if @latest is some(latest) {
+        <b>"{latest.loss}%"</b>
+        " per egg by day {latest.day}, against a target of "
+        <b>"{latest.target}%"</b>
+      } else {
+        "The eggs were set at "
+        <b>"{tray.latest().weighing.grams_per_egg().to_fixed(1)} g"</b>
+        " each"
+      }
+    </p>
+    <LossChart plan={state.plan} tray={tray}/>
+  </article>
+}
