@@ -3,5 +3,6 @@ import calls { CallError }
 import ./layout { Layout, NotFound }
 import ./screens/today
 import ./screens/tray_detail
+import ./screens/trays
 
 view UnknownAddress(_error: CallError) at else in Layout { <NotFound what="page"/> }

@@ -8,6 +8,7 @@ pub view Layout(children: view()) {
       <a class="brand" href="/"><img src="/egg.svg" alt=""/>"Duck Egg Log"</a>
       <nav>
         <NavLink href="/" section="" icon={icons.sunrise}>"Today"</NavLink>
+        <NavLink href="/trays" section="trays" icon={icons.egg}>"Trays"</NavLink>
       </nav>
     </header>
     <main class="flow">children()</main>

@@ -2,10 +2,13 @@
 import locale
 import time { Date }
 import ./rules/hatchery { Batch, Hatchery }
+import ./rules/moisture { Percent }
 
 pub fn short_date(date: Date) -> Text { locale.date(date, :month_and_day) }
 
 pub fn egg_count(count: Int) -> Text { count.with_noun("egg", "eggs") }
+
+pub fn percent(value: Percent?) -> Text { value.map(known => "{known}%") else "–" }
 
 pub fn tray_names(batches: [Batch]) -> Text {
   noun = if batches.size == 1 { "Tray" } else { "Trays" }

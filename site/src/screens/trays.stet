@@ -1,0 +1,73 @@
+// Every tray that has been set, to search and sort.
+import fields
+import locale
+import time { Date }
+import extra/data_table { DataTable, column }
+import ../layout { Layout }
+import ../rules/advice
+import ../rules/hatchery { Batch, Hatchery }
+import ../rules/moisture { Percent }
+import ../state
+import ../wording
+
+pub data Summary {
+  id: Int,
+  tray: Text,
+  flock: Text,
+  place: Text,
+  set_on: Date,
+  set: Int,
+  remaining: Int,
+  removed: Int,
+  hatched: Int,
+  loss: Percent?,
+}
+
+pub Summary is fields.Fields
+
+fn summarize(log: Hatchery, batch: Batch) -> Summary {
+  tally = batch.tray.tally
+  Summary {
+    id: batch.id,
+    tray: batch.label.name,
+    flock: batch.label.flock,
+    place: wording.whereabouts(log, batch),
+    set_on: batch.tray.entries.setting.date,
+    set: tally.set,
+    remaining: tally.remaining,
+    removed: tally.removed(),
+    hatched: tally.hatched,
+    loss: advice.latest_comparison(log.program, batch.tray)?.loss,
+  }
+}
+
+view Trays() at "/trays" in Layout {
+  live rows = state.log.batches.map(batch => summarize(state.log, batch))
+  live columns = [
+    column("tray", "Tray"),
+    column("flock", "Flock", filter: true),
+    column("place", "Where", filter: true),
+    column("set_on", "Set on"),
+    column("set", "Eggs set", searchable: false),
+    column("remaining", "Remaining", searchable: false),
+    column("removed", "Removed", searchable: false),
+    column("hatched", "Hatched", searchable: false),
+    column("loss", "Loss", searchable: false),
+  ]
+  live table = data_table.table(@rows, row => "{row.id}", @columns, default_sort: "-set_on")
+
+  <title>"Trays · Duck Egg Log"</title>
+  <header><h1>"Trays"</h1></header>
+  <div class="card">
+    <DataTable table={@table} label="Trays" empty="No trays have been set yet.">
+      view cell(row, field) {
+        match field {
+          "tray" => <a class="row-link" href="/trays/{row.id}">{row.tray}</a>
+          "set_on" => "{locale.date(row.set_on)}"
+          "loss" => "{wording.percent(row.loss)}"
+          else => "{@table.cell_text(row, field)}"
+        }
+      }
+    </DataTable>
+  </div>
+}
