@@ -7,6 +7,7 @@
   --font-size: 15px;
   --font-heading: "Iowan Old Style", Charter, Georgia, "Liberation Serif", serif;
   --paper: light-dark(#f8f5ee, #171614);
+  --straw: light-dark(#f1e8d6, #2b2721);
   --dry: light-dark(#a84a08, #f5a765);
   --wet: light-dark(#1c62b0, #86bcf5);
   --good: light-dark(#1a7057, #74d0b0);
@@ -35,7 +36,7 @@ main.flow > section:not(.card) { border: 0; padding-top: 0; }
 
 .chart { display: block; width: 100%; max-width: 36rem; margin-inline: auto; }
 .chart text { font-size: 12px; fill: var(--standing, var(--muted-foreground)); }
-.chart .name { font-size: 13px; font-weight: 700; }
+.chart .name { font-weight: 700; stroke: var(--card); stroke-width: 2.5; paint-order: stroke; }
 .chart .grid-line { stroke: var(--border); }
 .chart .band { fill: var(--good); opacity: 0.12; }
 .chart .target { fill: none; stroke: var(--good); stroke-dasharray: 4 4; }

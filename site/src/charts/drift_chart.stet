@@ -83,14 +83,16 @@ pub view DriftChart(plan: Program, batches: [Batch], highlighted: Int?) {
 
 view Name(area: Plot, line: Trace) {
   live end = line.end()
+  live fits_beside = area.x(@end.day) + 8.0 * F64(line.name.char_count()) < plot.right
 
   <text
     class="name"
     data-standing={@end.standing}
     x={area.x(@end.day)}
     y={area.y(@end.gap())}
-    dy={if @end.gap() < 0.0 { 20 } else { -11 }}
-    text-anchor={if @end.day * 10 > area.last_day * 9 { "end" } else { "middle" }}
+    dx="9"
+    dy={if @fits_beside { 4 } else if @end.gap() < 0.0 { 20 } else { -11 }}
+    text-anchor={if @fits_beside { "start" } else { "end" }}
   >
     {line.name}
   </text>

@@ -6,7 +6,7 @@
   display: grid;
   padding: 0.7rem;
   border-radius: var(--radius);
-  background: light-dark(#f1e8d6, #2b2721);
+  background: var(--straw);
   box-shadow: inset 0 1px 4px #0002;
 }
 

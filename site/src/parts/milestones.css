@@ -1,6 +1,6 @@
 .milestones {
   display: grid;
-  grid-template-columns: repeat(auto-fit, minmax(9.25rem, 1fr));
+  grid-template-columns: repeat(auto-fit, minmax(11.5rem, 1fr));
   gap: 0.9rem;
   padding: 0;
 }

@@ -27,7 +27,7 @@ pub view Milestones(plan: Program, tray: Tray) {
         <div>
           <b>{due.work.verb}</b>
           if due.is_done { <span class="muted">" done"</span> }
-          <small>"{wording.short_date(date)} · day {due.day}"</small>
+          <small>"Due {wording.short_date(date)} · day {due.day}"</small>
         </div>
       </li>
     }

@@ -16,11 +16,11 @@ test "a tray's figures and drawings follow its entries" {
   expect tab.attribute(css(".trace"), "points") == "46,210 190,130"
   expect tab.attribute(css(".target"), "points") == "46,210 406,43.3"
   expect tab.texts(css(".milestones li")) == [
-    "Candle done Feb 24 · day 7",
-    "Candle Mar 3 · day 14",
-    "Candle Mar 14 · day 25",
-    "Transfer Mar 14 · day 25",
-    "Hatch Mar 17 · day 28",
+    "Candle done Due Feb 24 · day 7",
+    "Candle Due Mar 3 · day 14",
+    "Candle Due Mar 14 · day 25",
+    "Transfer Due Mar 14 · day 25",
+    "Hatch Due Mar 17 · day 28",
   ]
 }
 
