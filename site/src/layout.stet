@@ -1,6 +1,8 @@
 // The frame around every screen.
 import icons { Icon }
 import router
+import widgets/toasts
+import ./forms/all { OpenForm }
 
 pub view Layout(children: view()) {
   <div class="shell">
@@ -13,6 +15,8 @@ pub view Layout(children: view()) {
     </header>
     <main class="flow">children()</main>
   </div>
+  <OpenForm/>
+  <toasts.ToastList/>
 }
 
 view NavLink(section: Str, icon: icons.Drawing, children: view(), ...a) {

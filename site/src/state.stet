@@ -2,6 +2,10 @@
 import locale
 import storage
 import time { Date }
+import widgets/toasts
+import ./explain
+import ./rules/entries { Mistake }
+import ./rules/hatchery { Hatchery, Refusal }
 import ./sample
 
 pub var today = local_today()
@@ -21,5 +25,38 @@ task follow_the_date {
   loop {
     await sleep(1m)
     refresh_today()
+  }
+}
+
+// Makes a change to the newest saved log, and offers to undo it. The change is given today's date.
+// If it's refused, nothing is saved, and this returns the reason.
+pub fn save(notice: Str, change: pure fn(edit Hatchery, Date) fails Refusal | Mistake) -> Text? {
+  refresh_today()
+  date = @today
+  earlier = @slot.change(saved => {
+    untouched = copy saved
+    change(edit saved, date)
+    untouched
+  }) catch problem {
+    return match problem {
+      Refusal(refusal) => explain.refusal(refusal)
+      Mistake(mistake) => explain.mistake(mistake)
+    }
+  }
+
+  offer_undo(notice, earlier, @log)
+  none
+}
+
+// Only the latest change can be undone, and not if that would erase another tab's work too.
+action offer_undo(notice: Text, earlier: Hatchery, later: Hatchery) {
+  restart if running
+
+  if not await toasts.show_with_button(notice, "Undo", kind: :success) { return }
+  @slot.read_again()
+  if @log == later {
+    @slot.set(earlier)
+  } else {
+    toasts.show("That wasn't undone, because the log has changed in another tab.", kind: :warning)
   }
 }

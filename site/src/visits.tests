@@ -1,6 +1,6 @@
 // Helpers for the page tests. Their clock starts on March 1, 2027.
 import json
-import test_tabs { BrowserTab, open_tab }
+import test_tabs { BrowserTab, css, open_tab }
 import time { Date }
 import ./rules/eggs { Removed }
 import ./rules/entries { Check, Entries, Hatch, Setting }
@@ -44,3 +44,16 @@ pub fn open_tray(tray: Tray) -> BrowserTab {
   add(edit log, "A1", tray)
   open_with(log, address: "/trays/4")
 }
+
+// Opens a form by its button, and types in each field that's named.
+pub fn fill(tab: BrowserTab, button: Str, fields: [(Str, Str)]) {
+  tab.click(button)
+  for (label, text) in fields { tab.type(label, text) }
+}
+
+pub fn submit(tab: BrowserTab, button: Str, fields: [(Str, Str)]) {
+  fill(tab, button, fields)
+  tab.click("Save")
+}
+
+pub fn problems(tab: BrowserTab) -> List<Text> { tab.texts(css("form .alert.danger")) }

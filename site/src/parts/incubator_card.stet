@@ -1,6 +1,7 @@
 // One incubator, with its advice and the trays that it rests on.
 import icons { Icon }
 import ../charts/drift_chart { DriftChart }
+import ../forms/opened
 import ../rules/advice
 import ../rules/hatchery { Batch, Incubator }
 import ../state
@@ -16,7 +17,14 @@ pub view IncubatorCard(incubator: Incubator) {
   <article class="card incubator" aria-label={incubator.name}>
     <header>
       <h3>{incubator.name}</h3>
-      <span class="humidity"><Icon name={icons.droplet}/>"{incubator.humidity}% humidity"</span>
+      <button
+        class="ghost"
+        aria-label="Edit {incubator.name}, {incubator.humidity}% humidity"
+        on.click={opened.open(:incubator(incubator))}
+      >
+        "{incubator.humidity}% humidity"
+        <Icon name={icons.pencil}/>
+      </button>
     </header>
     <div class="findings">
       <AdviceNote given={advice.advise(state.log, incubator.id)}/>

@@ -1,5 +1,7 @@
 // The first screen: what each incubator needs.
+import icons { Icon }
 import locale
+import ../forms/opened
 import ../layout { Layout }
 import ../parts/incubator_card { IncubatorCard }
 import ../state
@@ -19,8 +21,28 @@ view Today() at "/" in Layout {
       </p>
     </hgroup>
   </header>
+  if state.log.incubators.is_empty() { <FirstStep/> } else { <Incubators/> }
+}
+
+view FirstStep() {
+  <div class="card empty">
+    <Icon name={icons.egg}/>
+    <h2>"Begin with an incubator"</h2>
+    <p>"Then set a tray in it, and weigh the tray every few days."</p>
+    <button class="primary" on.click={opened.open(:incubator(none))}>
+      "Add your first incubator"
+    </button>
+  </div>
+}
+
+view Incubators() {
   <section aria-label="Incubators">
-    <header><h2>"Incubators"</h2></header>
+    <header>
+      <h2>"Incubators"</h2>
+      <button class="ghost" on.click={opened.open(:incubator(none))}>
+        <Icon name={icons.plus}/>"Add an incubator"
+      </button>
+    </header>
     for incubator in state.log.incubators { <IncubatorCard incubator={incubator}/> }
   </section>
 }

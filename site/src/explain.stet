@@ -1,0 +1,38 @@
+// Why something wasn't saved, and what to look at.
+import locale
+import ./rules/entries { Mistake }
+import ./rules/hatchery { Refusal }
+import ./wording { egg_count, grams, short_date }
+
+pub fn refusal(reason: Refusal) -> Text {
+  match reason {
+    :no_name => "Give it a name."
+    :no_flock => "Say which flock laid the eggs."
+    :no_incubator => "The tray's incubator has been removed. Choose another one for it."
+    :name_taken(name) => "The name {name} is already in use."
+    :in_the_future(date) => "{locale.date(date)} hasn't come yet."
+    :incubator_in_use => "This incubator still has trays. Move or transfer them first."
+    :days_out_of_order => "Candling can't be after the transfer, which has to be before the hatch."
+    :gone => "This has been changed or deleted since you opened it."
+  }
+}
+
+pub fn mistake(reason: Mistake) -> Text {
+  match reason {
+    :lighter_than_tray(date) =>
+      "The weight on {short_date(date)} has to be more than the empty tray's."
+    :not_duck_eggs(grams_each) => "That would make each egg {grams(grams_each)}. Check the count, and that the weights are in grams."
+    :too_many_removed(date, remaining) =>
+      "The tray would have only {egg_count(remaining)} to remove on {short_date(date)}."
+    :too_many_hatched(remaining) => "The tray would have only {egg_count(remaining)} to hatch."
+    :nothing_to_weigh(date) => "The tray would have no eggs to weigh on {short_date(date)}."
+    :impossible_loss(date) => "Eggs can't have gained or lost that much by {short_date(date)}. Check the weights and the counts."
+    :impossible_removal(date, weight, _) if weight <= 0 =>
+      "The tray has to be lighter after the removal on {short_date(date)} than before it."
+    :impossible_removal(date, weight, eggs) =>
+      "The {egg_count(eggs)} removed on {short_date(date)} can't weigh {grams(weight)}."
+    :before_setting(date) => "The entry on {short_date(date)} would be before the eggs were set."
+    :after_hatch(date) => "The entry on {short_date(date)} would be after the hatch."
+    :out_of_order => "The entries aren't in order of date."
+  }
+}

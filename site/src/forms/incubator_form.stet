@@ -1,0 +1,45 @@
+import ../rules/hatchery { Humidity, Incubator }
+import ../state
+import ./opened { FormDialog, close_unless }
+
+const usual_humidity = 55
+
+pub view IncubatorForm(saved: Incubator?) {
+  var name: Text = saved?.name else ""
+  var humidity: Humidity? = saved?.humidity else usual_humidity
+  var problem: Text? = none
+
+  fn save() {
+    (typed_name, percent) = (@name, @humidity else return)
+    id = saved?.id
+    @problem = close_unless(state.save("Saved {typed_name}.", (log, today) => {
+      match id {
+        some(known) => log.adjust_incubator(known, typed_name, percent, today)
+        none => _ = log.add_incubator(typed_name, percent)
+      }
+    }))
+  }
+
+  fn delete() {
+    gone = saved else return
+    @problem =
+      close_unless(state.save("Deleted {gone.name}.", (log, _) => log.remove_incubator(gone.id)))
+  }
+
+  <FormDialog
+    title={saved?.name else "New incubator"}
+    problem={edit @problem}
+    can_delete={saved is not none}
+    on.save={save()}
+    on.delete={delete()}
+  >
+    <label>"Name" <input value={edit @name} required maxlength="40"/></label>
+    <label>
+      "Relative humidity (%)"
+      <input inputmode="numeric" value={edit @humidity} required autofocus={saved is not none}/>
+    </label>
+    <p class="muted">
+      "This is a note of what the machine is set to. The page doesn't control it."
+    </p>
+  </FormDialog>
+}

@@ -1,0 +1,3 @@
+form { overflow-wrap: anywhere; }
+footer { justify-content: end; }
+.delete { margin-inline-end: auto; }

@@ -1,0 +1,54 @@
+// Which form is open, and the dialog that each of them is drawn in.
+import router
+import widgets/dialog
+import ../rules/hatchery { Incubator }
+import ../state
+
+// A form holds what it's about as that was when it opened. None stands for a new one.
+pub type Form = incubator(Incubator?)
+
+pub var current: Form? = none
+
+pub fn open(chosen: Form) {
+  state.refresh_today()
+  @current = chosen
+}
+
+pub fn close() { @current = none }
+
+// Takes what state.save returned, and passes on a problem for the form to show.
+pub fn close_unless(problem: Text?) -> Text? {
+  if problem is none { close() }
+  problem
+}
+
+task close_on_leaving {
+  restart on router.url
+
+  close()
+}
+
+// A click outside doesn't close this, so a stray touch can't lose what has been typed.
+pub view FormDialog(
+  title: Str,
+  edit problem: Text?,
+  can_delete: Bool = false,
+  children: view(),
+  on.save,
+  on.delete,
+) {
+  <dialog.AlertDialog aria-label={title} on.close={close()}>
+    <form on.submit={on.save()} on.input={@problem = none}>
+      <h2>{title}</h2>
+      children()
+      if @problem is some(reason) { <p class="alert danger" role="alert">{reason}</p> }
+      <footer>
+        if can_delete {
+          <button type="button" class="ghost danger delete" on.click={on.delete()}>"Delete"</button>
+        }
+        <button type="button" on.click={close()}>"Cancel"</button>
+        <button class="primary">"Save"</button>
+      </footer>
+    </form>
+  </dialog.AlertDialog>
+}
