@@ -60,3 +60,7 @@ main.flow > section:not(.card) { border: 0; padding-top: 0; }
 
 .legend { display: flex; flex-wrap: wrap; gap: 0.3rem 1.1rem; margin: 0; padding: 0; }
 .legend li { display: flex; align-items: center; gap: 0.4rem; margin: 0; font-size: 0.875rem; }
+
+/* A row of fields shares its width equally. */
+.fields { display: grid; grid-auto-flow: column; grid-auto-columns: minmax(0, 1fr); gap: 0.75rem; align-items: end; }
+.fields :is(input:not([type="checkbox"]), select) { width: 100%; min-width: 0; }

@@ -8,7 +8,7 @@ pub fn refusal(reason: Refusal) -> Text {
   match reason {
     :no_name => "Give it a name."
     :no_flock => "Say which flock laid the eggs."
-    :no_incubator => "The tray's incubator has been removed. Choose another one for it."
+    :no_incubator => "The tray's incubator has been deleted. Choose another one for it."
     :name_taken(name) => "The name {name} is already in use."
     :in_the_future(date) => "{locale.date(date)} hasn't come yet."
     :incubator_in_use => "This incubator still has trays. Move or transfer them first."

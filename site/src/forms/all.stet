@@ -1,10 +1,12 @@
 import ./incubator_form { IncubatorForm }
 import ./opened
+import ./tray_form { TrayForm }
 
 pub view OpenForm() {
   current = opened.current else return
 
   match current {
     :incubator(incubator) => <IncubatorForm key={incubator?.id} saved={incubator}/>
+    :tray(batch) => <TrayForm key={batch?.id} saved={batch}/>
   }
 }

@@ -1,11 +1,11 @@
 // Which form is open, and the dialog that each of them is drawn in.
 import router
 import widgets/dialog
-import ../rules/hatchery { Incubator }
+import ../rules/hatchery { Batch, Incubator }
 import ../state
 
 // A form holds what it's about as that was when it opened. None stands for a new one.
-pub type Form = incubator(Incubator?)
+pub type Form = incubator(Incubator?) | tray(Batch?)
 
 pub var current: Form? = none
 

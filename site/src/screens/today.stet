@@ -2,6 +2,7 @@
 import icons { Icon }
 import locale
 import ../forms/opened
+import ../forms/tray_form { SetTrayButton }
 import ../layout { Layout }
 import ../parts/incubator_card { IncubatorCard }
 import ../state
@@ -20,6 +21,7 @@ view Today() at "/" in Layout {
         "{wording.egg_count(@eggs)} in {@going.size.with_noun("tray", "trays")}"
       </p>
     </hgroup>
+    <SetTrayButton/>
   </header>
   if state.log.incubators.is_empty() { <FirstStep/> } else { <Incubators/> }
 }

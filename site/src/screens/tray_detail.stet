@@ -1,7 +1,9 @@
 // Everything about one tray.
+import icons { Icon }
 import locale
 import ../charts/egg_tray { EggTray }
 import ../charts/loss_chart { LossChart }
+import ../forms/opened
 import ../layout { Layout, NotFound }
 import ../parts/milestones { Milestones }
 import ../parts/standing_badge { StandingBadge }
@@ -30,6 +32,7 @@ view Details(batch: Batch) {
         if batch.tray.stage() != :finished { " · Day {batch.tray.day_of(state.today)}" }
       </p>
     </hgroup>
+    <Buttons batch={batch}/>
   </header>
   <div class="columns">
     <Moisture tray={batch.tray}/>
@@ -39,6 +42,14 @@ view Details(batch: Batch) {
     </article>
   </div>
   <div class="card"><Milestones plan={state.plan} tray={batch.tray}/></div>
+}
+
+view Buttons(batch: Batch) {
+  <div class="row">
+    <button class="ghost" on.click={opened.open(:tray(batch))}>
+      <Icon name={icons.pencil}/>"Edit tray"
+    </button>
+  </div>
 }
 
 view Moisture(tray: Tray) {

@@ -1,0 +1,119 @@
+// Sets a new tray, or corrects how one was set.
+import icons { Icon }
+import router
+import text_search
+import time { Date }
+import widgets/combobox
+import ../rules/eggs { EggCount }
+import ../rules/entries { Setting, Tare }
+import ../rules/hatchery { Batch, Label }
+import ../rules/moisture { Grams }
+import ../state
+import ./opened { FormDialog, close_unless }
+
+pub view SetTrayButton() {
+  if not state.log.incubators.is_empty() {
+    <button class="primary" on.click={opened.open(:tray(none))}>
+      <Icon name={icons.plus}/>"Set a tray"
+    </button>
+  }
+}
+
+pub view TrayForm(saved: Batch?) {
+  var name: Text = saved?.label.name else ""
+  var flock: Text = saved?.label.flock else ""
+  var incubator: Int? = saved?.label.incubator else state.log.incubators.first()?.id
+  var date: Date? = saved?.tray.entries.setting.date else state.today
+  var eggs: EggCount? = saved?.tray.entries.setting.eggs
+  var weight: Grams? = saved?.tray.entries.setting.weight
+
+  // A hatchery's trays are mostly alike, so a new one starts with the last one's empty weight.
+  var tare: Tare? = (saved else state.log.batches.last())?.tray.entries.setting.tare
+  var problem: Text? = none
+
+  fn typed_setting() -> Setting? {
+    Setting { date: try @date, eggs: try @eggs, tare: try @tare, weight: try @weight }
+  }
+
+  fn save() {
+    setting = typed_setting() else return
+    label = Label { name: @name, flock: @flock, incubator: @incubator else return }
+    id = saved?.id
+    @problem = close_unless(state.save("Saved tray {label.name}.", (log, today) => {
+      match id {
+        none => _ = log.set_tray(label, setting, today)
+        some(known) => log.change_tray(known, today, (labeled, written) => {
+          labeled = label
+          written.setting = setting
+        })
+      }
+    }))
+  }
+
+  fn delete() {
+    gone = copy (saved else return)
+    @problem = close_unless(
+      state.save("Deleted tray {gone.label.name}.", (log, _) => log.remove_tray(gone.id))
+    )
+    router.replace("/trays")
+  }
+
+  <FormDialog
+    title={saved.map(batch => "Edit tray {batch.label.name}") else "Set a new tray"}
+    problem={edit @problem}
+    can_delete={saved is not none}
+    on.save={save()}
+    on.delete={delete()}
+  >
+    <div class="fields">
+      <label>"Tray name" <input value={edit @name} required maxlength="16"/></label>
+      <FlockField flock={edit @flock}/>
+    </div>
+    <div class="fields">
+      <IncubatorField chosen={edit @incubator}/>
+      <label>"Date set" <input type="date" value={edit @date} required/></label>
+    </div>
+    <div class="fields">
+      <label>"Eggs set" <input inputmode="numeric" value={edit @eggs} required/></label>
+      <label>"Empty tray (g)" <input inputmode="numeric" value={edit @tare} required/></label>
+      <label>"With eggs (g)" <input inputmode="numeric" value={edit @weight} required/></label>
+    </div>
+    <p class="muted">
+      if typed_setting() is some(setting) and setting.weight > setting.tare {
+        "That's {(F64(setting.weight - setting.tare) / F64(setting.eggs)).to_fixed(1)} g for each egg."
+      } else {
+        "If you zero the scale with an empty tray on it, enter 0 for the empty tray."
+      }
+    </p>
+  </FormDialog>
+}
+
+view FlockField(edit flock: Text) {
+  <label>
+    "Parent flock"
+    <combobox.Combobox
+      text={@flock}
+      options={state.log.flock_names().filter(name => text_search.contains(name, @flock))}
+      required
+      maxlength="40"
+      on.input={@flock = value}
+      on.pick={@flock = value}
+    >
+      view row(name) { {name} }
+    </combobox.Combobox>
+  </label>
+}
+
+view IncubatorField(edit chosen: Int?) {
+  <label>
+    "Incubator"
+    <select value={edit @chosen}>
+      for incubator in state.log.incubators {
+        <option value="{incubator.id}">{incubator.name}</option>
+      }
+      if @chosen is some(id) and state.log.incubator(id) is none {
+        <option value="{id}">"One that was deleted"</option>
+      }
+    </select>
+  </label>
+}

@@ -1,0 +1,70 @@
+import test_tabs { css, role }
+import ../rules/examples { three_incubators }
+import ../visits { candled, fill, open_tray, open_with, problems, submit }
+
+with test_tabs
+
+const new_tray: [(Str, Str)] = [
+  ("Tray name", "B1"),
+  ("Parent flock", "Khaki"),
+  ("Incubator", "Right"),
+  ("Eggs set", "80"),
+  ("Empty tray (g)", "600"),
+  ("With eggs (g)", "5840"),
+]
+
+test "a tray is set in the chosen incubator" {
+  tab = open_with(three_incubators())
+  fill(tab, "Set a tray", new_tray)
+  expect tab.is_visible("That's 65.5 g for each egg.")
+  tab.click("Save")
+  expect tab.texts(css("[aria-label=Right] .tray-row"))
+    == ["B1 Khaki Day 0 · 80 eggs Not weighed yet"]
+}
+
+test "the next tray is offered the same flock and empty weight" {
+  tab = open_with(three_incubators())
+  submit(tab, "Set a tray", new_tray)
+  fill(tab, "Set a tray", [("Parent flock", "kh")])
+  tab.click(role(:option, "Khaki"))
+  expect tab.value("Parent flock") == "Khaki" and tab.value("Empty tray (g)") == "600"
+  expect tab.value("Tray name") == "" and tab.value("With eggs (g)") == ""
+}
+
+test "a slip is explained, and the form keeps what was typed" {
+  tab = open_with(three_incubators())
+  submit(tab, "Set a tray", new_tray + [("Date set", "2570-03-01"), ("Eggs set", "8")])
+  expect problems(tab) == ["Mar 1, 2570 hasn't come yet."]
+  tab.type("Date set", "2027-02-27")
+  expect problems(tab) == []
+  tab.click("Save")
+  expect problems(tab)[0].starts_with("That would make each egg 655 g.")
+  tab.type("Eggs set", "80")
+  tab.click("Save")
+  expect tab.is_visible("Day 2 · 80 eggs")
+}
+
+test "a half-filled form isn't saved" {
+  tab = open_with(three_incubators())
+  submit(tab, "Set a tray", new_tray[..4])
+  expect tab.count(css("dialog")) == 1 and tab.count(css(".tray-row")) == 0
+}
+
+test "a correction to the setting reaches the later figures, unless they'd no longer add up" {
+  tab = open_tray(candled(12))
+  submit(tab, "Edit tray", [("Eggs set", "99"), ("With eggs (g)", "7426")])
+  expect tab.texts(css(".sum")) == ["99 set = 89 remaining + 10 removed + 0 hatched"]
+  expect tab.texts(css(".latest b")) == ["5.0%", "5.0%"]  // 6,580 g is 95% of 6,926 g.
+
+  submit(tab, "Edit tray", [("Eggs set", "9")])
+  expect problems(tab) == ["The tray would have only 9 eggs to remove on Feb 27."]
+}
+
+test "a deleted tray can be brought back" {
+  tab = open_tray(candled(12))
+  tab.click("Edit tray")
+  tab.click("Delete")
+  expect tab.is_visible("No trays have been set yet.")
+  tab.click("Undo")
+  expect tab.texts(css("tbody tr")) == ["A1 Pekin Left Feb 17, 2027 100 90 10 0 6.0%"]
+}
