@@ -11,7 +11,7 @@ pub type Percent = Decimal(1)
 
 // Shares of an egg's first weight are in billionths, so that rounding doesn't build up.
 pub const whole = 1_000_000_000
-const tenth_of_a_percent = whole / 1000
+pub const tenth_of_a_percent = whole / 1000
 
 // No egg loses 40% of its weight in an incubator, or gains 5%. Such a weight was mistyped.
 pub type Share = Int where 600_000_000 <= it <= 1_050_000_000
@@ -53,16 +53,13 @@ pub fn Reading.next(self, weighing: Weighing) -> Reading? {
     next.kept == @kept * weighing.grams / @weighing.grams
   }
 
-  if weighing.day == @weighing.day and weighing.eggs < @weighing.eggs {
-    return Reading { weighing, kept: @kept }
-  }
+  if is_reweighing(@weighing, weighing) { return Reading { weighing, kept: @kept } }
 
   kept = @kept * (weighing.grams * @weighing.eggs) / (@weighing.grams * weighing.eggs)
   Reading { weighing, kept: try Share.of(kept) }
 }
 
-// Whether eggs left between these two weighings with their own weight unknown. They're then taken
-// to have weighed the same as the rest.
-pub fn assumes_average_eggs(earlier: Weighing, later: Weighing) -> Bool {
-  later.eggs < earlier.eggs and later.day != earlier.day
+// Whether these are one day's weights, with and without some eggs that were removed.
+pub fn is_reweighing(earlier: Weighing, later: Weighing) -> Bool {
+  later.day == earlier.day and later.eggs < earlier.eggs
 }

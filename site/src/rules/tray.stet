@@ -134,7 +134,7 @@ fn next_reading(
 
   // A weight that's only a new starting point shows no loss, so a slip in it has to be caught here.
   (grams_out, eggs_out) = (last.weighing.grams - weighing.grams, last.weighing.eggs - eggs)
-  is_reweighed = weighing.day == last.day() and eggs_out > 0
+  is_reweighed = moisture.is_reweighing(last.weighing, weighing)
   if is_reweighed and not (0 < grams_out <= eggs_out * heaviest_egg) {
     fail Mistake.impossible_removal(date, grams_out, eggs_out)
   }
@@ -160,9 +160,11 @@ pub fn Tray.day_of(self, date: Date) -> Int { @entries.setting.day_of(date) }
 
 pub fn Tray.latest(self) -> Reading { @points[@points.size - 1].reading }
 
-// The position among `points` of a check's first weight, if it has one.
-pub fn Tray.point_of(self, position: Size) -> Size? {
-  @points.find_where(point => point.source == :before(position) or point.source == :after(position))
+// The positions among `points` of a check's weights, of which it has up to two.
+pub fn Tray.points_of(self, position: Size) -> List<Size> {
+  [Source.before(position), Source.after(position)].filter_map(
+    source => @points.find_where(point => point.source == source)
+  )
 }
 
 // Only the entries are saved, so a tray that's loaded has been through the same rules.

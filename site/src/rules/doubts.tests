@@ -1,0 +1,27 @@
+import ./eggs { Removed }
+import ./entries { Check }
+import ./examples { day, tray_with }
+
+fn about(check: Check) -> List<Doubt> { about_check(program.common_duck, tray_with([check]), 0) }
+
+test "ordinary drying isn't doubted, even if it's off target" {
+  expect about(Check { date: day(10), before: each(7010, 7150, 7500) }) == []
+}
+
+test "a tray that's short of eggs is doubted" {
+  // On target, the tray would weigh 7,360 g on day 4, and each egg 68.6 g.
+  expect about(Check { date: day(4), before: 7154 }) == [:eggs_missing(3)]
+  expect about(Check { date: day(0), before: 7430 }) == [:eggs_missing(1)]
+  expect about(Check { date: day(0), before: 7495 }) == []
+}
+
+test "a gain is doubted" {
+  expect about(Check { date: day(4), before: 7570 }) == [:gained]
+}
+
+test "a removal that weighs more or less than its count is doubted" {
+  candling = Check { date: day(4), before: 7360, removed: Removed { dead: 2 } }
+  expect about(Check { ..candling, after: 7210 }) == []
+  expect about(Check { ..candling, after: 7154 }) == [:odd_removal(103, 68)]
+  expect about(Check { ..candling, after: 7292 }) == [:odd_removal(34, 68)]
+}
