@@ -4,6 +4,9 @@ import time { Date }
 import ./rules/hatchery { Batch, Hatchery }
 import ./rules/moisture { Percent }
 
+pub const assumed_average =
+  "Without both weights, the removed eggs are taken to have been of average weight."
+
 pub fn short_date(date: Date) -> Text { locale.date(date, :month_and_day) }
 
 pub fn egg_count(count: Int) -> Text { count.with_noun("egg", "eggs") }

@@ -42,6 +42,11 @@ pub type Mistake =
 // The tray's age in days. It's 0 on the day that it was set.
 pub fn Setting.day_of(self, date: Date) -> Int { time.days_between(@date, date) }
 
+// How many eggs the check at this position found on the tray.
+pub fn Entries.eggs_before(self, position: Size) -> Int {
+  @setting.eggs - @checks[..position].sum(check => check.removed.total())
+}
+
 pub fn Entries.dates(self) -> List<Date> {
   var dates = @checks.map(check => check.date)
   dates.push(@setting.date)

@@ -5,6 +5,7 @@ import ../charts/egg_tray { EggTray }
 import ../charts/loss_chart { LossChart }
 import ../forms/opened
 import ../layout { Layout, NotFound }
+import ../parts/history { History }
 import ../parts/milestones { Milestones }
 import ../parts/standing_badge { StandingBadge }
 import ../rules/advice
@@ -42,6 +43,10 @@ view Details(batch: Batch) {
     </article>
   </div>
   <div class="card"><Milestones plan={state.plan} tray={batch.tray}/></div>
+  <article class="card stack">
+    <h2>"Entries"</h2>
+    <History batch={batch}/>
+  </article>
 }
 
 view Buttons(batch: Batch) {

@@ -1,0 +1,131 @@
+// Everything that has been written down about one tray, as a table.
+import fields
+import time { Date }
+import extra/data_table { column }
+import ../rules/entries { Check }
+import ../rules/findings
+import ../rules/hatchery { Batch }
+import ../rules/program { Program, Standing }
+import ../rules/tray { Tray }
+import ../state
+import ../wording { grams }
+
+pub data Line {
+  id: Text,
+  date: Date,
+  entry: Text,
+  weight: Text = "–",
+  removed: Text = "–",
+  eggs_left: Text = "–",
+  per_egg: Text = "–",
+  loss: Text = "–",
+  target: Text = "–",
+  standing: Standing? = none,
+  assumes_average: Bool = false,
+}
+
+pub Line is fields.Fields
+
+fn lines_of(plan: Program, tray: Tray) -> List<Line> {
+  var lines: List<Line> = [setting_line(tray)]
+  for position in 0..tray.entries.checks.size { lines.push(check_line(plan, tray, position)) }
+
+  if tray.entries.transfer is some(date) {
+    lines.push(Line { id: "transfer", date, entry: "Transfer" })
+  }
+
+  if tray.entries.hatch is some(hatch) {
+    lines.push(Line {
+      id: "hatch",
+      date: hatch.date,
+      entry: "Hatch of {hatch.ducklings}",
+      removed: "{tray.tally.unhatched} didn't hatch",
+      eggs_left: "{tray.tally.remaining}",
+    })
+  }
+
+  lines.sorted_by(line => line.date)
+}
+
+fn setting_line(tray: Tray) -> Line {
+  setting = tray.entries.setting
+  Line {
+    id: "setting",
+    date: setting.date,
+    entry: "Setting",
+    weight: grams(setting.weight),
+    eggs_left: "{setting.eggs}",
+    per_egg: egg_weight(tray.points[0].reading.weighing.grams_per_egg()),
+  }
+}
+
+fn check_line(plan: Program, tray: Tray, position: Size) -> Line {
+  check = tray.entries.checks[position]
+  found = findings.of_check(plan, tray, position)
+  Line {
+    id: "check-{position}",
+    date: check.date,
+    entry: name_of(check),
+    weight: weights_of(check),
+    removed: removals_of(check),
+    eggs_left: "{found.eggs_left}",
+    per_egg: egg_weight(found.grams_per_egg),
+    loss: wording.percent(found.comparison?.loss),
+    target: wording.percent(found.comparison?.target),
+    standing: found.comparison?.standing,
+    assumes_average: found.assumes_average,
+  }
+}
+
+fn egg_weight(weight: F64?) -> Text { weight.map(known => "{known.to_fixed(1)} g") else "–" }
+
+fn name_of(check: Check) -> Text {
+  if check.is_candled { return "Candling" }
+  if check.removed.total() > 0 { "Removal" } else { "Weighing" }
+}
+
+fn weights_of(check: Check) -> Text {
+  match (check.before, check.after) {
+    (some(before), some(after)) => "{before.with_commas()} → {grams(after)}"
+    (some(before), none) => grams(before)
+    (none, some(after)) => "→ {grams(after)}"
+    (none, none) => "–"
+  }
+}
+
+fn removals_of(check: Check) -> Text {
+  removed = check.removed
+  if removed.total() == 0 { return "–" }
+
+  kinds = [(removed.infertile, "infertile"), (removed.dead, "dead"), (removed.cracked, "cracked")]
+  kinds.filter(((count, _)) => count > 0).map(((count, kind)) => "{count} {kind}").join(", ")
+}
+
+pub view History(batch: Batch) {
+  live lines = lines_of(state.plan, batch.tray)
+  live columns = [
+    column("date", "Date"),
+    column("entry", "Entry", sortable: false),
+    column("removed", "Removed", sortable: false),
+    column("weight", "Tray weight", sortable: false, numeric: true),
+    column("eggs_left", "Eggs left", sortable: false, numeric: true),
+    column("per_egg", "Per egg", sortable: false, numeric: true),
+    column("loss", "Loss", sortable: false, numeric: true),
+    column("target", "Target", sortable: false, numeric: true),
+  ]
+  live table = data_table.table(@lines, line => line.id, @columns, is_paged: false)
+
+  <data_table.Table table={@table} label="Entries" cards={false} class="pin-first">
+    view cell(line, field) {
+      match field {
+        "date" => "{wording.short_date(line.date)}, day {batch.tray.day_of(line.date)}"
+        "removed" if line.assumes_average => "{line.removed} *"
+        "loss" => <b class="toned" data-standing={line.standing}>{line.loss}</b>
+        else => "{@table.cell_text(line, field)}"
+      }
+    }
+  </data_table.Table>
+  if @lines.any(line => line.assumes_average) {
+    <p class="muted">"* {wording.assumed_average}"</p>
+  }
+}
