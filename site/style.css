@@ -64,3 +64,7 @@ main.flow > section:not(.card) { border: 0; padding-top: 0; }
 /* A row of fields shares its width equally. */
 .fields { display: grid; grid-auto-flow: column; grid-auto-columns: minmax(0, 1fr); gap: 0.75rem; align-items: end; }
 .fields :is(input:not([type="checkbox"]), select) { width: 100%; min-width: 0; }
+
+/* This is what a form's entries would come to. */
+.preview { padding: 0.7rem 0.9rem; border-radius: var(--radius); background: var(--secondary); }
+.preview .row { justify-content: space-between; }

@@ -4,8 +4,8 @@ import storage
 import time { Date }
 import widgets/toasts
 import ./explain
-import ./rules/entries { Mistake }
-import ./rules/hatchery { Hatchery, Refusal }
+import ./rules/entries { Entries, Mistake }
+import ./rules/hatchery { Batch, Hatchery, Refusal }
 import ./sample
 
 pub var today = local_today()
@@ -46,6 +46,12 @@ pub fn save(notice: Str, change: pure fn(edit Hatchery, Date) fails Refusal | Mi
 
   offer_undo(notice, earlier, @log)
   none
+}
+
+pub fn save_entries(batch: Batch, done: Str, change: pure fn(edit Entries) fails Refusal) -> Text? {
+  save("{done} for tray {batch.label.name}.", (saved, date) => {
+    saved.change_tray(batch.id, date, (_, written) => change(edit written))
+  })
 }
 
 // Only the latest change can be undone, and not if that would erase another tab's work too.

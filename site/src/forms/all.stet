@@ -1,3 +1,4 @@
+import ./check_form { CheckForm }
 import ./incubator_form { IncubatorForm }
 import ./opened
 import ./tray_form { TrayForm }
@@ -8,5 +9,6 @@ pub view OpenForm() {
   match current {
     :incubator(incubator) => <IncubatorForm key={incubator?.id} saved={incubator}/>
     :tray(batch) => <TrayForm key={batch?.id} saved={batch}/>
+    :check(batch, visit) => <CheckForm key={batch.id} batch={batch} visit={visit}/>
   }
 }

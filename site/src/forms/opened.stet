@@ -5,7 +5,8 @@ import ../rules/hatchery { Batch, Incubator }
 import ../state
 
 // A form holds what it's about as that was when it opened. None stands for a new one.
-pub type Form = incubator(Incubator?) | tray(Batch?)
+pub type Form = incubator(Incubator?) | tray(Batch?) | check(Batch, Visit)
+pub type Visit = weighing | candling | correction(position: Size)
 
 pub var current: Form? = none
 

@@ -1,7 +1,9 @@
 // Everything that has been written down about one tray, as a table.
 import fields
+import icons { Icon }
 import time { Date }
 import extra/data_table { column }
+import ../forms/opened { Form }
 import ../rules/entries { Check }
 import ../rules/findings
 import ../rules/hatchery { Batch }
@@ -10,8 +12,11 @@ import ../rules/tray { Tray }
 import ../state
 import ../wording { grams }
 
+pub type Kind = setting | check | transfer | hatch
+
+// `position` is a check's place among the tray's checks.
 pub data Line {
-  id: Text,
+  kind: Kind,
   date: Date,
   entry: Text,
   weight: Text = "–",
@@ -22,6 +27,7 @@ pub data Line {
   target: Text = "–",
   standing: Standing? = none,
   assumes_average: Bool = false,
+  position: Size = 0,
 }
 
 pub Line is fields.Fields
@@ -31,12 +37,12 @@ fn lines_of(plan: Program, tray: Tray) -> List<Line> {
   for position in 0..tray.entries.checks.size { lines.push(check_line(plan, tray, position)) }
 
   if tray.entries.transfer is some(date) {
-    lines.push(Line { id: "transfer", date, entry: "Transfer" })
+    lines.push(Line { kind: :transfer, date, entry: "Transfer" })
   }
 
   if tray.entries.hatch is some(hatch) {
     lines.push(Line {
-      id: "hatch",
+      kind: :hatch,
       date: hatch.date,
       entry: "Hatch of {hatch.ducklings}",
       removed: "{tray.tally.unhatched} didn't hatch",
@@ -50,7 +56,7 @@ fn lines_of(plan: Program, tray: Tray) -> List<Line> {
 fn setting_line(tray: Tray) -> Line {
   setting = tray.entries.setting
   Line {
-    id: "setting",
+    kind: :setting,
     date: setting.date,
     entry: "Setting",
     weight: grams(setting.weight),
@@ -63,7 +69,8 @@ fn check_line(plan: Program, tray: Tray, position: Size) -> Line {
   check = tray.entries.checks[position]
   found = findings.of_check(plan, tray, position)
   Line {
-    id: "check-{position}",
+    kind: :check,
+    position,
     date: check.date,
     entry: name_of(check),
     weight: weights_of(check),
@@ -112,8 +119,10 @@ pub view History(batch: Batch) {
     column("per_egg", "Per egg", sortable: false, numeric: true),
     column("loss", "Loss", sortable: false, numeric: true),
     column("target", "Target", sortable: false, numeric: true),
+    data_table.actions_column("Edit"),
   ]
-  live table = data_table.table(@lines, line => line.id, @columns, is_paged: false)
+  live table =
+    data_table.table(@lines, line => "{line.kind.name}-{line.position}", @columns, is_paged: false)
 
   <data_table.Table table={@table} label="Entries" cards={false} class="pin-first">
     view cell(line, field) {
@@ -121,6 +130,7 @@ pub view History(batch: Batch) {
         "date" => "{wording.short_date(line.date)}, day {batch.tray.day_of(line.date)}"
         "removed" if line.assumes_average => "{line.removed} *"
         "loss" => <b class="toned" data-standing={line.standing}>{line.loss}</b>
+        "actions" => <EditButton batch={batch} line={line}/>
         else => "{@table.cell_text(line, field)}"
       }
     }
@@ -128,4 +138,20 @@ pub view History(batch: Batch) {
   if @lines.any(line => line.assumes_average) {
     <p class="muted">"* {wording.assumed_average}"</p>
   }
+}
+
+view EditButton(batch: Batch, line: Line) {
+  chosen: Form = match line.kind {
+    :setting => :tray(batch)
+    :check => :check(batch, :correction(line.position))
+    :transfer | :hatch => return
+  }
+
+  <button
+    class="ghost icon small"
+    aria-label="Edit {line.entry} on {wording.short_date(line.date)}"
+    on.click={opened.open(chosen)}
+  >
+    <Icon name={icons.pencil}/>
+  </button>
 }

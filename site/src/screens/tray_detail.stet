@@ -54,6 +54,10 @@ view Buttons(batch: Batch) {
     <button class="ghost" on.click={opened.open(:tray(batch))}>
       <Icon name={icons.pencil}/>"Edit tray"
     </button>
+    if batch.tray.stage() != :finished {
+      <button on.click={opened.open(:check(batch, :candling))}>"Candle"</button>
+      <button class="primary" on.click={opened.open(:check(batch, :weighing))}>"Weigh"</button>
+    }
   </div>
 }
 

@@ -1,0 +1,2 @@
+.candled { margin-bottom: 0.5rem; }
+legend { color: var(--primary-text); font-weight: 700; }

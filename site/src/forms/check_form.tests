@@ -1,0 +1,100 @@
+import test_tabs { css, open_tab }
+import ../visits { aged, candled, fill, open_tray, problems, submit }
+
+with test_tabs
+
+const vouch = "I've checked, and these numbers are right"
+
+test "taking out ten heavy eggs leaves the loss where it was" {
+  tab = open_tray(aged(10))
+  fill(tab, "Candle", [("Tray weight (g)", "7150")])
+  expect tab.texts(css(".preview")) == ["5.0% lost · target 5.0% · 100 eggs left On target"]
+  tab.type("Infertile", "7")
+  tab.type("Dead", "2")
+  tab.type("Cracked", "1")
+  expect tab.is_visible(wording.assumed_average)
+  tab.type("Weight afterward (g)", "6350")
+  expect tab.texts(css(".preview")) == ["5.0% lost · target 5.0% · 90 eggs left On target"]
+
+  tab.click("Save")
+  tab.reload()
+  expect tab.texts(css(".latest")) == ["5.0% per egg by day 10, against a target of 5.0%"]
+  expect tab.texts(css(".legend li")) == ["90 remaining", "2 dead", "1 cracked", "7 infertile"]
+  expect tab.texts(css(".milestones li"))[0] == "Candle done Due Feb 26 · day 7"
+}
+
+test "eggs that left unrecorded are questioned, and the advice for it works" {
+  tab = open_tray(aged(4))
+  submit(tab, "Weigh", [("Tray weight (g)", "7154")])
+  expect tab.has_text(css(".alert.warning"), "about 3 eggs lighter")
+  expect problems(tab) == ["Check the tray, and then tick the box above."]
+
+  tab.type("Cracked", "3")
+  tab.type("Tray weight (g)", "")
+  tab.type("Weight afterward (g)", "7154")
+  tab.click("Save")
+  expect tab.texts(css(".latest b")) == ["2.0%", "2.0%"]
+}
+
+test "a doubted weight is saved once it's vouched for, and an edit takes the tick away" {
+  tab = open_tray(aged(4))
+  fill(tab, "Weigh", [("Tray weight (g)", "7154")])
+  tab.click(vouch)
+  tab.type("Tray weight (g)", "7150")
+  expect not tab.is_checked(vouch)
+  tab.click(vouch)
+  tab.click("Save")
+  expect tab.texts(css(".latest b")) == ["5.0%", "2.0%"]
+}
+
+test "a check that can't be true isn't saved" {
+  tab = open_tray(candled(12))
+  submit(tab, "Weigh", [])
+  expect problems(tab) == ["Enter a weight, or the eggs that you removed."]
+  tab.type("Dead", "91")
+  tab.click("Save")
+  expect problems(tab) == ["The tray would have only 90 eggs to remove on Mar 1."]
+
+  tab.type("Tray weight (g)", "6240")
+  tab.type("Dead", "-1")
+  tab.click("Save")
+  tab.click("Cancel")
+  expect tab.texts(css(".latest")) == ["6.0% per egg by day 10, against a target of 5.0%"]
+}
+
+test "a second weight goes when the removal that it was for is cleared" {
+  tab = open_tray(aged(10))
+  submit(tab, "Weigh", [
+    ("Tray weight (g)", "7150"),
+    ("Dead", "2"),
+    ("Weight afterward (g)", "7017"),
+    ("Dead", ""),
+  ])
+  expect tab.texts(css(".latest b")) == ["5.0%", "5.0%"]
+}
+
+test "a check that's dated earlier has the eggs of that day" {
+  tab = open_tray(candled(12))
+  tab.click("Weigh")
+  expect tab.is_visible("1. Weigh it as you found it, with 90 eggs")
+  tab.type("Date", "2027-02-21")
+  tab.type("Tray weight (g)", "7360")
+  expect tab.texts(css(".preview")) == ["2.0% lost · target 2.0% · 100 eggs left On target"]
+}
+
+test "an entry can be corrected, and then deleted" {
+  tab = open_tray(candled(12))
+  submit(tab, "Edit Candling on Feb 27", [("Dead", "5")])
+  expect tab.texts(css(".sum")) == ["100 set = 88 remaining + 12 removed + 0 hatched"]
+  tab.click("Edit Candling on Feb 27")
+  tab.click("Delete")
+  expect tab.texts(css(".sum")) == ["100 set = 100 remaining + 0 removed + 0 hatched"]
+}
+
+test "a correction doesn't land on an entry that another tab has put in its place" {
+  first = open_tray(candled(12))
+  fill(first, "Edit Candling on Feb 27", [("Dead", "5")])
+  submit(open_tab("/trays/4"), "Weigh", [("Date", "2027-02-21"), ("Tray weight (g)", "7360")])
+  first.click("Save")
+  expect problems(first) == ["This has been changed or deleted since you opened it."]
+}

@@ -1,0 +1,50 @@
+// What a check would show, while it's still being typed.
+import ../parts/standing_badge { StandingBadge }
+import ../rules/doubts { Doubt }
+import ../rules/entries { Entries }
+import ../rules/findings { Finding }
+import ../rules/program { Program }
+import ../rules/tray { Tray }
+import ../wording { egg_count, grams }
+
+pub data Preview { finding: Finding, doubts: List<Doubt> }
+
+// This is none for entries that would be refused. The reason waits for Save, since every weight is
+// impossible until its last digit has been typed.
+pub fn of(plan: Program, written: Entries, position: Size) -> Preview? {
+  tried = Tray(written) catch _ { return none }
+  Preview {
+    finding: findings.of_check(plan, tried, position),
+    doubts: doubts.about_check(plan, tried, position),
+  }
+}
+
+fn question(doubt: Doubt) -> Text {
+  match doubt {
+    :eggs_missing(count) => "The tray is about {egg_count(count)} lighter than expected. If eggs are already gone, count them in step 2, and move this weight to step 3."
+    :gained => "The eggs have gained weight. Is this the right tray?"
+    :odd_removal(grams_each, usual) => "The removed eggs come to {grams(grams_each)} each, but this tray's are about {grams(usual)}. Is the count right?"
+  }
+}
+
+pub view CheckPreview(preview: Preview, is_confirmed: Bool, on.confirm: Bool) {
+  <div class="preview" role="status">
+    <div class="row">
+      <span>
+        if preview.finding.comparison is some(found) {
+          <b>"{found.loss}% lost"</b>" · target {found.target}% · "
+        }
+        "{egg_count(preview.finding.eggs_left)} left"
+      </span>
+      if preview.finding.comparison is some(found) { <StandingBadge standing={found.standing}/> }
+    </div>
+    if preview.finding.assumes_average { <small class="muted">{wording.assumed_average}</small> }
+  </div>
+  if not preview.doubts.is_empty() {
+    <p class="alert warning">{preview.doubts.map(question).join(" ")}</p>
+    <label>
+      <input type="checkbox" checked={is_confirmed} on.change={on.confirm(checked)}/>
+      "I've checked, and these numbers are right"
+    </label>
+  }
+}
