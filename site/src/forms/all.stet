@@ -1,4 +1,5 @@
 import ./check_form { CheckForm }
+import ./hatch_forms { HatchForm, TransferForm }
 import ./incubator_form { IncubatorForm }
 import ./opened
 import ./tray_form { TrayForm }
@@ -10,5 +11,7 @@ pub view OpenForm() {
     :incubator(incubator) => <IncubatorForm key={incubator?.id} saved={incubator}/>
     :tray(batch) => <TrayForm key={batch?.id} saved={batch}/>
     :check(batch, visit) => <CheckForm key={batch.id} batch={batch} visit={visit}/>
+    :transfer(batch) => <TransferForm key={batch.id} batch={batch}/>
+    :hatch(batch) => <HatchForm key={batch.id} batch={batch}/>
   }
 }

@@ -2,10 +2,17 @@
 import router
 import widgets/dialog
 import ../rules/hatchery { Batch, Incubator }
+import ../rules/schedule { Work }
 import ../state
 
 // A form holds what it's about as that was when it opened. None stands for a new one.
-pub type Form = incubator(Incubator?) | tray(Batch?) | check(Batch, Visit)
+pub type Form =
+  | incubator(Incubator?)
+  | tray(Batch?)
+  | check(Batch, Visit)
+  | transfer(Batch)
+  | hatch(Batch)
+
 pub type Visit = weighing | candling | correction(position: Size)
 
 pub var current: Form? = none
@@ -13,6 +20,15 @@ pub var current: Form? = none
 pub fn open(chosen: Form) {
   state.refresh_today()
   @current = chosen
+}
+
+pub fn begin(work: Work, batch: Batch) {
+  open(match work {
+    :weigh => :check(batch, :weighing)
+    :candle => :check(batch, :candling)
+    :transfer => :transfer(batch)
+    :hatch => :hatch(batch)
+  })
 }
 
 pub fn close() { @current = none }

@@ -144,7 +144,8 @@ view EditButton(batch: Batch, line: Line) {
   chosen: Form = match line.kind {
     :setting => :tray(batch)
     :check => :check(batch, :correction(line.position))
-    :transfer | :hatch => return
+    :transfer => :transfer(batch)
+    :hatch => :hatch(batch)
   }
 
   <button

@@ -10,7 +10,8 @@ import ../parts/milestones { Milestones }
 import ../parts/standing_badge { StandingBadge }
 import ../rules/advice
 import ../rules/hatchery { Batch }
-import ../rules/tray { Tray }
+import ../rules/schedule { Work }
+import ../rules/tray { Stage, Tray }
 import ../state
 import ../wording
 
@@ -49,14 +50,23 @@ view Details(batch: Batch) {
   </article>
 }
 
+table is_offered(stage: Stage, work: Work) -> Bool {
+  :finished   | _         => false
+  :in_hatcher | :transfer => false
+  _           | _         => true
+}
+
 view Buttons(batch: Batch) {
+  live next = schedule.jobs_for(state.plan, batch, state.today).first()?.work
+
   <div class="row">
     <button class="ghost" on.click={opened.open(:tray(batch))}>
       <Icon name={icons.pencil}/>"Edit tray"
     </button>
-    if batch.tray.stage() != :finished {
-      <button on.click={opened.open(:check(batch, :candling))}>"Candle"</button>
-      <button class="primary" on.click={opened.open(:check(batch, :weighing))}>"Weigh"</button>
+    for work in Work.all if is_offered(batch.tray.stage(), work) {
+      <button class.primary={@next == work} on.click={opened.begin(work, batch)}>
+        {work.verb}
+      </button>
     }
   </div>
 }

@@ -1,0 +1,38 @@
+import test_tabs { css }
+import ../rules/entries { Hatch }
+import ../visits { candled, days_ago, open_tray, problems, submit }
+
+with test_tabs
+
+test "a tray is transferred, and hatches no more ducklings than it has eggs" {
+  tab = open_tray(candled(28))
+  submit(tab, "Transfer", [("Moved to the hatcher on", "2027-02-26")])
+  expect tab.has_text(css("hgroup p"), "Hatcher")
+
+  submit(tab, "Hatch", [("Ducklings", "91")])
+  expect problems(tab) == ["The tray would have only 90 eggs to hatch."]
+  tab.type("Ducklings", "81")
+  expect tab.texts(css(".preview"))
+    == ["81.0% of the eggs set. That leaves 9 eggs to remove as unhatched."]
+  tab.click("Save")
+  expect tab.texts(css(".sum")) == ["100 set = 0 remaining + 19 removed + 81 hatched"]
+}
+
+test "an old removal can't be raised to take eggs that went on to hatch" {
+  tab = open_tray(candled(28, hatch: Hatch { date: days_ago(0), ducklings: 90 }))
+  submit(tab, "Edit Candling on Feb 11", [("Dead", "4")])
+  expect problems(tab) == ["The tray would have only 89 eggs to hatch."]
+}
+
+test "a hatch and a transfer can be taken back" {
+  tab = open_tray(candled(28))
+  submit(tab, "Transfer", [])
+  submit(tab, "Hatch", [("Ducklings", "0")])
+  for button in ["Edit Hatch of 0 on Mar 1", "Edit Transfer on Mar 1"] {
+    tab.click(button)
+    tab.click("Delete")
+  }
+
+  expect tab.texts(css(".sum")) == ["100 set = 90 remaining + 10 removed + 0 hatched"]
+  expect tab.has_text(css("hgroup p"), "Left")
+}
