@@ -1,10 +1,12 @@
-// The first screen: what each incubator needs.
+// The first screen: the work that's due, and what each incubator needs.
 import icons { Icon }
 import locale
 import ../forms/opened
 import ../forms/tray_form { SetTrayButton }
 import ../layout { Layout }
 import ../parts/incubator_card { IncubatorCard }
+import ../parts/jobs { Jobs }
+import ../rules/schedule
 import ../state
 import ../wording
 
@@ -23,7 +25,24 @@ view Today() at "/" in Layout {
     </hgroup>
     <SetTrayButton/>
   </header>
+  <DueToday/>
   if state.log.incubators.is_empty() { <FirstStep/> } else { <Incubators/> }
+}
+
+view DueToday() {
+  live all_jobs = schedule.jobs(state.log, state.today)
+
+  soonest = @all_jobs.first() else return
+
+  <section aria-label="Jobs for today">
+    if soonest.date <= state.today {
+      <Jobs jobs={@all_jobs.filter(job => job.date <= state.today)}/>
+    } else {
+      <p class="alert success">
+        "Nothing is due. The next job is on {wording.short_date(soonest.date)}."
+      </p>
+    }
+  </section>
 }
 
 view FirstStep() {
