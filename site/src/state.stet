@@ -54,6 +54,11 @@ pub fn save_entries(batch: Batch, done: Str, change: pure fn(edit Entries) fails
   })
 }
 
+// This is for a change that has no form to show its problem in.
+pub fn show_problem(problem: Text?) {
+  if problem is some(reason) { toasts.show(reason, kind: :error) }
+}
+
 // Only the latest change can be undone, and not if that would erase another tab's work too.
 action offer_undo(notice: Text, earlier: Hatchery, later: Hatchery) {
   restart if running

@@ -16,3 +16,13 @@
 .advice > :global(svg) { width: 1.35rem; height: 1.35rem; color: var(--tone); }
 h4 { margin: 0 0 0.2rem; color: var(--tone); font: 700 1rem/1.35 var(--font-sans); }
 p { margin: 0; }
+.next-step { margin-top: 0.55rem; }
+
+button {
+  height: auto;
+  border: 1px solid color-mix(in oklab, var(--tone) 45%, var(--card));
+  background: var(--card);
+  white-space: normal;
+}
+
+button:hover { border-color: var(--tone); }

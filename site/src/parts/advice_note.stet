@@ -1,7 +1,8 @@
-// An incubator's advice, in words.
+// An incubator's advice, in words, with buttons to act on it.
 import icons { Icon }
-import ../rules/advice { Advice, Verdict }
-import ../rules/hatchery { Batch }
+import ../rules/advice { Advice, Move, Verdict }
+import ../rules/hatchery { Batch, Humidity, Incubator }
+import ../state
 import ../wording
 
 table headline(verdict: Verdict) -> Str {
@@ -22,16 +23,22 @@ table symbol(verdict: Verdict) -> icons.Drawing {
   :conflict      => icons.triangle_alert
 }
 
+fn heading(given: Advice, incubator: Incubator) -> Text {
+  if given.is_followed(incubator) { return "Keep the new humidity for now" }
+  humidity = given.suggested_humidity(incubator) else return headline(given.verdict)
+  "{headline(given.verdict)} to {humidity}%"
+}
+
 fn need(batches: [Batch], lost: Str, change: Str) -> Text {
   (has, needs) = if batches.size == 1 { ("has", "needs") } else { ("have", "need") }
   "{wording.tray_names(batches)} {has} lost {lost} moisture, and {needs} {change} humidity."
 }
 
-pub view AdviceNote(given: Advice) {
+pub view AdviceNote(given: Advice, incubator: Incubator) {
   <div class="advice" data-verdict={given.verdict}>
     <Icon name={symbol(given.verdict)}/>
     <div>
-      <h4>{headline(given.verdict)}</h4>
+      <h4>{heading(given, incubator)}</h4>
       match given.verdict {
         :empty => <p>"No trays are incubating here."</p>
         :unweighed => <p>"There will be advice once a tray has been weighed again."</p>
@@ -39,8 +46,56 @@ pub view AdviceNote(given: Advice) {
         :more_humidity | :less_humidity | :conflict => {
           if not given.dry.is_empty() { <p>{need(given.dry, "too much", "more")}</p> }
           if not given.wet.is_empty() { <p>{need(given.wet, "too little", "less")}</p> }
+          if given.verdict == :conflict {
+            <WaysOut given={given}/>
+          } else {
+            <HumidityStep given={given} incubator={incubator}/>
+          }
         }
       }
     </div>
   </div>
+}
+
+view HumidityStep(given: Advice, incubator: Incubator) {
+  fn record(humidity: Humidity) {
+    (id, name) = (incubator.id, copy incubator.name)
+    state.show_problem(state.save("{name} is now at {humidity}%.", (log, today) => {
+      log.adjust_incubator(id, name, humidity, today)
+    }))
+  }
+
+  if given.is_followed(incubator) and incubator.adjusted is some(adjusted) {
+    <p class="next-step">
+      "It went from {adjusted.from}% to {incubator.humidity}% on {wording.short_date(adjusted.date)}. "
+      "Wait for the next weighing before you change it again."
+    </p>
+  } else if given.suggested_humidity(incubator) is some(humidity) {
+    <div class="row next-step">
+      <button class="small" on.click={record(humidity)}>"I've set it to {humidity}%"</button>
+    </div>
+  }
+}
+
+view WaysOut(given: Advice) {
+  live moves = advice.ways_out(state.log, given)
+
+  <p class="next-step">"No single humidity suits them all, so separate them if you can."</p>
+  if not @moves.is_empty() {
+    <div class="row next-step">
+      for move in @moves key move.batch.id {
+        <button class="small" on.click={make(move)}>
+          "Move {move.batch.label.name} to {move.to.name}"
+        </button>
+      }
+    </div>
+  }
+}
+
+fn make(move: Move) {
+  state.show_problem(
+    state.save("Moved tray {move.batch.label.name} to {move.to.name}.", (log, today) => {
+      log.change_tray(move.batch.id, today, (label, _) => label.incubator = move.to.id)
+    })
+  )
 }

@@ -27,7 +27,7 @@ pub view IncubatorCard(incubator: Incubator) {
       </button>
     </header>
     <div class="findings">
-      <AdviceNote given={advice.advise(state.log, incubator.id)}/>
+      <AdviceNote given={advice.advise(state.log, incubator.id)} incubator={incubator}/>
       <ul class="list">
         for batch in @batches {
           <TrayRow

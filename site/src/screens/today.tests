@@ -13,7 +13,8 @@ test "each incubator gets its own advice" {
   tab = open_with(log)
 
   expect tab.texts(css("hgroup p")) == ["Monday, March 1, 2027 · 400 eggs in 4 trays"]
-  expect tab.texts(css(".advice h4")) == ["Raise the humidity", "Lower the humidity", "Empty"]
+  expect tab.texts(css(".advice h4"))
+    == ["Raise the humidity to 58%", "Lower the humidity to 52%", "Empty"]
   expect tab.texts(css(".tray-row")) == [
     "A1 Pekin Day 11 · 100 eggs 6.2% lost Day 10 target 5.0% Losing too much",
     "A2 Pekin Day 1 · 100 eggs Not weighed yet",
@@ -31,6 +32,7 @@ test "a conflict names the trays on each side, and not the one that's on target"
     "Conflict: these trays need opposite changes",
     "Tray A1 has lost too much moisture, and needs more humidity.",
     "Trays A3 and A4 have lost too little moisture, and need less humidity.",
+    "No single humidity suits them all, so separate them if you can.",
   ]
 }
 
