@@ -46,6 +46,7 @@ fn was_candled_for(plan: Program, tray: Tray, day: Int) -> Bool {
 pub fn jobs_for(plan: Program, batch: Batch, today: Date) -> List<Job> {
   tray = batch.tray
   var open = milestones(plan, tray).filter(milestone => not milestone.is_done)
+  merge_missed_candlings(edit open, tray.day_of(today))
   match tray.stage() {
     :finished => open.clear()
     :in_hatcher => open.retain(milestone => milestone.work == :hatch)
@@ -60,6 +61,12 @@ pub fn jobs_for(plan: Program, batch: Batch, today: Date) -> List<Job> {
     work: due.work,
     batch,
   })
+}
+
+// One candling makes up for all that have been missed, so only the first of them is listed.
+fn merge_missed_candlings(edit open: List<Milestone>, age: Int) {
+  first = open.filter(due => due.work == :candle).map(due => due.day).min() else return
+  open.retain(due => due.work != :candle or due.day == first or due.day > age)
 }
 
 // A tray is weighed as it's candled, so a candling that's due by then stands for the weighing.

@@ -33,6 +33,10 @@ test "a weighing alone leaves the candling overdue" {
   expect listed(tray_at(8, 40), 9).starts_with("candle 7, ")
 }
 
+test "two missed candlings are one job" {
+  expect listed(tray_with([]), 16) == "candle 7, candle 25, transfer 25, hatch 28"
+}
+
 test "weighing stops at the transfer, and everything stops once the tray is empty" {
   expect listed(candled_on(25), 25) == "transfer 25, hatch 28"
   expect listed(tray_with([], transfer: day(25)), 25) == "hatch 28"
