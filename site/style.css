@@ -29,6 +29,8 @@ main.flow > section:not(.card) { border: 0; padding-top: 0; }
 [data-standing="wet"] { --standing: var(--wet); }
 [data-standing="on_target"] { --standing: var(--good); }
 
+b[data-standing] { color: var(--standing); }
+
 .badge[data-standing] {
   color: var(--standing);
   background: color-mix(in oklab, var(--standing) 12%, var(--card));
@@ -61,10 +63,12 @@ main.flow > section:not(.card) { border: 0; padding-top: 0; }
 .legend { display: flex; flex-wrap: wrap; gap: 0.3rem 1.1rem; margin: 0; padding: 0; }
 .legend li { display: flex; align-items: center; gap: 0.4rem; margin: 0; font-size: 0.875rem; }
 
+dialog:has(.fields) { width: 32rem; }
+
 /* A row of fields shares its width equally. */
 .fields { display: grid; grid-auto-flow: column; grid-auto-columns: minmax(0, 1fr); gap: 0.75rem; align-items: end; }
 .fields :is(input:not([type="checkbox"]), select) { width: 100%; min-width: 0; }
 
 /* This is what a form's entries would come to. */
-.preview { padding: 0.7rem 0.9rem; border-radius: var(--radius); background: var(--secondary); }
+.preview { padding: 0.7rem 0.9rem; border-radius: var(--radius); background: var(--paper); }
 .preview .row { justify-content: space-between; }

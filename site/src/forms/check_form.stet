@@ -4,6 +4,7 @@ import ../rules/eggs { Count, Removed }
 import ../rules/entries { Check, Entries }
 import ../rules/hatchery { Batch, Refusal }
 import ../rules/moisture { Grams }
+import ../rules/tray { Tray }
 import ../state
 import ../wording { egg_count }
 import ./check_preview { CheckPreview }
@@ -120,7 +121,10 @@ pub view CheckForm(batch: Batch, visit: Visit) {
         "1. Weigh it as you found it"
         if @eggs_found is some(count) { ", with {egg_count(count)}" }
       </legend>
-      <label>"Tray weight (g)" <input inputmode="numeric" value={edit @before} autofocus/></label>
+      <label class="weight">
+        "Tray weight (g)" <input inputmode="numeric" value={edit @before} autofocus/>
+      </label>
+      if visit is not :correction(_) { <small class="muted">{last_weight(batch.tray)}</small> }
     </fieldset>
     <fieldset>
       <legend>"2. Count any eggs that you take out"</legend>
@@ -133,7 +137,9 @@ pub view CheckForm(batch: Batch, visit: Visit) {
     if @has_removal {
       <fieldset>
         <legend>"3. Weigh it again without them"</legend>
-        <label>"Weight afterward (g)" <input inputmode="numeric" value={edit @after}/></label>
+        <label class="weight">
+          "Weight afterward (g)" <input inputmode="numeric" value={edit @after}/>
+        </label>
       </fieldset>
     }
     if @preview is some(preview) {
@@ -144,6 +150,12 @@ pub view CheckForm(batch: Batch, visit: Visit) {
       />
     }
   </FormDialog>
+}
+
+fn last_weight(tray: Tray) -> Text {
+  weighing = tray.latest().weighing
+  weight = wording.grams(weighing.grams + tray.entries.setting.tare)
+  "It was {weight} on day {weighing.day}, with {egg_count(weighing.eggs)}."
 }
 
 fn blank_if_zero(count: Count) -> Count? {

@@ -77,6 +77,7 @@ test "a check that's dated earlier has the eggs of that day" {
   tab = open_tray(candled(12))
   tab.click("Weigh")
   expect tab.is_visible("1. Weigh it as you found it, with 90 eggs")
+  expect tab.is_visible("It was 6,300 g on day 10, with 90 eggs.")
   tab.type("Date", "2027-02-21")
   tab.type("Tray weight (g)", "7360")
   expect tab.texts(css(".preview")) == ["2.0% lost · target 2.0% · 100 eggs left On target"]

@@ -121,20 +121,20 @@ pub view History(batch: Batch) {
     column("target", "Target", sortable: false, numeric: true),
     data_table.actions_column("Edit"),
   ]
-  live table =
-    data_table.table(@lines, line => "{line.kind.name}-{line.position}", @columns, is_paged: false)
+  live table = data_table.table(@lines, line => "{line.kind.name}-{line.position}", @columns)
 
   <data_table.Table table={@table} label="Entries" cards={false} class="pin-first">
     view cell(line, field) {
       match field {
         "date" => "{wording.short_date(line.date)}, day {batch.tray.day_of(line.date)}"
         "removed" if line.assumes_average => "{line.removed} *"
-        "loss" => <b class="toned" data-standing={line.standing}>{line.loss}</b>
+        "loss" => <b data-standing={line.standing}>{line.loss}</b>
         "actions" => <EditButton batch={batch} line={line}/>
         else => "{@table.cell_text(line, field)}"
       }
     }
   </data_table.Table>
+  if @table.page_count > 1 { <data_table.Footer table={@table}/> }
   if @lines.any(line => line.assumes_average) {
     <p class="muted">"* {wording.assumed_average}"</p>
   }

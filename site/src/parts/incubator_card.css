@@ -9,6 +9,8 @@ header {
 
 h3 { margin: 0; font-size: 1.35rem; }
 
+.list { margin: 0.25rem 0 0; }
+.incubator > :global(.chart) { align-self: center; }
 .tray-row { display: grid; grid-template-columns: minmax(0, 1fr) auto 7.75rem; gap: 0.25rem 1rem; }
 .tray-row > :global(.badge) { grid-column: -2; justify-self: end; }
 .loss { text-align: end; font-variant-numeric: tabular-nums; }
