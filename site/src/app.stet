@@ -1,6 +1,7 @@
 // A log for a duck hatchery. The rules are in rules/, and each address has a file in screens/.
 import calls { CallError }
 import ./layout { Layout, NotFound }
+import ./screens/calendar
 import ./screens/today
 import ./screens/tray_detail
 import ./screens/trays

@@ -11,6 +11,7 @@ pub view Layout(children: view()) {
       <nav>
         <NavLink href="/" section="" icon={icons.sunrise}>"Today"</NavLink>
         <NavLink href="/trays" section="trays" icon={icons.egg}>"Trays"</NavLink>
+        <NavLink href="/calendar" section="calendar" icon={icons.calendar_days}>"Calendar"</NavLink>
       </nav>
     </header>
     <main class="flow">children()</main>

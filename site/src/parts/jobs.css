@@ -2,7 +2,7 @@
   display: grid;
   grid-template-columns: repeat(auto-fill, minmax(min(var(--job-width, 14rem), 45%), 1fr));
   gap: 0.6rem;
-  margin-bottom: 0;
+  margin: 0;
   padding: 0;
   list-style: none;
 }

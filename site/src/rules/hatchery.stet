@@ -57,6 +57,13 @@ pub fn Hatchery.batches_in(self, incubator: Int) -> List<Batch> {
   @batches.filter(batch => batch.label.incubator == incubator and batch.tray.stage() == :incubating)
 }
 
+// The trays that still have eggs, oldest first.
+pub fn Hatchery.unfinished(self) -> List<Batch> {
+  @batches
+    .filter(batch => batch.tray.stage() != :finished)
+    .sorted_by(batch => batch.tray.entries.setting.date)
+}
+
 pub fn Hatchery.flock_names(self) -> List<Text> {
   var names = List<Text>()
   for batch in @batches {

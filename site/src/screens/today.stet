@@ -11,7 +11,7 @@ import ../state
 import ../wording
 
 view Today() at "/" in Layout {
-  live going = state.log.batches.filter(batch => batch.tray.stage() != :finished)
+  live going = state.log.unfinished()
   live eggs = @going.sum(batch => batch.tray.tally.remaining)
 
   <title>"Today · Duck Egg Log"</title>

@@ -1,0 +1,33 @@
+.timeline, .legend { --mark-size: 1.45rem; }
+.timeline { display: grid; overflow-x: auto; }
+.lane { display: flex; min-width: min-content; }
+
+.tray {
+  position: sticky;
+  left: 0;
+  z-index: 1;
+  flex: none;
+  align-content: center;
+  width: 10rem;
+  background: var(--card);
+  text-decoration: none;
+}
+
+.day {
+  display: flex;
+  flex: 1 0 auto;
+  align-items: center;
+  justify-content: center;
+  width: 1.7rem;
+  min-height: 2.3rem;
+}
+
+.day > :global(.work-mark) { position: relative; margin-inline: -0.15rem; box-shadow: 0 0 0 1.5px var(--card); }
+.date { flex-direction: column; justify-content: end; color: var(--muted-foreground); font-size: 0.75rem; }
+.date b { color: var(--foreground); white-space: nowrap; }
+.going { background: linear-gradient(var(--border) 0 0) center / 100% 4px no-repeat; }
+.weekend { background-color: var(--paper); }
+
+@media (max-width: 48rem) {
+  .tray { width: 4rem; }
+}

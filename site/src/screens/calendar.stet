@@ -1,0 +1,53 @@
+// The days for weighing, candling, transfer and hatch.
+import icons { Icon }
+import locale
+import time { Date }
+import ../charts/timeline { Timeline }
+import ../layout { Layout }
+import ../parts/jobs { Jobs }
+import ../rules/schedule { Job }
+import ../state
+import ../wording
+
+// A job that's late is listed under today.
+fn by_date(listed: [Job], today: Date) -> Map<Date, List<Job>> {
+  var days = Map<Date, List<Job>>()
+  for job in listed { days.get_or_insert(max(job.date, today), []).push(job) }
+
+  days
+}
+
+view Calendar() at "/calendar" in Layout {
+  live days = by_date(schedule.jobs(state.log, state.today), state.today)
+
+  <title>"Calendar · Duck Egg Log"</title>
+  <header>
+    <hgroup>
+      <h1>"Calendar"</h1>
+      <p>"Every candling, transfer and hatch to come, and each tray's next weighing"</p>
+    </hgroup>
+    <button class="screen-only" on.click={Window.print()}>
+      <Icon name={icons.printer}/>"Print"
+    </button>
+  </header>
+  if @days.size == 0 {
+    <p class="card empty">"Set a tray, and its days will be listed here."</p>
+  } else {
+    <div class="card stack screen-only">
+      <Timeline plan={state.plan} batches={state.log.unfinished()} today={state.today}/>
+    </div>
+    <div>
+      for date, due in @days key date {
+        <div class="agenda-day">
+          <h2>
+            {wording.short_date(date)}
+            <small>
+              if date == state.today { "Today" } else { {locale.date(date, :weekday)} }
+            </small>
+          </h2>
+          <Jobs jobs={due}/>
+        </div>
+      }
+    </div>
+  }
+}
