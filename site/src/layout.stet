@@ -12,6 +12,7 @@ pub view Layout(children: view()) {
         <NavLink href="/" section="" icon={icons.sunrise}>"Today"</NavLink>
         <NavLink href="/trays" section="trays" icon={icons.egg}>"Trays"</NavLink>
         <NavLink href="/calendar" section="calendar" icon={icons.calendar_days}>"Calendar"</NavLink>
+        <NavLink href="/flocks" section="flocks" icon={icons.bird}>"Flocks"</NavLink>
       </nav>
     </header>
     <main class="flow">children()</main>
