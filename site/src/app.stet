@@ -3,6 +3,7 @@ import calls { CallError }
 import ./layout { Layout, NotFound }
 import ./screens/calendar
 import ./screens/flock_rates
+import ./screens/settings
 import ./screens/today
 import ./screens/tray_detail
 import ./screens/trays

@@ -13,6 +13,7 @@ pub view Layout(children: view()) {
         <NavLink href="/trays" section="trays" icon={icons.egg}>"Trays"</NavLink>
         <NavLink href="/calendar" section="calendar" icon={icons.calendar_days}>"Calendar"</NavLink>
         <NavLink href="/flocks" section="flocks" icon={icons.bird}>"Flocks"</NavLink>
+        <NavLink href="/settings" section="settings" icon={icons.settings}>"Settings"</NavLink>
       </nav>
     </header>
     <main class="flow">children()</main>

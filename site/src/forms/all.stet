@@ -2,6 +2,7 @@ import ./check_form { CheckForm }
 import ./hatch_forms { HatchForm, TransferForm }
 import ./incubator_form { IncubatorForm }
 import ./opened
+import ./program_form { ProgramForm }
 import ./tray_form { TrayForm }
 
 pub view OpenForm() {
@@ -13,5 +14,6 @@ pub view OpenForm() {
     :check(batch, visit) => <CheckForm key={batch.id} batch={batch} visit={visit}/>
     :transfer(batch) => <TransferForm key={batch.id} batch={batch}/>
     :hatch(batch) => <HatchForm key={batch.id} batch={batch}/>
+    :program => <ProgramForm/>
   }
 }

@@ -12,6 +12,7 @@ pub type Form =
   | check(Batch, Visit)
   | transfer(Batch)
   | hatch(Batch)
+  | program
 
 pub type Visit = weighing | candling | correction(position: Size)
 
