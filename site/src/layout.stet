@@ -1,8 +1,10 @@
 // The frame around every screen.
 import icons { Icon }
 import router
+import widgets/dialog
 import widgets/toasts
 import ./forms/all { OpenForm }
+import ./parts/banner { Banner }
 
 pub view Layout(children: view()) {
   <div class="shell">
@@ -16,9 +18,10 @@ pub view Layout(children: view()) {
         <NavLink href="/settings" section="settings" icon={icons.settings}>"Settings"</NavLink>
       </nav>
     </header>
-    <main class="flow">children()</main>
+    <main class="flow"><Banner/> children()</main>
   </div>
   <OpenForm/>
+  <dialog.ConfirmDialog/>
   <toasts.ToastList/>
 }
 

@@ -8,13 +8,20 @@ import ./rules/entries { Entries, Mistake }
 import ./rules/hatchery { Batch, Hatchery, Refusal }
 import ./sample
 
+const storage_key = "hatchery"
+
 pub var today = local_today()
 
 // The area is one that outlasts a crash, since a weighing can't be made again.
-live slot = storage.slot("hatchery", sample.hatchery_on(@today), area: :unsent)
+live slot =
+  storage.slot(storage_key, sample.hatchery_on(@today), area: :unsent, shows_notice: false)
 
 pub live log = @slot.value
 pub live plan = @log.program
+pub live has_save_failed = @slot.has_failed
+pub live is_unreadable = @slot.is_unreadable
+
+pub fn saved_text() -> Text { Storage.get(:unsent, storage_key) else "" }
 
 fn local_today() -> Date { locale.local_date(Clock.now()) else time.date(Clock.now()) }
 
@@ -44,7 +51,7 @@ pub fn save(notice: Str, change: pure fn(edit Hatchery, Date) fails Refusal | Mi
     }
   }
 
-  offer_undo(notice, earlier, @log)
+  if @has_save_failed { offer_undo.stop() } else { offer_undo(notice, earlier, @log) }
   none
 }
 
@@ -52,6 +59,10 @@ pub fn save_entries(batch: Batch, done: Str, change: pure fn(edit Entries) fails
   save("{done} for tray {batch.label.name}.", (saved, date) => {
     saved.change_tray(batch.id, date, (_, written) => change(edit written))
   })
+}
+
+pub fn replace_log(notice: Str, replacement: Hatchery) {
+  show_problem(save(notice, (saved, _) => saved = replacement))
 }
 
 // This is for a change that has no form to show its problem in.

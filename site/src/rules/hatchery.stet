@@ -32,6 +32,9 @@ pub type Hatchery {
   pub is_sample: Bool = false,
   next_id: Int = 1,
 }
+  // Ids only rise, so no two trays share one, and nor do two incubators.
+  claim every i in 1..@batches.size { @batches[i - 1].id < @batches[i].id }
+  claim every i in 1..@incubators.size { @incubators[i - 1].id < @incubators[i].id }
   claim every batch in @batches { batch.id < @next_id }
   claim every incubator in @incubators { incubator.id < @next_id }
   // No incubating tray is left without an incubator, where it would get no advice.
@@ -103,7 +106,8 @@ pub fn Hatchery.adjust_incubator(edit self, id: Int, name: Str, humidity: Humidi
 
 pub fn Hatchery.remove_incubator(edit self, id: Int) {
   if not @batches_in(id).is_empty() { fail Refusal.incubator_in_use }
-  @incubators.retain(incubator => incubator.id != id)
+  position = @incubators.find_where(incubator => incubator.id == id) else return
+  _ = @incubators.remove(position)
 }
 
 pub fn Hatchery.set_tray(edit self, label: Label, setting: Setting, today: Date) -> ignorable Int {
@@ -128,7 +132,10 @@ pub fn Hatchery.change_tray(
   @batches[position] = @make_batch(id, label, entries, today)
 }
 
-pub fn Hatchery.remove_tray(edit self, id: Int) { @batches.retain(batch => batch.id != id) }
+pub fn Hatchery.remove_tray(edit self, id: Int) {
+  position = @batches.find_where(batch => batch.id == id) else return
+  _ = @batches.remove(position)
+}
 
 fn Hatchery.make_batch(self, id: Int, label: Label, entries: Entries, today: Date) -> Batch {
   if entries.dates().first_where(date => date > today) is some(date) {

@@ -1,6 +1,7 @@
 import icons { Icon }
 import ../forms/opened
 import ../layout { Layout }
+import ../parts/backups { Backups }
 import ../rules/program { Program }
 import ../state
 
@@ -8,6 +9,7 @@ view Settings() at "/settings" in Layout {
   <title>"Settings · Duck Egg Log"</title>
   <header><h1>"Settings"</h1></header>
   <ProgramCard plan={state.plan}/>
+  <Backups/>
   <Method/>
 }
 
