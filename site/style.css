@@ -24,6 +24,8 @@ h1, h2, h3 { font-family: var(--font-heading); letter-spacing: -0.01em; }
 /* Cards already divide the page, so its sections need no lines. */
 main.flow > section:not(.card) { border: 0; padding-top: 0; }
 
+.stack > :is(p, dl), form > p { margin-block: 0; }
+
 /* A standing has the same color in every badge and chart. */
 [data-standing="dry"] { --standing: var(--dry); }
 [data-standing="wet"] { --standing: var(--wet); }
@@ -36,7 +38,7 @@ b[data-standing] { color: var(--standing); }
   background: color-mix(in oklab, var(--standing) 12%, var(--card));
 }
 
-.chart { display: block; width: 100%; max-width: 36rem; margin-inline: auto; }
+.chart { display: block; width: 100%; max-width: 36rem; margin-inline: auto; overflow: visible; }
 .chart text { font-size: 12px; fill: var(--standing, var(--muted-foreground)); }
 .chart .name { font-weight: 700; stroke: var(--card); stroke-width: 2.5; paint-order: stroke; }
 .chart .grid-line { stroke: var(--border); }
@@ -50,6 +52,11 @@ b[data-standing] { color: var(--standing); }
   stroke: var(--standing, var(--muted-foreground));
   stroke-width: 2;
   stroke-linejoin: round;
+}
+
+/* A chart shrinks on a phone, so its text has to start out larger. */
+@media (max-width: 30rem) {
+  .chart text { font-size: 15px; }
 }
 
 /* These are the things that can become of an egg. */
@@ -66,7 +73,14 @@ b[data-standing] { color: var(--standing); }
 dialog:has(.fields) { width: 32rem; }
 
 /* A row of fields shares its width equally. */
-.fields { display: grid; grid-auto-flow: column; grid-auto-columns: minmax(0, 1fr); gap: 0.75rem; align-items: end; }
+.fields {
+  display: grid;
+  grid-auto-flow: column;
+  grid-auto-columns: minmax(0, 1fr);
+  align-items: end;
+  gap: 0.75rem;
+}
+
 .fields :is(input:not([type="checkbox"]), select) { width: 100%; min-width: 0; }
 
 /* This is what a form's entries would come to. */

@@ -1,4 +1,4 @@
-import test_tabs { open_tab }
+import test_tabs { css, open_tab }
 
 with test_tabs
 
@@ -6,4 +6,23 @@ test "an unknown address leads back to Today" {
   tab = open_tab("/pond")
   tab.click("Go to Today")
   expect tab.title() == "Today · Duck Egg Log"
+}
+
+test "every screen fits a small phone" {
+  tab = open_tab("/")
+  tab.resize(340, 640)
+  for address in ["/", "/trays", "/trays/14", "/calendar", "/flocks", "/settings"] {
+    tab.visit(address)
+    expect not tab.overflows_horizontally(css("html"))
+  }
+}
+
+test "a long form's problem is in sight on a small phone" {
+  tab = open_tab("/trays/14")
+  tab.resize(340, 560)
+  tab.click("Candle")
+  tab.type("Dead", "900")
+  tab.press("enter")
+  box = tab.bounding_box(css("form .alert.danger"))
+  expect box.y > 0.0 and box.y + box.height < 560.0
 }

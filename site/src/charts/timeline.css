@@ -16,14 +16,15 @@
 .day {
   display: flex;
   flex: 1 0 auto;
+  flex-direction: column;
   align-items: center;
   justify-content: center;
   width: 1.7rem;
-  min-height: 2.3rem;
+  min-height: 2.7rem;
 }
 
-.day > :global(.work-mark) { position: relative; margin-inline: -0.15rem; box-shadow: 0 0 0 1.5px var(--card); }
-.date { flex-direction: column; justify-content: end; color: var(--muted-foreground); font-size: 0.75rem; }
+.day > :global(.work-mark) { margin-block: -1px; }
+.date { justify-content: end; color: var(--muted-foreground); font-size: 0.75rem; }
 .date b { color: var(--foreground); white-space: nowrap; }
 .going { background: linear-gradient(var(--border) 0 0) center / 100% 4px no-repeat; }
 .weekend { background-color: var(--paper); }

@@ -1,4 +1,14 @@
 form { overflow-wrap: anywhere; }
-.alert { margin: 0; }
-footer { justify-content: end; }
+
+/* The buttons and any problem stay in sight while a long form scrolls. */
+footer {
+  position: sticky;
+  bottom: 0;
+  flex-wrap: wrap;
+  justify-content: end;
+  background: var(--popover);
+  box-shadow: 0 2rem 0 var(--popover);
+}
+
+.alert { flex-basis: 100%; margin: 0; }
 .delete { margin-inline-end: auto; }

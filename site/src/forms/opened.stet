@@ -59,8 +59,8 @@ pub view FormDialog(
     <form on.submit={on.save()} on.input={@problem = none}>
       <h2>{title}</h2>
       children()
-      if @problem is some(reason) { <p class="alert danger" role="alert">{reason}</p> }
       <footer>
+        if @problem is some(reason) { <p class="alert danger" role="alert">{reason}</p> }
         if can_delete {
           <button type="button" class="ghost danger delete" on.click={on.delete()}>"Delete"</button>
         }

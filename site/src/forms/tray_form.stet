@@ -91,16 +91,18 @@ pub view TrayForm(saved: Batch?) {
 view FlockField(edit flock: Text) {
   <label>
     "Parent flock"
-    <combobox.Combobox
-      text={@flock}
-      options={state.log.flock_names().filter(name => text_search.contains(name, @flock))}
-      required
-      maxlength="40"
-      on.input={@flock = value}
-      on.pick={@flock = value}
-    >
-      view row(name) { {name} }
-    </combobox.Combobox>
+    <div>
+      <combobox.Combobox
+        text={@flock}
+        options={state.log.flock_names().filter(name => text_search.contains(name, @flock))}
+        required
+        maxlength="40"
+        on.input={@flock = value}
+        on.pick={@flock = value}
+      >
+        view row(name) { {name} }
+      </combobox.Combobox>
+    </div>
   </label>
 }
 

@@ -60,14 +60,14 @@ view Buttons(batch: Batch) {
   live next = schedule.jobs_for(state.plan, batch, state.today).first()?.work
 
   <div class="row">
-    <button class="ghost" on.click={opened.open(:tray(batch))}>
-      <Icon name={icons.pencil}/>"Edit tray"
-    </button>
     for work in Work.all if is_offered(batch.tray.stage(), work) {
       <button class.primary={@next == work} on.click={opened.begin(work, batch)}>
         {work.verb}
       </button>
     }
+    <button class="ghost" on.click={opened.open(:tray(batch))}>
+      <Icon name={icons.pencil}/>"Edit tray"
+    </button>
   </div>
 }
 
