@@ -69,7 +69,7 @@ pub view CheckForm(batch: Batch, visit: Visit) {
   live trial = try_out(state.log.batch(batch.id), batch, visit, @check)
   live eggs_found = @trial.map(((written, position)) => written.eggs_before(position))
   live preview = if @trial is some((written, position)) {
-    check_preview.of(state.plan, written, position)
+    check_preview.of(state.plan, batch.tray, written, position)
   } else {
     none
   }
@@ -97,6 +97,11 @@ pub view CheckForm(batch: Batch, visit: Visit) {
   fn delete() {
     :correction(position) = visit else return
     seen = copy batch
+    if check_preview.doubt_about_deleting(state.plan, seen.tray, position) is some(doubt) {
+      detail = check_preview.question(doubt)
+      if not await opened.confirm_deletion("Delete this entry?", detail) { return }
+    }
+
     @problem = close_unless(state.save_entries(seen, "Deleted the entry", written => {
       verify_unmoved(written, seen, position)
       _ = written.checks.remove(position)
@@ -108,7 +113,7 @@ pub view CheckForm(batch: Batch, visit: Visit) {
     problem={edit @problem}
     can_delete={visit is :correction(_)}
     on.save={save()}
-    on.delete={delete()}
+    on.delete={await delete()}
   >
     <div class="fields">
       <label>"Date" <input type="date" value={edit @date} required/></label>

@@ -99,3 +99,20 @@ test "a correction doesn't land on an entry that another tab has put in its plac
   first.click("Save")
   expect problems(first) == ["This has been changed or deleted since you opened it."]
 }
+
+test "taking a removal out of the log is questioned if a later weighing lacks those eggs" {
+  tab = open_tray(candled(12))
+  submit(tab, "Weigh", [("Tray weight (g)", "6240")])
+  warning = "The weighing on day 12 would then be about 12 eggs too light, and that would count as moisture loss."
+
+  tab.click("Edit Candling on Feb 27")
+  tab.click("Delete")
+  expect tab.is_visible(warning)
+  tab.click("Keep it")
+
+  for field in ["Infertile", "Dead", "Cracked"] { tab.type(field, "") }
+  tab.click("Save")
+  expect tab.is_visible(warning)
+  tab.click("Cancel")
+  expect tab.texts(css(".latest b")) == ["7.0%", "6.0%"]
+}

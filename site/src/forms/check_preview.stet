@@ -11,17 +11,25 @@ pub data Preview { finding: Finding, doubts: List<Doubt> }
 
 // This is none for entries that would be refused. The reason waits for Save, since every weight is
 // impossible until its last digit has been typed.
-pub fn of(plan: Program, written: Entries, position: Size) -> Preview? {
+pub fn of(plan: Program, was: Tray, written: Entries, position: Size) -> Preview? {
   tried = Tray(written) catch _ { return none }
-  Preview {
-    finding: findings.of_check(plan, tried, position),
-    doubts: doubts.about_check(plan, tried, position),
-  }
+  var found = doubts.about_check(plan, tried, position)
+  if doubts.about_later_checks(plan, was, tried, position + 1) is some(doubt) { found.push(doubt) }
+
+  Preview { finding: findings.of_check(plan, tried, position), doubts: found }
 }
 
-fn question(doubt: Doubt) -> Text {
+pub fn doubt_about_deleting(plan: Program, was: Tray, position: Size) -> Doubt? {
+  var written = copy was.entries
+  _ = written.checks.remove(position)
+  tried = Tray(written) catch _ { return none }
+  doubts.about_later_checks(plan, was, tried, position)
+}
+
+pub fn question(doubt: Doubt) -> Text {
   match doubt {
     :eggs_missing(count) => "The tray is about {egg_count(count)} lighter than expected. If eggs are already gone, count them in step 2, and move this weight to step 3."
+    :missing_later(day, count) => "The weighing on day {day} would then be about {egg_count(count)} too light, and that would count as moisture loss."
     :gained => "The eggs have gained weight. Is this the right tray?"
     :odd_removal(grams_each, usual) => "The removed eggs come to {grams(grams_each)} each, but this tray's are about {grams(usual)}. Is the count right?"
   }

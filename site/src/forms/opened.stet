@@ -40,6 +40,16 @@ pub fn close_unless(problem: Text?) -> Text? {
   problem
 }
 
+pub fn confirm_deletion(title: Str, detail: Str) -> Bool {
+  await dialog.confirm(
+    title,
+    detail: detail,
+    accept: "Delete it",
+    decline: "Keep it",
+    is_destructive: true,
+  )
+}
+
 task close_on_leaving {
   restart on router.url
 

@@ -52,6 +52,9 @@ pub view TrayForm(saved: Batch?) {
 
   fn delete() {
     gone = copy (saved else return)
+    detail = "All of its entries will go, and it will no longer count in its flock's hatch rate."
+    if not await opened.confirm_deletion("Delete tray {gone.label.name}?", detail) { return }
+
     @problem = close_unless(
       state.save("Deleted tray {gone.label.name}.", (log, _) => log.remove_tray(gone.id))
     )
@@ -63,7 +66,7 @@ pub view TrayForm(saved: Batch?) {
     problem={edit @problem}
     can_delete={saved is not none}
     on.save={save()}
-    on.delete={delete()}
+    on.delete={await delete()}
   >
     <div class="fields">
       <label>"Tray name" <input value={edit @name} required maxlength="16"/></label>

@@ -64,6 +64,7 @@ test "a deleted tray can be brought back" {
   tab = open_tray(candled(12))
   tab.click("Edit tray")
   tab.click("Delete")
+  tab.click("Delete it")
   expect tab.is_visible("No trays have been set yet.")
   tab.click("Undo")
   expect tab.texts(css("tbody tr")) == ["A1 Pekin Left Feb 17, 2027 100 90 10 0 6.0%"]

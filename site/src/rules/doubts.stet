@@ -10,7 +10,11 @@ const fastest_pace = 150
 // Removed eggs are doubted if they differ from the tray's average by more than this percentage.
 const widest_difference = 30
 
-pub type Doubt = eggs_missing(Int) | gained | odd_removal(grams_each: Int, usual: Int)
+pub type Doubt =
+  | eggs_missing(Int)
+  | missing_later(day: Int, eggs: Int)
+  | gained
+  | odd_removal(grams_each: Int, usual: Int)
 
 // The doubts about the check at this position.
 pub fn about_check(plan: Program, tray: Tray, position: Size) -> List<Doubt> {
@@ -22,6 +26,25 @@ pub fn about_check(plan: Program, tray: Tray, position: Size) -> List<Doubt> {
       about_drying(plan, earlier, later)
     }
   })
+}
+
+// Correcting or deleting a removal can leave a later weighing short of eggs. This looks at the
+// checks from the position `from`, and passes over a shortfall that the tray already had.
+pub fn about_later_checks(plan: Program, was: Tray, now: Tray, from: Size) -> Doubt? {
+  known = shortfalls(plan, was, 0)
+  shortfalls(plan, now, from).first_where(doubt => not known.has(doubt))
+}
+
+fn shortfalls(plan: Program, tray: Tray, from: Size) -> List<Doubt> {
+  var found = List<Doubt>()
+  for position in from..tray.entries.checks.size {
+    day = tray.day_of(tray.entries.checks[position].date)
+    for doubt in about_check(plan, tray, position) {
+      if doubt is :eggs_missing(count) { found.push(:missing_later(day, count)) }
+    }
+  }
+
+  found
 }
 
 fn about_removal(earlier: Reading, later: Reading) -> Doubt? {
