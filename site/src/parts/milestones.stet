@@ -26,7 +26,13 @@ pub view Milestones(plan: Program, tray: Tray) {
         <WorkMark work={due.work} is_done={due.is_done}/>
         <div>
           <b>{due.work.verb}</b>
-          if due.is_done { <span class="muted">" done"</span> }
+          <span class="muted">
+            if due.is_done {
+              " done"
+            } else if not schedule.is_still_needed(tray.stage(), due.work) {
+              " skipped"
+            }
+          </span>
           <small>"Due {wording.short_date(date)} · day {due.day}"</small>
         </div>
       </li>

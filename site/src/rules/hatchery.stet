@@ -142,7 +142,7 @@ fn Hatchery.make_batch(self, id: Int, label: Label, entries: Entries, today: Dat
     fail Refusal.in_the_future(date)
   }
 
-  batch = Batch { id, label: @tidy(label), tray: Tray(entries) }
+  batch = Batch { id, label: @tidy(id, label), tray: Tray(entries) }
   if batch.tray.stage() == :incubating and @incubator(label.incubator) is none {
     fail Refusal.no_incubator
   }
@@ -160,14 +160,14 @@ fn are_confusable(a: Batch, b: Batch) -> Bool {
   a.id != b.id and are_in_use and is_same_name(a.label.name, b.label.name)
 }
 
-// A flock keeps the spelling that it already has, so that its hatches are counted together.
-fn Hatchery.tidy(self, label: Label) -> Label {
+// A flock keeps the spelling that its other trays have, so that its hatches are counted together.
+fn Hatchery.tidy(self, id: Int, label: Label) -> Label {
   (name, flock) = (unicode.trim(label.name), unicode.trim(label.flock))
   if name.is_empty() { fail Refusal.no_name }
   if flock.is_empty() { fail Refusal.no_flock }
 
-  known = @flock_names().first_where(other => is_same_name(other, flock))
-  Label { ..label, name, flock: known else flock }
+  known = @batches.first_where(other => other.id != id and is_same_name(other.label.flock, flock))
+  Label { ..label, name, flock: known?.label.flock else flock }
 }
 
 fn Hatchery.incubator_name(self, id: Int, typed: Str) -> Text {

@@ -30,6 +30,12 @@ test "a flock is the same however it's typed, but Thai tone marks tell two apart
   expect hatchery.flock_names() == ["Pekin", "ขาว", "ข้าว"]
 }
 
+test "the spelling of a flock's only tray can be corrected" {
+  var hatchery = with_one_tray()
+  hatchery.change_tray(2, day(0), (label, _) => label.flock = "PEKIN")
+  expect hatchery.flock_names() == ["PEKIN"]
+}
+
 test "nothing can be dated tomorrow" {
   var hatchery = with_one_tray()
   expect hatchery.change_tray(

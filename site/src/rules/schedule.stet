@@ -2,7 +2,7 @@
 import time { Date }
 import ./hatchery { Batch, Hatchery }
 import ./program { Program }
-import ./tray { Tray }
+import ./tray { Stage, Tray }
 
 // These are in the order that they're done in, when several fall on one day.
 pub table Work | verb: Str {
@@ -42,17 +42,20 @@ fn was_candled_for(plan: Program, tray: Tray, day: Int) -> Bool {
   tray.entries.checks.any(check => check.is_candled and tray.day_of(check.date) >= earliest)
 }
 
+pub table is_still_needed(stage: Stage, work: Work) -> Bool {
+  :incubating | _      => true
+  :in_hatcher | :hatch => true
+  _           | _      => false
+}
+
 // What's still to do for one tray, soonest first. A job stays until it's done, however late.
 pub fn jobs_for(plan: Program, batch: Batch, today: Date) -> List<Job> {
   tray = batch.tray
-  var open = milestones(plan, tray).filter(milestone => not milestone.is_done)
+  var open = milestones(plan, tray)
+  open.retain(due => not due.is_done and is_still_needed(tray.stage(), due.work))
   merge_missed_candlings(edit open, tray.day_of(today))
-  match tray.stage() {
-    :finished => open.clear()
-    :in_hatcher => open.retain(milestone => milestone.work == :hatch)
-    :incubating => if next_weighing(plan, tray, open, today) is some(day) {
-      open.push(Milestone { work: :weigh, day, is_done: false })
-    }
+  if is_still_needed(tray.stage(), :weigh) and next_weighing(plan, tray, open, today) is some(day) {
+    open.push(Milestone { work: :weigh, day, is_done: false })
   }
 
   open.sort_by(milestone => (milestone.day, Int(milestone.work)))

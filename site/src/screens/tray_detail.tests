@@ -28,6 +28,7 @@ test "a hatched tray accounts for every egg" {
   tab = open_tray(candled(30, hatch: Hatch { date: days_ago(2), ducklings: 82 }))
   expect tab.texts(css(".sum")) == ["100 set = 0 remaining + 18 removed + 82 hatched"]
   expect tab.texts(css(".legend li"))[..2] == ["82 hatched", "8 didn't hatch"]
+  expect tab.texts(css(".milestones .muted")) == ["done", "skipped", "skipped", "skipped", "done"]
 }
 
 test "a new tray shows what its eggs weigh" {
