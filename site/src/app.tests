@@ -1,4 +1,6 @@
+import json
 import test_tabs { css, open_tab }
+import ./rules/hatchery { Hatchery }
 
 with test_tabs
 
@@ -25,4 +27,12 @@ test "a long form's problem is in sight on a small phone" {
   tab.press("enter")
   box = tab.bounding_box(css("form .alert.danger"))
   expect box.y > 0.0 and box.y + box.height < 560.0
+}
+
+test "random use never breaks the page, or leaves a log that can't be read" {
+  set_time_limit(120s)
+  tab = open_tab(each("/", "/trays/14", "/settings"))
+  tab.run_random_steps(80)
+  saved = tab.stored(:unsent, "hatchery") else return
+  expect json.try_decode<Hatchery>(saved) is not none
 }
