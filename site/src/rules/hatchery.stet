@@ -166,8 +166,8 @@ fn Hatchery.tidy(self, id: Int, label: Label) -> Label {
   if name.is_empty() { fail Refusal.no_name }
   if flock.is_empty() { fail Refusal.no_flock }
 
-  known = @batches.first_where(other => other.id != id and is_same_name(other.label.flock, flock))
-  Label { ..label, name, flock: known?.label.flock else flock }
+  others = @batches.filter_map(other => if other.id == id { none } else { some(other.label.flock) })
+  Label { ..label, name, flock: others.first_where(other => is_same_name(other, flock)) else flock }
 }
 
 fn Hatchery.incubator_name(self, id: Int, typed: Str) -> Text {
