@@ -15,6 +15,7 @@ test "a dry tray's line rises above the band, and a wet one's falls below it" {
   expect tab.texts(css(".chart .level")) == ["+2.0%", "Target", "−2.0%"]
   expect tab.attribute(css("[data-standing=dry] .trace"), "points") == "46,110 190,50"
   expect tab.attribute(css("[data-standing=wet] .trace"), "points") == "46,110 334,160"
+  expect tab.count(css("[data-standing=dry] .dot[cx='190'][cy='50']")) == 1
   expect tab.attribute(css(".band"), "y") == "70" and tab.attribute(css(".band"), "height") == "80"
   expect tab.texts(css(".chart .name")) == ["Dry", "Wet"]
 }

@@ -24,6 +24,12 @@ test "an old removal can't be raised to take eggs that went on to hatch" {
   expect problems(tab) == ["The tray would have only 89 eggs to hatch."]
 }
 
+test "correcting a hatch keeps its date" {
+  tab = open_tray(candled(30, hatch: Hatch { date: days_ago(2), ducklings: 80 }))
+  submit(tab, "Edit Hatch of 80 on Feb 27", [("Ducklings", "83")])
+  expect tab.is_visible("Edit Hatch of 83 on Feb 27")
+}
+
 test "a hatch and a transfer can be taken back" {
   tab = open_tray(candled(28))
   submit(tab, "Transfer", [])

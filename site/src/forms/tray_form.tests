@@ -1,5 +1,6 @@
+import json
 import test_tabs { css, role }
-import ../rules/examples { three_incubators }
+import ../rules/examples { add, three_incubators }
 import ../visits { candled, fill, open_tray, open_with, problems, submit }
 
 with test_tabs
@@ -58,6 +59,14 @@ test "a correction to the setting reaches the later figures, unless they'd no lo
 
   submit(tab, "Edit tray", [("Eggs set", "9")])
   expect problems(tab) == ["The tray would have only 9 eggs to remove on Feb 27."]
+}
+
+test "an edit that changes nothing leaves the tray as it was" {
+  var log = three_incubators()
+  add(edit log, "A1", candled(12), incubator: 2)
+  tab = open_with(log, address: "/trays/4")
+  submit(tab, each("Edit tray", "Edit Candling on Feb 27"), [])
+  expect tab.count(css("dialog")) == 0 and tab.stored(:unsent, "hatchery") == json.encode(log)
 }
 
 test "a deleted tray can be brought back" {

@@ -18,6 +18,7 @@ test "the list and the timeline have each job on its day" {
     "Mar 17 Wednesday Hatch A1 Left",
   ]
 
+  expect tab.count(css(".lane .going")) == 1 + 17
   marks = [
     (1, "hatch"), (2, "weigh"), (3, "candle"), (14, "candle"), (14, "transfer"), (17, "hatch"),
   ]

@@ -15,6 +15,10 @@ test "a tray's figures and drawings follow its entries" {
   // A day is 14.4 wide, and 15% is 200 high.
   expect tab.attribute(css(".trace"), "points") == "46,210 190,130"
   expect tab.attribute(css(".target"), "points") == "46,210 406,43.3"
+  expect tab.attribute(css(".dot[cx='190'][cy='130']"), "data-standing") == "dry"
+  band = tab.attribute(css(".band"), "points") else ""
+  expect band.starts_with("406,32.7 46,199.3 46,210") and band.ends_with("406,54")
+
   expect tab.texts(css(".milestones li")) == [
     "Candle done Due Feb 24 · day 7",
     "Candle Due Mar 3 · day 14",
