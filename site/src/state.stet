@@ -51,7 +51,7 @@ pub fn save(notice: Str, change: pure fn(edit Hatchery, Date) fails Refusal | Mi
     }
   }
 
-  if @has_save_failed { offer_undo.stop() } else { offer_undo(notice, earlier, @log) }
+  if @has_save_failed { withdraw_undo() } else { offer_undo(notice, earlier, @log) }
   none
 }
 
@@ -69,6 +69,8 @@ pub fn replace_log(notice: Str, replacement: Hatchery) {
 pub fn show_problem(problem: Text?) {
   if problem is some(reason) { toasts.show(reason, kind: :error) }
 }
+
+pub fn withdraw_undo() { offer_undo.stop() }
 
 // Only the latest change can be undone, and not if that would erase another tab's work too.
 action offer_undo(notice: Text, earlier: Hatchery, later: Hatchery) {

@@ -74,24 +74,18 @@ pub view CheckForm(batch: Batch, visit: Visit) {
     none
   }
 
-  fn objection() -> Text? {
-    if @before is none and not @has_removal and not @is_candled {
-      return "Enter a weight, or the eggs that you removed."
-    }
-
-    is_doubted = @preview is some(preview) and not preview.doubts.is_empty()
-    if is_doubted and @confirmed != @check {
-      "Check the tray, and then tick the box above."
-    } else {
-      none
-    }
-  }
-
   fn save() {
-    (seen, kind, typed) = (copy batch, copy visit, @check)
-    @problem = objection() else close_unless(
-      state.save_entries(seen, "Saved the entry", written => write(edit written, seen, kind, typed))
-    )
+    if @before is none and not @has_removal and not @is_candled {
+      @problem = "Enter a weight, or the eggs that you removed."
+    } else if @preview is some(preview) and not preview.doubts.is_empty() and @confirmed != @check {
+      @problem = "Check the tray, and then tick the box above."
+      check_preview.point_out_doubts()
+    } else {
+      (seen, kind, typed) = (copy batch, copy visit, @check)
+      @problem = close_unless(state.save_entries(seen, "Saved the entry", written => {
+        write(edit written, seen, kind, typed)
+      }))
+    }
   }
 
   fn delete() {

@@ -116,3 +116,15 @@ test "taking a removal out of the log is questioned if a later weighing lacks th
   tab.click("Cancel")
   expect tab.texts(css(".latest b")) == ["7.0%", "6.0%"]
 }
+
+test "on a phone, nothing covers Save or the box that it asks to have ticked" {
+  tab = open_tray(aged(4))
+  tab.resize(360, 640)
+  submit(tab, "Weigh", [("Tray weight (g)", "7360")])
+  expect tab.is_visible("Undo")
+  submit(tab, "Weigh", [("Tray weight (g)", "7154"), ("Dead", "1")])
+  expect not tab.is_visible("Undo")
+
+  box = tab.bounding_box(vouch)
+  expect box.y > 0.0 and box.y + box.height <= tab.bounding_box(css("form footer")).y
+}

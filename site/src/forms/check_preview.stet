@@ -35,6 +35,8 @@ pub fn question(doubt: Doubt) -> Text {
   }
 }
 
+pub fn point_out_doubts() { Window.scroll_to("doubts") }
+
 pub view CheckPreview(preview: Preview, is_confirmed: Bool, on.confirm: Bool) {
   <div class="preview" role="status">
     <div class="row">
@@ -49,7 +51,7 @@ pub view CheckPreview(preview: Preview, is_confirmed: Bool, on.confirm: Bool) {
     if preview.finding.assumes_average { <small class="muted">{wording.assumed_average}</small> }
   </div>
   if not preview.doubts.is_empty() {
-    <p class="alert warning">{preview.doubts.map(question).join(" ")}</p>
+    <p id="doubts" class="alert warning">{preview.doubts.map(question).join(" ")}</p>
     <label>
       <input type="checkbox" checked={is_confirmed} on.change={on.confirm(checked)}/>
       "I've checked, and these numbers are right"

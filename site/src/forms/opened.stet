@@ -19,6 +19,8 @@ pub type Visit = weighing | candling | correction(position: Size)
 pub var current: Form? = none
 
 pub fn open(chosen: Form) {
+  // On a phone, the last change's Undo button would sit on top of this form's Save.
+  state.withdraw_undo()
   state.refresh_today()
   @current = chosen
 }
