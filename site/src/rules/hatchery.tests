@@ -81,3 +81,14 @@ test "a saved log reads back, unless its eggs don't add up" {
   expect json.try_decode<Hatchery>(saved) == hatchery
   expect json.try_decode<Hatchery>(saved.replace(`"ducklings":80`, `"ducklings":101`)) is none
 }
+
+const first_release: [u8] = embed "golden/first_release.json"
+
+test "a log that the first release saved reads with the same figures" {
+  hatchery = json.decode<Hatchery>(first_release)
+  saved = hatchery.batches[0].tray
+  expect saved.points.map(point => point.reading.loss()) == [0.0, 5.0, 5.0]
+  expect (saved.tally.remaining, saved.tally.removed(), saved.tally.hatched) == (0, 20, 80)
+  expect hatchery.incubators[0].adjusted == Adjustment { date: day(10), from: 55 }
+  expect hatchery.program == program.common_duck
+}
