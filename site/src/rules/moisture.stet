@@ -41,7 +41,15 @@ pub spec fn ignores_removal(earlier: Reading, later: Reading) -> Bool {
   is_lighter_per_egg = now.grams * was.eggs < was.grams * now.eggs
 
   if is_reweighed or is_same_per_egg { return later.kept == earlier.kept }
-  (later.kept < earlier.kept) == is_lighter_per_egg
+  (later.kept < earlier.kept) == is_lighter_per_egg and is_in_proportion(earlier, later)
+}
+
+// The share that's kept changes just as the weight of one egg does, rounded down to a billionth.
+// Both weights per egg are multiplied by both counts here, which keeps them whole.
+spec fn is_in_proportion(earlier: Reading, later: Reading) -> Bool {
+  egg_was = earlier.weighing.grams * later.weighing.eggs
+  egg_now = later.weighing.grams * earlier.weighing.eggs
+  later.kept * egg_was <= earlier.kept * egg_now < (later.kept + 1) * egg_was
 }
 
 // Returns none if no egg could have gained or lost so much.
@@ -57,6 +65,34 @@ pub fn Reading.next(self, weighing: Weighing) -> Reading? {
 
   kept = @kept * (weighing.grams * @weighing.eggs) / (@weighing.grams * weighing.eggs)
   Reading { weighing, kept: try Share.of(kept) }
+}
+
+// However many eggs of average weight have been taken out, the loss is what it would have been with
+// them left in. Nor does their going get a weight refused.
+pub proof fn removal_adds_no_loss(earlier: Reading, full: Weighing, thinned: Weighing) {
+  require earlier.weighing.day < full.day and thinned.day == full.day
+  require thinned.grams * full.eggs == full.grams * thinned.eggs
+
+  claim earlier.next(thinned)?.kept == earlier.next(full)?.kept
+
+  was = earlier.weighing
+  equal_fractions_round_alike(
+    earlier.kept * (thinned.grams * was.eggs),
+    was.grams * thinned.eggs,
+    earlier.kept * (full.grams * was.eggs),
+    was.grams * full.eggs,
+  )
+}
+
+proof fn equal_fractions_round_alike(a: Int, b: Int, c: Int, d: Int) {
+  require a >= 0 and b > 0 and d > 0 and a * d == c * b
+
+  claim a / b == c / d
+
+  quotient = a / b
+  prove quotient * b <= a < (quotient + 1) * b
+  prove quotient * b * d <= a * d < (quotient + 1) * b * d
+  prove quotient * d <= c < (quotient + 1) * d
 }
 
 // Whether these are one day's weights, with and without some eggs that were removed.
