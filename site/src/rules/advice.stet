@@ -2,7 +2,7 @@
 // need more humidity, and eggs that have lost too little need less.
 import ./hatchery { Batch, Hatchery, Incubator }
 import ./program { Comparison, Program, Standing }
-import ./tray { Tray }
+import ./tray { Tray, has_weight }
 
 pub type Verdict = empty | unweighed | hold | more_humidity | less_humidity | conflict
 
@@ -15,6 +15,9 @@ const humidity_step = 3
 
 // This is none until the tray has been weighed on a later day than it was set.
 pub fn latest_comparison(plan: Program, tray: Tray) -> Comparison? {
+  claim (result is not none) == is_weighed(tray)
+  claim if result is some(found) { found == plan.compare(tray.latest()) }
+
   if tray.latest().day() > 0 { plan.compare(tray.latest()) } else { none }
 }
 
@@ -23,6 +26,11 @@ pub fn standing(plan: Program, tray: Tray) -> Standing? {
   claim (result == :wet) == is_too_wet(plan, tray)
 
   latest_comparison(plan, tray)?.standing
+}
+
+spec fn is_weighed(tray: Tray) -> Bool {
+  opaque
+  any check in tray.entries.checks { has_weight(check) and tray.day_of(check.date) > 0 }
 }
 
 // How much more than its target a tray had lost when it was last weighed, in tenths of a percent.

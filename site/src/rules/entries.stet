@@ -40,7 +40,11 @@ pub type Mistake =
   | out_of_order
 
 // The tray's age in days. It's 0 on the day that it was set.
-pub fn Setting.day_of(self, date: Date) -> Int { time.days_between(@date, date) }
+pub fn Setting.day_of(self, date: Date) -> Int {
+  claim result == time.epoch_day(date) - time.epoch_day(@date)
+
+  time.days_between(@date, date)
+}
 
 // How many eggs the check at this position found on the tray.
 pub fn Entries.eggs_before(self, position: Size) -> Int {
@@ -56,8 +60,20 @@ pub fn Entries.dates(self) -> List<Date> {
   dates
 }
 
+// No check is dated before the setting, or before a check that's listed ahead of it.
+pub spec fn are_checks_in_order(entries: Entries) -> Bool {
+  checks = entries.checks
+  every later in 0..checks.size {
+    entries.setting.day_of(checks[later].date) >= 0 and every earlier in 0..later {
+      entries.setting.day_of(checks[earlier].date) <= entries.setting.day_of(checks[later].date)
+    }
+  }
+}
+
 // Fails unless the checks are in order, and everything is between the setting and the hatch.
 pub fn Entries.verify_dates(self) {
+  claim if succeeds { are_checks_in_order(self) }
+
   for i in 1..@checks.size {
     if @checks[i].date < @checks[i - 1].date { fail Mistake.out_of_order }
   }

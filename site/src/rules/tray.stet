@@ -2,7 +2,7 @@
 // all of its entries, so a correction to an old entry reaches every figure that follows from it.
 import time { Date }
 import ./eggs { EggCount, Tally }
-import ./entries { Check, Entries, Mistake, Setting }
+import ./entries { Check, Entries, Mistake, Setting, are_checks_in_order }
 import ./moisture { Grams, Reading, Weighing }
 
 // These are far outside any duck's range, so they only stop a slip such as kilograms for grams.
@@ -22,6 +22,8 @@ pub type Tray {
 }
   claim is_tally_of(@entries, @tally)
   claim are_points_of(@entries, @points)
+  claim uses_every_weight(@entries.checks, @points) and is_in_written_order(@points)
+  claim are_checks_in_order(@entries)
 
 // The counts are just those that were written down.
 spec fn is_tally_of(entries: Entries, tally: Tally) -> Bool {
@@ -65,6 +67,29 @@ spec fn is_as_written(entries: Entries, source: Source, weighing: Weighing) -> B
     and weighing.eggs == setting.eggs - checks[..checks_done].sum(check => check.removed.total())
 }
 
+spec fn uses_every_weight(checks: [Check], points: [Point]) -> Bool {
+  points.first()?.source == :setting and every i in 0..checks.size {
+    (checks[i].before is none or any point in points { point.source == :before(i) })
+      and (checks[i].after is none or any point in points { point.source == :after(i) })
+  }
+}
+
+// The order is strict, so no weight is used twice.
+spec fn is_in_written_order(points: [Point]) -> Bool {
+  every later in 0..points.size {
+    every earlier in 0..later { place(points[earlier].source) < place(points[later].source) }
+  }
+}
+
+// Numbers the places where a weight can be written, from the top of a tray's entries.
+spec fn place(source: Source) -> Int {
+  match source {
+    :setting => 0
+    :before(i) => 2 * i + 1
+    :after(i) => 2 * i + 2
+  }
+}
+
 // Fails with the first Mistake that it finds.
 pub fn Tray.new(take entries: Entries) -> Tray {
   claim if succeeds { identical(result.entries, entries) }
@@ -94,11 +119,17 @@ fn count_eggs(entries: Entries) -> Tally {
 
 fn follow_weights(entries: Entries) -> List<Point> {
   claim if succeeds { are_points_of(entries, result) }
+  claim if succeeds {
+    uses_every_weight(entries.checks, result) and is_in_written_order(result)
+  }
 
   setting = entries.setting
   var points: List<Point> = [Point { source: :setting, reading: first_reading(setting) }]
   var eggs: Int = setting.eggs
   for i, check in entries.checks {
+    invariant uses_every_weight(entries.checks[..i], points) and is_in_written_order(points)
+    invariant every point in points { place(point.source) < place(:before(i)) }
+
     if check.before is some(weight) {
       reading = next_reading(points, setting, check.date, weight, eggs)
       points.push(Point { source: :before(i), reading })
@@ -156,9 +187,32 @@ pub fn Tray.stage(self) -> Stage {
   if @entries.transfer is none { :incubating } else { :in_hatcher }
 }
 
-pub fn Tray.day_of(self, date: Date) -> Int { @entries.setting.day_of(date) }
+pub fn Tray.day_of(self, date: Date) -> Int {
+  claim result == time.epoch_day(date) - time.epoch_day(@entries.setting.date)
 
-pub fn Tray.latest(self) -> Reading { @points[@points.size - 1].reading }
+  @entries.setting.day_of(date)
+}
+
+pub fn Tray.latest(self) -> Reading {
+  // It's from the last weight that was written down, and no weighing has a later day.
+  claim @points.last() is some(last)
+    and last.reading == result
+    and is_last_weight(@entries, last.source)
+  claim every check in @entries.checks {
+    if has_weight(check) { @day_of(check.date) <= result.weighing.day }
+  }
+
+  @points[@points.size - 1].reading
+}
+
+pub spec fn has_weight(check: Check) -> Bool { check.before is not none or check.after is not none }
+
+spec fn is_last_weight(entries: Entries, source: Source) -> Bool {
+  every i in 0..entries.checks.size {
+    (entries.checks[i].before is none or place(:before(i)) <= place(source))
+      and (entries.checks[i].after is none or place(:after(i)) <= place(source))
+  }
+}
 
 // The positions among `points` of a check's weights, of which it has up to two.
 pub fn Tray.points_of(self, position: Size) -> List<Size> {
