@@ -95,6 +95,32 @@ proof fn equal_fractions_round_alike(a: Int, b: Int, c: Int, d: Int) {
   prove quotient * d <= c < (quotient + 1) * d
 }
 
+// The share that's kept has changed as the weight of one egg has, but for rounding. That takes off
+// at most one part in 600 million for each of the steps between these readings.
+pub spec fn follows_weight_per_egg(earlier: Reading, later: Reading, steps: Int) -> Bool {
+  found = later.kept * (earlier.weighing.grams * later.weighing.eggs)
+  exact = earlier.kept * (later.weighing.grams * earlier.weighing.eggs)
+  found <= exact and (exact - found) * 600_000_000 <= steps * exact
+}
+
+pub proof fn follows_one_more_step(first: Reading, middle: Reading, last: Reading, steps: Int) {
+  require steps >= 0 and follows_weight_per_egg(first, middle, steps)
+  require ignores_removal(middle, last) and not is_reweighing(middle.weighing, last.weighing)
+
+  claim follows_weight_per_egg(first, last, steps + 1)
+
+  // Each is a reading's share over its weight per egg, times all three weights.
+  (a, b, c) = (first.weighing, middle.weighing, last.weighing)
+  at_first = first.kept * a.eggs * b.grams * c.grams
+  at_middle = middle.kept * b.eggs * a.grams * c.grams
+  at_last = last.kept * c.eggs * a.grams * b.grams
+  prove is_in_proportion(middle, last)
+  prove at_middle <= at_first and (at_first - at_middle) * 600_000_000 <= steps * at_first
+  prove at_last <= at_middle <= at_last + c.eggs * a.grams * b.grams
+  prove c.eggs * a.grams * b.grams * 600_000_000 <= at_last
+  prove at_last <= at_first and (at_first - at_last) * 600_000_000 <= (steps + 1) * at_first
+}
+
 // Whether these are one day's weights, with and without some eggs that were removed.
 pub fn is_reweighing(earlier: Weighing, later: Weighing) -> Bool {
   later.day == earlier.day and later.eggs < earlier.eggs

@@ -90,6 +90,27 @@ spec fn place(source: Source) -> Int {
   }
 }
 
+// From the setting, or from any later weight, up to the next new starting point, the loss is that
+// of the weight per egg. It doesn't matter how many eggs left on the way, or what was weighed then.
+pub proof fn loss_is_per_egg(tray: Tray, from: Size, to: Size) {
+  require from <= to < tray.points.size
+  require every i in from..to {
+    not moisture.is_reweighing(tray.points[i].reading.weighing, tray.points[i + 1].reading.weighing)
+  }
+
+  claim moisture.follows_weight_per_egg(
+    tray.points[from].reading,
+    tray.points[to].reading,
+    to - from,
+  )
+
+  if from < to {
+    loss_is_per_egg(tray, from, to - 1)
+    (first, middle, last) = (tray.points[from], tray.points[to - 1], tray.points[to])
+    moisture.follows_one_more_step(first.reading, middle.reading, last.reading, to - 1 - from)
+  }
+}
+
 // Fails with the first Mistake that it finds.
 pub fn Tray.new(take entries: Entries) -> Tray {
   claim if succeeds { identical(result.entries, entries) }

@@ -91,3 +91,25 @@ test "the loss is the eggs' true loss, whichever eggs are removed" (rounds: [Lis
 }
 
 fn on_scale(eggs: [Int], age: Int) -> Grams { 500 + (eggs.sum() * (1000 - 5 * age) + 500) / 1000 }
+
+type Few = Int where 0 <= it <= 3
+data Visit { days_later: Few, removed: Few, weighs_before: Bool, weighs_after: Bool }
+type Visits = List<Visit> where it.size <= 12
+
+test "with eggs that are alike, any mix of weighings is accepted and gives the true loss" (
+  visits: Visits,
+) {
+  var eggs = List.filled(100, 70), checks = List<Check>(), age = 0, weighed_on = 0
+  for visit in visits {
+    age += visit.days_later
+    var check = Check { date: day(age), removed: Removed { cracked: visit.removed } }
+    if visit.weighs_before { check.before = on_scale(eggs, age) }
+    eggs.truncate(eggs.size - visit.removed)
+    if visit.weighs_after { check.after = on_scale(eggs, age) }
+    if visit.weighs_before or visit.weighs_after { weighed_on = age }
+    checks.push(check)
+
+    latest = tray_with(checks).latest()
+    expect (latest.day(), latest.loss().units) == (weighed_on, 5 * weighed_on)
+  }
+}
