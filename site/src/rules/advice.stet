@@ -24,13 +24,18 @@ pub fn latest_comparison(plan: Program, tray: Tray) -> Comparison? {
 pub fn standing(plan: Program, tray: Tray) -> Standing? {
   claim (result == :dry) == is_too_dry(plan, tray)
   claim (result == :wet) == is_too_wet(plan, tray)
+  claim (result is not none) == is_weighed(tray)
 
   latest_comparison(plan, tray)?.standing
 }
 
 spec fn is_weighed(tray: Tray) -> Bool {
   opaque
-  any check in tray.entries.checks { has_weight(check) and tray.day_of(check.date) > 0 }
+  is_weighed_after(tray, 0)
+}
+
+spec fn is_weighed_after(tray: Tray, day: Int) -> Bool {
+  any check in tray.entries.checks { has_weight(check) and tray.day_of(check.date) > day }
 }
 
 // How much more than its target a tray had lost when it was last weighed, in tenths of a percent.
@@ -65,6 +70,12 @@ pub fn advise(log: Hatchery, incubator: Int) -> Advice {
   claim (result.verdict == :conflict) == (result.dry.size > 0 and result.wet.size > 0)
   claim (result.verdict == :more_humidity) == (result.dry.size > 0 and result.wet.size == 0)
   claim (result.verdict == :less_humidity) == (result.wet.size > 0 and result.dry.size == 0)
+
+  // With none off target, it only says to keep the humidity if there's a weighing to go by.
+  spec has_weighing = any batch in inside { is_weighed(batch.tray) }
+  claim (result.verdict == :empty) == (inside.size == 0)
+  claim (result.verdict == :unweighed) == (inside.size > 0 and not has_weighing)
+  claim (result.verdict == :hold) == (has_weighing and result.dry.size + result.wet.size == 0)
 
   // No suggestion pushes a tray that's off target further off.
   claim every batch in inside {
@@ -120,6 +131,14 @@ pub fn Advice.suggested_humidity(self, incubator: Incubator) -> hatchery.Humidit
 // Whether the humidity has been moved the right way since the trays that ask for it were weighed.
 // Without this, the same weighings would ask for another step each time that one was made.
 pub fn Advice.is_followed(self, incubator: Incubator) -> Bool {
+  // The page shows this in place of the verdict, so it mustn't hide a conflict or a newer weighing.
+  claim if result { @verdict == :more_humidity or @verdict == :less_humidity }
+  claim if result {
+    incubator.adjusted is some(change) and every batch in @dry + @wet {
+      not is_weighed_after(batch.tray, batch.tray.day_of(change.date))
+    }
+  }
+
   adjusted = incubator.adjusted else return false
   is_right_way = (@verdict == :more_humidity and incubator.humidity > adjusted.from)
     or (@verdict == :less_humidity and incubator.humidity < adjusted.from)

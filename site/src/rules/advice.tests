@@ -1,3 +1,4 @@
+import ./entries { Check }
 import ./examples { add, day, three_incubators, tray_at, tray_with }
 
 fn names(batches: [Batch]) -> List<Text> { batches.map(batch => batch.label.name) }
@@ -12,6 +13,21 @@ test "there's no advice until a tray has been weighed" {
   add(edit log, "New", tray_with([]))
   expect advise(log, 1).verdict == :unweighed
   add(edit log, "Fine", tray_at(10, 50))
+  expect advise(log, 1).verdict == :hold
+}
+
+test "a weight on the day of setting, or a visit with no weight, gives no advice" {
+  check = each(Check { date: day(0), before: 7400 }, Check { date: day(7), is_candled: true })
+  var log = three_incubators()
+  add(edit log, "New", tray_with([check]))
+  expect advise(log, 1).verdict == :unweighed
+}
+
+test "the advice rests on the latest weighing, and not on the one that was typed last" {
+  var log = three_incubators()
+  add(edit log, "Fine", tray_at(10, 50))
+  forgotten = Check { date: day(6), before: 7200 }
+  log.change_tray(4, day(10), (_, written) => written.add_check(forgotten))
   expect advise(log, 1).verdict == :hold
 }
 
