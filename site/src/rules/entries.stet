@@ -86,6 +86,9 @@ pub fn Entries.verify_dates(self) {
 
 // A check goes after any others of its date, since that's the order in which they were made.
 pub fn Entries.add_check(edit self, check: Check) -> ignorable Size {
+  claim identical(self, Entries { ..old self, checks: @checks })
+  claim @checks.get(result) == check and without(@checks, result) == old @checks
+
   position = @checks.count(other => other.date <= check.date)
   @checks.insert(position, check)
   position
@@ -93,6 +96,9 @@ pub fn Entries.add_check(edit self, check: Check) -> ignorable Size {
 
 // Returns the check's position, which only changes if its date has.
 pub fn Entries.correct_check(edit self, position: Size, check: Check) -> ignorable Size {
+  claim identical(self, Entries { ..old self, checks: @checks })
+  claim @checks.get(result) == check and without(@checks, result) == without(old @checks, position)
+
   if @checks[position].date == check.date {
     @checks[position] = check
     return position
@@ -100,4 +106,8 @@ pub fn Entries.correct_check(edit self, position: Size, check: Check) -> ignorab
 
   _ = @checks.remove(position)
   @add_check(check)
+}
+
+spec fn without(checks: [Check], position: Int) -> [Check] {
+  if 0 <= position < checks.size { checks[..position] + checks[position + 1..] } else { checks }
 }

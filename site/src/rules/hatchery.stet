@@ -77,11 +77,16 @@ pub fn Hatchery.flock_names(self) -> List<Text> {
 }
 
 pub fn Hatchery.set_program(edit self, chosen: Program) {
+  claim succeeds == chosen.is_in_order()
+  claim identical(self, if fails { old self } else { Hatchery { ..old self, program: chosen } })
+
   if not chosen.is_in_order() { fail Refusal.days_out_of_order }
   @program = chosen
 }
 
 pub fn Hatchery.add_incubator(edit self, name: Str, humidity: Humidity) -> ignorable Int {
+  claim identical(@batches, old @batches) and identical(@program, old @program)
+
   id = @next_id
   @incubators.push(Incubator { id, name: @incubator_name(id, name), humidity })
   @next_id += 1
@@ -90,6 +95,9 @@ pub fn Hatchery.add_incubator(edit self, name: Str, humidity: Humidity) -> ignor
 
 // Renames an incubator, and notes the day if its humidity has changed.
 pub fn Hatchery.adjust_incubator(edit self, id: Int, name: Str, humidity: Humidity, today: Date) {
+  claim identical(self, Hatchery { ..old self, incubators: @incubators })
+  claim every i, other in old @incubators { other.id == id or @incubators.get(i) == other }
+
   position = @incubators.find_where(incubator => incubator.id == id) else fail Refusal.gone
   tidy_name = @incubator_name(id, name)
   edit incubator = @incubators[position]
@@ -105,12 +113,23 @@ pub fn Hatchery.adjust_incubator(edit self, id: Int, name: Str, humidity: Humidi
 }
 
 pub fn Hatchery.remove_incubator(edit self, id: Int) {
+  claim identical(self, Hatchery { ..old self, incubators: @incubators })
+  claim every other in old @incubators { other.id == id or @incubators.has(other) }
+
   if not @batches_in(id).is_empty() { fail Refusal.incubator_in_use }
   position = @incubators.find_where(incubator => incubator.id == id) else return
   _ = @incubators.remove(position)
 }
 
 pub fn Hatchery.set_tray(edit self, label: Label, setting: Setting, today: Date) -> ignorable Int {
+  claim if fails { identical(self, old self) }
+  claim if succeeds {
+    @batches.last() is some(added)
+      and identical(self, Hatchery { ..old self, batches: @batches, next_id: @next_id })
+      and identical(@batches, old @batches + [added])
+      and added.tray.entries == Entries { setting }
+  }
+
   id = @next_id
   @batches.push(@make_batch(id, label, Entries { setting }, today))
   @next_id += 1
@@ -126,6 +145,12 @@ pub fn Hatchery.change_tray(
 ) {
   claim if fails { identical(self, old self) }
 
+  // Nothing changes but the one tray.
+  claim identical(self, Hatchery { ..old self, batches: @batches })
+  claim @batches.size == old @batches.size and every i, was in old @batches {
+    @batches[i].id == was.id and (was.id == id or identical(@batches[i], was))
+  }
+
   position = @batches.find_where(batch => batch.id == id) else fail Refusal.gone
   var label = copy @batches[position].label, entries = copy @batches[position].tray.entries
   change(edit label, edit entries)
@@ -133,11 +158,20 @@ pub fn Hatchery.change_tray(
 }
 
 pub fn Hatchery.remove_tray(edit self, id: Int) {
+  claim identical(self, Hatchery { ..old self, batches: @batches })
+  claim identical(@batches, (old @batches).filter(batch => batch.id != id))
+
   position = @batches.find_where(batch => batch.id == id) else return
   _ = @batches.remove(position)
 }
 
 fn Hatchery.make_batch(self, id: Int, label: Label, entries: Entries, today: Date) -> Batch {
+  claim if succeeds {
+    result.id == id
+      and identical(result.tray.entries, entries)
+      and result.label.incubator == label.incubator
+  }
+
   if entries.dates().first_where(date => date > today) is some(date) {
     fail Refusal.in_the_future(date)
   }
