@@ -2,6 +2,7 @@
 import locale
 import ./rules/entries { Mistake }
 import ./rules/hatchery { Refusal }
+import ./rules/restoring { HalfCheck }
 import ./wording { egg_count, grams, short_date }
 
 pub fn refusal(reason: Refusal) -> Text {
@@ -15,6 +16,21 @@ pub fn refusal(reason: Refusal) -> Text {
     :days_out_of_order => "Candling can't be after the transfer, which has to be before the hatch."
     :gone => "This has been changed or deleted since you opened it."
   }
+}
+
+// A form says what to type, which is no help with a file.
+pub fn refusal_of_backup(reason: Refusal) -> Text {
+  match reason {
+    :no_name => "A tray or an incubator has no name."
+    :no_flock => "A tray has no flock."
+    :name_taken(name) => "The name {name} is used twice."
+    :days_out_of_order => "Its days for candling, transfer and hatch are out of order."
+    else => refusal(reason)
+  }
+}
+
+pub fn half_check(found: HalfCheck) -> Text {
+  "Tray {found.tray}'s entry on {short_date(found.date)} is incomplete."
 }
 
 pub fn mistake(reason: Mistake) -> Text {

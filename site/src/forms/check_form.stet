@@ -75,7 +75,7 @@ pub view CheckForm(batch: Batch, visit: Visit) {
   }
 
   fn save() {
-    if @before is none and not @has_removal and not @is_candled {
+    if @check.is_blank() {
       @problem = "Enter a weight, or the eggs that you removed."
     } else if @preview is some(preview) and not preview.doubts.is_empty() and @confirmed != @check {
       @problem = "Check the tray, and then tick the box above."

@@ -5,7 +5,10 @@ import json
 import router
 import uploads
 import widgets/dialog
-import ../rules/hatchery { Hatchery }
+import ../explain
+import ../rules/entries { Mistake }
+import ../rules/hatchery { Hatchery, Refusal }
+import ../rules/restoring { HalfCheck }
 import ../state
 
 pub fn download_backup() {
@@ -14,8 +17,19 @@ pub fn download_backup() {
 
 fn restore(file: File) {
   text = await Files.read_text(file)
-  restored = json.try_decode<Hatchery>(text else "")
+  backup = json.try_decode<Hatchery>(text else "")
     else return state.show_problem("That file can't be read as a backup, so nothing has changed.")
+
+  state.refresh_today()
+  restored = restoring.from_backup(backup, state.today) catch problem {
+    reason = match problem {
+      Refusal(refusal) => explain.refusal_of_backup(refusal)
+      Mistake(mistake) => explain.mistake(mistake)
+      HalfCheck(found) => explain.half_check(found)
+    }
+
+    return state.show_problem("That backup wasn't restored. {reason}")
+  }
 
   detail =
     "The backup has {tray_count(restored)}. The log that it replaces has {tray_count(state.log)}."

@@ -1,5 +1,6 @@
 import test_tabs { BrowserTab, css, open_tab }
-import ../visits { candled, open_tray, submit }
+import ../rules/examples { add, three_incubators }
+import ../visits { candled, open_tray, submit, weighed }
 
 with test_tabs
 
@@ -34,6 +35,37 @@ test "a backup that breaks the rules is refused" {
   phone = open_tab("/settings", browser: "phone")
   choose_backup(phone, backup_of_one_tray().replace(from, to))
   expect phone.is_visible("That file can't be read as a backup, so nothing has changed.")
+}
+
+fn backup_of_a_conflict() -> Text {
+  var log = three_incubators()
+  add(edit log, "T4", weighed(11, 62))
+  add(edit log, "T5", weighed(21, 88))
+  json.encode(log)
+}
+
+test "a backup that holds what a form refuses is refused, with the reason" {
+  (from, to, reason) = each(
+    ("T5", "T4", "The name T4 is used twice."),
+    (
+      `"hatch_day":28`,
+      `"hatch_day":5`,
+      "Its days for candling, transfer and hatch are out of order.",
+    ),
+    ("2027-02-28", "2570-02-28", "Feb 28, 2570 hasn't come yet."),
+    (`"before":7066`, `"after":7066`, "Tray T4's entry on Feb 28 is incomplete."),
+  )
+  tab = open_tab("/settings")
+  choose_backup(tab, backup_of_a_conflict().replace(from, to))
+  expect tab.is_visible("That backup wasn't restored. {reason}")
+  expect not tab.is_visible("Restore this backup?") and tab.stored(:unsent, "hatchery") is none
+}
+
+test "a log that an earlier release restored with a name twice still opens, and can be mended" {
+  tab = open_tab("/trays/5")
+  tab.store(:unsent, "hatchery", backup_of_a_conflict().replace("T5", "T4"))
+  submit(tab, "Edit tray", [("Tray name", "T5")])
+  expect tab.stored(:unsent, "hatchery") == backup_of_a_conflict()
 }
 
 test "the sample is erased only after a yes, and stays away" {

@@ -17,6 +17,10 @@ pub data Check {
   is_candled: Bool = false,
 }
 
+pub fn Check.is_blank(self) -> Bool {
+  @before is none and @removed.total() == 0 and not @is_candled
+}
+
 pub data Hatch { date: Date, ducklings: Count }
 
 pub data Entries {

@@ -25,7 +25,9 @@ pub const common_duck = Program {
 }
 
 pub fn Program.is_in_order(self) -> Bool {
-  @transfer_day < @hatch_day and @candling_days.all(day => day <= @transfer_day)
+  @transfer_day < @hatch_day
+    and @candling_days.all(day => day <= @transfer_day)
+    and every i in 1..@candling_days.size { @candling_days[i - 1] < @candling_days[i] }
 }
 
 // This is rounded to a tenth of a percent, as a loss is.

@@ -1,0 +1,49 @@
+import json
+import ./eggs { Removed }
+import ./entries { Check, Hatch }
+import ./examples { add, day, three_incubators, tray_at, tray_with }
+
+fn sound_log() -> Hatchery {
+  var log = three_incubators()
+  log.adjust_incubator(1, "Left", 58, day(12))
+  add(edit log, "T4", tray_with([], hatch: Hatch { date: day(27), ducklings: 80 }))
+  add(edit log, "T4", tray_at(6, 50))
+  candling = Check { date: day(14), before: 7150, removed: Removed { dead: 10 }, after: 6485 }
+  add(edit log, "T5", tray_with([candling]), flock: "Khaki")
+  log
+}
+
+fn restore_edited(from: Text, to: Text) -> Hatchery {
+  from_backup(json.decode<Hatchery>(json.encode(sound_log()).replace(from, to)), day(27))
+}
+
+test "a sound backup is restored as it is, though a finished tray's name is in use again" {
+  expect from_backup(sound_log(), day(27)) == sound_log()
+}
+
+test "names that a form would refuse are refused" {
+  expect restore_edited("T5", each("T4", " t4")) fails Refusal.name_taken("T4")
+  expect restore_edited("Right", "LEFT") fails Refusal.name_taken("Left")
+  expect restore_edited(each("T5", "Right"), " ") fails Refusal.no_name
+  expect restore_edited("Khaki", "") fails Refusal.no_flock
+}
+
+test "days that are out of order are refused" {
+  expect restore_edited(`"hatch_day":28`, `"hatch_day":5`) fails Refusal.days_out_of_order
+  days: Text = each("[7,26]", "[14,7]", "[7,7]")
+  expect restore_edited("[7,14,25]", days) fails Refusal.days_out_of_order
+}
+
+test "a check, a hatch or a change of humidity can't be dated tomorrow" {
+  date: Text = each("2027-02-07", "2027-02-28", "2027-02-13")
+  expect restore_edited(date, "2027-03-01") fails Refusal.in_the_future(_)
+}
+
+test "a check that's blank, or has lost the removal between its weights, is refused" {
+  expect restore_edited(`"before":7150,`, "") fails HalfCheck { tray: "T4", .. }
+  expect restore_edited(`"dead":10`, `"dead":0`) fails HalfCheck { tray: "T5", .. }
+}
+
+test "a flock that's spelled in two ways is counted as one" {
+  expect restore_edited("Khaki", " PEKIN").flock_names() == ["Pekin"]
+}
