@@ -46,8 +46,7 @@ pub fn hatchery_on(today: Date) -> Hatchery {
 }
 
 fn build(today: Date) -> Hatchery {
-  var log = Hatchery()
-  log.is_sample = true
+  var log = Hatchery(is_sample: true)
   log.add_incubator("Incubator A", 56)
   log.add_incubator("Incubator B", 62)
   log.add_incubator("Incubator C", 55)

@@ -62,6 +62,8 @@ pub fn save_entries(batch: Batch, done: Str, change: pure fn(edit Entries) fails
 }
 
 pub fn replace_log(notice: Str, replacement: Hatchery) {
+  proved require hatchery.is_orderly(replacement)
+
   show_problem(save(notice, (saved, _) => saved = replacement))
 }
 

@@ -106,6 +106,34 @@ pub fn advise(log: Hatchery, incubator: Int) -> Advice {
   Advice { verdict, dry, wet }
 }
 
+// A conflict can't be acted on if one name is said to need both more humidity and less.
+pub proof fn sides_share_no_name(log: Hatchery, incubator: Int) {
+  require hatchery.is_orderly(log)
+
+  claim if advise(log, incubator) returns given {
+    every dry in given.dry {
+      every wet in given.wet { dry.label.name != wet.label.name }
+    }
+  }
+
+  hatchery.id_picks_one_tray(log)
+  prove every dry in log.batches {
+    every wet in log.batches {
+      if is_too_dry(log.program, dry.tray) and is_too_wet(log.program, wet.tray) {
+        dry.id != wet.id
+      }
+    }
+  }
+
+  prove every dry in log.batches {
+    every wet in log.batches {
+      if is_in(dry, incubator) and is_in(wet, incubator) and dry.id != wet.id {
+        dry.label.name != wet.label.name
+      }
+    }
+  }
+}
+
 table decide(has_dry: Bool, has_wet: Bool, has_weights: Bool, has_trays: Bool) -> Verdict {
   true  | true  | _     | _     => :conflict
   true  | false | _     | _     => :more_humidity

@@ -29,7 +29,7 @@ pub type Hatchery {
   pub readonly program: Program,
   pub readonly incubators: List<Incubator> = [],
   pub readonly batches: List<Batch> = [],
-  pub is_sample: Bool = false,
+  pub readonly is_sample: Bool = false,
   next_id: Int = 1,
 }
   // Ids only rise, so no two trays share one, and nor do two incubators.
@@ -44,10 +44,45 @@ pub type Hatchery {
       @incubators.any(incubator => incubator.id == batch.label.incubator)
     }
   }
+  // The first release restored backups that weren't orderly, and those logs still have to open.
+  claim every method {
+    if is_orderly(old self) { is_orderly(self) }
+  }
 
 pub Hatchery is Json
 
-pub fn Hatchery.new() -> Hatchery { Hatchery { program: program.common_duck } }
+// The program's days are in order, and a name picks out one incubator, or one tray that has eggs.
+pub spec fn is_orderly(log: Hatchery) -> Bool {
+  log.program.is_in_order()
+    and every incubator in log.incubators { has_own_name(incubator, log.incubators) }
+    and every batch in log.batches { is_unmistakable(batch, log.batches) }
+}
+
+pub spec fn has_own_name(incubator: Incubator, all: [Incubator]) -> Bool {
+  every other in all {
+    other.id == incubator.id or unicode.name_key(other.name) != unicode.name_key(incubator.name)
+  }
+}
+
+pub spec fn is_unmistakable(batch: Batch, all: [Batch]) -> Bool {
+  every other in all {
+    if other.id != batch.id and other.tray.tally.remaining > 0 and batch.tray.tally.remaining > 0 {
+      unicode.name_key(other.label.name) != unicode.name_key(batch.label.name)
+    }
+  }
+}
+
+pub proof fn id_picks_one_tray(log: Hatchery) {
+  claim every later in 0..log.batches.size {
+    every earlier in 0..later { log.batches[earlier].id < log.batches[later].id }
+  }
+}
+
+pub fn Hatchery.new(is_sample: Bool = false) -> Hatchery {
+  claim is_orderly(result)
+
+  Hatchery { program: program.common_duck, is_sample }
+}
 
 pub fn Hatchery.batch(self, id: Int) -> Batch? { @batches.first_where(batch => batch.id == id) }
 
@@ -96,7 +131,13 @@ pub fn Hatchery.add_incubator(edit self, name: Str, humidity: Humidity) -> ignor
 // Renames an incubator, and notes the day if its humidity has changed.
 pub fn Hatchery.adjust_incubator(edit self, id: Int, name: Str, humidity: Humidity, today: Date) {
   claim identical(self, Hatchery { ..old self, incubators: @incubators })
-  claim every i, other in old @incubators { other.id == id or @incubators.get(i) == other }
+  claim @incubators.size == old @incubators.size and every i, was in old @incubators {
+    @incubators[i].id == was.id and (was.id == id or identical(@incubators[i], was))
+  }
+
+  claim if succeeds {
+    every saved in @incubators { saved.id != id or has_own_name(saved, @incubators) }
+  }
 
   position = @incubators.find_where(incubator => incubator.id == id) else fail Refusal.gone
   tidy_name = @incubator_name(id, name)
@@ -144,6 +185,9 @@ pub fn Hatchery.change_tray(
   change: fn(edit Label, edit Entries) fails Refusal,
 ) {
   claim if fails { identical(self, old self) }
+  claim if succeeds {
+    every saved in @batches { saved.id != id or is_unmistakable(saved, @batches) }
+  }
 
   // Nothing changes but the one tray.
   claim identical(self, Hatchery { ..old self, batches: @batches })
@@ -151,6 +195,7 @@ pub fn Hatchery.change_tray(
     @batches[i].id == was.id and (was.id == id or identical(@batches[i], was))
   }
 
+  proof id_picks_one_tray(self)
   position = @batches.find_where(batch => batch.id == id) else fail Refusal.gone
   var label = copy @batches[position].label, entries = copy @batches[position].tray.entries
   change(edit label, edit entries)
@@ -171,6 +216,8 @@ fn Hatchery.make_batch(self, id: Int, label: Label, entries: Entries, today: Dat
       and identical(result.tray.entries, entries)
       and result.label.incubator == label.incubator
   }
+
+  claim if succeeds { is_unmistakable(result, @batches) }
 
   if entries.dates().first_where(date => date > today) is some(date) {
     fail Refusal.in_the_future(date)

@@ -25,6 +25,11 @@ pub const common_duck = Program {
 }
 
 pub fn Program.is_in_order(self) -> Bool {
+  claim result
+    == (@hatch_day > @transfer_day and every later, day in @candling_days {
+      day <= @transfer_day and every earlier in 0..later { @candling_days[earlier] < day }
+    })
+
   @transfer_day < @hatch_day
     and @candling_days.all(day => day <= @transfer_day)
     and every i in 1..@candling_days.size { @candling_days[i - 1] < @candling_days[i] }

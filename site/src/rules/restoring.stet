@@ -1,7 +1,7 @@
 // A backup is a file that anyone can edit. Reading it only checks each tray's own figures, so it's
 // put through the forms' other rules before it replaces the log.
 import time { Date }
-import ./hatchery { Batch, Hatchery, Refusal }
+import ./hatchery { Batch, Hatchery, Refusal, has_own_name, is_orderly, is_unmistakable }
 
 // A check that has nothing in it, or a second weight with no removal to account for it.
 pub data HalfCheck { tray: Text, date: Date }
@@ -9,9 +9,17 @@ pub data HalfCheck { tray: Text, date: Date }
 // Saves each part again, as its form would with nothing changed. So a rule that's added for a form
 // applies here too, and names are tidied in the same way.
 pub fn from_backup(backup: Hatchery, today: Date) -> Hatchery {
+  claim if succeeds { is_orderly(result) }
+
   var log = copy backup
   log.set_program(backup.program)
-  for incubator in backup.incubators {
+  for done, incubator in backup.incubators {
+    invariant log.program.is_in_order() and identical(log.batches, backup.batches)
+    invariant log.incubators.size == backup.incubators.size
+    invariant every i, saved in log.incubators {
+      saved.id == backup.incubators[i].id and (i >= done or has_own_name(saved, log.incubators))
+    }
+
     if incubator.adjusted is some(change) and change.date > today {
       fail Refusal.in_the_future(change.date)
     }
@@ -19,7 +27,13 @@ pub fn from_backup(backup: Hatchery, today: Date) -> Hatchery {
     log.adjust_incubator(incubator.id, incubator.name, incubator.humidity, today)
   }
 
-  for batch in backup.batches {
+  for done, batch in backup.batches {
+    invariant log.program.is_in_order() and log.batches.size == backup.batches.size
+    invariant every saved in log.incubators { has_own_name(saved, log.incubators) }
+    invariant every i, saved in log.batches {
+      saved.id == backup.batches[i].id and (i >= done or is_unmistakable(saved, log.batches))
+    }
+
     verify_checks(batch)
     log.change_tray(batch.id, today, (_, _) => {})
   }
