@@ -10,11 +10,14 @@ pub data HalfCheck { tray: Text, date: Date }
 // applies here too, and names are tidied in the same way.
 pub fn from_backup(backup: Hatchery, today: Date) -> Hatchery {
   claim if succeeds { is_orderly(result) }
+  claim if succeeds {
+    result.program == backup.program and has_same_trays(result, backup)
+  }
 
   var log = copy backup
   log.set_program(backup.program)
   for done, incubator in backup.incubators {
-    invariant log.program.is_in_order() and identical(log.batches, backup.batches)
+    invariant identical(log.program, backup.program) and identical(log.batches, backup.batches)
     invariant log.incubators.size == backup.incubators.size
     invariant every i, saved in log.incubators {
       saved.id == backup.incubators[i].id and (i >= done or has_own_name(saved, log.incubators))
@@ -28,17 +31,24 @@ pub fn from_backup(backup: Hatchery, today: Date) -> Hatchery {
   }
 
   for done, batch in backup.batches {
-    invariant log.program.is_in_order() and log.batches.size == backup.batches.size
+    invariant identical(log.program, backup.program) and has_same_trays(log, backup)
     invariant every saved in log.incubators { has_own_name(saved, log.incubators) }
-    invariant every i, saved in log.batches {
-      saved.id == backup.batches[i].id and (i >= done or is_unmistakable(saved, log.batches))
-    }
+    invariant every i, saved in log.batches { i >= done or is_unmistakable(saved, log.batches) }
 
     verify_checks(batch)
     log.change_tray(batch.id, today, (_, _) => {})
   }
 
   log
+}
+
+spec fn has_same_trays(log: Hatchery, backup: Hatchery) -> Bool {
+  log.batches.size == backup.batches.size and every i, was in backup.batches {
+    now = log.batches[i]
+    now.id == was.id
+      and now.label.incubator == was.label.incubator
+      and identical(now.tray.entries, was.tray.entries)
+  }
 }
 
 fn verify_checks(batch: Batch) {

@@ -1,7 +1,8 @@
 import json
 import ./eggs { Removed }
 import ./entries { Check, Hatch }
-import ./examples { add, day, three_incubators, tray_at, tray_with }
+import ./examples { add, day, setting, three_incubators, tray_at, tray_with }
+import ./hatchery { Label }
 
 fn sound_log() -> Hatchery {
   var log = three_incubators()
@@ -46,4 +47,56 @@ test "a check that's blank, or has lost the removal between its weights, is refu
 
 test "a flock that's spelled in two ways is counted as one" {
   expect restore_edited("Khaki", " PEKIN").flock_names() == ["Pekin"]
+}
+
+// The first two are one name, so that steps often clash.
+table Name | typed: Str {
+  plain    | "T4"
+  untidy   | " t4 "
+  thai     | "ถาด ๕"
+}
+
+type Slot = Int where 0 <= it <= 2
+type Edit = relabel(name: Name, flock: Name) | move(Slot) | candle | transfer | hatch | unhatch
+
+type Step =
+  | set(name: Name, flock: Name)
+  | change(Slot, Edit)
+  | delete(Slot)
+  | rename_incubator(Slot, Name)
+  | delete_incubator(Slot)
+
+fn take_step(edit log: Hatchery, step: Step) {
+  match step {
+    :set(name, flock) => _ = log.set_tray(label_of(name, flock), setting(), day(28))
+    :change(slot, chosen) => make_edit(edit log, log.batches.get(slot)?.id else return, chosen)
+    :delete(slot) => log.remove_tray(log.batches.get(slot)?.id else return)
+    :rename_incubator(slot, name) => log.adjust_incubator(slot + 1, name.typed, 60, day(28))
+    :delete_incubator(slot) => log.remove_incubator(slot + 1)
+  }
+}
+
+fn label_of(name: Name, flock: Name) -> Label {
+  Label { name: name.typed, flock: flock.typed, incubator: 1 }
+}
+
+fn make_edit(edit log: Hatchery, id: Int, chosen: Edit) {
+  log.change_tray(id, day(28), (label, written) => match chosen {
+    :relabel(name, flock) => label = label_of(name, flock)
+    :move(slot) => label.incubator = slot + 1
+    :candle => _ = written.add_check(Check { date: day(20), removed: Removed { dead: 50 } })
+    :transfer => written.transfer = day(25)
+    :hatch => written.hatch = Hatch { date: day(28), ducklings: 40 }
+    :unhatch => written.hatch = none
+  })
+}
+
+test "a backup of any log that the forms have made is restored unchanged" (steps: List<Step>) {
+  var log = sound_log()
+  for step in steps {
+    earlier = copy log
+    take_step(edit log, step) catch _ { expect log == earlier }
+  }
+
+  expect from_backup(json.decode<Hatchery>(json.encode(log)), day(28)) == log
 }
