@@ -19,8 +19,12 @@ fn first_draft(batch: Batch, visit: Visit, today: Date) -> Check {
 }
 
 // Another tab may have changed the checks since this form was opened on `seen`.
+fn is_unmoved(written: Entries, seen: Batch, position: Size) -> Bool {
+  written.checks.get(position) == seen.tray.entries.checks[position]
+}
+
 fn verify_unmoved(written: Entries, seen: Batch, position: Size) {
-  if written.checks.get(position) != seen.tray.entries.checks[position] { fail Refusal.gone }
+  if not is_unmoved(written, seen, position) { fail Refusal.gone }
 }
 
 // Returns the check's position.
@@ -66,10 +70,11 @@ pub view CheckForm(batch: Batch, visit: Visit) {
     is_candled: @is_candled,
   }
 
+  live newest = (state.log.batch(batch.id) else batch).tray
   live trial = try_out(state.log.batch(batch.id), batch, visit, @check)
   live eggs_found = @trial.map(((written, position)) => written.eggs_before(position))
   live preview = if @trial is some((written, position)) {
-    check_preview.of(state.plan, batch.tray, written, position)
+    check_preview.of(state.plan, @newest, written, position)
   } else {
     none
   }
@@ -91,7 +96,8 @@ pub view CheckForm(batch: Batch, visit: Visit) {
   fn delete() {
     :correction(position) = visit else return
     seen = copy batch
-    if check_preview.doubt_about_deleting(state.plan, seen.tray, position) is some(doubt) {
+    if is_unmoved(@newest.entries, seen, position)
+        and check_preview.doubt_about_deleting(state.plan, @newest, position) is some(doubt) {
       detail = check_preview.question(doubt)
       if not await opened.confirm_deletion("Delete this entry?", detail) { return }
     }

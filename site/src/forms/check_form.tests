@@ -1,5 +1,5 @@
 import test_tabs { css, open_tab }
-import ../visits { aged, candled, fill, open_tray, problems, submit }
+import ../visits { aged, candled, days_ago, fill, open_tray, problems, submit }
 
 with test_tabs
 
@@ -115,6 +115,30 @@ test "taking a removal out of the log is questioned if a later weighing lacks th
   expect tab.is_visible(warning)
   tab.click("Cancel")
   expect tab.texts(css(".latest b")) == ["7.0%", "6.0%"]
+}
+
+test "dating a removal after a weighing that lacks those eggs is questioned" {
+  removal = Check { date: days_ago(5), removed: Removed { infertile: 10 } }
+  tab = open_tray(aged(12, checks: [removal, Check { date: days_ago(2), before: 6485 }]))
+  submit(tab, "Edit Removal on Feb 24", [("Date", "2027-02-28")])
+  expect tab.texts(css(".latest b")) == ["5.0%", "5.0%"]
+  expect tab.has_text(css(".alert.warning"), "day 10 would then be about 10 eggs too light")
+}
+
+test "deleting a removal is questioned if another tab has weighed the tray meanwhile" {
+  first = open_tray(candled(12))
+  first.click("Edit Candling on Feb 27")
+  submit(open_tab("/trays/4"), "Weigh", [("Tray weight (g)", "6240")])
+  first.click("Delete")
+  expect first.texts(css(".latest b")) == ["7.0%", "6.0%"]
+  expect first.is_visible("Delete this entry?")
+}
+
+test "an entry that another tab has deleted can't be deleted again" {
+  (first, second) = (open_tray(candled(12)), open_tab("/trays/4"))
+  for tab in [first, second] { tab.click("Edit Candling on Feb 27") }
+  for tab in [first, second] { tab.click("Delete") }
+  expect problems(second) == ["This has been changed or deleted since you opened it."]
 }
 
 test "on a phone, nothing covers Save or the box that it asks to have ticked" {

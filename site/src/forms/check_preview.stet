@@ -14,7 +14,7 @@ pub data Preview { finding: Finding, doubts: List<Doubt> }
 pub fn of(plan: Program, was: Tray, written: Entries, position: Size) -> Preview? {
   tried = Tray(written) catch _ { return none }
   var found = doubts.about_check(plan, tried, position)
-  if doubts.about_later_checks(plan, was, tried, position + 1) is some(doubt) { found.push(doubt) }
+  if doubts.about_other_checks(plan, was, tried, position) is some(doubt) { found.push(doubt) }
 
   Preview { finding: findings.of_check(plan, tried, position), doubts: found }
 }
@@ -23,7 +23,7 @@ pub fn doubt_about_deleting(plan: Program, was: Tray, position: Size) -> Doubt? 
   var written = copy was.entries
   _ = written.checks.remove(position)
   tried = Tray(written) catch _ { return none }
-  doubts.about_later_checks(plan, was, tried, position)
+  doubts.about_other_checks(plan, was, tried, none)
 }
 
 pub fn question(doubt: Doubt) -> Text {

@@ -28,16 +28,18 @@ pub fn about_check(plan: Program, tray: Tray, position: Size) -> List<Doubt> {
   })
 }
 
-// Correcting or deleting a removal can leave a later weighing short of eggs. This looks at the
-// checks from the position `from`, and passes over a shortfall that the tray already had.
-pub fn about_later_checks(plan: Program, was: Tray, now: Tray, from: Size) -> Doubt? {
-  known = shortfalls(plan, was, 0)
-  shortfalls(plan, now, from).first_where(doubt => not known.has(doubt))
+// Correcting or deleting a removal can leave another weighing short of eggs, and a new date can put
+// the removal after that weighing. So this looks at every check but the one that was `typed`. It
+// passes over a shortfall that the tray already had.
+pub fn about_other_checks(plan: Program, was: Tray, now: Tray, typed: Size?) -> Doubt? {
+  known = shortfalls(plan, was, none)
+  shortfalls(plan, now, typed).first_where(doubt => not known.has(doubt))
 }
 
-fn shortfalls(plan: Program, tray: Tray, from: Size) -> List<Doubt> {
+fn shortfalls(plan: Program, tray: Tray, skipped: Size?) -> List<Doubt> {
   var found = List<Doubt>()
-  for position in from..tray.entries.checks.size {
+  for position in 0..tray.entries.checks.size {
+    if skipped == position { continue }
     day = tray.day_of(tray.entries.checks[position].date)
     for doubt in about_check(plan, tray, position) {
       if doubt is :eggs_missing(count) { found.push(:missing_later(day, count)) }
