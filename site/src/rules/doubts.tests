@@ -15,6 +15,27 @@ test "a tray that's short of eggs is doubted" {
   expect about(Check { date: day(0), before: 7495 }) == []
 }
 
+test "a light tray is only doubted beyond one and a half times the target's pace" {
+  // Two eggs had already gone when this was weighed, and the rest had lost 5.0%.
+  misplaced = Check { date: day(10), before: 7017, removed: Removed { dead: 2 } }
+  expect about(misplaced) == [] and tray_with([misplaced]).latest().loss() == 6.9
+  expect about(Check { ..misplaced, before: 6975 }) == []  // 7.5%
+  expect about(Check { ..misplaced, before: 6974 }) == [:eggs_missing(3)]
+}
+
+test "the pace is measured from the weighing before" {
+  checks: List<Check> = [
+    Check { date: day(7), before: 7255 },
+    Check { date: day(10), before: 7084 },
+  ]
+  expect about_check(program.common_duck, tray_with(checks), 1) == [:eggs_missing(1)]
+}
+
+test "a tray that's light by less than half an egg isn't doubted" {
+  expect about(Check { date: day(0), before: 7466 }) == []
+  expect about(Check { date: day(0), before: 7465 }) == [:eggs_missing(1)]
+}
+
 test "a gain is doubted" {
   expect about(Check { date: day(4), before: 7570 }) == [:gained]
 }
