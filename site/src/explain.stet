@@ -11,6 +11,7 @@ pub fn refusal(reason: Refusal) -> Text {
     :no_flock => "Say which flock laid the eggs."
     :no_incubator => "The tray's incubator has been deleted. Choose another one for it."
     :name_taken(name) => "The name {name} is already in use."
+    :name_too_long(limit) => "A name is longer than the {limit} characters that it may have."
     :in_the_future(date) => "{locale.date(date)} hasn't come yet."
     :incubator_in_use => "This incubator still has trays. Move or transfer them first."
     :days_out_of_order => "Candling can't be after the transfer, which has to be before the hatch."

@@ -33,7 +33,7 @@ pub view IncubatorForm(saved: Incubator?) {
     on.save={save()}
     on.delete={delete()}
   >
-    <label>"Name" <input value={edit @name} required maxlength="40"/></label>
+    <label>"Name" <input value={edit @name} required maxlength={hatchery.longest_name}/></label>
     <label>
       "Relative humidity (%)"
       <input inputmode="numeric" value={edit @humidity} required autofocus={saved is not none}/>

@@ -69,7 +69,9 @@ pub view TrayForm(saved: Batch?) {
     on.delete={await delete()}
   >
     <div class="fields">
-      <label>"Tray name" <input value={edit @name} required maxlength="16"/></label>
+      <label>
+        "Tray name" <input value={edit @name} required maxlength={hatchery.longest_tray_name}/>
+      </label>
       <FlockField flock={edit @flock}/>
     </div>
     <div class="fields">
@@ -99,7 +101,7 @@ view FlockField(edit flock: Text) {
         text={@flock}
         options={state.log.flock_names().filter(name => text_search.contains(name, @flock))}
         required
-        maxlength="40"
+        maxlength={hatchery.longest_name}
         on.input={@flock = value}
         on.pick={@flock = value}
       >

@@ -6,6 +6,10 @@ import ./entries { Entries, Setting }
 import ./program { Program }
 import ./tray { Tray }
 
+// These count characters. A tray's name is shorter, since it's written on the charts.
+pub const longest_name = 40
+pub const longest_tray_name = 16
+
 pub type Humidity = Int where 1 <= it <= 99, "Enter a whole percentage from 1 to 99."
 
 pub data Adjustment { date: Date, from: Humidity }
@@ -20,6 +24,7 @@ pub type Refusal =
   | no_flock
   | no_incubator
   | name_taken(Text)
+  | name_too_long(limit: Int)
   | in_the_future(Date)
   | incubator_in_use
   | days_out_of_order
@@ -246,6 +251,8 @@ fn Hatchery.tidy(self, id: Int, label: Label) -> Label {
   (name, flock) = (unicode.trim(label.name), unicode.trim(label.flock))
   if name.is_empty() { fail Refusal.no_name }
   if flock.is_empty() { fail Refusal.no_flock }
+  verify_length(name, longest_tray_name)
+  verify_length(flock, longest_name)
 
   others = @batches.filter_map(other => if other.id == id { none } else { some(other.label.flock) })
   Label { ..label, name, flock: others.first_where(other => is_same_name(other, flock)) else flock }
@@ -254,11 +261,16 @@ fn Hatchery.tidy(self, id: Int, label: Label) -> Label {
 fn Hatchery.incubator_name(self, id: Int, typed: Str) -> Text {
   name = unicode.trim(typed)
   if name.is_empty() { fail Refusal.no_name }
+  verify_length(name, longest_name)
   if @incubators.any(other => other.id != id and is_same_name(other.name, name)) {
     fail Refusal.name_taken(name)
   }
 
   name
+}
+
+fn verify_length(name: Str, limit: Int) {
+  if name.char_count() > limit { fail Refusal.name_too_long(limit) }
 }
 
 fn is_same_name(a: Str, b: Str) -> Bool { unicode.name_key(a) == unicode.name_key(b) }

@@ -29,6 +29,12 @@ test "names that a form would refuse are refused" {
   expect restore_edited("Khaki", "") fails Refusal.no_flock
 }
 
+test "a name can be as long as its field allows, in any script, and no longer" {
+  (name, limit): (Text, Size) = each(("T5", 16), ("Khaki", 40), ("Right", 40))
+  expect restore_edited(name, "ก".repeat(limit)) succeeds
+  expect restore_edited(name, "ก".repeat(limit + 1)) fails Refusal.name_too_long(_)
+}
+
 test "days that are out of order are refused" {
   expect restore_edited(`"hatch_day":28`, `"hatch_day":5`) fails Refusal.days_out_of_order
   days: Text = each("[7,26]", "[14,7]", "[7,7]")
