@@ -126,6 +126,11 @@ pub fn Hatchery.set_program(edit self, chosen: Program) {
 
 pub fn Hatchery.add_incubator(edit self, name: Str, humidity: Humidity) -> ignorable Int {
   claim identical(@batches, old @batches) and identical(@program, old @program)
+  claim if succeeds {
+    @incubators.last() is some(added)
+      and added.id == result
+      and @incubators == old @incubators + [added]
+  }
 
   id = @next_id
   @incubators.push(Incubator { id, name: @incubator_name(id, name), humidity })
@@ -160,7 +165,10 @@ pub fn Hatchery.adjust_incubator(edit self, id: Int, name: Str, humidity: Humidi
 
 pub fn Hatchery.remove_incubator(edit self, id: Int) {
   claim identical(self, Hatchery { ..old self, incubators: @incubators })
-  claim every other in old @incubators { other.id == id or @incubators.has(other) }
+  claim if fails { identical(self, old self) }
+  claim if succeeds {
+    @incubators == (old @incubators).filter(incubator => incubator.id != id)
+  }
 
   if not @batches_in(id).is_empty() { fail Refusal.incubator_in_use }
   position = @incubators.find_where(incubator => incubator.id == id) else return

@@ -61,6 +61,11 @@ pub fn Reading.next(self, weighing: Weighing) -> Reading? {
     next.kept == @kept * weighing.grams / @weighing.grams
   }
 
+  // It's refused just when the loss would be over 40%, or the gain over 5%.
+  spec share = @kept * (weighing.grams * @weighing.eggs) / (@weighing.grams * weighing.eggs)
+  spec is_possible = whole * 60 / 100 <= share <= whole * 105 / 100
+  claim (result is not none) == (is_possible or is_reweighing(@weighing, weighing))
+
   if is_reweighing(@weighing, weighing) { return Reading { weighing, kept: @kept } }
 
   kept = @kept * (weighing.grams * @weighing.eggs) / (@weighing.grams * weighing.eggs)

@@ -124,6 +124,10 @@ pub fn Tray.new(take entries: Entries) -> Tray {
 fn count_eggs(entries: Entries) -> Tally {
   claim if succeeds { is_tally_of(entries, result) }
 
+  // Counts are only refused if they use more eggs than were set.
+  spec taken_out = entries.checks.sum(check => check.removed.total())
+  claim fails == (taken_out + (entries.hatch?.ducklings else 0) > entries.setting.eggs)
+
   var tally = Tally(entries.setting.eggs)
   for check in entries.checks {
     if not tally.remove(check.removed) {
@@ -204,6 +208,9 @@ fn weigh(setting: Setting, date: Date, weight: Grams, eggs: Int) -> Weighing {
 
 // A tray is finished once it's empty, even if that's because every egg was removed.
 pub fn Tray.stage(self) -> Stage {
+  claim (result == :finished) == (@tally.remaining == 0)
+  claim (result == :incubating) == (@tally.remaining > 0 and @entries.transfer is none)
+
   if @tally.remaining == 0 { return :finished }
   if @entries.transfer is none { :incubating } else { :in_hatcher }
 }
