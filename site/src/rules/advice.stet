@@ -181,6 +181,13 @@ pub data Move { batch: Batch, to: Incubator }
 // failing that to an empty one. Only the smaller side is offered the empty one, or the conflict
 // could move there with them.
 pub fn ways_out(log: Hatchery, advice: Advice) -> List<Move> {
+  // A tray is never sent to join trays that need the opposite change.
+  claim every move in result {
+    there = advise(log, move.to.id)
+    (advice.dry.has(move.batch) and there.wet.size == 0)
+      or (advice.wet.has(move.batch) and there.dry.size == 0)
+  }
+
   if advice.verdict != :conflict { return [] }
 
   is_dry_smaller = advice.dry.size <= advice.wet.size

@@ -44,6 +44,14 @@ pub fn percent(part: Int, whole: Int) -> Percent? {
 
 // The best hatch rate comes first, and flocks that have no result yet come last.
 pub fn ranked(log: Hatchery) -> List<Flock> {
+  claim every batch in log.batches {
+    any flock in result { flock.name == batch.label.flock }
+  }
+
+  claim every flock in result {
+    flock.outcome == outcome_of(log.batches.filter(batch => batch.label.flock == flock.name))
+  }
+
   var flocks = log.flock_names().map(name => {
     own = log.batches.filter(batch => batch.label.flock == name)
     Flock {

@@ -108,6 +108,8 @@ pub fn Hatchery.unfinished(self) -> List<Batch> {
 }
 
 pub fn Hatchery.flock_names(self) -> List<Text> {
+  claim every batch in @batches { result.has(batch.label.flock) }
+
   var names = List<Text>()
   for batch in @batches {
     if not names.has(batch.label.flock) { names.push(batch.label.flock) }
