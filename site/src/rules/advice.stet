@@ -117,6 +117,18 @@ pub proof fn sides_share_no_name(log: Hatchery, incubator: Int) {
   }
 
   hatchery.id_picks_one_tray(log)
+  prove if advise(log, incubator) returns given {
+    every dry in given.dry {
+      log.batches.has(dry) and is_in(dry, incubator) and is_too_dry(log.program, dry.tray)
+    }
+  }
+
+  prove if advise(log, incubator) returns given {
+    every wet in given.wet {
+      log.batches.has(wet) and is_in(wet, incubator) and is_too_wet(log.program, wet.tray)
+    }
+  }
+
   prove every dry in log.batches {
     every wet in log.batches {
       if is_too_dry(log.program, dry.tray) and is_too_wet(log.program, wet.tray) {

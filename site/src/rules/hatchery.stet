@@ -222,6 +222,7 @@ pub fn Hatchery.remove_tray(edit self, id: Int) {
   claim identical(@batches, (old @batches).filter(batch => batch.id != id))
 
   position = @batches.find_where(batch => batch.id == id) else return
+  proof id_picks_one_tray(self)
   _ = @batches.remove(position)
 }
 

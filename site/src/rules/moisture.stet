@@ -95,9 +95,7 @@ proof fn equal_fractions_round_alike(a: Int, b: Int, c: Int, d: Int) {
   claim a / b == c / d
 
   quotient = a / b
-  prove quotient * b <= a < (quotient + 1) * b
   prove quotient * b * d <= a * d < (quotient + 1) * b * d
-  prove quotient * d <= c < (quotient + 1) * d
 }
 
 // The share that's kept has changed as the weight of one egg has, but for rounding. That takes off
@@ -121,9 +119,10 @@ pub proof fn follows_one_more_step(first: Reading, middle: Reading, last: Readin
   at_last = last.kept * c.eggs * a.grams * b.grams
   prove is_in_proportion(middle, last)
   prove at_middle <= at_first and (at_first - at_middle) * 600_000_000 <= steps * at_first
+
+  // This step's rounding drops under a billionth, from a share that has at least 600 million.
   prove at_last <= at_middle <= at_last + c.eggs * a.grams * b.grams
   prove c.eggs * a.grams * b.grams * 600_000_000 <= at_last
-  prove at_last <= at_first and (at_first - at_last) * 600_000_000 <= (steps + 1) * at_first
 }
 
 // Whether these are one day's weights, with and without some eggs that were removed.

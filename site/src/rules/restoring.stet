@@ -17,8 +17,6 @@ pub fn from_backup(backup: Hatchery, today: Date) -> Hatchery {
   var log = copy backup
   log.set_program(backup.program)
   for done, incubator in backup.incubators {
-    invariant identical(log.program, backup.program) and identical(log.batches, backup.batches)
-    invariant log.incubators.size == backup.incubators.size
     invariant every i, saved in log.incubators {
       saved.id == backup.incubators[i].id and (i >= done or has_own_name(saved, log.incubators))
     }
