@@ -1,6 +1,8 @@
 import json
 import test_tabs { css, open_tab }
+import ./rules/examples { day }
 import ./rules/hatchery { Hatchery }
+import ./rules/restoring
 
 with test_tabs
 
@@ -29,10 +31,12 @@ test "a long form's problem is in sight on a small phone" {
   expect box.y > 0.0 and box.y + box.height < 560.0
 }
 
-test "random use never breaks the page, or leaves a log that can't be read" {
+test "random use never breaks the page, or leaves a log that can't be read or restored" {
   set_time_limit(120s)
   tab = open_tab(each("/", "/trays/14", "/settings"))
   tab.run_random_steps(80)
   saved = tab.stored(:unsent, "hatchery") else return
   expect json.try_decode<Hatchery>(saved) is not none
+  log = json.decode<Hatchery>(saved)
+  expect restoring.from_backup(log, day(60)) == log
 }
