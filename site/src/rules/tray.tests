@@ -93,23 +93,42 @@ test "the loss is the eggs' true loss, whichever eggs are removed" (rounds: [Lis
 fn on_scale(eggs: [Int], age: Int) -> Grams { 500 + (eggs.sum() * (1000 - 5 * age) + 500) / 1000 }
 
 type Few = Int where 0 <= it <= 3
-data Visit { days_later: Few, removed: Few, weighs_before: Bool, weighs_after: Bool }
+data Visit { days_later: Few, pairs_removed: Few, weighs_before: Bool, weighs_after: Bool }
 type Visits = List<Visit> where it.size <= 12
 
+// A pair of 100 g eggs loses a whole gram each day, so the scale has nothing to round.
 test "with eggs that are alike, any mix of weighings is accepted and gives the true loss" (
   visits: Visits,
 ) {
-  var eggs = List.filled(100, 70), checks = List<Check>(), age = 0, weighed_on = 0
+  var eggs = List.filled(100, 100), checks = List<Check>(), age = 0, weighed_on = 0
+  start = Setting { ..setting(), weight: on_scale(eggs, 0) }
   for visit in visits {
     age += visit.days_later
-    var check = Check { date: day(age), removed: Removed { cracked: visit.removed } }
+    var check = Check { date: day(age), removed: Removed { cracked: 2 * visit.pairs_removed } }
     if visit.weighs_before { check.before = on_scale(eggs, age) }
-    eggs.truncate(eggs.size - visit.removed)
+    eggs.truncate(eggs.size - 2 * visit.pairs_removed)
     if visit.weighs_after { check.after = on_scale(eggs, age) }
     if visit.weighs_before or visit.weighs_after { weighed_on = age }
     checks.push(check)
 
-    latest = tray_with(checks).latest()
+    latest = Tray(Entries { setting: start, checks }).latest()
     expect (latest.day(), latest.loss().units) == (weighed_on, 5 * weighed_on)
   }
+}
+
+test "the scale's rounding can add up over several new starting points" {
+  // Eggs of 70 g have truly lost 4.5% by day 9, but these whole grams multiply out to 4.55006%.
+  weights: [(Int, Grams, Grams)] = [
+    (3, 6774, 6568), (5, 6301, 6097), (7, 5836, 5634), (8, 5607, 5406),
+  ]
+  var checks = weights.map(((age, before, after)) => {
+    Check { date: day(age), before, removed: Removed { cracked: 3 }, after }
+  })
+
+  for age in [1, 2, 2, 4, 6] {
+    checks.push(Check { date: day(age), removed: Removed { cracked: 3 } })
+  }
+
+  checks.push(Check { date: day(9), after: 5380 })
+  expect tray_with(checks.sorted_by(check => check.date)).latest().loss() == 4.6
 }
