@@ -73,3 +73,16 @@ test "a tray in a conflict is offered an incubator that suits it" {
   add(edit log, "Fine", tray_at(10, 50), incubator: 3)
   expect offered_moves(log) == ["Wet to Right"]
 }
+
+test "a tray isn't offered an incubator whose air is further from what it needs" {
+  var log = three_incubators()
+  add(edit log, "Dry", tray_at(6, 50))
+  add(edit log, "Wet", tray_at(14, 50))
+  add(edit log, "Also wet", tray_at(14, 50), incubator: 2)
+  log.adjust_incubator(2, "Right", 62, day(0))
+  log.adjust_incubator(3, "Spare", 40, day(0))
+  expect offered_moves(log) == []
+
+  log.add_incubator("Damp", 60)
+  expect offered_moves(log) == ["Dry to Damp"]
+}
