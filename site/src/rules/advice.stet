@@ -200,6 +200,14 @@ pub fn ways_out(log: Hatchery, advice: Advice) -> List<Move> {
       or (advice.wet.has(move.batch) and there.dry.size == 0)
   }
 
+  // Nor is it sent to drier air if it needs more humidity, or to damper air if it needs less.
+  claim every move in result {
+    if log.incubator(move.batch.label.incubator) is some(from) {
+      (advice.dry.has(move.batch) and move.to.humidity >= from.humidity)
+        or (advice.wet.has(move.batch) and move.to.humidity <= from.humidity)
+    }
+  }
+
   if advice.verdict != :conflict { return [] }
 
   is_dry_smaller = advice.dry.size <= advice.wet.size
