@@ -47,8 +47,8 @@ pub fn hatchery_on(today: Date) -> Hatchery {
 
 fn build(today: Date) -> Hatchery {
   var log = Hatchery(is_sample: true)
-  log.add_incubator("Incubator A", 56)
-  log.add_incubator("Incubator B", 62)
+  log.add_incubator("Incubator A", 62)
+  log.add_incubator("Incubator B", 60)
   log.add_incubator("Incubator C", 55)
   for story in stories {
     told = story.entries(days_after(today, -story.age))

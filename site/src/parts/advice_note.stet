@@ -47,7 +47,7 @@ pub view AdviceNote(given: Advice, incubator: Incubator) {
           if not given.dry.is_empty() { <p>{need(given.dry, "too much", "more")}</p> }
           if not given.wet.is_empty() { <p>{need(given.wet, "too little", "less")}</p> }
           if given.verdict == :conflict {
-            <WaysOut given={given}/>
+            <WaysOut given={given} incubator={incubator}/>
           } else {
             <HumidityStep given={given} incubator={incubator}/>
           }
@@ -77,8 +77,8 @@ view HumidityStep(given: Advice, incubator: Incubator) {
   }
 }
 
-view WaysOut(given: Advice) {
-  live moves = advice.ways_out(state.log, given)
+view WaysOut(given: Advice, incubator: Incubator) {
+  live moves = advice.ways_out(state.log, given, incubator)
 
   <p class="next-step">"No single humidity suits them all, so separate them if you can."</p>
   if not @moves.is_empty() {

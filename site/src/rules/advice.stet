@@ -192,7 +192,7 @@ pub data Move { batch: Batch, to: Incubator }
 // A way out of a conflict is to move a tray to an incubator whose trays need the same change, or
 // failing that to an empty one. Only the smaller side is offered the empty one, or the conflict
 // could move there with them.
-pub fn ways_out(log: Hatchery, advice: Advice) -> List<Move> {
+pub fn ways_out(log: Hatchery, advice: Advice, from: Incubator) -> List<Move> {
   // A tray is never sent to join trays that need the opposite change.
   claim every move in result {
     there = advise(log, move.to.id)
@@ -202,25 +202,29 @@ pub fn ways_out(log: Hatchery, advice: Advice) -> List<Move> {
 
   // Nor is it sent to drier air if it needs more humidity, or to damper air if it needs less.
   claim every move in result {
-    if log.incubator(move.batch.label.incubator) is some(from) {
-      (advice.dry.has(move.batch) and move.to.humidity >= from.humidity)
-        or (advice.wet.has(move.batch) and move.to.humidity <= from.humidity)
-    }
+    (advice.dry.has(move.batch) and move.to.humidity >= from.humidity)
+      or (advice.wet.has(move.batch) and move.to.humidity <= from.humidity)
   }
 
   if advice.verdict != :conflict { return [] }
 
+  no_drier = log.incubators.filter(other => other.humidity >= from.humidity)
+  no_damper = log.incubators.filter(other => other.humidity <= from.humidity)
   is_dry_smaller = advice.dry.size <= advice.wet.size
-  moves(log, advice.dry, :more_humidity, is_dry_smaller)
-    + moves(log, advice.wet, :less_humidity, not is_dry_smaller)
+  moves(advice.dry, choose(log, no_drier, :more_humidity, is_dry_smaller))
+    + moves(advice.wet, choose(log, no_damper, :less_humidity, not is_dry_smaller))
 }
 
-fn moves(log: Hatchery, batches: [Batch], need: Verdict, may_use_empty: Bool) -> List<Move> {
-  empty = if may_use_empty { first_with(log, :empty) } else { none }
-  to = (first_with(log, need) else empty) else return []
+fn moves(batches: [Batch], place: Incubator?) -> List<Move> {
+  to = place else return []
   batches.map(batch => Move { batch, to })
 }
 
-fn first_with(log: Hatchery, verdict: Verdict) -> Incubator? {
-  log.incubators.first_where(incubator => advise(log, incubator.id).verdict == verdict)
+fn choose(log: Hatchery, places: [Incubator], need: Verdict, may_use_empty: Bool) -> Incubator? {
+  empty = if may_use_empty { first_with(log, places, :empty) } else { none }
+  first_with(log, places, need) else empty
+}
+
+fn first_with(log: Hatchery, places: [Incubator], verdict: Verdict) -> Incubator? {
+  places.first_where(incubator => advise(log, incubator.id).verdict == verdict)
 }

@@ -4,7 +4,8 @@ import ./examples { add, day, three_incubators, tray_at, tray_with }
 fn names(batches: [Batch]) -> List<Text> { batches.map(batch => batch.label.name) }
 
 fn offered_moves(log: Hatchery) -> List<Text> {
-  ways_out(log, advise(log, 1)).map(move => "{move.batch.label.name} to {move.to.name}")
+  ways_out(log, advise(log, 1), log.incubators[0])
+    .map(move => "{move.batch.label.name} to {move.to.name}")
 }
 
 test "there's no advice until a tray has been weighed" {
