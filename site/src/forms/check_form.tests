@@ -152,3 +152,15 @@ test "on a phone, nothing covers Save or the box that it asks to have ticked" {
   box = tab.bounding_box(vouch)
   expect box.y > 0.0 and box.y + box.height <= tab.bounding_box(css("form footer")).y
 }
+
+test "a weight that already lacks a few counted eggs is questioned" {
+  tab = open_tray(aged(10))
+  submit(tab, "Candle", [("Tray weight (g)", "7017"), ("Dead", "2")])
+  expect problems(tab) == ["Check the tray, and then tick the box above."]
+  expect tab.has_text(css(".alert.warning"), "as if the 2 eggs had already gone")
+
+  tab.type("Weight afterward (g)", "7017")
+  tab.type("Tray weight (g)", "")
+  tab.click("Save")
+  expect tab.texts(css(".latest b")) == ["5.0%", "5.0%"]
+}
