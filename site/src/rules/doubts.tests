@@ -46,3 +46,34 @@ test "a removal that weighs more or less than its count is doubted" {
   expect about(Check { ..candling, after: 7154 }) == [:odd_removal(103, 68)]
   expect about(Check { ..candling, after: 7292 }) == [:odd_removal(34, 68)]
 }
+
+type Age = Int where 0 <= it <= 25
+type Taken = Int where 1 <= it <= 20
+
+// Where a day's only weight is written, if it's ahead of the removal.
+type Place = same_entry | own_entry | both
+
+// This is a tray that's exactly on target.
+fn true_weight(eggs: Int, age: Int) -> moisture.Grams { 500 + eggs * 70 * (1000 - 5 * age) / 1000 }
+
+test "on a tray that's on target, a counted removal is questioned just if it's taken for moisture" (
+  ages: (Age, Age),
+  count: Taken,
+  place: Place,
+  had_gone: Bool,
+) {
+  (earlier, age) = (min(ages.0, ages.1), max(ages.0, ages.1))
+  weighing = Check {
+    date: day(age),
+    before: true_weight(if had_gone { 100 - count } else { 100 }, age),
+  }
+
+  candling = Check { ..weighing, removed: Removed { dead: count } }
+  var checks: List<Check> = [Check { date: day(earlier), before: true_weight(100, earlier) }]
+  if place != :same_entry { checks.push(weighing) }
+  checks.push(if place == :own_entry { Check { ..candling, before: none } } else { candling })
+
+  tray = tray_with(checks)
+  is_questioned = not about_check(program.common_duck, tray, checks.size - 1).is_empty()
+  expect is_questioned == (tray.latest().loss().units != 5 * age)
+}
