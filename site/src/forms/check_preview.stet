@@ -29,6 +29,7 @@ pub fn doubt_about_deleting(plan: Program, was: Tray, position: Size) -> Doubt? 
 pub fn question(doubt: Doubt) -> Text {
   match doubt {
     :eggs_missing(count) => "The tray is about {egg_count(count)} lighter than expected. If eggs are already gone, count them in step 2, and move this weight to step 3."
+    :already_gone(count) => "The day's weight looks as if the {egg_count(count)} had already gone. Weigh the tray again for step 3. If it weighs the same, delete the earlier weight."
     :missing_later(day, count) => "The weighing on day {day} would then be about {egg_count(count)} too light, and that would count as moisture loss."
     :gained => "The eggs have gained weight. Is this the right tray?"
     :odd_removal(grams_each, usual) => "The removed eggs come to {grams(grams_each)} each, but this tray's are about {grams(usual)}. Is the count right?"

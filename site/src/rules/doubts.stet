@@ -1,5 +1,6 @@
 // Weights that could be true, but more likely come from a miscount. An egg that leaves without
 // being written down would pass for moisture loss, so the page asks before it saves one of these.
+import ./findings
 import ./moisture { Reading }
 import ./program { Program }
 import ./tray { Tray }
@@ -12,13 +13,14 @@ const widest_difference = 30
 
 pub type Doubt =
   | eggs_missing(Int)
+  | already_gone(Int)
   | missing_later(day: Int, eggs: Int)
   | gained
   | odd_removal(grams_each: Int, usual: Int)
 
 // The doubts about the check at this position.
 pub fn about_check(plan: Program, tray: Tray, position: Size) -> List<Doubt> {
-  tray.points_of(position).filter_map(i => {
+  found = tray.points_of(position).filter_map(i => {
     (earlier, later) = (tray.points[i - 1].reading, tray.points[i].reading)
     if moisture.is_reweighing(earlier.weighing, later.weighing) {
       about_removal(earlier, later)
@@ -26,6 +28,12 @@ pub fn about_check(plan: Program, tray: Tray, position: Size) -> List<Doubt> {
       about_drying(plan, earlier, later)
     }
   })
+
+  if found.is_empty() and about_unweighed_removal(plan, tray, position) is some(doubt) {
+    return [doubt]
+  }
+
+  found
 }
 
 // Correcting or deleting a removal can leave another weighing short of eggs, and a new date can put
@@ -42,7 +50,9 @@ fn shortfalls(plan: Program, tray: Tray, skipped: Size?) -> List<Doubt> {
     if skipped == position { continue }
     day = tray.day_of(tray.entries.checks[position].date)
     for doubt in about_check(plan, tray, position) {
-      if doubt is :eggs_missing(count) { found.push(:missing_later(day, count)) }
+      if doubt is :eggs_missing(count) | :already_gone(count) {
+        found.push(:missing_later(day, count))
+      }
     }
   }
 
@@ -60,10 +70,28 @@ fn about_removal(earlier: Reading, later: Reading) -> Doubt? {
 fn about_drying(plan: Program, earlier: Reading, later: Reading) -> Doubt? {
   if later.loss() < earlier.loss() { return :gained }
 
-  lost = earlier.kept - later.kept
-  target = plan.target_on(later.day()) - plan.target_on(earlier.day())
-  expected = target.units * moisture.tenth_of_a_percent
+  (lost, expected) = (earlier.kept - later.kept, expected_loss(plan, earlier, later))
   eggs_worth = ((lost - expected) * later.weighing.eggs + earlier.kept / 2) / earlier.kept
   if lost * 100 <= expected * fastest_pace or eggs_worth < 1 { return none }
   :eggs_missing(eggs_worth)
+}
+
+// With no weight after a removal, nothing shows that the day's weight still had those eggs. It's
+// doubted if the tray would be nearer to the target's pace without them, however few they are.
+fn about_unweighed_removal(plan: Program, tray: Tray, position: Size) -> Doubt? {
+  check = tray.entries.checks[position]
+  (day, count) = (tray.day_of(check.date), check.removed.total())
+  readings = tray.points.map(point => point.reading)
+  later = try readings.last_where(reading => reading.day() == day)
+  if later.weighing.eggs < tray.entries.eggs_before(position) { return none }
+  if not findings.of_check(plan, tray, position).assumes_average { return none }
+
+  earlier = readings.last_where(reading => reading.day() < day) else readings[0]
+  excess = earlier.kept - later.kept - expected_loss(plan, earlier, later)
+  if 2 * excess * later.weighing.eggs <= count * later.kept { return none }
+  :already_gone(count)
+}
+
+fn expected_loss(plan: Program, earlier: Reading, later: Reading) -> Int {
+  (plan.target_on(later.day()) - plan.target_on(earlier.day())).units * moisture.tenth_of_a_percent
 }

@@ -16,11 +16,22 @@ test "a tray that's short of eggs is doubted" {
 }
 
 test "a light tray is only doubted beyond one and a half times the target's pace" {
-  // Two eggs had already gone when this was weighed, and the rest had lost 5.0%.
-  misplaced = Check { date: day(10), before: 7017, removed: Removed { dead: 2 } }
-  expect about(misplaced) == [] and tray_with([misplaced]).latest().loss() == 6.9
-  expect about(Check { ..misplaced, before: 6975 }) == []  // 7.5%
-  expect about(Check { ..misplaced, before: 6974 }) == [:eggs_missing(3)]
+  // Two eggs had gone uncounted when this was weighed, and the rest had lost 5.0%.
+  short = Check { date: day(10), before: 7017 }
+  expect about(short) == [] and tray_with([short]).latest().loss() == 6.9
+  expect about(Check { ..short, before: 6975 }) == []  // 7.5%
+  expect about(Check { ..short, before: 6974 }) == [:eggs_missing(3)]
+}
+
+test "a tray that's light by half of its removal is doubted, unless it was weighed again" {
+  // On target, the tray would weigh 7,150 g with these eggs and 7,017 g without.
+  candling = Check { date: day(10), before: 7080, removed: Removed { dead: 2 } }
+  expect about(candling) == [:already_gone(2)]
+  expect about(Check { ..candling, before: 7090 }) == []
+  expect about(Check { ..candling, after: 6948 }) == []
+
+  weighed_again = tray_with([candling, Check { date: day(10), before: 6948 }])
+  expect about_check(program.common_duck, weighed_again, 0) == []
 }
 
 test "the pace is measured from the weighing before" {
