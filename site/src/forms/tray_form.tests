@@ -1,7 +1,7 @@
 import json
 import test_tabs { css, role }
 import ../rules/examples { add, three_incubators }
-import ../visits { candled, fill, open_tray, open_with, problems, submit }
+import ../visits { candled, fill, open_tray, open_with, problems, submit, weighed }
 
 with test_tabs
 
@@ -59,6 +59,21 @@ test "a correction to the setting reaches the later figures, unless they'd no lo
 
   submit(tab, "Edit tray", [("Eggs set", "9")])
   expect problems(tab) == ["The tray would have only 9 eggs to remove on Feb 27."]
+}
+
+test "a correction to the setting is questioned if a later weighing lacks its eggs" {
+  tab = open_tray(weighed(11, 50))
+  submit(tab, "Edit tray", [("Eggs set", "110"), ("With eggs (g)", "8200")])
+  expect tab.texts(css(".latest b")) == ["5.0%", "5.0%"]
+  expect tab.is_visible(
+    "The weighing on day 10 would then be about 10 eggs too light, and that would count as moisture loss."
+  )
+
+  tab.click("Go back")
+  expect tab.value("Eggs set") == "110"
+  tab.click("Save")
+  tab.click("Save it")
+  expect tab.texts(css(".latest b")) == ["13.6%", "5.0%"]
 }
 
 test "an edit that changes nothing leaves the tray as it was" {
