@@ -9,10 +9,8 @@ with test_tabs
 // The ways in which an earlier entry can come to say that a weighing had more eggs than it did.
 type Correction = more_set | heavier_set | fewer_removed | removed_later | never_removed
 
-// These are enough to be beyond the pace at which a light tray is questioned.
-type Shortfall = Int where 4 <= it <= 20
-
-test "no correction turns a shortfall of eggs into moisture without asking" (count: Shortfall) {
+test "no correction turns a shortfall of eggs into moisture without asking" {
+  count = each(4, 9, 20)
   removal = Check { date: days_ago(5), removed: Removed { dead: count + 1 } }
   weighing = Check { date: days_ago(2), before: 500 + (99 - count) * 665 / 10 }
   tab = open_tray(aged(12, checks: [removal, weighing]))

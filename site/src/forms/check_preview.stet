@@ -22,6 +22,10 @@ pub fn of(plan: Program, was: Tray, written: Entries, position: Size) -> Preview
 pub fn doubt_about_deleting(plan: Program, was: Tray, position: Size) -> Doubt? {
   var written = copy was.entries
   _ = written.checks.remove(position)
+  doubt_about_change(plan, was, written)
+}
+
+pub fn doubt_about_change(plan: Program, was: Tray, written: Entries) -> Doubt? {
   tried = Tray(written) catch _ { return none }
   doubts.about_other_checks(plan, was, tried, none)
 }

@@ -4,11 +4,13 @@ import router
 import text_search
 import time { Date }
 import widgets/combobox
+import widgets/dialog
 import ../rules/eggs { EggCount }
-import ../rules/entries { Setting, Tare }
+import ../rules/entries { Entries, Setting, Tare }
 import ../rules/hatchery { Batch, Label }
 import ../rules/moisture { Grams }
 import ../state
+import ./check_preview
 import ./opened { FormDialog, close_unless }
 
 pub view SetTrayButton() {
@@ -17,6 +19,19 @@ pub view SetTrayButton() {
       <Icon name={icons.plus}/>"Set a tray"
     </button>
   }
+}
+
+// Asks first if the new setting would leave one of the tray's weighings short of eggs.
+fn confirm_setting(id: Int, setting: Setting) -> Bool {
+  was = state.log.batch(id)?.tray else return true
+  written = Entries { ..was.entries, setting }
+  doubt = check_preview.doubt_about_change(state.plan, was, written) else return true
+  await dialog.confirm(
+    "Save this correction?",
+    detail: check_preview.question(doubt),
+    accept: "Save it",
+    decline: "Go back",
+  )
 }
 
 pub view TrayForm(saved: Batch?) {
@@ -39,6 +54,8 @@ pub view TrayForm(saved: Batch?) {
     setting = typed_setting() else return
     label = Label { name: @name, flock: @flock, incubator: @incubator else return }
     id = saved?.id
+    if id is some(known) and not await confirm_setting(known, setting) { return }
+
     @problem = close_unless(state.save("Saved tray {label.name}.", (log, today) => {
       match id {
         none => _ = log.set_tray(label, setting, today)
@@ -65,7 +82,7 @@ pub view TrayForm(saved: Batch?) {
     title={saved.map(batch => "Edit tray {batch.label.name}") else "Set a new tray"}
     problem={edit @problem}
     can_delete={saved is not none}
-    on.save={save()}
+    on.save={await save()}
     on.delete={await delete()}
   >
     <div class="fields">
