@@ -1,4 +1,6 @@
+import json
 import test_tabs { css, open_tab }
+import ../rules/examples { add, three_incubators }
 import ../visits { aged, candled, days_ago, fill, open_tray, problems, submit }
 
 with test_tabs
@@ -163,4 +165,15 @@ test "a weight that already lacks a few counted eggs is questioned" {
   tab.type("Tray weight (g)", "")
   tab.click("Save")
   expect tab.texts(css(".latest b")) == ["5.0%", "5.0%"]
+}
+
+test "a weighing doesn't land on a tray that has the same id in a restored log" {
+  tab = open_tray(aged(10))
+  fill(tab, "Weigh", [("Tray weight (g)", "7150")])
+  var restored = three_incubators()
+  add(edit restored, "Q9", aged(12))
+  tab.store(:unsent, "hatchery", json.encode(restored))
+  tab.click("Save")
+  expect problems(tab) == ["This has been changed or deleted since you opened it."]
+  expect tab.stored(:unsent, "hatchery") == json.encode(restored)
 }

@@ -1,6 +1,6 @@
-import test_tabs { css }
+import test_tabs { css, open_tab }
 import ../rules/entries { Hatch }
-import ../visits { candled, days_ago, open_tray, problems, submit }
+import ../visits { candled, days_ago, fill, open_tray, problems, submit }
 
 with test_tabs
 
@@ -41,4 +41,13 @@ test "a hatch and a transfer can be taken back" {
 
   expect tab.texts(css(".sum")) == ["100 set = 90 remaining + 10 removed + 0 hatched"]
   expect tab.has_text(css("hgroup p"), "Left")
+}
+
+test "a hatch that another tab has recorded isn't overwritten unseen" {
+  first = open_tray(candled(28))
+  fill(first, "Hatch", [("Ducklings", "5")])
+  submit(open_tab("/trays/4"), "Hatch", [("Ducklings", "80")])
+  first.click("Save")
+  expect first.texts(css(".sum")) == ["100 set = 0 remaining + 20 removed + 80 hatched"]
+  expect problems(first) == ["This has been changed or deleted since you opened it."]
 }
