@@ -1,8 +1,8 @@
 // Rules that every form has to keep.
-import test_tabs { css }
+import test_tabs { BrowserTab, css, open_tab }
 import ../rules/eggs { Removed }
-import ../rules/entries { Check }
-import ../visits { aged, days_ago, open_tray, submit }
+import ../rules/entries { Check, Hatch }
+import ../visits { aged, candled, days_ago, fill, open_tray, problems, submit }
 
 with test_tabs
 
@@ -28,4 +28,52 @@ test "no correction turns a shortfall of eggs into moisture without asking" {
 
   expect tab.texts(css(".latest b")) == ["5.0%", "5.0%"]
   expect tab.has_text(css("body"), "The weighing on day 10 would then be about")
+}
+
+// A field from each form, or two where it has several. `opener` is how its button's label begins.
+table Field | address: Str | opener: Str     | label: Str                | typed: Str {
+  name      | "/"          | "Edit Spare"    | "Name"                    | "Spare one"
+  humidity  | "/"          | "Edit Spare"    | "Relative humidity (%)"   | "61"
+  tray_name | "/trays/4"   | "Edit Setting"  | "Tray name"               | "A2"
+  tare      | "/trays/4"   | "Edit Setting"  | "Empty tray (g)"          | "501"
+  dead      | "/trays/4"   | "Edit Candling" | "Dead"                    | "4"
+  cracked   | "/trays/4"   | "Edit Candling" | "Cracked"                 | "2"
+  transfer  | "/trays/4"   | "Edit Transfer" | "Moved to the hatcher on" | "2027-02-25"
+  hatch     | "/trays/4"   | "Edit Hatch"    | "Date"                    | "2027-02-28"
+  ducklings | "/trays/4"   | "Edit Hatch"    | "Ducklings"               | "81"
+  interval  | "/settings"  | "Change"        | "Days between weighings"  | "4"
+  hatch_day | "/settings"  | "Change"        | "Hatch day"               | "29"
+}
+
+fn Field.button(self) -> Text {
+  if @opener == "Change" { @opener } else { css("[aria-label^='{@opener}']") }
+}
+
+fn is_saved(tab: BrowserTab, field: Field) -> Bool {
+  tab.visit(field.address)
+  tab.click(field.button())
+  found = tab.value(field.label)
+  tab.click("Cancel")
+  found == field.typed
+}
+
+test "of two forms that are open at once, the second to save never undoes the first" {
+  set_time_limit(120s)
+  (slow, quick) = (each(Field.all), each(Field.all))
+  if slow == quick or slow.address != quick.address { return }
+
+  hatch = Hatch { date: days_ago(2), ducklings: 80 }
+  first =
+    open_tray(aged(30, checks: candled(30).entries.checks, transfer: days_ago(5), hatch: hatch))
+  first.visit(slow.address)
+  fill(first, slow.button(), [(slow.label, slow.typed)])
+  second = open_tab(quick.address)
+  submit(second, quick.button(), [(quick.label, quick.typed)])
+  first.click("Save")
+  expect is_saved(second, quick)
+
+  // A tray is known by its name and its setting, so a change to those stops all of its forms.
+  is_stale = quick.opener == slow.opener or quick.opener == "Edit Setting"
+  expect problems(first).size == if is_stale { 1 } else { 0 }
+  expect is_saved(second, slow) == not is_stale
 }
