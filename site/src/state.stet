@@ -4,8 +4,8 @@ import storage
 import time { Date }
 import widgets/toasts
 import ./explain
-import ./rules/entries { Entries, Mistake }
-import ./rules/hatchery { Batch, Hatchery, Refusal }
+import ./rules/entries { Mistake }
+import ./rules/hatchery { Hatchery, Refusal }
 import ./sample
 
 const storage_key = "hatchery"
@@ -53,12 +53,6 @@ pub fn save(notice: Str, change: pure fn(edit Hatchery, Date) fails Refusal | Mi
 
   if @has_save_failed { withdraw_undo() } else { offer_undo(notice, earlier, @log) }
   none
-}
-
-pub fn save_entries(batch: Batch, done: Str, change: pure fn(edit Entries) fails Refusal) -> Text? {
-  save("{done} for tray {batch.label.name}.", (saved, date) => {
-    saved.change_tray(batch.id, date, (_, written) => change(edit written))
-  })
 }
 
 pub fn replace_log(notice: Str, replacement: Hatchery) {

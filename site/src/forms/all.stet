@@ -14,6 +14,6 @@ pub view OpenForm() {
     :check(batch, visit) => <CheckForm key={batch.id} batch={batch} visit={visit}/>
     :transfer(batch) => <TransferForm key={batch.id} batch={batch}/>
     :hatch(batch) => <HatchForm key={batch.id} batch={batch}/>
-    :program => <ProgramForm/>
+    :program(_) => <ProgramForm/>
   }
 }

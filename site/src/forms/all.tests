@@ -50,7 +50,6 @@ fn Field.button(self) -> Text {
 }
 
 fn is_saved(tab: BrowserTab, field: Field) -> Bool {
-  tab.visit(field.address)
   tab.click(field.button())
   found = tab.value(field.label)
   tab.click("Cancel")
@@ -59,13 +58,13 @@ fn is_saved(tab: BrowserTab, field: Field) -> Bool {
 
 test "of two forms that are open at once, the second to save never undoes the first" {
   set_time_limit(120s)
-  (slow, quick) = (each(Field.all), each(Field.all))
-  if slow == quick or slow.address != quick.address { return }
+  slow = each(Field.all)
+  quick = each(Field.all.filter(other => other != slow and other.address == slow.address))
 
   hatch = Hatch { date: days_ago(2), ducklings: 80 }
   first =
     open_tray(aged(30, checks: candled(30).entries.checks, transfer: days_ago(5), hatch: hatch))
-  first.visit(slow.address)
+  if first.address() != slow.address { first.visit(slow.address) }
   fill(first, slow.button(), [(slow.label, slow.typed)])
   second = open_tab(quick.address)
   submit(second, quick.button(), [(quick.label, quick.typed)])

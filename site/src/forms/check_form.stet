@@ -2,13 +2,13 @@
 import time { Date }
 import ../rules/eggs { Count, Removed }
 import ../rules/entries { Check, Entries }
-import ../rules/hatchery { Batch, Refusal }
+import ../rules/hatchery { Batch }
 import ../rules/moisture { Grams }
 import ../rules/tray { Tray }
 import ../state
 import ../wording { egg_count }
 import ./check_preview { CheckPreview }
-import ./opened { FormDialog, Visit, close_unless }
+import ./opened { FormDialog, Visit }
 
 fn first_draft(batch: Batch, visit: Visit, today: Date) -> Check {
   match visit {
@@ -18,26 +18,16 @@ fn first_draft(batch: Batch, visit: Visit, today: Date) -> Check {
   }
 }
 
-// Another tab may have changed the checks since this form was opened on `seen`.
-fn is_unmoved(written: Entries, seen: Batch, position: Size) -> Bool {
-  written.checks.get(position) == seen.tray.entries.checks[position]
-}
-
-fn verify_unmoved(written: Entries, seen: Batch, position: Size) {
-  if not is_unmoved(written, seen, position) { fail Refusal.gone }
-}
-
 // Returns the check's position.
-fn write(edit written: Entries, seen: Batch, visit: Visit, check: Check) -> ignorable Size {
+fn write(edit written: Entries, visit: Visit, check: Check) -> ignorable Size {
   :correction(position) = visit else return written.add_check(check)
-  verify_unmoved(written, seen, position)
   written.correct_check(position, check)
 }
 
 // The entries as they'd be after a save, and the check's position among them.
-fn try_out(newest: Batch?, seen: Batch, visit: Visit, check: Check) -> (Entries, Size)? {
-  var written = copy (try newest).tray.entries
-  position = write(edit written, seen, visit, check) catch _ { return none }
+fn try_out(newest: Tray, visit: Visit, check: Check) -> (Entries, Size) {
+  var written = copy newest.entries
+  position = write(edit written, visit, check)
   (written, position)
 }
 
@@ -71,7 +61,8 @@ pub view CheckForm(batch: Batch, visit: Visit) {
   }
 
   live newest = (state.log.batch(batch.id) else batch).tray
-  live trial = try_out(state.log.batch(batch.id), batch, visit, @check)
+  live is_fresh = opened.Form.check(batch, visit).is_fresh(state.log)
+  live trial = if @is_fresh { some(try_out(@newest, visit, @check)) } else { none }
   live eggs_found = @trial.map(((written, position)) => written.eggs_before(position))
   live preview = if @trial is some((written, position)) {
     check_preview.of(state.plan, @newest, written, position)
@@ -86,26 +77,24 @@ pub view CheckForm(batch: Batch, visit: Visit) {
       @problem = "Check the tray, and then tick the box above."
       check_preview.point_out_doubts()
     } else {
-      (seen, kind, typed) = (copy batch, copy visit, @check)
-      @problem = close_unless(state.save_entries(seen, "Saved the entry", written => {
-        write(edit written, seen, kind, typed)
-      }))
+      (kind, typed) = (copy visit, @check)
+      @problem = opened.save_entries(batch, "Saved the entry", written => {
+        write(edit written, kind, typed)
+      })
     }
   }
 
   fn delete() {
     :correction(position) = visit else return
-    seen = copy batch
-    if is_unmoved(@newest.entries, seen, position)
+    if @is_fresh
         and check_preview.doubt_about_deleting(state.plan, @newest, position) is some(doubt) {
       detail = check_preview.question(doubt)
       if not await opened.confirm_deletion("Delete this entry?", detail) { return }
     }
 
-    @problem = close_unless(state.save_entries(seen, "Deleted the entry", written => {
-      verify_unmoved(written, seen, position)
+    @problem = opened.save_entries(batch, "Deleted the entry", written => {
       _ = written.checks.remove(position)
-    }))
+    })
   }
 
   <FormDialog

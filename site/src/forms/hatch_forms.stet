@@ -6,14 +6,14 @@ import ../rules/flocks
 import ../rules/hatchery { Batch }
 import ../state
 import ../wording { egg_count }
-import ./opened { FormDialog, close_unless }
+import ./opened { FormDialog }
 
 pub view TransferForm(batch: Batch) {
   var date: Date? = batch.tray.entries.transfer else state.today
   var problem: Text? = none
 
   fn store(done: Str, transfer: Date?) {
-    @problem = close_unless(state.save_entries(batch, done, written => written.transfer = transfer))
+    @problem = opened.save_entries(batch, done, written => written.transfer = transfer)
   }
 
   <FormDialog
@@ -38,7 +38,7 @@ pub view HatchForm(batch: Batch) {
   live eggs = batch.tray.entries.eggs_before(batch.tray.entries.checks.size)
 
   fn store(done: Str, hatch: Hatch?) {
-    @problem = close_unless(state.save_entries(batch, done, written => written.hatch = hatch))
+    @problem = opened.save_entries(batch, done, written => written.hatch = hatch)
   }
 
   fn save() {

@@ -1,6 +1,6 @@
 import ../rules/hatchery { Humidity, Incubator }
 import ../state
-import ./opened { FormDialog, close_unless }
+import ./opened { FormDialog }
 
 const usual_humidity = 55
 
@@ -12,18 +12,17 @@ pub view IncubatorForm(saved: Incubator?) {
   fn save() {
     (typed_name, percent) = (@name, @humidity else return)
     id = saved?.id
-    @problem = close_unless(state.save("Saved {typed_name}.", (log, today) => {
+    @problem = opened.save("Saved {typed_name}.", (log, today) => {
       match id {
         some(known) => log.adjust_incubator(known, typed_name, percent, today)
         none => _ = log.add_incubator(typed_name, percent)
       }
-    }))
+    })
   }
 
   fn delete() {
     gone = saved else return
-    @problem =
-      close_unless(state.save("Deleted {gone.name}.", (log, _) => log.remove_incubator(gone.id)))
+    @problem = opened.save("Deleted {gone.name}.", (log, _) => log.remove_incubator(gone.id))
   }
 
   <FormDialog

@@ -1,7 +1,10 @@
 // Which form is open, and the dialog that each of them is drawn in.
 import router
+import time { Date }
 import widgets/dialog
-import ../rules/hatchery { Batch, Incubator }
+import ../rules/entries { Entries, Mistake }
+import ../rules/hatchery { Batch, Hatchery, Incubator, Refusal }
+import ../rules/program { Program }
 import ../rules/schedule { Work }
 import ../state
 
@@ -12,9 +15,34 @@ pub type Form =
   | check(Batch, Visit)
   | transfer(Batch)
   | hatch(Batch)
-  | program
+  | program(Program)
 
 pub type Visit = weighing | candling | correction(position: Size)
+
+// Whether the log still has what the form opened with. If another tab has changed that, a save
+// would undo its work.
+pub fn Form.is_fresh(self, log: Hatchery) -> Bool {
+  match self {
+    :incubator(none) | :tray(none) => true
+    :incubator(some(seen)) => log.incubator(seen.id) == seen
+    :tray(some(seen)) => find_again(log, seen)?.label == seen.label
+    :check(seen, :weighing | :candling) => find_again(log, seen) is not none
+    :check(seen, :correction(i)) => find_again(log, seen) is some(now)
+      and now.tray.entries.checks.get(i) == seen.tray.entries.checks[i]
+    :transfer(seen) =>
+      find_again(log, seen) is some(now) and now.tray.entries.transfer == seen.tray.entries.transfer
+    :hatch(seen) =>
+      find_again(log, seen) is some(now) and now.tray.entries.hatch == seen.tray.entries.hatch
+    :program(seen) => log.program == seen
+  }
+}
+
+// The id isn't enough, since a restored log may have given it to another tray.
+fn find_again(log: Hatchery, seen: Batch) -> Batch? {
+  now = try log.batch(seen.id)
+  if now.label.name != seen.label.name { return none }
+  if now.tray.entries.setting == seen.tray.entries.setting { now } else { none }
+}
 
 pub var current: Form? = none
 
@@ -36,10 +64,22 @@ pub fn begin(work: Work, batch: Batch) {
 
 pub fn close() { @current = none }
 
-// Takes what state.save returned, and passes on a problem for the form to show.
-pub fn close_unless(problem: Text?) -> Text? {
+// Saves the open form's change and closes it, or else returns a problem for it to show.
+pub fn save(notice: Str, change: pure fn(edit Hatchery, Date) fails Refusal | Mistake) -> Text? {
+  form = @current else panic("only an open form saves")
+  problem = state.save(notice, (log, today) => {
+    if not form.is_fresh(log) { fail Refusal.gone }
+    change(edit log, today)
+  })
+
   if problem is none { close() }
   problem
+}
+
+pub fn save_entries(batch: Batch, done: Str, change: pure fn(edit Entries)) -> Text? {
+  save("{done} for tray {batch.label.name}.", (log, today) => {
+    log.change_tray(batch.id, today, (_, written) => change(edit written))
+  })
 }
 
 pub fn confirm_deletion(title: Str, detail: Str) -> Bool {

@@ -1,6 +1,6 @@
 import ../rules/program { Day, Program, TargetLoss, Tolerance }
 import ../state
-import ./opened { FormDialog, close_unless }
+import ./opened { FormDialog }
 
 // Reads days such as "14, 7 25", and puts them in order without repeats.
 fn read_days(typed: Str) -> List<Day>? {
@@ -39,8 +39,7 @@ pub view ProgramForm() {
       hatch_day: @hatch_day else return,
     }
 
-    @problem =
-      close_unless(state.save("Saved the target and days.", (log, _) => log.set_program(chosen)))
+    @problem = opened.save("Saved the target and days.", (log, _) => log.set_program(chosen))
   }
 
   <FormDialog title="Target and days" problem={edit @problem} on.save={save()}>

@@ -11,7 +11,7 @@ import ../rules/hatchery { Batch, Label }
 import ../rules/moisture { Grams }
 import ../state
 import ./check_preview
-import ./opened { FormDialog, close_unless }
+import ./opened { FormDialog }
 
 pub view SetTrayButton() {
   if not state.log.incubators.is_empty() {
@@ -56,7 +56,7 @@ pub view TrayForm(saved: Batch?) {
     id = saved?.id
     if id is some(known) and not await confirm_setting(known, setting) { return }
 
-    @problem = close_unless(state.save("Saved tray {label.name}.", (log, today) => {
+    @problem = opened.save("Saved tray {label.name}.", (log, today) => {
       match id {
         none => _ = log.set_tray(label, setting, today)
         some(known) => log.change_tray(known, today, (labeled, written) => {
@@ -64,7 +64,7 @@ pub view TrayForm(saved: Batch?) {
           written.setting = setting
         })
       }
-    }))
+    })
   }
 
   fn delete() {
@@ -72,10 +72,8 @@ pub view TrayForm(saved: Batch?) {
     detail = "All of its entries will go, and it will no longer count in its flock's hatch rate."
     if not await opened.confirm_deletion("Delete tray {gone.label.name}?", detail) { return }
 
-    @problem = close_unless(
-      state.save("Deleted tray {gone.label.name}.", (log, _) => log.remove_tray(gone.id))
-    )
-    router.replace("/trays")
+    @problem = opened.save("Deleted tray {gone.label.name}.", (log, _) => log.remove_tray(gone.id))
+    if @problem is none { router.replace("/trays") }
   }
 
   <FormDialog

@@ -19,7 +19,7 @@ view ProgramCard(plan: Program) {
   <article class="card stack">
     <div class="row">
       <h2>"Target and days"</h2>
-      <button class="end" on.click={opened.open(:program)}>
+      <button class="end" on.click={opened.open(:program(plan))}>
         <Icon name={icons.pencil}/>"Change"
       </button>
     </div>
