@@ -1,6 +1,7 @@
 import test_tabs { css }
+import ../rules/entries { Check }
 import ../rules/examples { add, three_incubators }
-import ../visits { open_with, weighed }
+import ../visits { aged, days_ago, open_with, weighed }
 
 with test_tabs
 
@@ -30,4 +31,13 @@ test "moving a tray ends a conflict, and Undo brings it back" {
     == ["Lower the humidity to 52%", "Raise the humidity to 58%", "Empty"]
   tab.click("Undo")
   expect tab.is_visible("Conflict: these trays need opposite changes")
+}
+
+test "advice to undo the morning's change isn't given a second time" {
+  var log = three_incubators()
+  log.adjust_incubator(1, "Left", 58, days_ago(0))
+  add(edit log, "A1", aged(10, checks: [Check { date: days_ago(0), before: 7230 }]))
+  tab = open_with(log)
+  tab.click("I've set it to 55%")
+  expect tab.texts(css("[aria-label=Left] .advice h4")) == ["Keep the new humidity for now"]
 }
