@@ -64,6 +64,26 @@ test "advice that has been followed waits for a later weighing" {
   expect not advise(log, 1).is_followed(log.incubators[0])
 }
 
+type Usual = Int where 45 <= it <= 65
+type Recent = Int where 9 <= it <= 11
+
+test "whatever changes came first, making the suggested one ends the suggestions" (
+  changes: List<(Recent, Usual)>,
+  is_dry: Bool,
+) {
+  var log = three_incubators()
+  add(edit log, "Off", tray_at(10, if is_dry { 62 } else { 38 }))
+  for (age, humidity) in changes.sorted_by(change => change.0) {
+    log.adjust_incubator(1, "Left", humidity, day(age))
+  }
+
+  was = log.incubators[0].humidity
+  suggested = if is_dry { was + 3 } else { was - 3 }
+  expect advise(log, 1).suggested_humidity(log.incubators[0]) == suggested
+  log.adjust_incubator(1, "Left", suggested, day(11))
+  expect advise(log, 1).is_followed(log.incubators[0])
+}
+
 test "a tray in a conflict is offered an incubator that suits it" {
   var log = three_incubators()
   add(edit log, "Dry", tray_at(6, 50))
