@@ -2,6 +2,7 @@
 import json { Json }
 import time { Date }
 import unicode
+import ./advice
 import ./entries { Entries, Setting }
 import ./program { Program }
 import ./tray { Tray }
@@ -153,12 +154,13 @@ pub fn Hatchery.adjust_incubator(edit self, id: Int, name: Str, humidity: Humidi
 
   position = @incubators.find_where(incubator => incubator.id == id) else fail Refusal.gone
   tidy_name = @incubator_name(id, name)
+  is_advised = advice.advise(self, id).suggested_humidity(@incubators[position]) == humidity
   edit incubator = @incubators[position]
   incubator.name = tidy_name
   if humidity == incubator.humidity { return }
 
-  // A second change on one day corrects the first.
-  if incubator.adjusted?.date != today {
+  // A second change on one day corrects the first, unless it's the step that was advised.
+  if is_advised or incubator.adjusted?.date != today {
     incubator.adjusted = Adjustment { date: today, from: incubator.humidity }
   }
 
