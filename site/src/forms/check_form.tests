@@ -177,3 +177,15 @@ test "a weighing doesn't land on a tray that has the same id in a restored log" 
   expect problems(tab) == ["This has been changed or deleted since you opened it."]
   expect tab.stored(:unsent, "hatchery") == json.encode(restored)
 }
+
+test "entries that a wrong clock put in the future can be corrected one at a time" {
+  checks: List<Check> = [
+    Check { date: days_ago(-5), before: 7395 },
+    Check { date: days_ago(-8), before: 7290 },
+  ]
+  tab = open_tray(aged(6, checks: checks))
+  submit(tab, "Edit Weighing on Mar 6", [("Date", "2027-02-26")])
+  expect problems(tab) == []
+  submit(tab, "Edit Weighing on Mar 9", [("Date", "2027-03-01")])
+  expect tab.texts(css(".latest")) == ["3.0% per egg by day 6, against a target of 3.0%"]
+}
