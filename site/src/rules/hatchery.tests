@@ -45,6 +45,29 @@ test "nothing can be dated tomorrow" {
   ) fails Refusal.in_the_future(_)
 }
 
+type Age = Int where 0 <= it <= 6
+
+test "wherever the clock is put, an entry is refused just if its own date hasn't come" (
+  ages: List<Age>,
+  today: Age,
+  added: Age,
+) {
+  var hatchery = with_one_tray()
+  for age in ages { candle(edit hatchery, age, age) }
+
+  if added <= today {
+    expect candle(edit hatchery, added, today) succeeds
+    expect hatchery.change_tray(2, day(today), (_, log) => _ = log.checks.pop()) succeeds
+  } else {
+    expect candle(edit hatchery, added, today) fails Refusal.in_the_future(_)
+  }
+}
+
+fn candle(edit hatchery: Hatchery, age: Int, today: Int) {
+  check = Check { date: day(age), is_candled: true }
+  hatchery.change_tray(2, day(today), (_, log) => log.add_check(check))
+}
+
 test "a removal that's written down late mends the weighings after it" {
   var hatchery = with_one_tray()
   hatchery.change_tray(2, day(10), (_, log) => log.add_check(Check { date: day(10), before: 6485 }))
