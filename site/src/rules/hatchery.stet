@@ -237,10 +237,7 @@ fn Hatchery.make_batch(self, id: Int, label: Label, entries: Entries, today: Dat
 
   claim if succeeds { is_unmistakable(result, @batches) }
 
-  if entries.dates().first_where(date => date > today) is some(date) {
-    fail Refusal.in_the_future(date)
-  }
-
+  verify_not_future(entries.dates(), today, known: @batch(id)?.tray.entries.dates() else [])
   batch = Batch { id, label: @tidy(id, label), tray: Tray(entries) }
   if batch.tray.stage() == :incubating and @incubator(label.incubator) is none {
     fail Refusal.no_incubator
@@ -251,6 +248,16 @@ fn Hatchery.make_batch(self, id: Int, label: Label, entries: Entries, today: Dat
   }
 
   batch
+}
+
+// A clock that has been put back leaves `known` dates in the future. Those pass, or else none of them
+// could be corrected while another was left.
+pub fn verify_not_future(dates: [Date], today: Date, known: [Date] = []) {
+  for date in dates {
+    if date > today and dates.count(other => other == date) > known.count(other => other == date) {
+      fail Refusal.in_the_future(date)
+    }
+  }
 }
 
 // A tray's name can be used again once it's empty.

@@ -34,6 +34,7 @@ pub fn from_backup(backup: Hatchery, today: Date) -> Hatchery {
     invariant every i, saved in log.batches { i >= done or is_unmistakable(saved, log.batches) }
 
     verify_checks(batch)
+    hatchery.verify_not_future(batch.tray.entries.dates(), today)
     log.change_tray(batch.id, today, (_, _) => {})
   }
 
