@@ -1,4 +1,4 @@
-import test_tabs { BrowserTab, css, open_tab }
+import test_tabs { BrowserTab, css, open_tab, wait }
 import ../rules/examples { add, three_incubators }
 import ../visits { candled, open_tray, submit, weighed }
 
@@ -66,6 +66,17 @@ test "a log that an earlier release restored with a name twice still opens, and 
   tab.store(:unsent, "hatchery", backup_of_a_conflict().replace("T5", "T4"))
   submit(tab, "Edit tray", [("Tray name", "T5")])
   expect tab.stored(:unsent, "hatchery") == backup_of_a_conflict()
+}
+
+test "downloading a backup that wouldn't be restored says so, while the log can still be mended" {
+  tab = open_tab("/settings")
+  tab.store(:unsent, "hatchery", backup_of_a_conflict().replace("T5", "T4"))
+  tab.click("Download a backup")
+  expect tab.downloads().size == 1
+  wait(1m)
+  expect tab.is_visible(
+    "This backup couldn't be restored. The name T4 is used twice. Correct that, and download another."
+  )
 }
 
 test "the sample is erased only after a yes, and stays away" {
