@@ -79,6 +79,25 @@ test "downloading a backup that wouldn't be restored says so, while the log can 
   )
 }
 
+test "a download comes with a warning just if another device would refuse it" {
+  (from, to) = each(
+    ("T5", "T6"),
+    ("T5", " t4"),
+    ("Right", "Left"),
+    ("Pekin", ""),
+    ("Pekin", " Pekin"),
+    (`"hatch_day":28`, `"hatch_day":5`),
+    ("2027-02-28", "2570-02-28"),
+    (`"before":7066`, `"after":7066`),
+  )
+  tab = open_tab("/settings")
+  tab.store(:unsent, "hatchery", backup_of_a_conflict().replace(from, to))
+  tab.click("Download a backup")
+  phone = open_tab("/settings", browser: "phone")
+  choose_backup(phone, tab.downloads()[0].text())
+  expect tab.count(css(".toast")) == if phone.is_visible("Restore this backup?") { 0 } else { 1 }
+}
+
 test "the sample is erased only after a yes, and stays away" {
   tab = open_tab("/flocks")
   tab.click("Start my own log")
