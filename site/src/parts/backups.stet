@@ -5,14 +5,37 @@ import json
 import router
 import uploads
 import widgets/dialog
+import widgets/toasts
 import ../explain
 import ../rules/entries { Mistake }
 import ../rules/hatchery { Hatchery, Refusal }
 import ../rules/restoring { HalfCheck }
 import ../state
 
+data Unrestorable { reason: Text }
+
+fn as_restored(backup: Hatchery) -> Hatchery {
+  state.refresh_today()
+  restoring.from_backup(backup, state.today) catch problem {
+    reason = match problem {
+      Refusal(refusal) => explain.refusal_of_backup(refusal)
+      Mistake(mistake) => explain.mistake(mistake)
+      HalfCheck(found) => explain.half_check(found)
+    }
+
+    fail Unrestorable { reason }
+  }
+}
+
+// The browser's log may hold what a restore refuses. That's easy to mend now, and hard once the
+// file is the only copy.
 pub fn download_backup() {
   Files.download(File([json.encode(state.log)], "duck-egg-log-{state.today}.json"))
+  _ = as_restored(state.log) catch problem {
+    warning =
+      "This backup couldn't be restored. {problem.reason} Correct that, and download another."
+    toasts.show(warning, kind: :warning, duration: 0s)
+  }
 }
 
 fn restore(file: File) {
@@ -20,15 +43,8 @@ fn restore(file: File) {
   backup = json.try_decode<Hatchery>(text else "")
     else return state.show_problem("That file can't be read as a backup, so nothing has changed.")
 
-  state.refresh_today()
-  restored = restoring.from_backup(backup, state.today) catch problem {
-    reason = match problem {
-      Refusal(refusal) => explain.refusal_of_backup(refusal)
-      Mistake(mistake) => explain.mistake(mistake)
-      HalfCheck(found) => explain.half_check(found)
-    }
-
-    return state.show_problem("That backup wasn't restored. {reason}")
+  restored = as_restored(backup) catch problem {
+    return state.show_problem("That backup wasn't restored. {problem.reason}")
   }
 
   detail =

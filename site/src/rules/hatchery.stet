@@ -250,8 +250,8 @@ fn Hatchery.make_batch(self, id: Int, label: Label, entries: Entries, today: Dat
   batch
 }
 
-// A clock that has been put back leaves `known` dates in the future. Those pass, or else none of them
-// could be corrected while another was left.
+// A clock that has been put back leaves `known` dates in the future. Those pass, or else none of
+// them could be corrected while another was left.
 pub fn verify_not_future(dates: [Date], today: Date, known: [Date] = []) {
   for date in dates {
     if date > today and dates.count(other => other == date) > known.count(other => other == date) {
