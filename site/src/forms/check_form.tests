@@ -189,3 +189,10 @@ test "entries that a wrong clock put in the future can be corrected one at a tim
   submit(tab, "Edit Weighing on Mar 9", [("Date", "2027-03-01")])
   expect tab.texts(css(".latest")) == ["3.0% per egg by day 6, against a target of 3.0%"]
 }
+
+test "a reload asks before it loses a weight that has been typed" {
+  tab = open_tray(aged(10))
+  fill(tab, "Candle", [("Tray weight (g)", "7150")])
+  tab.reload()
+  expect tab.browser_messages() == ["Leave site?"]
+}

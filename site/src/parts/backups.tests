@@ -129,3 +129,13 @@ test "a change that the browser can't save isn't called saved, and can be downlo
   submit(tab, "Weigh", [("Tray weight (g)", "6239")])
   expect tab.is_visible("Saved the entry for tray A1.") and not tab.is_visible("Download them now")
 }
+
+test "a reload asks before it loses a change that the browser couldn't save, but a link doesn't" {
+  tab = open_tray(candled(12))
+  tab.set_storage_full(true)
+  submit(tab, "Weigh", [("Tray weight (g)", "6240")])
+  tab.click("Settings")
+  expect tab.address() == "/settings" and tab.browser_messages() == []
+  tab.reload()
+  expect tab.browser_messages() == ["Leave site?"]
+}
