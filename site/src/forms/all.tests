@@ -76,3 +76,25 @@ test "of two forms that are open at once, the second to save never undoes the fi
   expect problems(first).size == if is_stale { 1 } else { 0 }
   expect is_saved(second, slow) == not is_stale
 }
+
+type Exit = reload | back | escape
+
+test "leaving a form other than by its buttons asks first, if anything has been typed" {
+  (button, label) = each(("Candle", "Dead"), ("Edit tray", "Eggs set"), ("Hatch", "Ducklings"))
+  has_typed = each(true, false)
+  tab = open_tray(aged(28))
+  tab.click("Today")
+  tab.click("A1 Pekin")
+  tab.click(button)
+  if has_typed { tab.type(label, "9") }
+
+  match each(Exit.all) {
+    :reload => tab.reload()
+    :back => tab.back()
+    :escape => tab.press("escape")
+  }
+
+  was_asked = tab.browser_messages().size == 1 or tab.is_visible("Discard what you've typed?")
+  expect was_asked == has_typed
+  if not has_typed { expect tab.count(css("dialog")) == 0 }
+}
