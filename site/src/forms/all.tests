@@ -98,3 +98,18 @@ test "leaving a form other than by its buttons asks first, if anything has been 
   expect was_asked == has_typed
   if not has_typed { expect tab.count(css("dialog")) == 0 }
 }
+
+test "Escape keeps what was typed until it's discarded, and a saved form asks nothing" {
+  tab = open_tray(aged(10))
+  fill(tab, "Weigh", [("Tray weight (g)", "7150")])
+  for _ in 0..5 { tab.press("escape") }
+  tab.click("Go back")
+  tab.click("Save")
+  tab.reload()
+  expect tab.texts(css(".latest b")) == ["5.0%", "5.0%"] and tab.browser_messages() == []
+
+  fill(tab, "Weigh", [("Tray weight (g)", "7100")])
+  tab.press("escape")
+  tab.click("Discard")
+  expect tab.count(css("dialog")) == 0 and tab.texts(css(".latest b")) == ["5.0%", "5.0%"]
+}

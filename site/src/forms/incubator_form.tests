@@ -43,11 +43,14 @@ test "two tabs keep each other's changes, even through an Undo" {
   expect first.texts(css(".incubator h3")) == ["West", "East", "Spare"]
 }
 
-test "Back closes a form, and saves nothing" {
+test "Back closes a form after a yes, and saves nothing" {
   tab = open_with(three_incubators(), address: "/trays")
   tab.click("Today")
   tab.click("Add an incubator")
   tab.type("Name", "Half done")
+  tab.back()
+  expect tab.value("Name") == "Half done"
+  tab.set_allowed(:dialogs, true)
   tab.back()
   tab.click("Today")
   expect tab.count(css("dialog")) == 0 and tab.count(css(".incubator")) == 3

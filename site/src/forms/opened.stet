@@ -98,7 +98,10 @@ task close_on_leaving {
   close()
 }
 
-// A click outside doesn't close this, so a stray touch can't lose what has been typed.
+const discard_question = "Discard what you've typed?"
+
+// A weight can't be taken again once eggs are out. So a click outside doesn't close this, and only
+// Cancel drops what has been typed without asking.
 pub view FormDialog(
   title: Str,
   edit problem: Text?,
@@ -107,8 +110,31 @@ pub view FormDialog(
   on.save,
   on.delete,
 ) {
-  <dialog.AlertDialog aria-label={title} on.close={close()}>
-    <form on.submit={on.save()} on.input={@problem = none}>
+  var has_typed = false
+
+  task guard_typing {
+    run while @has_typed
+
+    await router.ask_before_leaving(discard_question)
+  }
+
+  action dismiss() {
+    skip if running
+
+    if not @has_typed
+        or await dialog.confirm(discard_question, accept: "Discard", decline: "Go back") {
+      close()
+    }
+  }
+
+  <dialog.AlertDialog aria-label={title} on.close={dismiss()}>
+    <form
+      on.submit={on.save()}
+      on.input={
+        @problem = none
+        @has_typed = true
+      }
+    >
       <h2>{title}</h2>
       children()
       <footer>

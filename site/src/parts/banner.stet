@@ -1,9 +1,19 @@
 // Says so, on every screen, whenever what's showing isn't the person's own saved log.
 import browser
+import router
 import ../state
 import ./backups
 
 pub view Banner() {
+  // Changes that couldn't be saved outlast a move to another screen, but not a reload.
+  live leaving = router.hold_before_leaving(state.has_save_failed, "Lose your latest changes?")
+
+  task allow_other_screens {
+    run while @leaving.is_held
+
+    @leaving.go_on()
+  }
+
   if state.has_save_failed {
     <div class="alert danger banner" role="alert">
       <span>
