@@ -117,6 +117,23 @@ test "a saved log that can't be read can still be downloaded" {
   expect tab.downloads()[0].text() == "scrambled"
 }
 
+test "a log that can't be read can still be downloaded after any save has replaced it" {
+  tab = open_tab("/")
+  tab.store(:unsent, "hatchery", "scrambled")
+  buttons: List<Text> = each(
+    ["I've set it to 57%"],
+    ["I've set it to 57%", "Undo"],
+    ["Settings", "Change", "Save"],
+    ["Settings", "Erase the log", "Erase"],
+  )
+  for button in buttons { tab.click(button) }
+
+  tab.visit("/settings")
+  tab.click("Download the unreadable log")
+  expect tab.downloads()[0].text() == "scrambled"
+  expect not open_tab("/settings", browser: "phone").is_visible("Download the unreadable log")
+}
+
 test "a change that the browser can't save isn't called saved, and can be downloaded" {
   tab = open_tray(candled(12))
   tab.set_storage_full(true)
