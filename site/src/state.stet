@@ -23,6 +23,9 @@ pub live is_unreadable = @slot.is_unreadable
 
 pub fn saved_text() -> Text { Storage.get(:unsent, storage_key) else "" }
 
+// The slot copies a log that it couldn't read to this key, before a save replaces it.
+pub fn set_aside_text() -> Text? { Storage.get(:unsent, "{storage_key}.unread") }
+
 fn local_today() -> Date { locale.local_date(Clock.now()) else time.date(Clock.now()) }
 
 pub fn refresh_today() { @today = local_today() }

@@ -74,6 +74,13 @@ fn tray_count(log: Hatchery) -> Text { log.batches.size.with_noun("tray", "trays
 
 pub view Backups() {
   var chosen: File? = none
+  var set_aside: Text? = none
+
+  task look_for_unreadable_log {
+    restart on state.is_unreadable
+
+    @set_aside = state.set_aside_text()
+  }
 
   // A question that's asked from the file button's own handler can be declined before it's seen,
   // with a notice that the page has changed. So a task asks it.
@@ -94,6 +101,11 @@ pub view Backups() {
       <uploads.FileButton accept=".json" multiple={false} on.files={@chosen = value.first()}>
         <Icon name={icons.upload}/>"Restore a backup"
       </uploads.FileButton>
+      if @set_aside is some(text) {
+        <button on.click={Files.download(File([text], "unreadable-log.json"))}>
+          "Download the unreadable log"
+        </button>
+      }
       <button class="ghost danger end" on.click={start_afresh()}>"Erase the log"</button>
     </div>
   </article>

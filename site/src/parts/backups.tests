@@ -123,7 +123,7 @@ test "a log that can't be read can still be downloaded after any save has replac
   buttons: List<Text> = each(
     ["I've set it to 57%"],
     ["I've set it to 57%", "Undo"],
-    ["Settings", "Change", "Save"],
+    ["Move A4 to Incubator B"],
     ["Settings", "Erase the log", "Erase"],
   )
   for button in buttons { tab.click(button) }
