@@ -1,4 +1,4 @@
-import test_tabs { css }
+import test_tabs { css, open_tab }
 import ../rules/examples { add, three_incubators }
 import ../visits { aged, open_with, weighed }
 
@@ -29,4 +29,18 @@ test "a name that had no room shows while its row is pointed at" {
   expect tab.texts(css(".chart .name")) == ["A2"]
   tab.hover(css(".tray-row b", text: "A1"))
   expect tab.texts(css(".chart .name")) == ["A1"]
+}
+
+test "the keyboard picks out each tray's line just as the pointer does" {
+  tab = open_tab("/")
+  at_rest = tab.texts(css(".chart .name"))
+  for link in tab.texts(css(".tray-row a")) {
+    tab.hover(link)
+    pointed = (tab.texts(css(".chart .name")), tab.count(css(".faded")))
+    tab.hover(css("h1"))
+    tab.focus(link)
+    expect (tab.texts(css(".chart .name")), tab.count(css(".faded"))) == pointed
+    tab.focus("Today")
+    expect tab.texts(css(".chart .name")) == at_rest
+  }
 }
