@@ -34,6 +34,8 @@ pub view IncubatorCard(incubator: Incubator) {
             batch={batch}
             on.pointerenter={@pointed_at = batch.id}
             on.pointerleave={@pointed_at = none}
+            on.focusin={@pointed_at = batch.id}
+            on.focusout={@pointed_at = none}
           />
         }
       </ul>
