@@ -1,5 +1,5 @@
 import test_tabs { css, open_tab }
-import ../rules/entries { Hatch }
+import ../rules/entries { Check, Hatch }
 import ../visits { aged, candled, days_ago, open_tray }
 
 with test_tabs
@@ -41,4 +41,9 @@ test "a new tray shows what its eggs weigh" {
 
 test "a link to a tray that's gone says so" {
   expect open_tab("/trays/999").is_visible("There's no such tray")
+}
+
+test "a second weighing on the day of setting leaves the target on the chart" {
+  tab = open_tray(aged(0, checks: [Check { date: days_ago(0), before: 7400 }]))
+  expect tab.attribute(css(".target"), "points") == "46,210 406,43.3"
 }
