@@ -8,7 +8,7 @@ import ./plot { DayAxis, Level, Plot }
 const grid_step = 50
 
 fn area_for(plan: Program, days: [Comparison]) -> Plot {
-  losses = days.map(day => day.loss.units) + [plan.target.units + plan.tolerance.units]
+  losses = days.map(day => day.loss.units) + [0, plan.target.units + plan.tolerance.units]
   Plot {
     last_day: max(days.map(day => day.day).max() else 0, plan.transfer_day),
     low: Percent.units(losses.min() else 0),
