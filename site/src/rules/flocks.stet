@@ -31,7 +31,15 @@ fn Outcome.add(edit self, tally: Tally) {
   @hatched += tally.hatched
 }
 
-pub fn Outcome.hatch_rate(self) -> Percent? { percent(@hatched, @set) }
+pub fn Outcome.hatch_rate(self) -> Percent? {
+  // It's ducklings over eggs set, to the nearest tenth of a percent. No browser has room for a log
+  // of a billion eggs.
+  claim if 0 <= @hatched <= @set and 0 < @set <= 1_000_000_000 {
+    result is some(rate) and 2 * (rate.units * @set - 1000 * @hatched).abs() <= @set
+  }
+
+  percent(@hatched, @set)
+}
 
 // An egg counts as fertile unless it was removed as infertile.
 pub fn Outcome.fertility(self) -> Percent? { percent(@set - @infertile, @set) }
