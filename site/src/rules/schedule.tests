@@ -43,3 +43,33 @@ test "weighing stops at the transfer, and everything stops once the tray is empt
   expect listed(tray_with([], hatch: Hatch { date: day(28), ducklings: 80 }), 28) == ""
   expect listed(tray_with([Check { date: day(7), removed: Removed { dead: 100 } }]), 7) == ""
 }
+
+type Age = Int where 0 <= it <= 30
+
+test "with any program, no candling, transfer or hatch drops off the list until it's done" (
+  days: List<program.Day>,
+  visits: List<(Age, Bool)>,
+  today: Age,
+) {
+  candling_days = Set.of(days.filter(due => due <= 27)).keys().sorted()
+  plan = Program { ..program.common_duck, candling_days, transfer_day: 27, hatch_day: 31 }
+  made = visits.filter(visit => visit.0 <= today).sorted()
+  tray =
+    tray_with(made.map(((age, is_candled)) => Check { date: day(age), before: 7300, is_candled }))
+  var log = three_incubators()
+  log.set_program(plan)
+  add(edit log, "A1", tray)
+
+  found = jobs(log, day(today)).map(job => (job.work, tray.day_of(job.date)))
+  expect found.has((:transfer, 27)) and found.has((:hatch, 31))
+
+  // A candling that's a day early may count, so that day is left to the test above.
+  last_candled = made.filter(visit => visit.1).map(visit => Int(visit.0)).max() else -1
+  is_any_due = found.any(((work, due)) => work == :candle and due <= today)
+  for due in candling_days {
+    if due <= last_candled { expect not found.has((:candle, due)) }
+    if due > last_candled + 1 {
+      expect if due > today { found.has((:candle, due)) } else { is_any_due }
+    }
+  }
+}
