@@ -1,6 +1,8 @@
 import test_tabs { css, open_blank_tab, open_tab, wait }
+import ../rules/eggs { Removed }
+import ../rules/entries { Check }
 import ../rules/examples { add, three_incubators }
-import ../visits { aged, days_ago, open_with, weighed }
+import ../visits { aged, days_ago, open_tray, open_with, submit, weighed }
 
 with test_tabs
 
@@ -32,6 +34,42 @@ test "a conflict names the trays on each side, and not the one that's on target"
     "Conflict: these trays need opposite changes",
     "Tray A1 has lost too much moisture, and needs more humidity.",
     "Trays A3 and A4 have lost too little moisture, and need less humidity.",
+    "No single humidity suits them all, so separate them if you can.",
+  ]
+}
+
+// These were heavy eggs, and the tray had weighed 7,150 g with them.
+fn half_weighed_removal() -> Check {
+  Check { date: days_ago(0), removed: Removed { infertile: 10 }, after: 6419 }
+}
+
+test "a loss that rests on unweighed eggs is an estimate, until their weight is filled in" {
+  tab = open_tray(aged(10, checks: [half_weighed_removal()]))
+  tab.click("Today")
+  expect tab.texts(css(".loss b")) == ["6.0% lost (estimate)"]
+  expect tab.texts(css("[aria-label=Left] .advice :is(h4, p)")) == [
+    "Raise the humidity to 58%",
+    "Tray A1 has lost too much moisture, and needs more humidity.",
+    "A1's loss is an estimate that rests on 10 unweighed eggs.",
+  ]
+
+  tab.click("A1 Pekin")
+  submit(tab, "Edit Removal on Mar 1", [("Tray weight (g)", "7150")])
+  expect not tab.screen().contains("estimate")
+  tab.click("Today")
+  expect tab.texts(css(".loss b")) == ["5.0% lost"] and not tab.screen().contains("estimate")
+  expect tab.is_visible("Keep the humidity as it is")
+}
+
+test "a conflict says which of its trays' losses are estimates" {
+  var log = three_incubators()
+  add(edit log, "A1", aged(10, checks: [half_weighed_removal()]))
+  add(edit log, "A2", aged(10, checks: [Check { date: days_ago(0), before: 7220 }]))
+  expect open_with(log).texts(css("[aria-label=Left] .advice :is(h4, p)")) == [
+    "Conflict: these trays need opposite changes",
+    "Tray A1 has lost too much moisture, and needs more humidity.",
+    "Tray A2 has lost too little moisture, and needs less humidity.",
+    "A1's loss is an estimate that rests on 10 unweighed eggs.",
     "No single humidity suits them all, so separate them if you can.",
   ]
 }
