@@ -1,8 +1,12 @@
 import json
 import test_tabs { css, open_tab }
+import ./rules/eggs { Removed }
+import ./rules/entries { Check }
 import ./rules/examples { day }
 import ./rules/hatchery { Hatchery }
+import ./rules/moisture { Grams }
 import ./rules/restoring
+import ./visits { aged, days_ago, open_tray }
 
 with test_tabs
 
@@ -29,6 +33,25 @@ test "a long form's problem is in sight on a small phone" {
   tab.press("enter")
   box = tab.bounding_box(css("form .alert.danger"))
   expect box.y > 0.0 and box.y + box.height < 560.0
+}
+
+test "wherever a loss is written, it's marked just if a removal before it lacks a weight" {
+  (before, after, loss): (Grams?, Grams?, Text) =
+    each((none, none, "7.5%"), (7150, none, "7.5%"), (none, 6419, "7.5%"), (7150, 6419, "6.5%"))
+  removal = Check { date: days_ago(2), before, removed: Removed { dead: 10 }, after }
+  tab = open_tray(aged(12, checks: [removal, Check { date: days_ago(0), before: 6326 }]))
+  for link in ["Today", "Trays", "A1", "Edit Weighing on Mar 1"] {
+    tab.click(link)
+    shown = tab.screen().replace("% lost", "%")
+    written = shown.split_text(loss).list().size - 1
+    marked = shown.split_text("{loss} (estimate)").list().size - 1
+    expect written > 0
+    if before is none or after is none {
+      expect marked == written
+    } else {
+      expect not shown.contains("estimate")
+    }
+  }
 }
 
 test "random use never breaks the page, or leaves a log that can't be read or restored" {

@@ -21,3 +21,48 @@ test "each entry is listed with what followed from it" {
   ]
   expect tab.is_visible("* {wording.assumed_average}")
 }
+
+type Few = Int where 0 <= it <= 2
+data Visit { days_later: Few, removed: Few, weighs_before: Bool, weighs_after: Bool }
+type Visits = List<Visit> where it.size <= 8
+
+// What happened to a tray, in order, and on which day.
+type Event = weighed(Int) | thinned(Int)
+
+fn has_unweighed_removal(events: [Event]) -> Bool {
+  any i, event in events {
+    event is :thinned(day)
+      and not (events[..i].has(:weighed(day)) and events[i..].has(:weighed(day)))
+  }
+}
+
+test "a loss is marked just if eggs left before it, and weren't weighed both ways that day" (
+  visits: Visits,
+) {
+  var events: List<Event> = [:weighed(0)]  // A tray is weighed as it's set.
+  var checks = List<Check>(), expected = List<Bool>(), age = 0, eggs = 100
+  for visit in visits {
+    age += visit.days_later
+    var check = Check { date: days_ago(20 - age), removed: Removed { dead: visit.removed } }
+    var is_estimate = false
+    if visit.weighs_before {
+      check.before = 500 + 70 * eggs
+      events.push(:weighed(age))
+      is_estimate = has_unweighed_removal(events)
+    }
+
+    eggs -= visit.removed
+    if visit.removed > 0 { events.push(:thinned(age)) }
+    if visit.weighs_after {
+      check.after = 500 + 70 * eggs
+      events.push(:weighed(age))
+      is_estimate = has_unweighed_removal(events)
+    }
+
+    checks.push(check)
+    expected.push(is_estimate)
+  }
+
+  lines = lines_of(program.common_duck, aged(20, checks: checks))
+  expect lines[1..].map(line => line.loss.contains("estimate")) == expected
+}
