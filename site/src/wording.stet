@@ -3,6 +3,7 @@ import locale
 import time { Date }
 import ./rules/hatchery { Batch, Hatchery }
 import ./rules/moisture { Percent }
+import ./rules/program { Comparison }
 
 pub const assumed_average =
   "Without both weights, the removed eggs are taken to have been of average weight."
@@ -14,6 +15,11 @@ pub fn egg_count(count: Int) -> Text { count.with_noun("egg", "eggs") }
 pub fn grams(weight: Int) -> Text { "{weight.with_commas()} g" }
 
 pub fn percent(value: Percent?) -> Text { value.map(known => "{known}%") else "–" }
+
+// This follows a loss wherever its figure is written.
+pub fn estimate_mark(found: Comparison?) -> Text {
+  if found?.is_estimate() == true { " (estimate)" } else { "" }
+}
 
 pub fn tray_names(batches: [Batch]) -> Text {
   noun = if batches.size == 1 { "Tray" } else { "Trays" }

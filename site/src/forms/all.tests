@@ -26,7 +26,7 @@ test "no correction turns a shortfall of eggs into moisture without asking" {
     }
   }
 
-  expect tab.texts(css(".latest b")) == ["5.0%", "5.0%"]
+  expect tab.texts(css(".latest b")) == ["5.0% (estimate)", "5.0%"]
   expect tab.has_text(css("body"), "The weighing on day 10 would then be about")
 }
 

@@ -35,7 +35,7 @@ test "eggs that left unrecorded are questioned, and the advice for it works" {
   tab.type("Tray weight (g)", "")
   tab.type("Weight afterward (g)", "7154")
   tab.click("Save")
-  expect tab.texts(css(".latest b")) == ["2.0%", "2.0%"]
+  expect tab.texts(css(".latest b")) == ["2.0% (estimate)", "2.0%"]
 }
 
 test "a doubted weight is saved once it's vouched for, and an edit takes the tick away" {
@@ -123,7 +123,7 @@ test "dating a removal after a weighing that lacks those eggs is questioned" {
   removal = Check { date: days_ago(5), removed: Removed { infertile: 10 } }
   tab = open_tray(aged(12, checks: [removal, Check { date: days_ago(2), before: 6485 }]))
   submit(tab, "Edit Removal on Feb 24", [("Date", "2027-02-28")])
-  expect tab.texts(css(".latest b")) == ["5.0%", "5.0%"]
+  expect tab.texts(css(".latest b")) == ["5.0% (estimate)", "5.0%"]
   expect tab.has_text(css(".alert.warning"), "day 10 would then be about 10 eggs too light")
 }
 
@@ -164,7 +164,7 @@ test "a weight that already lacks a few counted eggs is questioned" {
   tab.type("Weight afterward (g)", "7017")
   tab.type("Tray weight (g)", "")
   tab.click("Save")
-  expect tab.texts(css(".latest b")) == ["5.0%", "5.0%"]
+  expect tab.texts(css(".latest b")) == ["5.0% (estimate)", "5.0%"]
 }
 
 test "a weighing doesn't land on a tray that has the same id in a restored log" {

@@ -47,7 +47,7 @@ pub view CheckPreview(preview: Preview, is_confirmed: Bool, on.confirm: Bool) {
     <div class="row">
       <span>
         if preview.finding.comparison is some(found) {
-          <b>"{found.loss}% lost"</b>" · target {found.target}% · "
+          <b>"{found.loss}% lost{wording.estimate_mark(found)}"</b>" · target {found.target}% · "
         }
         "{egg_count(preview.finding.eggs_left)} left"
       </span>

@@ -46,6 +46,7 @@ pub view AdviceNote(given: Advice, incubator: Incubator) {
         :more_humidity | :less_humidity | :conflict => {
           if not given.dry.is_empty() { <p>{need(given.dry, "too much", "more")}</p> }
           if not given.wet.is_empty() { <p>{need(given.wet, "too little", "less")}</p> }
+          for batch in given.dry + given.wet { <EstimateNote batch={batch}/> }
           if given.verdict == :conflict {
             <WaysOut given={given} incubator={incubator}/>
           } else {
@@ -55,6 +56,13 @@ pub view AdviceNote(given: Advice, incubator: Incubator) {
       }
     </div>
   </div>
+}
+
+view EstimateNote(batch: Batch) {
+  if advice.latest_comparison(state.plan, batch.tray) is some(latest) and latest.is_estimate() {
+    eggs = latest.unweighed_eggs.with_noun("unweighed egg", "unweighed eggs")
+    <p>"{batch.label.name}'s loss is an estimate that rests on {eggs}."</p>
+  }
 }
 
 view HumidityStep(given: Advice, incubator: Incubator) {

@@ -77,7 +77,7 @@ fn check_line(plan: Program, tray: Tray, position: Size) -> Line {
     removed: removals_of(check),
     eggs_left: "{found.eggs_left}",
     per_egg: egg_weight(found.grams_per_egg),
-    loss: wording.percent(found.comparison?.loss),
+    loss: wording.percent(found.comparison?.loss) + wording.estimate_mark(found.comparison),
     target: wording.percent(found.comparison?.target),
     standing: found.comparison?.standing,
     assumes_average: found.assumes_average,

@@ -1,7 +1,7 @@
 import test_tabs { css }
 import ../rules/eggs { Removed }
 import ../rules/entries { Hatch }
-import ../visits { aged, candled, days_ago, open_tray }
+import ../visits { aged, candled, days_ago, open_tray, submit }
 
 with test_tabs
 
@@ -15,11 +15,26 @@ test "each entry is listed with what followed from it" {
   expect tab.texts(css("tbody tr")) == [
     "Jan 30, day 0 Setting – 7,500 g 100 70.0 g – –",
     "Feb 9, day 10 Candling 6 infertile, 3 dead, 1 cracked 7,080 → 6,300 g 90 65.8 g 6.0% 5.0%",
-    "Feb 13, day 14 Removal 9 cracked * → 5,616 g 81 63.2 g 7.9% 7.0%",
+    "Feb 13, day 14 Removal 9 cracked * → 5,616 g 81 63.2 g 7.9% (estimate) 7.0%",
     "Feb 24, day 25 Transfer – – – – – –",
     "Feb 27, day 28 Hatch of 75 6 didn't hatch – 0 – – –",
   ]
   expect tab.is_visible("* {wording.assumed_average}")
+}
+
+test "an unweighed removal makes estimates of the later losses only, until it's filled in" {
+  tab = open_tray(aged(14, checks: [
+    Check { date: days_ago(4), before: 7150, removed: Removed { infertile: 10 } },
+    Check { date: days_ago(1), before: 6326 },
+    Check { date: days_ago(0), before: 6295, removed: Removed { dead: 2 }, after: 6166 },
+  ]))
+  expect tab.texts(css("tbody b")) == ["–", "5.0%", "7.5% (estimate)", "8.0% (estimate)"]
+  tab.click("Today")
+  expect tab.is_visible("A1's loss is an estimate that rests on 10 unweighed eggs.")
+
+  tab.click("A1 Pekin")
+  submit(tab, "Edit Removal on Feb 25", [("Weight afterward (g)", "6419")])
+  expect tab.texts(css("tbody b")) == ["–", "5.0%", "6.5%", "7.0%"]
 }
 
 type Few = Int where 0 <= it <= 2

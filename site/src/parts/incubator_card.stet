@@ -58,7 +58,7 @@ view TrayRow(batch: Batch, ...li) {
     </div>
     if @latest is some(latest) {
       <div class="loss">
-        <b>"{latest.loss}% lost"</b>
+        <b>"{latest.loss}% lost{wording.estimate_mark(latest)}"</b>
         <small>"Day {latest.day} target {latest.target}%"</small>
       </div>
     }

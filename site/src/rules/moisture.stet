@@ -19,8 +19,9 @@ pub type Share = Int where 600_000_000 <= it <= 1_050_000_000
 // `grams` is the weight of the eggs alone, and `day` is 0 on the day that they were set.
 pub data Weighing { day: Int, grams: Grams, eggs: EggCount }
 
-// `kept` is the share of their first weight that the eggs still had at this weighing.
-pub data Reading { weighing: Weighing, kept: Share }
+// `kept` is the share of their first weight that the eggs still had at this weighing. It's an
+// estimate if any `unweighed_eggs` had left by then, since those are taken to have been average.
+pub data Reading { weighing: Weighing, kept: Share, unweighed_eggs: Int = 0 }
 
 pub fn Weighing.grams_per_egg(self) -> F64 { F64(@grams) / F64(@eggs) }
 
@@ -52,9 +53,17 @@ spec fn is_in_proportion(earlier: Reading, later: Reading) -> Bool {
   later.kept * egg_was <= earlier.kept * egg_now < (later.kept + 1) * egg_was
 }
 
+// Eggs that left between two readings are unweighed, unless both readings are from one day.
+pub spec fn counts_unweighed(earlier: Reading, later: Reading) -> Bool {
+  (was, now) = (earlier.weighing, later.weighing)
+  added = if is_reweighing(was, now) { 0 } else { was.eggs - now.eggs }
+  later.unweighed_eggs == earlier.unweighed_eggs + added
+}
+
 // Returns none if no egg could have gained or lost so much.
 pub fn Reading.next(self, weighing: Weighing) -> Reading? {
   claim if result is some(next) { next.weighing == weighing and ignores_removal(self, next) }
+  claim if result is some(next) { counts_unweighed(self, next) }
 
   // The same eggs have lost just what the scale says.
   claim if result is some(next) and weighing.eggs == @weighing.eggs {
@@ -66,10 +75,11 @@ pub fn Reading.next(self, weighing: Weighing) -> Reading? {
   spec is_possible = whole * 60 / 100 <= share <= whole * 105 / 100
   claim (result is not none) == (is_possible or is_reweighing(@weighing, weighing))
 
-  if is_reweighing(@weighing, weighing) { return Reading { weighing, kept: @kept } }
+  if is_reweighing(@weighing, weighing) { return Reading { ..self, weighing } }
 
   kept = @kept * (weighing.grams * @weighing.eggs) / (@weighing.grams * weighing.eggs)
-  Reading { weighing, kept: try Share.of(kept) }
+  unweighed_eggs = @unweighed_eggs + @weighing.eggs - weighing.eggs
+  Reading { weighing, kept: try Share.of(kept), unweighed_eggs }
 }
 
 // However many eggs of average weight have been taken out, the loss is what it would have been with

@@ -45,13 +45,22 @@ pub fn Program.target_on(self, day: Int) -> Percent {
 // Eggs are `dry` if they've lost too much, and `wet` if they've lost too little.
 pub type Standing = dry | on_target | wet
 
-pub data Comparison { day: Int, loss: Percent, target: Percent, standing: Standing }
+pub data Comparison {
+  day: Int,
+  loss: Percent,
+  target: Percent,
+  standing: Standing,
+  unweighed_eggs: Int,
+}
 
 pub fn Comparison.gap(self) -> Percent { @loss - @target }
+
+pub fn Comparison.is_estimate(self) -> Bool { @unweighed_eggs > 0 }
 
 // A reading is compared with the target for its own day, however long ago that was.
 pub fn Program.compare(self, reading: Reading) -> Comparison {
   claim result.loss == reading.loss() and result.target == @target_on(reading.weighing.day)
+  claim result.unweighed_eggs == reading.unweighed_eggs
   claim (result.standing == :dry) == (result.loss > result.target + @tolerance)
   claim (result.standing == :wet) == (result.loss < result.target - @tolerance)
 
@@ -64,5 +73,5 @@ pub fn Program.compare(self, reading: Reading) -> Comparison {
     :on_target
   }
 
-  Comparison { day: reading.day(), loss, target, standing }
+  Comparison { day: reading.day(), loss, target, standing, unweighed_eggs: reading.unweighed_eggs }
 }

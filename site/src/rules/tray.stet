@@ -46,9 +46,11 @@ spec fn has_removals(checks: [Check], tally: Tally) -> Bool {
 spec fn are_points_of(entries: Entries, points: [Point]) -> Bool {
   points.size > 0
     and points[0].reading.kept == moisture.whole
+    and points[0].reading.unweighed_eggs == 0
     and every point in points { is_as_written(entries, point.source, point.reading.weighing) }
     and every i in 1..points.size {
       moisture.ignores_removal(points[i - 1].reading, points[i].reading)
+        and moisture.counts_unweighed(points[i - 1].reading, points[i].reading)
     }
 }
 

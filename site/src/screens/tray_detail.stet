@@ -81,7 +81,7 @@ view Moisture(tray: Tray) {
     </div>
     <p class="latest">
       if @latest is some(latest) {
-        <b>"{latest.loss}%"</b>
+        <b>"{latest.loss}%{wording.estimate_mark(latest)}"</b>
         " per egg by day {latest.day}, against a target of "
         <b>"{latest.target}%"</b>
       } else {

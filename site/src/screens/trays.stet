@@ -22,12 +22,14 @@ pub data Summary {
   removed: Int,
   hatched: Int,
   loss: Percent?,
+  estimate_mark: Text,
 }
 
 pub Summary is fields.Fields
 
 fn summarize(log: Hatchery, batch: Batch) -> Summary {
   tally = batch.tray.tally
+  latest = advice.latest_comparison(log.program, batch.tray)
   Summary {
     id: batch.id,
     tray: batch.label.name,
@@ -38,7 +40,8 @@ fn summarize(log: Hatchery, batch: Batch) -> Summary {
     remaining: tally.remaining,
     removed: tally.removed(),
     hatched: tally.hatched,
-    loss: advice.latest_comparison(log.program, batch.tray)?.loss,
+    loss: latest?.loss,
+    estimate_mark: wording.estimate_mark(latest),
   }
 }
 
@@ -65,7 +68,7 @@ view Trays() at "/trays" in Layout {
         match field {
           "tray" => <a class="row-link" href="/trays/{row.id}">{row.tray}</a>
           "set_on" => "{locale.date(row.set_on)}"
-          "loss" => "{wording.percent(row.loss)}"
+          "loss" => "{wording.percent(row.loss)}{row.estimate_mark}"
           else => "{@table.cell_text(row, field)}"
         }
       }
