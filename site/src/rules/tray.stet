@@ -113,6 +113,70 @@ pub proof fn loss_is_per_egg(tray: Tray, from: Size, to: Size) {
   }
 }
 
+// A loss's unweighed eggs are those of just the removals before its weight for which the tray
+// wasn't weighed both with and without them that day.
+pub proof fn unweighed_eggs_are_as_written(tray: Tray, at: Size) {
+  require at < tray.points.size
+
+  spec point = tray.points[at]
+  claim point.reading.unweighed_eggs == unweighed_in_first(tray, removals_before(point.source))
+
+  if at > 0 {
+    unweighed_eggs_are_as_written(tray, at - 1)
+    removals_between_weights(tray, at, removals_before(point.source))
+  }
+}
+
+spec fn removals_before(source: Source) -> Int { place(source) / 2 }
+
+spec fn unweighed_in_first(tray: Tray, count: Int) -> Int {
+  if not (0 < count <= tray.entries.checks.size) { return 0 }
+  last = count - 1
+  unweighed = if is_weighed_both_ways(tray, last) {
+    0
+  } else {
+    tray.entries.checks[last].removed.total()
+  }
+
+  unweighed_in_first(tray, last) + unweighed
+}
+
+spec fn is_weighed_both_ways(tray: Tray, position: Int) -> Bool {
+  check = tray.entries.checks.get(position) else return false
+  day = tray.entries.setting.day_of(check.date)
+  has_weight_with = any point in tray.points {
+    point.reading.weighing.day == day and removals_before(point.source) <= position
+  }
+
+  has_weight_with and any point in tray.points {
+    point.reading.weighing.day == day and removals_before(point.source) > position
+  }
+}
+
+// The removals between one weight and the next were all weighed if those are from one day, and
+// otherwise none was.
+proof fn removals_between_weights(tray: Tray, at: Size, count: Int) {
+  require 0 < at < tray.points.size
+  require removals_before(tray.points[at - 1].source)
+    <= count
+    <= removals_before(tray.points[at].source)
+
+  spec earlier = tray.points[at - 1]
+  spec from = removals_before(earlier.source)
+  spec is_one_day = earlier.reading.weighing.day == tray.points[at].reading.weighing.day
+  spec checks = tray.entries.checks
+  spec removed = checks[..count].sum(check => check.removed.total())
+    - checks[..from].sum(check => check.removed.total())
+  claim removed >= 0
+  claim unweighed_in_first(tray, count)
+    == unweighed_in_first(tray, from) + (if is_one_day { 0 } else { removed })
+
+  if count > from {
+    removals_between_weights(tray, at, count - 1)
+    prove is_weighed_both_ways(tray, count - 1) == is_one_day
+  }
+}
+
 // Fails with the first Mistake that it finds.
 pub fn Tray.new(take entries: Entries) -> Tray {
   claim if succeeds { identical(result.entries, entries) }
