@@ -57,3 +57,8 @@ pub fn submit(tab: BrowserTab, button: Str, fields: [(Str, Str)]) {
 }
 
 pub fn problems(tab: BrowserTab) -> List<Text> { tab.texts(css("form .alert.danger")) }
+
+pub fn choose_backup(tab: BrowserTab, text: Str) {
+  tab.add_file("backup.json", "application/json", text.bytes)
+  tab.type(css("input[type=file]"), "backup.json")
+}

@@ -1,9 +1,13 @@
-import test_tabs { css }
+import test_tabs { BrowserTab, css, open_tab }
 import ../rules/entries { Check }
 import ../rules/examples { add, three_incubators }
-import ../visits { aged, days_ago, open_with, weighed }
+import ../visits { aged, choose_backup, days_ago, open_with, submit, weighed }
 
 with test_tabs
+
+fn advice_for_left(tab: BrowserTab) -> List<Text> {
+  tab.texts(css("[aria-label=Left] .advice :is(h4, p, button)"))
+}
 
 test "advice that has been followed isn't given a second time" {
   var log = three_incubators()
@@ -12,7 +16,7 @@ test "advice that has been followed isn't given a second time" {
   expect tab.is_visible("Raise the humidity to 58%")
 
   tab.double_click("I've set it to 58%")
-  expect tab.texts(css("[aria-label=Left] .advice :is(h4, p, button)")) == [
+  expect advice_for_left(tab) == [
     "Keep the new humidity for now",
     "Tray A1 has lost too much moisture, and needs more humidity.",
     "It went from 55% to 58% on Mar 1. Wait for the next weighing before you change it again.",
@@ -40,4 +44,32 @@ test "advice to undo the morning's change isn't given a second time" {
   tab = open_with(log)
   tab.click("I've set it to 55%")
   expect tab.texts(css("[aria-label=Left] .advice h4")) == ["Keep the new humidity for now"]
+}
+
+test "a humidity that's no better than the one that didn't suit isn't kept" {
+  var log = three_incubators()
+  add(edit log, "A1", weighed(11, 60))
+  log.adjust_incubator(1, "Left", 45, days_ago(1))
+  tab = open_with(log)
+  submit(tab, "Edit Left, 45% humidity", [("Relative humidity (%)", "50")])
+  expected: List<Text> = [
+    "Raise the humidity to 58%",
+    "Tray A1 has lost too much moisture, and needs more humidity.",
+    "The humidity was 55% at the start of Feb 28, the day of the weighing, and went to 50% on Mar 1.",
+    "I've set it to 58%",
+  ]
+  expect advice_for_left(tab) == expected
+  tab.reload()
+  expect advice_for_left(tab) == expected
+
+  for button in ["Settings", "Download a backup", "Today"] { tab.click(button) }
+  phone = open_tab("/settings", browser: "phone")
+  choose_backup(phone, tab.downloads()[0].text())
+  for button in ["Restore", "Today"] { phone.click(button) }
+  expect advice_for_left(phone) == expected
+
+  submit(tab, "Edit Left, 50% humidity", [("Relative humidity (%)", "55")])
+  expect advice_for_left(tab) == [expected[0], expected[1], expected[3]]
+  submit(tab, "Edit Left, 55% humidity", [("Relative humidity (%)", "56")])
+  expect tab.is_visible("Keep the new humidity for now")
 }

@@ -1,13 +1,8 @@
-import test_tabs { BrowserTab, css, open_tab, wait }
+import test_tabs { css, open_tab, wait }
 import ../rules/examples { add, three_incubators }
-import ../visits { candled, open_tray, submit, weighed }
+import ../visits { candled, choose_backup, open_tray, submit, weighed }
 
 with test_tabs
-
-fn choose_backup(tab: BrowserTab, text: Str) {
-  tab.add_file("backup.json", "application/json", text.bytes)
-  tab.type(css("input[type=file]"), "backup.json")
-}
 
 fn backup_of_one_tray() -> Text {
   tab = open_tray(candled(12))
