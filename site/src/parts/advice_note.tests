@@ -1,6 +1,9 @@
+import json
 import test_tabs { BrowserTab, css, open_tab }
 import ../rules/entries { Check }
-import ../rules/examples { add, three_incubators }
+import ../rules/examples { add, day, three_incubators, tray_at }
+import ../rules/hatchery { Hatchery }
+import ../rules/restoring
 import ../visits { aged, choose_backup, days_ago, open_with, submit, weighed }
 
 with test_tabs
@@ -72,4 +75,41 @@ test "a humidity that's no better than the one that didn't suit isn't kept" {
   expect advice_for_left(tab) == [expected[0], expected[1], expected[3]]
   submit(tab, "Edit Left, 55% humidity", [("Relative humidity (%)", "56")])
   expect tab.is_visible("Keep the new humidity for now")
+}
+
+type Recent = Int where 8 <= it <= 12
+
+test "after any changes, advice goes by the humidity that the last off-target weighing's day began at" (
+  changes: List<(Recent, Humidity)>,
+  off_target_on: [Recent; 2],
+  on_target_on: Recent,
+  is_dry: Bool,
+) {
+  (way, verb) = if is_dry { (1, "Raise") } else { (-1, "Lower") }
+  var log = three_incubators()
+  add(edit log, "Fine", tray_at(on_target_on, 5 * on_target_on))
+  for i, age in off_target_on { add(edit log, "Off {i}", tray_at(age, 5 * age + 10 * way)) }
+
+  // The model writes down the humidity each morning.
+  var mornings = List<Int>(), present = 55
+  for age in 0..=12 {
+    mornings.push(present)
+    for (_, humidity) in changes.filter(change => change.0 == age) {
+      log.adjust_incubator(1, "Left", humidity, day(age))
+      present = humidity
+    }
+  }
+
+  unsuited = mornings[max(off_target_on[0], off_target_on[1])]
+  steps = [3, 2, 1].map(points => unsuited + way * points)
+  expected: Text = if (present - unsuited) * way > 0 {
+    "Keep the new humidity for now"
+  } else if steps.first_where(step => 1 <= step <= 99) is some(step) {
+    "{verb} the humidity to {step}%"
+  } else {
+    "{verb} the humidity"
+  }
+
+  expect heading(advice.advise(log, 1), log.incubators[0]) == expected
+  expect restoring.from_backup(json.decode<Hatchery>(json.encode(log)), day(12)) == log
 }
