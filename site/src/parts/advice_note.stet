@@ -65,6 +65,16 @@ view EstimateNote(batch: Batch) {
   }
 }
 
+// This is none while the humidity is still the one that didn't suit the trays.
+fn change_since_weighing(given: Advice, incubator: Incubator) -> Text? {
+  unsuited = try given.unsuited_humidity(incubator)
+  if unsuited == incubator.humidity { return none }
+
+  weighed = wording.short_date(try given.weighed_on())
+  changed = wording.short_date(try incubator.adjustments().last()?.date)
+  "The humidity was {unsuited}% at the start of {weighed}, the day of the weighing, and went to {incubator.humidity}% on {changed}."
+}
+
 view HumidityStep(given: Advice, incubator: Incubator) {
   fn record(humidity: Humidity) {
     (id, name) = (incubator.id, copy incubator.name)
@@ -73,11 +83,9 @@ view HumidityStep(given: Advice, incubator: Incubator) {
     }))
   }
 
-  if given.is_followed(incubator) and incubator.adjusted is some(adjusted) {
-    <p class="next-step">
-      "It went from {adjusted.from}% to {incubator.humidity}% on {wording.short_date(adjusted.date)}. "
-      "Wait for the next weighing before you change it again."
-    </p>
+  if change_since_weighing(given, incubator) is some(change) { <p class="next-step">{change}</p> }
+  if given.is_followed(incubator) {
+    <p>"Wait for the next weighing before you change it again."</p>
   } else if given.suggested_humidity(incubator) is some(humidity) {
     <div class="row next-step">
       <button class="small" on.click={record(humidity)}>"I've set it to {humidity}%"</button>

@@ -1,5 +1,5 @@
 import json
-import test_tabs { BrowserTab, css, open_tab }
+import test_tabs { BrowserTab, css, open_tab, wait }
 import ../rules/entries { Check }
 import ../rules/examples { add, day, three_incubators, tray_at }
 import ../rules/hatchery { Hatchery }
@@ -22,7 +22,8 @@ test "advice that has been followed isn't given a second time" {
   expect advice_for_left(tab) == [
     "Keep the new humidity for now",
     "Tray A1 has lost too much moisture, and needs more humidity.",
-    "It went from 55% to 58% on Mar 1. Wait for the next weighing before you change it again.",
+    "The humidity was 55% at the start of Feb 28, the day of the weighing, and went to 58% on Mar 1.",
+    "Wait for the next weighing before you change it again.",
   ]
 }
 
@@ -40,13 +41,22 @@ test "moving a tray ends a conflict, and Undo brings it back" {
   expect tab.is_visible("Conflict: these trays need opposite changes")
 }
 
-test "advice to undo the morning's change isn't given a second time" {
+test "a change on the morning of a weighing isn't blamed for it, but counts at the next one" {
   var log = three_incubators()
   log.adjust_incubator(1, "Left", 58, days_ago(0))
-  add(edit log, "A1", aged(10, checks: [Check { date: days_ago(0), before: 7230 }]))
+  add(edit log, "A1", aged(10, checks: [Check { date: days_ago(0), before: 7220 }]))
   tab = open_with(log)
-  tab.click("I've set it to 55%")
+  expect tab.is_visible("Lower the humidity to 52%")
+  tab.click("I've set it to 52%")
   expect tab.texts(css("[aria-label=Left] .advice h4")) == ["Keep the new humidity for now"]
+
+  tab.close()
+  wait(72h)
+  later = open_tab("/trays/4")
+  submit(later, "Weigh", [("Tray weight (g)", "7115")])
+  expect later.texts(css(".latest b")) == ["5.5%", "6.5%"]
+  later.click("Today")
+  expect later.is_visible("Lower the humidity to 49%")
 }
 
 test "a humidity that's no better than the one that didn't suit isn't kept" {
@@ -75,6 +85,19 @@ test "a humidity that's no better than the one that didn't suit isn't kept" {
   expect advice_for_left(tab) == [expected[0], expected[1], expected[3]]
   submit(tab, "Edit Left, 55% humidity", [("Relative humidity (%)", "56")])
   expect tab.is_visible("Keep the new humidity for now")
+}
+
+const before_histories: Str = embed "golden/before_histories.json"
+
+test "a log that only has its last change of humidity keeps its advice, and so does its backup" {
+  tab = open_tab("/")
+  tab.store(:unsent, "hatchery", before_histories)
+  expect tab.is_visible("Keep the new humidity for now") and tab.is_visible("6.0% lost")
+
+  phone = open_tab("/settings", browser: "phone")
+  choose_backup(phone, before_histories)
+  for button in ["Restore", "Today"] { phone.click(button) }
+  expect advice_for_left(phone) == advice_for_left(tab)
 }
 
 type Recent = Int where 8 <= it <= 12

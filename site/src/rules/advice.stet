@@ -1,6 +1,7 @@
 // What to do about an incubator's humidity. Damp air slows drying, so eggs that have lost too much
 // need more humidity, and eggs that have lost too little need less.
-import ./hatchery { Batch, Hatchery, Incubator }
+import time { Date }
+import ./hatchery { Batch, Hatchery, Humidity, Incubator }
 import ./program { Comparison, Program, Standing }
 import ./tray { Tray, has_weight }
 
@@ -12,6 +13,9 @@ pub data Advice { verdict: Verdict, dry: List<Batch>, wet: List<Batch> }
 // Humidity is changed by this many points at a time, and the next weighing shows if that was
 // enough.
 const humidity_step = 3
+
+const lowest_humidity: Humidity = 1
+const highest_humidity: Humidity = 99
 
 // This is none until the tray has been weighed on a later day than it was set.
 pub fn latest_comparison(plan: Program, tray: Tray) -> Comparison? {
@@ -155,36 +159,50 @@ table decide(has_dry: Bool, has_wet: Bool, has_weights: Bool, has_trays: Bool) -
   false | false | false | false => :empty
 }
 
-pub fn Advice.suggested_humidity(self, incubator: Incubator) -> hatchery.Humidity? {
+// The latest day on which an off-target tray was last weighed.
+pub fn Advice.weighed_on(self) -> Date? {
+  (@dry + @wet).map(batch => batch.tray.last_weighed_on()).max()
+}
+
+// The humidity that didn't suit the trays. A few hours at another can't show in a weight.
+pub fn Advice.unsuited_humidity(self, incubator: Incubator) -> Humidity? {
+  incubator.humidity_at_start_of(try @weighed_on())
+}
+
+// A step stops at the end of the range, and there's none to suggest from there.
+pub fn Advice.suggested_humidity(self, incubator: Incubator) -> Humidity? {
   claim if result is some(humidity) {
     (@verdict == :more_humidity and humidity > incubator.humidity)
       or (@verdict == :less_humidity and humidity < incubator.humidity)
   }
 
-  match @verdict {
-    :more_humidity => hatchery.Humidity.of(incubator.humidity + humidity_step)
-    :less_humidity => hatchery.Humidity.of(incubator.humidity - humidity_step)
-    :empty | :unweighed | :hold | :conflict => none
+  if @is_followed(incubator) { return none }
+  unsuited = try @unsuited_humidity(incubator)
+  humidity: Humidity = match @verdict {
+    :more_humidity => min(unsuited + humidity_step, highest_humidity)
+    :less_humidity => max(unsuited - humidity_step, lowest_humidity)
+    :empty | :unweighed | :hold | :conflict => return none
   }
+
+  if humidity == unsuited { none } else { humidity }
 }
 
-// Whether the humidity has been moved the right way since the trays that ask for it were weighed.
-// Without this, the same weighings would ask for another step each time that one was made.
+// Whether the humidity is already past the one that didn't suit, in the direction that's needed.
+// Without this, the same weighings would go on asking for a step that had been made.
 pub fn Advice.is_followed(self, incubator: Incubator) -> Bool {
   // The page shows this in place of the verdict, so it mustn't hide a conflict or a newer weighing.
   claim if result { @verdict == :more_humidity or @verdict == :less_humidity }
   claim if result {
-    incubator.adjusted is some(change) and every batch in @dry + @wet {
-      not is_weighed_after(batch.tray, batch.tray.day_of(change.date))
+    any change in incubator.adjustments() {
+      every batch in @dry + @wet {
+        not is_weighed_after(batch.tray, batch.tray.day_of(change.date))
+      }
     }
   }
 
-  adjusted = incubator.adjusted else return false
-  is_right_way = (@verdict == :more_humidity and incubator.humidity > adjusted.from)
-    or (@verdict == :less_humidity and incubator.humidity < adjusted.from)
-
-  is_right_way
-    and (@dry + @wet).all(batch => batch.tray.latest().day() <= batch.tray.day_of(adjusted.date))
+  unsuited = @unsuited_humidity(incubator) else return false
+  (@verdict == :more_humidity and incubator.humidity > unsuited)
+    or (@verdict == :less_humidity and incubator.humidity < unsuited)
 }
 
 pub data Move { batch: Batch, to: Incubator }

@@ -64,6 +64,15 @@ test "advice that has been followed waits for a later weighing" {
   expect not advise(log, 1).is_followed(log.incubators[0])
 }
 
+test "a step stops at the end of the range" {
+  (humidity, tenths, expected): (Humidity, Int, Humidity?) =
+    each((96, 62, 99), (98, 62, 99), (99, 62, none), (4, 38, 1), (2, 38, 1), (1, 38, none))
+  var log = three_incubators()
+  log.adjust_incubator(1, "Left", humidity, day(0))
+  add(edit log, "Off", tray_at(10, tenths))
+  expect advise(log, 1).suggested_humidity(log.incubators[0]) == expected
+}
+
 type Usual = Int where 45 <= it <= 65
 type Recent = Int where 9 <= it <= 11
 
@@ -77,11 +86,12 @@ test "whatever changes came first, making the suggested one ends the suggestions
     log.adjust_incubator(1, "Left", humidity, day(age))
   }
 
-  was = log.incubators[0].humidity
-  suggested = if is_dry { was + 3 } else { was - 3 }
-  expect advise(log, 1).suggested_humidity(log.incubators[0]) == suggested
-  log.adjust_incubator(1, "Left", suggested, day(11))
+  if advise(log, 1).suggested_humidity(log.incubators[0]) is some(suggested) {
+    log.adjust_incubator(1, "Left", suggested, day(11))
+  }
+
   expect advise(log, 1).is_followed(log.incubators[0])
+  expect advise(log, 1).suggested_humidity(log.incubators[0]) is none
 }
 
 test "a tray in a conflict is offered an incubator that suits it" {

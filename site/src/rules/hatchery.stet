@@ -2,7 +2,6 @@
 import json { Json }
 import time { Date }
 import unicode
-import ./advice
 import ./entries { Entries, Setting }
 import ./program { Program }
 import ./tray { Tray }
@@ -13,8 +12,38 @@ pub const longest_tray_name = 16
 
 pub type Humidity = Int where 1 <= it <= 99, "Enter a whole percentage from 1 to 99."
 
+// A day on which the humidity was changed, and what it was at the start of that day.
 pub data Adjustment { date: Date, from: Humidity }
-pub data Incubator { key id: Int, name: Text, humidity: Humidity, adjusted: Adjustment? = none }
+
+// `adjusted` is the latest such day, and the only one that an old log has. `earlier` has the rest.
+pub data Incubator {
+  key id: Int,
+  name: Text,
+  humidity: Humidity,
+  adjusted: Adjustment? = none,
+  earlier: List<Adjustment> = [],
+}
+
+// These are oldest first.
+pub fn Incubator.adjustments(self) -> List<Adjustment> {
+  if @adjusted is some(latest) { @earlier + [latest] } else { @earlier }
+}
+
+// A day before the earliest known humidity is taken to have had that one.
+pub fn Incubator.humidity_at_start_of(self, date: Date) -> Humidity {
+  @adjustments().first_where(change => change.date >= date)?.from else @humidity
+}
+
+// Any changes that a wrong clock dated after today become part of today's.
+fn Incubator.set_humidity(edit self, humidity: Humidity, today: Date) {
+  if humidity == @humidity { return }
+
+  from = @humidity_at_start_of(today)
+  known = @adjustments()
+  @earlier = known[..(known.find_where(change => change.date >= today) else known.size)]
+  @adjusted = Adjustment { date: today, from }
+  @humidity = humidity
+}
 
 // A batch is a tray, with what it's called, whose eggs it has and where it is.
 pub data Label { name: Text, flock: Text, incubator: Int }
@@ -154,17 +183,9 @@ pub fn Hatchery.adjust_incubator(edit self, id: Int, name: Str, humidity: Humidi
 
   position = @incubators.find_where(incubator => incubator.id == id) else fail Refusal.gone
   tidy_name = @incubator_name(id, name)
-  is_advised = advice.advise(self, id).suggested_humidity(@incubators[position]) == humidity
   edit incubator = @incubators[position]
   incubator.name = tidy_name
-  if humidity == incubator.humidity { return }
-
-  // A second change on one day corrects the first, unless it's the step that was advised.
-  if is_advised or incubator.adjusted?.date != today {
-    incubator.adjusted = Adjustment { date: today, from: incubator.humidity }
-  }
-
-  incubator.humidity = humidity
+  incubator.set_humidity(humidity, today)
 }
 
 pub fn Hatchery.remove_incubator(edit self, id: Int) {

@@ -1,7 +1,8 @@
 // A backup is a file that anyone can edit. Reading it only checks each tray's own figures, so it's
 // put through the forms' other rules before it replaces the log.
 import time { Date }
-import ./hatchery { Batch, Hatchery, Refusal, has_own_name, is_orderly, is_unmistakable }
+import ./entries { Mistake }
+import ./hatchery { Batch, Hatchery, Incubator, Refusal, has_own_name, is_orderly, is_unmistakable }
 
 // A check that has nothing in it, or a second weight with no removal to account for it.
 pub data HalfCheck { tray: Text, date: Date }
@@ -21,10 +22,7 @@ pub fn from_backup(backup: Hatchery, today: Date) -> Hatchery {
       saved.id == backup.incubators[i].id and (i >= done or has_own_name(saved, log.incubators))
     }
 
-    if incubator.adjusted is some(change) and change.date > today {
-      fail Refusal.in_the_future(change.date)
-    }
-
+    verify_adjustments(incubator, today)
     log.adjust_incubator(incubator.id, incubator.name, incubator.humidity, today)
   }
 
@@ -47,6 +45,14 @@ spec fn has_same_trays(log: Hatchery, backup: Hatchery) -> Bool {
     now.id == was.id
       and now.label.incubator == was.label.incubator
       and identical(now.tray.entries, was.tray.entries)
+  }
+}
+
+fn verify_adjustments(incubator: Incubator, today: Date) {
+  changes = incubator.adjustments()
+  for i, change in changes {
+    if change.date > today { fail Refusal.in_the_future(change.date) }
+    if i > 0 and change.date <= changes[i - 1].date { fail Mistake.out_of_order }
   }
 }
 

@@ -6,6 +6,7 @@ import ./hatchery { Label }
 
 fn sound_log() -> Hatchery {
   var log = three_incubators()
+  log.adjust_incubator(1, "Left", 52, day(9))
   log.adjust_incubator(1, "Left", 58, day(12))
   add(edit log, "T4", tray_with([], hatch: Hatch { date: day(27), ducklings: 80 }))
   add(edit log, "T4", tray_at(6, 50))
@@ -42,8 +43,22 @@ test "days that are out of order are refused" {
 }
 
 test "a check, a hatch or a change of humidity can't be dated tomorrow" {
-  date: Text = each("2027-02-07", "2027-02-28", "2027-02-13")
+  date: Text = each("2027-02-07", "2027-02-28", "2027-02-10", "2027-02-13")
   expect restore_edited(date, "2027-03-01") fails Refusal.in_the_future(_)
+}
+
+test "changes of humidity have to be in order, with one to a day" {
+  expect restore_edited("2027-02-10", each("2027-02-13", "2027-02-14")) fails Mistake.out_of_order
+}
+
+test "the next change of humidity mends those that a wrong clock put in the future" {
+  var log = sound_log()
+  for (age, humidity) in [(400, 60), (401, 61), (27, 62)] {
+    log.adjust_incubator(1, "Left", humidity, day(age))
+  }
+
+  left = from_backup(log, day(27)).incubators[0]
+  expect [9, 10, 27, 28].map(age => left.humidity_at_start_of(day(age))) == [55, 52, 58, 62]
 }
 
 test "a check that's blank, or has lost the removal between its weights, is refused" {

@@ -299,6 +299,13 @@ pub fn Tray.latest(self) -> Reading {
   @points[@points.size - 1].reading
 }
 
+pub fn Tray.last_weighed_on(self) -> Date {
+  match @points[@points.size - 1].source {
+    :setting => @entries.setting.date
+    :before(i) | :after(i) => @entries.checks[i].date
+  }
+}
+
 pub spec fn has_weight(check: Check) -> Bool { check.before is not none or check.after is not none }
 
 spec fn is_last_weight(entries: Entries, source: Source) -> Bool {
