@@ -8,6 +8,8 @@ import ./rules/examples { add, day, setting, three_incubators }
 import ./rules/hatchery { Hatchery }
 import ./rules/tray { Tray }
 
+pub const vouch = "I've checked, and these numbers are right"
+
 pub fn days_ago(count: Int) -> Date { day(28 - count) }
 
 // 100 eggs of 70 g on a tray of 500 g, which were set `age` days ago.

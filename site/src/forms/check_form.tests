@@ -1,11 +1,9 @@
 import json
 import test_tabs { css, open_tab }
 import ../rules/examples { add, three_incubators }
-import ../visits { aged, candled, days_ago, fill, open_tray, problems, submit }
+import ../visits { aged, candled, days_ago, fill, open_tray, problems, submit, vouch }
 
 with test_tabs
-
-const vouch = "I've checked, and these numbers are right"
 
 test "taking out ten heavy eggs leaves the loss where it was" {
   tab = open_tray(aged(10))

@@ -1,6 +1,6 @@
 import test_tabs { css, open_tab }
 import ../rules/entries { Hatch }
-import ../visits { candled, days_ago, fill, open_tray, problems, submit }
+import ../visits { aged, candled, days_ago, fill, open_tray, problems, submit, vouch }
 
 with test_tabs
 
@@ -50,4 +50,20 @@ test "a hatch that another tab has recorded isn't overwritten unseen" {
   first.click("Save")
   expect first.texts(css(".sum")) == ["100 set = 0 remaining + 20 removed + 80 hatched"]
   expect problems(first) == ["This has been changed or deleted since you opened it."]
+}
+
+test "an early hatch is saved once it's vouched for, and an edit takes the tick away" {
+  tab = open_tray(aged(22))
+  submit(tab, "Hatch", [("Ducklings", "8")])
+  expect tab.texts(css(".alert.warning")) == [
+    "The ducklings would have hatched on day 22, but they aren't due until day 28. Is the date right?",
+  ]
+  expect problems(tab) == ["Check the date, and then tick the box above."]
+
+  tab.click(vouch)
+  tab.type("Ducklings", "80")
+  expect not tab.is_checked(vouch)
+  tab.click(vouch)
+  tab.click("Save")
+  expect tab.texts(css(".sum")) == ["100 set = 0 remaining + 20 removed + 80 hatched"]
 }

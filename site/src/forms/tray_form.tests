@@ -1,7 +1,7 @@
 import json
 import test_tabs { css, role }
 import ../rules/examples { add, three_incubators }
-import ../visits { candled, fill, open_tray, open_with, problems, submit, weighed }
+import ../visits { candled, fill, open_tray, open_with, problems, submit, vouch, weighed }
 
 with test_tabs
 
@@ -92,4 +92,19 @@ test "a deleted tray can be brought back" {
   expect tab.is_visible("No trays have been set yet.")
   tab.click("Undo")
   expect tab.texts(css("tbody tr")) == ["A1 Pekin Left Feb 17, 2027 100 90 10 0 6.0%"]
+}
+
+test "a setting in last year is saved once it's vouched for, and a new name then asks nothing" {
+  tab = open_with(three_incubators())
+  submit(tab, "Set a tray", new_tray + [("Date set", "2026-03-01")])
+  expect tab.texts(css(".alert.warning"))
+    == ["The tray would be on day 365 today, past its hatch on day 28. Is the date right?"]
+  expect problems(tab) == ["Check the date, and then tick the box above."]
+
+  tab.click(vouch)
+  tab.click("Save")
+  expect tab.is_visible("Day 365 · 80 eggs")
+  tab.click("B1 Khaki")
+  submit(tab, "Edit tray", [("Tray name", "B2")])
+  expect tab.texts(css("h1")) == ["Tray B2"]
 }
