@@ -2,7 +2,10 @@
 import test_tabs { BrowserTab, css, open_tab }
 import ../rules/eggs { Removed }
 import ../rules/entries { Check, Hatch }
-import ../visits { aged, candled, days_ago, fill, open_tray, problems, submit }
+import ../rules/examples { add, three_incubators }
+import ../rules/program { Day, Program }
+import ../rules/tray { Tray }
+import ../visits { aged, candled, days_ago, fill, open_tray, open_with, problems, submit, vouch }
 
 with test_tabs
 
@@ -112,4 +115,70 @@ test "Escape keeps what was typed until it's discarded, and a saved form asks no
   tab.press("escape")
   tab.click("Discard")
   expect tab.count(css("dialog")) == 0 and tab.texts(css(".latest b")) == ["5.0%", "5.0%"]
+}
+
+fn open_tray_due_on(hatch_day: Day, tray: Tray) -> BrowserTab {
+  var log = three_incubators()
+  log.set_program(Program { ..program.common_duck, hatch_day })
+  add(edit log, "A1", tray)
+  open_with(log, address: "/trays/4")
+}
+
+// Saves a form, and says whether that had to wait for the box to be ticked.
+fn is_questioned(tab: BrowserTab, button: Str, fields: [(Str, Str)]) -> Bool {
+  earlier = tab.stored(:unsent, "hatchery")
+  submit(tab, button, fields)
+  was_asked = tab.is_visible(vouch)
+  if was_asked {
+    expect tab.stored(:unsent, "hatchery") == earlier
+    tab.click(vouch)
+    tab.click("Save")
+  }
+
+  expect tab.count(css("dialog")) == 0
+  was_asked
+}
+
+test "a hatch is questioned just if it has ducklings, over five days before the hatch day" {
+  hatch_day: Day = each(28, 35)
+  (days_early, ducklings) = (each(18, 6, 5), each(0, 1, 80))
+  tab = open_tray_due_on(hatch_day, aged(40))
+  date = days_ago(40 - hatch_day + days_early)
+  expect is_questioned(tab, "Hatch", [("Date", "{date}"), ("Ducklings", "{ducklings}")])
+    == (ducklings > 0 and days_early > 5)
+}
+
+test "a new or corrected setting date is questioned just if its hatch day has passed" {
+  hatch_day: Day = each(28, 35)
+  age = each(hatch_day, hatch_day + 1, 365)
+  tab = open_tray_due_on(hatch_day, aged(40))
+  date = "{days_ago(age)}"
+  expect is_questioned(tab, "Edit tray", [("Date set", date)]) == (age > hatch_day)
+
+  tab.click("Trays")
+  expect is_questioned(tab, "Set a tray", [
+    ("Tray name", "B1"),
+    ("Parent flock", "Khaki"),
+    ("Date set", date),
+    ("Eggs set", "100"),
+    ("With eggs (g)", "7500"),
+  ]) == (age > hatch_day)
+}
+
+test "an unlikely date that was saved is only questioned again if it or the ducklings change" {
+  (button, label, typed, expected) = each(
+    ("Edit tray", "Tray name", "A2", false),
+    ("Edit tray", "Eggs set", "101", false),
+    ("Edit Hatch of 80 on Jan 30", "Ducklings", "80", false),
+    ("Edit Hatch of 80 on Jan 30", "Ducklings", "81", true),
+    ("Edit Hatch of 80 on Jan 30", "Date", "2027-01-31", true),
+  )
+  tab = open_tray(aged(40, hatch: Hatch { date: days_ago(30), ducklings: 80 }))
+  expect is_questioned(tab, button, [(label, typed)]) == expected
+}
+
+test "a new setting date is questioned if it makes the tray's hatch over five days early" {
+  age = each(22, 23)
+  tab = open_tray(aged(28, hatch: Hatch { date: days_ago(0), ducklings: 80 }))
+  expect is_questioned(tab, "Edit tray", [("Date set", "{days_ago(age)}")]) == (age == 22)
 }
