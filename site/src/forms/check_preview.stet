@@ -1,4 +1,5 @@
-// What a check would show, while it's still being typed.
+// What a check would show, while it's still being typed, and the doubts that a form raises.
+import time { Date }
 import ../parts/standing_badge { StandingBadge }
 import ../rules/doubts { Doubt }
 import ../rules/entries { Entries }
@@ -30,6 +31,16 @@ pub fn doubt_about_change(plan: Program, was: Tray, written: Entries) -> Doubt? 
   doubts.about_other_checks(plan, was, tried, none)
 }
 
+pub fn doubts_about_dates(
+  plan: Program,
+  was: Entries?,
+  written: Entries,
+  today: Date,
+) -> List<Doubt> {
+  _ = Tray(written) catch _ { return [] }
+  doubts.about_dates(plan, was, written, today)
+}
+
 pub fn question(doubt: Doubt) -> Text {
   match doubt {
     :eggs_missing(count) => "The tray is about {egg_count(count)} lighter than expected. If eggs are already gone, count them in step 2, and move this weight to step 3."
@@ -37,8 +48,13 @@ pub fn question(doubt: Doubt) -> Text {
     :missing_later(day, count) => "The weighing on day {day} would then be about {egg_count(count)} too light, and that would count as moisture loss."
     :gained => "The eggs have gained weight. Is this the right tray?"
     :odd_removal(grams_each, usual) => "The removed eggs come to {grams(grams_each)} each, but this tray's are about {grams(usual)}. Is the count right?"
+    :old_setting(age, hatch_day) =>
+      "The tray would be on day {age} today, past its hatch on day {hatch_day}. Is the date right?"
+    :early_hatch(age, hatch_day) => "The ducklings would have hatched on day {age}, but they aren't due until day {hatch_day}. Is the date right?"
   }
 }
+
+pub const unconfirmed_date = "Check the date, and then tick the box above."
 
 pub fn point_out_doubts() { Window.scroll_to("doubts") }
 
@@ -55,8 +71,12 @@ pub view CheckPreview(preview: Preview, is_confirmed: Bool, on.confirm: Bool) {
     </div>
     if preview.finding.assumes_average { <small class="muted">{wording.assumed_average}</small> }
   </div>
-  if not preview.doubts.is_empty() {
-    <p id="doubts" class="alert warning">{preview.doubts.map(question).join(" ")}</p>
+  <Doubts found={preview.doubts} is_confirmed={is_confirmed} on.confirm={on.confirm(value)}/>
+}
+
+pub view Doubts(found: [Doubt], is_confirmed: Bool, on.confirm: Bool) {
+  if not found.is_empty() {
+    <p id="doubts" class="alert warning">{found.map(question).join(" ")}</p>
     <label>
       <input type="checkbox" checked={is_confirmed} on.change={on.confirm(checked)}/>
       "I've checked, and these numbers are right"

@@ -1,11 +1,12 @@
 // The last two steps for a tray.
 import time { Date }
 import ../rules/eggs { Count }
-import ../rules/entries { Hatch }
+import ../rules/entries { Entries, Hatch }
 import ../rules/flocks
 import ../rules/hatchery { Batch }
 import ../state
 import ../wording { egg_count }
+import ./check_preview { Doubts }
 import ./opened { FormDialog }
 
 pub view TransferForm(batch: Batch) {
@@ -35,14 +36,32 @@ pub view HatchForm(batch: Batch) {
   var ducklings: Count? = batch.tray.entries.hatch?.ducklings
   var problem: Text? = none
 
+  // This is the hatch that the worker vouched for, so any further edit takes the tick away.
+  var confirmed: Hatch? = none
+
   live eggs = batch.tray.entries.eggs_before(batch.tray.entries.checks.size)
+  live typed = typed_hatch()
+  live newest = (state.log.batch(batch.id) else batch).tray.entries
+  live doubts = check_preview.doubts_about_dates(
+    state.plan,
+    @newest,
+    Entries { ..@newest, hatch: @typed },
+    state.today,
+  )
+
+  fn typed_hatch() -> Hatch? { Hatch { date: try @date, ducklings: try @ducklings } }
 
   fn store(done: Str, hatch: Hatch?) {
     @problem = opened.save_entries(batch, done, written => written.hatch = hatch)
   }
 
   fn save() {
-    store("Saved the hatch", Hatch { date: @date else return, ducklings: @ducklings else return })
+    if not @doubts.is_empty() and @confirmed != @typed {
+      @problem = check_preview.unconfirmed_date
+      return check_preview.point_out_doubts()
+    }
+
+    store("Saved the hatch", @typed else return)
   }
 
   <FormDialog
@@ -66,5 +85,10 @@ pub view HatchForm(batch: Batch) {
         "The tray has {egg_count(@eggs)}. Count its ducklings once the hatch is over."
       }
     </p>
+    <Doubts
+      found={@doubts}
+      is_confirmed={@confirmed == @typed}
+      on.confirm={@confirmed = if value { @typed } else { none }}
+    />
   </FormDialog>
 }

@@ -5,12 +5,13 @@ import text_search
 import time { Date }
 import widgets/combobox
 import widgets/dialog
+import ../rules/doubts { Doubt }
 import ../rules/eggs { EggCount }
 import ../rules/entries { Entries, Setting, Tare }
 import ../rules/hatchery { Batch, Label }
 import ../rules/moisture { Grams }
 import ../state
-import ./check_preview
+import ./check_preview { Doubts }
 import ./opened { FormDialog }
 
 pub view SetTrayButton() {
@@ -34,6 +35,13 @@ fn confirm_setting(id: Int, setting: Setting) -> Bool {
   )
 }
 
+fn doubts_about_setting(saved: Batch?, typed: Setting?) -> List<Doubt> {
+  setting = typed else return []
+  was = saved.map(batch => (state.log.batch(batch.id) else batch).tray.entries)
+  written = Entries { ..(was else Entries { setting }), setting }
+  check_preview.doubts_about_dates(state.plan, was, written, state.today)
+}
+
 pub view TrayForm(saved: Batch?) {
   var name: Text = saved?.label.name else ""
   var flock: Text = saved?.label.flock else ""
@@ -46,6 +54,11 @@ pub view TrayForm(saved: Batch?) {
   var tare: Tare? = (saved else state.log.batches.last())?.tray.entries.setting.tare
   var problem: Text? = none
 
+  // This is the setting that the worker vouched for, so any edit to it takes the tick away.
+  var confirmed: Setting? = none
+
+  live doubts = doubts_about_setting(saved, typed_setting())
+
   fn typed_setting() -> Setting? {
     Setting { date: try @date, eggs: try @eggs, tare: try @tare, weight: try @weight }
   }
@@ -53,6 +66,11 @@ pub view TrayForm(saved: Batch?) {
   fn save() {
     setting = typed_setting() else return
     label = Label { name: @name, flock: @flock, incubator: @incubator else return }
+    if not @doubts.is_empty() and @confirmed != setting {
+      @problem = check_preview.unconfirmed_date
+      return check_preview.point_out_doubts()
+    }
+
     id = saved?.id
     if id is some(known) and not await confirm_setting(known, setting) { return }
 
@@ -105,6 +123,11 @@ pub view TrayForm(saved: Batch?) {
         "If you zero the scale with an empty tray on it, enter 0 for the empty tray."
       }
     </p>
+    <Doubts
+      found={@doubts}
+      is_confirmed={@confirmed == typed_setting()}
+      on.confirm={@confirmed = if value { typed_setting() } else { none }}
+    />
   </FormDialog>
 }
 

@@ -1,5 +1,8 @@
 // Weights that could be true, but more likely come from a miscount. An egg that leaves without
 // being written down would pass for moisture loss, so the page asks before it saves one of these.
+// It asks about an unlikely date too.
+import time { Date }
+import ./entries { Entries }
 import ./findings
 import ./moisture { Reading }
 import ./program { Program }
@@ -11,12 +14,17 @@ const fastest_pace = 150
 // Removed eggs are doubted if they differ from the tray's average by more than this percentage.
 const widest_difference = 30
 
+// Ducklings are doubted if they come more than this many days before the hatch day.
+const most_days_early = 5
+
 pub type Doubt =
   | eggs_missing(Int)
   | already_gone(Int)
   | missing_later(day: Int, eggs: Int)
   | gained
   | odd_removal(grams_each: Int, usual: Int)
+  | old_setting(age: Int, hatch_day: Int)
+  | early_hatch(age: Int, hatch_day: Int)
 
 // The doubts about the check at this position.
 pub fn about_check(plan: Program, tray: Tray, position: Size) -> List<Doubt> {
@@ -94,4 +102,23 @@ fn about_unweighed_removal(plan: Program, tray: Tray, position: Size) -> Doubt? 
 
 fn expected_loss(plan: Program, earlier: Reading, later: Reading) -> Int {
   (plan.target_on(later.day()) - plan.target_on(earlier.day())).units * moisture.tenth_of_a_percent
+}
+
+// The doubts about a tray's setting and hatch. `was` is none for a new tray. A new setting date
+// changes the tray's age at its hatch, so it can bring that into doubt too.
+pub fn about_dates(plan: Program, was: Entries?, now: Entries, today: Date) -> List<Doubt> {
+  var found = List<Doubt>()
+  is_redated = was?.setting.date != now.setting.date
+  if is_redated and now.setting.day_of(today) > plan.hatch_day {
+    found.push(:old_setting(now.setting.day_of(today), plan.hatch_day))
+  }
+
+  if now.hatch is some(hatch) and (is_redated or was?.hatch != hatch) {
+    age = now.setting.day_of(hatch.date)
+    if hatch.ducklings > 0 and plan.hatch_day - age > most_days_early {
+      found.push(:early_hatch(age, plan.hatch_day))
+    }
+  }
+
+  found
 }
