@@ -166,7 +166,23 @@ pub fn Advice.weighed_on(self) -> Date? {
 
 // The humidity that didn't suit the trays. A few hours at another can't show in a weight.
 pub fn Advice.unsuited_humidity(self, incubator: Incubator) -> Humidity? {
+  claim (result is none) == (@dry.size + @wet.size == 0)
+  claim every batch in @dry + @wet {
+    date = batch.tray.last_weighed_on()
+    is_latest = every other in @dry + @wet { other.tray.last_weighed_on() <= date }
+    if is_latest { result == incubator.humidity_at_start_of(date) }
+  }
+
   incubator.humidity_at_start_of(try @weighed_on())
+}
+
+spec fn is_better(advice: Advice, incubator: Incubator, humidity: Int) -> Bool {
+  unsuited = advice.unsuited_humidity(incubator) else return false
+  match advice.verdict {
+    :more_humidity => humidity > unsuited
+    :less_humidity => humidity < unsuited
+    else => false
+  }
 }
 
 // A step stops at the end of the range, and there's none to suggest from there.
@@ -174,6 +190,15 @@ pub fn Advice.suggested_humidity(self, incubator: Incubator) -> Humidity? {
   claim if result is some(humidity) {
     (@verdict == :more_humidity and humidity > incubator.humidity)
       or (@verdict == :less_humidity and humidity < incubator.humidity)
+  }
+
+  // It's never a humidity that's no better than the one that didn't suit the trays.
+  claim if result is some(humidity) { is_better(self, incubator, humidity) }
+
+  // Until that one has been passed, the step is 3 points from it, or as many as the range has left.
+  claim if @unsuited_humidity(incubator) is some(was) and not @is_followed(incubator) {
+    (@verdict != :more_humidity or was == 99 or (result is some(to) and to == min(was + 3, 99)))
+      and (@verdict != :less_humidity or was == 1 or (result is some(to) and to == max(was - 3, 1)))
   }
 
   if @is_followed(incubator) { return none }
@@ -190,6 +215,8 @@ pub fn Advice.suggested_humidity(self, incubator: Incubator) -> Humidity? {
 // Whether the humidity is already past the one that didn't suit, in the direction that's needed.
 // Without this, the same weighings would go on asking for a step that had been made.
 pub fn Advice.is_followed(self, incubator: Incubator) -> Bool {
+  claim result == is_better(self, incubator, incubator.humidity)
+
   // The page shows this in place of the verdict, so it mustn't hide a conflict or a newer weighing.
   claim if result { @verdict == :more_humidity or @verdict == :less_humidity }
   claim if result {

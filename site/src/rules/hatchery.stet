@@ -36,6 +36,17 @@ pub fn Incubator.humidity_at_start_of(self, date: Date) -> Humidity {
 
 // Any changes that a wrong clock dated after today become part of today's.
 fn Incubator.set_humidity(edit self, humidity: Humidity, today: Date) {
+  claim @humidity == humidity
+  claim if humidity == old @humidity { identical(self, old self) }
+
+  // Every day so far keeps the humidity that it began with, and the later ones get the new one.
+  claim if humidity != old @humidity {
+    every date: Date {
+      @humidity_at_start_of(date)
+        == if date <= today { (old self).humidity_at_start_of(date) } else { humidity }
+    }
+  }
+
   if humidity == @humidity { return }
 
   from = @humidity_at_start_of(today)
@@ -162,6 +173,7 @@ pub fn Hatchery.add_incubator(edit self, name: Str, humidity: Humidity) -> ignor
     @incubators.last() is some(added)
       and added.id == result
       and @incubators == old @incubators + [added]
+      and every date: Date { added.humidity_at_start_of(date) == humidity }
   }
 
   id = @next_id

@@ -300,6 +300,8 @@ pub fn Tray.latest(self) -> Reading {
 }
 
 pub fn Tray.last_weighed_on(self) -> Date {
+  claim @day_of(result) == @latest().weighing.day
+
   match @points[@points.size - 1].source {
     :setting => @entries.setting.date
     :before(i) | :after(i) => @entries.checks[i].date
