@@ -128,6 +128,8 @@ pub proof fn follows_one_more_step(first: Reading, middle: Reading, last: Readin
   at_middle = middle.kept * b.eggs * a.grams * c.grams
   at_last = last.kept * c.eggs * a.grams * b.grams
   prove is_in_proportion(middle, last)
+
+  // The earlier steps have already rounded off this much.
   prove at_middle <= at_first and (at_first - at_middle) * 600_000_000 <= steps * at_first
 
   // This step's rounding drops under a billionth, from a share that has at least 600 million.
