@@ -56,7 +56,8 @@ fn Incubator.set_humidity(edit self, humidity: Humidity, today: Date) {
   @humidity = humidity
 }
 
-// A batch is a tray, with what it's called, whose eggs it has and where it is.
+// A Batch is one tray, with what it's called, whose eggs it has and where it is. What the screens
+// call a batch is a Cohort.
 pub data Label { name: Text, flock: Text, incubator: Int }
 pub data Batch { key id: Int, label: Label, tray: Tray }
 

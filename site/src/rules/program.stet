@@ -64,7 +64,11 @@ pub fn Program.compare(self, reading: Reading) -> Comparison {
   claim (result.standing == :dry) == (result.loss > result.target + @tolerance)
   claim (result.standing == :wet) == (result.loss < result.target - @tolerance)
 
-  (loss, target) = (reading.loss(), @target_on(reading.day()))
+  @compare_loss(reading.day(), reading.loss(), reading.unweighed_eggs)
+}
+
+pub fn Program.compare_loss(self, day: Int, loss: Percent, unweighed_eggs: Int) -> Comparison {
+  target = @target_on(day)
   standing: Standing = if loss - target > @tolerance {
     :dry
   } else if target - loss > @tolerance {
@@ -73,5 +77,5 @@ pub fn Program.compare(self, reading: Reading) -> Comparison {
     :on_target
   }
 
-  Comparison { day: reading.day(), loss, target, standing, unweighed_eggs: reading.unweighed_eggs }
+  Comparison { day, loss, target, standing, unweighed_eggs }
 }
