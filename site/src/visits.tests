@@ -47,6 +47,18 @@ pub fn open_tray(tray: Tray) -> BrowserTab {
   open_with(log, address: "/trays/4")
 }
 
+// A log whose trays are A1, A2 and A10, in the incubator Left. Their ids are 6, 5 and 4.
+pub fn batch_of(a1: Tray, a2: Tray, a10: Tray) -> Hatchery {
+  var log = three_incubators()
+  for (name, tray) in [("A10", a10), ("A2", a2), ("A1", a1)] { add(edit log, name, tray) }
+
+  log
+}
+
+pub fn batch_aged(age: Int) -> Hatchery { batch_of(aged(age), aged(age), aged(age)) }
+
+pub fn batch_lines(tab: BrowserTab) -> List<Text> { tab.texts(css(".batch-line")) }
+
 // Opens a form by its button, and types in each field that's named.
 pub fn fill(tab: BrowserTab, button: Str, fields: [(Str, Str)]) {
   tab.click(button)

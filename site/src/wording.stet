@@ -12,6 +12,8 @@ pub fn short_date(date: Date) -> Text { locale.date(date, :month_and_day) }
 
 pub fn egg_count(count: Int) -> Text { count.with_noun("egg", "eggs") }
 
+pub fn tray_count(count: Int) -> Text { count.with_noun("tray", "trays") }
+
 pub fn grams(weight: Int) -> Text { "{weight.with_commas()} g" }
 
 pub fn percent(value: Percent?) -> Text { value.map(known => "{known}%") else "–" }

@@ -27,6 +27,7 @@ test "a name that had no room shows while its row is pointed at" {
   tab = open_with(log)
 
   expect tab.texts(css(".chart .name")) == ["A2"]
+  tab.click(css(".batch-line"))
   tab.hover(css(".tray-row b", text: "A1"))
   expect tab.texts(css(".chart .name")) == ["A1"]
 }

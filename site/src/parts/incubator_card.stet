@@ -3,11 +3,11 @@ import icons { Icon }
 import ../charts/drift_chart { DriftChart }
 import ../forms/opened
 import ../rules/advice
-import ../rules/hatchery { Batch, Incubator }
+import ../rules/cohorts
+import ../rules/hatchery { Incubator }
 import ../state
-import ../wording
 import ./advice_note { AdviceNote }
-import ./standing_badge { StandingBadge }
+import ./batch_list { BatchList }
 
 pub view IncubatorCard(incubator: Incubator) {
   var pointed_at: Int? = none
@@ -28,40 +28,13 @@ pub view IncubatorCard(incubator: Incubator) {
     </header>
     <div class="findings">
       <AdviceNote given={advice.advise(state.log, incubator.id)} incubator={incubator}/>
-      <ul class="list">
-        for batch in @batches {
-          <TrayRow
-            batch={batch}
-            on.pointerenter={@pointed_at = batch.id}
-            on.pointerleave={@pointed_at = none}
-            on.focusin={@pointed_at = batch.id}
-            on.focusout={@pointed_at = none}
-          />
-        }
-      </ul>
+      <BatchList
+        listed={cohorts.in_place(state.log, :incubator(incubator.id))}
+        on.point={@pointed_at = value}
+      />
     </div>
     if not @batches.is_empty() {
       <DriftChart plan={state.plan} batches={@batches} highlighted={@pointed_at}/>
     }
   </article>
-}
-
-view TrayRow(batch: Batch, ...li) {
-  live latest = advice.latest_comparison(state.plan, batch.tray)
-
-  <li class="tray-row" ...>
-    <div>
-      <a href="/trays/{batch.id}"><b>{batch.label.name}</b>" {batch.label.flock}"</a>
-      <small>
-        "Day {batch.tray.day_of(state.today)} · {wording.egg_count(batch.tray.tally.remaining)}"
-      </small>
-    </div>
-    if @latest is some(latest) {
-      <div class="loss">
-        <b>"{latest.loss}% lost{wording.estimate_mark(latest)}"</b>
-        <small>"Day {latest.day} target {latest.target}%"</small>
-      </div>
-    }
-    <StandingBadge standing={@latest?.standing}/>
-  </li>
 }
