@@ -28,18 +28,50 @@ fn area_for(plan: Program, traces: [Trace]) -> Plot {
   Plot { last_day, low: -reach, high: reach }
 }
 
-// Where names would overlap, the tray that's furthest off keeps its own.
-fn with_room_for_names(area: Plot, traces: [Trace]) -> List<Trace> {
-  var named = List<Trace>()
-  for line in traces.sorted_by(line => -line.end().gap().units.abs()) {
-    if not named.any(other => are_close(area, line.end(), other.end())) { named.push(line) }
-  }
+// These allow for a phone, where the text is largest.
+const line_height = 20.0
+const caption_width = 160.0
+const upper_caption = plot.top + 17.0
+const lower_caption = plot.bottom - 9.0
 
-  named
+// The font isn't known here, so each of these errs on the wide side.
+table width_of(letter: Char) -> F64 {
+  'M' or 'W' or 'm' or 'w'      => 17.0
+  'a'..='z' or '0'..='9' or ' ' => 11.0
+  'A'..='Z'                     => 13.0
+  else                          => 19.0
 }
 
-fn are_close(area: Plot, a: Comparison, b: Comparison) -> Bool {
-  (area.x(a.day) - area.x(b.day)).abs() < 36.0 and (area.y(a.gap()) - area.y(b.gap())).abs() < 15.0
+// A tray's name, and the room that it may take. `y` is its baseline.
+data Tag { line: Trace, left: F64, right: F64, y: F64, is_after_dot: Bool }
+
+// A name is level with its dot, since a batch's dots are in a column. But it stays inside the plot,
+// away from the axes' labels, and clear of the two captions.
+fn tag_for(area: Plot, line: Trace) -> Tag {
+  dot = area.x(line.end().day)
+  var width = 0.0
+  for letter in line.name.chars { width += width_of(letter) }
+
+  is_after_dot = dot + width <= plot.right
+  left = if is_after_dot { dot + 9.0 } else { max(dot - 9.0 - width, plot.left) }
+  margin = if left < plot.left + caption_width { line_height } else { 0.0 }
+  y = min(max(area.y(line.end().gap()) + 4.0, upper_caption + margin), lower_caption - margin)
+  Tag { line, left, right: left + width, y, is_after_dot }
+}
+
+// Where names would overlap, the tray that's furthest off keeps its own.
+fn tags_with_room(area: Plot, traces: [Trace]) -> List<Tag> {
+  var tags = List<Tag>()
+  for line in traces.sorted_by(line => -line.end().gap().units.abs()) {
+    tag = tag_for(area, line)
+    if not tags.any(other => do_overlap(tag, other)) { tags.push(tag) }
+  }
+
+  tags
+}
+
+fn do_overlap(a: Tag, b: Tag) -> Bool {
+  a.left < b.right and b.left < a.right and (a.y - b.y).abs() < line_height
 }
 
 pub view DriftChart(plan: Program, batches: [Batch], highlighted: Int?) {
@@ -66,8 +98,8 @@ pub view DriftChart(plan: Program, batches: [Batch], highlighted: Int?) {
     <Level area={@area} percent={0.0} label="Target"/>
     <Level area={@area} percent={@area.low} label="−{@area.high}%"/>
     <line class="target" x1={plot.left} x2={plot.right} y1={@area.y(0.0)} y2={@area.y(0.0)}/>
-    <text data-standing="dry" x={plot.left + 7.0} y={plot.top + 17.0}>"↑ Losing too much"</text>
-    <text data-standing="wet" x={plot.left + 7.0} y={plot.bottom - 9.0}>"↓ Losing too little"</text>
+    <text data-standing="dry" x={plot.left + 7.0} y={upper_caption}>"↑ Losing too much"</text>
+    <text data-standing="wet" x={plot.left + 7.0} y={lower_caption}>"↓ Losing too little"</text>
     for line in @traces {
       <g class.faded={not @in_front.has(line)} data-standing={line.end().standing}>
         <polyline
@@ -77,23 +109,18 @@ pub view DriftChart(plan: Program, batches: [Batch], highlighted: Int?) {
         <circle class="dot" cx={@area.x(line.end().day)} cy={@area.y(line.end().gap())} r="5"/>
       </g>
     }
-    for line in with_room_for_names(@area, @in_front) { <Name area={@area} line={line}/> }
+    for tag in tags_with_room(@area, @in_front) key tag.line.id { <Name tag={tag}/> }
   </svg>
 }
 
-view Name(area: Plot, line: Trace) {
-  live end = line.end()
-  live fits_beside = area.x(@end.day) + 8.0 * F64(line.name.char_count()) < plot.right
-
+view Name(tag: Tag) {
   <text
     class="name"
-    data-standing={@end.standing}
-    x={area.x(@end.day)}
-    y={area.y(@end.gap())}
-    dx="9"
-    dy={if @fits_beside { 4 } else if @end.gap() < 0.0 { 20 } else { -11 }}
-    text-anchor={if @fits_beside { "start" } else { "end" }}
+    data-standing={tag.line.end().standing}
+    x={if tag.is_after_dot { tag.left } else { tag.right }}
+    y={tag.y}
+    text-anchor={if tag.is_after_dot { "start" } else { "end" }}
   >
-    {line.name}
+    {tag.line.name}
   </text>
 }

@@ -45,3 +45,25 @@ test "the keyboard picks out each tray's line just as the pointer does" {
     expect tab.texts(css(".chart .name")) == at_rest
   }
 }
+
+test "with 48 trays the chart stays by the advice, and none of its labels overlap" {
+  (width, stem, spread) = each((390, "A", 2), (390, "WM Khaki wide ", 30), (1280, "ถาดไข่เป็ด", 9))
+  var log = three_incubators()
+  for week, age in [3, 8, 15, 25] {
+    for i in 0..12 {
+      add(edit log, "{stem}{12 * week + i}", weighed(age, max(5 * age + (i - 6) * spread, -40)))
+    }
+  }
+
+  tab = open_with(log)
+  tab.resize(width, 800)
+  tab.click(css(".batch:first-child summary"))
+  (advice, chart) =
+    (tab.bounding_box(css("[aria-label=Left] .advice")), tab.bounding_box(css(".chart")))
+  expect advice.y <= chart.y < advice.y + advice.height + 30.0
+
+  // The widest names take a line each, so only a handful of those fit.
+  expect tab.count(css(".chart .name")) >= 4
+  labels = tab.bounding_boxes(css(".chart text"))
+  for i, label in labels { expect not labels[..i].any(other => label.overlaps(other)) }
+}

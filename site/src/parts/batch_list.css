@@ -1,8 +1,8 @@
-.list { margin: 0.25rem 0 0; }
+.list { margin: 0; }
 .batch { display: block; }
 details { margin: 0; padding: 0; border: 0; }
 details .list { margin-inline-start: 1rem; }
-summary { padding: 0; font-weight: inherit; }
+summary { gap: 0.75rem; padding: 0; font-weight: inherit; }
 small { display: block; color: var(--muted-foreground); }
 
 .tray-row, .batch-line {

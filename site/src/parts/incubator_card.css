@@ -9,8 +9,15 @@ header {
 
 h3 { margin: 0; font-size: 1.35rem; }
 
-.incubator > :global(.chart) { align-self: center; }
+.incubator > :global(*) { margin-block: 0; }
 
+/* The chart is beside the advice, however long the list below that grows. */
 @media (min-width: 58rem) {
-  .incubator:has(:global(.chart)) { grid-template-columns: minmax(0, 5fr) minmax(0, 4fr); }
+  .incubator:has(:global(.chart)) {
+    grid-template-columns: minmax(0, 5fr) minmax(0, 4fr);
+    grid-template-rows: auto auto 1fr;
+    align-items: start;
+  }
+
+  .incubator > :global(.chart) { grid-area: 2 / 2 / span 2; }
 }

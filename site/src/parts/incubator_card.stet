@@ -26,15 +26,13 @@ pub view IncubatorCard(incubator: Incubator) {
         <Icon name={icons.pencil}/>
       </button>
     </header>
-    <div class="findings">
-      <AdviceNote given={advice.advise(state.log, incubator.id)} incubator={incubator}/>
+    <AdviceNote given={advice.advise(state.log, incubator.id)} incubator={incubator}/>
+    if not @batches.is_empty() {
+      <DriftChart plan={state.plan} batches={@batches} highlighted={@pointed_at}/>
       <BatchList
         listed={cohorts.in_place(state.log, :incubator(incubator.id))}
         on.point={@pointed_at = value}
       />
-    </div>
-    if not @batches.is_empty() {
-      <DriftChart plan={state.plan} batches={@batches} highlighted={@pointed_at}/>
     }
   </article>
 }
