@@ -14,9 +14,7 @@ pub data Preview { finding: Finding, doubts: List<Doubt> }
 // impossible until its last digit has been typed.
 pub fn of(plan: Program, was: Tray, written: Entries, position: Size) -> Preview? {
   tried = Tray(written) catch _ { return none }
-  var found = doubts.about_check(plan, tried, position)
-  if doubts.about_other_checks(plan, was, tried, position) is some(doubt) { found.push(doubt) }
-
+  found = doubts.about_typed_check(plan, was, tried, position)
   Preview { finding: findings.of_check(plan, tried, position), doubts: found }
 }
 

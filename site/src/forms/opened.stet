@@ -25,23 +25,16 @@ pub fn Form.is_fresh(self, log: Hatchery) -> Bool {
   match self {
     :incubator(none) | :tray(none) => true
     :incubator(some(seen)) => log.incubator(seen.id) == seen
-    :tray(some(seen)) => find_again(log, seen)?.label == seen.label
-    :check(seen, :weighing | :candling) => find_again(log, seen) is not none
-    :check(seen, :correction(i)) => find_again(log, seen) is some(now)
+    :tray(some(seen)) => log.find_again(seen.identity())?.label == seen.label
+    :check(seen, :weighing | :candling) => log.find_again(seen.identity()) is not none
+    :check(seen, :correction(i)) => log.find_again(seen.identity()) is some(now)
       and now.tray.entries.checks.get(i) == seen.tray.entries.checks[i]
     :transfer(seen) =>
-      find_again(log, seen) is some(now) and now.tray.entries.transfer == seen.tray.entries.transfer
+      log.find_again(seen.identity()) is some(now) and now.tray.entries.transfer == seen.tray.entries.transfer
     :hatch(seen) =>
-      find_again(log, seen) is some(now) and now.tray.entries.hatch == seen.tray.entries.hatch
+      log.find_again(seen.identity()) is some(now) and now.tray.entries.hatch == seen.tray.entries.hatch
     :program(seen) => log.program == seen
   }
-}
-
-// The id isn't enough, since a restored log may have given it to another tray.
-fn find_again(log: Hatchery, seen: Batch) -> Batch? {
-  now = try log.batch(seen.id)
-  if now.label.name != seen.label.name { return none }
-  if now.tray.entries.setting == seen.tray.entries.setting { now } else { none }
 }
 
 pub var current: Form? = none

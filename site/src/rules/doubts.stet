@@ -44,6 +44,14 @@ pub fn about_check(plan: Program, tray: Tray, position: Size) -> List<Doubt> {
   found
 }
 
+// All that's asked when a check is typed, on a tray's form or in a round.
+pub fn about_typed_check(plan: Program, was: Tray, now: Tray, position: Size) -> List<Doubt> {
+  var found = about_check(plan, now, position)
+  if about_other_checks(plan, was, now, position) is some(doubt) { found.push(doubt) }
+
+  found
+}
+
 // Correcting or deleting a removal can leave another weighing short of eggs, and a new date can put
 // the removal after that weighing. So this looks at every check but the one that was `typed`. It
 // passes over a shortfall that the tray already had.

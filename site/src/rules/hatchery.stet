@@ -61,6 +61,14 @@ fn Incubator.set_humidity(edit self, humidity: Humidity, today: Date) {
 pub data Label { name: Text, flock: Text, incubator: Int }
 pub data Batch { key id: Int, label: Label, tray: Tray }
 
+// What a form or a sheet knows a tray by. The id isn't enough, since a restored log may have given
+// it to another tray.
+pub data Identity { id: Int, name: Text, setting: Setting }
+
+pub fn Batch.identity(self) -> Identity {
+  Identity { id: @id, name: @label.name, setting: @tray.entries.setting }
+}
+
 pub type Refusal =
   | no_name
   | no_flock
@@ -132,6 +140,11 @@ pub fn Hatchery.new(is_sample: Bool = false) -> Hatchery {
 }
 
 pub fn Hatchery.batch(self, id: Int) -> Batch? { @batches.first_where(batch => batch.id == id) }
+
+pub fn Hatchery.find_again(self, seen: Identity) -> Batch? {
+  now = try @batch(seen.id)
+  if now.identity() == seen { now } else { none }
+}
 
 pub fn Hatchery.incubator(self, id: Int) -> Incubator? {
   @incubators.first_where(incubator => incubator.id == id)
