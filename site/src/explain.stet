@@ -3,6 +3,8 @@ import locale
 import ./rules/entries { Mistake }
 import ./rules/hatchery { Refusal }
 import ./rules/restoring { HalfCheck }
+import ./rules/steps { Objection, Unsaved }
+import ./rules/typing { Field }
 import ./wording { egg_count, grams, short_date }
 
 pub fn refusal(reason: Refusal) -> Text {
@@ -51,5 +53,31 @@ pub fn mistake(reason: Mistake) -> Text {
     :before_setting(date) => "The entry on {short_date(date)} would be before the eggs were set."
     :after_hatch(date) => "The entry on {short_date(date)} would be after the hatch."
     :out_of_order => "The entries aren't in order of date."
+  }
+}
+
+table wanted_in(field: Field) -> Str {
+  :weight or :before or :after => "whole grams, from 1 to 100,000"
+  :tare => "whole grams, from 0 to 100,000"
+  :eggs => "a whole number from 1 to 1,000"
+  :infertile or :dead or :cracked or :ducklings => "a whole number from 0 to 1,000"
+  :name or :flock => "a name"
+}
+
+pub fn objection(reason: Objection) -> Text {
+  match reason {
+    :slipped(slip) => "{slip.field.label}: Enter {wanted_in(slip.field)}."
+    :refused(why) => refusal(why)
+    :mistaken(why) => mistake(why)
+    :questioned => "Check this row, and then tick its box."
+  }
+}
+
+// `names` has the tray of each row.
+pub fn unsaved(reason: Unsaved, names: [Text]) -> Text {
+  match reason {
+    :no_date => "Enter the date."
+    :blank => "Every row would be skipped, so there's nothing to save."
+    :at_fault(faults) => "Nothing was saved. Look at {locale.list(faults.map(fault => names[fault.row]))}."
   }
 }

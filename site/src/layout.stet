@@ -3,7 +3,7 @@ import icons { Icon }
 import router
 import widgets/dialog
 import widgets/toasts
-import ./forms/all { OpenForm }
+import ./forms/all { OpenForm, OpenSheet }
 import ./parts/banner { Banner }
 
 pub view Layout(children: view()) {
@@ -21,6 +21,7 @@ pub view Layout(children: view()) {
     <main class="flow"><Banner/> children()</main>
   </div>
   <OpenForm/>
+  <OpenSheet/>
   <dialog.ConfirmDialog/>
   <toasts.ToastList/>
 }

@@ -39,22 +39,28 @@ task follow_the_date {
 }
 
 // Makes a change to the newest saved log, and offers to undo it. The change is given today's date.
-// If it's refused, nothing is saved, and this returns the reason.
-pub fn save(notice: Str, change: pure fn(edit Hatchery, Date) fails Refusal | Mistake) -> Text? {
+// If it fails, nothing is saved.
+pub fn save_or_fail<E>(notice: Str, change: pure fn(edit Hatchery, Date) fails E) fails E {
   refresh_today()
   date = @today
   earlier = @slot.change(saved => {
     untouched = copy saved
     change(edit saved, date)
     untouched
-  }) catch problem {
+  })
+
+  if @has_save_failed { withdraw_undo() } else { offer_undo(notice, earlier, @log) }
+}
+
+// The same, but this returns the reason for a refusal.
+pub fn save(notice: Str, change: pure fn(edit Hatchery, Date) fails Refusal | Mistake) -> Text? {
+  save_or_fail(notice, change) catch problem {
     return match problem {
       Refusal(refusal) => explain.refusal(refusal)
       Mistake(mistake) => explain.mistake(mistake)
     }
   }
 
-  if @has_save_failed { withdraw_undo() } else { offer_undo(notice, earlier, @log) }
   none
 }
 

@@ -72,6 +72,18 @@ pub fn submit(tab: BrowserTab, button: Str, fields: [(Str, Str)]) {
 
 pub fn problems(tab: BrowserTab) -> List<Text> { tab.texts(css("form .alert.danger")) }
 
+// Starts a round for the whole of Today's only batch, and types in each field that's named.
+pub fn open_round(log: Hatchery, verb: Str, fields: [(Str, Str)]) -> BrowserTab {
+  tab = open_with(log)
+  tab.click(css(".batch-line"))
+  fill(tab, "{verb} all", fields)
+  tab
+}
+
+pub fn objections(tab: BrowserTab) -> List<Text> { tab.texts(css(".objection")) }
+
+pub fn saved_log(tab: BrowserTab) -> Text? { tab.stored(:unsent, "hatchery") }
+
 pub fn choose_backup(tab: BrowserTab, text: Str) {
   tab.add_file("backup.json", "application/json", text.bytes)
   tab.type(css("input[type=file]"), "backup.json")

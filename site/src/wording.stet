@@ -4,6 +4,7 @@ import time { Date }
 import ./rules/hatchery { Batch, Hatchery }
 import ./rules/moisture { Percent }
 import ./rules/program { Comparison }
+import ./rules/tray { Tray }
 
 pub const assumed_average =
   "Without both weights, the removed eggs are taken to have been of average weight."
@@ -21,6 +22,12 @@ pub fn percent(value: Percent?) -> Text { value.map(known => "{known}%") else "â
 // This follows a loss wherever its figure is written.
 pub fn estimate_mark(found: Comparison?) -> Text {
   if found?.is_estimate() == true { " (estimate)" } else { "" }
+}
+
+pub fn last_weight(tray: Tray) -> Text {
+  weighing = tray.latest().weighing
+  weight = grams(weighing.grams + tray.entries.setting.tare)
+  "It was {weight} on day {weighing.day}, with {egg_count(weighing.eggs)}."
 }
 
 pub fn tray_names(batches: [Batch]) -> Text {

@@ -1,8 +1,10 @@
 import ./check_form { CheckForm }
 import ./hatch_forms { HatchForm, TransferForm }
 import ./incubator_form { IncubatorForm }
+import ./open_sheet
 import ./opened
 import ./program_form { ProgramForm }
+import ./round_sheet { RoundSheet }
 import ./tray_form { TrayForm }
 
 pub view OpenForm() {
@@ -15,5 +17,13 @@ pub view OpenForm() {
     :transfer(batch) => <TransferForm key={batch.id} batch={batch}/>
     :hatch(batch) => <HatchForm key={batch.id} batch={batch}/>
     :program(_) => <ProgramForm/>
+  }
+}
+
+pub view OpenSheet() {
+  current = open_sheet.current else return
+
+  match current {
+    :round(round) => <RoundSheet round={round}/>
   }
 }

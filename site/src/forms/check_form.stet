@@ -118,7 +118,9 @@ pub view CheckForm(batch: Batch, visit: Visit) {
       <label class="weight">
         "Tray weight (g)" <input inputmode="numeric" value={edit @before} autofocus/>
       </label>
-      if visit is not :correction(_) { <small class="muted">{last_weight(batch.tray)}</small> }
+      if visit is not :correction(_) {
+        <small class="muted">{wording.last_weight(batch.tray)}</small>
+      }
     </fieldset>
     <fieldset>
       <legend>"2. Count any eggs that you take out"</legend>
@@ -144,12 +146,6 @@ pub view CheckForm(batch: Batch, visit: Visit) {
       />
     }
   </FormDialog>
-}
-
-fn last_weight(tray: Tray) -> Text {
-  weighing = tray.latest().weighing
-  weight = wording.grams(weighing.grams + tray.entries.setting.tare)
-  "It was {weight} on day {weighing.day}, with {egg_count(weighing.eggs)}."
 }
 
 fn blank_if_zero(count: Count) -> Count? {

@@ -2,7 +2,7 @@
 import time { Date }
 import ../parts/standing_badge { StandingBadge }
 import ../rules/doubts { Doubt }
-import ../rules/entries { Entries }
+import ../rules/entries { Check, Entries }
 import ../rules/findings { Finding }
 import ../rules/program { Program }
 import ../rules/tray { Tray }
@@ -16,6 +16,12 @@ pub fn of(plan: Program, was: Tray, written: Entries, position: Size) -> Preview
   tried = Tray(written) catch _ { return none }
   found = doubts.about_typed_check(plan, was, tried, position)
   Preview { finding: findings.of_check(plan, tried, position), doubts: found }
+}
+
+pub fn of_new(plan: Program, was: Tray, check: Check) -> Preview? {
+  var written = copy was.entries
+  position = written.add_check(check)
+  of(plan, was, written, position)
 }
 
 pub fn doubt_about_deleting(plan: Program, was: Tray, position: Size) -> Doubt? {
@@ -57,27 +63,34 @@ pub const unconfirmed_date = "Check the date, and then tick the box above."
 pub fn point_out_doubts() { Window.scroll_to("doubts") }
 
 pub view CheckPreview(preview: Preview, is_confirmed: Bool, on.confirm: Bool) {
-  <div class="preview" role="status">
-    <div class="row">
-      <span>
-        if preview.finding.comparison is some(found) {
-          <b>"{found.loss}% lost{wording.estimate_mark(found)}"</b>" · target {found.target}% · "
-        }
-        "{egg_count(preview.finding.eggs_left)} left"
-      </span>
-      if preview.finding.comparison is some(found) { <StandingBadge standing={found.standing}/> }
-    </div>
-    if preview.finding.assumes_average { <small class="muted">{wording.assumed_average}</small> }
-  </div>
+  <Figures finding={preview.finding}/>
   <Doubts found={preview.doubts} is_confirmed={is_confirmed} on.confirm={on.confirm(value)}/>
 }
 
-pub view Doubts(found: [Doubt], is_confirmed: Bool, on.confirm: Bool) {
+pub view Figures(finding: Finding) {
+  <div class="preview" role="status">
+    <div class="row">
+      <span>
+        if finding.comparison is some(found) {
+          <b>"{found.loss}% lost{wording.estimate_mark(found)}"</b>" · target {found.target}% · "
+        }
+        "{egg_count(finding.eggs_left)} left"
+      </span>
+      if finding.comparison is some(found) { <StandingBadge standing={found.standing}/> }
+    </div>
+    if finding.assumes_average { <small class="muted">{wording.assumed_average}</small> }
+  </div>
+}
+
+const vouching = "I've checked, and these numbers are right"
+
+// In a sheet, each `row` may have its own doubts.
+pub view Doubts(found: [Doubt], row: Str? = none, is_confirmed: Bool, on.confirm: Bool) {
   if not found.is_empty() {
-    <p id="doubts" class="alert warning">{found.map(question).join(" ")}</p>
+    <p id={if row is none { "doubts" }} class="alert warning">{found.map(question).join(" ")}</p>
     <label>
-      <input type="checkbox" checked={is_confirmed} on.change={on.confirm(checked)}/>
-      "I've checked, and these numbers are right"
+      <input type="checkbox" aria-label={row.map(name => "{vouching}: {name}")} checked={is_confirmed} on.change={on.confirm(checked)}/>
+      {vouching}
     </label>
   }
 }

@@ -10,5 +10,5 @@ footer {
   box-shadow: 0 2rem 0 var(--popover);
 }
 
-.alert { flex-basis: 100%; margin: 0; }
+.alert { flex-basis: 100%; max-height: 25dvh; margin: 0; overflow-y: auto; }
 .delete { margin-inline-end: auto; }

@@ -93,6 +93,10 @@ task close_on_leaving {
 
 const discard_question = "Discard what you've typed?"
 
+pub fn confirm_discarding() -> Bool {
+  await dialog.confirm(discard_question, accept: "Discard", decline: "Go back")
+}
+
 // A weight can't be taken again once eggs are out. So a click outside doesn't close this, and only
 // Cancel drops what has been typed without asking.
 pub view FormDialog(
@@ -114,10 +118,7 @@ pub view FormDialog(
   action dismiss() {
     skip if running
 
-    if not @has_typed
-        or await dialog.confirm(discard_question, accept: "Discard", decline: "Go back") {
-      close()
-    }
+    if not @has_typed or await confirm_discarding() { close() }
   }
 
   <dialog.AlertDialog aria-label={title} on.close={dismiss()}>
@@ -130,14 +131,20 @@ pub view FormDialog(
     >
       <h2>{title}</h2>
       children()
-      <footer>
-        if @problem is some(reason) { <p class="alert danger" role="alert">{reason}</p> }
+      <Footer problem={@problem}>
         if can_delete {
           <button type="button" class="ghost danger delete" on.click={on.delete()}>"Delete"</button>
         }
         <button type="button" on.click={close()}>"Cancel"</button>
         <button class="primary">"Save"</button>
-      </footer>
+      </Footer>
     </form>
   </dialog.AlertDialog>
+}
+
+pub view Footer(problem: Text?, children: view()) {
+  <footer>
+    if problem is some(reason) { <p class="alert danger" role="alert">{reason}</p> }
+    children()
+  </footer>
 }

@@ -3,6 +3,7 @@
 details { margin: 0; padding: 0; border: 0; }
 details .list { margin-inline-start: 1rem; }
 summary { gap: 0.75rem; padding: 0; font-weight: inherit; }
+.rounds { margin-block: 0.6rem 0.2rem; }
 small { display: block; color: var(--muted-foreground); }
 
 .tray-row, .batch-line {

@@ -1,8 +1,10 @@
 // The batches in one place. Each is a line that opens to show its trays.
+import ../forms/round_sheet
 import ../rules/advice
 import ../rules/cohorts { Cohort }
 import ../rules/hatchery { Batch }
 import ../rules/program { Comparison }
+import ../rules/schedule { Work }
 import ../state
 import ../wording { egg_count, tray_count }
 import ./standing_badge { StandingBadge }
@@ -17,6 +19,7 @@ pub view BatchList(listed: [Cohort], on.point: Int?) {
         <li class="batch">
           <details>
             <summary><BatchLine cohort={cohort}/></summary>
+            <RoundButtons trays={cohort.trays}/>
             <ul class="list">
               for batch in cohort.trays { <TrayRow batch={batch} on.point={on.point(value)}/> }
             </ul>
@@ -57,6 +60,14 @@ view BatchLine(cohort: Cohort) {
       <span class="standings"><StandingBadge standing={none}/></span>
     }
   </span>
+}
+
+view RoundButtons(trays: [Batch]) {
+  <div class="row rounds">
+    for work in Work.all if schedule.is_offered(trays[0].tray.stage(), work) {
+      <button class="small" on.click={round_sheet.begin(work, trays)}>"{work.verb} all"</button>
+    }
+  </div>
 }
 
 view TrayRow(batch: Batch, on.point: Int?) {

@@ -48,6 +48,13 @@ pub table is_still_needed(stage: Stage, work: Work) -> Bool {
   _           | _      => false
 }
 
+// The work that can be begun, whether or not it's due.
+pub table is_offered(stage: Stage, work: Work) -> Bool {
+  :finished   | _         => false
+  :in_hatcher | :transfer => false
+  _           | _         => true
+}
+
 // What's still to do for one tray, soonest first. A job stays until it's done, however late.
 pub fn jobs_for(plan: Program, batch: Batch, today: Date) -> List<Job> {
   tray = batch.tray

@@ -11,7 +11,7 @@ import ../parts/standing_badge { StandingBadge }
 import ../rules/advice
 import ../rules/hatchery { Batch }
 import ../rules/schedule { Work }
-import ../rules/tray { Stage, Tray }
+import ../rules/tray { Tray }
 import ../state
 import ../wording
 
@@ -50,17 +50,11 @@ view Details(batch: Batch) {
   </article>
 }
 
-table is_offered(stage: Stage, work: Work) -> Bool {
-  :finished   | _         => false
-  :in_hatcher | :transfer => false
-  _           | _         => true
-}
-
 view Buttons(batch: Batch) {
   live next = schedule.jobs_for(state.plan, batch, state.today).first()?.work
 
   <div class="row">
-    for work in Work.all if is_offered(batch.tray.stage(), work) {
+    for work in Work.all if schedule.is_offered(batch.tray.stage(), work) {
       <button class.primary={@next == work} on.click={opened.begin(work, batch)}>
         {work.verb}
       </button>

@@ -1,0 +1,12 @@
+.sheet-row {
+  display: grid;
+  grid-template-columns: minmax(0, 1fr);
+  gap: 0.4rem;
+  padding-top: 0.75rem;
+  border-top: 1px solid var(--border);
+}
+
+.sheet-row :global(.fields) { gap: 0.4rem; }
+.sheet-row :global(.fields label > span) { font-size: 0.8rem; }
+.objection { margin: 0; font-weight: 600; }
+b { color: var(--primary-text); }

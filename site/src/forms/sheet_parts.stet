@@ -1,0 +1,56 @@
+// What every sheet is drawn with.
+import time { Date }
+import widgets/dialog
+import ../explain
+import ../rules/typing { Field, Typed }
+import ./open_sheet
+import ./opened { Footer }
+
+// The form is never submitted, so the browser doesn't stop at the first field that it dislikes.
+pub view SheetDialog(title: Str, notice: Str, children: view()) {
+  live problem = open_sheet.unsaved.map(why => explain.unsaved(why, open_sheet.current?.tray_names() else []))
+
+  <dialog.AlertDialog aria-label={title} on.close={open_sheet.leave()}>
+    <form class="sheet-form" on.submit={}>
+      <h2>{title}</h2>
+      children()
+      <Footer problem={@problem}>
+        <button type="button" on.click={open_sheet.leave()}>"Cancel"</button>
+        <button type="button" class="primary" on.click={open_sheet.save(notice)}>"Save"</button>
+      </Footer>
+    </form>
+  </dialog.AlertDialog>
+}
+
+pub view SheetRow(position: Size, children: view()) {
+  live objection = open_sheet.objection_to(position)
+
+  <div id="row-{position}" class="sheet-row">
+    children()
+    if @objection is some(objection) { <p class="objection danger">{explain.objection(objection)}</p> }
+  </div>
+}
+
+// `row` says whose field it is, for someone who can't see that.
+pub view NumberField(field: Field, typed: Typed, row: Str? = none, step: Int? = none, on.type: Text) {
+  <label>
+    <span>
+      if step is some(number) { <b>"{number}. "</b> }
+      {field.label}
+    </span>
+    <input
+      inputmode="numeric"
+      autocomplete="off"
+      aria-label={row.map(whose => "{field.label} for {whose}")}
+      value={typed.text(field)}
+      on.input={on.type(value)}
+    />
+  </label>
+}
+
+// The field has a var of its own, so that a date that's half changed isn't wiped.
+pub view DateField(label: Str, date: Date?, on.pick: Date?) {
+  var shown: Date? = date
+
+  <label>{label} <input type="date" value={edit @shown} on.input={on.pick(@shown)}/></label>
+}
