@@ -35,6 +35,7 @@ pub view RoundSheet(round: Round) {
   <SheetDialog
     title="{round.work.verb} {wording.tray_count(round.rows.size)}"
     notice="Saved the round."
+    chained={if round.work == :weigh { :before } else { none }}
   >
     <div class="fields"><DateField label="Date" date={round.date} on.pick={set_date(value)}/></div>
     <p class="muted">{directions(round.work)}</p>

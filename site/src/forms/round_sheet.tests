@@ -1,6 +1,7 @@
 import json
 import test_tabs { css }
-import ../visits { batch_aged, objections, open_round, problems, saved_log, vouch }
+import ../rules/examples { add }
+import ../visits { aged, batch_aged, objections, open_round, problems, saved_log, vouch }
 
 with test_tabs
 
@@ -65,4 +66,47 @@ test "a sheet with no date, or only blank or unticked rows, is refused" {
   tab.type("Date", "")
   tab.click("Save")
   expect problems(tab) == ["Enter the date."]
+}
+
+test "Enter goes to the next field, or in a weighing from one tray's weight to the next's" {
+  (verb, from, to) = each(
+    ("Weigh", "Date", "Tray weight (g) for A1"),
+    ("Weigh", "Tray weight (g) for A2", "Tray weight (g) for A10"),
+    ("Weigh", "Infertile for A1", "Dead for A1"),
+    ("Candle", "Tray weight (g) for A1", "Infertile for A1"),
+    ("Candle", "Cracked for A1", "Tray weight (g) for A2"),
+    ("Transfer", "Moved to the hatcher: A1", "Moved to the hatcher: A2"),
+    ("Hatch", "Ducklings for A1", "Ducklings for A2"),
+  )
+  tab = open_round(batch_aged(7), verb, [])
+  tab.press_in(from, "enter")
+  expect tab.is_focused(to)
+}
+
+test "Enter never saves, however often it's pressed" {
+  (verb, label, text) = each(
+    ("Weigh", "Tray weight (g) for A1", "6520"),
+    ("Transfer", "Date", "2027-02-26"),
+    ("Hatch", "Ducklings for A1", "80"),
+  )
+  tab = open_round(batch_aged(28), verb, [(label, text)])
+  for _ in 0..8 { tab.press("enter") }
+  tab.press("shift+enter")
+  expect tab.value(label) == text and saved_log(tab) == json.encode(batch_aged(28))
+}
+
+test "on a phone, the weight that Enter goes to and its new loss are both in sight" {
+  var log = batch_aged(6)
+  for number in 3..=9 { add(edit log, "A{number}", aged(6)) }
+
+  tab = open_round(log, "Weigh", [])
+  tab.resize(390, 560)
+  tab.focus("Date")
+  for number in 1..=10 {
+    tab.press("enter")
+    for digit in ["7", "2", "9", "0"] { tab.press(digit) }
+    loss = tab.bounding_box(css("#row-{number - 1} .preview b"))
+    expect tab.bounding_box(css("#row-{number - 1} h3")).y > 0.0
+    expect loss.y + loss.height <= tab.bounding_box(css("form footer")).y
+  }
 }

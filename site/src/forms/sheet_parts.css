@@ -10,3 +10,6 @@
 .sheet-row :global(.fields label > span) { font-size: 0.8rem; }
 .objection { margin: 0; font-weight: 600; }
 b { color: var(--primary-text); }
+
+/* A field that gets the focus, and the loss below it, are scrolled clear of the footer. */
+:global(dialog):has(.sheet-fields) { scroll-padding-block: 5rem 11rem; }

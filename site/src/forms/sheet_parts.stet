@@ -6,14 +6,38 @@ import ../rules/typing { Field, Typed }
 import ./open_sheet
 import ./opened { Footer }
 
+const all_fields = ".sheet-fields :is(input, select)"
+
+// Enter goes from a `chained` field to the next of its kind, and otherwise to the next field. It
+// passes over tick boxes, which would put a phone's keyboard away, unless they're all that's left.
+fn go_to_next_field(chained: Field?) {
+  (names, types) = (Window.find(all_fields, "data-field"), Window.find(all_fields, "type"))
+  here = names.find_where(((_, has_focus)) => has_focus) else return
+  next = here + 1
+  if next == names.size { return }
+
+  alike = names[next..].find_where(((name, _)) => name == names[here].0 and chained?.name == name)
+  typable = types[next..].find_where(((kind, _)) => kind != "checkbox")
+  Window.focus_match(all_fields, next + (alike else typable else 0))
+}
+
 // The form is never submitted, so the browser doesn't stop at the first field that it dislikes.
-pub view SheetDialog(title: Str, notice: Str, children: view()) {
+pub view SheetDialog(title: Str, notice: Str, chained: Field? = none, children: view()) {
   live problem = open_sheet.unsaved.map(why => explain.unsaved(why, open_sheet.current?.tray_names() else []))
 
   <dialog.AlertDialog aria-label={title} on.close={open_sheet.leave()}>
-    <form class="sheet-form" on.submit={}>
+    <form>
       <h2>{title}</h2>
-      children()
+      <div
+        class="stack sheet-fields"
+        on.keydown={
+          if event.key != "Enter" { return }
+          event.prevent_default()
+          go_to_next_field(chained)
+        }
+      >
+        children()
+      </div>
       <Footer problem={@problem}>
         <button type="button" on.click={open_sheet.leave()}>"Cancel"</button>
         <button type="button" class="primary" on.click={open_sheet.save(notice)}>"Save"</button>
@@ -41,6 +65,8 @@ pub view NumberField(field: Field, typed: Typed, row: Str? = none, step: Int? = 
     <input
       inputmode="numeric"
       autocomplete="off"
+      enterkeyhint="next"
+      data-field={field}
       aria-label={row.map(whose => "{field.label} for {whose}")}
       value={typed.text(field)}
       on.input={on.type(value)}
