@@ -1,28 +1,41 @@
-// Jobs, as buttons that open their forms.
-import time
+// Jobs, as buttons that open a tray's form or a batch's round.
 import ../forms/opened
-import ../rules/schedule { Job }
+import ../forms/round_sheet
+import ../rules/hatchery { Batch }
+import ../rules/schedule { Listing, Work }
 import ../state
 import ../wording
 import ./milestones { WorkMark }
 
-pub view Jobs(jobs: [Job]) {
+pub view Jobs(listings: [Listing]) {
   <ul class="jobs">
-    for job in jobs key "{job.batch.id} {job.work.name} {job.date}" {
-      <li><JobButton job={job}/></li>
+    for listing in listings key listing.occasion {
+      <li><JobButton listing={listing}/></li>
     }
   </ul>
 }
 
-view JobButton(job: Job) {
-  live days_late = time.days_between(job.date, state.today)
+fn begin(work: Work, trays: [Batch]) {
+  if trays is [only] { opened.begin(work, only) } else { round_sheet.begin(work, trays) }
+}
 
-  <button class="plain job" on.click={opened.begin(job.work, job.batch)}>
-    <WorkMark work={job.work}/>
+view JobButton(listing: Listing) {
+  live work = listing.occasion.work
+  live trays = listing.jobs.map(job => job.batch)
+  live days_late = listing.days_late()
+
+  <button class="plain job" on.click={begin(@work, @trays)}>
+    <WorkMark work={@work}/>
     <span class="words">
-      <b>"{job.work.verb} {job.batch.label.name}"</b>
+      <b>
+        "{@work.verb} "
+        if @trays is [only] { {only.label.name} } else { {wording.tray_count(@trays.size)} }
+      </b>
       <small>
-        {wording.whereabouts(state.log, job.batch)}
+        {wording.whereabouts(state.log, @trays[0])}
+        if @trays.size > 1 {
+          " · Set {wording.short_date(listing.occasion.kinship.set_on)}"
+        }
         if @days_late > 0 {
           <span class="danger">" · {@days_late.with_noun("day", "days")} late"</span>
         }

@@ -1,5 +1,6 @@
 // What has to be done to each tray, and when.
 import time { Date }
+import ./cohorts { Kinship }
 import ./hatchery { Batch, Hatchery }
 import ./program { Program }
 import ./tray { Stage, Tray }
@@ -91,4 +92,27 @@ pub fn jobs(log: Hatchery, today: Date) -> List<Job> {
   log.batches
     .flat_map(batch => jobs_for(log.program, batch, today))
     .sorted_by(job => (job.date, Int(job.work)))
+}
+
+// What the jobs that are listed as one have in common. A job that's late is listed under today.
+pub data Occasion { date: Date, work: Work, kinship: Kinship }
+
+// One cohort's jobs for one day and kind of work, in the order of their trays' names.
+pub data Listing { occasion: Occasion, jobs: List<Job> }
+
+pub fn Listing.days_late(self) -> Int {
+  @jobs.map(job => time.days_between(job.date, @occasion.date)).max()
+    else panic("no listing is empty")
+}
+
+// The most overdue comes first.
+pub fn listings(log: Hatchery, today: Date) -> List<Listing> {
+  jobs(log, today).group_by(job => occasion_of(job, today)).map((occasion, due) => Listing {
+    occasion,
+    jobs: due.sorted_by(job => cohorts.name_order(job.batch)),
+  })
+}
+
+fn occasion_of(job: Job, today: Date) -> Occasion {
+  Occasion { date: max(job.date, today), work: job.work, kinship: cohorts.kinship_of(job.batch) }
 }

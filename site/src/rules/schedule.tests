@@ -1,6 +1,6 @@
 import ./eggs { Removed }
-import ./entries { Check, Hatch }
-import ./examples { add, day, three_incubators, tray_at, tray_with }
+import ./entries { Check, Entries, Hatch, Setting }
+import ./examples { add, day, setting, three_incubators, tray_at, tray_with }
 
 fn listed(tray: Tray, today: Int) -> Text {
   var log = three_incubators()
@@ -71,5 +71,42 @@ test "with any program, no candling, transfer or hatch drops off the list until 
     if due > last_candled + 1 {
       expect if due > today { found.has((:candle, due)) } else { is_any_due }
     }
+  }
+}
+
+type Early = Int where 0 <= it <= 1
+type Home = Int where 1 <= it <= 2
+type Visited = Int where 1 <= it <= 9
+data Story { set_on: Early, home: Home, visited: Visited, is_candled: Bool, is_moved_on: Bool }
+
+test "two jobs are listed as one just if they're one day's like work for one batch" (
+  stories: [Story; 5],
+  today: Age,
+) {
+  var log = three_incubators()
+  for i, story in stories {
+    told = Entries {
+      setting: Setting { ..setting(), date: day(story.set_on) },
+      checks: [Check { date: day(story.visited), before: 7300, is_candled: story.is_candled }],
+      transfer: if story.is_moved_on { day(9) } else { none },
+    }
+
+    add(edit log, "A{12 - i}", Tray(told), incubator: story.home)
+  }
+
+  (all, found) = (jobs(log, day(today)), listings(log, day(today)))
+  expect found.sum(listing => listing.jobs.size) == all.size
+  for job in all {
+    own = stories[job.batch.id - 4]
+    fellows = all.filter(other => {
+      story = stories[other.batch.id - 4]
+      is_same_day = other.date == job.date or (other.date <= day(today) and job.date <= day(today))
+      is_same_place =
+        story.is_moved_on == own.is_moved_on and (own.is_moved_on or story.home == own.home)
+      is_same_day and is_same_place and other.work == job.work and story.set_on == own.set_on
+    })
+
+    holders = found.filter(listing => listing.jobs.has(job))
+    expect holders.map(listing => listing.jobs) == [fellows.sorted_by(other => -other.batch.id)]
   }
 }

@@ -1,24 +1,15 @@
 // The days for weighing, candling, transfer and hatch.
 import icons { Icon }
 import locale
-import time { Date }
 import ../charts/timeline { Timeline }
 import ../layout { Layout }
 import ../parts/jobs { Jobs }
-import ../rules/schedule { Job }
+import ../rules/schedule
 import ../state
 import ../wording
 
-// A job that's late is listed under today.
-fn by_date(listed: [Job], today: Date) -> Map<Date, List<Job>> {
-  var days = Map<Date, List<Job>>()
-  for job in listed { days.get_or_insert(max(job.date, today), []).push(job) }
-
-  days
-}
-
 view Calendar() at "/calendar" in Layout {
-  live days = by_date(schedule.jobs(state.log, state.today), state.today)
+  live days = schedule.listings(state.log, state.today).group_by(listing => listing.occasion.date)
 
   <title>"Calendar · Duck Egg Log"</title>
   <header>
@@ -45,7 +36,7 @@ view Calendar() at "/calendar" in Layout {
               if date == state.today { "Today" } else { {locale.date(date, :weekday)} }
             </small>
           </h2>
-          <Jobs jobs={due}/>
+          <Jobs listings={due}/>
         </div>
       }
     </div>

@@ -30,13 +30,13 @@ view Today() at "/" in Layout {
 }
 
 view DueToday() {
-  live all_jobs = schedule.jobs(state.log, state.today)
+  live listings = schedule.listings(state.log, state.today)
 
-  soonest = @all_jobs.first() else return
+  soonest = @listings.first()?.occasion else return
 
   <section aria-label="Jobs for today">
     if soonest.date <= state.today {
-      <Jobs jobs={@all_jobs.filter(job => job.date <= state.today)}/>
+      <Jobs listings={@listings.filter(listing => listing.occasion.date <= state.today)}/>
     } else {
       <p class="alert success">
         "Nothing is due. The next job is on {wording.short_date(soonest.date)}."
