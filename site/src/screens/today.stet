@@ -4,8 +4,10 @@ import locale
 import ../forms/opened
 import ../forms/tray_form { SetTrayButton }
 import ../layout { Layout }
+import ../parts/batch_list { BatchList }
 import ../parts/incubator_card { IncubatorCard }
 import ../parts/jobs { Jobs }
+import ../rules/cohorts
 import ../rules/schedule
 import ../state
 import ../wording
@@ -27,6 +29,7 @@ view Today() at "/" in Layout {
   </header>
   <DueToday/>
   if state.log.incubators.is_empty() { <FirstStep/> } else { <Incubators/> }
+  <Hatcher/>
 }
 
 view DueToday() {
@@ -66,4 +69,15 @@ view Incubators() {
     </header>
     for incubator in state.log.incubators { <IncubatorCard incubator={incubator}/> }
   </section>
+}
+
+view Hatcher() {
+  live inside = cohorts.in_place(state.log, :hatcher)
+
+  if not @inside.is_empty() {
+    <article class="card" aria-label="Hatcher">
+      <h2>"Hatcher"</h2>
+      <BatchList listed={@inside}/>
+    </article>
+  }
 }

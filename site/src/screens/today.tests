@@ -2,7 +2,7 @@ import test_tabs { css, open_blank_tab, open_tab, wait }
 import ../rules/eggs { Removed }
 import ../rules/entries { Check }
 import ../rules/examples { add, three_incubators }
-import ../visits { aged, days_ago, open_tray, open_with, submit, weighed }
+import ../visits { aged, batch_of, days_ago, open_tray, open_with, submit, weighed }
 
 with test_tabs
 
@@ -21,6 +21,7 @@ test "each incubator gets its own advice" {
     "A1 Pekin Day 11 · 100 eggs 6.2% lost Day 10 target 5.0% Losing too much",
     "A2 Pekin Day 1 · 100 eggs Not weighed yet",
     "B1 Pekin Day 21 · 100 eggs 8.8% lost Day 20 target 10.0% Losing too little",
+    "Gone Pekin Day 26 · 100 eggs Not weighed yet",  // This one is under Hatcher.
   ]
 }
 
@@ -82,4 +83,19 @@ test "the day turns over at midnight in Thailand, without a reload" {
   expect tab.has_text(css("hgroup p"), "March 1,")
   wait(4m)
   expect tab.has_text(css("hgroup p"), "March 2,")
+}
+
+test "a batch in the hatcher can have a round before it's due" {
+  moved = aged(27, transfer: days_ago(2))
+  tab = open_with(batch_of(moved, moved, moved))
+  expect tab.count(css(".job")) == 0
+  tab.click(css("[aria-label=Hatcher] .batch-line"))
+  expect tab.texts(css(".rounds button")) == ["Weigh all", "Candle all", "Hatch all"]
+
+  submit(tab, "Hatch all", [
+    ("Ducklings for A1", "80"), ("Ducklings for A2", "70"), ("Ducklings for A10", "0"),
+  ])
+  expect tab.count(css("[aria-label=Hatcher]")) == 0
+  tab.click("Flocks")
+  expect tab.is_visible("150 hatched from 300 eggs in finished trays, which is 50.0%")
 }
