@@ -2,6 +2,7 @@
 import locale
 import ./rules/entries { Mistake }
 import ./rules/hatchery { Refusal }
+import ./rules/new_trays
 import ./rules/restoring { HalfCheck }
 import ./rules/steps { Objection, Unsaved }
 import ./rules/typing { Field }
@@ -77,6 +78,8 @@ pub fn objection(reason: Objection) -> Text {
 pub fn unsaved(reason: Unsaved, names: [Text]) -> Text {
   match reason {
     :no_date => "Enter the date."
+    :old_date => "Check the date, and then tick the box below it."
+    :no_count => "Enter a number of trays from {new_trays.fewest} to {new_trays.most}."
     :blank => "Every row would be skipped, so there's nothing to save."
     :at_fault(faults) => "Nothing was saved. Look at {locale.list(faults.map(fault => names[fault.row]))}."
   }

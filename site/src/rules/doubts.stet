@@ -117,8 +117,8 @@ fn expected_loss(plan: Program, earlier: Reading, later: Reading) -> Int {
 pub fn about_dates(plan: Program, was: Entries?, now: Entries, today: Date) -> List<Doubt> {
   var found = List<Doubt>()
   is_redated = was?.setting.date != now.setting.date
-  if is_redated and now.setting.day_of(today) > plan.hatch_day {
-    found.push(:old_setting(now.setting.day_of(today), plan.hatch_day))
+  if is_redated and about_setting_date(plan, now.setting.date, today) is some(doubt) {
+    found.push(doubt)
   }
 
   if now.hatch is some(hatch) and (is_redated or was?.hatch != hatch) {
@@ -129,4 +129,9 @@ pub fn about_dates(plan: Program, was: Entries?, now: Entries, today: Date) -> L
   }
 
   found
+}
+
+pub fn about_setting_date(plan: Program, date: Date, today: Date) -> Doubt? {
+  age = time.days_between(date, today)
+  if age > plan.hatch_day { :old_setting(age, plan.hatch_day) } else { none }
 }
