@@ -81,6 +81,9 @@ pub fn unsaved(reason: Unsaved, names: [Text]) -> Text {
     :old_date => "Check the date, and then tick the box below it."
     :no_count => "Enter a number of trays from {new_trays.fewest} to {new_trays.most}."
     :blank => "Every row would be skipped, so there's nothing to save."
-    :at_fault(faults) => "Nothing was saved. Look at {locale.list(faults.map(fault => names[fault.row]))}."
+    :at_fault(faults) => {
+      trays = faults.map(fault => if names[fault.row].is_blank() { "row {fault.row + 1}" } else { names[fault.row] })
+      "Nothing was saved. Look at {locale.list(trays)}."
+    }
   }
 }

@@ -43,3 +43,6 @@ pub fn whereabouts(log: Hatchery, batch: Batch) -> Text {
     :finished => "Finished"
   }
 }
+
+// Says whose field it is in a sheet, for someone who can't see that.
+pub fn label_in_row(label: Str, row: Str?) -> Text? { "{label} for {try row}" }

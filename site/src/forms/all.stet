@@ -5,6 +5,7 @@ import ./open_sheet
 import ./opened
 import ./program_form { ProgramForm }
 import ./round_sheet { RoundSheet }
+import ./setting_sheet { SettingSheet }
 import ./tray_form { TrayForm }
 
 pub view OpenForm() {
@@ -25,5 +26,6 @@ pub view OpenSheet() {
 
   match current {
     :round(round) => <RoundSheet round={round}/>
+    :setting(trays) => <SettingSheet sheet={trays}/>
   }
 }

@@ -3,6 +3,7 @@ import widgets/dialog
 import ../rules/sheets { Sheet }
 import ../rules/steps { Objection, Unsaved }
 import ../state
+import ./check_preview
 import ./opened
 
 pub var current: Sheet? = none
@@ -43,6 +44,7 @@ pub fn save(notice: Str) {
   sheet = copy (@current else return)
   state.save_or_fail(notice, (log, today) => sheet.save_in(edit log, today)) catch why {
     if why is :at_fault([first, ..]) { Window.scroll_to("row-{first.row}") }
+    if why is :old_date { check_preview.point_out_doubts() }
     @unsaved = why
     return
   }

@@ -18,9 +18,7 @@ pub fn begin(work: Work, trays: [Batch]) {
 }
 
 fn change(row: Size?, make_change: pure fn(edit Round)) {
-  open_sheet.change(row, sheet => match edit sheet {
-    :round(round) => make_change(edit round)
-  })
+  open_sheet.change(row, sheet => if edit sheet is :round(round) { make_change(edit round) })
 }
 
 table directions(work: Work) -> Str {
@@ -109,8 +107,9 @@ fn type_in(position: Size, field: Field, text: Str) {
 
 view RowField(field: Field, step: Int? = none, position: Size, row: Row) {
   <NumberField
-    field={field}
-    typed={row.typed}
+    label={field.label}
+    text={row.typed.text(field)}
+    data-field={field}
     row={row.tray.name}
     step={step}
     on.type={type_in(position, field, value)}

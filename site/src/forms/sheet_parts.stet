@@ -2,7 +2,8 @@
 import time { Date }
 import widgets/dialog
 import ../explain
-import ../rules/typing { Field, Typed }
+import ../rules/typing { Field }
+import ../wording
 import ./open_sheet
 import ./opened { Footer }
 
@@ -55,21 +56,20 @@ pub view SheetRow(position: Size, children: view()) {
   </div>
 }
 
-// `row` says whose field it is, for someone who can't see that.
-pub view NumberField(field: Field, typed: Typed, row: Str? = none, step: Int? = none, on.type: Text) {
+pub view NumberField(label: Str, text: Str, row: Str? = none, step: Int? = none, on.type: Text, ...input) {
   <label>
     <span>
       if step is some(number) { <b>"{number}. "</b> }
-      {field.label}
+      {label}
     </span>
     <input
       inputmode="numeric"
       autocomplete="off"
       enterkeyhint="next"
-      data-field={field}
-      aria-label={row.map(whose => "{field.label} for {whose}")}
-      value={typed.text(field)}
+      aria-label={wording.label_in_row(label, row)}
+      value={text}
       on.input={on.type(value)}
+      ...
     />
   </label>
 }

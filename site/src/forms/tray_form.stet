@@ -11,15 +11,12 @@ import ../rules/entries { Entries, Setting, Tare }
 import ../rules/hatchery { Batch, Label }
 import ../rules/moisture { Grams }
 import ../state
+import ../wording
 import ./check_preview { Doubts }
 import ./opened { FormDialog }
 
 pub view SetTrayButton() {
-  if not state.log.incubators.is_empty() {
-    <button class="primary" on.click={opened.open(:tray(none))}>
-      <Icon name={icons.plus}/>"Set a tray"
-    </button>
-  }
+  <button on.click={opened.open(:tray(none))}><Icon name={icons.plus}/>"Set a tray"</button>
 }
 
 // Asks first if the new setting would leave one of the tray's weighings short of eggs.
@@ -105,10 +102,10 @@ pub view TrayForm(saved: Batch?) {
       <label>
         "Tray name" <input value={edit @name} required maxlength={hatchery.longest_tray_name}/>
       </label>
-      <FlockField flock={edit @flock}/>
+      <FlockField flock={@flock} on.type={@flock = value}/>
     </div>
     <div class="fields">
-      <IncubatorField chosen={edit @incubator}/>
+      <IncubatorField chosen={@incubator} on.pick={@incubator = value}/>
       <label>"Date set" <input type="date" value={edit @date} required/></label>
     </div>
     <div class="fields">
@@ -131,17 +128,18 @@ pub view TrayForm(saved: Batch?) {
   </FormDialog>
 }
 
-view FlockField(edit flock: Text) {
+pub view FlockField(flock: Str, row: Str? = none, on.type: Text) {
   <label>
-    "Parent flock"
+    <span>"Parent flock"</span>
     <div>
       <combobox.Combobox
-        text={@flock}
-        options={state.log.flock_names().filter(name => text_search.contains(name, @flock))}
+        aria-label={wording.label_in_row("Parent flock", row)}
+        text={flock}
+        options={state.log.flock_names().filter(name => text_search.contains(name, flock))}
         required
         maxlength={hatchery.longest_name}
-        on.input={@flock = value}
-        on.pick={@flock = value}
+        on.input={on.type(value)}
+        on.pick={on.type(value)}
       >
         view row(name) { {name} }
       </combobox.Combobox>
@@ -149,14 +147,14 @@ view FlockField(edit flock: Text) {
   </label>
 }
 
-view IncubatorField(edit chosen: Int?) {
+pub view IncubatorField(chosen: Int?, on.pick: Int) {
   <label>
     "Incubator"
-    <select value={edit @chosen}>
+    <select value={chosen} on.change={on.pick(value else return)}>
       for incubator in state.log.incubators {
         <option value="{incubator.id}">{incubator.name}</option>
       }
-      if @chosen is some(id) and state.log.incubator(id) is none {
+      if chosen is some(id) and state.log.incubator(id) is none {
         <option value="{id}">"One that was deleted"</option>
       }
     </select>

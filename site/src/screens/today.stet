@@ -2,7 +2,7 @@
 import icons { Icon }
 import locale
 import ../forms/opened
-import ../forms/tray_form { SetTrayButton }
+import ../forms/setting_sheet { SetButtons }
 import ../layout { Layout }
 import ../parts/batch_list { BatchList }
 import ../parts/incubator_card { IncubatorCard }
@@ -25,7 +25,7 @@ view Today() at "/" in Layout {
         "{wording.egg_count(@eggs)} in {@going.size.with_noun("tray", "trays")}"
       </p>
     </hgroup>
-    <SetTrayButton/>
+    <SetButtons/>
   </header>
   <DueToday/>
   if state.log.incubators.is_empty() { <FirstStep/> } else { <Incubators/> }

@@ -3,7 +3,7 @@ import fields
 import locale
 import time { Date }
 import extra/data_table { DataTable, column }
-import ../forms/tray_form { SetTrayButton }
+import ../forms/setting_sheet { SetButtons }
 import ../layout { Layout }
 import ../rules/advice
 import ../rules/hatchery { Batch, Hatchery }
@@ -61,7 +61,7 @@ view Trays() at "/trays" in Layout {
   live table = data_table.table(@rows, row => "{row.id}", @columns, default_sort: "-set_on")
 
   <title>"Trays · Duck Egg Log"</title>
-  <header><h1>"Trays"</h1><SetTrayButton/></header>
+  <header><h1>"Trays"</h1><SetButtons/></header>
   <div class="card">
     <DataTable table={@table} label="Trays" empty="No trays have been set yet.">
       view cell(row, field) {
