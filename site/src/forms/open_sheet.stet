@@ -1,30 +1,47 @@
-// The sheet that's open, and why it wasn't saved.
-import widgets/dialog
+// The sheet that's open, which is kept apart from the log, and why it wasn't saved.
+import json { Json }
+import storage
 import ../rules/sheets { Sheet }
 import ../rules/steps { Objection, Unsaved }
 import ../state
 import ./check_preview
 import ./opened
 
-pub var current: Sheet? = none
-var has_typed = false
+data Kept { sheet: Sheet? = none, has_typed: Bool = false }
+
+Kept is Json
+
+// A round can take an hour, so each key is kept where it outlasts a reload or a crash. Every tab
+// shows the one sheet, so it can't be saved twice.
+live slot = storage.slot(
+  "sheet",
+  Kept {},
+  area: :unsent,
+  shows_notice: false,
+  on.outside_change: @unsaved = none,
+)
+
+pub live current = @slot.value.sheet
+pub live is_at_risk = @slot.has_failed and @slot.value.has_typed
 
 pub var unsaved: Unsaved? = none
 
 pub fn open(sheet: Sheet) {
   state.withdraw_undo()
-  @unsaved = none
-  @current = sheet
-  @has_typed = false
+  @slot.set(Kept { sheet })
 }
 
-fn close() { @current = none }
+fn close() {
+  @unsaved = none
+  @slot.set(Kept {})
+}
 
 // `row` is none for a change to the whole sheet. The other rows keep their objections, so that
 // those can be mended one after another.
 pub fn change(row: Size?, make_change: pure fn(edit Sheet)) {
-  if edit @current is some(sheet) { make_change(edit sheet) }
-  @has_typed = true
+  var sheet = copy (@current else return)
+  make_change(edit sheet)
+  @slot.set(Kept { sheet, has_typed: true })
 
   left = if row is some(mended) and @unsaved is some(:at_fault(faults)) {
     faults.filter(fault => fault.row != mended)
@@ -55,5 +72,5 @@ pub fn save(notice: Str) {
 pub action leave() {
   skip if running
 
-  if not @has_typed or await opened.confirm_discarding() { close() }
+  if not @slot.value.has_typed or await opened.confirm_discarding() { close() }
 }

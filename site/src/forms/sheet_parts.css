@@ -9,6 +9,7 @@
 .sheet-row :global(.fields) { gap: 0.4rem; }
 .sheet-row :global(.fields label > span) { font-size: 0.8rem; }
 .objection { margin: 0; font-weight: 600; }
+.at-risk { flex-basis: 100%; }
 b { color: var(--primary-text); }
 
 /* A field that gets the focus, and the loss below it, are scrolled clear of the footer. */

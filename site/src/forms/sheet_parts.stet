@@ -1,4 +1,5 @@
 // What every sheet is drawn with.
+import router
 import time { Date }
 import widgets/dialog
 import ../explain
@@ -24,7 +25,25 @@ fn go_to_next_field(chained: Field?) {
 
 // The form is never submitted, so the browser doesn't stop at the first field that it dislikes.
 pub view SheetDialog(title: Str, notice: Str, chained: Field? = none, children: view()) {
+  var address = router.url
   live problem = open_sheet.unsaved.map(why => explain.unsaved(why, open_sheet.current?.tray_names() else []))
+
+  // The sheet outlasts a move to another screen, so the question can come after Back. Asking before
+  // would have the browser ask at a reload too, which drops nothing.
+  task ask_after_moving {
+    restart on router.url
+
+    if @address == router.url { return }
+    @address = router.url
+    _ = await Window.next_frame()  // Any sooner, and that same Back could decline the question.
+    open_sheet.leave()
+  }
+
+  task guard_unkept_typing {
+    run while open_sheet.is_at_risk
+
+    await router.ask_before_leaving("Leave this sheet?")
+  }
 
   <dialog.AlertDialog aria-label={title} on.close={open_sheet.leave()}>
     <form>
@@ -40,6 +59,9 @@ pub view SheetDialog(title: Str, notice: Str, chained: Field? = none, children: 
         children()
       </div>
       <Footer problem={@problem}>
+        if open_sheet.is_at_risk {
+          <small class="danger at-risk" role="alert">"This browser couldn't keep a copy of the sheet, so don't reload."</small>
+        }
         <button type="button" on.click={open_sheet.leave()}>"Cancel"</button>
         <button type="button" class="primary" on.click={open_sheet.save(notice)}>"Save"</button>
       </Footer>
@@ -77,6 +99,12 @@ pub view NumberField(label: Str, text: Str, row: Str? = none, step: Int? = none,
 // The field has a var of its own, so that a date that's half changed isn't wiped.
 pub view DateField(label: Str, date: Date?, on.pick: Date?) {
   var shown: Date? = date
+
+  task follow_other_tabs {
+    restart on date
+
+    @shown = date
+  }
 
   <label>{label} <input type="date" value={edit @shown} on.input={on.pick(@shown)}/></label>
 }
