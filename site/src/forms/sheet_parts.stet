@@ -26,7 +26,8 @@ fn go_to_next_field(chained: Field?) {
 // The form is never submitted, so the browser doesn't stop at the first field that it dislikes.
 pub view SheetDialog(title: Str, notice: Str, chained: Field? = none, children: view()) {
   var address = router.url
-  live problem = open_sheet.unsaved.map(why => explain.unsaved(why, open_sheet.current?.tray_names() else []))
+  live problem =
+    open_sheet.unsaved.map(why => explain.unsaved(why, open_sheet.current?.tray_names() else []))
 
   // The sheet outlasts a move to another screen, so the question can come after Back. Asking before
   // would have the browser ask at a reload too, which drops nothing.
@@ -60,7 +61,9 @@ pub view SheetDialog(title: Str, notice: Str, chained: Field? = none, children: 
       </div>
       <Footer problem={@problem}>
         if open_sheet.is_at_risk {
-          <small class="danger at-risk" role="alert">"This browser couldn't keep a copy of the sheet, so don't reload."</small>
+          <small class="danger at-risk" role="alert">
+            "This browser couldn't keep a copy of the sheet, so don't reload."
+          </small>
         }
         <button type="button" on.click={open_sheet.leave()}>"Cancel"</button>
         <button type="button" class="primary" on.click={open_sheet.save(notice)}>"Save"</button>
@@ -74,11 +77,20 @@ pub view SheetRow(position: Size, children: view()) {
 
   <div id="row-{position}" class="sheet-row">
     children()
-    if @objection is some(objection) { <p class="objection danger">{explain.objection(objection)}</p> }
+    if @objection is some(objection) {
+      <p class="objection danger">{explain.objection(objection)}</p>
+    }
   </div>
 }
 
-pub view NumberField(label: Str, text: Str, row: Str? = none, step: Int? = none, on.type: Text, ...input) {
+pub view NumberField(
+  label: Str,
+  text: Str,
+  row: Str? = none,
+  step: Int? = none,
+  on.type: Text,
+  ...input,
+) {
   <label>
     <span>
       if step is some(number) { <b>"{number}. "</b> }

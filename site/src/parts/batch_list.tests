@@ -1,9 +1,11 @@
-import test_tabs { css }
+import test_tabs { css, open_tab }
 import ../rules/eggs { Removed }
 import ../rules/entries { Check, Entries, Setting }
 import ../rules/examples { add, three_incubators }
 import ../rules/tray { Tray }
-import ../visits { aged, batch_aged, batch_lines, batch_of, days_ago, open_with, submit, weighed }
+import ../visits {
+  aged, batch_aged, batch_lines, batch_of, choose_backup, days_ago, open_with, submit, weighed,
+}
 
 with test_tabs
 
@@ -63,5 +65,28 @@ test "a tray that was last weighed earlier is left out of the loss, but not the 
     "Conflict: these trays need opposite changes",
     "Tray A1 has lost too much moisture, and needs more humidity.",
     "Tray A10 has lost too little moisture, and needs less humidity.",
+  ]
+}
+
+const before_batches: Str = embed "golden/before_batches.json"
+
+test "48 trays that were saved before there were batches make four lines and five jobs" {
+  tab = open_tab("/settings")
+  if each(true, false) {
+    tab.store(:unsent, "hatchery", before_batches)
+  } else {
+    choose_backup(tab, before_batches)
+    tab.click("Restore")
+  }
+
+  tab.click("Today")
+  expect batch_lines(tab)
+    == [25, 21, 14, 7].map(age => "12 trays Day {age} · 1,200 eggs Not weighed yet")
+  expect tab.texts(css(".job")) == [
+    "Candle 12 trays Left · Set Feb 4 · 18 days late",
+    "Candle 12 trays Left · Set Feb 8 · 14 days late",
+    "Candle 12 trays Left · Set Feb 15 · 7 days late",
+    "Candle 12 trays Left · Set Feb 22",
+    "Transfer 12 trays Left · Set Feb 4",
   ]
 }
