@@ -54,7 +54,9 @@ pub view SettingSheet(sheet: NewTrays) {
     if sheet.doubt(state.plan, state.today) is some(doubt) {
       <Doubts found={[doubt]} is_confirmed={sheet.is_vouched} on.confirm={vouch(value)}/>
     }
-    <FlockField flock={sheet.common.text(:flock)} on.type={type_in(:flock, value)}/>
+    <div class="fields">
+      <FlockField flock={sheet.common.text(:flock)} on.type={type_in(:flock, value)}/>
+    </div>
     <div class="fields">
       <NumberField
         label="Eggs per tray"

@@ -50,7 +50,7 @@ pub view SheetDialog(title: Str, notice: Str, chained: Field? = none, children: 
     <form>
       <h2>{title}</h2>
       <div
-        class="stack sheet-fields"
+        class="sheet-fields"
         on.keydown={
           if event.key != "Enter" { return }
           event.prevent_default()
