@@ -58,11 +58,11 @@ pub fn mistake(reason: Mistake) -> Text {
 }
 
 table wanted_in(field: Field) -> Str {
-  :weight or :before or :after => "whole grams, from 1 to 100,000"
-  :tare => "whole grams, from 0 to 100,000"
-  :eggs => "a whole number from 1 to 1,000"
+  :weight or :before or :after                  => "whole grams, from 1 to 100,000"
+  :tare                                         => "whole grams, from 0 to 100,000"
+  :eggs                                         => "a whole number from 1 to 1,000"
   :infertile or :dead or :cracked or :ducklings => "a whole number from 0 to 1,000"
-  :name or :flock => "a name"
+  :name or :flock                               => "a name"
 }
 
 pub fn objection(reason: Objection) -> Text {
@@ -82,7 +82,12 @@ pub fn unsaved(reason: Unsaved, names: [Text]) -> Text {
     :no_count => "Enter a number of trays from {new_trays.fewest} to {new_trays.most}."
     :blank => "Every row would be skipped, so there's nothing to save."
     :at_fault(faults) => {
-      trays = faults.map(fault => if names[fault.row].is_blank() { "row {fault.row + 1}" } else { names[fault.row] })
+      trays = faults.map(fault => if names[fault.row].is_blank() {
+        "row {fault.row + 1}"
+      } else {
+        names[fault.row]
+      })
+
       "Nothing was saved. Look at {locale.list(trays)}."
     }
   }

@@ -87,9 +87,16 @@ const vouching = "I've checked, and these numbers are right"
 // In a sheet, each `row` may have its own doubts.
 pub view Doubts(found: [Doubt], row: Str? = none, is_confirmed: Bool, on.confirm: Bool) {
   if not found.is_empty() {
-    <p id={if row is none { "doubts" }} class="alert warning">{found.map(question).join(" ")}</p>
+    <p id={if row is none { "doubts" }} class="alert warning">
+      {found.map(question).join(" ")}
+    </p>
     <label>
-      <input type="checkbox" aria-label={row.map(name => "{vouching}: {name}")} checked={is_confirmed} on.change={on.confirm(checked)}/>
+      <input
+        type="checkbox"
+        aria-label={row.map(name => "{vouching}: {name}")}
+        checked={is_confirmed}
+        on.change={on.confirm(checked)}
+      />
       {vouching}
     </label>
   }

@@ -29,10 +29,10 @@ pub fn Form.is_fresh(self, log: Hatchery) -> Bool {
     :check(seen, :weighing | :candling) => log.find_again(seen.identity()) is not none
     :check(seen, :correction(i)) => log.find_again(seen.identity()) is some(now)
       and now.tray.entries.checks.get(i) == seen.tray.entries.checks[i]
-    :transfer(seen) =>
-      log.find_again(seen.identity()) is some(now) and now.tray.entries.transfer == seen.tray.entries.transfer
-    :hatch(seen) =>
-      log.find_again(seen.identity()) is some(now) and now.tray.entries.hatch == seen.tray.entries.hatch
+    :transfer(seen) => log.find_again(seen.identity()) is some(now)
+      and now.tray.entries.transfer == seen.tray.entries.transfer
+    :hatch(seen) => log.find_again(seen.identity()) is some(now)
+      and now.tray.entries.hatch == seen.tray.entries.hatch
     :program(seen) => log.program == seen
   }
 }
