@@ -24,12 +24,67 @@ pub fn kinship_of(batch: Batch) -> Kinship {
 // A2 comes before A10.
 pub fn name_order(batch: Batch) -> Text { text_order.sort_key(batch.label.name) }
 
+fn in_name_order(trays: [Batch]) -> List<Batch> {
+  claim is_permutation(result, trays)
+
+  trays.sorted_by(name_order)
+}
+
+spec fn is_at(batch: Batch, place: Place) -> Bool {
+  match place {
+    :incubator(id) => batch.tray.stage() == :incubating and batch.label.incubator == id
+    :hatcher => batch.tray.stage() == :in_hatcher
+  }
+}
+
 // These are oldest first.
 pub fn in_place(log: Hatchery, place: Place) -> List<Cohort> {
-  log.unfinished()
-    .filter(batch => kinship_of(batch).place == place)
-    .group_by(kinship_of)
-    .map((kinship, trays) => Cohort { kinship, trays: trays.sorted_by(name_order) })
+  // Every tray that's there is shown, with just the others that are there and share its date.
+  claim every batch in log.batches {
+    if is_at(batch, place) {
+      any cohort in result { cohort.trays.has(batch) }
+    }
+  }
+
+  claim every cohort in result {
+    every batch in cohort.trays {
+      log.batches.has(batch)
+        and is_at(batch, place)
+        and batch.tray.entries.setting.date == cohort.kinship.set_on
+    }
+  }
+
+  claim every later, cohort in result {
+    every earlier in 0..later { result[earlier].kinship.set_on != cohort.kinship.set_on }
+  }
+
+  inside = log.unfinished().filter(batch => kinship_of(batch).place == place)
+  prove every batch in log.batches {
+    if is_at(batch, place) { inside.has(batch) }
+  }
+
+  prove every batch in inside {
+    log.batches.has(batch) and is_at(batch, place) and kinship_of(batch).place == place
+  }
+
+  gather(inside)
+}
+
+fn gather(all: [Batch]) -> List<Cohort> {
+  claim every batch in all {
+    any cohort in result { cohort.trays.has(batch) }
+  }
+
+  claim every cohort in result {
+    cohort.trays.size > 0
+      and every batch in cohort.trays { all.has(batch) and kinship_of(batch) == cohort.kinship }
+  }
+
+  claim every later in 0..result.size {
+    every earlier in 0..later { result[earlier].kinship != result[later].kinship }
+  }
+
+  all.group_by(kinship_of).map((kinship, trays) => Cohort { kinship, trays: in_name_order(trays) })
 }
 
 // A cohort's loss beside its target, and how many of its trays that covers.
@@ -37,6 +92,19 @@ pub data Average { comparison: Comparison, trays: Int }
 
 // This goes by just the trays that were weighed on the latest day that any was, after day 0.
 pub fn Cohort.average(self, plan: Program) -> Average? {
+  claim (result is none) == every batch in @trays { batch.tray.latest().day() <= 0 }
+  claim if result is some(found) {
+    every batch in @trays { batch.tray.latest().day() <= found.comparison.day }
+  }
+
+  claim if result is some(found) {
+    covered = @trays.filter(batch => batch.tray.latest().day() == found.comparison.day)
+    found.trays == covered.size
+      and covered.size > 0
+      and found.comparison.loss == mean_loss(covered)
+      and found.comparison.target == plan.target_on(found.comparison.day)
+  }
+
   day = try @trays.map(batch => batch.tray.latest().day()).max()
   if day <= 0 { return none }
 
@@ -50,6 +118,12 @@ pub fn Cohort.average(self, plan: Program) -> Average? {
 
 // The shown losses are weighted by the eggs that were set, and a half goes up.
 fn mean_loss(trays: [Batch]) -> Percent {
+  require trays.size > 0
+
+  spec set = trays.sum(batch => batch.tray.tally.set)
+  spec exact = trays.sum(batch => batch.tray.tally.set * batch.tray.latest().loss().units)
+  claim -set < 2 * (result.units * set - exact) <= set
+
   eggs = trays.sum(batch => batch.tray.tally.set)
   total = trays.sum(batch => batch.tray.tally.set * batch.tray.latest().loss().units)
   Percent.units((2 * total + eggs).floor_div(2 * eggs))

@@ -157,6 +157,9 @@ pub fn Hatchery.batches_in(self, incubator: Int) -> List<Batch> {
 
 // The trays that still have eggs, oldest first.
 pub fn Hatchery.unfinished(self) -> List<Batch> {
+  claim every batch in @batches { batch.tray.tally.remaining == 0 or result.has(batch) }
+  claim every batch in result { batch.tray.tally.remaining > 0 and @batches.has(batch) }
+
   @batches
     .filter(batch => batch.tray.stage() != :finished)
     .sorted_by(batch => batch.tray.entries.setting.date)

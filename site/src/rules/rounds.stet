@@ -101,6 +101,15 @@ fn would_overwrite(entry: Entry, tray: Tray) -> Bool {
 }
 
 fn Row.intent(self, work: Work, date: Date, log: Hatchery, today: Date) -> Intent {
+  // A row is only saved as it reads, to its own tray, and not over a doubt that has no tick.
+  claim if result is :ready(step) {
+    step is :record(id, entry)
+      and id == @tray.id
+      and @entry(work, date) == entry
+      and log.find_again(@tray) is some(found)
+      and (@is_vouched or doubts_about(log.program, found.tray, entry, today).is_empty())
+  }
+
   typed = @entry(work, date) catch slip { return :faulty(:slipped(slip)) }
   entry = typed else return :skipped
   batch = log.find_again(@tray) else return :faulty(:refused(:gone))

@@ -107,10 +107,51 @@ pub fn Listing.days_late(self) -> Int {
 
 // The most overdue comes first.
 pub fn listings(log: Hatchery, today: Date) -> List<Listing> {
-  jobs(log, today).group_by(job => occasion_of(job, today)).map((occasion, due) => Listing {
-    occasion,
-    jobs: due.sorted_by(job => cohorts.name_order(job.batch)),
-  })
+  // Every tray's job is in exactly one listing.
+  claim every batch in log.batches {
+    if jobs_for(log.program, batch, today) returns due {
+      every job in due { is_listed_once(job, result) }
+    }
+  }
+
+  gather(jobs(log, today), today)
+}
+
+spec fn is_listed_once(job: Job, listed: [Listing]) -> Bool {
+  opaque
+  (any listing in listed { listing.jobs.has(job) }) and every later in 0..listed.size {
+    every earlier in 0..later {
+      not (listed[earlier].jobs.has(job) and listed[later].jobs.has(job))
+    }
+  }
+}
+
+fn gather(all: [Job], today: Date) -> List<Listing> {
+  // No occasion is listed twice, and each has all of its jobs and no others.
+  claim every later in 0..result.size {
+    every earlier in 0..later { result[earlier].occasion != result[later].occasion }
+  }
+
+  claim every listing in result {
+    listing.jobs.size > 0
+      and every job in listing.jobs { all.has(job) and occasion_of(job, today) == listing.occasion }
+  }
+
+  claim every job in all {
+    any listing in result { listing.jobs.has(job) }
+  }
+
+  claim every job in all { is_listed_once(job, result) }
+
+  all
+    .group_by(job => occasion_of(job, today))
+    .map((occasion, due) => Listing { occasion, jobs: in_name_order(due) })
+}
+
+fn in_name_order(due: [Job]) -> List<Job> {
+  claim is_permutation(result, due)
+
+  due.sorted_by(job => cohorts.name_order(job.batch))
 }
 
 fn occasion_of(job: Job, today: Date) -> Occasion {

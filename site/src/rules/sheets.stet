@@ -14,6 +14,8 @@ pub fn Sheet.tray_names(self) -> List<Text> {
 }
 
 pub fn Sheet.save_in(self, edit log: Hatchery, today: Date) {
+  claim if fails { identical(log, old log) }
+
   match self {
     :round(round) => round.save_in(edit log, today)
     :setting(trays) => trays.save_in(edit log, today)

@@ -49,12 +49,47 @@ fn enter(edit log: Hatchery, row: Intent, today: Date) -> Objection? {
   none
 }
 
+// The log after one row has been saved by itself, or none if it's refused.
+fn after_one(log: Hatchery, row: Intent, today: Date) -> Hatchery? {
+  var later = copy log
+  match row {
+    :skipped => {}
+    :faulty(_) => return none
+    :ready(step) => take_step(edit later, step, today) catch _ { return none }
+  }
+
+  later
+}
+
+spec fn one_by_one(log: Hatchery, rows: [Intent], today: Date) -> Hatchery? {
+  last = rows.last() else return log
+  after_one(try one_by_one(log, rows[..rows.size - 1], today), last, today)
+}
+
 // The rows are tried on a copy, to the end, so that every fault is found.
 pub fn enter_all(edit log: Hatchery, rows: [Intent], today: Date) {
+  claim if fails { identical(log, old log) }
+  claim if succeeds { identical(one_by_one(old log, rows, today), some(log)) }
+
+  // It's only refused if there's nothing to enter, or a row would be refused by itself.
+  claim if fails {
+    one_by_one(old log, rows, today) is none or every row in rows { row is :skipped }
+  }
+
+  // A row that's at fault is never passed over, and a save always has something in it.
+  claim if succeeds {
+    every row in rows { row is not :faulty(_) } and any row in rows { row is :ready(_) }
+  }
+
   if rows.all(row => row is :skipped) { fail Unsaved.blank }
 
   var tried = copy log, faults = List<Fault>()
   for position, row in rows {
+    invariant identical(
+      one_by_one(log, rows[..position], today),
+      if faults.is_empty() { some(tried) } else { none },
+    )
+
     if enter(edit tried, row, today) is some(objection) {
       faults.push(Fault { row: position, objection })
     }
