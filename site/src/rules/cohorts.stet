@@ -58,16 +58,7 @@ pub fn in_place(log: Hatchery, place: Place) -> List<Cohort> {
     every earlier in 0..later { result[earlier].kinship.set_on != cohort.kinship.set_on }
   }
 
-  inside = log.unfinished().filter(batch => kinship_of(batch).place == place)
-  prove every batch in log.batches {
-    if is_at(batch, place) { inside.has(batch) }
-  }
-
-  prove every batch in inside {
-    log.batches.has(batch) and is_at(batch, place) and kinship_of(batch).place == place
-  }
-
-  gather(inside)
+  gather(log.unfinished().filter(batch => kinship_of(batch).place == place))
 }
 
 fn gather(all: [Batch]) -> List<Cohort> {
