@@ -110,6 +110,7 @@ view RowField(field: Field, step: Int? = none, position: Size, row: Row) {
     label={field.label}
     text={row.typed.text(field)}
     data-field={field}
+    autofocus={position == 0 and field is :before | :ducklings}
     row={row.tray.name}
     step={step}
     on.type={type_in(position, field, value)}

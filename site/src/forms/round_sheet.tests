@@ -110,3 +110,8 @@ test "on a phone, the weight that Enter goes to and its new loss are both in sig
     expect loss.y + loss.height <= tab.bounding_box(css("form footer")).y
   }
 }
+
+test "a round opens ready for its first tray's number, so that isn't typed into the date" {
+  (verb, label) = each(("Candle", "Tray weight (g) for A1"), ("Hatch", "Ducklings for A1"))
+  expect open_round(batch_aged(7), verb, []).is_focused(label)
+}
