@@ -16,6 +16,7 @@ small { display: block; color: var(--muted-foreground); }
 .batch-line { flex: 1; grid-template-columns: minmax(0, 1fr) auto 8.5rem; }
 .standings { display: flex; flex-wrap: wrap; justify-content: end; gap: 0.25rem; }
 .tray-row > :global(.badge), .standings { grid-column: -2; justify-self: end; }
+.tray-row > :global(.drying) { grid-column: 1 / -1; }
 .loss { text-align: end; font-variant-numeric: tabular-nums; }
 
 @media (max-width: 34rem) {

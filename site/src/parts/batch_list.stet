@@ -7,6 +7,7 @@ import ../rules/program { Comparison }
 import ../rules/schedule { Work }
 import ../state
 import ../wording { egg_count, tray_count }
+import ./drying_line { DryingLine }
 import ./standing_badge { StandingBadge }
 
 // `on.point` has the id of the tray that the pointer or the focus is on.
@@ -88,6 +89,7 @@ view TrayRow(batch: Batch, on.point: Int?) {
     </div>
     if @latest is some(latest) { <Loss found={latest}/> }
     <StandingBadge standing={@latest?.standing}/>
+    <DryingLine plan={state.plan} tray={batch.tray}/>
   </li>
 }
 

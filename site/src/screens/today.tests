@@ -18,9 +18,9 @@ test "each incubator gets its own advice" {
   expect tab.texts(css(".advice h4"))
     == ["Raise the humidity to 58%", "Lower the humidity to 52%", "Empty"]
   expect tab.texts(css(".tray-row")) == [
-    "A1 Pekin Day 11 · 100 eggs 6.2% lost Day 10 target 5.0% Losing too much",
+    "A1 Pekin Day 11 · 100 eggs 6.2% lost Day 10 target 5.0% Losing too much Since day 0: 434 g of water lost, 0.62% a day against 0.50%",
     "A2 Pekin Day 1 · 100 eggs Not weighed yet",
-    "B1 Pekin Day 21 · 100 eggs 8.8% lost Day 20 target 10.0% Losing too little",
+    "B1 Pekin Day 21 · 100 eggs 8.8% lost Day 20 target 10.0% Losing too little Since day 0: 616 g of water lost, 0.44% a day against 0.50%",
     "Gone Pekin Day 26 · 100 eggs Not weighed yet",  // This one is under Hatcher.
   ]
 }

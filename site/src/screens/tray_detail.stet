@@ -5,6 +5,7 @@ import ../charts/egg_tray { EggTray }
 import ../charts/loss_chart { LossChart }
 import ../forms/opened
 import ../layout { Layout, NotFound }
+import ../parts/drying_line { DryingLine }
 import ../parts/history { History }
 import ../parts/milestones { Milestones }
 import ../parts/standing_badge { StandingBadge }
@@ -84,6 +85,7 @@ view Moisture(tray: Tray) {
         " each"
       }
     </p>
+    <DryingLine plan={state.plan} tray={tray}/>
     <LossChart plan={state.plan} tray={tray}/>
   </article>
 }

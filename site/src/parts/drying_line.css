@@ -1,0 +1,1 @@
+.drying { margin: 0; color: var(--muted-foreground); font-size: 0.875rem; }
