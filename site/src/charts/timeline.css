@@ -2,16 +2,21 @@
 .timeline { display: grid; overflow-x: auto; }
 .lane { display: flex; min-width: min-content; }
 
-.tray {
+.lane-label {
   position: sticky;
   left: 0;
   z-index: 1;
   flex: none;
   align-content: center;
   width: 10rem;
+  padding-block: 0.3rem;
+  padding-inline-end: 0.4rem;
   background: var(--card);
-  text-decoration: none;
+  line-height: 1.25;
 }
+
+.lane-label a { display: block; text-decoration: none; }
+.lane-label small { display: block; color: var(--muted-foreground); }
 
 .day {
   display: flex;
@@ -30,5 +35,5 @@
 .weekend { background-color: var(--paper); }
 
 @media (max-width: 48rem) {
-  .tray { width: 4rem; }
+  .lane-label { width: 6rem; }
 }

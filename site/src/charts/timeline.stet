@@ -1,17 +1,19 @@
-// The days ahead, with a lane for each tray that runs to its hatch.
+// The days ahead, with a lane for each batch that runs to its hatch.
 import locale
 import time { Date }
 import ../parts/milestones { WorkMark }
-import ../rules/hatchery { Batch }
-import ../rules/program { Program }
+import ../rules/cohorts { Cohort }
+import ../rules/hatchery { Hatchery }
+import ../rules/lanes { Lane }
 import ../rules/schedule { Work, days_after }
+import ../wording
 
-pub view Timeline(plan: Program, batches: [Batch], today: Date) {
-  live dates = today.through(days_after(today, plan.hatch_day))
+pub view Timeline(log: Hatchery, today: Date) {
+  live dates = today.through(days_after(today, log.program.hatch_day))
 
   <div class="timeline" role="group" aria-label="Timeline of the days ahead" tabindex="0">
     <div class="lane" aria-hidden="true">
-      <span class="tray"></span>
+      <span class="lane-label"></span>
       for date in @dates key date {
         <span class="day date" class.weekend={date.weekday() > 5}>
           <b>
@@ -21,8 +23,11 @@ pub view Timeline(plan: Program, batches: [Batch], today: Date) {
         </span>
       }
     </div>
-    for batch in batches {
-      <Lane plan={plan} batch={batch} dates={@dates} today={today}/>
+    for lane in lanes.of(log, today) key lane.cohort.kinship {
+      <div class="lane">
+        <LaneLabel cohort={lane.cohort} place={wording.whereabouts(log, lane.cohort.trays[0])}/>
+        <Days lane={lane} dates={@dates}/>
+      </div>
     }
   </div>
   <ul class="legend">
@@ -30,26 +35,31 @@ pub view Timeline(plan: Program, batches: [Batch], today: Date) {
   </ul>
 }
 
-// A job that's late is drawn on today.
-view Lane(plan: Program, batch: Batch, dates: [Date], today: Date) {
-  live jobs = schedule.jobs_for(plan, batch, today)
-  live end = max(@jobs.last()?.date else today, today)
-
-  <div class="lane">
-    <a class="tray" href="/trays/{batch.id}">
-      <b>{batch.label.name}</b><span class="wide-only">" {batch.label.flock}"</span>
-    </a>
-    for date in dates key date {
-      <span
-        class="day"
-        class.weekend={date.weekday() > 5}
-        class.going={date <= @end}
-        data-date="{date}"
-      >
-        for job in @jobs if max(job.date, today) == date key job.work {
-          <WorkMark work={job.work}/>
-        }
-      </span>
+view LaneLabel(cohort: Cohort, place: Str) {
+  <div class="lane-label">
+    if cohort.trays is [only] {
+      <a href="/trays/{only.id}">
+        <b>{only.label.name}</b><span class="wide-only">" {only.label.flock}"</span>
+      </a>
+    } else {
+      <b>{wording.tray_count(cohort.trays.size)}</b>
     }
+    <small>{place}</small>
+    <small>"Set {wording.short_date(cohort.kinship.set_on)}"</small>
   </div>
+}
+
+view Days(lane: Lane, dates: [Date]) {
+  for date in dates key date {
+    <span
+      class="day"
+      class.weekend={date.weekday() > 5}
+      class.going={lane.marks.any(mark => mark.date >= date)}
+      data-date="{date}"
+    >
+      for mark in lane.marks if mark.date == date key mark.work {
+        <WorkMark work={mark.work}/>
+      }
+    </span>
+  }
 }

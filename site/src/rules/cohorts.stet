@@ -61,6 +61,19 @@ pub fn in_place(log: Hatchery, place: Place) -> List<Cohort> {
   gather(log.unfinished().filter(batch => kinship_of(batch).place == place))
 }
 
+// These are oldest first, and on one date in Today's order of places.
+pub fn everywhere(log: Hatchery) -> List<Cohort> {
+  gather(log.unfinished()).sorted_by(cohort => order_of(cohort.kinship))
+}
+
+// Today has the incubators in the order of their ids, and then the hatcher.
+fn order_of(kinship: Kinship) -> (Date, Int, Int) {
+  match kinship.place {
+    :incubator(id) => (kinship.set_on, 0, id)
+    :hatcher => (kinship.set_on, 1, 0)
+  }
+}
+
 fn gather(all: [Batch]) -> List<Cohort> {
   claim every batch in all {
     any cohort in result { cohort.trays.has(batch) }

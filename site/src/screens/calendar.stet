@@ -25,7 +25,7 @@ view Calendar() at "/calendar" in Layout {
     <p class="card empty">"Set a tray, and its days will be listed here."</p>
   } else {
     <div class="card stack screen-only">
-      <Timeline plan={state.plan} batches={state.log.unfinished()} today={state.today}/>
+      <Timeline log={state.log} today={state.today}/>
     </div>
     <div>
       for date, due in @days key date {
