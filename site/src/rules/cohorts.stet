@@ -63,6 +63,28 @@ pub fn in_place(log: Hatchery, place: Place) -> List<Cohort> {
 
 // These are oldest first, and on one date in Today's order of places.
 pub fn everywhere(log: Hatchery) -> List<Cohort> {
+  claim every batch in log.batches {
+    if batch.tray.stage() != :finished {
+      any cohort in result {
+        cohort.kinship == kinship_of(batch) and cohort.trays.has(batch)
+      }
+    }
+  }
+
+  claim every cohort in result {
+    cohort.trays.size > 0 and every batch in cohort.trays {
+      log.batches.has(batch)
+        and batch.tray.stage() != :finished
+        and kinship_of(batch) == cohort.kinship
+    }
+  }
+
+  claim every later in 0..result.size {
+    every earlier in 0..later { result[earlier].kinship != result[later].kinship }
+  }
+
+  claim every i in 1..result.size { result[i - 1].kinship.set_on <= result[i].kinship.set_on }
+
   gather(log.unfinished()).sorted_by(cohort => order_of(cohort.kinship))
 }
 

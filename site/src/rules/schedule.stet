@@ -58,6 +58,10 @@ pub table is_offered(stage: Stage, work: Work) -> Bool {
 
 // What's still to do for one tray, soonest first. A job stays until it's done, however late.
 pub fn jobs_for(plan: Program, batch: Batch, today: Date) -> List<Job> {
+  claim every job in result {
+    identical(job.batch, batch) and batch.tray.stage() != :finished
+  }
+
   tray = batch.tray
   var open = milestones(plan, tray)
   open.retain(due => not due.is_done and is_still_needed(tray.stage(), due.work))
@@ -89,9 +93,23 @@ fn next_weighing(plan: Program, tray: Tray, open: [Milestone], today: Date) -> I
 }
 
 pub fn jobs(log: Hatchery, today: Date) -> List<Job> {
+  claim every batch in log.batches {
+    if jobs_for(log.program, batch, today) returns due {
+      every job in due { result.has(job) }
+    }
+  }
+
+  claim every job in result { is_in_log(log, cohorts.kinship_of(job.batch)) }
+
   log.batches
     .flat_map(batch => jobs_for(log.program, batch, today))
     .sorted_by(job => (job.date, Int(job.work)))
+}
+
+spec fn is_in_log(log: Hatchery, kinship: Kinship) -> Bool {
+  any batch in log.batches {
+    batch.tray.stage() != :finished and cohorts.kinship_of(batch) == kinship
+  }
 }
 
 // What the jobs that are listed as one have in common. A job that's late is listed under today.
@@ -113,6 +131,9 @@ pub fn listings(log: Hatchery, today: Date) -> List<Listing> {
       every job in due { is_listed_once(job, result) }
     }
   }
+
+  // Each listing is for a cohort that's in the log.
+  claim every listing in result { is_in_log(log, listing.occasion.kinship) }
 
   gather(jobs(log, today), today)
 }
