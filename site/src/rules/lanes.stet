@@ -7,6 +7,9 @@ import ./schedule { Occasion }
 pub data Lane { cohort: Cohort, marks: List<Occasion> }
 
 pub fn of(log: Hatchery, today: Date) -> List<Lane> {
+  // Each cohort has a lane, and they keep their order.
+  claim if cohorts.everywhere(log) returns all { result.map(lane => lane.cohort) == all }
+
   // A lane's marks are just the jobs that are listed for its cohort, each once and on its day.
   claim if schedule.listings(log, today) returns listings {
     every lane in result {
@@ -30,7 +33,12 @@ pub fn of(log: Hatchery, today: Date) -> List<Lane> {
   }
 
   listed = schedule.listings(log, today).map(listing => listing.occasion)
-  cohorts.everywhere(log).map(cohort => Lane {
+  going = cohorts.everywhere(log)
+  prove every occasion in listed {
+    any cohort in going { cohort.kinship == occasion.kinship }
+  }
+
+  going.map(cohort => Lane {
     cohort,
     marks: listed.filter(occasion => occasion.kinship == cohort.kinship),
   })
