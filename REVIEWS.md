@@ -63,3 +63,65 @@ times, a double tap 0.2 seconds apart erased the round too.
 
 The other named gaps that were tried did just what README.md says. Two eggs that nobody records show
 as 6.9% for a true 5.0%. Ten heavy eggs that come out unweighed show as 6.1% (estimate) for a true 5.0%.
+
+## 2027-01-08, a second review, at 7ede90b
+
+One more bug was found, and three more gaps for the owner to decide. The code hasn't changed since the
+review above, so its bug and its gaps are still open. The usual tray and incubator are the same here.
+
+### What was tried
+
+This looked where that review didn't, again in Chromium and not on a real phone. These held up:
+
+- The Flocks table's totals, three rates and ranking, against a model in exact fractions, in 15 random
+  logs of 60 trays. Sorting that table, and sorting, searching and filtering Trays.
+- Names with markup, emoji or half of one, and Thai names that differ only by a tone mark.
+- Odd targets and days in Settings, odd addresses, and Today left open into the next day.
+- A saved log that's cut short, and backups that are cut short, empty, doubled, begun with a byte order
+  mark or chosen twice.
+- Setting a batch by keyboard, and 60 rows at fault on a screen of 360 × 640.
+- A double tap on a Move button, the same candling row entered twice, a removal redated past a
+  weighing, and correcting a hatch after its tray's name has been used again.
+
+### Bug: a backup freezes the page for up to minutes, once flocks have come and gone
+
+**Input.** A log of 3,000 finished trays, set 12 a week, each with three candlings, a transfer and a
+hatch. That's 1.8 MB, and README.md says that there's room for a few thousand trays. The first 100
+trays are from the flock "เป็ดปักกิ่ง รุ่นที่ 1", the next 100 from "เป็ดปักกิ่ง รุ่นที่ 2", and so on to 30. In
+Settings, press **Download a backup**. Then restore that file in a fresh browser.
+
+**The right answer.** Each takes about a second, as it does for the same trays from one flock. A
+hatchery replaces its parent flocks, this one is in Thailand, and a backup is its only other copy.
+
+**What it did.** The file arrived at once, but the page then answered nothing for 46 seconds. The
+restore took 44 seconds to ask its question, with no sign that it was working. It did restore all 3,000
+trays. Today, Trays and Flocks each open in under a second with that log.
+
+| Trays | Flocks | Frozen after Download | With the processor slowed four times |
+|-|-|-|-|
+| 3,000 | 1, with a Thai name | 0.5 s | not tried |
+| 3,000 | 30 in turn, with English names | 6 s | not tried |
+| 3,000 | 12 with Thai names, 4 at a time | 31 s | not tried |
+| 3,000 | 30 in turn, with Thai names | 46 s | 162 s |
+| 1,000 | 10 in turn, with Thai names | 6 s | 13 s |
+
+### Gaps for the owner to decide
+
+1. **Should a new incubator's humidity be correctable?** Mending it a moment later counts as a real
+   change, so the wrong figure stands for that day and every day before it. This meets a hatchery that
+   starts its log with eggs already set. The advice does say what it takes the humidity to have been,
+   but the incubator's form can't change that.
+   - In an empty log, add Left with the 55% that's filled in, and at once edit it to its true 70%. Set
+     A1 seven days ago, and weigh it today at 7,360 g. Today says "Lower the humidity to 52%", where an
+     incubator that was added at 70% gets 67%.
+   - At 7,150 g it says "Keep the new humidity for now", in place of "Raise the humidity to 73%".
+   - With a slip of 6 that's mended to 60, and 7,360 g, it says "Lower the humidity to 3%".
+2. **Should a round that was opened on an earlier day ask about its date?** A1 and A2 weigh 7,234 g on
+   day 7. On day 10, press "Weigh 2 trays" and type nothing. Open the page on day 11, and the blank sheet
+   comes back, with day 10 in its date field. Enter 7087 for both, and save. Nothing is asked, and Today
+   says "Raise the humidity to 58%". On a sheet that's opened on day 11, the same weights give "Keep the
+   humidity as it is".
+3. **Should a very early transfer be questioned, as an early hatch is?** On day 3, A1 and A2 weigh
+   7,330 g, and are losing too much. Open their batch, press "Transfer all", and save. Nothing is asked.
+   Left is now "Empty", their weighings and candlings are no longer listed, and Today says that nothing
+   is due until day 28.
