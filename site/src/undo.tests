@@ -1,9 +1,9 @@
 // Only a deliberate Undo takes back a save.
 import json
-import test_tabs { BrowserTab, css, open_blank_tab, wait }
+import test_tabs { BoundingBox, BrowserTab, css, open_blank_tab, wait }
 import ./rules/examples { add, three_incubators }
 import ./rules/hatchery { Hatchery }
-import ./visits { aged, fill, saved_log }
+import ./visits { aged, choose_backup, fill, saved_log, weighed }
 
 with test_tabs
 
@@ -93,4 +93,118 @@ test "after one tap on Save, a tap on Undo takes back a candling, a round or a b
   expect saved_log(tab) != json.encode(log)
   tab.tap("Undo")
   expect saved_log(tab) == json.encode(log)
+}
+
+// Every button that saves, each on the screen or in the dialog that it's drawn in.
+type Saver =
+  | incubator
+  | tray
+  | check
+  | transfer
+  | hatch
+  | program
+  | round
+  | batch
+  | deletion
+  | doubted_setting
+  | restore
+  | humidity
+  | move
+
+// Gets ready to press the button, and returns its target.
+fn reach(tab: BrowserTab, saver: Saver) -> Text {
+  if saver is :tray | :check | :transfer | :hatch | :doubted_setting { tab.visit("/trays/6") }
+  if saver is :program | :restore { tab.visit("/settings") }
+
+  match saver {
+    :incubator => fill(tab, "Add an incubator", [("Name", "W".repeat(40))])
+    :tray => fill(tab, "Edit tray", [("Tray name", "W".repeat(16))])
+    :check => fill(tab, "Candle", [("Dead", "1")])
+    :transfer => tab.click("Transfer")
+    :hatch => fill(tab, "Hatch", [("Ducklings", "0")])
+    :program => tab.click("Change")
+    :round => {
+      tab.click(css(".batch-line"))
+      tab.click("Transfer all")
+    }
+    :batch => fill_sheet(tab, :batch)
+    :deletion => {
+      tab.click("Edit Spare, 55% humidity")
+      return "Delete"
+    }
+    :doubted_setting => {
+      fill(tab, "Edit tray", [("With eggs (g)", "8200")])
+      tab.click("Save")
+      return "Save it"
+    }
+    :restore => {
+      choose_backup(tab, json.encode(three_incubators()))
+      return "Restore"
+    }
+    :humidity => return css("[aria-label=Right] .advice button")
+    :move => return css("[aria-label=Left] .advice button")
+  }
+
+  "Save"
+}
+
+// A screen's button may have been scrolled to anywhere below the top bar. A dialog's stays put, and
+// the finger may have been a little way off it.
+fn spots_of(tab: BrowserTab, button: Str, height: Int) -> BoundingBox {
+  box = tab.bounding_box(button)
+  if tab.count(css("dialog")) == 0 {
+    bar = tab.bounding_box(css(".shell > header"))
+    return BoundingBox { ..box, y: max(bar.y + bar.height, 0.0), height: F64(height) }
+  }
+
+  slack = 20.0
+  BoundingBox {
+    x: box.x - slack,
+    y: box.y - slack,
+    width: box.width + 2.0 * slack,
+    height: box.height + 2.0 * slack,
+  }
+}
+
+fn overlap(a: BoundingBox, b: BoundingBox) -> Bool {
+  a.x < b.x + b.width and b.x < a.x + a.width and a.y < b.y + b.height and b.y < a.y + a.height
+}
+
+const widths = [280, 360, 390, 560, 680, 768, 800, 1280]
+const heights = [240, 360, 640, 844]
+
+test "whatever saves, on any size of screen, Undo comes up in sight and clear of it and the links" {
+  set_time_limit(120s)
+  var log = three_incubators()
+  add(edit log, "A1", weighed(11, 62))
+  add(edit log, "A2", weighed(11, 38))
+  add(edit log, "A3", weighed(21, 112), incubator: 2)
+
+  tab = open_phone(log, 390, 844)
+  saver = each(Saver.all)
+
+  // Downloading a log that can't be restored leaves a warning, which Undo shares the toasts with.
+  if saver is :incubator | :humidity and each(false, true) {
+    tab.store(:unsent, "hatchery", json.encode(log).replace("A2", "A1"))
+    for button in ["Settings", "Download a backup", "Today"] { tab.click(button) }
+  }
+
+  button = reach(tab, saver)
+  var pressed = List<(Int, Int, BoundingBox)>()
+  for width in widths {
+    for height in heights {
+      tab.resize(width, height)
+      pressed.push((width, height, spots_of(tab, button, height)))
+    }
+  }
+
+  tab.click(button)
+  wait(1s)
+  for (width, height, spots) in pressed {
+    tab.resize(width, height)
+    undo = tab.bounding_box("Undo")
+    expect not overlap(undo, spots)
+    expect not tab.bounding_boxes(css(".shell nav a")).any(link => overlap(undo, link))
+    expect 0.0 <= undo.x <= F64(width) - undo.width and 0.0 <= undo.y <= F64(height) - undo.height
+  }
 }
