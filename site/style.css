@@ -86,3 +86,24 @@ dialog:has(.fields) { width: 32rem; }
 /* This is what a form's entries would come to. */
 .preview { padding: 0.7rem 0.9rem; border-radius: var(--radius); background: var(--paper); }
 .preview .row { justify-content: space-between; }
+
+/*
+ * Undo must never come up under a finger that has just saved. So it's over the top bar, since a
+ * dialog's buttons are at its foot and a screen's scroll under the bar. It stays there however
+ * long its notice is, and whatever other toasts are showing.
+ */
+.toasts {
+  --toasts-inset: 0.25rem auto auto 1rem;
+  display: flex;
+  flex-direction: column;
+  gap: 0.5rem;
+  padding: 0;
+}
+
+.toast { align-items: start; margin: 0; overflow-wrap: anywhere; }
+.toast[data-kind="success"] { order: -1; }
+
+/* On a wide screen the links are in that bar too. */
+@media (min-width: 48rem) {
+  .toasts { max-width: calc(100vw - 33.5rem); }
+}

@@ -40,7 +40,7 @@ pub fn Form.is_fresh(self, log: Hatchery) -> Bool {
 pub var current: Form? = none
 
 pub fn open(chosen: Form) {
-  // On a phone, the last change's Undo button would sit on top of this form's Save.
+  // The last change's Undo would sit on top of this form, and could take back what it's about.
   state.withdraw_undo()
   state.refresh_today()
   @current = chosen
