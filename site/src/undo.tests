@@ -95,6 +95,39 @@ test "after one tap on Save, a tap on Undo takes back a candling, a round or a b
   expect saved_log(tab) == json.encode(log)
 }
 
+test "an advice button that comes to be under Save's spot takes no second tap, but does a later one" {
+  set_time_limit(120s)
+  var log = three_incubators()
+  add(edit log, "A1", weighed(11, 38))
+  has_conflict = each(false, true)
+  add(edit log, "A2", if has_conflict { weighed(11, 62) } else { aged(11) })
+
+  tab = open_phone(log, 280, 640)
+  if each(false, true) {
+    humidity = if has_conflict { "50" } else { "60" }
+    fill(tab, "Edit Left, 55% humidity", [("Relative humidity (%)", humidity)])
+  } else {
+    tab.click(css(".batch-line"))
+    fill(tab, "Candle all", [("Dead for A1", "1")])
+  }
+
+  save = tab.bounding_box("Save")
+  (x, y) = (save.x + 10.0, save.y + save.height / 2.0)
+  tab.finger_down("Save", x - save.x, y - save.y)
+  tab.finger_up()
+  saved = saved_log(tab)
+
+  button = css(".advice button")
+  tab.scroll_by(css("html"), 0.0, tab.bounding_box(button).y + 10.0 - y)
+  for (pause, is_taken) in [(700ms, false), (2300ms, false), (3s, true)] {
+    wait(pause)
+    box = tab.bounding_box(button)
+    tab.finger_down(button, x - box.x, y - box.y)
+    tab.finger_up()
+    expect (saved_log(tab) != saved) == is_taken
+  }
+}
+
 // Every button that saves, each on the screen or in the dialog that it's drawn in.
 type Saver =
   | incubator
