@@ -23,18 +23,25 @@ fn due_for_candling(trays: Int) -> Hatchery {
   log
 }
 
-// Taps Save, with `depth` of its height above the finger, and then whatever has come to be at that
-// spot. Returns the log that this leaves.
-fn save_twice(tab: BrowserTab, depth: F64, pause: Duration) -> Hatchery {
+// Taps Save, with these shares of it to the left of the finger and above it. Returns that spot.
+fn tap_save(tab: BrowserTab, across: F64, depth: F64) -> (F64, F64) {
   save = tab.bounding_box("Save")
-  (x, y) = (save.width / 2.0, save.height * depth)
+  (x, y) = (save.width * across, save.height * depth)
   tab.finger_down("Save", x, y)
   tab.finger_up()
-  wait(pause)
+  (save.x + x, save.y + y)
+}
 
+// Taps whatever is at a spot in the window.
+fn tap_again(tab: BrowserTab, spot: (F64, F64), pause: Duration) {
+  wait(pause)
   page = tab.bounding_box(css("html"))
-  tab.finger_down(css("html"), save.x + x - page.x, save.y + y - page.y)
+  tab.finger_down(css("html"), spot.0 - page.x, spot.1 - page.y)
   tab.finger_up()
+}
+
+fn save_twice(tab: BrowserTab, depth: F64, pause: Duration) -> Hatchery {
+  tap_again(tab, tap_save(tab, 0.5, depth), pause)
   json.decode<Hatchery>(saved_log(tab) else "")
 }
 
@@ -111,19 +118,13 @@ test "an advice button that comes to be under Save's spot takes no second tap, b
     fill(tab, "Candle all", [("Dead for A1", "1")])
   }
 
+  // Save and the button both reach across this part of the screen.
   save = tab.bounding_box("Save")
-  (x, y) = (save.x + 10.0, save.y + save.height / 2.0)
-  tab.finger_down("Save", x - save.x, y - save.y)
-  tab.finger_up()
+  spot = tap_save(tab, (160.0 - save.x) / save.width, 0.1)
   saved = saved_log(tab)
-
-  button = css(".advice button")
-  tab.scroll_by(css("html"), 0.0, tab.bounding_box(button).y + 10.0 - y)
+  tab.scroll_by(css("html"), 0.0, tab.bounding_box(css(".advice button")).y + 10.0 - spot.1)
   for (pause, is_taken) in [(700ms, false), (2300ms, false), (3s, true)] {
-    wait(pause)
-    box = tab.bounding_box(button)
-    tab.finger_down(button, x - box.x, y - box.y)
-    tab.finger_up()
+    tap_again(tab, spot, pause)
     expect (saved_log(tab) != saved) == is_taken
   }
 }

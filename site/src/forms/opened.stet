@@ -142,8 +142,25 @@ pub view FormDialog(
   </dialog.AlertDialog>
 }
 
+data Press { x: F64, y: F64, at: F64 }
+
+var last_press: Press? = none
+
+// A tap this near to a dialog's last one, in pixels and in milliseconds, is taken to repeat it.
+const repeat_distance = 24.0
+const repeat_time = 5000.0
+
+// A button that saves at one tap has to ask this, since it may have been under a dialog's Save.
+pub fn is_second_tap(tap: PointerEvent) -> Bool {
+  first = @last_press else return false
+  distance = max((tap.client_x - first.x).abs(), (tap.client_y - first.y).abs())
+  distance < repeat_distance and tap.time_stamp - first.at < repeat_time
+}
+
 pub view Footer(problem: Text?, children: view()) {
-  <footer>
+  <footer
+    on.pointerdown={@last_press = Press { x: event.client_x, y: event.client_y, at: event.time_stamp }}
+  >
     if problem is some(reason) { <p class="alert danger" role="alert">{reason}</p> }
     children()
   </footer>

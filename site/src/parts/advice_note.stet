@@ -1,5 +1,6 @@
 // An incubator's advice, in words, with buttons to act on it.
 import icons { Icon }
+import ../forms/opened
 import ../rules/advice { Advice, Move, Verdict }
 import ../rules/hatchery { Batch, Humidity, Incubator }
 import ../state
@@ -75,6 +76,12 @@ fn change_since_weighing(given: Advice, incubator: Incubator) -> Text? {
   "The humidity was {unsuited}% at the start of {weighed}, the day of the weighing, and went to {incubator.humidity}% on {changed}."
 }
 
+view StepButton(children: view(), on.press) {
+  <button class="small" on.click={if not opened.is_second_tap(event) { on.press() }}>
+    children()
+  </button>
+}
+
 view HumidityStep(given: Advice, incubator: Incubator) {
   fn record(humidity: Humidity) {
     (id, name) = (incubator.id, copy incubator.name)
@@ -88,7 +95,7 @@ view HumidityStep(given: Advice, incubator: Incubator) {
     <p>"Wait for the next weighing before you change it again."</p>
   } else if given.suggested_humidity(incubator) is some(humidity) {
     <div class="row next-step">
-      <button class="small" on.click={record(humidity)}>"I've set it to {humidity}%"</button>
+      <StepButton on.press={record(humidity)}>"I've set it to {humidity}%"</StepButton>
     </div>
   }
 }
@@ -100,9 +107,9 @@ view WaysOut(given: Advice, incubator: Incubator) {
   if not @moves.is_empty() {
     <div class="row next-step">
       for move in @moves key move.batch.id {
-        <button class="small" on.click={make(move)}>
+        <StepButton on.press={make(move)}>
           "Move {move.batch.label.name} to {move.to.name}"
-        </button>
+        </StepButton>
       }
     </div>
   }

@@ -27,6 +27,15 @@ test "advice that has been followed isn't given a second time" {
   ]
 }
 
+test "the advice can be followed as soon as the form that led to it has been saved" {
+  var log = three_incubators()
+  add(edit log, "A1", weighed(11, 62))
+  tab = open_with(log)
+  submit(tab, "Edit Left, 55% humidity", [("Relative humidity (%)", "50")])
+  tab.click("I've set it to 58%")
+  expect tab.is_visible("Keep the new humidity for now")
+}
+
 test "moving a tray ends a conflict, and Undo brings it back" {
   var log = three_incubators()
   add(edit log, "A1", weighed(11, 62))
