@@ -1,5 +1,6 @@
 import json
 import test_tabs { css, open_tab }
+import ../rules/entries { Setting }
 import ../rules/examples { add, three_incubators }
 import ../visits { aged, candled, days_ago, fill, open_tray, problems, submit, vouch }
 
@@ -34,6 +35,14 @@ test "eggs that left unrecorded are questioned, and the advice for it works" {
   tab.type("Weight afterward (g)", "7154")
   tab.click("Save")
   expect tab.texts(css(".latest b")) == ["2.0% (estimate)", "2.0%"]
+}
+
+test "missing eggs are counted by what an egg should weigh that day" {
+  large = Setting { date: days_ago(10), eggs: 120, tare: 600, weight: 9000 }
+  (tray, weight, count) = each((Tray(Entries { setting: large }), 7782, 12), (aged(24), 4812, 30))
+  tab = open_tray(tray)
+  submit(tab, "Weigh", [("Tray weight (g)", "{weight}")])
+  expect tab.has_text(css(".alert.warning"), "about {count} eggs lighter")
 }
 
 test "a doubted weight is saved once it's vouched for, and an edit takes the tick away" {
