@@ -1,6 +1,6 @@
 import ./eggs { Removed }
-import ./entries { Check }
-import ./examples { day, tray_with }
+import ./entries { Check, Setting }
+import ./examples { day, setting, tray_with }
 
 fn about(check: Check) -> List<Doubt> { about_check(program.common_duck, tray_with([check]), 0) }
 
@@ -87,4 +87,59 @@ test "on a tray that's on target, a counted removal is questioned just if it's t
   tray = tray_with(checks)
   is_questioned = not about_check(program.common_duck, tray, checks.size - 1).is_empty()
   expect is_questioned == (tray.latest().loss().units != 5 * age)
+}
+
+type Gone = Int where 1 <= it <= 30
+type Drift = Int where -20 <= it <= 20
+
+// `drift` is how far the tray was from its target at the earlier weighing, in tenths of a percent.
+test "eggs that go uncounted from a tray that's drying at the target's pace are counted exactly" (
+  ages: (Age, Age),
+  drift: Drift,
+  gone: Gone,
+) {
+  (earlier, age) = (min(ages.0, ages.1), max(ages.0, ages.1))
+  first = Check { date: day(earlier), before: true_weight(100, earlier) + 7 * drift }
+  weight = 500 + (true_weight(100, age) + 7 * drift - 500) * (100 - gone) / 100
+  short = Check { date: day(age), before: weight }
+
+  // Any that aren't questioned are too few to outrun the target's pace by half.
+  tray = tray_with([first, short])
+  is_questioned = 2 * (true_weight(100, age) + 7 * drift - weight) > 35 * (age - earlier)
+  found = about_check(program.common_duck, tray, 1)
+  expect found == if is_questioned { [Doubt.eggs_missing(gone)] } else { [] }
+
+  // So are those whose removal is deleted.
+  removal = Check { date: day(age), removed: Removed { dead: gone } }
+  if age > earlier and drift == 0 {
+    expect about_other_checks(program.common_duck, tray_with([first, removal, short]), tray, none)
+      == if is_questioned { some(Doubt.missing_later(age, gone)) } else { none }
+  }
+}
+
+type Lighter = Int where 0 <= it <= 400
+
+test "a weight is questioned just if it outruns the pace by half, and by half of a last-weighed egg" (
+  ages: (Age, Age),
+  lighter: Lighter,
+) {
+  (earlier, age) = (min(ages.0, ages.1), max(ages.0, ages.1))
+  first = Check { date: day(earlier), before: true_weight(100, earlier) }
+  tray = tray_with([first, Check { date: day(age), before: true_weight(100, age) - lighter }])
+  expect about_check(program.common_duck, tray, 1).is_empty()
+    == (2 * lighter <= 35 * (age - earlier) or 200 * lighter < true_weight(100, earlier) - 500)
+}
+
+fn short_tray_set_at(weight: moisture.Grams) -> Tray {
+  checks: List<Check> = [Check { date: day(10), before: 6352 }]
+  Tray(Entries { setting: Setting { ..setting(), weight }, checks })
+}
+
+// In eggs as they were set, these go from 11.4 to 11.5 and from 11.6 to 12.0. In eggs as they
+// should be on day 10, they go from 12.0 to 12.1 and from 12.3 to 12.6.
+test "a known shortfall is questioned again just if its count of last-weighed eggs changes" {
+  (was, now, expected): (moisture.Grams, moisture.Grams, Doubt?) =
+    each((7500, 7510, :missing_later(10, 12)), (7520, 7550, none))
+  (before, after) = (short_tray_set_at(was), short_tray_set_at(now))
+  expect about_other_checks(program.common_duck, before, after, none) == expected
 }
