@@ -109,19 +109,22 @@ test "a correction doesn't land on an entry that another tab has put in its plac
   expect problems(first) == ["This has been changed or deleted since you opened it."]
 }
 
+fn too_light_on_day_12(eggs: Int) -> Text {
+  "The weighing on day 12 would then be about {eggs} eggs too light, and that would count as moisture loss."
+}
+
 test "taking a removal out of the log is questioned if a later weighing lacks those eggs" {
   tab = open_tray(candled(12))
   submit(tab, "Weigh", [("Tray weight (g)", "6240")])
-  warning = "The weighing on day 12 would then be about 12 eggs too light, and that would count as moisture loss."
 
   tab.click("Edit Candling on Feb 27")
   tab.click("Delete")
-  expect tab.is_visible(warning)
+  expect tab.is_visible(too_light_on_day_12(13))  // It's 840 g short, at 65.8 g an egg.
   tab.click("Keep it")
 
   for field in ["Infertile", "Dead", "Cracked"] { tab.type(field, "") }
   tab.click("Save")
-  expect tab.is_visible(warning)
+  expect tab.is_visible(too_light_on_day_12(12))  // From day 10's weight, it's 770 g at 65.1 g.
   tab.click("Cancel")
   expect tab.texts(css(".latest b")) == ["7.0%", "6.0%"]
 }

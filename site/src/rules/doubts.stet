@@ -26,14 +26,23 @@ pub type Doubt =
   | old_setting(age: Int, hatch_day: Int)
   | early_hatch(age: Int, hatch_day: Int)
 
+// What one egg is taken to weigh, in a count of missing ones. Whether to ask goes by an egg as it
+// was last weighed, but those that have gone would have dried since.
+pub type Egg = as_last_weighed | as_expected
+
 // The doubts about the check at this position.
-pub fn about_check(plan: Program, tray: Tray, position: Size) -> List<Doubt> {
+pub fn about_check(
+  plan: Program,
+  tray: Tray,
+  position: Size,
+  egg: Egg = :as_expected,
+) -> List<Doubt> {
   found = tray.points_of(position).filter_map(i => {
     (earlier, later) = (tray.points[i - 1].reading, tray.points[i].reading)
     if moisture.is_reweighing(earlier.weighing, later.weighing) {
       about_removal(earlier, later)
     } else {
-      about_drying(plan, earlier, later)
+      about_drying(plan, earlier, later, egg)
     }
   })
 
@@ -56,16 +65,17 @@ pub fn about_typed_check(plan: Program, was: Tray, now: Tray, position: Size) ->
 // the removal after that weighing. So this looks at every check but the one that was `typed`. It
 // passes over a shortfall that the tray already had.
 pub fn about_other_checks(plan: Program, was: Tray, now: Tray, typed: Size?) -> Doubt? {
-  known = shortfalls(plan, was, none)
-  shortfalls(plan, now, typed).first_where(doubt => not known.has(doubt))
+  known = shortfalls(plan, was, none, :as_last_weighed)
+  at = try shortfalls(plan, now, typed, :as_last_weighed).find_where(doubt => not known.has(doubt))
+  shortfalls(plan, now, typed, :as_expected)[at]
 }
 
-fn shortfalls(plan: Program, tray: Tray, skipped: Size?) -> List<Doubt> {
+fn shortfalls(plan: Program, tray: Tray, skipped: Size?, egg: Egg) -> List<Doubt> {
   var found = List<Doubt>()
   for position in 0..tray.entries.checks.size {
     if skipped == position { continue }
     day = tray.day_of(tray.entries.checks[position].date)
-    for doubt in about_check(plan, tray, position) {
+    for doubt in about_check(plan, tray, position, egg) {
       if doubt is :eggs_missing(count) | :already_gone(count) {
         found.push(:missing_later(day, count))
       }
@@ -83,13 +93,19 @@ fn about_removal(earlier: Reading, later: Reading) -> Doubt? {
   :odd_removal(grams_each, usual)
 }
 
-fn about_drying(plan: Program, earlier: Reading, later: Reading) -> Doubt? {
+fn about_drying(plan: Program, earlier: Reading, later: Reading, egg: Egg) -> Doubt? {
   if later.loss() < earlier.loss() { return :gained }
 
   (lost, expected) = (earlier.kept - later.kept, expected_loss(plan, earlier, later))
-  eggs_worth = ((lost - expected) * later.weighing.eggs + earlier.kept / 2) / earlier.kept
-  if lost * 100 <= expected * fastest_pace or eggs_worth < 1 { return none }
-  :eggs_missing(eggs_worth)
+  shortfall = (lost - expected) * later.weighing.eggs
+  if lost * 100 <= expected * fastest_pace or 2 * shortfall < earlier.kept { return none }
+
+  one_egg: Int = match egg {
+    :as_last_weighed => earlier.kept
+    :as_expected => earlier.kept - expected
+  }
+
+  :eggs_missing((shortfall + one_egg / 2) / one_egg)
 }
 
 // With no weight after a removal, nothing shows that the day's weight still had those eggs. It's
