@@ -15,10 +15,13 @@ const flock = number => `เป็ดปักกิ่ง รุ่นที่
 const logs = [
   { title: "one flock", flock_of: () => flock(1) },
   { title: "30 flocks in turn", flock_of: i => flock(1 + Math.floor(i / 100)), rows: 100 },
+  { title: "12 flocks, 4 at a time", flock_of: i => flock(4 * Math.floor(i / 1000) + (i % 4)) },
+  { title: "a flock for each tray", flock_of: flock },
+  { title: "1,000 trays that still have eggs", flock_of: () => flock(1), unhatched: 1000 },
 ]
 
 // The trays are set 12 a week, and each has three candlings, a transfer and a hatch.
-function text_of({ flock_of }) {
+function text_of({ flock_of, unhatched = 0 }) {
   const batches = Array.from({ length: trays }, (_, i) => {
     const day = age => new Date(Date.UTC(2020, 0, 1 + 7 * Math.floor(i / 12) + age)).toJSON().slice(0, 10)
     const weight = (eggs, age) => 500 + Math.round(eggs * 70 * (1 - age / 200))
@@ -31,7 +34,8 @@ function text_of({ flock_of }) {
     }))
 
     const setting = { date: day(0), eggs: 100, tare: 500, weight: 7500 }
-    const tray = { setting, checks, transfer: day(25), hatch: { date: day(28), ducklings: 80 } }
+    const hatch = i < trays - unhatched ? { date: day(28), ducklings: 80 } : undefined
+    const tray = { setting, checks, transfer: day(25), hatch }
     return { id: i + 2, label: { name: `ถาดที่ ${i}`, flock: flock_of(i), incubator: 1 }, tray }
   })
 
@@ -153,7 +157,9 @@ async function compare() {
   for (const log of logs.slice(1)) {
     const found = await measure(log)
     for (const step of ["restore", "download"]) {
-      if (found[step] > 4 * usual[step] + 1000) throw new Error(`${log.title}: the ${step} is too slow`)
+      if (found[step] <= 4 * usual[step] + 1000) continue
+      console.error(`${log.title}: the ${step} is too slow`)
+      process.exitCode = 1
     }
   }
 }

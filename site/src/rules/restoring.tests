@@ -121,3 +121,31 @@ test "a backup of any log that the forms have made is restored unchanged" (steps
 
   expect from_backup(json.decode<Hatchery>(json.encode(log)), day(28)) == log
 }
+
+// These are three flocks. The last two differ only by a tone mark.
+table Spelling | typed: Str {
+  plain        | "Pekin"
+  loud         | "PEKIN"
+  padded       | " pekin "
+  white        | "ขาว"
+  white_padded | "ขาว "
+  rice         | "ข้าว"
+}
+
+test "each tray in turn takes the spelling of the first other tray of its flock" (
+  spellings: List<Spelling>,
+) {
+  var log = three_incubators()
+  for i, _ in spellings { add(edit log, "T{i}", tray_with([]), flock: "<{i}>") }
+
+  var text = json.encode(log), model = spellings.map(spelling => Text(spelling.typed))
+  for i, spelling in spellings { text = text.replace("<{i}>", spelling.typed) }
+  for i in 0..model.size {
+    own = Text(model[i].trim())
+    others = model[..i] + model[i + 1..]
+    model[i] = others.first_where(other => other.trim().equals_no_case_ascii(own)) else own
+  }
+
+  restored = from_backup(json.decode<Hatchery>(text), day(27))
+  expect restored.batches.map(batch => batch.label.flock) == model
+}
