@@ -159,7 +159,11 @@ pub fn is_second_tap(tap: PointerEvent) -> Bool {
 
 pub view Footer(problem: Text?, children: view()) {
   <footer
-    on.pointerdown={@last_press = Press { x: event.client_x, y: event.client_y, at: event.time_stamp }}
+    on.pointerdown={@last_press = Press {
+      x: event.client_x,
+      y: event.client_y,
+      at: event.time_stamp,
+    }}
   >
     if problem is some(reason) { <p class="alert danger" role="alert">{reason}</p> }
     children()

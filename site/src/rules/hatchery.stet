@@ -3,6 +3,7 @@ import json { Json }
 import time { Date }
 import unicode
 import ./entries { Entries, Setting }
+import ./names { Keys }
 import ./program { Program }
 import ./tray { Tray }
 
@@ -239,7 +240,7 @@ pub fn Hatchery.set_tray(edit self, label: Label, setting: Setting, today: Date)
   }
 
   id = @next_id
-  @batches.push(@make_batch(id, label, Entries { setting }, today))
+  @batches.push(@make_batch(id, label, Entries { setting }, today, Keys()))
   @next_id += 1
   id
 }
@@ -250,6 +251,7 @@ pub fn Hatchery.change_tray(
   id: Int,
   today: Date,
   change: fn(edit Label, edit Entries) fails Refusal,
+  keys: Keys = Keys(),
 ) {
   claim if fails { identical(self, old self) }
   claim if succeeds {
@@ -266,7 +268,7 @@ pub fn Hatchery.change_tray(
   position = @batches.find_where(batch => batch.id == id) else fail Refusal.gone
   var label = copy @batches[position].label, entries = copy @batches[position].tray.entries
   change(edit label, edit entries)
-  @batches[position] = @make_batch(id, label, entries, today)
+  @batches[position] = @make_batch(id, label, entries, today, keys)
 }
 
 pub fn Hatchery.remove_tray(edit self, id: Int) {
@@ -278,7 +280,14 @@ pub fn Hatchery.remove_tray(edit self, id: Int) {
   _ = @batches.remove(position)
 }
 
-fn Hatchery.make_batch(self, id: Int, label: Label, entries: Entries, today: Date) -> Batch {
+fn Hatchery.make_batch(
+  self,
+  id: Int,
+  label: Label,
+  entries: Entries,
+  today: Date,
+  keys: Keys,
+) -> Batch {
   claim if succeeds {
     result.id == id
       and identical(result.tray.entries, entries)
@@ -288,14 +297,12 @@ fn Hatchery.make_batch(self, id: Int, label: Label, entries: Entries, today: Dat
   claim if succeeds { is_unmistakable(result, @batches) }
 
   verify_not_future(entries.dates(), today, known: @batch(id)?.tray.entries.dates() else [])
-  batch = Batch { id, label: @tidy(id, label), tray: Tray(entries) }
+  batch = Batch { id, label: @tidy(id, label, keys), tray: Tray(entries) }
   if batch.tray.stage() == :incubating and @incubator(label.incubator) is none {
     fail Refusal.no_incubator
   }
 
-  if @batches.any(other => are_confusable(batch, other)) {
-    fail Refusal.name_taken(batch.label.name)
-  }
+  if @is_name_taken(batch, keys) { fail Refusal.name_taken(batch.label.name) }
 
   batch
 }
@@ -311,21 +318,28 @@ pub fn verify_not_future(dates: [Date], today: Date, known: [Date] = []) {
 }
 
 // A tray's name can be used again once it's empty.
-fn are_confusable(a: Batch, b: Batch) -> Bool {
-  are_in_use = a.tray.stage() != :finished and b.tray.stage() != :finished
-  a.id != b.id and are_in_use and is_same_name(a.label.name, b.label.name)
+fn Hatchery.is_name_taken(self, batch: Batch, keys: Keys) -> Bool {
+  if batch.tray.stage() == :finished { return false }
+
+  key = unicode.name_key(batch.label.name)
+  @batches.any(other => {
+    other.id != batch.id
+      and other.tray.stage() != :finished
+      and keys.is_key_of(key, other.label.name)
+  })
 }
 
 // A flock keeps the spelling that its other trays have, so that its hatches are counted together.
-fn Hatchery.tidy(self, id: Int, label: Label) -> Label {
+fn Hatchery.tidy(self, id: Int, label: Label, keys: Keys) -> Label {
   (name, flock) = (unicode.trim(label.name), unicode.trim(label.flock))
   if name.is_empty() { fail Refusal.no_name }
   if flock.is_empty() { fail Refusal.no_flock }
   verify_length(name, longest_tray_name)
   verify_length(flock, longest_name)
 
-  others = @batches.filter_map(other => if other.id == id { none } else { some(other.label.flock) })
-  Label { ..label, name, flock: others.first_where(other => is_same_name(other, flock)) else flock }
+  key = unicode.name_key(flock)
+  kin = @batches.find_where(other => other.id != id and keys.is_key_of(key, other.label.flock))
+  Label { ..label, name, flock: kin.map(position => @batches[position].label.flock) else flock }
 }
 
 fn Hatchery.incubator_name(self, id: Int, typed: Str) -> Text {

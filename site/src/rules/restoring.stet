@@ -3,6 +3,7 @@
 import time { Date }
 import ./entries { Mistake }
 import ./hatchery { Batch, Hatchery, Incubator, Refusal, has_own_name, is_orderly, is_unmistakable }
+import ./names { Keys }
 
 // A check that has nothing in it, or a second weight with no removal to account for it.
 pub data HalfCheck { tray: Text, date: Date }
@@ -26,6 +27,7 @@ pub fn from_backup(backup: Hatchery, today: Date) -> Hatchery {
     log.adjust_incubator(incubator.id, incubator.name, incubator.humidity, today)
   }
 
+  keys = Keys(names: backup.batches.flat_map(batch => [batch.label.name, batch.label.flock]))
   for done, batch in backup.batches {
     invariant identical(log.program, backup.program) and has_same_trays(log, backup)
     invariant every saved in log.incubators { has_own_name(saved, log.incubators) }
@@ -33,7 +35,7 @@ pub fn from_backup(backup: Hatchery, today: Date) -> Hatchery {
 
     verify_checks(batch)
     hatchery.verify_not_future(batch.tray.entries.dates(), today)
-    log.change_tray(batch.id, today, (_, _) => {})
+    log.change_tray(batch.id, today, (_, _) => {}, keys: keys)
   }
 
   log
