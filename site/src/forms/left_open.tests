@@ -1,10 +1,10 @@
 // A form or a sheet that's left open overnight doesn't pass today's work off as yesterday's.
 import json
 import test_tabs { BrowserTab, css, wait }
-import ../rules/entries { Check }
+import ../rules/entries { Check, Hatch }
 import ../rules/examples { add, three_incubators }
 import ../rules/hatchery { Hatchery }
-import ../visits { aged, days_ago, fill, open_with, saved_log }
+import ../visits { aged, days_ago, fill, open_with, saved_log, vouch }
 
 with test_tabs
 
@@ -69,4 +69,93 @@ test "a round that's opened today and dated yesterday isn't asked" {
   fill(tab, css(".job"), [("Date", "2027-03-01")])
   weigh_both(tab)
   expect tab.count(css("dialog")) == 0 and advice_for_left(tab) == ["Raise the humidity to 58%"]
+}
+
+// Every form and sheet that has a date, with a field that makes it ready to save.
+table Dated    | address: Str | opener: Str                 | is_new: Bool | label: Str                | typed: Str {
+  weighing     | "/trays/4"   | "Weigh"                     | true         | "Tray weight (g)"         | "7130"
+  candling     | "/trays/4"   | "Candle"                    | true         | "Dead"                    | "1"
+  transfer     | "/trays/4"   | "Transfer"                  | true         | ""                        | ""
+  hatch        | "/trays/4"   | "Hatch"                     | true         | "Ducklings"               | "0"
+  tray         | "/"          | "Set a tray"                | true         | "With eggs (g)"           | "7500"
+  batch        | "/"          | "Set a batch"               | true         | "With eggs (g) for row 2" | "7500"
+  weighings    | "/"          | "Weigh all"                 | true         | "Tray weight (g) for A1"  | "7130"
+  candlings    | "/"          | "Candle all"                | true         | "Dead for A1"             | "1"
+  transfers    | "/"          | "Transfer all"              | true         | ""                        | ""
+  hatches      | "/"          | "Hatch all"                 | true         | "Ducklings for A1"        | "0"
+  old_setting  | "/trays/6"   | "Edit tray"                 | false        | "Tray name"               | "C1"
+  old_check    | "/trays/7"   | "Edit Candling on Mar 1"    | false        | "Dead"                    | "1"
+  old_transfer | "/trays/7"   | "Edit Transfer on Mar 1"    | false        | ""                        | ""
+  old_hatch    | "/trays/7"   | "Edit Hatch of 80 on Mar 1" | false        | "Ducklings"               | "81"
+}
+
+// Each entry that's to be corrected has the date on which its form is opened.
+fn open_filled(dated: Dated) -> BrowserTab {
+  var log = due_for_weighing()
+  add(edit log, "A3", aged(0), incubator: 2)
+  checks: List<Check> = [Check { date: days_ago(0), is_candled: true }]
+  hatch = Hatch { date: days_ago(0), ducklings: 80 }
+  add(edit log, "A4", aged(28, checks: checks, transfer: days_ago(0), hatch: hatch))
+
+  tab = open_with(log, address: dated.address)
+  if dated.opener.ends_with(" all") { tab.click(css(".batch-line")) }
+  fill(tab, dated.opener, match dated {
+    :tray => [("Tray name", "B1"), ("Parent flock", "Pekin"), ("Eggs set", "100")]
+    :batch => [
+      ("Parent flock", "Pekin"),
+      ("Eggs per tray", "100"),
+      ("First tray's name", "B1"),
+      ("Number of trays", "2"),
+      ("With eggs (g) for row 1", "7500"),
+    ]
+    else => List<(Str, Str)>()
+  })
+
+  if not dated.label.is_empty() { tab.type(dated.label, dated.typed) }
+  tab
+}
+
+// `midnight` is just past it, before the page's own look at the date.
+type Saving = that_evening | midnight | two_days_on | redated
+
+test "a save waits for one tick just if it's of new entries, and still has an earlier opening day" {
+  set_time_limit(120s)
+  (dated, saving) = (each(Dated.all), each(Saving.all))
+  wait(30s)
+  tab = open_filled(dated)
+  earlier = saved_log(tab)
+  wait(match saving {
+    :that_evening => 14h
+    :midnight => 15h - 20s
+    :two_days_on | :redated => 48h
+  })
+
+  if saving == :redated and dated.is_new { tab.type(css("[type=date]"), "2027-03-02") }
+  tab.click("Save")
+  if dated.is_new and saving is :midnight | :two_days_on {
+    expect questions(tab) == [question_on(if saving == :midnight { "Mar 2" } else { "Mar 3" })]
+    expect saved_log(tab) == earlier
+    if not dated.label.is_empty() { expect tab.value(dated.label) == dated.typed }
+    for button in [date_tick, "Save"] { tab.click(button) }
+    expect saved_log(tab) != earlier
+      and not (saved_log(tab) else "").contains(`"date":"2027-03-02"`)
+  }
+
+  expect tab.count(css("dialog")) == 0
+}
+
+test "a tick for a weight doesn't answer for the date, nor one for the date for a weight" {
+  (dated, weight_tick) = each((Dated.weighing, "{vouch}"), (Dated.weighings, "{vouch}: A1"))
+  tab = open_filled(dated)
+  tab.type(dated.label, "6900")
+  is_weight_first = each(false, true)
+  if is_weight_first { tab.click(weight_tick) }
+  wait(24h)
+  if not is_weight_first { tab.click(date_tick) }
+  tab.click("Save")
+  expect questions(tab).size == 2
+
+  tab.click(if is_weight_first { date_tick } else { weight_tick })
+  tab.click("Save")
+  expect tab.count(css("dialog")) == 0
 }
