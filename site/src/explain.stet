@@ -79,6 +79,7 @@ pub fn unsaved(reason: Unsaved, names: [Text]) -> Text {
   match reason {
     :no_date => "Enter the date."
     :old_date => "Check the date, and then tick the box below it."
+    :left_open => "Check the date, and then tick the box at the top."
     :no_count => "Enter a number of trays from {new_trays.fewest} to {new_trays.most}."
     :blank => "Every row would be skipped, so there's nothing to save."
     :at_fault(faults) => {

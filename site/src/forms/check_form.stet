@@ -101,6 +101,7 @@ pub view CheckForm(batch: Batch, visit: Visit) {
     title="Check tray {batch.label.name}"
     problem={edit @problem}
     can_delete={visit is :correction(_)}
+    new_date={if visit is not :correction(_) { @date } else { none }}
     on.save={save()}
     on.delete={await delete()}
   >

@@ -4,9 +4,11 @@ import ../parts/standing_badge { StandingBadge }
 import ../rules/doubts { Doubt }
 import ../rules/entries { Check, Entries }
 import ../rules/findings { Finding }
+import ../rules/openings { Opening }
 import ../rules/program { Program }
 import ../rules/tray { Tray }
-import ../wording { egg_count, grams }
+import ../state
+import ../wording { egg_count, grams, short_date }
 
 pub data Preview { finding: Finding, doubts: List<Doubt> }
 
@@ -80,6 +82,22 @@ pub view Figures(finding: Finding) {
     </div>
     if finding.assumes_average { <small class="muted">{wording.assumed_average}</small> }
   </div>
+}
+
+pub fn point_out_opening() { Window.scroll_to("left-open") }
+
+// This has a tick of its own, since one for a weight may have been given the day before.
+pub view OpeningDoubt(opening: Opening, entered: Date?, on.confirm: Bool) {
+  if opening.is_in_doubt(entered, state.today) {
+    <p id="left-open" class="alert warning">
+      "This is still dated {short_date(opening.date)}, but today is {short_date(state.today)}. "
+      "Is the date right?"
+    </p>
+    <label>
+      <input type="checkbox" checked={opening.is_vouched} on.change={on.confirm(checked)}/>
+      "I've checked, and the date is right"
+    </label>
+  }
 }
 
 const vouching = "I've checked, and these numbers are right"

@@ -21,6 +21,7 @@ pub view TransferForm(batch: Batch) {
     title="Transfer tray {batch.label.name}"
     problem={edit @problem}
     can_delete={batch.tray.entries.transfer is not none}
+    new_date={if batch.tray.entries.transfer is none { @date } else { none }}
     on.save={store("Saved the transfer", @date else return)}
     on.delete={store("Deleted the transfer", none)}
   >
@@ -68,6 +69,7 @@ pub view HatchForm(batch: Batch) {
     title="Hatch tray {batch.label.name}"
     problem={edit @problem}
     can_delete={batch.tray.entries.hatch is not none}
+    new_date={if batch.tray.entries.hatch is none { @date } else { none }}
     on.save={save()}
     on.delete={store("Deleted the hatch", none)}
   >

@@ -1,6 +1,6 @@
 // A form or a sheet that's left open overnight doesn't pass today's work off as yesterday's.
 import json
-import test_tabs { BrowserTab, css, wait }
+import test_tabs { BrowserTab, css, open_blank_tab, wait }
 import ../rules/entries { Check, Hatch }
 import ../rules/examples { add, three_incubators }
 import ../rules/hatchery { Hatchery }
@@ -9,6 +9,13 @@ import ../visits { aged, days_ago, fill, open_with, saved_log, vouch }
 with test_tabs
 
 const date_tick = "I've checked, and the date is right"
+
+// Each minute that a page is open takes time to simulate, so most tests open it at 23:50:30.
+fn wait_until_late() {
+  // Before any tab is open, a wait leaves the page on another date than the test.
+  _ = open_blank_tab()
+  wait(14h + 50m + 30s)
+}
 
 fn questions(tab: BrowserTab) -> List<Text> { tab.texts(css("form .alert.warning")) }
 
@@ -33,9 +40,10 @@ fn weigh_both(tab: BrowserTab) {
 fn advice_for_left(tab: BrowserTab) -> List<Text> { tab.texts(css("[aria-label=Left] .advice h4")) }
 
 test "a blank round that's filled in the next day is questioned once, and saved as either day's" {
+  wait_until_late()
   tab = open_with(due_for_weighing())
   tab.click(css(".job"))
-  wait(24h)
+  wait(15m)
   if each(false, true) { tab.reload() }
   weigh_both(tab)
   expect questions(tab) == [question_on("Mar 2")]
@@ -54,12 +62,14 @@ test "a blank round that's filled in the next day is questioned once, and saved 
 }
 
 test "a tray's own form asks too" {
+  set_time_limit(120s)
   tab = open_with(due_for_weighing(), address: "/trays/4")
   tab.click("Weigh")
-  wait(24h)
+  (pause, today) = each((24h, "Mar 2"), (48h, "Mar 3"))
+  wait(pause)
   tab.type("Tray weight (g)", "7087")
   tab.click("Save")
-  expect questions(tab) == [question_on("Mar 2")]
+  expect questions(tab) == [question_on(today)]
   expect saved_log(tab) == json.encode(due_for_weighing())
 }
 
@@ -116,24 +126,24 @@ fn open_filled(dated: Dated) -> BrowserTab {
 }
 
 // `midnight` is just past it, before the page's own look at the date.
-type Saving = that_evening | midnight | two_days_on | redated
+type Saving = that_evening | midnight | next_day | redated
 
 test "a save waits for one tick just if it's of new entries, and still has an earlier opening day" {
   set_time_limit(120s)
   (dated, saving) = (each(Dated.all), each(Saving.all))
-  wait(30s)
+  wait_until_late()
   tab = open_filled(dated)
   earlier = saved_log(tab)
   wait(match saving {
-    :that_evening => 14h
-    :midnight => 15h - 20s
-    :two_days_on | :redated => 48h
+    :that_evening => 9m
+    :midnight => 9m + 40s
+    :next_day | :redated => 15m
   })
 
   if saving == :redated and dated.is_new { tab.type(css("[type=date]"), "2027-03-02") }
   tab.click("Save")
-  if dated.is_new and saving is :midnight | :two_days_on {
-    expect questions(tab) == [question_on(if saving == :midnight { "Mar 2" } else { "Mar 3" })]
+  if dated.is_new and saving is :midnight | :next_day {
+    expect questions(tab) == [question_on("Mar 2")]
     expect saved_log(tab) == earlier
     if not dated.label.is_empty() { expect tab.value(dated.label) == dated.typed }
     for button in [date_tick, "Save"] { tab.click(button) }
@@ -146,11 +156,12 @@ test "a save waits for one tick just if it's of new entries, and still has an ea
 
 test "a tick for a weight doesn't answer for the date, nor one for the date for a weight" {
   (dated, weight_tick) = each((Dated.weighing, "{vouch}"), (Dated.weighings, "{vouch}: A1"))
+  wait_until_late()
   tab = open_filled(dated)
   tab.type(dated.label, "6900")
   is_weight_first = each(false, true)
   if is_weight_first { tab.click(weight_tick) }
-  wait(24h)
+  wait(15m)
   if not is_weight_first { tab.click(date_tick) }
   tab.click("Save")
   expect questions(tab).size == 2
@@ -158,4 +169,27 @@ test "a tick for a weight doesn't answer for the date, nor one for the date for 
   tab.click(if is_weight_first { date_tick } else { weight_tick })
   tab.click("Save")
   expect tab.count(css("dialog")) == 0
+}
+
+test "a sheet that an earlier version kept is asked too" {
+  tab = open_filled(:weighings)
+  kept = tab.stored(:unsent, "sheet") else panic("the open sheet is kept")
+  (older, some(_)) = kept.cut_text(`,"opening"`) else panic("that's its last field")
+  tab.store(:unsent, "sheet", older + "}")
+  wait(24h)
+  tab.click("Save")
+  expect questions(tab) == [question_on("Mar 2")]
+  for button in [date_tick, "Save"] { tab.click(button) }
+  expect tab.count(css("dialog")) == 0
+}
+
+test "on a phone, Save brings the question and its box into sight" {
+  set_time_limit(120s)
+  wait_until_late()
+  tab = open_filled(each(Dated.candling, Dated.candlings, Dated.batch))
+  tab.resize(360, 480)
+  wait(15m)
+  tab.click("Save")
+  (question, box) = (tab.bounding_box(css("#left-open")), tab.bounding_box(date_tick))
+  expect question.y >= 0.0 and box.y + box.height <= tab.bounding_box(css("form footer")).y
 }

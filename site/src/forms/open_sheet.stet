@@ -1,13 +1,14 @@
 // The sheet that's open, which is kept apart from the log, and why it wasn't saved.
 import json { Json }
 import storage
+import ../rules/openings { Opening }
 import ../rules/sheets { Sheet }
 import ../rules/steps { Objection, Unsaved }
 import ../state
 import ./check_preview
 import ./opened
 
-data Kept { sheet: Sheet? = none, has_typed: Bool = false }
+data Kept { sheet: Sheet? = none, has_typed: Bool = false, opening: Opening? = none }
 
 Kept is Json
 
@@ -24,11 +25,14 @@ live slot = storage.slot(
 pub live current = @slot.value.sheet
 pub live is_at_risk = @slot.has_failed and @slot.value.has_typed
 
+// An earlier version didn't keep the day of the opening, so its sheet's own date stands for that.
+pub live opening = @slot.value.opening else Opening { date: @current?.date() else state.today }
+
 pub var unsaved: Unsaved? = none
 
 pub fn open(sheet: Sheet) {
   state.withdraw_undo()
-  @slot.set(Kept { sheet })
+  @slot.set(Kept { sheet, opening: Opening { date: state.today } })
 }
 
 fn close() {
@@ -41,7 +45,7 @@ fn close() {
 pub fn change(row: Size?, make_change: pure fn(edit Sheet)) {
   var sheet = copy (@current else return)
   make_change(edit sheet)
-  @slot.set(Kept { sheet, has_typed: true })
+  @slot.set(Kept { ..@slot.value, sheet, has_typed: true })
 
   left = if row is some(mended) and @unsaved is some(:at_fault(faults)) {
     faults.filter(fault => fault.row != mended)
@@ -52,16 +56,22 @@ pub fn change(row: Size?, make_change: pure fn(edit Sheet)) {
   @unsaved = if left.is_empty() { none } else { :at_fault(left) }
 }
 
+pub fn vouch_for_date(is_vouched: Bool) {
+  @slot.set(Kept { ..@slot.value, opening: Opening { ..@opening, is_vouched } })
+  if @unsaved == :left_open { @unsaved = none }
+}
+
 pub fn objection_to(row: Size) -> Objection? {
   some(:at_fault(faults)) = @unsaved else return none
   faults.first_where(fault => fault.row == row)?.objection
 }
 
 pub fn save(notice: Str) {
-  sheet = copy (@current else return)
-  state.save_or_fail(notice, (log, today) => sheet.save_in(edit log, today)) catch why {
+  (sheet, begun) = (copy (@current else return), @opening)
+  state.save_or_fail(notice, (log, today) => sheet.save_in(edit log, begun, today)) catch why {
     if why is :at_fault([first, ..]) { Window.scroll_to("row-{first.row}") }
     if why is :old_date { check_preview.point_out_doubts() }
+    if why is :left_open { check_preview.point_out_opening() }
     @unsaved = why
     return
   }

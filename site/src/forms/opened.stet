@@ -4,9 +4,12 @@ import time { Date }
 import widgets/dialog
 import ../rules/entries { Entries, Mistake }
 import ../rules/hatchery { Batch, Hatchery, Incubator, Refusal }
+import ../rules/openings { Opening }
 import ../rules/program { Program }
 import ../rules/schedule { Work }
+import ../explain
 import ../state
+import ./check_preview { OpeningDoubt }
 
 // A form holds what it's about as that was when it opened. None stands for a new one.
 pub type Form =
@@ -98,16 +101,19 @@ pub fn confirm_discarding() -> Bool {
 }
 
 // A weight can't be taken again once eggs are out. So a click outside doesn't close this, and only
-// Cancel drops what has been typed without asking.
+// Cancel drops what has been typed without asking. `new_date` is none unless the form is for a new
+// entry that has a date.
 pub view FormDialog(
   title: Str,
   edit problem: Text?,
   can_delete: Bool = false,
+  new_date: Date? = none,
   children: view(),
   on.save,
   on.delete,
 ) {
   var has_typed = false
+  var opening = Opening { date: state.today }
 
   task guard_typing {
     run while @has_typed
@@ -121,15 +127,24 @@ pub view FormDialog(
     if not @has_typed or await confirm_discarding() { close() }
   }
 
+  fn submit() {
+    state.refresh_today()
+    if not @opening.awaits_tick(new_date, state.today) { return on.save() }
+
+    @problem = explain.unsaved(:left_open, [])
+    check_preview.point_out_opening()
+  }
+
   <dialog.AlertDialog aria-label={title} on.close={dismiss()}>
     <form
-      on.submit={on.save()}
+      on.submit={submit()}
       on.input={
         @problem = none
         @has_typed = true
       }
     >
       <h2>{title}</h2>
+      <OpeningDoubt opening={@opening} entered={new_date} on.confirm={@opening.is_vouched = value}/>
       children()
       <Footer problem={@problem}>
         if can_delete {

@@ -5,6 +5,7 @@ import widgets/dialog
 import ../explain
 import ../rules/typing { Field }
 import ../wording
+import ./check_preview { OpeningDoubt }
 import ./open_sheet
 import ./opened { Footer }
 
@@ -57,6 +58,11 @@ pub view SheetDialog(title: Str, notice: Str, chained: Field? = none, children: 
           go_to_next_field(chained)
         }
       >
+        <OpeningDoubt
+          opening={open_sheet.opening}
+          entered={open_sheet.current?.date()}
+          on.confirm={open_sheet.vouch_for_date(value)}
+        />
         children()
       </div>
       <Footer problem={@problem}>

@@ -95,6 +95,7 @@ pub view TrayForm(saved: Batch?) {
     title={saved.map(batch => "Edit tray {batch.label.name}") else "Set a new tray"}
     problem={edit @problem}
     can_delete={saved is not none}
+    new_date={if saved is none { @date } else { none }}
     on.save={await save()}
     on.delete={await delete()}
   >

@@ -17,7 +17,7 @@ pub type Intent = skipped | ready(Step) | faulty(Objection)
 pub data Fault { row: Size, objection: Objection }
 
 // Why a sheet wasn't saved.
-pub type Unsaved = no_date | old_date | no_count | blank | at_fault(List<Fault>)
+pub type Unsaved = no_date | old_date | left_open | no_count | blank | at_fault(List<Fault>)
 
 fn write(edit written: Entries, entry: Entry) {
   match entry {
