@@ -1,6 +1,6 @@
 // Helpers for the page tests. Their clock starts on March 1, 2027.
 import json
-import test_tabs { BrowserTab, css, open_tab }
+import test_tabs { BrowserTab, css, open_tab, wait }
 import time { Date }
 import ./rules/eggs { Removed }
 import ./rules/entries { Check, Entries, Hatch, Setting }
@@ -68,6 +68,56 @@ pub fn fill(tab: BrowserTab, button: Str, fields: [(Str, Str)]) {
 pub fn submit(tab: BrowserTab, button: Str, fields: [(Str, Str)]) {
   fill(tab, button, fields)
   tab.click("Save")
+}
+
+// Closes a tab, which makes the wait quick, and opens Today again.
+pub fn come_back(tab: BrowserTab, days: Int) -> BrowserTab {
+  tab.close()
+  wait(24h * days)
+  open_tab("/")
+}
+
+pub fn add_incubator(tab: BrowserTab, name: Str, humidity: Int) {
+  button = if tab.is_visible("Add an incubator") {
+    "Add an incubator"
+  } else {
+    "Add your first incubator"
+  }
+
+  submit(tab, button, [("Name", name), ("Relative humidity (%)", "{humidity}")])
+}
+
+pub fn edit_humidity(tab: BrowserTab, name: Str, humidity: Int) {
+  submit(tab, css("[aria-label^='Edit {name},']"), [("Relative humidity (%)", "{humidity}")])
+}
+
+// It has 100 eggs of 70 g, on a tray of 500 g.
+pub fn set_tray(tab: BrowserTab, name: Str, incubator: Str, date: Date) {
+  submit(tab, "Set a tray", [
+    ("Tray name", name),
+    ("Parent flock", "Pekin"),
+    ("Incubator", incubator),
+    ("Date set", "{date}"),
+    ("Eggs set", "100"),
+    ("Empty tray (g)", "500"),
+    ("With eggs (g)", "7500"),
+  ])
+}
+
+// Saves one of a tray's own forms, and goes back to Today.
+pub fn submit_for(tab: BrowserTab, tray: Str, button: Str, fields: [(Str, Str)]) {
+  for link in ["Trays", tray] { tab.click(link) }
+  submit(tab, button, fields)
+  tab.click("Today")
+}
+
+pub fn weigh(tab: BrowserTab, tray: Str, grams: Int) {
+  submit_for(tab, tray, "Weigh", [("Tray weight (g)", "{grams}")])
+}
+
+// Its heading, its sentences and its buttons.
+pub fn advice_for(tab: BrowserTab, incubator: Str) -> List<Text> {
+  tab.texts(css("[aria-label={incubator}] .advice :is(h4, p, button)"))
 }
 
 pub fn problems(tab: BrowserTab) -> List<Text> { tab.texts(css("form .alert.danger")) }

@@ -1,7 +1,10 @@
-import test_tabs { css, open_tab }
+import test_tabs { BrowserTab, css, open_tab }
 import ../rules/examples { add, three_incubators }
 import ../rules/hatchery { Hatchery }
-import ../visits { aged, open_with, problems, submit }
+import ../visits {
+  add_incubator, advice_for, aged, come_back, days_ago, edit_humidity, open_with, problems,
+  set_tray, submit, weigh,
+}
 
 with test_tabs
 
@@ -54,4 +57,37 @@ test "Back closes a form after a yes, and saves nothing" {
   tab.back()
   tab.click("Today")
   expect tab.count(css("dialog")) == 0 and tab.count(css(".incubator")) == 3
+}
+
+// Left is added and mended today, when A1 is a week old.
+fn mend_left(added: Int, mended: Int, grams: Int, is_weighed_first: Bool = false) -> BrowserTab {
+  tab = open_with(Hatchery())
+  add_incubator(tab, "Left", added)
+  tab.reload()
+  if not is_weighed_first { edit_humidity(tab, "Left", mended) }
+  set_tray(tab, "A1", "Left", days_ago(7))
+  weigh(tab, "A1", grams)
+  if is_weighed_first { edit_humidity(tab, "Left", mended) }
+  tab
+}
+
+test "a humidity that's mended on the day that its incubator is added is what the eggs had" {
+  (added, mended, grams, expected) = each(
+    (55, 70, 7360, "Lower the humidity to 67%"),
+    (55, 70, 7150, "Raise the humidity to 73%"),
+    (6, 60, 7360, "Lower the humidity to 57%"),
+  )
+  advice = advice_for(mend_left(added, mended, grams, is_weighed_first: each(false, true)), "Left")
+  expect advice[0] == expected and not advice.join(" ").contains(" {added}%")
+}
+
+test "the advice's button is a real change that day, and so is an edit on the next" {
+  tab = mend_left(55, 70, 7360)
+  tab.click("I've set it to 67%")
+  expect advice_for(tab, "Left")[0] == "Keep the new humidity for now"
+
+  later = come_back(tab, 1)
+  edit_humidity(later, "Left", 72)
+  expect advice_for(later, "Left")[0] == "Lower the humidity to 67%"
+  expect advice_for(later, "Left")[2].starts_with("The humidity was 70% at the start of Mar 1")
 }
