@@ -1,5 +1,6 @@
 // Whatever is done on the page, the advice goes by the humidity that the eggs really had. The model
 // is a diary, which has each morning's humidity.
+import random
 import test_tabs { BrowserTab, css }
 import ./rules/hatchery { Hatchery }
 import ./visits {
@@ -8,9 +9,7 @@ import ./visits {
 
 with test_tabs
 
-type Level = Int where 48 <= it <= 62
-type Event = edit_form(Level) | save_form_unchanged | follow_advice | weigh_tray | sleep
-type Events = List<Event> where it.size <= 8
+type Event = edit_form | save_form_unchanged | follow_advice | weigh_tray | sleep
 
 // Everything is entered on the diary's first day, when the tray is a week old.
 data Diary { present: Int = 55, mornings: List<Int> = [55], weighed_on: Size = 0 }
@@ -27,20 +26,21 @@ fn weigh_off_target(tab: BrowserTab, today: Int, way: Int) {
   weigh(tab, "A1", 7500 - 35 * (7 + today) - 105 * way)
 }
 
-test "after any edits, presses and weighings, the advice agrees with the diary" (
-  events: Events,
-  is_dry: Bool,
-) {
+// Each run takes seconds in Chromium, so there are a few long ones.
+test "after any edits, presses and weighings, the advice agrees with the diary" {
   set_time_limit(120s)
-  (way, verb) = if is_dry { (1, "Raise") } else { (-1, "Lower") }
+  seed = each(0..10)
+  var draw = random.new(seed)
+  (way, verb) = if seed % 2 == 0 { (1, "Raise") } else { (-1, "Lower") }
   var tab = open_with(Hatchery()), diary = Diary {}
   add_incubator(tab, "Left", 55)
   set_tray(tab, "A1", "Left", days_ago(7))
   weigh_off_target(tab, 0, way)
 
-  for event in events {
-    match event {
-      :edit_form(humidity) => {
+  for _ in 0..16 {
+    match Event.all[draw.below(Event.all.size)] {
+      :edit_form => {
+        humidity = 48 + draw.below(15)
         edit_humidity(tab, "Left", humidity)
         if diary.today() == 0 and humidity != diary.present { diary.mornings[0] = humidity }
         diary.present = humidity

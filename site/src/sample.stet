@@ -47,9 +47,10 @@ pub fn hatchery_on(today: Date) -> Hatchery {
 
 fn build(today: Date) -> Hatchery {
   var log = Hatchery(is_sample: true)
-  log.add_incubator("Incubator A", 62)
-  log.add_incubator("Incubator B", 60)
-  log.add_incubator("Incubator C", 55)
+  began = days_after(today, -stories[0].age)
+  log.add_incubator("Incubator A", 62, began)
+  log.add_incubator("Incubator B", 60, began)
+  log.add_incubator("Incubator C", 55, began)
   for story in stories {
     told = story.entries(days_after(today, -story.age))
     label = Label { name: story.name, flock: story.flock.title, incubator: story.incubator }

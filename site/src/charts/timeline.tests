@@ -60,7 +60,7 @@ test "a lane has the jobs of all of its trays, and none of another lane's" {
 
 test "lanes are oldest first, and on one date in Today's order of places" {
   var log = three_incubators()
-  log.add_incubator("Annex", 55)
+  log.add_incubator("Annex", 55, days_ago(0))
   add(edit log, "New", aged(2))
   add(edit log, "Gone", aged(25, transfer: days_ago(0)))
   for incubator in [4, 2, 1] {

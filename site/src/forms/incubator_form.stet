@@ -14,8 +14,8 @@ pub view IncubatorForm(saved: Incubator?) {
     id = saved?.id
     @problem = opened.save("Saved {typed_name}.", (log, today) => {
       match id {
-        some(known) => log.adjust_incubator(known, typed_name, percent, today)
-        none => _ = log.add_incubator(typed_name, percent)
+        some(known) => log.edit_incubator(known, typed_name, percent, today)
+        none => _ = log.add_incubator(typed_name, percent, today)
       }
     })
   }
@@ -37,6 +37,11 @@ pub view IncubatorForm(saved: Incubator?) {
       "Relative humidity (%)"
       <input inputmode="numeric" value={edit @humidity} required autofocus={saved is not none}/>
     </label>
+    if saved?.is_new(state.today) == true {
+      <p class="alert">
+        "This incubator was added today, so editing its humidity is a correction: it has had that humidity all along."
+      </p>
+    }
     <p class="muted">
       "This is a note of what the machine is set to. The page doesn't control it."
     </p>

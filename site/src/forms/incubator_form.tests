@@ -2,8 +2,8 @@ import test_tabs { BrowserTab, css, open_tab }
 import ../rules/examples { add, three_incubators }
 import ../rules/hatchery { Hatchery }
 import ../visits {
-  add_incubator, advice_for, aged, come_back, days_ago, edit_humidity, open_with, problems,
-  set_tray, submit, weigh,
+  add_incubator, advice_for, aged, choose_backup, saved_log, come_back, days_ago, edit_humidity,
+  open_with, problems, set_tray, submit, weigh,
 }
 
 with test_tabs
@@ -90,4 +90,43 @@ test "the advice's button is a real change that day, and so is an edit on the ne
   edit_humidity(later, "Left", 72)
   expect advice_for(later, "Left")[0] == "Lower the humidity to 67%"
   expect advice_for(later, "Left")[2].starts_with("The humidity was 70% at the start of Mar 1")
+}
+
+const correction_note = "This incubator was added today, so editing its humidity is a correction: it has had that humidity all along."
+
+fn calls_it_a_correction(tab: BrowserTab, name: Str) -> Bool {
+  tab.click(css("[aria-label^='Edit {name},']"))
+  found = tab.is_visible(correction_note)
+  tab.click("Cancel")
+  found
+}
+
+test "the form says that it's a correction on just that day, even after a restore" {
+  tab = mend_left(55, 70, 7360)
+  expect calls_it_a_correction(tab, "Left")
+
+  phone = open_tab("/settings", browser: "phone")
+  choose_backup(phone, saved_log(tab) else "")
+  for button in ["Restore", "Today"] { phone.click(button) }
+  expect calls_it_a_correction(phone, "Left")
+  phone.close()
+  expect not calls_it_a_correction(come_back(tab, 1), "Left")
+}
+
+const before_histories: Str = embed "../parts/golden/before_histories.json"
+
+test "nothing in the sample, an older log or its backup counts as added today" {
+  tab = open_tab("/")
+  expect not calls_it_a_correction(tab, "Incubator A")
+  if each(false, true) {
+    tab.store(:unsent, "hatchery", before_histories)
+  } else {
+    tab.click("Settings")
+    choose_backup(tab, before_histories)
+    for button in ["Restore", "Today"] { tab.click(button) }
+  }
+
+  expect not calls_it_a_correction(tab, "Left")
+  edit_humidity(tab, "Left", 50)
+  expect advice_for(tab, "Left")[0] == "Raise the humidity to 58%"
 }

@@ -114,6 +114,6 @@ test "a tray isn't offered an incubator whose air is further from what it needs"
   log.adjust_incubator(3, "Spare", 40, day(0))
   expect offered_moves(log) == []
 
-  log.add_incubator("Damp", 60)
+  log.add_incubator("Damp", 60, day(0))
   expect offered_moves(log) == ["Dry to Damp"]
 }

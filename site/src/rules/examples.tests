@@ -19,7 +19,7 @@ pub fn tray_with(checks: List<Check>, transfer: Date? = none, hatch: Hatch? = no
 // The incubators are Left, Right and Spare, whose ids are 1, 2 and 3.
 pub fn three_incubators() -> Hatchery {
   var log = Hatchery()
-  for name in ["Left", "Right", "Spare"] { log.add_incubator(name, 55) }
+  for name in ["Left", "Right", "Spare"] { log.add_incubator(name, 55, day(0)) }
 
   log
 }

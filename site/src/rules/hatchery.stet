@@ -17,13 +17,18 @@ pub type Humidity = Int where 1 <= it <= 99, "Enter a whole percentage from 1 to
 pub data Adjustment { date: Date, from: Humidity }
 
 // `adjusted` is the latest such day, and the only one that an old log has. `earlier` has the rest.
+// An old log doesn't have the day that an incubator was added either.
 pub data Incubator {
   key id: Int,
   name: Text,
   humidity: Humidity,
   adjusted: Adjustment? = none,
   earlier: List<Adjustment> = [],
+  added_on: Date? = none,
 }
+
+// While this holds, a new humidity on its form is a correction.
+pub fn Incubator.is_new(self, today: Date) -> Bool { @added_on == today }
 
 // These are oldest first.
 pub fn Incubator.adjustments(self) -> List<Adjustment> {
@@ -37,7 +42,7 @@ pub fn Incubator.humidity_at_start_of(self, date: Date) -> Humidity {
 
 // Any changes that a wrong clock dated after today become part of today's.
 fn Incubator.set_humidity(edit self, humidity: Humidity, today: Date) {
-  claim @humidity == humidity
+  claim @humidity == humidity and @added_on == old @added_on
   claim if humidity == old @humidity { identical(self, old self) }
 
   // Every day so far keeps the humidity that it began with, and the later ones get the new one.
@@ -185,17 +190,23 @@ pub fn Hatchery.set_program(edit self, chosen: Program) {
   @program = chosen
 }
 
-pub fn Hatchery.add_incubator(edit self, name: Str, humidity: Humidity) -> ignorable Int {
+pub fn Hatchery.add_incubator(
+  edit self,
+  name: Str,
+  humidity: Humidity,
+  today: Date,
+) -> ignorable Int {
   claim identical(@batches, old @batches) and identical(@program, old @program)
   claim if succeeds {
     @incubators.last() is some(added)
       and added.id == result
+      and added.added_on == today
       and @incubators == old @incubators + [added]
       and every date: Date { added.humidity_at_start_of(date) == humidity }
   }
 
   id = @next_id
-  @incubators.push(Incubator { id, name: @incubator_name(id, name), humidity })
+  @incubators.push(Incubator { id, name: @incubator_name(id, name), humidity, added_on: today })
   @next_id += 1
   id
 }
@@ -216,6 +227,33 @@ pub fn Hatchery.adjust_incubator(edit self, id: Int, name: Str, humidity: Humidi
   edit incubator = @incubators[position]
   incubator.name = tidy_name
   incubator.set_humidity(humidity, today)
+}
+
+// What an incubator's form saves. On the day that it was added, a new humidity is a correction.
+pub fn Hatchery.edit_incubator(edit self, id: Int, name: Str, humidity: Humidity, today: Date) {
+  claim identical(self, Hatchery { ..old self, incubators: @incubators })
+  claim @incubators.size == old @incubators.size and every i, was in old @incubators {
+    @incubators[i].id == was.id and (was.id == id or identical(@incubators[i], was))
+  }
+
+  // A correction reaches every day. Any other edit leaves the days so far as they began.
+  claim if succeeds and (old self).incubator(id) is some(was) {
+    is_correction = was.added_on == today and humidity != was.humidity
+    @incubator(id) is some(now) and now.humidity == humidity and every date: Date {
+      (not is_correction or now.humidity_at_start_of(date) == humidity)
+        and (is_correction
+          or date > today
+          or now.humidity_at_start_of(date) == was.humidity_at_start_of(date))
+    }
+  }
+
+  position = @incubators.find_where(incubator => incubator.id == id) else fail Refusal.gone
+  is_mended = @incubators[position].is_new(today) and humidity != @incubators[position].humidity
+  @adjust_incubator(id, name, humidity, today)
+  if is_mended {
+    @incubators[position].adjusted = none
+    @incubators[position].earlier = []
+  }
 }
 
 pub fn Hatchery.remove_incubator(edit self, id: Int) {

@@ -7,7 +7,7 @@ const a1 = Label { name: "A1", flock: "Pekin", incubator: 1 }
 // The incubator's id is 1, and the tray's is 2.
 fn with_one_tray() -> Hatchery {
   var hatchery = Hatchery()
-  hatchery.add_incubator("Left", 55)
+  hatchery.add_incubator("Left", 55, day(0))
   hatchery.set_tray(a1, setting(), day(0))
   hatchery
 }
