@@ -1,0 +1,102 @@
+// The advice for a tray that has been moved. It's day 7, unless a test waits.
+import test_tabs { BrowserTab, open_tab }
+import ./rules/examples { add }
+import ./rules/hatchery { Hatchery, Humidity }
+import ./visits {
+  advice_for, aged, choose_backup, come_back, days_ago, edit_humidity, open_with, set_tray,
+  submit_for, weigh,
+}
+
+with test_tabs
+
+// Each tray has a name and an incubator. Left's id is 1, and Right's is 2.
+fn open_hatchery(left: Humidity, right: Humidity, trays: [(Str, Int)]) -> BrowserTab {
+  var log = Hatchery()
+  log.add_incubator("Left", left, days_ago(7))
+  log.add_incubator("Right", right, days_ago(7))
+  for (name, incubator) in trays { add(edit log, name, aged(7), incubator: incubator) }
+
+  open_with(log)
+}
+
+fn move_a1(tab: BrowserTab) { submit_for(tab, "A1", "Edit tray", [("Incubator", "Right")]) }
+
+fn raise_to_63(left: Str) -> List<Text> {
+  [
+    "Raise the humidity to 63%",
+    "Tray A1 has lost too much moisture, and needs more humidity.",
+    "Tray A1 was in {left}, at 60%, at the start of Mar 1, the day of the weighing.",
+    "I've set it to 63%",
+  ]
+}
+
+test "a moved tray's advice goes by the incubator that it was weighed in, even one that's deleted" {
+  set_time_limit(120s)
+  tab = open_hatchery(60, 50, [("A1", 1)])
+  is_weighed_first = each(true, false)
+  if is_weighed_first { weigh(tab, "A1", 7150) }
+  move_a1(tab)
+  if not is_weighed_first { weigh(tab, "A1", 7150) }
+  expect advice_for(tab, "Right") == raise_to_63("Left")
+  tab.reload()
+  expect advice_for(tab, "Right") == raise_to_63("Left")
+
+  for button in ["Edit Left, 60% humidity", "Delete"] { tab.click(button) }
+  expect advice_for(tab, "Right") == raise_to_63("Left (since deleted)")
+
+  for button in ["Settings", "Download a backup"] { tab.click(button) }
+  phone = open_tab("/settings", browser: "phone")
+  choose_backup(phone, tab.downloads()[0].text())
+  for button in ["Restore", "Today"] { phone.click(button) }
+  expect advice_for(phone, "Right") == raise_to_63("Left (since deleted)")
+}
+
+test "once it's been weighed in its new incubator, the advice goes by that one" {
+  set_time_limit(120s)
+  tab = open_hatchery(60, 50, [("A1", 1)])
+  weigh(tab, "A1", 7150)
+  move_a1(tab)
+  edit_humidity(tab, "Right", 63)
+  expect advice_for(tab, "Right")[0] == "Keep the new humidity for now"
+
+  later = come_back(tab, 3)
+  weigh(later, "A1", 7045)
+  expect advice_for(later, "Right")[0] == "Raise the humidity to 66%"
+  expect not advice_for(later, "Right").join(" ").contains("Left")
+}
+
+test "a tray's form corrects its incubator on the day that the tray is entered" {
+  set_time_limit(120s)
+  tab = open_hatchery(60, 50, [])
+  set_tray(tab, "A1", "Left", days_ago(7))
+  move_a1(tab)
+  weigh(tab, "A1", 7150)
+  expect advice_for(tab, "Right")[0] == "Raise the humidity to 53%"
+  expect not advice_for(tab, "Right").join(" ").contains("Left")
+}
+
+test "an offered move shows its humidity, and is a move even on the day that the tray is entered" {
+  set_time_limit(120s)
+  is_entered_today = each(false, true)
+  tab = open_hatchery(55, 85, if is_entered_today { [("A2", 1)] } else { [("A1", 1), ("A2", 1)] })
+  if is_entered_today { set_tray(tab, "A1", "Left", days_ago(7)) }
+  weigh(tab, "A1", 7150)
+  weigh(tab, "A2", 7360)
+  tab.click("Move A1 to Right (85% humidity)")
+  expect advice_for(tab, "Right") == [
+    "Keep the new humidity for now",
+    "Tray A1 has lost too much moisture, and needs more humidity.",
+    "Tray A1 was in Left, at 55%, at the start of Mar 1, the day of the weighing.",
+    "Wait for the next weighing before you change it again.",
+  ]
+  expect advice_for(tab, "Left")[0] == "Lower the humidity to 52%"
+}
+
+test "of one day's humidities, the advice goes past the highest or the lowest" {
+  set_time_limit(120s)
+  (grams, expected) = each((7150, "Raise the humidity to 63%"), (7360, "Lower the humidity to 47%"))
+  tab = open_hatchery(60, 50, [("A1", 1), ("B1", 2)])
+  for name in ["A1", "B1"] { weigh(tab, name, grams) }
+  move_a1(tab)
+  expect advice_for(tab, "Right")[0] == expected
+}
