@@ -1,5 +1,5 @@
 // The advice for a tray that has been moved. It's day 7, unless a test waits.
-import test_tabs { BrowserTab, open_tab }
+import test_tabs { BrowserTab, css, open_tab }
 import ./rules/examples { add }
 import ./rules/hatchery { Hatchery, Humidity }
 import ./visits {
@@ -99,4 +99,28 @@ test "of one day's humidities, the advice goes past the highest or the lowest" {
   for name in ["A1", "B1"] { weigh(tab, name, grams) }
   move_a1(tab)
   expect advice_for(tab, "Right")[0] == expected
+}
+
+test "trays that were weighed in one other incubator are named together, in a conflict too" {
+  set_time_limit(120s)
+  tab = open_hatchery(60, 50, [("A1", 1), ("A2", 1), ("B1", 2)])
+  for (name, grams) in [("A1", 7150), ("A2", 7150), ("B1", 7360)] { weigh(tab, name, grams) }
+  for name in ["A1", "A2"] { submit_for(tab, name, "Edit tray", [("Incubator", "Right")]) }
+  expect tab.texts(css(".advice h4")) == ["Empty", "Conflict: these trays need opposite changes"]
+  expect advice_for(tab, "Right")[3]
+    == "Trays A1 and A2 were in Left, at 60%, at the start of Mar 1, the day of the weighing."
+}
+
+const before_histories: Str = embed "parts/golden/before_histories.json"
+
+test "a tray in an older log wasn't entered today, so its form moves it" {
+  tab = open_tab("/")
+  tab.store(:unsent, "hatchery", before_histories)
+  edit_humidity(tab, "Right", 50)
+  move_a1(tab)
+  expect advice_for(tab, "Right")[..3] == [
+    "Raise the humidity to 58%",
+    "Tray A1 has lost too much moisture, and needs more humidity.",
+    "Tray A1 was in Left, at 55%, at the start of Feb 28, the day of the weighing.",
+  ]
 }

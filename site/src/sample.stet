@@ -54,7 +54,7 @@ fn build(today: Date) -> Hatchery {
   for story in stories {
     told = story.entries(days_after(today, -story.age))
     label = Label { name: story.name, flock: story.flock.title, incubator: story.incubator }
-    id = log.set_tray(label, told.setting, today)
+    id = log.set_tray(label, told.setting, told.setting.date)
     log.change_tray(id, today, (_, written) => written = told)
   }
 

@@ -74,10 +74,7 @@ pub view TrayForm(saved: Batch?) {
     @problem = opened.save("Saved tray {label.name}.", (log, today) => {
       match id {
         none => _ = log.set_tray(label, setting, today)
-        some(known) => log.change_tray(known, today, (labeled, written) => {
-          labeled = label
-          written.setting = setting
-        })
+        some(known) => log.edit_tray(known, label, setting, today)
       }
     })
   }

@@ -19,6 +19,7 @@ p { margin: 0; }
 .next-step { margin-top: 0.55rem; }
 
 button {
+  max-width: 100%;
   height: auto;
   border: 1px solid color-mix(in oklab, var(--tone) 45%, var(--card));
   background: var(--card);

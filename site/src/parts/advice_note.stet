@@ -2,7 +2,7 @@
 import icons { Icon }
 import ../forms/opened
 import ../rules/advice { Advice, Move, Verdict }
-import ../rules/hatchery { Batch, Humidity, Incubator }
+import ../rules/hatchery { Batch, Hatchery, Humidity, Incubator }
 import ../state
 import ../wording
 
@@ -24,9 +24,9 @@ table symbol(verdict: Verdict) -> icons.Drawing {
   :conflict      => icons.triangle_alert
 }
 
-fn heading(given: Advice, incubator: Incubator) -> Text {
-  if given.is_followed(incubator) { return "Keep the new humidity for now" }
-  humidity = given.suggested_humidity(incubator) else return headline(given.verdict)
+fn heading(given: Advice, log: Hatchery, incubator: Incubator) -> Text {
+  if given.is_followed(log, incubator) { return "Keep the new humidity for now" }
+  humidity = given.suggested_humidity(log, incubator) else return headline(given.verdict)
   "{headline(given.verdict)} to {humidity}%"
 }
 
@@ -39,7 +39,7 @@ pub view AdviceNote(given: Advice, incubator: Incubator) {
   <div class="advice" data-verdict={given.verdict}>
     <Icon name={symbol(given.verdict)}/>
     <div>
-      <h4>{heading(given, incubator)}</h4>
+      <h4>{heading(given, state.log, incubator)}</h4>
       match given.verdict {
         :empty => <p>"No trays are incubating here."</p>
         :unweighed => <p>"There will be advice once a tray has been weighed again."</p>
@@ -48,6 +48,9 @@ pub view AdviceNote(given: Advice, incubator: Incubator) {
           if not given.dry.is_empty() { <p>{need(given.dry, "too much", "more")}</p> }
           if not given.wet.is_empty() { <p>{need(given.wet, "too little", "less")}</p> }
           for batch in given.dry + given.wet { <EstimateNote batch={batch}/> }
+          for i, note in weighed_elsewhere(given, state.log, incubator) key i {
+            <p class="next-step">{note}</p>
+          }
           if given.verdict == :conflict {
             <WaysOut given={given} incubator={incubator}/>
           } else {
@@ -66,12 +69,34 @@ view EstimateNote(batch: Batch) {
   }
 }
 
-// This is none while the humidity is still the one that didn't suit the trays.
-fn change_since_weighing(given: Advice, incubator: Incubator) -> Text? {
-  unsuited = try given.unsuited_humidity(incubator)
-  if unsuited == incubator.humidity { return none }
+// A sentence for each other incubator and day that the off-target trays' last weights are from.
+fn weighed_elsewhere(given: Advice, log: Hatchery, incubator: Incubator) -> List<Text> {
+  var groups = Map<Text, List<Batch>>()
+  for batch in given.dry + given.wet {
+    other = advice.weighed_in(log, batch, incubator)
+    if other.id == incubator.id { continue }
 
-  weighed = wording.short_date(try given.weighed_on())
+    name = if log.incubator(other.id) is none { "{other.name} (since deleted)" } else { other.name }
+    humidity = advice.humidity_had(log, batch, incubator)
+    weighed = wording.short_date(batch.tray.last_weighed_on())
+    groups.get_or_insert("{name}, at {humidity}%, at the start of {weighed}", []).push(batch)
+  }
+
+  groups.map((place, batches) => {
+    were = if batches.size == 1 { "was" } else { "were" }
+    "{wording.tray_names(batches)} {were} in {place}, the day of the weighing."
+  })
+}
+
+// This is none while the humidity is still the one that didn't suit the trays, or if that was only
+// another incubator's.
+fn change_since_weighing(given: Advice, log: Hatchery, incubator: Incubator) -> Text? {
+  (unsuited, date) = (try given.unsuited_humidity(log, incubator), try given.weighed_on())
+  if unsuited == incubator.humidity or unsuited != incubator.humidity_at_start_of(date) {
+    return none
+  }
+
+  weighed = wording.short_date(date)
   changed = wording.short_date(try incubator.adjustments().last()?.date)
   "The humidity was {unsuited}% at the start of {weighed}, the day of the weighing, and went to {incubator.humidity}% on {changed}."
 }
@@ -90,10 +115,12 @@ view HumidityStep(given: Advice, incubator: Incubator) {
     }))
   }
 
-  if change_since_weighing(given, incubator) is some(change) { <p class="next-step">{change}</p> }
-  if given.is_followed(incubator) {
+  if change_since_weighing(given, state.log, incubator) is some(change) {
+    <p class="next-step">{change}</p>
+  }
+  if given.is_followed(state.log, incubator) {
     <p>"Wait for the next weighing before you change it again."</p>
-  } else if given.suggested_humidity(incubator) is some(humidity) {
+  } else if given.suggested_humidity(state.log, incubator) is some(humidity) {
     <div class="row next-step">
       <StepButton on.press={record(humidity)}>"I've set it to {humidity}%"</StepButton>
     </div>
@@ -108,7 +135,7 @@ view WaysOut(given: Advice, incubator: Incubator) {
     <div class="row next-step">
       for move in @moves key move.batch.id {
         <StepButton on.press={make(move)}>
-          "Move {move.batch.label.name} to {move.to.name}"
+          "Move {move.batch.label.name} to {move.to.name} ({move.to.humidity}% humidity)"
         </StepButton>
       }
     </div>

@@ -41,9 +41,9 @@ test "moving a tray ends a conflict, and Undo brings it back" {
   add(edit log, "A1", weighed(11, 62))
   add(edit log, "A2", weighed(21, 88))
   tab = open_with(log)
-  expect tab.texts(css(".advice button")) == ["Move A1 to Right"]
+  expect tab.texts(css(".advice button")) == ["Move A1 to Right (55% humidity)"]
 
-  tab.click("Move A1 to Right")
+  tab.click("Move A1 to Right (55% humidity)")
   expect tab.texts(css(".advice h4"))
     == ["Lower the humidity to 52%", "Raise the humidity to 58%", "Empty"]
   tab.click("Undo")
@@ -142,6 +142,6 @@ test "after any changes, advice goes by the humidity that the last off-target we
     "{verb} the humidity"
   }
 
-  expect heading(advice.advise(log, 1), log.incubators[0]) == expected
+  expect heading(advice.advise(log, 1), log, log.incubators[0]) == expected
   expect restoring.from_backup(json.decode<Hatchery>(json.encode(log)), day(12)) == log
 }

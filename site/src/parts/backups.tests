@@ -118,7 +118,7 @@ test "a log that can't be read can still be downloaded after any save has replac
   buttons: List<Text> = each(
     ["I've set it to 57%"],
     ["I've set it to 57%", "Undo"],
-    ["Move A4 to Incubator B"],
+    ["Move A4 to Incubator B (60% humidity)"],
     ["Settings", "Erase the log", "Erase"],
   )
   for button in buttons { tab.click(button) }

@@ -164,45 +164,87 @@ pub fn Advice.weighed_on(self) -> Date? {
   (@dry + @wet).map(batch => batch.tray.last_weighed_on()).max()
 }
 
-// The humidity that didn't suit the trays. A few hours at another can't show in a weight.
-pub fn Advice.unsuited_humidity(self, incubator: Incubator) -> Humidity? {
-  claim (result is none) == (@dry.size + @wet.size == 0)
-  claim every batch in @dry + @wet {
-    date = batch.tray.last_weighed_on()
-    is_latest = every other in @dry + @wet { other.tray.last_weighed_on() <= date }
-    if is_latest { result == incubator.humidity_at_start_of(date) }
-  }
-
-  incubator.humidity_at_start_of(try @weighed_on())
+// Where a tray that's now in `present` was at the start of the day of its last weighing. If an
+// earlier version deleted that incubator, nothing is known of it, and the tray counts as never
+// moved.
+pub fn weighed_in(log: Hatchery, batch: Batch, present: Incubator) -> Incubator {
+  id = batch.incubator_at_start_of(batch.tray.last_weighed_on())
+  if id == batch.label.incubator { present } else { log.incubator_even_if_deleted(id) else present }
 }
 
-spec fn is_better(advice: Advice, incubator: Incubator, humidity: Int) -> Bool {
-  unsuited = advice.unsuited_humidity(incubator) else return false
-  match advice.verdict {
-    :more_humidity => humidity > unsuited
-    :less_humidity => humidity < unsuited
-    else => false
+// The humidity that a tray's last weight tells of. A few hours at another can't show in a weight.
+pub fn humidity_had(log: Hatchery, batch: Batch, present: Incubator) -> Humidity {
+  spec date = batch.tray.last_weighed_on()
+  claim if log.incubator(batch.label.incubator) == present
+      and log.incubator_even_if_deleted(batch.incubator_at_start_of(date)) is some(then) {
+    result == then.humidity_at_start_of(date)
+  }
+
+  weighed_in(log, batch, present).humidity_at_start_of(batch.tray.last_weighed_on())
+}
+
+spec fn is_latest(advice: Advice, batch: Batch) -> Bool {
+  every other in advice.dry + advice.wet {
+    other.tray.last_weighed_on() <= batch.tray.last_weighed_on()
+  }
+}
+
+// The humidity that didn't suit the trays. Of those from the latest day, it's the highest if they
+// need more, and otherwise the lowest.
+pub fn Advice.unsuited_humidity(self, log: Hatchery, incubator: Incubator) -> Humidity? {
+  claim (result is none) == (@dry.size + @wet.size == 0)
+  claim if result is some(unsuited) {
+    any batch in @dry + @wet {
+      is_latest(self, batch) and unsuited == humidity_had(log, batch, incubator)
+    }
+  }
+
+  claim every batch in @dry + @wet {
+    had = humidity_had(log, batch, incubator)
+    if is_latest(self, batch) and result is some(unsuited) {
+      if @verdict == :more_humidity { had <= unsuited } else { had >= unsuited }
+    }
+  }
+
+  date = try @weighed_on()
+  humidities = (@dry + @wet)
+    .filter(batch => batch.tray.last_weighed_on() == date)
+    .map(batch => humidity_had(log, batch, incubator))
+  if @verdict == :more_humidity { humidities.max() } else { humidities.min() }
+}
+
+// It's better for each of the latest day's off-target trays than what that tray had, wherever it
+// was.
+spec fn is_better(advice: Advice, log: Hatchery, incubator: Incubator, humidity: Int) -> Bool {
+  advice.dry.size + advice.wet.size > 0 and every batch in advice.dry + advice.wet {
+    if is_latest(advice, batch) {
+      match advice.verdict {
+        :more_humidity => humidity > humidity_had(log, batch, incubator)
+        :less_humidity => humidity < humidity_had(log, batch, incubator)
+        else => false
+      }
+    }
   }
 }
 
 // A step stops at the end of the range, and there's none to suggest from there.
-pub fn Advice.suggested_humidity(self, incubator: Incubator) -> Humidity? {
+pub fn Advice.suggested_humidity(self, log: Hatchery, incubator: Incubator) -> Humidity? {
   claim if result is some(humidity) {
     (@verdict == :more_humidity and humidity > incubator.humidity)
       or (@verdict == :less_humidity and humidity < incubator.humidity)
   }
 
   // It's never a humidity that's no better than the one that didn't suit the trays.
-  claim if result is some(humidity) { is_better(self, incubator, humidity) }
+  claim if result is some(humidity) { is_better(self, log, incubator, humidity) }
 
   // Until that one has been passed, the step is 3 points from it, or as many as the range has left.
-  claim if @unsuited_humidity(incubator) is some(was) and not @is_followed(incubator) {
+  claim if @unsuited_humidity(log, incubator) is some(was) and not @is_followed(log, incubator) {
     (@verdict != :more_humidity or was == 99 or (result is some(to) and to == min(was + 3, 99)))
       and (@verdict != :less_humidity or was == 1 or (result is some(to) and to == max(was - 3, 1)))
   }
 
-  if @is_followed(incubator) { return none }
-  unsuited = try @unsuited_humidity(incubator)
+  if @is_followed(log, incubator) { return none }
+  unsuited = try @unsuited_humidity(log, incubator)
   humidity: Humidity = match @verdict {
     :more_humidity => min(unsuited + humidity_step, highest_humidity)
     :less_humidity => max(unsuited - humidity_step, lowest_humidity)
@@ -214,22 +256,27 @@ pub fn Advice.suggested_humidity(self, incubator: Incubator) -> Humidity? {
 
 // Whether the humidity is already past the one that didn't suit, in the direction that's needed.
 // Without this, the same weighings would go on asking for a step that had been made.
-pub fn Advice.is_followed(self, incubator: Incubator) -> Bool {
-  claim result == is_better(self, incubator, incubator.humidity)
+pub fn Advice.is_followed(self, log: Hatchery, incubator: Incubator) -> Bool {
+  claim result == is_better(self, log, incubator, incubator.humidity)
 
   // The page shows this in place of the verdict, so it mustn't hide a conflict or a newer weighing.
   claim if result { @verdict == :more_humidity or @verdict == :less_humidity }
   claim if result {
-    any change in incubator.adjustments() {
-      every batch in @dry + @wet {
-        not is_weighed_after(batch.tray, batch.tray.day_of(change.date))
+    (any change in incubator.adjustments() { has_no_weighing_after(self, change.date) })
+      or any moved in @dry + @wet {
+        any departure in moved.departures { has_no_weighing_after(self, departure.date) }
       }
-    }
   }
 
-  unsuited = @unsuited_humidity(incubator) else return false
+  unsuited = @unsuited_humidity(log, incubator) else return false
   (@verdict == :more_humidity and incubator.humidity > unsuited)
     or (@verdict == :less_humidity and incubator.humidity < unsuited)
+}
+
+spec fn has_no_weighing_after(advice: Advice, date: Date) -> Bool {
+  every batch in advice.dry + advice.wet {
+    not is_weighed_after(batch.tray, batch.tray.day_of(date))
+  }
 }
 
 pub data Move { batch: Batch, to: Incubator }

@@ -1,5 +1,8 @@
+import json
 import ./entries { Check }
 import ./examples { add, day, three_incubators, tray_at, tray_with }
+import ./hatchery { Label }
+import ./restoring
 
 fn names(batches: [Batch]) -> List<Text> { batches.map(batch => batch.label.name) }
 
@@ -36,12 +39,12 @@ test "the same loss is too much for a young tray and too little for an old one" 
   var log = three_incubators()
   add(edit log, "Young", tray_at(6, 50))
   add(edit log, "Fine", tray_at(10, 50))
-  expect advise(log, 1).suggested_humidity(log.incubators[0]) == 58
+  expect advise(log, 1).suggested_humidity(log, log.incubators[0]) == 58
 
   add(edit log, "Old", tray_at(14, 50))
   add(edit log, "Older", tray_at(18, 50))
   advice = advise(log, 1)
-  expect advice.verdict == :conflict and advice.suggested_humidity(log.incubators[0]) is none
+  expect advice.verdict == :conflict and advice.suggested_humidity(log, log.incubators[0]) is none
   expect names(advice.dry) == ["Young"] and names(advice.wet) == ["Old", "Older"]
 }
 
@@ -50,18 +53,18 @@ test "a tray that's elsewhere causes no conflict" {
   add(edit log, "Wet", tray_at(14, 50))
   add(edit log, "Next door", tray_at(6, 50), incubator: 2)
   add(edit log, "Transferred", tray_with(tray_at(6, 50).entries.checks, transfer: day(25)))
-  expect advise(log, 1).suggested_humidity(log.incubators[0]) == 52
+  expect advise(log, 1).suggested_humidity(log, log.incubators[0]) == 52
 }
 
 test "advice that has been followed waits for a later weighing" {
   var log = three_incubators()
   add(edit log, "Dry", tray_at(6, 50))
   log.adjust_incubator(1, "Left", 52, day(6))
-  expect not advise(log, 1).is_followed(log.incubators[0])
+  expect not advise(log, 1).is_followed(log, log.incubators[0])
   log.adjust_incubator(1, "Left", 58, day(6))
-  expect advise(log, 1).is_followed(log.incubators[0])
+  expect advise(log, 1).is_followed(log, log.incubators[0])
   add(edit log, "Still dry", tray_at(7, 60))
-  expect not advise(log, 1).is_followed(log.incubators[0])
+  expect not advise(log, 1).is_followed(log, log.incubators[0])
 }
 
 test "a step stops at the end of the range" {
@@ -70,7 +73,7 @@ test "a step stops at the end of the range" {
   var log = three_incubators()
   log.adjust_incubator(1, "Left", humidity, day(0))
   add(edit log, "Off", tray_at(10, tenths))
-  expect advise(log, 1).suggested_humidity(log.incubators[0]) == expected
+  expect advise(log, 1).suggested_humidity(log, log.incubators[0]) == expected
 }
 
 type Usual = Int where 45 <= it <= 65
@@ -86,12 +89,12 @@ test "whatever changes came first, making the suggested one ends the suggestions
     log.adjust_incubator(1, "Left", humidity, day(age))
   }
 
-  if advise(log, 1).suggested_humidity(log.incubators[0]) is some(suggested) {
+  if advise(log, 1).suggested_humidity(log, log.incubators[0]) is some(suggested) {
     log.adjust_incubator(1, "Left", suggested, day(11))
   }
 
-  expect advise(log, 1).is_followed(log.incubators[0])
-  expect advise(log, 1).suggested_humidity(log.incubators[0]) is none
+  expect advise(log, 1).is_followed(log, log.incubators[0])
+  expect advise(log, 1).suggested_humidity(log, log.incubators[0]) is none
 }
 
 test "a tray in a conflict is offered an incubator that suits it" {
@@ -116,4 +119,69 @@ test "a tray isn't offered an incubator whose air is further from what it needs"
 
   log.add_incubator("Damp", 60, day(0))
   expect offered_moves(log) == ["Dry to Damp"]
+}
+
+// Left is at 60%, Right at 50% and Spare at 40%. The dry tray's id is 4, and it's entered on day 0.
+fn dry_in_left(weighed_on: Int) -> Hatchery {
+  var log = three_incubators()
+  for (id, name, humidity) in [(1, "Left", 60), (2, "Right", 50), (3, "Spare", 40)] {
+    log.edit_incubator(id, name, humidity, day(0))
+  }
+
+  add(edit log, "Dry", tray_at(weighed_on, 5 * weighed_on + 12))
+  log
+}
+
+fn move(edit log: Hatchery, to: Int, age: Int) {
+  log.change_tray(4, day(age), (label, _) => label.incubator = to)
+}
+
+fn suggestion_for(log: Hatchery, id: Int) -> Humidity? {
+  advise(log, id).suggested_humidity(log, try log.incubator(id))
+}
+
+type Place = Int where 1 <= it <= 3
+
+test "after any moves, even by a wrong clock, a tray had the humidity of that morning's incubator" (
+  moves: List<(Recent, Place)>,
+  weighed_on: Recent,
+) {
+  var log = dry_in_left(weighed_on), mornings = List.filled(13, 1)
+  for (age, to) in moves {
+    if to == log.batches[0].label.incubator { continue }
+    move(edit log, to, age)
+    mornings[age + 1..].fill(to)
+  }
+
+  present = log.incubators[mornings[12] - 1]
+  for id in 1..=3 {
+    if id != present.id { log.remove_incubator(id) }
+  }
+
+  expect advise(log, present.id).unsuited_humidity(log, present) == 70 - 10 * mornings[weighed_on]
+  expect restoring.from_backup(json.decode<Hatchery>(json.encode(log)), day(weighed_on)) == log
+}
+
+test "a correction of a tray's incubator leaves a move that was made earlier that day" {
+  var log = dry_in_left(10)
+  log.remove_tray(4)
+  label = Label { name: "Late", flock: "Pekin", incubator: 1 }
+  dry = tray_at(10, 62)
+  id = log.set_tray(label, dry.entries.setting, day(10))
+  log.change_tray(id, day(10), (labeled, written) => {
+    written = dry.entries
+    labeled.incubator = 2
+  })
+
+  log.edit_tray(id, Label { ..label, incubator: 3 }, dry.entries.setting, day(10))
+  expect suggestion_for(log, 3) == 63
+}
+
+test "a tray counts as never moved if an earlier version deleted the incubator that it left" {
+  var log = dry_in_left(10)
+  log.change_tray(4, day(10), (_, written) => written.transfer = day(10))
+  log = json.decode<Hatchery>(json.encode(log).replace(`"incubator":1`, `"incubator":0`))
+  move(edit log, 2, 10)
+  log.change_tray(4, day(10), (_, written) => written.transfer = none)
+  expect suggestion_for(log, 2) == 53
 }

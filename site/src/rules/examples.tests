@@ -24,8 +24,13 @@ pub fn three_incubators() -> Hatchery {
   log
 }
 
+// The tray is entered on the day that it's set.
 pub fn add(edit log: Hatchery, name: Str, tray: Tray, incubator: Int = 1, flock: Str = "Pekin") {
-  id = log.set_tray(Label { name, flock, incubator }, tray.entries.setting, day(60))
+  id = log.set_tray(
+    Label { name, flock, incubator },
+    tray.entries.setting,
+    tray.entries.setting.date,
+  )
   log.change_tray(id, day(60), (_, written) => written = tray.entries)
 }
 

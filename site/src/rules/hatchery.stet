@@ -62,10 +62,34 @@ fn Incubator.set_humidity(edit self, humidity: Humidity, today: Date) {
   @humidity = humidity
 }
 
+// A day on which a tray was moved, and the incubator that it was in at the start of that day.
+pub data Departure { date: Date, from: Int }
+
 // A Batch is one tray, with what it's called, whose eggs it has and where it is. What the screens
 // call a batch is a Cohort.
 pub data Label { name: Text, flock: Text, incubator: Int }
-pub data Batch { key id: Int, label: Label, tray: Tray }
+
+// An old log has neither the day that a tray was entered nor its departures, which are oldest
+// first.
+pub data Batch {
+  key id: Int,
+  label: Label,
+  tray: Tray,
+  entered_on: Date? = none,
+  departures: List<Departure> = [],
+}
+
+pub fn Batch.incubator_at_start_of(self, date: Date) -> Int {
+  @departures.first_where(departure => departure.date >= date)?.from else @label.incubator
+}
+
+// Any moves that a wrong clock dated after today become part of today's.
+fn Batch.departures_after_going(self, to: Int, today: Date) -> List<Departure> {
+  if to == @label.incubator { return @departures }
+
+  earlier = @departures.find_where(departure => departure.date >= today) else @departures.size
+  @departures[..earlier] + [Departure { date: today, from: @incubator_at_start_of(today) }]
+}
 
 // What a form or a sheet knows a tray by. The id isn't enough, since a restored log may have given
 // it to another tray.
@@ -92,6 +116,8 @@ pub type Hatchery {
   pub readonly batches: List<Batch> = [],
   pub readonly is_sample: Bool = false,
   next_id: Int = 1,
+  // A tray that has been moved may have been weighed in one of these.
+  deleted: List<Incubator> = [],
 }
   // Ids only rise, so no two trays share one, and nor do two incubators.
   claim every i in 1..@batches.size { @batches[i - 1].id < @batches[i].id }
@@ -154,6 +180,11 @@ pub fn Hatchery.find_again(self, seen: Identity) -> Batch? {
 
 pub fn Hatchery.incubator(self, id: Int) -> Incubator? {
   @incubators.first_where(incubator => incubator.id == id)
+}
+
+// This is none for one that an earlier version deleted.
+pub fn Hatchery.incubator_even_if_deleted(self, id: Int) -> Incubator? {
+  @incubator(id) else @deleted.last_where(incubator => incubator.id == id)
 }
 
 // A tray that has been transferred or emptied no longer shares the incubator's air.
@@ -257,7 +288,11 @@ pub fn Hatchery.edit_incubator(edit self, id: Int, name: Str, humidity: Humidity
 }
 
 pub fn Hatchery.remove_incubator(edit self, id: Int) {
-  claim identical(self, Hatchery { ..old self, incubators: @incubators })
+  claim identical(self, Hatchery { ..old self, incubators: @incubators, deleted: @deleted })
+  claim every known: Int {
+    @incubator_even_if_deleted(known) == (old self).incubator_even_if_deleted(known)
+  }
+
   claim if fails { identical(self, old self) }
   claim if succeeds {
     @incubators == (old @incubators).filter(incubator => incubator.id != id)
@@ -265,7 +300,7 @@ pub fn Hatchery.remove_incubator(edit self, id: Int) {
 
   if not @batches_in(id).is_empty() { fail Refusal.incubator_in_use }
   position = @incubators.find_where(incubator => incubator.id == id) else return
-  _ = @incubators.remove(position)
+  @deleted.push(@incubators.remove(position))
 }
 
 pub fn Hatchery.set_tray(edit self, label: Label, setting: Setting, today: Date) -> ignorable Int {
@@ -275,15 +310,19 @@ pub fn Hatchery.set_tray(edit self, label: Label, setting: Setting, today: Date)
       and identical(self, Hatchery { ..old self, batches: @batches, next_id: @next_id })
       and identical(@batches, old @batches + [added])
       and added.tray.entries == Entries { setting }
+      and added.entered_on == today
+      and every date: Date { added.incubator_at_start_of(date) == label.incubator }
   }
 
   id = @next_id
-  @batches.push(@make_batch(id, label, Entries { setting }, today, Keys()))
+  made = @make_batch(id, label, Entries { setting }, today, Keys())
+  @batches.push(Batch { ..made, entered_on: today })
   @next_id += 1
   id
 }
 
-// Every later change to a tray goes through here, so a refused one leaves nothing half done.
+// Every later change to a tray goes through here, so a refused one leaves nothing half done, and a
+// new incubator is noted as a move.
 pub fn Hatchery.change_tray(
   edit self,
   id: Int,
@@ -302,11 +341,65 @@ pub fn Hatchery.change_tray(
     @batches[i].id == was.id and (was.id == id or identical(@batches[i], was))
   }
 
+  // Every day so far keeps the incubator that it began in. After a move, later ones get the new
+  // one.
+  claim every i, was in old @batches {
+    now = @batches[i]
+    now.entered_on == was.entered_on
+      and if now.label.incubator == was.label.incubator {
+        now.departures == was.departures
+      } else {
+        every date: Date {
+          now.incubator_at_start_of(date)
+            == if date <= today { was.incubator_at_start_of(date) } else { now.label.incubator }
+        }
+      }
+  }
+
   proof id_picks_one_tray(self)
   position = @batches.find_where(batch => batch.id == id) else fail Refusal.gone
   var label = copy @batches[position].label, entries = copy @batches[position].tray.entries
   change(edit label, edit entries)
-  @batches[position] = @make_batch(id, label, entries, today, keys)
+  @batches[position] = Batch {
+    ..@make_batch(id, label, entries, today, keys),
+    entered_on: @batches[position].entered_on,
+    departures: @batches[position].departures_after_going(label.incubator, today),
+  }
+}
+
+// What a tray's form saves. On the day that it was entered, a new incubator is a correction.
+pub fn Hatchery.edit_tray(edit self, id: Int, label: Label, setting: Setting, today: Date) {
+  claim if fails { identical(self, old self) }
+  claim identical(self, Hatchery { ..old self, batches: @batches })
+  claim @batches.size == old @batches.size and every i, was in old @batches {
+    @batches[i].id == was.id and (was.id == id or identical(@batches[i], was))
+  }
+
+  // A correction records no move. Any other edit leaves the days so far where they began.
+  claim if succeeds {
+    every i, was in old @batches {
+      now = @batches[i]
+      was.id != id
+        or (now.label.incubator == label.incubator
+          and if was.entered_on == today {
+            now.departures == was.departures
+          } else {
+            every date: Date {
+              date > today or now.incubator_at_start_of(date) == was.incubator_at_start_of(date)
+            }
+          })
+    }
+  }
+
+  proof id_picks_one_tray(self)
+  position = @batches.find_where(batch => batch.id == id) else fail Refusal.gone
+  departures = copy @batches[position].departures
+  @change_tray(id, today, (labeled, written) => {
+    labeled = label
+    written.setting = setting
+  })
+
+  if @batches[position].entered_on == today { @batches[position].departures = departures }
 }
 
 pub fn Hatchery.remove_tray(edit self, id: Int) {

@@ -46,6 +46,8 @@ spec fn has_same_trays(log: Hatchery, backup: Hatchery) -> Bool {
     now = log.batches[i]
     now.id == was.id
       and now.label.incubator == was.label.incubator
+      and now.entered_on == was.entered_on
+      and now.departures == was.departures
       and identical(now.tray.entries, was.tray.entries)
   }
 }
