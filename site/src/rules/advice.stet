@@ -180,6 +180,11 @@ pub fn humidity_had(log: Hatchery, batch: Batch, present: Incubator) -> Humidity
     result == then.humidity_at_start_of(date)
   }
 
+  // It only differs from the present humidity if that has changed since, or the tray has moved.
+  claim result == present.humidity
+    or (any change in present.adjustments() { change.date >= date })
+    or any departure in batch.departures { departure.date >= date }
+
   weighed_in(log, batch, present).humidity_at_start_of(batch.tray.last_weighed_on())
 }
 
@@ -207,9 +212,16 @@ pub fn Advice.unsuited_humidity(self, log: Hatchery, incubator: Incubator) -> Hu
   }
 
   date = try @weighed_on()
-  humidities = (@dry + @wet)
-    .filter(batch => batch.tray.last_weighed_on() == date)
-    .map(batch => humidity_had(log, batch, incubator))
+  latest = (@dry + @wet).filter(batch => batch.tray.last_weighed_on() == date)
+  prove every batch in @dry + @wet {
+    is_latest(self, batch) == (batch.tray.last_weighed_on() == date)
+  }
+
+  prove every batch in @dry + @wet { not is_latest(self, batch) or latest.has(batch) }
+  prove every batch in latest { is_latest(self, batch) and (@dry + @wet).has(batch) }
+
+  humidities = latest.map(batch => humidity_had(log, batch, incubator))
+  prove every batch in latest { humidities.has(humidity_had(log, batch, incubator)) }
   if @verdict == :more_humidity { humidities.max() } else { humidities.min() }
 }
 
@@ -269,6 +281,23 @@ pub fn Advice.is_followed(self, log: Hatchery, incubator: Incubator) -> Bool {
   }
 
   unsuited = @unsuited_humidity(log, incubator) else return false
+  prove every batch in @dry + @wet {
+    every date: Date {
+      date < batch.tray.last_weighed_on()
+        or not is_weighed_after(batch.tray, batch.tray.day_of(date))
+    }
+  } by {
+    no_weighing_after_the_last(batch.tray)
+  }
+
+  prove every batch in @dry + @wet {
+    every date: Date {
+      if is_latest(self, batch) and date >= batch.tray.last_weighed_on() {
+        has_no_weighing_after(self, date)
+      }
+    }
+  }
+
   (@verdict == :more_humidity and incubator.humidity > unsuited)
     or (@verdict == :less_humidity and incubator.humidity < unsuited)
 }
@@ -276,6 +305,12 @@ pub fn Advice.is_followed(self, log: Hatchery, incubator: Incubator) -> Bool {
 spec fn has_no_weighing_after(advice: Advice, date: Date) -> Bool {
   every batch in advice.dry + advice.wet {
     not is_weighed_after(batch.tray, batch.tray.day_of(date))
+  }
+}
+
+proof fn no_weighing_after_the_last(tray: Tray) {
+  claim every date: Date {
+    date < tray.last_weighed_on() or not is_weighed_after(tray, tray.day_of(date))
   }
 }
 
