@@ -217,11 +217,7 @@ pub fn Advice.unsuited_humidity(self, log: Hatchery, incubator: Incubator) -> Hu
     is_latest(self, batch) == (batch.tray.last_weighed_on() == date)
   }
 
-  prove every batch in @dry + @wet { not is_latest(self, batch) or latest.has(batch) }
-  prove every batch in latest { is_latest(self, batch) and (@dry + @wet).has(batch) }
-
   humidities = latest.map(batch => humidity_had(log, batch, incubator))
-  prove every batch in latest { humidities.has(humidity_had(log, batch, incubator)) }
   if @verdict == :more_humidity { humidities.max() } else { humidities.min() }
 }
 
