@@ -1,5 +1,5 @@
 import ./eggs { Removed }
-import ./entries { Check, Setting }
+import ./entries { Check, Mistake, Setting }
 import ./examples { day, setting, tray_with }
 
 fn about(check: Check) -> List<Doubt> { about_check(program.common_duck, tray_with([check]), 0) }
@@ -102,6 +102,12 @@ test "eggs that go uncounted from a tray that's drying at the target's pace are 
   first = Check { date: day(earlier), before: true_weight(100, earlier) + 7 * drift }
   weight = 500 + (true_weight(100, age) + 7 * drift - 500) * (100 - gone) / 100
   short = Check { date: day(age), before: weight }
+
+  // A loss of over 40% is refused as a slip, so there's no count to give.
+  if weight - 500 < 4200 {
+    expect tray_with([first, short]) fails Mistake.impossible_loss(_)
+    return
+  }
 
   // Any that aren't questioned are too few to outrun the target's pace by half.
   tray = tray_with([first, short])
