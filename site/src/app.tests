@@ -6,7 +6,7 @@ import ./rules/examples { day }
 import ./rules/hatchery { Hatchery }
 import ./rules/moisture { Grams }
 import ./rules/restoring
-import ./visits { aged, days_ago, open_tray }
+import ./visits { aged, days_ago, open_tray, saved_log }
 
 with test_tabs
 
@@ -58,7 +58,7 @@ test "random use never breaks the page, or leaves a log that can't be read or re
   set_time_limit(120s)
   tab = open_tab(each("/", "/trays/14", "/settings"))
   tab.run_random_steps(80)
-  saved = tab.stored(:unsent, "hatchery") else return
+  saved = saved_log(tab) else return
   expect json.try_decode<Hatchery>(saved) is not none
   log = json.decode<Hatchery>(saved)
   expect restoring.from_backup(log, day(60)) == log

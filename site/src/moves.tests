@@ -3,8 +3,8 @@ import test_tabs { BrowserTab, css, open_tab }
 import ./rules/examples { add }
 import ./rules/hatchery { Hatchery, Humidity }
 import ./visits {
-  advice_for, aged, choose_backup, come_back, days_ago, edit_humidity, open_with, set_tray,
-  submit_for, weigh,
+  advice_for, aged, before_histories, come_back, days_ago, edit_humidity, open_saved, open_with,
+  restore_on_phone, set_tray, submit_for, take_backup, weigh,
 }
 
 with test_tabs
@@ -44,10 +44,7 @@ test "a moved tray's advice goes by the incubator that it was weighed in, even o
   for button in ["Edit Left, 60% humidity", "Delete"] { tab.click(button) }
   expect advice_for(tab, "Right") == raise_to_63("Left (since deleted)")
 
-  for button in ["Settings", "Download a backup"] { tab.click(button) }
-  phone = open_tab("/settings", browser: "phone")
-  choose_backup(phone, tab.downloads()[0].text())
-  for button in ["Restore", "Today"] { phone.click(button) }
+  phone = restore_on_phone(take_backup(tab))
   expect advice_for(phone, "Right") == raise_to_63("Left (since deleted)")
 }
 
@@ -111,11 +108,8 @@ test "trays that were weighed in one other incubator are named together, in a co
     == "Trays A1 and A2 were in Left, at 60%, at the start of Mar 1, the day of the weighing."
 }
 
-const before_histories: Str = embed "parts/golden/before_histories.json"
-
 test "a tray in an older log wasn't entered today, so its form moves it" {
-  tab = open_tab("/")
-  tab.store(:unsent, "hatchery", before_histories)
+  tab = open_saved(before_histories)
   edit_humidity(tab, "Right", 50)
   move_a1(tab)
   expect advice_for(tab, "Right")[..3] == [

@@ -3,7 +3,7 @@ import json
 import test_tabs { BoundingBox, BrowserTab, css, open_blank_tab, wait }
 import ./rules/examples { add, three_incubators }
 import ./rules/hatchery { Hatchery }
-import ./visits { aged, choose_backup, fill, saved_log, weighed }
+import ./visits { aged, choose_backup, fill, saved_log, store_log, take_backup, weighed }
 
 with test_tabs
 
@@ -12,7 +12,7 @@ fn open_phone(log: Hatchery, width: Int, height: Int) -> BrowserTab {
   tab.add_touch_screen()
   tab.resize(width, height)
   tab.visit("/")
-  tab.store(:unsent, "hatchery", json.encode(log))
+  store_log(tab, json.encode(log))
   tab
 }
 
@@ -219,8 +219,8 @@ test "whatever saves, on any size of screen, Undo comes up in sight and clear of
 
   // Downloading a log that can't be restored leaves a warning, which Undo shares the toasts with.
   if saver is :incubator | :humidity and each(false, true) {
-    tab.store(:unsent, "hatchery", json.encode(log).replace("A2", "A1"))
-    for button in ["Settings", "Download a backup", "Today"] { tab.click(button) }
+    store_log(tab, json.encode(log).replace("A2", "A1"))
+    _ = take_backup(tab)
   }
 
   button = reach(tab, saver)

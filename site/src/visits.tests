@@ -10,6 +10,9 @@ import ./rules/tray { Tray }
 
 pub const vouch = "I've checked, and these numbers are right"
 
+// A log from before humidities and moves had their histories.
+pub const before_histories: Str = embed "parts/golden/before_histories.json"
+
 pub fn days_ago(count: Int) -> Date { day(28 - count) }
 
 // 100 eggs of 70 g on a tray of 500 g, which were set `age` days ago.
@@ -34,10 +37,31 @@ pub fn candled(age: Int, hatch: Hatch? = none) -> Tray {
   aged(age, checks: [check], hatch: hatch)
 }
 
-pub fn open_with(log: Hatchery, address: Str = "/") -> BrowserTab {
+// The same tray, six days old, which was on target when it was weighed at this age.
+pub fn last_weighed_on(age: Int) -> Tray {
+  aged(6, checks: [Check { date: days_ago(6 - age), before: 7500 - 35 * age }])
+}
+
+// These aren't imported from the page, so that a change to its keys fails the tests.
+const log_key = "hatchery"
+const sheet_key = "sheet"
+
+pub fn saved_log(tab: BrowserTab) -> Text? { tab.stored(:unsent, log_key) }
+
+pub fn store_log(tab: BrowserTab, text: Str) { tab.store(:unsent, log_key, text) }
+
+pub fn saved_sheet(tab: BrowserTab) -> Text? { tab.stored(:unsent, sheet_key) }
+
+pub fn store_sheet(tab: BrowserTab, text: Str) { tab.store(:unsent, sheet_key, text) }
+
+pub fn open_saved(text: Str, address: Str = "/") -> BrowserTab {
   tab = open_tab(address)
-  tab.store(:unsent, "hatchery", json.encode(log))
+  store_log(tab, text)
   tab
+}
+
+pub fn open_with(log: Hatchery, address: Str = "/") -> BrowserTab {
+  open_saved(json.encode(log), address: address)
 }
 
 // Opens the screen of a log's only tray, which is A1, in the incubator Left.
@@ -120,6 +144,8 @@ pub fn advice_for(tab: BrowserTab, incubator: Str) -> List<Text> {
   tab.texts(css("[aria-label={incubator}] .advice :is(h4, p, button)"))
 }
 
+pub fn questions(tab: BrowserTab) -> List<Text> { tab.texts(css("form .alert.warning")) }
+
 pub fn problems(tab: BrowserTab) -> List<Text> { tab.texts(css("form .alert.danger")) }
 
 // Starts a round for the whole of Today's only batch, and types in each field that's named.
@@ -132,9 +158,26 @@ pub fn open_round(log: Hatchery, verb: Str, fields: [(Str, Str)]) -> BrowserTab 
 
 pub fn objections(tab: BrowserTab) -> List<Text> { tab.texts(css(".objection")) }
 
-pub fn saved_log(tab: BrowserTab) -> Text? { tab.stored(:unsent, "hatchery") }
+// Downloads a backup, and goes back to Today.
+pub fn take_backup(tab: BrowserTab) -> Text {
+  for button in ["Settings", "Download a backup", "Today"] { tab.click(button) }
+  tab.downloads().last()?.text() else panic("nothing was downloaded")
+}
 
 pub fn choose_backup(tab: BrowserTab, text: Str) {
   tab.add_file("backup.json", "application/json", text.bytes)
   tab.type(css("input[type=file]"), "backup.json")
+}
+
+// This starts on Settings, and ends on Today.
+pub fn restore(tab: BrowserTab, backup: Str) {
+  choose_backup(tab, backup)
+  for button in ["Restore", "Today"] { tab.click(button) }
+}
+
+// The phone is a browser that has never seen the page.
+pub fn restore_on_phone(backup: Str) -> BrowserTab {
+  phone = open_tab("/settings", browser: "phone")
+  restore(phone, backup)
+  phone
 }

@@ -2,8 +2,7 @@ import test_tabs { BrowserTab, css }
 import ../rules/entries { Check }
 import ../rules/examples { add, three_incubators }
 import ../rules/schedule { Work }
-import ../rules/tray { Tray }
-import ../visits { aged, batch_of, days_ago, open_with, submit, weighed }
+import ../visits { aged, batch_of, days_ago, last_weighed_on, open_with, submit, weighed }
 
 with test_tabs
 
@@ -26,12 +25,11 @@ fn marks(tab: BrowserTab, number: Int, age: Int) -> Text {
   found.join(", ")
 }
 
-fn last_weighed(day: Int) -> Tray {
-  aged(6, checks: [Check { date: days_ago(6 - day), before: 7500 - 35 * day }])
-}
-
 test "a batch has one lane with one mark for each listed job, and a move splits it" {
-  tab = open_with(batch_of(last_weighed(2), last_weighed(3), last_weighed(5)), address: "/calendar")
+  tab = open_with(
+    batch_of(last_weighed_on(2), last_weighed_on(3), last_weighed_on(5)),
+    address: "/calendar",
+  )
   all_jobs = "weigh 6, candle 7, candle 14, candle 25, transfer 25, hatch 28"
   expect labels(tab) == ["3 trays Left Set Feb 23"] and tab.count(css(".lane a")) == 0
   expect marks(tab, 1, 6) == all_jobs and tab.count(css(".job")) == 6
@@ -48,7 +46,7 @@ test "a batch has one lane with one mark for each listed job, and a move splits 
 }
 
 test "a lane has the jobs of all of its trays, and none of another lane's" {
-  var log = batch_of(last_weighed(5), last_weighed(5), last_weighed(2))
+  var log = batch_of(last_weighed_on(5), last_weighed_on(5), last_weighed_on(2))
   early = Check { date: days_ago(0), before: 7290, is_candled: true }
   add(edit log, "A3", aged(6, checks: [early]))
   add(edit log, "Gone", aged(6, transfer: days_ago(0)))

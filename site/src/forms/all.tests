@@ -5,7 +5,9 @@ import ../rules/entries { Check, Hatch }
 import ../rules/examples { add, three_incubators }
 import ../rules/program { Day, Program }
 import ../rules/tray { Tray }
-import ../visits { aged, candled, days_ago, fill, open_tray, open_with, problems, submit, vouch }
+import ../visits {
+  aged, candled, days_ago, fill, open_tray, open_with, problems, saved_log, submit, vouch,
+}
 
 with test_tabs
 
@@ -126,11 +128,11 @@ fn open_tray_due_on(hatch_day: Day, tray: Tray) -> BrowserTab {
 
 // Saves a form, and says whether that had to wait for the box to be ticked.
 fn is_questioned(tab: BrowserTab, button: Str, fields: [(Str, Str)]) -> Bool {
-  earlier = tab.stored(:unsent, "hatchery")
+  earlier = saved_log(tab)
   submit(tab, button, fields)
   was_asked = tab.is_visible(vouch)
   if was_asked {
-    expect tab.stored(:unsent, "hatchery") == earlier
+    expect saved_log(tab) == earlier
     tab.click(vouch)
     tab.click("Save")
   }

@@ -2,7 +2,9 @@ import json
 import test_tabs { css, open_tab }
 import ../rules/entries { Setting }
 import ../rules/examples { add, three_incubators }
-import ../visits { aged, candled, days_ago, fill, open_tray, problems, submit, vouch }
+import ../visits {
+  aged, candled, days_ago, fill, open_tray, problems, saved_log, store_log, submit, vouch,
+}
 
 with test_tabs
 
@@ -182,10 +184,10 @@ test "a weighing doesn't land on a tray that has the same id in a restored log" 
   fill(tab, "Weigh", [("Tray weight (g)", "7150")])
   var restored = three_incubators()
   add(edit restored, "Q9", aged(12))
-  tab.store(:unsent, "hatchery", json.encode(restored))
+  store_log(tab, json.encode(restored))
   tab.click("Save")
   expect problems(tab) == ["This has been changed or deleted since you opened it."]
-  expect tab.stored(:unsent, "hatchery") == json.encode(restored)
+  expect saved_log(tab) == json.encode(restored)
 }
 
 test "entries that a wrong clock put in the future can be corrected one at a time" {

@@ -1,6 +1,6 @@
 import test_tabs { css, open_tab }
 import ../rules/entries { Hatch }
-import ../visits { aged, candled, days_ago, fill, open_tray, problems, submit, vouch }
+import ../visits { aged, candled, days_ago, fill, open_tray, problems, questions, submit, vouch }
 
 with test_tabs
 
@@ -55,7 +55,7 @@ test "a hatch that another tab has recorded isn't overwritten unseen" {
 test "an early hatch is saved once it's vouched for, and an edit takes the tick away" {
   tab = open_tray(aged(22))
   submit(tab, "Hatch", [("Ducklings", "8")])
-  expect tab.texts(css(".alert.warning")) == [
+  expect questions(tab) == [
     "The ducklings would have hatched on day 22, but they aren't due until day 28. Is the date right?",
   ]
   expect problems(tab) == ["Check the date, and then tick the box above."]

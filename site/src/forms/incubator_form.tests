@@ -2,8 +2,8 @@ import test_tabs { BrowserTab, css, open_tab }
 import ../rules/examples { add, three_incubators }
 import ../rules/hatchery { Hatchery }
 import ../visits {
-  add_incubator, advice_for, aged, choose_backup, saved_log, come_back, days_ago, edit_humidity,
-  open_with, problems, set_tray, submit, weigh,
+  add_incubator, advice_for, aged, before_histories, come_back, days_ago, edit_humidity, open_with,
+  problems, restore, restore_on_phone, saved_log, set_tray, store_log, submit, weigh,
 }
 
 with test_tabs
@@ -105,25 +105,20 @@ test "the form says that it's a correction on just that day, even after a restor
   tab = mend_left(55, 70, 7360)
   expect calls_it_a_correction(tab, "Left")
 
-  phone = open_tab("/settings", browser: "phone")
-  choose_backup(phone, saved_log(tab) else "")
-  for button in ["Restore", "Today"] { phone.click(button) }
+  phone = restore_on_phone(saved_log(tab) else "")
   expect calls_it_a_correction(phone, "Left")
   phone.close()
   expect not calls_it_a_correction(come_back(tab, 1), "Left")
 }
 
-const before_histories: Str = embed "../parts/golden/before_histories.json"
-
 test "nothing in the sample, an older log or its backup counts as added today" {
   tab = open_tab("/")
   expect not calls_it_a_correction(tab, "Incubator A")
   if each(false, true) {
-    tab.store(:unsent, "hatchery", before_histories)
+    store_log(tab, before_histories)
   } else {
     tab.click("Settings")
-    choose_backup(tab, before_histories)
-    for button in ["Restore", "Today"] { tab.click(button) }
+    restore(tab, before_histories)
   }
 
   expect not calls_it_a_correction(tab, "Left")

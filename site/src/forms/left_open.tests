@@ -4,7 +4,10 @@ import test_tabs { BrowserTab, css, open_blank_tab, wait }
 import ../rules/entries { Check, Hatch }
 import ../rules/examples { add, three_incubators }
 import ../rules/hatchery { Hatchery }
-import ../visits { aged, days_ago, fill, open_with, saved_log, vouch }
+import ../visits {
+  advice_for, aged, days_ago, fill, open_with, questions, saved_log, saved_sheet, store_sheet,
+  vouch,
+}
 
 with test_tabs
 
@@ -16,8 +19,6 @@ fn wait_until_late() {
   _ = open_blank_tab()
   wait(14h + 50m + 30s)
 }
-
-fn questions(tab: BrowserTab) -> List<Text> { tab.texts(css("form .alert.warning")) }
 
 fn question_on(today: Str) -> Text {
   "This is still dated Mar 1, but today is {today}. Is the date right?"
@@ -37,7 +38,11 @@ fn weigh_both(tab: BrowserTab) {
   tab.click("Save")
 }
 
-fn advice_for_left(tab: BrowserTab) -> List<Text> { tab.texts(css("[aria-label=Left] .advice h4")) }
+const raise_to_58: List<Text> = [
+  "Raise the humidity to 58%",
+  "Trays A1 and A2 have lost too much moisture, and need more humidity.",
+  "I've set it to 58%",
+]
 
 test "a blank round that's filled in the next day is questioned once, and saved as either day's" {
   wait_until_late()
@@ -53,11 +58,12 @@ test "a blank round that's filled in the next day is questioned once, and saved 
     tab.type("Date", "2027-03-02")
     tab.click("Save")
     expect tab.texts(css(".batch-line .loss"))[0].starts_with("5.9% lost Day 11 target 5.5%")
-    expect advice_for_left(tab) == ["Keep the humidity as it is"]
+    expect advice_for(tab, "Left")
+      == ["Keep the humidity as it is", "Every tray that has been weighed is on target."]
   } else {
     for button in [date_tick, "Save"] { tab.click(button) }
     expect tab.texts(css(".batch-line .loss"))[0].starts_with("5.9% lost Day 10 target 5.0%")
-    expect advice_for_left(tab) == ["Raise the humidity to 58%"]
+    expect advice_for(tab, "Left") == raise_to_58
   }
 }
 
@@ -78,7 +84,7 @@ test "a round that's opened today and dated yesterday isn't asked" {
   wait(24h)
   fill(tab, css(".job"), [("Date", "2027-03-01")])
   weigh_both(tab)
-  expect tab.count(css("dialog")) == 0 and advice_for_left(tab) == ["Raise the humidity to 58%"]
+  expect tab.count(css("dialog")) == 0 and advice_for(tab, "Left") == raise_to_58
 }
 
 // Every form and sheet that has a date, with a field that makes it ready to save.
@@ -173,9 +179,9 @@ test "a tick for a weight doesn't answer for the date, nor one for the date for 
 
 test "a sheet that an earlier version kept is asked too" {
   tab = open_filled(:weighings)
-  kept = tab.stored(:unsent, "sheet") else panic("the open sheet is kept")
+  kept = saved_sheet(tab) else panic("the open sheet is kept")
   (older, some(_)) = kept.cut_text(`,"opening"`) else panic("that's its last field")
-  tab.store(:unsent, "sheet", older + "}")
+  store_sheet(tab, older + "}")
   wait(24h)
   tab.click("Save")
   expect questions(tab) == [question_on("Mar 2")]

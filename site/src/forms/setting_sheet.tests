@@ -2,7 +2,9 @@ import json
 import test_tabs { BrowserTab, css }
 import ../rules/examples { add, three_incubators }
 import ../rules/hatchery { Hatchery }
-import ../visits { aged, batch_lines, fill, objections, open_with, problems, saved_log, vouch }
+import ../visits {
+  aged, batch_lines, fill, objections, open_with, problems, questions, saved_log, vouch,
+}
 
 with test_tabs
 
@@ -91,7 +93,7 @@ test "an old date is questioned once, for the whole sheet" {
   tab = fill_three(three_incubators())
   tab.type("Date set", "2026-03-01")
   tab.click("Save")
-  expect tab.texts(css(".alert.warning"))
+  expect questions(tab)
     == ["The tray would be on day 365 today, past its hatch on day 28. Is the date right?"]
   expect problems(tab) == ["Check the date, and then tick the box below it."]
 

@@ -3,8 +3,8 @@ import json
 import test_tabs { BrowserTab, css, open_tab }
 import ../rules/examples { add, three_incubators }
 import ../visits {
-  aged, batch_of, candled, fill, objections, open_round, open_with, problems, saved_log, submit,
-  vouch,
+  aged, batch_of, candled, fill, objections, open_round, open_with, problems, questions, saved_log,
+  store_log, vouch,
 }
 
 with test_tabs
@@ -46,15 +46,13 @@ const trials: List<Trial> = [
   Trial { verb: "Hatch", fields: [("Ducklings", "91")] },
 ]
 
-fn questions(tab: BrowserTab) -> List<Text> { tab.texts(css("form .alert.warning")) }
-
 test "a row is refused, questioned and saved just as it is by the tray's own form" {
   set_time_limit(120s)
   trial = each(trials)
   log = batch_of(aged(18), candled(18), aged(18))
   sheet = open_round(log, trial.verb, [("Date", trial.date)])
   own = open_tab("/trays/5", browser: "phone")
-  own.store(:unsent, "hatchery", json.encode(log))
+  store_log(own, json.encode(log))
   fill(own, trial.verb, [(css("[type=date]"), trial.date)])
   if trial.verb == "Transfer" {
     for other in ["A1", "A10"] { sheet.click("Moved to the hatcher: {other}") }

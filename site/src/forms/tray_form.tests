@@ -1,7 +1,9 @@
 import json
 import test_tabs { css, role }
 import ../rules/examples { add, three_incubators }
-import ../visits { candled, fill, open_tray, open_with, problems, submit, vouch, weighed }
+import ../visits {
+  candled, fill, open_tray, open_with, problems, questions, saved_log, submit, vouch, weighed,
+}
 
 with test_tabs
 
@@ -81,7 +83,7 @@ test "an edit that changes nothing leaves the tray as it was" {
   add(edit log, "A1", candled(12), incubator: 2)
   tab = open_with(log, address: "/trays/4")
   submit(tab, each("Edit tray", "Edit Candling on Feb 27"), [])
-  expect tab.count(css("dialog")) == 0 and tab.stored(:unsent, "hatchery") == json.encode(log)
+  expect tab.count(css("dialog")) == 0 and saved_log(tab) == json.encode(log)
 }
 
 test "a deleted tray can be brought back" {
@@ -97,7 +99,7 @@ test "a deleted tray can be brought back" {
 test "a setting in last year is saved once it's vouched for, and a new name then asks nothing" {
   tab = open_with(three_incubators())
   submit(tab, "Set a tray", new_tray + [("Date set", "2026-03-01")])
-  expect tab.texts(css(".alert.warning"))
+  expect questions(tab)
     == ["The tray would be on day 365 today, past its hatch on day 28. Is the date right?"]
   expect problems(tab) == ["Check the date, and then tick the box above."]
 

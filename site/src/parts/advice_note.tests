@@ -4,13 +4,12 @@ import ../rules/entries { Check }
 import ../rules/examples { add, day, three_incubators, tray_at }
 import ../rules/hatchery { Hatchery }
 import ../rules/restoring
-import ../visits { aged, choose_backup, days_ago, open_with, submit, weighed }
+import ../visits {
+  advice_for, aged, before_histories, days_ago, open_saved, open_with, restore_on_phone, submit,
+  take_backup, weighed,
+}
 
 with test_tabs
-
-fn advice_for_left(tab: BrowserTab) -> List<Text> {
-  tab.texts(css("[aria-label=Left] .advice :is(h4, p, button)"))
-}
 
 test "advice that has been followed isn't given a second time" {
   var log = three_incubators()
@@ -19,7 +18,7 @@ test "advice that has been followed isn't given a second time" {
   expect tab.is_visible("Raise the humidity to 58%")
 
   tab.double_click("I've set it to 58%")
-  expect advice_for_left(tab) == [
+  expect advice_for(tab, "Left") == [
     "Keep the new humidity for now",
     "Tray A1 has lost too much moisture, and needs more humidity.",
     "The humidity was 55% at the start of Feb 28, the day of the weighing, and went to 58% on Mar 1.",
@@ -80,33 +79,25 @@ test "a humidity that's no better than the one that didn't suit isn't kept" {
     "The humidity was 55% at the start of Feb 28, the day of the weighing, and went to 50% on Mar 1.",
     "I've set it to 58%",
   ]
-  expect advice_for_left(tab) == expected
+  expect advice_for(tab, "Left") == expected
   tab.reload()
-  expect advice_for_left(tab) == expected
+  expect advice_for(tab, "Left") == expected
 
-  for button in ["Settings", "Download a backup", "Today"] { tab.click(button) }
-  phone = open_tab("/settings", browser: "phone")
-  choose_backup(phone, tab.downloads()[0].text())
-  for button in ["Restore", "Today"] { phone.click(button) }
-  expect advice_for_left(phone) == expected
+  phone = restore_on_phone(take_backup(tab))
+  expect advice_for(phone, "Left") == expected
 
   submit(tab, "Edit Left, 50% humidity", [("Relative humidity (%)", "55")])
-  expect advice_for_left(tab) == [expected[0], expected[1], expected[3]]
+  expect advice_for(tab, "Left") == [expected[0], expected[1], expected[3]]
   submit(tab, "Edit Left, 55% humidity", [("Relative humidity (%)", "56")])
   expect tab.is_visible("Keep the new humidity for now")
 }
 
-const before_histories: Str = embed "golden/before_histories.json"
-
 test "a log that only has its last change of humidity keeps its advice, and so does its backup" {
-  tab = open_tab("/")
-  tab.store(:unsent, "hatchery", before_histories)
+  tab = open_saved(before_histories)
   expect tab.is_visible("Keep the new humidity for now") and tab.is_visible("6.0% lost")
 
-  phone = open_tab("/settings", browser: "phone")
-  choose_backup(phone, before_histories)
-  for button in ["Restore", "Today"] { phone.click(button) }
-  expect advice_for_left(phone) == advice_for_left(tab)
+  phone = restore_on_phone(before_histories)
+  expect advice_for(phone, "Left") == advice_for(tab, "Left")
 }
 
 type Recent = Int where 8 <= it <= 12

@@ -1,15 +1,12 @@
 import test_tabs { css, open_tab, wait }
 import ../rules/examples { add, three_incubators }
-import ../visits { candled, choose_backup, open_tray, submit, weighed }
+import ../visits {
+  candled, choose_backup, open_saved, open_tray, saved_log, submit, take_backup, weighed,
+}
 
 with test_tabs
 
-fn backup_of_one_tray() -> Text {
-  tab = open_tray(candled(12))
-  tab.click("Settings")
-  tab.click("Download a backup")
-  tab.downloads()[0].text()
-}
+fn backup_of_one_tray() -> Text { take_backup(open_tray(candled(12))) }
 
 test "a backup moves the log to another device" {
   phone = open_tab("/settings", browser: "phone")
@@ -53,19 +50,17 @@ test "a backup that holds what a form refuses is refused, with the reason" {
   tab = open_tab("/settings")
   choose_backup(tab, backup_of_a_conflict().replace(from, to))
   expect tab.is_visible("That backup wasn't restored. {reason}")
-  expect not tab.is_visible("Restore this backup?") and tab.stored(:unsent, "hatchery") is none
+  expect not tab.is_visible("Restore this backup?") and saved_log(tab) is none
 }
 
 test "a log that an earlier release restored with a name twice still opens, and can be mended" {
-  tab = open_tab("/trays/5")
-  tab.store(:unsent, "hatchery", backup_of_a_conflict().replace("T5", "T4"))
+  tab = open_saved(backup_of_a_conflict().replace("T5", "T4"), address: "/trays/5")
   submit(tab, "Edit tray", [("Tray name", "T5")])
-  expect tab.stored(:unsent, "hatchery") == backup_of_a_conflict()
+  expect saved_log(tab) == backup_of_a_conflict()
 }
 
 test "downloading a backup that wouldn't be restored says so, while the log can still be mended" {
-  tab = open_tab("/settings")
-  tab.store(:unsent, "hatchery", backup_of_a_conflict().replace("T5", "T4"))
+  tab = open_saved(backup_of_a_conflict().replace("T5", "T4"), address: "/settings")
   tab.click("Download a backup")
   expect tab.downloads().size == 1
   wait(1m)
@@ -85,8 +80,7 @@ test "a download comes with a warning just if another device would refuse it" {
     ("2027-02-28", "2570-02-28"),
     (`"before":7066`, `"after":7066`),
   )
-  tab = open_tab("/settings")
-  tab.store(:unsent, "hatchery", backup_of_a_conflict().replace(from, to))
+  tab = open_saved(backup_of_a_conflict().replace(from, to), address: "/settings")
   tab.click("Download a backup")
   phone = open_tab("/settings", browser: "phone")
   choose_backup(phone, tab.downloads()[0].text())
@@ -105,16 +99,14 @@ test "the sample is erased only after a yes, and stays away" {
 }
 
 test "a saved log that can't be read can still be downloaded" {
-  tab = open_tab("/")
-  tab.store(:unsent, "hatchery", "scrambled")
+  tab = open_saved("scrambled")
   tab.reload()
   tab.click("Download the saved log")
   expect tab.downloads()[0].text() == "scrambled"
 }
 
 test "a log that can't be read can still be downloaded after any save has replaced it" {
-  tab = open_tab("/")
-  tab.store(:unsent, "hatchery", "scrambled")
+  tab = open_saved("scrambled")
   buttons: List<Text> = each(
     ["I've set it to 57%"],
     ["I've set it to 57%", "Undo"],

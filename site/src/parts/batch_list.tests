@@ -4,7 +4,8 @@ import ../rules/entries { Check, Entries, Setting }
 import ../rules/examples { add, three_incubators }
 import ../rules/tray { Tray }
 import ../visits {
-  aged, batch_aged, batch_lines, batch_of, choose_backup, days_ago, open_with, submit, weighed,
+  aged, batch_aged, batch_lines, batch_of, choose_backup, days_ago, open_with, store_log, submit,
+  weighed,
 }
 
 with test_tabs
@@ -73,7 +74,7 @@ const before_batches: Str = embed "golden/before_batches.json"
 test "48 trays that were saved before there were batches make four lines and five jobs" {
   tab = open_tab("/settings")
   if each(true, false) {
-    tab.store(:unsent, "hatchery", before_batches)
+    store_log(tab, before_batches)
   } else {
     choose_backup(tab, before_batches)
     tab.click("Restore")

@@ -1,8 +1,8 @@
 import test_tabs { css, open_tab, wait }
-import ../rules/entries { Check }
 import ../rules/examples { add, three_incubators }
-import ../rules/tray { Tray }
-import ../visits { aged, batch_aged, batch_lines, batch_of, days_ago, fill, open_with, submit }
+import ../visits {
+  aged, batch_aged, batch_lines, batch_of, days_ago, fill, last_weighed_on, open_with, submit,
+}
 
 with test_tabs
 
@@ -66,10 +66,6 @@ test "an unticked transfer and a blank hatch stay due, but no ducklings is a cou
   later.visit("/trays/6")
   expect later.texts(css(".sum")) == ["100 set = 0 remaining + 100 removed + 0 hatched"]
   expect later.has_text(css("hgroup p"), "Finished")
-}
-
-fn last_weighed_on(day: Int) -> Tray {
-  aged(6, checks: [Check { date: days_ago(6 - day), before: 7500 - 35 * day }])
 }
 
 test "a job has just the trays that are due, with their greatest lateness, and follows a move" {
