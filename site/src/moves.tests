@@ -3,8 +3,8 @@ import test_tabs { BrowserTab, css, open_tab }
 import ./rules/examples { add }
 import ./rules/hatchery { Hatchery, Humidity }
 import ./visits {
-  advice_for, aged, before_histories, come_back, days_ago, edit_humidity, open_saved, open_with,
-  restore_on_phone, set_tray, submit_for, take_backup, weigh,
+  add_incubator, advice_for, aged, before_histories, come_back, days_ago, edit_humidity, open_saved,
+  open_with, restore_on_phone, set_tray, submit_for, take_backup, weigh,
 }
 
 with test_tabs
@@ -21,10 +21,12 @@ fn open_hatchery(left: Humidity, right: Humidity, trays: [(Str, Int)]) -> Browse
 
 fn move_a1(tab: BrowserTab) { submit_for(tab, "A1", "Edit tray", [("Incubator", "Right")]) }
 
+const too_dry = "Tray A1 has lost too much moisture, and needs more humidity."
+
 fn raise_to_63(left: Str) -> List<Text> {
   [
     "Raise the humidity to 63%",
-    "Tray A1 has lost too much moisture, and needs more humidity.",
+    too_dry,
     "Tray A1 was in {left}, at 60%, at the start of Mar 1, the day of the weighing.",
     "I've set it to 63%",
   ]
@@ -46,6 +48,66 @@ test "a moved tray's advice goes by the incubator that it was weighed in, even o
 
   phone = restore_on_phone(take_backup(tab))
   expect advice_for(phone, "Right") == raise_to_63("Left (since deleted)")
+}
+
+test "a tray that's moved and brought back that day has no sentence on where it was" {
+  set_time_limit(120s)
+  tab = open_hatchery(60, 50, [("A1", 1)])
+  weigh(tab, "A1", 7150)
+  move_a1(tab)
+  submit_for(tab, "A1", "Edit tray", [("Incubator", "Left")])
+  expect advice_for(tab, "Left") == ["Raise the humidity to 63%", too_dry, "I've set it to 63%"]
+}
+
+test "a new incubator isn't taken for a deleted one that had its name" {
+  set_time_limit(120s)
+  tab = open_hatchery(60, 50, [("A1", 1)])
+  weigh(tab, "A1", 7150)
+  move_a1(tab)
+  for button in ["Edit Left, 60% humidity", "Delete"] { tab.click(button) }
+  add_incubator(tab, "Left", 40)
+  expect advice_for(tab, "Right") == raise_to_63("Left (since deleted)")
+  expect advice_for(tab, "Left") == ["Empty", "No trays are incubating here."]
+}
+
+test "there's no figure for a tray that dried too fast at 99%, even once it's been moved" {
+  set_time_limit(120s)
+  tab = open_hatchery(99, 50, [("A1", 1)])
+  weigh(tab, "A1", 7150)
+  expect advice_for(tab, "Left") == ["Raise the humidity", too_dry]
+  move_a1(tab)
+  expect advice_for(tab, "Right") == [
+    "Raise the humidity",
+    too_dry,
+    "Tray A1 was in Left, at 99%, at the start of Mar 1, the day of the weighing.",
+  ]
+}
+
+// The page wrote this when it first kept moves and deleted incubators.
+const with_histories: Str = embed "parts/golden/with_histories.json"
+
+test "a backup with a move, a deletion and a new humidity keeps its text, through a restore too" {
+  set_time_limit(120s)
+  first = open_with(Hatchery())
+  add_incubator(first, "Left", 60)
+  set_tray(first, "B1", "Left", days_ago(7))
+  add_incubator(first, "Right", 50)
+
+  tab = come_back(first, 1)
+  weigh(tab, "B1", 7115)
+  submit_for(tab, "B1", "Edit tray", [("Incubator", "Right")])
+  for button in ["Edit Left, 60% humidity", "Delete"] { tab.click(button) }
+  edit_humidity(tab, "Right", 55)
+  expect take_backup(tab) == with_histories
+
+  phone = restore_on_phone(with_histories)
+  expect take_backup(phone) == with_histories
+  expect advice_for(phone, "Right") == [
+    "Raise the humidity to 63%",
+    "Tray B1 has lost too much moisture, and needs more humidity.",
+    "Tray B1 was in Left (since deleted), at 60%, at the start of Mar 2, the day of the weighing.",
+    "I've set it to 63%",
+  ]
 }
 
 test "once it's been weighed in its new incubator, the advice goes by that one" {
@@ -82,7 +144,7 @@ test "an offered move shows its humidity, and is a move even on the day that the
   tab.click("Move A1 to Right (85% humidity)")
   expect advice_for(tab, "Right") == [
     "Keep the new humidity for now",
-    "Tray A1 has lost too much moisture, and needs more humidity.",
+    too_dry,
     "Tray A1 was in Left, at 55%, at the start of Mar 1, the day of the weighing.",
     "Wait for the next weighing before you change it again.",
   ]
@@ -114,7 +176,7 @@ test "a tray in an older log wasn't entered today, so its form moves it" {
   move_a1(tab)
   expect advice_for(tab, "Right")[..3] == [
     "Raise the humidity to 58%",
-    "Tray A1 has lost too much moisture, and needs more humidity.",
+    too_dry,
     "Tray A1 was in Left, at 55%, at the start of Feb 28, the day of the weighing.",
   ]
 }

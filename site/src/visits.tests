@@ -81,6 +81,14 @@ pub fn batch_of(a1: Tray, a2: Tray, a10: Tray) -> Hatchery {
 
 pub fn batch_aged(age: Int) -> Hatchery { batch_of(aged(age), aged(age), aged(age)) }
 
+// A log whose trays are A1 and A2, in the incubator Left. Their ids are 4 and 5.
+pub fn two_trays_aged(age: Int) -> Hatchery {
+  var log = three_incubators()
+  for name in ["A1", "A2"] { add(edit log, name, aged(age)) }
+
+  log
+}
+
 pub fn batch_lines(tab: BrowserTab) -> List<Text> { tab.texts(css(".batch-line")) }
 
 // Opens a form by its button, and types in each field that's named.

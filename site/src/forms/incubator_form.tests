@@ -92,6 +92,24 @@ test "the advice's button is a real change that day, and so is an edit on the ne
   expect advice_for(later, "Left")[2].starts_with("The humidity was 70% at the start of Mar 1")
 }
 
+test "on that day, a new name keeps the button's change, and a new humidity replaces it" {
+  tab = open_with(Hatchery())
+  add_incubator(tab, "Left", 70)
+  set_tray(tab, "A1", "Left", days_ago(7))
+  weigh(tab, "A1", 7360)
+  tab.click("I've set it to 67%")
+  submit(tab, "Edit Left, 67% humidity", [("Name", "West")])
+  expect advice_for(tab, "West")[0] == "Keep the new humidity for now"
+  expect advice_for(tab, "West")[2].starts_with("The humidity was 70%")
+
+  edit_humidity(tab, "West", 65)
+  expect advice_for(tab, "West") == [
+    "Lower the humidity to 62%",
+    "Tray A1 has lost too little moisture, and needs less humidity.",
+    "I've set it to 62%",
+  ]
+}
+
 const correction_note = "This incubator was added today, so editing its humidity is a correction: it has had that humidity all along."
 
 fn calls_it_a_correction(tab: BrowserTab, name: Str) -> Bool {

@@ -4,10 +4,7 @@ import test_tabs { BrowserTab, css, open_blank_tab, wait }
 import ../rules/entries { Check, Hatch }
 import ../rules/examples { add, three_incubators }
 import ../rules/hatchery { Hatchery }
-import ../visits {
-  advice_for, aged, days_ago, fill, open_with, questions, saved_log, saved_sheet, store_sheet,
-  vouch,
-}
+import ../visits { advice_for, aged, days_ago, fill, open_round, open_with, problems, questions, saved_log, saved_sheet, store_sheet, two_trays_aged, vouch }
 
 with test_tabs
 
@@ -175,6 +172,32 @@ test "a tick for a weight doesn't answer for the date, nor one for the date for 
   tab.click(if is_weight_first { date_tick } else { weight_tick })
   tab.click("Save")
   expect tab.count(css("dialog")) == 0
+}
+
+const tick_the_date = "Check the date, and then tick the box at the top."
+
+test "a form asks about its date before it refuses its entry" {
+  wait_until_late()
+  tab = open_with(two_trays_aged(7), address: "/trays/4")
+  tab.click("Weigh")
+  wait(15m)
+  tab.type("Dead", "101")
+  tab.click("Save")
+  expect problems(tab) == [tick_the_date]
+  for button in [date_tick, "Save"] { tab.click(button) }
+  expect problems(tab) == ["The tray would have only 100 eggs to remove on Mar 1."]
+}
+
+test "a sheet names its rows at fault before it asks about its date" {
+  wait_until_late()
+  tab = open_round(two_trays_aged(7), "Weigh", [])
+  wait(15m)
+  tab.type("Dead for A1", "101")
+  tab.click("Save")
+  expect problems(tab) == ["Nothing was saved. Look at A1."]
+  tab.type("Dead for A1", "1")
+  tab.click("Save")
+  expect problems(tab) == [tick_the_date]
 }
 
 test "a sheet that an earlier version kept is asked too" {

@@ -1,6 +1,7 @@
 import test_tabs { BrowserTab, css, open_tab, wait }
 import ../visits {
-  batch_aged, batch_lines, fill, open_round, open_with, problems, saved_log, vouch,
+  batch_aged, batch_lines, fill, open_round, open_with, problems, saved_log, saved_sheet, store_log,
+  store_sheet, two_trays_aged, vouch,
 }
 
 with test_tabs
@@ -40,6 +41,24 @@ test "a sheet keeps its date, its ticks and its slips overnight, in a tab that w
   expect shows(later, typed) and later.value("Date") == "2027-03-01"
   later.click("Save")
   expect problems(later) == ["Nothing was saved. Look at A2."]
+}
+
+// The page wrote this when it first kept the day of a sheet's opening.
+const kept_round: Str = embed "golden/kept_round.json"
+
+test "a round is kept as it always was, and one that was kept then comes back as typed" {
+  typed: [(Str, Str)] = [("Tray weight (g) for A1", "6900"), ("Dead for A2", "1o")]
+  first = open_round(two_trays_aged(7), "Candle", typed)
+  first.click("{vouch}: A1")
+  expect saved_sheet(first) == kept_round
+
+  tab = open_tab("/", browser: "phone")
+  store_log(tab, json.encode(two_trays_aged(7)))
+  store_sheet(tab, kept_round)
+  tab.reload()
+  expect shows(tab, typed) and tab.is_checked("{vouch}: A1")
+  tab.click("Save")
+  expect problems(tab) == ["Nothing was saved. Look at A2."]
 }
 
 test "a setting is back as typed after a reload" {
