@@ -6,7 +6,7 @@ import ./rules/eggs { Removed }
 import ./rules/entries { Check, Entries, Hatch, Setting }
 import ./rules/examples { add, day, setting, three_incubators }
 import ./rules/hatchery { Hatchery }
-import ./rules/tray { Tray }
+import ./rules/progress { Progress }
 
 pub const vouch = "I've checked, and these numbers are right"
 
@@ -21,24 +21,29 @@ pub fn aged(
   checks: List<Check> = [],
   transfer: Date? = none,
   hatch: Hatch? = none,
-) -> Tray {
-  Tray(Entries { setting: Setting { ..setting(), date: days_ago(age) }, checks, transfer, hatch })
+) -> Progress {
+  Progress(Entries {
+    setting: Setting { ..setting(), date: days_ago(age) },
+    checks,
+    transfer,
+    hatch,
+  })
 }
 
 // The same tray, which had lost this many tenths of a percent yesterday.
-pub fn weighed(age: Int, tenths: Int) -> Tray {
+pub fn weighed(age: Int, tenths: Int) -> Progress {
   aged(age, checks: [Check { date: days_ago(1), before: 7500 - 7 * tenths }])
 }
 
 // The same tray, which had lost 6% on day 10, when ten heavy eggs were removed. That left 5,800 g.
-pub fn candled(age: Int, hatch: Hatch? = none) -> Tray {
+pub fn candled(age: Int, hatch: Hatch? = none) -> Progress {
   removed = Removed { infertile: 6, dead: 3, cracked: 1 }
   check = Check { date: days_ago(age - 10), before: 7080, removed, after: 6300, is_candled: true }
   aged(age, checks: [check], hatch: hatch)
 }
 
 // The same tray, six days old, which was on target when it was weighed at this age.
-pub fn last_weighed_on(age: Int) -> Tray {
+pub fn last_weighed_on(age: Int) -> Progress {
   aged(6, checks: [Check { date: days_ago(6 - age), before: 7500 - 35 * age }])
 }
 
@@ -65,16 +70,16 @@ pub fn open_with(log: Hatchery, address: Str = "/") -> BrowserTab {
 }
 
 // Opens the screen of a log's only tray, which is A1, in the incubator Left.
-pub fn open_tray(tray: Tray) -> BrowserTab {
+pub fn open_tray(progress: Progress) -> BrowserTab {
   var log = three_incubators()
-  add(edit log, "A1", tray)
+  add(edit log, "A1", progress)
   open_with(log, address: "/trays/4")
 }
 
 // A log whose trays are A1, A2 and A10, in the incubator Left. Their ids are 6, 5 and 4.
-pub fn batch_of(a1: Tray, a2: Tray, a10: Tray) -> Hatchery {
+pub fn batch_of(a1: Progress, a2: Progress, a10: Progress) -> Hatchery {
   var log = three_incubators()
-  for (name, tray) in [("A10", a10), ("A2", a2), ("A1", a1)] { add(edit log, name, tray) }
+  for (name, progress) in [("A10", a10), ("A2", a2), ("A1", a1)] { add(edit log, name, progress) }
 
   log
 }

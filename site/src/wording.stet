@@ -4,7 +4,7 @@ import time { Date }
 import ./rules/hatchery { Batch, Hatchery }
 import ./rules/moisture { Percent }
 import ./rules/program { Comparison }
-import ./rules/tray { Tray }
+import ./rules/progress { Progress }
 
 pub const assumed_average =
   "Without both weights, the removed eggs are taken to have been of average weight."
@@ -24,9 +24,9 @@ pub fn estimate_mark(found: Comparison?) -> Text {
   if found?.is_estimate() == true { " (estimate)" } else { "" }
 }
 
-pub fn last_weight(tray: Tray) -> Text {
-  weighing = tray.latest().weighing
-  weight = grams(weighing.grams + tray.entries.setting.tare)
+pub fn last_weight(progress: Progress) -> Text {
+  weighing = progress.latest().weighing
+  weight = grams(weighing.grams + progress.entries.setting.tare)
   "It was {weight} on day {weighing.day}, with {egg_count(weighing.eggs)}."
 }
 
@@ -36,7 +36,7 @@ pub fn tray_names(batches: [Batch]) -> Text {
 }
 
 pub fn whereabouts(log: Hatchery, batch: Batch) -> Text {
-  match batch.tray.stage() {
+  match batch.progress.stage() {
     :incubating =>
       log.incubator(batch.label.incubator)?.name else panic("Hatchery's claim rules this out")
     :in_hatcher => "Hatcher"

@@ -14,7 +14,7 @@ fn traces_of(plan: Program, batches: [Batch]) -> List<Trace> {
     .map(batch => Trace {
       id: batch.id,
       name: batch.label.name,
-      days: plot.daily(plan, batch.tray),
+      days: plot.daily(plan, batch.progress),
     })
     .filter(line => line.days.size > 1)
 }

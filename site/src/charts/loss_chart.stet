@@ -1,7 +1,7 @@
 // One tray's moisture loss, beside the target.
 import ../rules/moisture { Percent }
 import ../rules/program { Comparison, Program }
-import ../rules/tray { Tray }
+import ../rules/progress { Progress }
 import ./plot { DayAxis, Level, Plot }
 
 // Grid lines are this many tenths of a percent apart.
@@ -30,8 +30,8 @@ fn band(plan: Program, area: Plot) -> Text {
   corners.join(" ")
 }
 
-pub view LossChart(plan: Program, tray: Tray) {
-  live days = plot.daily(plan, tray)
+pub view LossChart(plan: Program, progress: Progress) {
+  live days = plot.daily(plan, progress)
   live area = area_for(plan, @days)
 
   <svg

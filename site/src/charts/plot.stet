@@ -1,7 +1,7 @@
 // What the two line charts share: a tray's age runs across, and a percentage runs up.
 import ../rules/moisture { Percent }
 import ../rules/program { Comparison, Program }
-import ../rules/tray { Tray }
+import ../rules/progress { Progress }
 
 // These are the edges of the plotted area, in a drawing of 420 by 240.
 pub const left = 46.0
@@ -24,8 +24,8 @@ fn between(from: F64, to: F64, part: Int, whole: Int) -> F64 {
 }
 
 // A tray's last reading of each day, beginning with the day that it was set.
-pub fn daily(plan: Program, tray: Tray) -> List<Comparison> {
-  Map.of(tray.points, point => (point.reading.day(), plan.compare(point.reading))).values()
+pub fn daily(plan: Program, progress: Progress) -> List<Comparison> {
+  Map.of(progress.points, point => (point.reading.day(), plan.compare(point.reading))).values()
 }
 
 pub view DayAxis(area: Plot) {

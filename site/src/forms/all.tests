@@ -4,7 +4,7 @@ import ../rules/eggs { Removed }
 import ../rules/entries { Check, Hatch }
 import ../rules/examples { add, three_incubators }
 import ../rules/program { Day, Program }
-import ../rules/tray { Tray }
+import ../rules/progress { Progress }
 import ../visits {
   aged, candled, days_ago, fill, open_tray, open_with, problems, saved_log, submit, vouch,
 }
@@ -119,10 +119,10 @@ test "Escape keeps what was typed until it's discarded, and a saved form asks no
   expect tab.count(css("dialog")) == 0 and tab.texts(css(".latest b")) == ["5.0%", "5.0%"]
 }
 
-fn open_tray_due_on(hatch_day: Day, tray: Tray) -> BrowserTab {
+fn open_tray_due_on(hatch_day: Day, progress: Progress) -> BrowserTab {
   var log = three_incubators()
   log.set_program(Program { ..program.common_duck, hatch_day })
-  add(edit log, "A1", tray)
+  add(edit log, "A1", progress)
   open_with(log, address: "/trays/4")
 }
 

@@ -4,7 +4,7 @@ import ../rules/eggs { Count, Removed }
 import ../rules/entries { Check, Entries }
 import ../rules/hatchery { Batch }
 import ../rules/moisture { Grams }
-import ../rules/tray { Tray }
+import ../rules/progress { Progress }
 import ../state
 import ../wording { egg_count }
 import ./check_preview { CheckPreview }
@@ -14,7 +14,7 @@ fn first_draft(batch: Batch, visit: Visit, today: Date) -> Check {
   match visit {
     :weighing => Check { date: today }
     :candling => Check { date: today, is_candled: true }
-    :correction(position) => batch.tray.entries.checks[position]
+    :correction(position) => batch.progress.entries.checks[position]
   }
 }
 
@@ -25,7 +25,7 @@ fn write(edit written: Entries, visit: Visit, check: Check) -> ignorable Size {
 }
 
 // The entries as they'd be after a save, and the check's position among them.
-fn try_out(newest: Tray, visit: Visit, check: Check) -> (Entries, Size) {
+fn try_out(newest: Progress, visit: Visit, check: Check) -> (Entries, Size) {
   var written = copy newest.entries
   position = write(edit written, visit, check)
   (written, position)
@@ -60,7 +60,7 @@ pub view CheckForm(batch: Batch, visit: Visit) {
     is_candled: @is_candled,
   }
 
-  live newest = (state.log.batch(batch.id) else batch).tray
+  live newest = (state.log.batch(batch.id) else batch).progress
   live is_fresh = opened.Form.check(batch, visit).is_fresh(state.log)
   live trial = if @is_fresh { some(try_out(@newest, visit, @check)) } else { none }
   live eggs_found = @trial.map(((written, position)) => written.eggs_before(position))
@@ -120,7 +120,7 @@ pub view CheckForm(batch: Batch, visit: Visit) {
         "Tray weight (g)" <input inputmode="numeric" value={edit @before} autofocus/>
       </label>
       if visit is not :correction(_) {
-        <small class="muted">{wording.last_weight(batch.tray)}</small>
+        <small class="muted">{wording.last_weight(batch.progress)}</small>
       }
     </fieldset>
     <fieldset>

@@ -41,8 +41,9 @@ test "eggs that left unrecorded are questioned, and the advice for it works" {
 
 test "missing eggs are counted by what an egg should weigh that day" {
   large = Setting { date: days_ago(10), eggs: 120, tare: 600, weight: 9000 }
-  (tray, weight, count) = each((Tray(Entries { setting: large }), 7782, 12), (aged(24), 4812, 30))
-  tab = open_tray(tray)
+  (progress, weight, count) =
+    each((Progress(Entries { setting: large }), 7782, 12), (aged(24), 4812, 30))
+  tab = open_tray(progress)
   submit(tab, "Weigh", [("Tray weight (g)", "{weight}")])
   expect tab.has_text(css(".alert.warning"), "about {count} eggs lighter")
 }

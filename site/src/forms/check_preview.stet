@@ -6,7 +6,7 @@ import ../rules/entries { Check, Entries }
 import ../rules/findings { Finding }
 import ../rules/openings { Opening }
 import ../rules/program { Program }
-import ../rules/tray { Tray }
+import ../rules/progress { Progress }
 import ../state
 import ../wording { egg_count, grams, short_date }
 
@@ -14,26 +14,26 @@ pub data Preview { finding: Finding, doubts: List<Doubt> }
 
 // This is none for entries that would be refused. The reason waits for Save, since every weight is
 // impossible until its last digit has been typed.
-pub fn of(plan: Program, was: Tray, written: Entries, position: Size) -> Preview? {
-  tried = Tray(written) catch _ { return none }
+pub fn of(plan: Program, was: Progress, written: Entries, position: Size) -> Preview? {
+  tried = Progress(written) catch _ { return none }
   found = doubts.about_typed_check(plan, was, tried, position)
   Preview { finding: findings.of_check(plan, tried, position), doubts: found }
 }
 
-pub fn of_new(plan: Program, was: Tray, check: Check) -> Preview? {
+pub fn of_new(plan: Program, was: Progress, check: Check) -> Preview? {
   var written = copy was.entries
   position = written.add_check(check)
   of(plan, was, written, position)
 }
 
-pub fn doubt_about_deleting(plan: Program, was: Tray, position: Size) -> Doubt? {
+pub fn doubt_about_deleting(plan: Program, was: Progress, position: Size) -> Doubt? {
   var written = copy was.entries
   _ = written.checks.remove(position)
   doubt_about_change(plan, was, written)
 }
 
-pub fn doubt_about_change(plan: Program, was: Tray, written: Entries) -> Doubt? {
-  tried = Tray(written) catch _ { return none }
+pub fn doubt_about_change(plan: Program, was: Progress, written: Entries) -> Doubt? {
+  tried = Progress(written) catch _ { return none }
   doubts.about_other_checks(plan, was, tried, none)
 }
 
@@ -43,7 +43,7 @@ pub fn doubts_about_dates(
   written: Entries,
   today: Date,
 ) -> List<Doubt> {
-  _ = Tray(written) catch _ { return [] }
+  _ = Progress(written) catch _ { return [] }
   doubts.about_dates(plan, was, written, today)
 }
 

@@ -10,7 +10,7 @@ import ./check_preview { Doubts }
 import ./opened { FormDialog }
 
 pub view TransferForm(batch: Batch) {
-  var date: Date? = batch.tray.entries.transfer else state.today
+  var date: Date? = batch.progress.entries.transfer else state.today
   var problem: Text? = none
 
   fn store(done: Str, transfer: Date?) {
@@ -20,8 +20,8 @@ pub view TransferForm(batch: Batch) {
   <FormDialog
     title="Transfer tray {batch.label.name}"
     problem={edit @problem}
-    can_delete={batch.tray.entries.transfer is not none}
-    new_date={if batch.tray.entries.transfer is none { @date } else { none }}
+    can_delete={batch.progress.entries.transfer is not none}
+    new_date={if batch.progress.entries.transfer is none { @date } else { none }}
     on.save={store("Saved the transfer", @date else return)}
     on.delete={store("Deleted the transfer", none)}
   >
@@ -33,16 +33,16 @@ pub view TransferForm(batch: Batch) {
 }
 
 pub view HatchForm(batch: Batch) {
-  var date: Date? = batch.tray.entries.hatch?.date else state.today
-  var ducklings: Count? = batch.tray.entries.hatch?.ducklings
+  var date: Date? = batch.progress.entries.hatch?.date else state.today
+  var ducklings: Count? = batch.progress.entries.hatch?.ducklings
   var problem: Text? = none
 
   // This is the hatch that the worker vouched for, so any further edit takes the tick away.
   var confirmed: Hatch? = none
 
-  live eggs = batch.tray.entries.eggs_before(batch.tray.entries.checks.size)
+  live eggs = batch.progress.entries.eggs_before(batch.progress.entries.checks.size)
   live typed = typed_hatch()
-  live newest = (state.log.batch(batch.id) else batch).tray.entries
+  live newest = (state.log.batch(batch.id) else batch).progress.entries
   live doubts = check_preview.doubts_about_dates(
     state.plan,
     @newest,
@@ -68,8 +68,8 @@ pub view HatchForm(batch: Batch) {
   <FormDialog
     title="Hatch tray {batch.label.name}"
     problem={edit @problem}
-    can_delete={batch.tray.entries.hatch is not none}
-    new_date={if batch.tray.entries.hatch is none { @date } else { none }}
+    can_delete={batch.progress.entries.hatch is not none}
+    new_date={if batch.progress.entries.hatch is none { @date } else { none }}
     on.save={save()}
     on.delete={store("Deleted the hatch", none)}
   >
@@ -81,7 +81,7 @@ pub view HatchForm(batch: Batch) {
     </div>
     <p class="preview" role="status">
       if @ducklings is some(count) and count <= @eggs {
-        <b>{wording.percent(flocks.percent(count, batch.tray.tally.set))}</b>
+        <b>{wording.percent(flocks.percent(count, batch.progress.tally.set))}</b>
         " of the eggs set. That leaves {egg_count(@eggs - count)} to remove as unhatched."
       } else {
         "The tray has {egg_count(@eggs)}. Count its ducklings once the hatch is over."

@@ -4,7 +4,10 @@ import test_tabs { BrowserTab, css, open_blank_tab, wait }
 import ../rules/entries { Check, Hatch }
 import ../rules/examples { add, three_incubators }
 import ../rules/hatchery { Hatchery }
-import ../visits { advice_for, aged, days_ago, fill, open_round, open_with, problems, questions, saved_log, saved_sheet, store_sheet, two_trays_aged, vouch }
+import ../visits {
+  advice_for, aged, days_ago, fill, open_round, open_with, problems, questions, saved_log,
+  saved_sheet, store_sheet, two_trays_aged, vouch,
+}
 
 with test_tabs
 

@@ -31,11 +31,11 @@ pub fn Form.is_fresh(self, log: Hatchery) -> Bool {
     :tray(some(seen)) => log.find_again(seen.identity())?.label == seen.label
     :check(seen, :weighing | :candling) => log.find_again(seen.identity()) is not none
     :check(seen, :correction(i)) => log.find_again(seen.identity()) is some(now)
-      and now.tray.entries.checks.get(i) == seen.tray.entries.checks[i]
+      and now.progress.entries.checks.get(i) == seen.progress.entries.checks[i]
     :transfer(seen) => log.find_again(seen.identity()) is some(now)
-      and now.tray.entries.transfer == seen.tray.entries.transfer
+      and now.progress.entries.transfer == seen.progress.entries.transfer
     :hatch(seen) => log.find_again(seen.identity()) is some(now)
-      and now.tray.entries.hatch == seen.tray.entries.hatch
+      and now.progress.entries.hatch == seen.progress.entries.hatch
     :program(seen) => log.program == seen
   }
 }

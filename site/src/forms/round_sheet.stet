@@ -4,7 +4,7 @@ import ../rules/hatchery { Batch }
 import ../rules/rounds { Round, Row }
 import ../rules/schedule { Work }
 import ../rules/steps { Entry }
-import ../rules/tray { Tray }
+import ../rules/progress { Progress }
 import ../rules/typing { Field }
 import ../state
 import ../wording
@@ -49,15 +49,15 @@ fn readable_entry(row: Row, work: Work, date: Date?) -> Entry? {
 }
 
 view RoundRow(work: Work, date: Date?, position: Size, row: Row) {
-  live tray = state.log.find_again(row.tray)?.tray
+  live progress = state.log.find_again(row.tray)?.progress
   live entry = readable_entry(row, work, date)
-  live eggs = @tray.map(found => wording.egg_count(found.tally.remaining)) else ""
+  live eggs = @progress.map(found => wording.egg_count(found.tally.remaining)) else ""
 
   fn vouch(at: Size, is_vouched: Bool) { change(at, it => it.rows[at].is_vouched = is_vouched) }
 
   <SheetRow position={position}>
     match work {
-      :weigh | :candle => <CheckFields position={position} row={row} tray={@tray}/>
+      :weigh | :candle => <CheckFields position={position} row={row} progress={@progress}/>
       :transfer => <div class="heading">
         <h3>{row.tray.name}</h3>
         <small class="muted">{@eggs}</small>
@@ -68,12 +68,13 @@ view RoundRow(work: Work, date: Date?, position: Size, row: Row) {
         <RowField field={:ducklings} position={position} row={row}/>
       </div>
     }
-    if @tray is some(tray) and @entry is some(entry) {
-      if entry is :check(check) and check_preview.of_new(state.plan, tray, check) is some(preview) {
+    if @progress is some(progress) and @entry is some(entry) {
+      if entry is :check(check)
+          and check_preview.of_new(state.plan, progress, check) is some(preview) {
         <Figures finding={preview.finding}/>
       }
       <Doubts
-        found={rounds.doubts_about(state.plan, tray, entry, state.today)}
+        found={rounds.doubts_about(state.plan, progress, entry, state.today)}
         row={row.tray.name}
         is_confirmed={row.is_vouched}
         on.confirm={vouch(position, value)}
@@ -82,12 +83,12 @@ view RoundRow(work: Work, date: Date?, position: Size, row: Row) {
   </SheetRow>
 }
 
-view CheckFields(position: Size, row: Row, tray: Tray?) {
+view CheckFields(position: Size, row: Row, progress: Progress?) {
   <div class="heading">
     <h3>{row.tray.name}</h3>
     <Tick label="I candled it" position={position} row={row}/>
   </div>
-  if tray is some(found) {
+  if progress is some(found) {
     <small class="muted last-weight">{wording.last_weight(found)}</small>
   }
   <div class="fields check">

@@ -27,7 +27,7 @@ fn begin(incubator: Int) {
   state.refresh_today()
   var sheet = NewTrays { date: state.today, incubator }
   if state.log.batches.last() is some(last) {
-    sheet.common.texts[:tare] = "{last.tray.entries.setting.tare}"
+    sheet.common.texts[:tare] = "{last.progress.entries.setting.tare}"
   }
 
   open_sheet.open(:setting(sheet))

@@ -85,7 +85,9 @@ test "a row follows what's given once, except where it has its own, and outlasts
   saved = json.decode<Hatchery>(saved_log(tab) else "").batches
   expect saved.map(batch => (batch.label.name, batch.label.incubator))
     == [("ถาด1", 2), ("Odd", 2), ("ถาด3", 2)]
-  expect saved.map(batch => batch.tray.entries.setting).map(set => (set.eggs, set.tare, set.weight))
+  expect saved
+      .map(batch => batch.progress.entries.setting)
+      .map(set => (set.eggs, set.tare, set.weight))
     == [(96, 0, 7500), (96, 600, 7500), (90, 600, 6800)]
 }
 

@@ -21,7 +21,7 @@ pub view SetTrayButton() {
 
 // Asks first if the new setting would leave one of the tray's weighings short of eggs.
 fn confirm_setting(id: Int, setting: Setting) -> Bool {
-  was = state.log.batch(id)?.tray else return true
+  was = state.log.batch(id)?.progress else return true
   written = Entries { ..was.entries, setting }
   doubt = check_preview.doubt_about_change(state.plan, was, written) else return true
   await dialog.confirm(
@@ -34,7 +34,7 @@ fn confirm_setting(id: Int, setting: Setting) -> Bool {
 
 fn doubts_about_setting(saved: Batch?, typed: Setting?) -> List<Doubt> {
   setting = typed else return []
-  was = saved.map(batch => (state.log.batch(batch.id) else batch).tray.entries)
+  was = saved.map(batch => (state.log.batch(batch.id) else batch).progress.entries)
   written = Entries { ..(was else Entries { setting }), setting }
   check_preview.doubts_about_dates(state.plan, was, written, state.today)
 }
@@ -43,12 +43,12 @@ pub view TrayForm(saved: Batch?) {
   var name: Text = saved?.label.name else ""
   var flock: Text = saved?.label.flock else ""
   var incubator: Int? = saved?.label.incubator else state.log.incubators.first()?.id
-  var date: Date? = saved?.tray.entries.setting.date else state.today
-  var eggs: EggCount? = saved?.tray.entries.setting.eggs
-  var weight: Grams? = saved?.tray.entries.setting.weight
+  var date: Date? = saved?.progress.entries.setting.date else state.today
+  var eggs: EggCount? = saved?.progress.entries.setting.eggs
+  var weight: Grams? = saved?.progress.entries.setting.weight
 
   // A hatchery's trays are mostly alike, so a new one starts with the last one's empty weight.
-  var tare: Tare? = (saved else state.log.batches.last())?.tray.entries.setting.tare
+  var tare: Tare? = (saved else state.log.batches.last())?.progress.entries.setting.tare
   var problem: Text? = none
 
   // This is the setting that the worker vouched for, so any edit to it takes the tick away.

@@ -63,7 +63,7 @@ pub view AdviceNote(given: Advice, incubator: Incubator) {
 }
 
 view EstimateNote(batch: Batch) {
-  if advice.latest_comparison(state.plan, batch.tray) is some(latest) and latest.is_estimate() {
+  if advice.latest_comparison(state.plan, batch.progress) is some(latest) and latest.is_estimate() {
     eggs = latest.unweighed_eggs.with_noun("unweighed egg", "unweighed eggs")
     <p>"{batch.label.name}'s loss is an estimate that rests on {eggs}."</p>
   }
@@ -78,7 +78,7 @@ fn weighed_elsewhere(given: Advice, log: Hatchery, incubator: Incubator) -> List
 
     name = if log.incubator(other.id) is none { "{other.name} (since deleted)" } else { other.name }
     humidity = advice.humidity_had(log, batch, incubator)
-    weighed = wording.short_date(batch.tray.last_weighed_on())
+    weighed = wording.short_date(batch.progress.last_weighed_on())
     groups.get_or_insert("{name}, at {humidity}%, at the start of {weighed}", []).push(batch)
   }
 

@@ -1,7 +1,7 @@
 import json
 import test_tabs { BrowserTab, css, open_tab, wait }
 import ../rules/entries { Check }
-import ../rules/examples { add, day, three_incubators, tray_at }
+import ../rules/examples { add, day, three_incubators, progress_at }
 import ../rules/hatchery { Hatchery }
 import ../rules/restoring
 import ../visits {
@@ -110,8 +110,10 @@ test "after any changes, advice goes by the humidity that the last off-target we
 ) {
   (way, verb) = if is_dry { (1, "Raise") } else { (-1, "Lower") }
   var log = three_incubators()
-  add(edit log, "Fine", tray_at(on_target_on, 5 * on_target_on))
-  for i, age in off_target_on { add(edit log, "Off {i}", tray_at(age, 5 * age + 10 * way)) }
+  add(edit log, "Fine", progress_at(on_target_on, 5 * on_target_on))
+  for i, age in off_target_on {
+    add(edit log, "Off {i}", progress_at(age, 5 * age + 10 * way))
+  }
 
   // The model writes down the humidity each morning.
   var mornings = List<Int>(), present = 55

@@ -32,15 +32,15 @@ pub view BatchList(listed: [Cohort], on.point: Int?) {
 }
 
 view BatchLine(cohort: Cohort) {
-  live eggs = cohort.trays.sum(batch => batch.tray.tally.remaining)
-  live standings = cohort.trays.map(batch => advice.standing(state.plan, batch.tray))
+  live eggs = cohort.trays.sum(batch => batch.progress.tally.remaining)
+  live standings = cohort.trays.map(batch => advice.standing(state.plan, batch.progress))
   live dry = @standings.count(standing => standing == :dry)
   live wet = @standings.count(standing => standing == :wet)
 
   <span class="batch-line">
     <span>
       <b>{tray_count(cohort.trays.size)}</b>
-      <small>"Day {cohort.trays[0].tray.day_of(state.today)} · {egg_count(@eggs)}"</small>
+      <small>"Day {cohort.trays[0].progress.day_of(state.today)} · {egg_count(@eggs)}"</small>
     </span>
     if cohort.average(state.plan) is some(average) {
       <Loss found={average.comparison}>
@@ -65,14 +65,14 @@ view BatchLine(cohort: Cohort) {
 
 view RoundButtons(trays: [Batch]) {
   <div class="row rounds">
-    for work in Work.all if schedule.is_offered(trays[0].tray.stage(), work) {
+    for work in Work.all if schedule.is_offered(trays[0].progress.stage(), work) {
       <button class="small" on.click={round_sheet.begin(work, trays)}>"{work.verb} all"</button>
     }
   </div>
 }
 
 view TrayRow(batch: Batch, on.point: Int?) {
-  live latest = advice.latest_comparison(state.plan, batch.tray)
+  live latest = advice.latest_comparison(state.plan, batch.progress)
 
   <li
     class="tray-row"
@@ -84,12 +84,12 @@ view TrayRow(batch: Batch, on.point: Int?) {
     <div>
       <a href="/trays/{batch.id}"><b>{batch.label.name}</b>" {batch.label.flock}"</a>
       <small>
-        "Day {batch.tray.day_of(state.today)} · {egg_count(batch.tray.tally.remaining)}"
+        "Day {batch.progress.day_of(state.today)} · {egg_count(batch.progress.tally.remaining)}"
       </small>
     </div>
     if @latest is some(latest) { <Loss found={latest}/> }
     <StandingBadge standing={@latest?.standing}/>
-    <DryingLine plan={state.plan} tray={batch.tray}/>
+    <DryingLine plan={state.plan} progress={batch.progress}/>
   </li>
 }
 

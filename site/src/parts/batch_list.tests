@@ -2,7 +2,7 @@ import test_tabs { css, open_tab }
 import ../rules/eggs { Removed }
 import ../rules/entries { Check, Entries, Setting }
 import ../rules/examples { add, three_incubators }
-import ../rules/tray { Tray }
+import ../rules/progress { Progress }
 import ../visits {
   aged, batch_aged, batch_lines, batch_of, choose_backup, days_ago, open_with, store_log, submit,
   weighed,
@@ -30,7 +30,7 @@ test "each batch has a line, oldest first, which opens to show its trays in name
 test "a batch's loss is weighted by the eggs that were set, however many have since come out" {
   var log = three_incubators()
   add(edit log, "A1", aged(10, checks: [Check { date: days_ago(0), before: 7080 }]))
-  add(edit log, "A2", Tray(Entries {
+  add(edit log, "A2", Progress(Entries {
     setting: Setting { date: days_ago(10), eggs: 50, tare: 500, weight: 4000 },
     checks: [Check { date: days_ago(0), before: 3860 }],
   }))

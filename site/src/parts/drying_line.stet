@@ -2,16 +2,16 @@
 import ../rules/advice
 import ../rules/drying { Pace }
 import ../rules/program { Program }
-import ../rules/tray { Tray }
+import ../rules/progress { Progress }
 import ../wording { grams }
 
-pub view DryingLine(plan: Program, tray: Tray) {
-  found = drying.latest(plan, tray) else return
+pub view DryingLine(plan: Program, progress: Progress) {
+  found = drying.latest(plan, progress) else return
 
   <p class="drying">
     "Since day {found.since_day}: {water_words(found.water)}, "
     "{signed(found.pace)}% a day against {found.target_pace}%"
-    {wording.estimate_mark(advice.latest_comparison(plan, tray))}
+    {wording.estimate_mark(advice.latest_comparison(plan, progress))}
   </p>
 }
 

@@ -8,7 +8,7 @@ import ../rules/entries { Check }
 import ../rules/findings
 import ../rules/hatchery { Batch }
 import ../rules/program { Program, Standing }
-import ../rules/tray { Tray }
+import ../rules/progress { Progress }
 import ../state
 import ../wording { grams }
 
@@ -32,42 +32,44 @@ pub data Line {
 
 pub Line is fields.Fields
 
-fn lines_of(plan: Program, tray: Tray) -> List<Line> {
-  var lines: List<Line> = [setting_line(tray)]
-  for position in 0..tray.entries.checks.size { lines.push(check_line(plan, tray, position)) }
+fn lines_of(plan: Program, progress: Progress) -> List<Line> {
+  var lines: List<Line> = [setting_line(progress)]
+  for position in 0..progress.entries.checks.size {
+    lines.push(check_line(plan, progress, position))
+  }
 
-  if tray.entries.transfer is some(date) {
+  if progress.entries.transfer is some(date) {
     lines.push(Line { kind: :transfer, date, entry: "Transfer" })
   }
 
-  if tray.entries.hatch is some(hatch) {
+  if progress.entries.hatch is some(hatch) {
     lines.push(Line {
       kind: :hatch,
       date: hatch.date,
       entry: "Hatch of {hatch.ducklings}",
-      removed: "{tray.tally.unhatched} didn't hatch",
-      eggs_left: "{tray.tally.remaining}",
+      removed: "{progress.tally.unhatched} didn't hatch",
+      eggs_left: "{progress.tally.remaining}",
     })
   }
 
   lines.sorted_by(line => line.date)
 }
 
-fn setting_line(tray: Tray) -> Line {
-  setting = tray.entries.setting
+fn setting_line(progress: Progress) -> Line {
+  setting = progress.entries.setting
   Line {
     kind: :setting,
     date: setting.date,
     entry: "Setting",
     weight: grams(setting.weight),
     eggs_left: "{setting.eggs}",
-    per_egg: egg_weight(tray.points[0].reading.weighing.grams_per_egg()),
+    per_egg: egg_weight(progress.points[0].reading.weighing.grams_per_egg()),
   }
 }
 
-fn check_line(plan: Program, tray: Tray, position: Size) -> Line {
-  check = tray.entries.checks[position]
-  found = findings.of_check(plan, tray, position)
+fn check_line(plan: Program, progress: Progress, position: Size) -> Line {
+  check = progress.entries.checks[position]
+  found = findings.of_check(plan, progress, position)
   Line {
     kind: :check,
     position,
@@ -109,7 +111,7 @@ fn removals_of(check: Check) -> Text {
 }
 
 pub view History(batch: Batch) {
-  live lines = lines_of(state.plan, batch.tray)
+  live lines = lines_of(state.plan, batch.progress)
   live columns = [
     column("date", "Date"),
     column("entry", "Entry", sortable: false),
@@ -126,7 +128,7 @@ pub view History(batch: Batch) {
   <data_table.Table table={@table} label="Entries" cards={false} class="pin-first">
     view cell(line, field) {
       match field {
-        "date" => "{wording.short_date(line.date)}, day {batch.tray.day_of(line.date)}"
+        "date" => "{wording.short_date(line.date)}, day {batch.progress.day_of(line.date)}"
         "removed" if line.assumes_average => "{line.removed} *"
         "loss" => <b data-standing={line.standing}>{line.loss}</b>
         "actions" => <EditButton batch={batch} line={line}/>

@@ -12,7 +12,7 @@ import ./batch_list { BatchList }
 pub view IncubatorCard(incubator: Incubator) {
   var pointed_at: Int? = none
   live batches =
-    state.log.batches_in(incubator.id).sorted_by(batch => batch.tray.entries.setting.date)
+    state.log.batches_in(incubator.id).sorted_by(batch => batch.progress.entries.setting.date)
 
   <article class="card incubator" aria-label={incubator.name}>
     <header>

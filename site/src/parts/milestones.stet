@@ -2,7 +2,7 @@
 import icons { Icon }
 import ../rules/program { Program }
 import ../rules/schedule { Milestone, Work }
-import ../rules/tray { Tray }
+import ../rules/progress { Progress }
 import ../wording
 
 table symbol(work: Work) -> icons.Drawing {
@@ -18,10 +18,10 @@ pub view WorkMark(work: Work, is_done: Bool = false, ...span) {
   </span>
 }
 
-pub view Milestones(plan: Program, tray: Tray) {
+pub view Milestones(plan: Program, progress: Progress) {
   <ol class="milestones" aria-label="Days for this tray">
-    for i, due in schedule.milestones(plan, tray) key i {
-      date = schedule.days_after(tray.entries.setting.date, due.day)
+    for i, due in schedule.milestones(plan, progress) key i {
+      date = schedule.days_after(progress.entries.setting.date, due.day)
       <li>
         <WorkMark work={due.work} is_done={due.is_done}/>
         <div>
@@ -29,7 +29,7 @@ pub view Milestones(plan: Program, tray: Tray) {
           <span class="muted">
             if due.is_done {
               " done"
-            } else if not schedule.is_still_needed(tray.stage(), due.work) {
+            } else if not schedule.is_still_needed(progress.stage(), due.work) {
               " skipped"
             }
           </span>

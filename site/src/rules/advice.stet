@@ -3,7 +3,7 @@
 import time { Date }
 import ./hatchery { Batch, Hatchery, Humidity, Incubator }
 import ./program { Comparison, Program, Standing }
-import ./tray { Tray, has_weight }
+import ./progress { Progress, has_weight }
 
 pub type Verdict = empty | unweighed | hold | more_humidity | less_humidity | conflict
 
@@ -18,94 +18,94 @@ const lowest_humidity: Humidity = 1
 const highest_humidity: Humidity = 99
 
 // This is none until the tray has been weighed on a later day than it was set.
-pub fn latest_comparison(plan: Program, tray: Tray) -> Comparison? {
-  claim (result is not none) == is_weighed(tray)
-  claim if result is some(found) { found == plan.compare(tray.latest()) }
+pub fn latest_comparison(plan: Program, progress: Progress) -> Comparison? {
+  claim (result is not none) == is_weighed(progress)
+  claim if result is some(found) { found == plan.compare(progress.latest()) }
 
-  if tray.latest().day() > 0 { plan.compare(tray.latest()) } else { none }
+  if progress.latest().day() > 0 { plan.compare(progress.latest()) } else { none }
 }
 
-pub fn standing(plan: Program, tray: Tray) -> Standing? {
-  claim (result == :dry) == is_too_dry(plan, tray)
-  claim (result == :wet) == is_too_wet(plan, tray)
-  claim (result is not none) == is_weighed(tray)
+pub fn standing(plan: Program, progress: Progress) -> Standing? {
+  claim (result == :dry) == is_too_dry(plan, progress)
+  claim (result == :wet) == is_too_wet(plan, progress)
+  claim (result is not none) == is_weighed(progress)
 
-  latest_comparison(plan, tray)?.standing
+  latest_comparison(plan, progress)?.standing
 }
 
-spec fn is_weighed(tray: Tray) -> Bool {
+spec fn is_weighed(progress: Progress) -> Bool {
   opaque
-  is_weighed_after(tray, 0)
+  is_weighed_after(progress, 0)
 }
 
-spec fn is_weighed_after(tray: Tray, day: Int) -> Bool {
-  any check in tray.entries.checks { has_weight(check) and tray.day_of(check.date) > day }
+spec fn is_weighed_after(progress: Progress, day: Int) -> Bool {
+  any check in progress.entries.checks { has_weight(check) and progress.day_of(check.date) > day }
 }
 
 // How much more than its target a tray had lost when it was last weighed, in tenths of a percent.
-spec fn excess_loss(plan: Program, tray: Tray) -> Int {
-  reading = tray.points[tray.points.size - 1].reading
+spec fn excess_loss(plan: Program, progress: Progress) -> Int {
+  reading = progress.points[progress.points.size - 1].reading
   if reading.weighing.day <= 0 { return 0 }
   reading.loss().units - plan.target_on(reading.weighing.day).units
 }
 
-spec fn is_too_dry(plan: Program, tray: Tray) -> Bool {
+spec fn is_too_dry(plan: Program, progress: Progress) -> Bool {
   opaque
-  excess_loss(plan, tray) > plan.tolerance.units
+  excess_loss(plan, progress) > plan.tolerance.units
 }
 
-spec fn is_too_wet(plan: Program, tray: Tray) -> Bool {
+spec fn is_too_wet(plan: Program, progress: Progress) -> Bool {
   opaque
-  excess_loss(plan, tray) < -plan.tolerance.units
+  excess_loss(plan, progress) < -plan.tolerance.units
 }
 
 spec fn is_in(batch: Batch, incubator: Int) -> Bool {
   batch.label.incubator == incubator
-    and batch.tray.entries.transfer is none
-    and batch.tray.tally.remaining > 0
+    and batch.progress.entries.transfer is none
+    and batch.progress.tally.remaining > 0
 }
 
 pub fn advise(log: Hatchery, incubator: Int) -> Advice {
   spec inside = log.batches.filter(batch => is_in(batch, incubator))
 
   // The trays that are named are all of those that are off target, and no others.
-  claim identical(result.dry, inside.filter(batch => is_too_dry(log.program, batch.tray)))
-  claim identical(result.wet, inside.filter(batch => is_too_wet(log.program, batch.tray)))
+  claim identical(result.dry, inside.filter(batch => is_too_dry(log.program, batch.progress)))
+  claim identical(result.wet, inside.filter(batch => is_too_wet(log.program, batch.progress)))
   claim (result.verdict == :conflict) == (result.dry.size > 0 and result.wet.size > 0)
   claim (result.verdict == :more_humidity) == (result.dry.size > 0 and result.wet.size == 0)
   claim (result.verdict == :less_humidity) == (result.wet.size > 0 and result.dry.size == 0)
 
   // With none off target, it only says to keep the humidity if there's a weighing to go by.
-  spec has_weighing = any batch in inside { is_weighed(batch.tray) }
+  spec has_weighing = any batch in inside { is_weighed(batch.progress) }
   claim (result.verdict == :empty) == (inside.size == 0)
   claim (result.verdict == :unweighed) == (inside.size > 0 and not has_weighing)
   claim (result.verdict == :hold) == (has_weighing and result.dry.size + result.wet.size == 0)
 
   // No suggestion pushes a tray that's off target further off.
   claim every batch in inside {
-    if is_too_wet(log.program, batch.tray) { result.verdict != :more_humidity }
+    if is_too_wet(log.program, batch.progress) { result.verdict != :more_humidity }
   }
 
   claim every batch in inside {
-    if is_too_dry(log.program, batch.tray) { result.verdict != :less_humidity }
+    if is_too_dry(log.program, batch.progress) { result.verdict != :less_humidity }
   }
 
   batches = log.batches_in(incubator)
   prove identical(batches, inside)
-  dry = batches.filter(batch => standing(log.program, batch.tray) == :dry)
-  wet = batches.filter(batch => standing(log.program, batch.tray) == :wet)
+  dry = batches.filter(batch => standing(log.program, batch.progress) == :dry)
+  wet = batches.filter(batch => standing(log.program, batch.progress) == :wet)
   proof filter_same(
     batches,
-    batch => standing(log.program, batch.tray) == :dry,
-    batch => is_too_dry(log.program, batch.tray),
+    batch => standing(log.program, batch.progress) == :dry,
+    batch => is_too_dry(log.program, batch.progress),
   )
   proof filter_same(
     batches,
-    batch => standing(log.program, batch.tray) == :wet,
-    batch => is_too_wet(log.program, batch.tray),
+    batch => standing(log.program, batch.progress) == :wet,
+    batch => is_too_wet(log.program, batch.progress),
   )
 
-  is_any_weighed = batches.any(batch => standing(log.program, batch.tray) is not none)
+  is_any_weighed = batches.any(batch => standing(log.program, batch.progress) is not none)
   verdict = decide(dry.size > 0, wet.size > 0, is_any_weighed, batches.size > 0)
   Advice { verdict, dry, wet }
 }
@@ -123,19 +123,19 @@ pub proof fn sides_share_no_name(log: Hatchery, incubator: Int) {
   hatchery.id_picks_one_tray(log)
   prove if advise(log, incubator) returns given {
     every dry in given.dry {
-      log.batches.has(dry) and is_in(dry, incubator) and is_too_dry(log.program, dry.tray)
+      log.batches.has(dry) and is_in(dry, incubator) and is_too_dry(log.program, dry.progress)
     }
   }
 
   prove if advise(log, incubator) returns given {
     every wet in given.wet {
-      log.batches.has(wet) and is_in(wet, incubator) and is_too_wet(log.program, wet.tray)
+      log.batches.has(wet) and is_in(wet, incubator) and is_too_wet(log.program, wet.progress)
     }
   }
 
   prove every dry in log.batches {
     every wet in log.batches {
-      if is_too_dry(log.program, dry.tray) and is_too_wet(log.program, wet.tray) {
+      if is_too_dry(log.program, dry.progress) and is_too_wet(log.program, wet.progress) {
         dry.id != wet.id
       }
     }
@@ -161,20 +161,20 @@ table decide(has_dry: Bool, has_wet: Bool, has_weights: Bool, has_trays: Bool) -
 
 // The latest day on which an off-target tray was last weighed.
 pub fn Advice.weighed_on(self) -> Date? {
-  (@dry + @wet).map(batch => batch.tray.last_weighed_on()).max()
+  (@dry + @wet).map(batch => batch.progress.last_weighed_on()).max()
 }
 
 // Where a tray that's now in `present` was at the start of the day of its last weighing. If an
 // earlier version deleted that incubator, nothing is known of it, and the tray counts as never
 // moved.
 pub fn weighed_in(log: Hatchery, batch: Batch, present: Incubator) -> Incubator {
-  id = batch.incubator_at_start_of(batch.tray.last_weighed_on())
+  id = batch.incubator_at_start_of(batch.progress.last_weighed_on())
   if id == batch.label.incubator { present } else { log.incubator_even_if_deleted(id) else present }
 }
 
 // The humidity that a tray's last weight tells of. A few hours at another can't show in a weight.
 pub fn humidity_had(log: Hatchery, batch: Batch, present: Incubator) -> Humidity {
-  spec date = batch.tray.last_weighed_on()
+  spec date = batch.progress.last_weighed_on()
   claim if log.incubator(batch.label.incubator) == present
       and log.incubator_even_if_deleted(batch.incubator_at_start_of(date)) is some(then) {
     result == then.humidity_at_start_of(date)
@@ -185,12 +185,12 @@ pub fn humidity_had(log: Hatchery, batch: Batch, present: Incubator) -> Humidity
     or (any change in present.adjustments() { change.date >= date })
     or any departure in batch.departures { departure.date >= date }
 
-  weighed_in(log, batch, present).humidity_at_start_of(batch.tray.last_weighed_on())
+  weighed_in(log, batch, present).humidity_at_start_of(batch.progress.last_weighed_on())
 }
 
 spec fn is_latest(advice: Advice, batch: Batch) -> Bool {
   every other in advice.dry + advice.wet {
-    other.tray.last_weighed_on() <= batch.tray.last_weighed_on()
+    other.progress.last_weighed_on() <= batch.progress.last_weighed_on()
   }
 }
 
@@ -212,9 +212,9 @@ pub fn Advice.unsuited_humidity(self, log: Hatchery, incubator: Incubator) -> Hu
   }
 
   date = try @weighed_on()
-  latest = (@dry + @wet).filter(batch => batch.tray.last_weighed_on() == date)
+  latest = (@dry + @wet).filter(batch => batch.progress.last_weighed_on() == date)
   prove every batch in @dry + @wet {
-    is_latest(self, batch) == (batch.tray.last_weighed_on() == date)
+    is_latest(self, batch) == (batch.progress.last_weighed_on() == date)
   }
 
   humidities = latest.map(batch => humidity_had(log, batch, incubator))
@@ -279,16 +279,16 @@ pub fn Advice.is_followed(self, log: Hatchery, incubator: Incubator) -> Bool {
   unsuited = @unsuited_humidity(log, incubator) else return false
   prove every batch in @dry + @wet {
     every date: Date {
-      date < batch.tray.last_weighed_on()
-        or not is_weighed_after(batch.tray, batch.tray.day_of(date))
+      date < batch.progress.last_weighed_on()
+        or not is_weighed_after(batch.progress, batch.progress.day_of(date))
     }
   } by {
-    no_weighing_after_the_last(batch.tray)
+    no_weighing_after_the_last(batch.progress)
   }
 
   prove every batch in @dry + @wet {
     every date: Date {
-      if is_latest(self, batch) and date >= batch.tray.last_weighed_on() {
+      if is_latest(self, batch) and date >= batch.progress.last_weighed_on() {
         has_no_weighing_after(self, date)
       }
     }
@@ -300,13 +300,13 @@ pub fn Advice.is_followed(self, log: Hatchery, incubator: Incubator) -> Bool {
 
 spec fn has_no_weighing_after(advice: Advice, date: Date) -> Bool {
   every batch in advice.dry + advice.wet {
-    not is_weighed_after(batch.tray, batch.tray.day_of(date))
+    not is_weighed_after(batch.progress, batch.progress.day_of(date))
   }
 }
 
-proof fn no_weighing_after_the_last(tray: Tray) {
+proof fn no_weighing_after_the_last(progress: Progress) {
   claim every date: Date {
-    date < tray.last_weighed_on() or not is_weighed_after(tray, tray.day_of(date))
+    date < progress.last_weighed_on() or not is_weighed_after(progress, progress.day_of(date))
   }
 }
 

@@ -1,6 +1,6 @@
 import json
 import ./entries { Check }
-import ./examples { add, day, three_incubators, tray_at, tray_with }
+import ./examples { add, day, three_incubators, progress_at, progress_with }
 import ./hatchery { Label }
 import ./restoring
 
@@ -14,22 +14,22 @@ fn offered_moves(log: Hatchery) -> List<Text> {
 test "there's no advice until a tray has been weighed" {
   var log = three_incubators()
   expect advise(log, 1).verdict == :empty
-  add(edit log, "New", tray_with([]))
+  add(edit log, "New", progress_with([]))
   expect advise(log, 1).verdict == :unweighed
-  add(edit log, "Fine", tray_at(10, 50))
+  add(edit log, "Fine", progress_at(10, 50))
   expect advise(log, 1).verdict == :hold
 }
 
 test "a weight on the day of setting, or a visit with no weight, gives no advice" {
   check = each(Check { date: day(0), before: 7400 }, Check { date: day(7), is_candled: true })
   var log = three_incubators()
-  add(edit log, "New", tray_with([check]))
+  add(edit log, "New", progress_with([check]))
   expect advise(log, 1).verdict == :unweighed
 }
 
 test "the advice rests on the latest weighing, and not on the one that was typed last" {
   var log = three_incubators()
-  add(edit log, "Fine", tray_at(10, 50))
+  add(edit log, "Fine", progress_at(10, 50))
   forgotten = Check { date: day(6), before: 7200 }
   log.change_tray(4, day(10), (_, written) => written.add_check(forgotten))
   expect advise(log, 1).verdict == :hold
@@ -37,12 +37,12 @@ test "the advice rests on the latest weighing, and not on the one that was typed
 
 test "the same loss is too much for a young tray and too little for an old one" {
   var log = three_incubators()
-  add(edit log, "Young", tray_at(6, 50))
-  add(edit log, "Fine", tray_at(10, 50))
+  add(edit log, "Young", progress_at(6, 50))
+  add(edit log, "Fine", progress_at(10, 50))
   expect advise(log, 1).suggested_humidity(log, log.incubators[0]) == 58
 
-  add(edit log, "Old", tray_at(14, 50))
-  add(edit log, "Older", tray_at(18, 50))
+  add(edit log, "Old", progress_at(14, 50))
+  add(edit log, "Older", progress_at(18, 50))
   advice = advise(log, 1)
   expect advice.verdict == :conflict and advice.suggested_humidity(log, log.incubators[0]) is none
   expect names(advice.dry) == ["Young"] and names(advice.wet) == ["Old", "Older"]
@@ -50,20 +50,20 @@ test "the same loss is too much for a young tray and too little for an old one" 
 
 test "a tray that's elsewhere causes no conflict" {
   var log = three_incubators()
-  add(edit log, "Wet", tray_at(14, 50))
-  add(edit log, "Next door", tray_at(6, 50), incubator: 2)
-  add(edit log, "Transferred", tray_with(tray_at(6, 50).entries.checks, transfer: day(25)))
+  add(edit log, "Wet", progress_at(14, 50))
+  add(edit log, "Next door", progress_at(6, 50), incubator: 2)
+  add(edit log, "Transferred", progress_with(progress_at(6, 50).entries.checks, transfer: day(25)))
   expect advise(log, 1).suggested_humidity(log, log.incubators[0]) == 52
 }
 
 test "advice that has been followed waits for a later weighing" {
   var log = three_incubators()
-  add(edit log, "Dry", tray_at(6, 50))
+  add(edit log, "Dry", progress_at(6, 50))
   log.adjust_incubator(1, "Left", 52, day(6))
   expect not advise(log, 1).is_followed(log, log.incubators[0])
   log.adjust_incubator(1, "Left", 58, day(6))
   expect advise(log, 1).is_followed(log, log.incubators[0])
-  add(edit log, "Still dry", tray_at(7, 60))
+  add(edit log, "Still dry", progress_at(7, 60))
   expect not advise(log, 1).is_followed(log, log.incubators[0])
 }
 
@@ -72,7 +72,7 @@ test "a step stops at the end of the range" {
     each((96, 62, 99), (98, 62, 99), (99, 62, none), (4, 38, 1), (2, 38, 1), (1, 38, none))
   var log = three_incubators()
   log.adjust_incubator(1, "Left", humidity, day(0))
-  add(edit log, "Off", tray_at(10, tenths))
+  add(edit log, "Off", progress_at(10, tenths))
   expect advise(log, 1).suggested_humidity(log, log.incubators[0]) == expected
 }
 
@@ -84,7 +84,7 @@ test "whatever changes came first, making the suggested one ends the suggestions
   is_dry: Bool,
 ) {
   var log = three_incubators()
-  add(edit log, "Off", tray_at(10, if is_dry { 62 } else { 38 }))
+  add(edit log, "Off", progress_at(10, if is_dry { 62 } else { 38 }))
   for (age, humidity) in changes.sorted_by(change => change.0) {
     log.adjust_incubator(1, "Left", humidity, day(age))
   }
@@ -99,20 +99,20 @@ test "whatever changes came first, making the suggested one ends the suggestions
 
 test "a tray in a conflict is offered an incubator that suits it" {
   var log = three_incubators()
-  add(edit log, "Dry", tray_at(6, 50))
-  add(edit log, "Wet", tray_at(14, 50))
+  add(edit log, "Dry", progress_at(6, 50))
+  add(edit log, "Wet", progress_at(14, 50))
   expect offered_moves(log) == ["Dry to Right"]
-  add(edit log, "Also wet", tray_at(14, 50), incubator: 2)
+  add(edit log, "Also wet", progress_at(14, 50), incubator: 2)
   expect offered_moves(log) == ["Dry to Spare", "Wet to Right"]
-  add(edit log, "Fine", tray_at(10, 50), incubator: 3)
+  add(edit log, "Fine", progress_at(10, 50), incubator: 3)
   expect offered_moves(log) == ["Wet to Right"]
 }
 
 test "a tray isn't offered an incubator whose air is further from what it needs" {
   var log = three_incubators()
-  add(edit log, "Dry", tray_at(6, 50))
-  add(edit log, "Wet", tray_at(14, 50))
-  add(edit log, "Also wet", tray_at(14, 50), incubator: 2)
+  add(edit log, "Dry", progress_at(6, 50))
+  add(edit log, "Wet", progress_at(14, 50))
+  add(edit log, "Also wet", progress_at(14, 50), incubator: 2)
   log.adjust_incubator(2, "Right", 62, day(0))
   log.adjust_incubator(3, "Spare", 40, day(0))
   expect offered_moves(log) == []
@@ -128,7 +128,7 @@ fn dry_in_left(weighed_on: Int) -> Hatchery {
     log.edit_incubator(id, name, humidity, day(0))
   }
 
-  add(edit log, "Dry", tray_at(weighed_on, 5 * weighed_on + 12))
+  add(edit log, "Dry", progress_at(weighed_on, 5 * weighed_on + 12))
   log
 }
 
@@ -166,7 +166,7 @@ test "a correction of a tray's incubator leaves a move that was made earlier tha
   var log = dry_in_left(10)
   log.remove_tray(4)
   label = Label { name: "Late", flock: "Pekin", incubator: 1 }
-  dry = tray_at(10, 62)
+  dry = progress_at(10, 62)
   id = log.set_tray(label, dry.entries.setting, day(10))
   log.change_tray(id, day(10), (labeled, written) => {
     written = dry.entries

@@ -14,7 +14,7 @@ pub data Kinship { set_on: Date, place: Place }
 pub data Cohort { kinship: Kinship, trays: List<Batch> }
 
 pub fn kinship_of(batch: Batch) -> Kinship {
-  written = batch.tray.entries
+  written = batch.progress.entries
   Kinship {
     set_on: written.setting.date,
     place: if written.transfer is none { :incubator(batch.label.incubator) } else { :hatcher },
@@ -32,8 +32,8 @@ fn in_name_order(trays: [Batch]) -> List<Batch> {
 
 spec fn is_at(batch: Batch, place: Place) -> Bool {
   match place {
-    :incubator(id) => batch.tray.stage() == :incubating and batch.label.incubator == id
-    :hatcher => batch.tray.stage() == :in_hatcher
+    :incubator(id) => batch.progress.stage() == :incubating and batch.label.incubator == id
+    :hatcher => batch.progress.stage() == :in_hatcher
   }
 }
 
@@ -50,7 +50,7 @@ pub fn in_place(log: Hatchery, place: Place) -> List<Cohort> {
     every batch in cohort.trays {
       log.batches.has(batch)
         and is_at(batch, place)
-        and batch.tray.entries.setting.date == cohort.kinship.set_on
+        and batch.progress.entries.setting.date == cohort.kinship.set_on
     }
   }
 
@@ -64,7 +64,7 @@ pub fn in_place(log: Hatchery, place: Place) -> List<Cohort> {
 // These are oldest first, and on one date in Today's order of places.
 pub fn everywhere(log: Hatchery) -> List<Cohort> {
   claim every batch in log.batches {
-    if batch.tray.stage() != :finished {
+    if batch.progress.stage() != :finished {
       any cohort in result {
         cohort.kinship == kinship_of(batch) and cohort.trays.has(batch)
       }
@@ -74,7 +74,7 @@ pub fn everywhere(log: Hatchery) -> List<Cohort> {
   claim every cohort in result {
     cohort.trays.size > 0 and every batch in cohort.trays {
       log.batches.has(batch)
-        and batch.tray.stage() != :finished
+        and batch.progress.stage() != :finished
         and kinship_of(batch) == cohort.kinship
     }
   }
@@ -118,24 +118,24 @@ pub data Average { comparison: Comparison, trays: Int }
 
 // This goes by just the trays that were weighed on the latest day that any was, after day 0.
 pub fn Cohort.average(self, plan: Program) -> Average? {
-  claim (result is none) == every batch in @trays { batch.tray.latest().day() <= 0 }
+  claim (result is none) == every batch in @trays { batch.progress.latest().day() <= 0 }
   claim if result is some(found) {
-    every batch in @trays { batch.tray.latest().day() <= found.comparison.day }
+    every batch in @trays { batch.progress.latest().day() <= found.comparison.day }
   }
 
   claim if result is some(found) {
-    covered = @trays.filter(batch => batch.tray.latest().day() == found.comparison.day)
+    covered = @trays.filter(batch => batch.progress.latest().day() == found.comparison.day)
     found.trays == covered.size
       and covered.size > 0
       and found.comparison.loss == mean_loss(covered)
       and found.comparison.target == plan.target_on(found.comparison.day)
   }
 
-  day = try @trays.map(batch => batch.tray.latest().day()).max()
+  day = try @trays.map(batch => batch.progress.latest().day()).max()
   if day <= 0 { return none }
 
-  weighed = @trays.filter(batch => batch.tray.latest().day() == day)
-  unweighed_eggs = weighed.sum(batch => batch.tray.latest().unweighed_eggs)
+  weighed = @trays.filter(batch => batch.progress.latest().day() == day)
+  unweighed_eggs = weighed.sum(batch => batch.progress.latest().unweighed_eggs)
   Average {
     comparison: plan.compare_loss(day, mean_loss(weighed), unweighed_eggs),
     trays: weighed.size,
@@ -146,11 +146,11 @@ pub fn Cohort.average(self, plan: Program) -> Average? {
 fn mean_loss(trays: [Batch]) -> Percent {
   require trays.size > 0
 
-  spec set = trays.sum(batch => batch.tray.tally.set)
-  spec exact = trays.sum(batch => batch.tray.tally.set * batch.tray.latest().loss().units)
+  spec set = trays.sum(batch => batch.progress.tally.set)
+  spec exact = trays.sum(batch => batch.progress.tally.set * batch.progress.latest().loss().units)
   claim -set < 2 * (result.units * set - exact) <= set
 
-  eggs = trays.sum(batch => batch.tray.tally.set)
-  total = trays.sum(batch => batch.tray.tally.set * batch.tray.latest().loss().units)
+  eggs = trays.sum(batch => batch.progress.tally.set)
+  total = trays.sum(batch => batch.progress.tally.set * batch.progress.latest().loss().units)
   Percent.units((2 * total + eggs).floor_div(2 * eggs))
 }

@@ -1,7 +1,7 @@
 import ./eggs { EggCount, Removed }
 import ./entries { Check, Entries, Hatch, Setting }
-import ./examples { add, day, setting, three_incubators, tray_at, tray_with }
-import ./tray { Tray }
+import ./examples { add, day, setting, three_incubators, progress_at, progress_with }
+import ./progress { Progress }
 
 fn names_in(log: Hatchery, place: Place) -> List<Text> {
   in_place(log, place).map(cohort => cohort.trays.map(batch => batch.label.name).join(" "))
@@ -9,7 +9,7 @@ fn names_in(log: Hatchery, place: Place) -> List<Text> {
 
 test "a cohort is in name order, and follows moves, corrections, transfers and hatches" {
   var log = three_incubators()
-  for name in ["A10", "a2", "A1", "A3"] { add(edit log, name, tray_with([])) }
+  for name in ["A10", "a2", "A1", "A3"] { add(edit log, name, progress_with([])) }
   expect names_in(log, :incubator(1)) == ["A1 a2 A3 A10"]
 
   log.change_tray(4, day(28), (label, _) => label.incubator = 2)
@@ -27,18 +27,20 @@ test "a cohort is in name order, and follows moves, corrections, transfers and h
   expect names_in(log, :incubator(1)) == ["A1"] and names_in(log, :incubator(2)) == []
 }
 
-fn average_of(trays: [Tray]) -> Average? {
+fn average_of(trays: [Progress]) -> Average? {
   var log = three_incubators()
-  for i, tray in trays { add(edit log, "A{i}", tray) }
+  for i, progress in trays { add(edit log, "A{i}", progress) }
 
   in_place(log, :incubator(1))[0].average(log.program)
 }
 
-test "weights from day 0 give no loss" { expect average_of([tray_with([]), tray_at(0, 3)]) is none }
+test "weights from day 0 give no loss" {
+  expect average_of([progress_with([]), progress_at(0, 3)]) is none
+}
 
 test "a half goes up, for a gain too" {
-  expect average_of([tray_at(10, 60), tray_at(10, 51)])?.comparison.loss == 5.6
-  expect average_of([tray_at(10, -1), tray_at(10, -2)])?.comparison.loss == -0.1
+  expect average_of([progress_at(10, 60), progress_at(10, 51)])?.comparison.loss == 5.6
+  expect average_of([progress_at(10, -1), progress_at(10, -2)])?.comparison.loss == -0.1
 }
 
 type Age = Int where 0 <= it <= 3
@@ -47,10 +49,10 @@ type Several = Int where 2 <= it <= 1000
 data Story { set: Several, age: Age, lost: Tenths, is_estimate: Bool }
 
 // A removal on day 0 follows that day's weight, so it couldn't make an estimate.
-fn Story.tray(self) -> Tray {
+fn Story.progress(self) -> Progress {
   removed = Removed { dead: if @is_estimate and @age > 0 { 1 } else { 0 } }
   after = 500 + (@set - removed.dead) * 70 * (1000 - @lost) / 1000
-  Tray(Entries {
+  Progress(Entries {
     setting: Setting { ..setting(), eggs: @set, weight: 500 + 70 * @set },
     checks: [Check { date: day(@age), removed, after }],
   })
@@ -59,14 +61,14 @@ fn Story.tray(self) -> Tray {
 test "a cohort's loss agrees with a list of every egg that was set on the latest day's trays" (
   stories: [Story; 4],
 ) {
-  found = average_of(stories.map(story => story.tray()))
+  found = average_of(stories.map(story => story.progress()))
   last = [3, 2, 1].first_where(age => stories.any(story => story.age == age)) else {
     expect found is none
     return
   }
 
   covered = stories.filter(story => story.age == last)
-  eggs = covered.flat_map(story => List.filled(story.set, story.tray().latest().loss().units))
+  eggs = covered.flat_map(story => List.filled(story.set, story.progress().latest().loss().units))
   var nearest = -50
   for tenths in -50..=400 {
     (miss, best) = (tenths * eggs.size - eggs.sum(), nearest * eggs.size - eggs.sum())

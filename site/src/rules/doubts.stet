@@ -6,7 +6,7 @@ import ./entries { Entries }
 import ./findings
 import ./moisture { Reading }
 import ./program { Program }
-import ./tray { Tray }
+import ./progress { Progress }
 
 // Drying is doubted above this percentage of the target's pace.
 const fastest_pace = 150
@@ -33,12 +33,12 @@ pub type Egg = as_last_weighed | as_expected
 // The doubts about the check at this position.
 pub fn about_check(
   plan: Program,
-  tray: Tray,
+  progress: Progress,
   position: Size,
   egg: Egg = :as_expected,
 ) -> List<Doubt> {
-  found = tray.points_of(position).filter_map(i => {
-    (earlier, later) = (tray.points[i - 1].reading, tray.points[i].reading)
+  found = progress.points_of(position).filter_map(i => {
+    (earlier, later) = (progress.points[i - 1].reading, progress.points[i].reading)
     if moisture.is_reweighing(earlier.weighing, later.weighing) {
       about_removal(earlier, later)
     } else {
@@ -46,7 +46,7 @@ pub fn about_check(
     }
   })
 
-  if found.is_empty() and about_unweighed_removal(plan, tray, position) is some(doubt) {
+  if found.is_empty() and about_unweighed_removal(plan, progress, position) is some(doubt) {
     return [doubt]
   }
 
@@ -54,7 +54,12 @@ pub fn about_check(
 }
 
 // All that's asked when a check is typed, on a tray's form or in a round.
-pub fn about_typed_check(plan: Program, was: Tray, now: Tray, position: Size) -> List<Doubt> {
+pub fn about_typed_check(
+  plan: Program,
+  was: Progress,
+  now: Progress,
+  position: Size,
+) -> List<Doubt> {
   var found = about_check(plan, now, position)
   if about_other_checks(plan, was, now, position) is some(doubt) { found.push(doubt) }
 
@@ -64,18 +69,18 @@ pub fn about_typed_check(plan: Program, was: Tray, now: Tray, position: Size) ->
 // Correcting or deleting a removal can leave another weighing short of eggs, and a new date can put
 // the removal after that weighing. So this looks at every check but the one that was `typed`. It
 // passes over a shortfall that the tray already had.
-pub fn about_other_checks(plan: Program, was: Tray, now: Tray, typed: Size?) -> Doubt? {
+pub fn about_other_checks(plan: Program, was: Progress, now: Progress, typed: Size?) -> Doubt? {
   known = shortfalls(plan, was, none, :as_last_weighed)
   at = try shortfalls(plan, now, typed, :as_last_weighed).find_where(doubt => not known.has(doubt))
   shortfalls(plan, now, typed, :as_expected)[at]
 }
 
-fn shortfalls(plan: Program, tray: Tray, skipped: Size?, egg: Egg) -> List<Doubt> {
+fn shortfalls(plan: Program, progress: Progress, skipped: Size?, egg: Egg) -> List<Doubt> {
   var found = List<Doubt>()
-  for position in 0..tray.entries.checks.size {
+  for position in 0..progress.entries.checks.size {
     if skipped == position { continue }
-    day = tray.day_of(tray.entries.checks[position].date)
-    for doubt in about_check(plan, tray, position, egg) {
+    day = progress.day_of(progress.entries.checks[position].date)
+    for doubt in about_check(plan, progress, position, egg) {
       if doubt is :eggs_missing(count) | :already_gone(count) {
         found.push(:missing_later(day, count))
       }
@@ -110,13 +115,13 @@ fn about_drying(plan: Program, earlier: Reading, later: Reading, egg: Egg) -> Do
 
 // With no weight after a removal, nothing shows that the day's weight still had those eggs. It's
 // doubted if the tray would be nearer to the target's pace without them, however few they are.
-fn about_unweighed_removal(plan: Program, tray: Tray, position: Size) -> Doubt? {
-  check = tray.entries.checks[position]
-  (day, count) = (tray.day_of(check.date), check.removed.total())
-  readings = tray.points.map(point => point.reading)
+fn about_unweighed_removal(plan: Program, progress: Progress, position: Size) -> Doubt? {
+  check = progress.entries.checks[position]
+  (day, count) = (progress.day_of(check.date), check.removed.total())
+  readings = progress.points.map(point => point.reading)
   later = try readings.last_where(reading => reading.day() == day)
-  if later.weighing.eggs < tray.entries.eggs_before(position) { return none }
-  if not findings.of_check(plan, tray, position).assumes_average { return none }
+  if later.weighing.eggs < progress.entries.eggs_before(position) { return none }
+  if not findings.of_check(plan, progress, position).assumes_average { return none }
 
   earlier = readings.last_where(reading => reading.day() < day) else readings[0]
   excess = earlier.kept - later.kept - expected_loss(plan, earlier, later)

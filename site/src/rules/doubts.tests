@@ -1,8 +1,10 @@
 import ./eggs { Removed }
 import ./entries { Check, Mistake, Setting }
-import ./examples { day, setting, tray_with }
+import ./examples { day, setting, progress_with }
 
-fn about(check: Check) -> List<Doubt> { about_check(program.common_duck, tray_with([check]), 0) }
+fn about(check: Check) -> List<Doubt> {
+  about_check(program.common_duck, progress_with([check]), 0)
+}
 
 test "ordinary drying isn't doubted, even if it's off target" {
   expect about(Check { date: day(10), before: each(7010, 7150, 7500) }) == []
@@ -18,7 +20,7 @@ test "a tray that's short of eggs is doubted" {
 test "a light tray is only doubted beyond one and a half times the target's pace" {
   // Two eggs had gone uncounted when this was weighed, and the rest had lost 5.0%.
   short = Check { date: day(10), before: 7017 }
-  expect about(short) == [] and tray_with([short]).latest().loss() == 6.9
+  expect about(short) == [] and progress_with([short]).latest().loss() == 6.9
   expect about(Check { ..short, before: 6975 }) == []  // 7.5%
   expect about(Check { ..short, before: 6974 }) == [:eggs_missing(3)]
 }
@@ -30,7 +32,7 @@ test "a tray that's light by half of its removal is doubted, unless it was weigh
   expect about(Check { ..candling, before: 7090 }) == []
   expect about(Check { ..candling, after: 6948 }) == []
 
-  weighed_again = tray_with([candling, Check { date: day(10), before: 6948 }])
+  weighed_again = progress_with([candling, Check { date: day(10), before: 6948 }])
   expect about_check(program.common_duck, weighed_again, 0) == []
 }
 
@@ -39,7 +41,7 @@ test "the pace is measured from the weighing before" {
     Check { date: day(7), before: 7255 },
     Check { date: day(10), before: 7084 },
   ]
-  expect about_check(program.common_duck, tray_with(checks), 1) == [:eggs_missing(1)]
+  expect about_check(program.common_duck, progress_with(checks), 1) == [:eggs_missing(1)]
 }
 
 test "a tray that's light by less than half an egg isn't doubted" {
@@ -84,9 +86,9 @@ test "on a tray that's on target, a counted removal is questioned just if it's t
   if place != :same_entry { checks.push(weighing) }
   checks.push(if place == :own_entry { Check { ..candling, before: none } } else { candling })
 
-  tray = tray_with(checks)
-  is_questioned = not about_check(program.common_duck, tray, checks.size - 1).is_empty()
-  expect is_questioned == (tray.latest().loss().units != 5 * age)
+  progress = progress_with(checks)
+  is_questioned = not about_check(program.common_duck, progress, checks.size - 1).is_empty()
+  expect is_questioned == (progress.latest().loss().units != 5 * age)
 }
 
 type Gone = Int where 1 <= it <= 30
@@ -105,21 +107,25 @@ test "eggs that go uncounted from a tray that's drying at the target's pace are 
 
   // A loss of over 40% is refused as a slip, so there's no count to give.
   if weight - 500 < 4200 {
-    expect tray_with([first, short]) fails Mistake.impossible_loss(_)
+    expect progress_with([first, short]) fails Mistake.impossible_loss(_)
     return
   }
 
   // Any that aren't questioned are too few to outrun the target's pace by half.
-  tray = tray_with([first, short])
+  progress = progress_with([first, short])
   is_questioned = 2 * (true_weight(100, age) + 7 * drift - weight) > 35 * (age - earlier)
-  found = about_check(program.common_duck, tray, 1)
+  found = about_check(program.common_duck, progress, 1)
   expect found == if is_questioned { [Doubt.eggs_missing(gone)] } else { [] }
 
   // So are those whose removal is deleted.
   removal = Check { date: day(age), removed: Removed { dead: gone } }
   if age > earlier and drift == 0 {
-    expect about_other_checks(program.common_duck, tray_with([first, removal, short]), tray, none)
-      == if is_questioned { some(Doubt.missing_later(age, gone)) } else { none }
+    expect about_other_checks(
+      program.common_duck,
+      progress_with([first, removal, short]),
+      progress,
+      none,
+    ) == if is_questioned { some(Doubt.missing_later(age, gone)) } else { none }
   }
 }
 
@@ -131,14 +137,15 @@ test "a weight is questioned just if it outruns the pace by half, and by half of
 ) {
   (earlier, age) = (min(ages.0, ages.1), max(ages.0, ages.1))
   first = Check { date: day(earlier), before: true_weight(100, earlier) }
-  tray = tray_with([first, Check { date: day(age), before: true_weight(100, age) - lighter }])
-  expect about_check(program.common_duck, tray, 1).is_empty()
+  progress =
+    progress_with([first, Check { date: day(age), before: true_weight(100, age) - lighter }])
+  expect about_check(program.common_duck, progress, 1).is_empty()
     == (2 * lighter <= 35 * (age - earlier) or 200 * lighter < true_weight(100, earlier) - 500)
 }
 
-fn short_tray_set_at(weight: moisture.Grams) -> Tray {
+fn short_progress_from(weight: moisture.Grams) -> Progress {
   checks: List<Check> = [Check { date: day(10), before: 6352 }]
-  Tray(Entries { setting: Setting { ..setting(), weight }, checks })
+  Progress(Entries { setting: Setting { ..setting(), weight }, checks })
 }
 
 // In eggs as they were set, these go from 11.4 to 11.5 and from 11.6 to 12.0. In eggs as they
@@ -146,6 +153,6 @@ fn short_tray_set_at(weight: moisture.Grams) -> Tray {
 test "a known shortfall is questioned again just if its count of last-weighed eggs changes" {
   (was, now, expected): (moisture.Grams, moisture.Grams, Doubt?) =
     each((7500, 7510, :missing_later(10, 12)), (7520, 7550, none))
-  (before, after) = (short_tray_set_at(was), short_tray_set_at(now))
+  (before, after) = (short_progress_from(was), short_progress_from(now))
   expect about_other_checks(program.common_duck, before, after, none) == expected
 }

@@ -1,7 +1,7 @@
 // How fast a tray is drying now, from its last weight and its last weight from an earlier day.
 import ./moisture { Percent, Weighing }
 import ./program { Program }
-import ./tray { Point, Tray }
+import ./progress { Point, Progress }
 
 // This is in percent a day.
 pub type Pace = Decimal(2)
@@ -10,8 +10,8 @@ pub type Pace = Decimal(2)
 pub data Drying { since_day: Int, water: Int, pace: Pace, target_pace: Pace }
 
 // This is none until the tray has been weighed on a later day than it was set.
-pub fn latest(plan: Program, tray: Tray) -> Drying? {
-  spec points = tray.points
+pub fn latest(plan: Program, progress: Progress) -> Drying? {
+  spec points = progress.points
   spec last = points[points.size - 1].reading
   claim (result is none) == (last.day() <= 0)
   claim if result is some(found) {
@@ -31,12 +31,12 @@ pub fn latest(plan: Program, tray: Tray) -> Drying? {
     }
   }
 
-  later = tray.latest()
-  from = try tray.points.find_last_where(point => point.reading.day() < later.day())
-  earlier = tray.points[from].reading
+  later = progress.latest()
+  from = try progress.points.find_last_where(point => point.reading.day() < later.day())
+  earlier = progress.points[from].reading
   Drying {
     since_day: earlier.day(),
-    water: water_lost(tray.points[from..]),
+    water: water_lost(progress.points[from..]),
     pace: per_day(later.loss() - earlier.loss(), later.day() - earlier.day()),
     target_pace: per_day(plan.target, plan.transfer_day),
   }

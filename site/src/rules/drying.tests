@@ -1,12 +1,12 @@
 import ./eggs { Removed }
 import ./entries { Check }
-import ./examples { day, tray_with }
+import ./examples { day, progress_with }
 import ./program { common_duck }
 
 fn weight(age: Int, grams: moisture.Grams) -> Check { Check { date: day(age), before: grams } }
 
 fn figures(checks: List<Check>) -> (Int, Int, Pace)? {
-  found = try latest(common_duck, tray_with(checks))
+  found = try latest(common_duck, progress_with(checks))
   (found.since_day, found.water, found.pace)
 }
 
@@ -30,9 +30,9 @@ test "a pace can be zero or negative, and a half still goes up" {
 }
 
 test "the target's pace is the target over the transfer day" {
-  tray = tray_with([weight(3, 7395)])
-  expect latest(Program { ..common_duck, target: 13.7 }, tray)?.target_pace == 0.55
-  expect latest(Program { ..common_duck, transfer_day: 20 }, tray)?.target_pace == 0.63
+  progress = progress_with([weight(3, 7395)])
+  expect latest(Program { ..common_duck, target: 13.7 }, progress)?.target_pace == 0.55
+  expect latest(Program { ..common_duck, transfer_day: 20 }, progress)?.target_pace == 0.63
 }
 
 const ten = Removed { infertile: 10 }

@@ -2,7 +2,7 @@
 import time { Date }
 import ./entries { Check, Entries, Hatch, Setting }
 import ./hatchery { Hatchery, Label }
-import ./tray { Tray }
+import ./progress { Progress }
 
 // Day 0 is the first of February.
 pub fn day(number: Int) -> Date {
@@ -12,8 +12,12 @@ pub fn day(number: Int) -> Date {
 // These are 100 eggs of 70 g on a tray of 500 g, so they lose 1% with each 70 g.
 pub fn setting() -> Setting { Setting { date: day(0), eggs: 100, tare: 500, weight: 7500 } }
 
-pub fn tray_with(checks: List<Check>, transfer: Date? = none, hatch: Hatch? = none) -> Tray {
-  Tray(Entries { setting: setting(), checks, transfer, hatch })
+pub fn progress_with(
+  checks: List<Check>,
+  transfer: Date? = none,
+  hatch: Hatch? = none,
+) -> Progress {
+  Progress(Entries { setting: setting(), checks, transfer, hatch })
 }
 
 // The incubators are Left, Right and Spare, whose ids are 1, 2 and 3.
@@ -25,16 +29,22 @@ pub fn three_incubators() -> Hatchery {
 }
 
 // The tray is entered on the day that it's set.
-pub fn add(edit log: Hatchery, name: Str, tray: Tray, incubator: Int = 1, flock: Str = "Pekin") {
+pub fn add(
+  edit log: Hatchery,
+  name: Str,
+  progress: Progress,
+  incubator: Int = 1,
+  flock: Str = "Pekin",
+) {
   id = log.set_tray(
     Label { name, flock, incubator },
-    tray.entries.setting,
-    tray.entries.setting.date,
+    progress.entries.setting,
+    progress.entries.setting.date,
   )
-  log.change_tray(id, day(60), (_, written) => written = tray.entries)
+  log.change_tray(id, day(60), (_, written) => written = progress.entries)
 }
 
 // A tray that had lost this many tenths of a percent on the given day.
-pub fn tray_at(age: Int, tenths: Int) -> Tray {
-  tray_with([Check { date: day(age), before: 7500 - 7 * tenths }])
+pub fn progress_at(age: Int, tenths: Int) -> Progress {
+  progress_with([Check { date: day(age), before: 7500 - 7 * tenths }])
 }

@@ -1,6 +1,6 @@
 // What one check found.
 import ./program { Comparison, Program }
-import ./tray { Tray }
+import ./progress { Progress }
 
 // `assumes_average` says that eggs were removed without the tray being weighed both with and
 // without them on that day. They're then taken to have weighed the same as the rest.
@@ -11,16 +11,16 @@ pub data Finding {
   assumes_average: Bool,
 }
 
-pub fn of_check(plan: Program, tray: Tray, position: Size) -> Finding {
-  day = tray.day_of(tray.entries.checks[position].date)
+pub fn of_check(plan: Program, progress: Progress, position: Size) -> Finding {
+  day = progress.day_of(progress.entries.checks[position].date)
   (eggs_found, eggs_left) =
-    (tray.entries.eggs_before(position), tray.entries.eggs_before(position + 1))
+    (progress.entries.eggs_before(position), progress.entries.eggs_before(position + 1))
   that_day =
-    tray.points.map(point => point.reading.weighing).filter(weighing => weighing.day == day)
+    progress.points.map(point => point.reading.weighing).filter(weighing => weighing.day == day)
   is_weighed_twice = that_day.any(weighing => weighing.eggs >= eggs_found)
     and that_day.any(weighing => weighing.eggs <= eggs_left)
 
-  reading = tray.points_of(position).first().map(i => tray.points[i].reading)
+  reading = progress.points_of(position).first().map(i => progress.points[i].reading)
   Finding {
     eggs_left,
     grams_per_egg: reading?.weighing.grams_per_egg(),

@@ -10,14 +10,14 @@ pub data Flock { key name: Text, outcome: Outcome, eggs_in_progress: Int }
 
 // A tray that's still going is left out, or its eggs would count as having failed.
 pub fn outcome_of(batches: [Batch]) -> Outcome {
-  spec finished = batches.filter(batch => batch.tray.tally.remaining == 0)
-  claim result.set == finished.sum(batch => batch.tray.tally.set)
-  claim result.hatched == finished.sum(batch => batch.tray.tally.hatched)
+  spec finished = batches.filter(batch => batch.progress.tally.remaining == 0)
+  claim result.set == finished.sum(batch => batch.progress.tally.set)
+  claim result.hatched == finished.sum(batch => batch.progress.tally.hatched)
   claim result.set == result.infertile + result.lost + result.hatched
 
   var total = Outcome { trays: 0, set: 0, infertile: 0, lost: 0, hatched: 0 }
   for batch in batches {
-    if batch.tray.stage() == :finished { total.add(batch.tray.tally) }
+    if batch.progress.stage() == :finished { total.add(batch.progress.tally) }
   }
 
   total
@@ -65,7 +65,7 @@ pub fn ranked(log: Hatchery) -> List<Flock> {
     Flock {
       name,
       outcome: outcome_of(own),
-      eggs_in_progress: own.sum(batch => batch.tray.tally.remaining),
+      eggs_in_progress: own.sum(batch => batch.progress.tally.remaining),
     }
   })
 

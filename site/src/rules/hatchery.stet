@@ -5,7 +5,7 @@ import unicode
 import ./entries { Entries, Setting }
 import ./names { Keys }
 import ./program { Program }
-import ./tray { Tray }
+import ./progress { Progress }
 
 // These count characters. A tray's name is shorter, since it's written on the charts.
 pub const longest_name = 40
@@ -74,10 +74,12 @@ pub data Label { name: Text, flock: Text, incubator: Int }
 pub data Batch {
   key id: Int,
   label: Label,
-  tray: Tray,
+  progress: Progress,
   entered_on: Date? = none,
   departures: List<Departure> = [],
 }
+
+Batch is Json { progress as "tray" }
 
 pub fn Batch.incubator_at_start_of(self, date: Date) -> Int {
   @departures.first_where(departure => departure.date >= date)?.from else @label.incubator
@@ -96,7 +98,7 @@ fn Batch.departures_after_going(self, to: Int, today: Date) -> List<Departure> {
 pub data Identity { id: Int, name: Text, setting: Setting }
 
 pub fn Batch.identity(self) -> Identity {
-  Identity { id: @id, name: @label.name, setting: @tray.entries.setting }
+  Identity { id: @id, name: @label.name, setting: @progress.entries.setting }
 }
 
 pub type Refusal =
@@ -127,7 +129,7 @@ pub type Hatchery {
   // No incubating tray is left without an incubator, where it would get no advice.
   // allow(slow-guard): a hatchery has only a few incubators.
   claim every batch in @batches {
-    if batch.tray.stage() == :incubating {
+    if batch.progress.stage() == :incubating {
       @incubators.any(incubator => incubator.id == batch.label.incubator)
     }
   }
@@ -153,7 +155,9 @@ pub spec fn has_own_name(incubator: Incubator, all: [Incubator]) -> Bool {
 
 pub spec fn is_unmistakable(batch: Batch, all: [Batch]) -> Bool {
   every other in all {
-    if other.id != batch.id and other.tray.tally.remaining > 0 and batch.tray.tally.remaining > 0 {
+    if other.id != batch.id
+        and other.progress.tally.remaining > 0
+        and batch.progress.tally.remaining > 0 {
       unicode.name_key(other.label.name) != unicode.name_key(batch.label.name)
     }
   }
@@ -189,17 +193,19 @@ pub fn Hatchery.incubator_even_if_deleted(self, id: Int) -> Incubator? {
 
 // A tray that has been transferred or emptied no longer shares the incubator's air.
 pub fn Hatchery.batches_in(self, incubator: Int) -> List<Batch> {
-  @batches.filter(batch => batch.label.incubator == incubator and batch.tray.stage() == :incubating)
+  @batches.filter(
+    batch => batch.label.incubator == incubator and batch.progress.stage() == :incubating
+  )
 }
 
 // The trays that still have eggs, oldest first.
 pub fn Hatchery.unfinished(self) -> List<Batch> {
-  claim every batch in @batches { batch.tray.tally.remaining == 0 or result.has(batch) }
-  claim every batch in result { batch.tray.tally.remaining > 0 and @batches.has(batch) }
+  claim every batch in @batches { batch.progress.tally.remaining == 0 or result.has(batch) }
+  claim every batch in result { batch.progress.tally.remaining > 0 and @batches.has(batch) }
 
   @batches
-    .filter(batch => batch.tray.stage() != :finished)
-    .sorted_by(batch => batch.tray.entries.setting.date)
+    .filter(batch => batch.progress.stage() != :finished)
+    .sorted_by(batch => batch.progress.entries.setting.date)
 }
 
 pub fn Hatchery.flock_names(self) -> List<Text> {
@@ -309,7 +315,7 @@ pub fn Hatchery.set_tray(edit self, label: Label, setting: Setting, today: Date)
     @batches.last() is some(added)
       and identical(self, Hatchery { ..old self, batches: @batches, next_id: @next_id })
       and identical(@batches, old @batches + [added])
-      and added.tray.entries == Entries { setting }
+      and added.progress.entries == Entries { setting }
       and added.entered_on == today
       and every date: Date { added.incubator_at_start_of(date) == label.incubator }
   }
@@ -358,7 +364,7 @@ pub fn Hatchery.change_tray(
 
   proof id_picks_one_tray(self)
   position = @batches.find_where(batch => batch.id == id) else fail Refusal.gone
-  var label = copy @batches[position].label, entries = copy @batches[position].tray.entries
+  var label = copy @batches[position].label, entries = copy @batches[position].progress.entries
   change(edit label, edit entries)
   @batches[position] = Batch {
     ..@make_batch(id, label, entries, today, keys),
@@ -421,15 +427,15 @@ fn Hatchery.make_batch(
 ) -> Batch {
   claim if succeeds {
     result.id == id
-      and identical(result.tray.entries, entries)
+      and identical(result.progress.entries, entries)
       and result.label.incubator == label.incubator
   }
 
   claim if succeeds { is_unmistakable(result, @batches) }
 
-  verify_not_future(entries.dates(), today, known: @batch(id)?.tray.entries.dates() else [])
-  batch = Batch { id, label: @tidy(id, label, keys), tray: Tray(entries) }
-  if batch.tray.stage() == :incubating and @incubator(label.incubator) is none {
+  verify_not_future(entries.dates(), today, known: @batch(id)?.progress.entries.dates() else [])
+  batch = Batch { id, label: @tidy(id, label, keys), progress: Progress(entries) }
+  if batch.progress.stage() == :incubating and @incubator(label.incubator) is none {
     fail Refusal.no_incubator
   }
 
@@ -450,12 +456,12 @@ pub fn verify_not_future(dates: [Date], today: Date, known: [Date] = []) {
 
 // A tray's name can be used again once it's empty.
 fn Hatchery.is_name_taken(self, batch: Batch, keys: Keys) -> Bool {
-  if batch.tray.stage() == :finished { return false }
+  if batch.progress.stage() == :finished { return false }
 
   key = unicode.name_key(batch.label.name)
   @batches.any(other => {
     other.id != batch.id
-      and other.tray.stage() != :finished
+      and other.progress.stage() != :finished
       and keys.is_key_of(key, other.label.name)
   })
 }

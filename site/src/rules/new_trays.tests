@@ -1,4 +1,4 @@
-import ./examples { add, day, three_incubators, tray_with }
+import ./examples { add, day, three_incubators, progress_with }
 import ./steps { Fault }
 
 fn sheet_from(name: Str, count: Int) -> NewTrays {
@@ -35,7 +35,7 @@ test "a sheet sets just the trays that setting them one by one would" (
   var log = three_incubators(), by_hand = three_incubators()
   sheet_from("A{Int(first).zero_pad(3)}", count).save_in(edit log, day(0))
   for i in 0..count {
-    add(edit by_hand, "A{(i + first).zero_pad(3)}", tray_with([]))
+    add(edit by_hand, "A{(i + first).zero_pad(3)}", progress_with([]))
   }
 
   expect log == by_hand

@@ -1,9 +1,9 @@
 import ./entries { Check }
-import ./examples { day, tray_with }
+import ./examples { day, progress_with }
 import ./moisture { Grams }
 
 fn standing_on_day_10(weight: Grams) -> Standing {
-  common_duck.compare(tray_with([Check { date: day(10), before: weight }]).latest()).standing
+  common_duck.compare(progress_with([Check { date: day(10), before: weight }]).latest()).standing
 }
 
 test "the target rises steadily" {

@@ -34,7 +34,7 @@ pub fn from_backup(backup: Hatchery, today: Date) -> Hatchery {
     invariant every i, saved in log.batches { i >= done or is_unmistakable(saved, log.batches) }
 
     verify_checks(batch)
-    hatchery.verify_not_future(batch.tray.entries.dates(), today)
+    hatchery.verify_not_future(batch.progress.entries.dates(), today)
     log.change_tray(batch.id, today, (_, _) => {}, keys: keys)
   }
 
@@ -48,7 +48,7 @@ spec fn has_same_trays(log: Hatchery, backup: Hatchery) -> Bool {
       and now.label.incubator == was.label.incubator
       and now.entered_on == was.entered_on
       and now.departures == was.departures
-      and identical(now.tray.entries, was.tray.entries)
+      and identical(now.progress.entries, was.progress.entries)
   }
 }
 
@@ -61,7 +61,7 @@ fn verify_adjustments(incubator: Incubator, today: Date) {
 }
 
 fn verify_checks(batch: Batch) {
-  for check in batch.tray.entries.checks {
+  for check in batch.progress.entries.checks {
     if check.is_blank() or (check.after is not none and check.removed.total() == 0) {
       fail HalfCheck { tray: batch.label.name, date: check.date }
     }

@@ -1,17 +1,17 @@
 import json
 import ./eggs { Removed }
 import ./entries { Check, Hatch }
-import ./examples { add, day, setting, three_incubators, tray_at, tray_with }
+import ./examples { add, day, setting, three_incubators, progress_at, progress_with }
 import ./hatchery { Label }
 
 fn sound_log() -> Hatchery {
   var log = three_incubators()
   log.adjust_incubator(1, "Left", 52, day(9))
   log.adjust_incubator(1, "Left", 58, day(12))
-  add(edit log, "T4", tray_with([], hatch: Hatch { date: day(27), ducklings: 80 }))
-  add(edit log, "T4", tray_at(6, 50))
+  add(edit log, "T4", progress_with([], hatch: Hatch { date: day(27), ducklings: 80 }))
+  add(edit log, "T4", progress_at(6, 50))
   candling = Check { date: day(14), before: 7150, removed: Removed { dead: 10 }, after: 6485 }
-  add(edit log, "T5", tray_with([candling]), flock: "Khaki")
+  add(edit log, "T5", progress_with([candling]), flock: "Khaki")
   log
 }
 
@@ -136,7 +136,7 @@ test "each tray in turn takes the spelling of the first other tray of its flock"
   spellings: List<Spelling>,
 ) {
   var log = three_incubators()
-  for i, _ in spellings { add(edit log, "T{i}", tray_with([]), flock: "<{i}>") }
+  for i, _ in spellings { add(edit log, "T{i}", progress_with([]), flock: "<{i}>") }
 
   var text = json.encode(log), model = spellings.map(spelling => Text(spelling.typed))
   for i, spelling in spellings { text = text.replace("<{i}>", spelling.typed) }

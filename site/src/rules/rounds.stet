@@ -7,7 +7,7 @@ import ./hatchery { Batch, Hatchery, Identity }
 import ./program { Program }
 import ./schedule { Work }
 import ./steps { Entry, Intent, Unsaved }
-import ./tray { Tray }
+import ./progress { Progress }
 import ./typing { Field, Typed }
 
 // `is_ticked` is a check's "I candled it", or says that the tray is being transferred.
@@ -74,29 +74,29 @@ pub fn Row.entry(self, work: Work, date: Date) -> Entry? {
 }
 
 // There are none about an entry that the tray would refuse.
-pub fn doubts_about(plan: Program, was: Tray, entry: Entry, today: Date) -> List<Doubt> {
+pub fn doubts_about(plan: Program, was: Progress, entry: Entry, today: Date) -> List<Doubt> {
   var written = copy was.entries
   match entry {
     :check(check) => {
       position = written.add_check(check)
-      tried = Tray(written) catch _ { return [] }
+      tried = Progress(written) catch _ { return [] }
       doubts.about_typed_check(plan, was, tried, position)
     }
     :transfer(_) => []
     :hatch(hatch) => {
       written.hatch = hatch
-      tried = Tray(written) catch _ { return [] }
+      tried = Progress(written) catch _ { return [] }
       doubts.about_dates(plan, copy was.entries, tried.entries, today)
     }
   }
 }
 
 // Another tab may have recorded a tray's transfer or hatch since the sheet opened.
-fn would_overwrite(entry: Entry, tray: Tray) -> Bool {
+fn would_overwrite(entry: Entry, progress: Progress) -> Bool {
   match entry {
     :check(_) => false
-    :transfer(_) => tray.entries.transfer is not none
-    :hatch(_) => tray.entries.hatch is not none
+    :transfer(_) => progress.entries.transfer is not none
+    :hatch(_) => progress.entries.hatch is not none
   }
 }
 
@@ -107,15 +107,15 @@ fn Row.intent(self, work: Work, date: Date, log: Hatchery, today: Date) -> Inten
       and id == @tray.id
       and @entry(work, date) == entry
       and log.find_again(@tray) is some(found)
-      and (@is_vouched or doubts_about(log.program, found.tray, entry, today).is_empty())
+      and (@is_vouched or doubts_about(log.program, found.progress, entry, today).is_empty())
   }
 
   typed = @entry(work, date) catch slip { return :faulty(:slipped(slip)) }
   entry = typed else return :skipped
   batch = log.find_again(@tray) else return :faulty(:refused(:gone))
-  if would_overwrite(entry, batch.tray) { return :faulty(:refused(:gone)) }
+  if would_overwrite(entry, batch.progress) { return :faulty(:refused(:gone)) }
 
-  is_doubted = not doubts_about(log.program, batch.tray, entry, today).is_empty()
+  is_doubted = not doubts_about(log.program, batch.progress, entry, today).is_empty()
   if is_doubted and not @is_vouched {
     :faulty(:questioned)
   } else {

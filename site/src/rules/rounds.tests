@@ -1,10 +1,10 @@
-import ./examples { add, day, three_incubators, tray_with }
+import ./examples { add, day, three_incubators, progress_with }
 import ./steps { Fault }
 import ./typing { Slip }
 
 fn two_trays() -> Hatchery {
   var log = three_incubators()
-  for name in ["A1", "A2"] { add(edit log, name, tray_with([])) }
+  for name in ["A1", "A2"] { add(edit log, name, progress_with([])) }
 
   log
 }
@@ -26,8 +26,8 @@ test "a candling with nothing to weigh or remove is saved by its tick alone" {
   var round = Round(:candle, log.batches, day(7))
   round.tick(1, true)
   round.save_in(edit log, day(7))
-  expect log.batches[0].tray.entries.checks == []
-  expect log.batches[1].tray.entries.checks == [Check { date: day(7), is_candled: true }]
+  expect log.batches[0].progress.entries.checks == []
+  expect log.batches[1].progress.entries.checks == [Check { date: day(7), is_candled: true }]
 }
 
 test "a row is no longer vouched for once it or the date has changed" {

@@ -3,7 +3,7 @@ import time { Date }
 import ./cohorts { Kinship }
 import ./hatchery { Batch, Hatchery }
 import ./program { Program }
-import ./tray { Stage, Tray }
+import ./progress { Stage, Progress }
 
 // These are in the order that they're done in, when several fall on one day.
 pub table Work | verb: Str {
@@ -21,10 +21,10 @@ pub fn days_after(date: Date, days: Int) -> Date {
 }
 
 // Every candling, the transfer and the hatch, whether or not they've been done.
-pub fn milestones(plan: Program, tray: Tray) -> List<Milestone> {
-  written = tray.entries
+pub fn milestones(plan: Program, progress: Progress) -> List<Milestone> {
+  written = progress.entries
   var found = plan.candling_days.map(day => {
-    Milestone { work: :candle, day, is_done: was_candled_for(plan, tray, day) }
+    Milestone { work: :candle, day, is_done: was_candled_for(plan, progress, day) }
   })
 
   found.push(Milestone {
@@ -38,9 +38,9 @@ pub fn milestones(plan: Program, tray: Tray) -> List<Milestone> {
 }
 
 // A late candling counts, and so does one that's a day early, unless that day has its own.
-fn was_candled_for(plan: Program, tray: Tray, day: Int) -> Bool {
+fn was_candled_for(plan: Program, progress: Progress, day: Int) -> Bool {
   earliest = if plan.candling_days.any(other => other == day - 1) { day } else { day - 1 }
-  tray.entries.checks.any(check => check.is_candled and tray.day_of(check.date) >= earliest)
+  progress.entries.checks.any(check => check.is_candled and progress.day_of(check.date) >= earliest)
 }
 
 pub table is_still_needed(stage: Stage, work: Work) -> Bool {
@@ -59,20 +59,21 @@ pub table is_offered(stage: Stage, work: Work) -> Bool {
 // What's still to do for one tray, soonest first. A job stays until it's done, however late.
 pub fn jobs_for(plan: Program, batch: Batch, today: Date) -> List<Job> {
   claim every job in result {
-    identical(job.batch, batch) and batch.tray.stage() != :finished
+    identical(job.batch, batch) and batch.progress.stage() != :finished
   }
 
-  tray = batch.tray
-  var open = milestones(plan, tray)
-  open.retain(due => not due.is_done and is_still_needed(tray.stage(), due.work))
-  merge_missed_candlings(edit open, tray.day_of(today))
-  if is_still_needed(tray.stage(), :weigh) and next_weighing(plan, tray, open, today) is some(day) {
+  progress = batch.progress
+  var open = milestones(plan, progress)
+  open.retain(due => not due.is_done and is_still_needed(progress.stage(), due.work))
+  merge_missed_candlings(edit open, progress.day_of(today))
+  if is_still_needed(progress.stage(), :weigh)
+      and next_weighing(plan, progress, open, today) is some(day) {
     open.push(Milestone { work: :weigh, day, is_done: false })
   }
 
   open.sort_by(milestone => (milestone.day, Int(milestone.work)))
   open.map(due => Job {
-    date: days_after(tray.entries.setting.date, due.day),
+    date: days_after(progress.entries.setting.date, due.day),
     work: due.work,
     batch,
   })
@@ -85,9 +86,9 @@ fn merge_missed_candlings(edit open: List<Milestone>, age: Int) {
 }
 
 // A tray is weighed as it's candled, so a candling that's due by then stands for the weighing.
-fn next_weighing(plan: Program, tray: Tray, open: [Milestone], today: Date) -> Int? {
-  day = tray.latest().day() + plan.weigh_every
-  soonest = max(day, tray.day_of(today))
+fn next_weighing(plan: Program, progress: Progress, open: [Milestone], today: Date) -> Int? {
+  day = progress.latest().day() + plan.weigh_every
+  soonest = max(day, progress.day_of(today))
   is_covered = open.any(milestone => milestone.work == :candle and milestone.day <= soonest)
   if is_covered or day > plan.transfer_day { none } else { day }
 }
@@ -108,7 +109,7 @@ pub fn jobs(log: Hatchery, today: Date) -> List<Job> {
 
 spec fn is_in_log(log: Hatchery, kinship: Kinship) -> Bool {
   any batch in log.batches {
-    batch.tray.stage() != :finished and cohorts.kinship_of(batch) == kinship
+    batch.progress.stage() != :finished and cohorts.kinship_of(batch) == kinship
   }
 }
 

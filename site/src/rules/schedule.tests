@@ -1,26 +1,26 @@
 import ./eggs { Removed }
 import ./entries { Check, Entries, Hatch, Setting }
-import ./examples { add, day, setting, three_incubators, tray_at, tray_with }
+import ./examples { add, day, setting, three_incubators, progress_at, progress_with }
 
-fn listed(tray: Tray, today: Int) -> Text {
+fn listed(progress: Progress, today: Int) -> Text {
   var log = three_incubators()
-  add(edit log, "A1", tray)
-  jobs(log, day(today)).map(job => "{job.work.name} {tray.day_of(job.date)}").join(", ")
+  add(edit log, "A1", progress)
+  jobs(log, day(today)).map(job => "{job.work.name} {progress.day_of(job.date)}").join(", ")
 }
 
-fn candled_on(age: Int) -> Tray {
-  tray_with([Check { date: day(age), before: 7300, is_candled: true }])
+fn candled_on(age: Int) -> Progress {
+  progress_with([Check { date: day(age), before: 7300, is_candled: true }])
 }
 
 test "a new tray has all of its days ahead" {
-  expect listed(tray_with([]), 0)
+  expect listed(progress_with([]), 0)
     == "weigh 3, candle 7, candle 14, candle 25, transfer 25, hatch 28"
 }
 
 test "a weighing isn't listed beside a candling that would include it" {
-  expect listed(tray_at(4, 20), 4).starts_with("candle 7, candle 14")
-  expect listed(tray_at(3, 15), 6).starts_with("weigh 6, candle 7")
-  expect listed(tray_at(3, 15), 7).starts_with("candle 7, candle 14")
+  expect listed(progress_at(4, 20), 4).starts_with("candle 7, candle 14")
+  expect listed(progress_at(3, 15), 6).starts_with("weigh 6, candle 7")
+  expect listed(progress_at(3, 15), 7).starts_with("candle 7, candle 14")
 }
 
 test "a candling counts if it's late or a day early" {
@@ -30,18 +30,18 @@ test "a candling counts if it's late or a day early" {
 }
 
 test "a weighing alone leaves the candling overdue" {
-  expect listed(tray_at(8, 40), 9).starts_with("candle 7, ")
+  expect listed(progress_at(8, 40), 9).starts_with("candle 7, ")
 }
 
 test "two missed candlings are one job" {
-  expect listed(tray_with([]), 16) == "candle 7, candle 25, transfer 25, hatch 28"
+  expect listed(progress_with([]), 16) == "candle 7, candle 25, transfer 25, hatch 28"
 }
 
 test "weighing stops at the transfer, and everything stops once the tray is empty" {
   expect listed(candled_on(25), 25) == "transfer 25, hatch 28"
-  expect listed(tray_with([], transfer: day(25)), 25) == "hatch 28"
-  expect listed(tray_with([], hatch: Hatch { date: day(28), ducklings: 80 }), 28) == ""
-  expect listed(tray_with([Check { date: day(7), removed: Removed { dead: 100 } }]), 7) == ""
+  expect listed(progress_with([], transfer: day(25)), 25) == "hatch 28"
+  expect listed(progress_with([], hatch: Hatch { date: day(28), ducklings: 80 }), 28) == ""
+  expect listed(progress_with([Check { date: day(7), removed: Removed { dead: 100 } }]), 7) == ""
 }
 
 type Age = Int where 0 <= it <= 30
@@ -54,13 +54,17 @@ test "with any program, no candling, transfer or hatch drops off the list until 
   candling_days = Set.of(days.filter(due => due <= 27)).keys().sorted()
   plan = Program { ..program.common_duck, candling_days, transfer_day: 27, hatch_day: 31 }
   made = visits.filter(visit => visit.0 <= today).sorted()
-  tray =
-    tray_with(made.map(((age, is_candled)) => Check { date: day(age), before: 7300, is_candled }))
+  progress = progress_with(made.map(((age, is_candled)) => Check {
+    date: day(age),
+    before: 7300,
+    is_candled,
+  }))
+
   var log = three_incubators()
   log.set_program(plan)
-  add(edit log, "A1", tray)
+  add(edit log, "A1", progress)
 
-  found = jobs(log, day(today)).map(job => (job.work, tray.day_of(job.date)))
+  found = jobs(log, day(today)).map(job => (job.work, progress.day_of(job.date)))
   expect found.has((:transfer, 27)) and found.has((:hatch, 31))
 
   // A candling that's a day early may count, so that day is left to the test above.
@@ -91,7 +95,7 @@ test "two jobs are listed as one just if they're one day's like work for one bat
       transfer: if story.is_moved_on { day(9) } else { none },
     }
 
-    add(edit log, "A{12 - i}", Tray(told), incubator: story.home)
+    add(edit log, "A{12 - i}", Progress(told), incubator: story.home)
   }
 
   (all, found) = (jobs(log, day(today)), listings(log, day(today)))

@@ -1,4 +1,4 @@
-import ./examples { add, day, setting, three_incubators, tray_with }
+import ./examples { add, day, setting, three_incubators, progress_with }
 
 fn set_as(name: Str) -> Intent {
   :ready(:set(Label { name, flock: "Pekin", incubator: 1 }, setting()))
@@ -7,14 +7,14 @@ fn set_as(name: Str) -> Intent {
 test "rows are entered in order, past any that are skipped" {
   var log = three_incubators(), by_hand = three_incubators()
   enter_all(edit log, [set_as("B1"), :skipped, set_as("A1")], day(0))
-  for name in ["B1", "A1"] { add(edit by_hand, name, tray_with([])) }
+  for name in ["B1", "A1"] { add(edit by_hand, name, progress_with([])) }
 
   expect log == by_hand
 }
 
 test "every row at fault is named, even for a clash with an earlier row, and none is saved" {
   var log = three_incubators()
-  add(edit log, "A1", tray_with([]))
+  add(edit log, "A1", progress_with([]))
   untouched = copy log
   too_many: Intent = :ready(:record(4, :hatch(Hatch { date: day(28), ducklings: 101 })))
   enter_all(

@@ -14,7 +14,7 @@ import ../wording
 
 view Today() at "/" in Layout {
   live going = state.log.unfinished()
-  live eggs = @going.sum(batch => batch.tray.tally.remaining)
+  live eggs = @going.sum(batch => batch.progress.tally.remaining)
 
   <title>"Today · Duck Egg Log"</title>
   <header>

@@ -12,7 +12,7 @@ import ../parts/standing_badge { StandingBadge }
 import ../rules/advice
 import ../rules/hatchery { Batch }
 import ../rules/schedule { Work }
-import ../rules/tray { Tray }
+import ../rules/progress { Progress }
 import ../state
 import ../wording
 
@@ -31,20 +31,20 @@ view Details(batch: Batch) {
       <h1>"Tray {batch.label.name}"</h1>
       <p>
         "{batch.label.flock} · {wording.whereabouts(state.log, batch)} · "
-        "Set on {locale.date(batch.tray.entries.setting.date)}"
-        if batch.tray.stage() != :finished { " · Day {batch.tray.day_of(state.today)}" }
+        "Set on {locale.date(batch.progress.entries.setting.date)}"
+        if batch.progress.stage() != :finished { " · Day {batch.progress.day_of(state.today)}" }
       </p>
     </hgroup>
     <Buttons batch={batch}/>
   </header>
   <div class="columns">
-    <Moisture tray={batch.tray}/>
+    <Moisture progress={batch.progress}/>
     <article class="card stack">
       <h2>"Eggs"</h2>
-      <EggTray tally={batch.tray.tally}/>
+      <EggTray tally={batch.progress.tally}/>
     </article>
   </div>
-  <div class="card"><Milestones plan={state.plan} tray={batch.tray}/></div>
+  <div class="card"><Milestones plan={state.plan} progress={batch.progress}/></div>
   <article class="card stack">
     <h2>"Entries"</h2>
     <History batch={batch}/>
@@ -55,7 +55,7 @@ view Buttons(batch: Batch) {
   live next = schedule.jobs_for(state.plan, batch, state.today).first()?.work
 
   <div class="row">
-    for work in Work.all if schedule.is_offered(batch.tray.stage(), work) {
+    for work in Work.all if schedule.is_offered(batch.progress.stage(), work) {
       <button class.primary={@next == work} on.click={opened.begin(work, batch)}>
         {work.verb}
       </button>
@@ -66,8 +66,8 @@ view Buttons(batch: Batch) {
   </div>
 }
 
-view Moisture(tray: Tray) {
-  live latest = advice.latest_comparison(state.plan, tray)
+view Moisture(progress: Progress) {
+  live latest = advice.latest_comparison(state.plan, progress)
 
   <article class="card stack">
     <div class="row">
@@ -81,11 +81,11 @@ view Moisture(tray: Tray) {
         <b>"{latest.target}%"</b>
       } else {
         "The eggs were set at "
-        <b>"{tray.latest().weighing.grams_per_egg().to_fixed(1)} g"</b>
+        <b>"{progress.latest().weighing.grams_per_egg().to_fixed(1)} g"</b>
         " each"
       }
     </p>
-    <DryingLine plan={state.plan} tray={tray}/>
-    <LossChart plan={state.plan} tray={tray}/>
+    <DryingLine plan={state.plan} progress={progress}/>
+    <LossChart plan={state.plan} progress={progress}/>
   </article>
 }

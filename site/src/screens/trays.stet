@@ -28,14 +28,14 @@ pub data Summary {
 pub Summary is fields.Fields
 
 fn summarize(log: Hatchery, batch: Batch) -> Summary {
-  tally = batch.tray.tally
-  latest = advice.latest_comparison(log.program, batch.tray)
+  tally = batch.progress.tally
+  latest = advice.latest_comparison(log.program, batch.progress)
   Summary {
     id: batch.id,
     tray: batch.label.name,
     flock: batch.label.flock,
     place: wording.whereabouts(log, batch),
-    set_on: batch.tray.entries.setting.date,
+    set_on: batch.progress.entries.setting.date,
     set: tally.set,
     remaining: tally.remaining,
     removed: tally.removed(),

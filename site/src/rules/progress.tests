@@ -1,72 +1,78 @@
 import ./eggs { Removed }
 import ./entries { Hatch }
-import ./examples { day, setting, tray_with }
+import ./examples { day, setting, progress_with }
 
 const ten_infertile = Removed { infertile: 10 }
 
 test "the empty tray's weight isn't part of the eggs'" {
-  expect tray_with([Check { date: day(10), before: 7150 }]).latest().loss() == 5.0
+  expect progress_with([Check { date: day(10), before: 7150 }]).latest().loss() == 5.0
 }
 
 test "the loss is the same whether the tray is weighed before a removal, after it or both" {
   (before, after): (Grams?, Grams?) = each((7150, none), (none, 6485), (7150, 6300))
-  tray = tray_with([Check { date: day(10), before, removed: ten_infertile, after }])
-  expect tray.latest().loss() == 5.0 and tray.tally.remaining == 90
+  progress = progress_with([Check { date: day(10), before, removed: ten_infertile, after }])
+  expect progress.latest().loss() == 5.0 and progress.tally.remaining == 90
 }
 
 test "a morning's weighing counts as the weight before the afternoon's removal" {
   morning = Check { date: day(10), before: 7150 }
   afternoon = Check { date: day(10), removed: ten_infertile, after: 6300 }
-  expect tray_with([morning, afternoon]).latest().loss() == 5.0
+  expect progress_with([morning, afternoon]).latest().loss() == 5.0
 }
 
 test "eggs that were removed with no weighing are left out of the next one" {
   removal = Check { date: day(7), removed: ten_infertile }
-  expect tray_with([removal]).latest().loss() == 0.0
-  expect tray_with([removal, Check { date: day(10), before: 6485 }]).latest().loss() == 5.0
+  expect progress_with([removal]).latest().loss() == 0.0
+  expect progress_with([removal, Check { date: day(10), before: 6485 }]).latest().loss() == 5.0
 }
 
 test "a tray is finished when it hatches, or when its last egg is removed" {
-  expect tray_with([]).stage() == :incubating
-  expect tray_with([], transfer: day(25)).stage() == :in_hatcher
-  expect tray_with([], hatch: Hatch { date: day(28), ducklings: 0 }).stage() == :finished
-  expect tray_with([Check { date: day(7), removed: Removed { dead: 100 } }]).stage() == :finished
+  expect progress_with([]).stage() == :incubating
+  expect progress_with([], transfer: day(25)).stage() == :in_hatcher
+  expect progress_with([], hatch: Hatch { date: day(28), ducklings: 0 }).stage() == :finished
+  expect progress_with([Check { date: day(7), removed: Removed { dead: 100 } }]).stage()
+    == :finished
 }
 
 test "counts that can't be true are refused" {
   removal = Check { date: day(7), removed: ten_infertile }
   too_many = Check { date: day(9), removed: Removed { dead: 91 } }
-  expect tray_with([removal, too_many]) fails Mistake.too_many_removed(_, 90)
-  expect tray_with([removal], hatch: Hatch {
+  expect progress_with([removal, too_many]) fails Mistake.too_many_removed(_, 90)
+  expect progress_with([removal], hatch: Hatch {
     date: day(28),
     ducklings: 91,
   }) fails Mistake.too_many_hatched(90)
 }
 
 test "weights that can't be true are refused" {
-  expect Tray(Entries { setting: Setting { ..setting(), eggs: 10 } }) fails Mistake.not_duck_eggs(
-    700
-  )
-  expect tray_with([Check { date: day(3), before: 500 }]) fails Mistake.lighter_than_tray(_)
-  expect tray_with([Check { date: day(3), before: 740 }]) fails Mistake.impossible_loss(_)
+  expect Progress(Entries {
+    setting: Setting { ..setting(), eggs: 10 },
+  }) fails Mistake.not_duck_eggs(700)
+
+  expect progress_with([Check { date: day(3), before: 500 }]) fails Mistake.lighter_than_tray(_)
+  expect progress_with([Check { date: day(3), before: 740 }]) fails Mistake.impossible_loss(_)
 
   candling = Check { date: day(7), before: 7250, removed: ten_infertile }
-  expect tray_with([Check { ..candling, after: 7250 }]) fails Mistake.impossible_removal(_, 0, 10)
-  expect tray_with([Check { ..candling, after: 5250 }]) fails Mistake.impossible_removal(
+  expect progress_with([Check { ..candling, after: 7250 }]) fails Mistake.impossible_removal(
+    _,
+    0,
+    10,
+  )
+  expect progress_with([Check { ..candling, after: 5250 }]) fails Mistake.impossible_removal(
     _,
     2000,
     10,
   )
 
   emptied = Check { date: day(7), removed: Removed { dead: 100 }, after: 600 }
-  expect tray_with([emptied]) fails Mistake.nothing_to_weigh(_)
+  expect progress_with([emptied]) fails Mistake.nothing_to_weigh(_)
 }
 
 test "dates that can't be true are refused" {
   hatch = Hatch { date: day(28), ducklings: 80 }
-  expect tray_with([Check { date: day(-1) }]) fails Mistake.before_setting(_)
-  expect tray_with([], transfer: day(29), hatch: hatch) fails Mistake.after_hatch(_)
-  expect tray_with([Check { date: day(2) }, Check { date: day(1) }]) fails Mistake.out_of_order
+  expect progress_with([Check { date: day(-1) }]) fails Mistake.before_setting(_)
+  expect progress_with([], transfer: day(29), hatch: hatch) fails Mistake.after_hatch(_)
+  expect progress_with([Check { date: day(2) }, Check { date: day(1) }]) fails Mistake.out_of_order
 }
 
 type EggGrams = Int where 45 <= it <= 95
@@ -84,9 +90,9 @@ test "the loss is the eggs' true loss, whichever eggs are removed" (rounds: [Lis
     removed = Removed { dead: round.size }
     log.checks.push(Check { date: day(age), before, removed, after: on_scale(eggs, age) })
 
-    tray = Tray(log)
-    expect (tray.latest().loss().units - 5 * age).abs() <= 1
-    expect tray.tally.remaining == eggs.size
+    progress = Progress(log)
+    expect (progress.latest().loss().units - 5 * age).abs() <= 1
+    expect progress.tally.remaining == eggs.size
   }
 }
 
@@ -111,7 +117,7 @@ test "with eggs that are alike, any mix of weighings is accepted and gives the t
     if visit.weighs_before or visit.weighs_after { weighed_on = age }
     checks.push(check)
 
-    latest = Tray(Entries { setting: start, checks }).latest()
+    latest = Progress(Entries { setting: start, checks }).latest()
     expect (latest.day(), latest.loss().units) == (weighed_on, 5 * weighed_on)
   }
 }
@@ -130,5 +136,5 @@ test "the scale's rounding can add up over several new starting points" {
   }
 
   checks.push(Check { date: day(9), after: 5380 })
-  expect tray_with(checks.sorted_by(check => check.date)).latest().loss() == 4.6
+  expect progress_with(checks.sorted_by(check => check.date)).latest().loss() == 4.6
 }

@@ -1,5 +1,6 @@
-// A tray, with its counts and its moisture loss. The only way to make or change one is to replay
-// all of its entries, so a correction to an old entry reaches every figure that follows from it.
+// A tray's progress is its entries, with the counts and the moisture loss that follow from them.
+// The only way to make or change one is to replay all of the entries, so a correction to an old
+// entry reaches every later figure.
 import time { Date }
 import ./eggs { EggCount, Tally }
 import ./entries { Check, Entries, Mistake, Setting, are_checks_in_order }
@@ -15,7 +16,7 @@ pub data Point { source: Source, reading: Reading }
 
 pub type Stage = incubating | in_hatcher | finished
 
-pub type Tray {
+pub type Progress {
   pub readonly entries: Entries,
   pub readonly tally: Tally,
   pub readonly points: List<Point>,
@@ -94,97 +95,100 @@ spec fn place(source: Source) -> Int {
 
 // From the setting, or from any later weight, up to the next new starting point, the loss is that
 // of the weight per egg. It doesn't matter how many eggs left on the way, or what was weighed then.
-pub proof fn loss_is_per_egg(tray: Tray, from: Size, to: Size) {
-  require from <= to < tray.points.size
+pub proof fn loss_is_per_egg(progress: Progress, from: Size, to: Size) {
+  require from <= to < progress.points.size
   require every i in from..to {
-    not moisture.is_reweighing(tray.points[i].reading.weighing, tray.points[i + 1].reading.weighing)
+    not moisture.is_reweighing(
+      progress.points[i].reading.weighing,
+      progress.points[i + 1].reading.weighing,
+    )
   }
 
   claim moisture.follows_weight_per_egg(
-    tray.points[from].reading,
-    tray.points[to].reading,
+    progress.points[from].reading,
+    progress.points[to].reading,
     to - from,
   )
 
   if from < to {
-    loss_is_per_egg(tray, from, to - 1)
-    (first, middle, last) = (tray.points[from], tray.points[to - 1], tray.points[to])
+    loss_is_per_egg(progress, from, to - 1)
+    (first, middle, last) = (progress.points[from], progress.points[to - 1], progress.points[to])
     moisture.follows_one_more_step(first.reading, middle.reading, last.reading, to - 1 - from)
   }
 }
 
 // A loss's unweighed eggs are those of just the removals before its weight for which the tray
 // wasn't weighed both with and without them that day.
-pub proof fn unweighed_eggs_are_as_written(tray: Tray, at: Size) {
-  require at < tray.points.size
+pub proof fn unweighed_eggs_are_as_written(progress: Progress, at: Size) {
+  require at < progress.points.size
 
-  spec point = tray.points[at]
-  claim point.reading.unweighed_eggs == unweighed_in_first(tray, removals_before(point.source))
+  spec point = progress.points[at]
+  claim point.reading.unweighed_eggs == unweighed_in_first(progress, removals_before(point.source))
 
   if at > 0 {
-    unweighed_eggs_are_as_written(tray, at - 1)
-    removals_between_weights(tray, at, removals_before(point.source))
+    unweighed_eggs_are_as_written(progress, at - 1)
+    removals_between_weights(progress, at, removals_before(point.source))
   }
 }
 
 spec fn removals_before(source: Source) -> Int { place(source) / 2 }
 
-spec fn unweighed_in_first(tray: Tray, count: Int) -> Int {
-  if not (0 < count <= tray.entries.checks.size) { return 0 }
+spec fn unweighed_in_first(progress: Progress, count: Int) -> Int {
+  if not (0 < count <= progress.entries.checks.size) { return 0 }
   last = count - 1
-  unweighed = if is_weighed_both_ways(tray, last) {
+  unweighed = if is_weighed_both_ways(progress, last) {
     0
   } else {
-    tray.entries.checks[last].removed.total()
+    progress.entries.checks[last].removed.total()
   }
 
-  unweighed_in_first(tray, last) + unweighed
+  unweighed_in_first(progress, last) + unweighed
 }
 
-spec fn is_weighed_both_ways(tray: Tray, position: Int) -> Bool {
-  check = tray.entries.checks.get(position) else return false
-  day = tray.entries.setting.day_of(check.date)
-  has_weight_with = any point in tray.points {
+spec fn is_weighed_both_ways(progress: Progress, position: Int) -> Bool {
+  check = progress.entries.checks.get(position) else return false
+  day = progress.entries.setting.day_of(check.date)
+  has_weight_with = any point in progress.points {
     point.reading.weighing.day == day and removals_before(point.source) <= position
   }
 
-  has_weight_with and any point in tray.points {
+  has_weight_with and any point in progress.points {
     point.reading.weighing.day == day and removals_before(point.source) > position
   }
 }
 
 // The removals between one weight and the next were all weighed if those are from one day, and
 // otherwise none was.
-proof fn removals_between_weights(tray: Tray, at: Size, count: Int) {
-  require 0 < at < tray.points.size
-  require removals_before(tray.points[at - 1].source)
+proof fn removals_between_weights(progress: Progress, at: Size, count: Int) {
+  require 0 < at < progress.points.size
+  require removals_before(progress.points[at - 1].source)
     <= count
-    <= removals_before(tray.points[at].source)
+    <= removals_before(progress.points[at].source)
 
-  spec earlier = tray.points[at - 1]
+  spec earlier = progress.points[at - 1]
   spec from = removals_before(earlier.source)
-  spec is_one_day = earlier.reading.weighing.day == tray.points[at].reading.weighing.day
-  spec checks = tray.entries.checks
+  spec is_one_day = earlier.reading.weighing.day == progress.points[at].reading.weighing.day
+  spec checks = progress.entries.checks
   spec removed = checks[..count].sum(check => check.removed.total())
     - checks[..from].sum(check => check.removed.total())
   claim removed >= 0
-  claim unweighed_in_first(tray, count)
-    == unweighed_in_first(tray, from) + (if is_one_day { 0 } else { removed })
+  claim unweighed_in_first(progress, count)
+    == unweighed_in_first(progress, from) + (if is_one_day { 0 } else { removed })
 
   if count > from {
-    removals_between_weights(tray, at, count - 1)
-    prove is_weighed_both_ways(tray, count - 1) == is_one_day
+    removals_between_weights(progress, at, count - 1)
+    prove is_weighed_both_ways(progress, count - 1) == is_one_day
   }
 }
 
 // Fails with the first Mistake that it finds.
-pub fn Tray.new(take entries: Entries) -> Tray {
+pub fn Progress.new(take entries: Entries) -> Progress {
   claim if succeeds { identical(result.entries, entries) }
 
   entries.verify_dates()
   tally = count_eggs(entries)
   points = follow_weights(entries)
-  Tray { entries, tally, points }
+  Progress { entries, tally, points }
 }
 
 fn count_eggs(entries: Entries) -> Tally {
@@ -273,7 +277,7 @@ fn weigh(setting: Setting, date: Date, weight: Grams, eggs: Int) -> Weighing {
 }
 
 // A tray is finished once it's empty, even if that's because every egg was removed.
-pub fn Tray.stage(self) -> Stage {
+pub fn Progress.stage(self) -> Stage {
   claim (result == :finished) == (@tally.remaining == 0)
   claim (result == :incubating) == (@tally.remaining > 0 and @entries.transfer is none)
 
@@ -281,13 +285,13 @@ pub fn Tray.stage(self) -> Stage {
   if @entries.transfer is none { :incubating } else { :in_hatcher }
 }
 
-pub fn Tray.day_of(self, date: Date) -> Int {
+pub fn Progress.day_of(self, date: Date) -> Int {
   claim result == time.epoch_day(date) - time.epoch_day(@entries.setting.date)
 
   @entries.setting.day_of(date)
 }
 
-pub fn Tray.latest(self) -> Reading {
+pub fn Progress.latest(self) -> Reading {
   // It's from the last weight that was written down, and no weighing has a later day.
   claim @points.last() is some(last)
     and last.reading == result
@@ -299,7 +303,7 @@ pub fn Tray.latest(self) -> Reading {
   @points[@points.size - 1].reading
 }
 
-pub fn Tray.last_weighed_on(self) -> Date {
+pub fn Progress.last_weighed_on(self) -> Date {
   claim @day_of(result) == @latest().weighing.day
 
   match @points[@points.size - 1].source {
@@ -318,17 +322,17 @@ spec fn is_last_weight(entries: Entries, source: Source) -> Bool {
 }
 
 // The positions among `points` of a check's weights, of which it has up to two.
-pub fn Tray.points_of(self, position: Size) -> List<Size> {
+pub fn Progress.points_of(self, position: Size) -> List<Size> {
   [Source.before(position), Source.after(position)].filter_map(
     source => @points.find_where(point => point.source == source)
   )
 }
 
 // Only the entries are saved, so a tray that's loaded has been through the same rules.
-pub Tray is StandIn {
+pub Progress is StandIn {
   fn stand_in(self) -> Entries { @entries }
 
-  fn from_stand_in(take entries: Entries) -> Tray? {
-    Tray(entries) catch _ { return none }
+  fn from_stand_in(take entries: Entries) -> Progress? {
+    Progress(entries) catch _ { return none }
   }
 }
