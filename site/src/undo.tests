@@ -56,7 +56,7 @@ test "a candling outlasts a second tap on Save" {
   (width, height) = each((390, 844), (390, 800), (360, 640))
   tab = open_phone(due_for_candling(1), width, height)
   fill(tab, css(".job"), candling)
-  progress = save_twice(tab, each(0.1, 0.5, 0.9), each(200ms, 700ms, 3s)).batches[0].progress
+  progress = save_twice(tab, each(0.1, 0.5, 0.9), each(200ms, 700ms, 3s)).trays[0].progress
   expect progress.tally.remaining == 95 and progress.latest().loss() == 3.5
 }
 
@@ -87,7 +87,7 @@ test "a round of 12 and a new batch of 12 outlast a second tap on Save" {
   (sheet, eggs) = each((Sheet.round, 1140), (Sheet.batch, 2400))
   tab = open_phone(due_for_candling(12), width, height)
   fill_sheet(tab, sheet)
-  expect save_twice(tab, 0.1, 700ms).batches.sum(batch => batch.progress.tally.remaining) == eggs
+  expect save_twice(tab, 0.1, 700ms).trays.sum(batch => batch.progress.tally.remaining) == eggs
 }
 
 test "after one tap on Save, a tap on Undo takes back a candling, a round or a batch" {

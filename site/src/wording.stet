@@ -1,7 +1,7 @@
 // Words that several screens share.
 import locale
 import time { Date }
-import ./rules/hatchery { Batch, Hatchery }
+import ./rules/hatchery { Tray, Hatchery }
 import ./rules/moisture { Percent }
 import ./rules/program { Comparison }
 import ./rules/progress { Progress }
@@ -30,15 +30,15 @@ pub fn last_weight(progress: Progress) -> Text {
   "It was {weight} on day {weighing.day}, with {egg_count(weighing.eggs)}."
 }
 
-pub fn tray_names(batches: [Batch]) -> Text {
-  noun = if batches.size == 1 { "Tray" } else { "Trays" }
-  "{noun} {locale.list(batches.map(batch => batch.label.name))}"
+pub fn tray_names(trays: [Tray]) -> Text {
+  noun = if trays.size == 1 { "Tray" } else { "Trays" }
+  "{noun} {locale.list(trays.map(tray => tray.label.name))}"
 }
 
-pub fn whereabouts(log: Hatchery, batch: Batch) -> Text {
-  match batch.progress.stage() {
+pub fn whereabouts(log: Hatchery, tray: Tray) -> Text {
+  match tray.progress.stage() {
     :incubating =>
-      log.incubator(batch.label.incubator)?.name else panic("Hatchery's claim rules this out")
+      log.incubator(tray.label.incubator)?.name else panic("Hatchery's claim rules this out")
     :in_hatcher => "Hatcher"
     :finished => "Finished"
   }

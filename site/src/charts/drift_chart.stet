@@ -1,6 +1,6 @@
 // How far each of an incubator's trays has drifted from its target. Plotting the gap, and not the
 // loss, puts trays of every age on one scale.
-import ../rules/hatchery { Batch }
+import ../rules/hatchery { Tray }
 import ../rules/moisture { Percent }
 import ../rules/program { Comparison, Program }
 import ./plot { DayAxis, Level, Plot }
@@ -9,12 +9,12 @@ data Trace { key id: Int, name: Text, days: List<Comparison> }
 
 fn Trace.end(self) -> Comparison { @days[@days.size - 1] }
 
-fn traces_of(plan: Program, batches: [Batch]) -> List<Trace> {
-  batches
-    .map(batch => Trace {
-      id: batch.id,
-      name: batch.label.name,
-      days: plot.daily(plan, batch.progress),
+fn traces_of(plan: Program, trays: [Tray]) -> List<Trace> {
+  trays
+    .map(tray => Trace {
+      id: tray.id,
+      name: tray.label.name,
+      days: plot.daily(plan, tray.progress),
     })
     .filter(line => line.days.size > 1)
 }
@@ -74,8 +74,8 @@ fn do_overlap(a: Tag, b: Tag) -> Bool {
   a.left < b.right and b.left < a.right and (a.y - b.y).abs() < line_height
 }
 
-pub view DriftChart(plan: Program, batches: [Batch], highlighted: Int?) {
-  live traces = traces_of(plan, batches)
+pub view DriftChart(plan: Program, trays: [Tray], highlighted: Int?) {
+  live traces = traces_of(plan, trays)
   live area = area_for(plan, @traces)
   live has_highlight = @traces.any(line => highlighted == line.id)
   live in_front = @traces.filter(line => not @has_highlight or highlighted == line.id)

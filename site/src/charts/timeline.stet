@@ -2,7 +2,7 @@
 import locale
 import time { Date }
 import ../parts/milestones { WorkMark }
-import ../rules/cohorts { Cohort }
+import ../rules/batches { Batch }
 import ../rules/hatchery { Hatchery }
 import ../rules/lanes { Lane }
 import ../rules/schedule { Work, days_after }
@@ -23,9 +23,9 @@ pub view Timeline(log: Hatchery, today: Date) {
         </span>
       }
     </div>
-    for lane in lanes.of(log, today) key lane.cohort.kinship {
+    for lane in lanes.of(log, today) key lane.batch.kinship {
       <div class="lane">
-        <LaneLabel cohort={lane.cohort} place={wording.whereabouts(log, lane.cohort.trays[0])}/>
+        <LaneLabel batch={lane.batch} place={wording.whereabouts(log, lane.batch.trays[0])}/>
         <Days lane={lane} dates={@dates}/>
       </div>
     }
@@ -35,17 +35,17 @@ pub view Timeline(log: Hatchery, today: Date) {
   </ul>
 }
 
-view LaneLabel(cohort: Cohort, place: Str) {
+view LaneLabel(batch: Batch, place: Str) {
   <div class="lane-label">
-    if cohort.trays is [only] {
+    if batch.trays is [only] {
       <a href="/trays/{only.id}">
         <b>{only.label.name}</b><span class="wide-only">" {only.label.flock}"</span>
       </a>
     } else {
-      <b>{wording.tray_count(cohort.trays.size)}</b>
+      <b>{wording.tray_count(batch.trays.size)}</b>
     }
     <small>{place}</small>
-    <small>"Set {wording.short_date(cohort.kinship.set_on)}"</small>
+    <small>"Set {wording.short_date(batch.kinship.set_on)}"</small>
   </div>
 }
 

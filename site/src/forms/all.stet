@@ -13,10 +13,10 @@ pub view OpenForm() {
 
   match current {
     :incubator(incubator) => <IncubatorForm key={incubator?.id} saved={incubator}/>
-    :tray(batch) => <TrayForm key={batch?.id} saved={batch}/>
-    :check(batch, visit) => <CheckForm key={batch.id} batch={batch} visit={visit}/>
-    :transfer(batch) => <TransferForm key={batch.id} batch={batch}/>
-    :hatch(batch) => <HatchForm key={batch.id} batch={batch}/>
+    :tray(tray) => <TrayForm key={tray?.id} saved={tray}/>
+    :check(tray, visit) => <CheckForm key={tray.id} tray={tray} visit={visit}/>
+    :transfer(tray) => <TransferForm key={tray.id} tray={tray}/>
+    :hatch(tray) => <HatchForm key={tray.id} tray={tray}/>
     :program(_) => <ProgramForm/>
   }
 }

@@ -2,7 +2,7 @@
 import time { Date }
 import ../rules/eggs { Count, Removed }
 import ../rules/entries { Check, Entries }
-import ../rules/hatchery { Batch }
+import ../rules/hatchery { Tray }
 import ../rules/moisture { Grams }
 import ../rules/progress { Progress }
 import ../state
@@ -10,11 +10,11 @@ import ../wording { egg_count }
 import ./check_preview { CheckPreview }
 import ./opened { FormDialog, Visit }
 
-fn first_draft(batch: Batch, visit: Visit, today: Date) -> Check {
+fn first_draft(tray: Tray, visit: Visit, today: Date) -> Check {
   match visit {
     :weighing => Check { date: today }
     :candling => Check { date: today, is_candled: true }
-    :correction(position) => batch.progress.entries.checks[position]
+    :correction(position) => tray.progress.entries.checks[position]
   }
 }
 
@@ -31,8 +31,8 @@ fn try_out(newest: Progress, visit: Visit, check: Check) -> (Entries, Size) {
   (written, position)
 }
 
-pub view CheckForm(batch: Batch, visit: Visit) {
-  var start = first_draft(batch, visit, state.today)
+pub view CheckForm(tray: Tray, visit: Visit) {
+  var start = first_draft(tray, visit, state.today)
   var date: Date? = @start.date
   var is_candled = @start.is_candled
   var before: Grams? = @start.before
@@ -60,8 +60,8 @@ pub view CheckForm(batch: Batch, visit: Visit) {
     is_candled: @is_candled,
   }
 
-  live newest = (state.log.batch(batch.id) else batch).progress
-  live is_fresh = opened.Form.check(batch, visit).is_fresh(state.log)
+  live newest = (state.log.tray(tray.id) else tray).progress
+  live is_fresh = opened.Form.check(tray, visit).is_fresh(state.log)
   live trial = if @is_fresh { some(try_out(@newest, visit, @check)) } else { none }
   live eggs_found = @trial.map(((written, position)) => written.eggs_before(position))
   live preview = if @trial is some((written, position)) {
@@ -78,7 +78,7 @@ pub view CheckForm(batch: Batch, visit: Visit) {
       check_preview.point_out_doubts()
     } else {
       (kind, typed) = (copy visit, @check)
-      @problem = opened.save_entries(batch, "Saved the entry", written => {
+      @problem = opened.save_entries(tray, "Saved the entry", written => {
         write(edit written, kind, typed)
       })
     }
@@ -92,13 +92,13 @@ pub view CheckForm(batch: Batch, visit: Visit) {
       if not await opened.confirm_deletion("Delete this entry?", detail) { return }
     }
 
-    @problem = opened.save_entries(batch, "Deleted the entry", written => {
+    @problem = opened.save_entries(tray, "Deleted the entry", written => {
       _ = written.checks.remove(position)
     })
   }
 
   <FormDialog
-    title="Check tray {batch.label.name}"
+    title="Check tray {tray.label.name}"
     problem={edit @problem}
     can_delete={visit is :correction(_)}
     new_date={if visit is not :correction(_) { @date } else { none }}
@@ -120,7 +120,7 @@ pub view CheckForm(batch: Batch, visit: Visit) {
         "Tray weight (g)" <input inputmode="numeric" value={edit @before} autofocus/>
       </label>
       if visit is not :correction(_) {
-        <small class="muted">{wording.last_weight(batch.progress)}</small>
+        <small class="muted">{wording.last_weight(tray.progress)}</small>
       }
     </fieldset>
     <fieldset>

@@ -3,25 +3,25 @@ import time { Date }
 import ../rules/eggs { Count }
 import ../rules/entries { Entries, Hatch }
 import ../rules/flocks
-import ../rules/hatchery { Batch }
+import ../rules/hatchery { Tray }
 import ../state
 import ../wording { egg_count }
 import ./check_preview { Doubts }
 import ./opened { FormDialog }
 
-pub view TransferForm(batch: Batch) {
-  var date: Date? = batch.progress.entries.transfer else state.today
+pub view TransferForm(tray: Tray) {
+  var date: Date? = tray.progress.entries.transfer else state.today
   var problem: Text? = none
 
   fn store(done: Str, transfer: Date?) {
-    @problem = opened.save_entries(batch, done, written => written.transfer = transfer)
+    @problem = opened.save_entries(tray, done, written => written.transfer = transfer)
   }
 
   <FormDialog
-    title="Transfer tray {batch.label.name}"
+    title="Transfer tray {tray.label.name}"
     problem={edit @problem}
-    can_delete={batch.progress.entries.transfer is not none}
-    new_date={if batch.progress.entries.transfer is none { @date } else { none }}
+    can_delete={tray.progress.entries.transfer is not none}
+    new_date={if tray.progress.entries.transfer is none { @date } else { none }}
     on.save={store("Saved the transfer", @date else return)}
     on.delete={store("Deleted the transfer", none)}
   >
@@ -32,17 +32,17 @@ pub view TransferForm(batch: Batch) {
   </FormDialog>
 }
 
-pub view HatchForm(batch: Batch) {
-  var date: Date? = batch.progress.entries.hatch?.date else state.today
-  var ducklings: Count? = batch.progress.entries.hatch?.ducklings
+pub view HatchForm(tray: Tray) {
+  var date: Date? = tray.progress.entries.hatch?.date else state.today
+  var ducklings: Count? = tray.progress.entries.hatch?.ducklings
   var problem: Text? = none
 
   // This is the hatch that the worker vouched for, so any further edit takes the tick away.
   var confirmed: Hatch? = none
 
-  live eggs = batch.progress.entries.eggs_before(batch.progress.entries.checks.size)
+  live eggs = tray.progress.entries.eggs_before(tray.progress.entries.checks.size)
   live typed = typed_hatch()
-  live newest = (state.log.batch(batch.id) else batch).progress.entries
+  live newest = (state.log.tray(tray.id) else tray).progress.entries
   live doubts = check_preview.doubts_about_dates(
     state.plan,
     @newest,
@@ -53,7 +53,7 @@ pub view HatchForm(batch: Batch) {
   fn typed_hatch() -> Hatch? { Hatch { date: try @date, ducklings: try @ducklings } }
 
   fn store(done: Str, hatch: Hatch?) {
-    @problem = opened.save_entries(batch, done, written => written.hatch = hatch)
+    @problem = opened.save_entries(tray, done, written => written.hatch = hatch)
   }
 
   fn save() {
@@ -66,10 +66,10 @@ pub view HatchForm(batch: Batch) {
   }
 
   <FormDialog
-    title="Hatch tray {batch.label.name}"
+    title="Hatch tray {tray.label.name}"
     problem={edit @problem}
-    can_delete={batch.progress.entries.hatch is not none}
-    new_date={if batch.progress.entries.hatch is none { @date } else { none }}
+    can_delete={tray.progress.entries.hatch is not none}
+    new_date={if tray.progress.entries.hatch is none { @date } else { none }}
     on.save={save()}
     on.delete={store("Deleted the hatch", none)}
   >
@@ -81,7 +81,7 @@ pub view HatchForm(batch: Batch) {
     </div>
     <p class="preview" role="status">
       if @ducklings is some(count) and count <= @eggs {
-        <b>{wording.percent(flocks.percent(count, batch.progress.tally.set))}</b>
+        <b>{wording.percent(flocks.percent(count, tray.progress.tally.set))}</b>
         " of the eggs set. That leaves {egg_count(@eggs - count)} to remove as unhatched."
       } else {
         "The tray has {egg_count(@eggs)}. Count its ducklings once the hatch is over."

@@ -3,7 +3,7 @@ import router
 import time { Date }
 import widgets/dialog
 import ../rules/entries { Entries, Mistake }
-import ../rules/hatchery { Batch, Hatchery, Incubator, Refusal }
+import ../rules/hatchery { Tray, Hatchery, Incubator, Refusal }
 import ../rules/openings { Opening }
 import ../rules/program { Program }
 import ../rules/schedule { Work }
@@ -14,10 +14,10 @@ import ./check_preview { OpeningDoubt }
 // A form holds what it's about as that was when it opened. None stands for a new one.
 pub type Form =
   | incubator(Incubator?)
-  | tray(Batch?)
-  | check(Batch, Visit)
-  | transfer(Batch)
-  | hatch(Batch)
+  | tray(Tray?)
+  | check(Tray, Visit)
+  | transfer(Tray)
+  | hatch(Tray)
   | program(Program)
 
 pub type Visit = weighing | candling | correction(position: Size)
@@ -49,12 +49,12 @@ pub fn open(chosen: Form) {
   @current = chosen
 }
 
-pub fn begin(work: Work, batch: Batch) {
+pub fn begin(work: Work, tray: Tray) {
   open(match work {
-    :weigh => :check(batch, :weighing)
-    :candle => :check(batch, :candling)
-    :transfer => :transfer(batch)
-    :hatch => :hatch(batch)
+    :weigh => :check(tray, :weighing)
+    :candle => :check(tray, :candling)
+    :transfer => :transfer(tray)
+    :hatch => :hatch(tray)
   })
 }
 
@@ -72,9 +72,9 @@ pub fn save(notice: Str, change: pure fn(edit Hatchery, Date) fails Refusal | Mi
   problem
 }
 
-pub fn save_entries(batch: Batch, done: Str, change: pure fn(edit Entries)) -> Text? {
-  save("{done} for tray {batch.label.name}.", (log, today) => {
-    log.change_tray(batch.id, today, (_, written) => change(edit written))
+pub fn save_entries(tray: Tray, done: Str, change: pure fn(edit Entries)) -> Text? {
+  save("{done} for tray {tray.label.name}.", (log, today) => {
+    log.change_tray(tray.id, today, (_, written) => change(edit written))
   })
 }
 

@@ -1,6 +1,6 @@
 // Weighs, candles, transfers or hatches several trays of a batch.
 import time { Date }
-import ../rules/hatchery { Batch }
+import ../rules/hatchery { Tray }
 import ../rules/rounds { Round, Row }
 import ../rules/schedule { Work }
 import ../rules/steps { Entry }
@@ -12,7 +12,7 @@ import ./check_preview { Doubts, Figures }
 import ./open_sheet
 import ./sheet_parts { DateField, NumberField, SheetDialog, SheetRow }
 
-pub fn begin(work: Work, trays: [Batch]) {
+pub fn begin(work: Work, trays: [Tray]) {
   state.refresh_today()
   open_sheet.open(:round(Round(work, trays, state.today)))
 }

@@ -26,7 +26,7 @@ pub view SetButtons() {
 fn begin(incubator: Int) {
   state.refresh_today()
   var sheet = NewTrays { date: state.today, incubator }
-  if state.log.batches.last() is some(last) {
+  if state.log.trays.last() is some(last) {
     sheet.common.texts[:tare] = "{last.progress.entries.setting.tare}"
   }
 

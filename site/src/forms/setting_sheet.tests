@@ -82,11 +82,11 @@ test "a row follows what's given once, except where it has its own, and outlasts
 
   tab.click("Save")
 
-  saved = json.decode<Hatchery>(saved_log(tab) else "").batches
-  expect saved.map(batch => (batch.label.name, batch.label.incubator))
+  saved = json.decode<Hatchery>(saved_log(tab) else "").trays
+  expect saved.map(tray => (tray.label.name, tray.label.incubator))
     == [("ถาด1", 2), ("Odd", 2), ("ถาด3", 2)]
   expect saved
-      .map(batch => batch.progress.entries.setting)
+      .map(tray => tray.progress.entries.setting)
       .map(set => (set.eggs, set.tare, set.weight))
     == [(96, 0, 7500), (96, 600, 7500), (90, 600, 6800)]
 }

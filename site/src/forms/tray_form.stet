@@ -8,7 +8,7 @@ import widgets/dialog
 import ../rules/doubts { Doubt }
 import ../rules/eggs { EggCount }
 import ../rules/entries { Entries, Setting, Tare }
-import ../rules/hatchery { Batch, Label }
+import ../rules/hatchery { Tray, Label }
 import ../rules/moisture { Grams }
 import ../state
 import ../wording
@@ -21,7 +21,7 @@ pub view SetTrayButton() {
 
 // Asks first if the new setting would leave one of the tray's weighings short of eggs.
 fn confirm_setting(id: Int, setting: Setting) -> Bool {
-  was = state.log.batch(id)?.progress else return true
+  was = state.log.tray(id)?.progress else return true
   written = Entries { ..was.entries, setting }
   doubt = check_preview.doubt_about_change(state.plan, was, written) else return true
   await dialog.confirm(
@@ -32,14 +32,14 @@ fn confirm_setting(id: Int, setting: Setting) -> Bool {
   )
 }
 
-fn doubts_about_setting(saved: Batch?, typed: Setting?) -> List<Doubt> {
+fn doubts_about_setting(saved: Tray?, typed: Setting?) -> List<Doubt> {
   setting = typed else return []
-  was = saved.map(batch => (state.log.batch(batch.id) else batch).progress.entries)
+  was = saved.map(tray => (state.log.tray(tray.id) else tray).progress.entries)
   written = Entries { ..(was else Entries { setting }), setting }
   check_preview.doubts_about_dates(state.plan, was, written, state.today)
 }
 
-pub view TrayForm(saved: Batch?) {
+pub view TrayForm(saved: Tray?) {
   var name: Text = saved?.label.name else ""
   var flock: Text = saved?.label.flock else ""
   var incubator: Int? = saved?.label.incubator else state.log.incubators.first()?.id
@@ -48,7 +48,7 @@ pub view TrayForm(saved: Batch?) {
   var weight: Grams? = saved?.progress.entries.setting.weight
 
   // A hatchery's trays are mostly alike, so a new one starts with the last one's empty weight.
-  var tare: Tare? = (saved else state.log.batches.last())?.progress.entries.setting.tare
+  var tare: Tare? = (saved else state.log.trays.last())?.progress.entries.setting.tare
   var problem: Text? = none
 
   // This is the setting that the worker vouched for, so any edit to it takes the tick away.
@@ -89,7 +89,7 @@ pub view TrayForm(saved: Batch?) {
   }
 
   <FormDialog
-    title={saved.map(batch => "Edit tray {batch.label.name}") else "Set a new tray"}
+    title={saved.map(tray => "Edit tray {tray.label.name}") else "Set a new tray"}
     problem={edit @problem}
     can_delete={saved is not none}
     new_date={if saved is none { @date } else { none }}

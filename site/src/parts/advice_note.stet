@@ -2,7 +2,7 @@
 import icons { Icon }
 import ../forms/opened
 import ../rules/advice { Advice, Move, Verdict }
-import ../rules/hatchery { Batch, Hatchery, Humidity, Incubator }
+import ../rules/hatchery { Tray, Hatchery, Humidity, Incubator }
 import ../state
 import ../wording
 
@@ -30,9 +30,9 @@ fn heading(given: Advice, log: Hatchery, incubator: Incubator) -> Text {
   "{headline(given.verdict)} to {humidity}%"
 }
 
-fn need(batches: [Batch], lost: Str, change: Str) -> Text {
-  (has, needs) = if batches.size == 1 { ("has", "needs") } else { ("have", "need") }
-  "{wording.tray_names(batches)} {has} lost {lost} moisture, and {needs} {change} humidity."
+fn need(trays: [Tray], lost: Str, change: Str) -> Text {
+  (has, needs) = if trays.size == 1 { ("has", "needs") } else { ("have", "need") }
+  "{wording.tray_names(trays)} {has} lost {lost} moisture, and {needs} {change} humidity."
 }
 
 pub view AdviceNote(given: Advice, incubator: Incubator) {
@@ -47,7 +47,7 @@ pub view AdviceNote(given: Advice, incubator: Incubator) {
         :more_humidity | :less_humidity | :conflict => {
           if not given.dry.is_empty() { <p>{need(given.dry, "too much", "more")}</p> }
           if not given.wet.is_empty() { <p>{need(given.wet, "too little", "less")}</p> }
-          for batch in given.dry + given.wet { <EstimateNote batch={batch}/> }
+          for tray in given.dry + given.wet { <EstimateNote tray={tray}/> }
           for i, note in weighed_elsewhere(given, state.log, incubator) key i {
             <p class="next-step">{note}</p>
           }
@@ -62,29 +62,29 @@ pub view AdviceNote(given: Advice, incubator: Incubator) {
   </div>
 }
 
-view EstimateNote(batch: Batch) {
-  if advice.latest_comparison(state.plan, batch.progress) is some(latest) and latest.is_estimate() {
+view EstimateNote(tray: Tray) {
+  if advice.latest_comparison(state.plan, tray.progress) is some(latest) and latest.is_estimate() {
     eggs = latest.unweighed_eggs.with_noun("unweighed egg", "unweighed eggs")
-    <p>"{batch.label.name}'s loss is an estimate that rests on {eggs}."</p>
+    <p>"{tray.label.name}'s loss is an estimate that rests on {eggs}."</p>
   }
 }
 
 // A sentence for each other incubator and day that the off-target trays' last weights are from.
 fn weighed_elsewhere(given: Advice, log: Hatchery, incubator: Incubator) -> List<Text> {
-  var groups = Map<Text, List<Batch>>()
-  for batch in given.dry + given.wet {
-    other = advice.weighed_in(log, batch, incubator)
+  var groups = Map<Text, List<Tray>>()
+  for tray in given.dry + given.wet {
+    other = advice.weighed_in(log, tray, incubator)
     if other.id == incubator.id { continue }
 
     name = if log.incubator(other.id) is none { "{other.name} (since deleted)" } else { other.name }
-    humidity = advice.humidity_had(log, batch, incubator)
-    weighed = wording.short_date(batch.progress.last_weighed_on())
-    groups.get_or_insert("{name}, at {humidity}%, at the start of {weighed}", []).push(batch)
+    humidity = advice.humidity_had(log, tray, incubator)
+    weighed = wording.short_date(tray.progress.last_weighed_on())
+    groups.get_or_insert("{name}, at {humidity}%, at the start of {weighed}", []).push(tray)
   }
 
-  groups.map((place, batches) => {
-    were = if batches.size == 1 { "was" } else { "were" }
-    "{wording.tray_names(batches)} {were} in {place}, the day of the weighing."
+  groups.map((place, trays) => {
+    were = if trays.size == 1 { "was" } else { "were" }
+    "{wording.tray_names(trays)} {were} in {place}, the day of the weighing."
   })
 }
 
@@ -133,9 +133,9 @@ view WaysOut(given: Advice, incubator: Incubator) {
   <p class="next-step">"No single humidity suits them all, so separate them if you can."</p>
   if not @moves.is_empty() {
     <div class="row next-step">
-      for move in @moves key move.batch.id {
+      for move in @moves key move.tray.id {
         <StepButton on.press={make(move)}>
-          "Move {move.batch.label.name} to {move.to.name} ({move.to.humidity}% humidity)"
+          "Move {move.tray.label.name} to {move.to.name} ({move.to.humidity}% humidity)"
         </StepButton>
       }
     </div>
@@ -144,8 +144,8 @@ view WaysOut(given: Advice, incubator: Incubator) {
 
 fn make(move: Move) {
   state.show_problem(
-    state.save("Moved tray {move.batch.label.name} to {move.to.name}.", (log, today) => {
-      log.change_tray(move.batch.id, today, (label, _) => label.incubator = move.to.id)
+    state.save("Moved tray {move.tray.label.name} to {move.to.name}.", (log, today) => {
+      log.change_tray(move.tray.id, today, (label, _) => label.incubator = move.to.id)
     })
   )
 }

@@ -70,7 +70,7 @@ pub action start_afresh() {
   }
 }
 
-fn tray_count(log: Hatchery) -> Text { log.batches.size.with_noun("tray", "trays") }
+fn tray_count(log: Hatchery) -> Text { log.trays.size.with_noun("tray", "trays") }
 
 pub view Backups() {
   var chosen: File? = none

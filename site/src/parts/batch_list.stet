@@ -1,8 +1,8 @@
 // The batches in one place. Each is a line that opens to show its trays.
 import ../forms/round_sheet
 import ../rules/advice
-import ../rules/cohorts { Cohort }
-import ../rules/hatchery { Batch }
+import ../rules/batches { Batch }
+import ../rules/hatchery { Tray }
 import ../rules/program { Comparison }
 import ../rules/schedule { Work }
 import ../state
@@ -11,18 +11,18 @@ import ./drying_line { DryingLine }
 import ./standing_badge { StandingBadge }
 
 // `on.point` has the id of the tray that the pointer or the focus is on.
-pub view BatchList(listed: [Cohort], on.point: Int?) {
+pub view BatchList(listed: [Batch], on.point: Int?) {
   <ul class="list">
-    for cohort in listed key cohort.kinship.set_on {
-      if cohort.trays is [only] {
-        <TrayRow batch={only} on.point={on.point(value)}/>
+    for batch in listed key batch.kinship.set_on {
+      if batch.trays is [only] {
+        <TrayRow tray={only} on.point={on.point(value)}/>
       } else {
         <li class="batch">
           <details>
-            <summary><BatchLine cohort={cohort}/></summary>
-            <RoundButtons trays={cohort.trays}/>
+            <summary><BatchLine batch={batch}/></summary>
+            <RoundButtons trays={batch.trays}/>
             <ul class="list">
-              for batch in cohort.trays { <TrayRow batch={batch} on.point={on.point(value)}/> }
+              for tray in batch.trays { <TrayRow tray={tray} on.point={on.point(value)}/> }
             </ul>
           </details>
         </li>
@@ -31,20 +31,20 @@ pub view BatchList(listed: [Cohort], on.point: Int?) {
   </ul>
 }
 
-view BatchLine(cohort: Cohort) {
-  live eggs = cohort.trays.sum(batch => batch.progress.tally.remaining)
-  live standings = cohort.trays.map(batch => advice.standing(state.plan, batch.progress))
+view BatchLine(batch: Batch) {
+  live eggs = batch.trays.sum(tray => tray.progress.tally.remaining)
+  live standings = batch.trays.map(tray => advice.standing(state.plan, tray.progress))
   live dry = @standings.count(standing => standing == :dry)
   live wet = @standings.count(standing => standing == :wet)
 
   <span class="batch-line">
     <span>
-      <b>{tray_count(cohort.trays.size)}</b>
-      <small>"Day {cohort.trays[0].progress.day_of(state.today)} · {egg_count(@eggs)}"</small>
+      <b>{tray_count(batch.trays.size)}</b>
+      <small>"Day {batch.trays[0].progress.day_of(state.today)} · {egg_count(@eggs)}"</small>
     </span>
-    if cohort.average(state.plan) is some(average) {
+    if batch.average(state.plan) is some(average) {
       <Loss found={average.comparison}>
-        <small>"From {average.trays} of {tray_count(cohort.trays.size)}"</small>
+        <small>"From {average.trays} of {tray_count(batch.trays.size)}"</small>
       </Loss>
       <span class="standings">
         if @dry > 0 {
@@ -63,7 +63,7 @@ view BatchLine(cohort: Cohort) {
   </span>
 }
 
-view RoundButtons(trays: [Batch]) {
+view RoundButtons(trays: [Tray]) {
   <div class="row rounds">
     for work in Work.all if schedule.is_offered(trays[0].progress.stage(), work) {
       <button class="small" on.click={round_sheet.begin(work, trays)}>"{work.verb} all"</button>
@@ -71,25 +71,25 @@ view RoundButtons(trays: [Batch]) {
   </div>
 }
 
-view TrayRow(batch: Batch, on.point: Int?) {
-  live latest = advice.latest_comparison(state.plan, batch.progress)
+view TrayRow(tray: Tray, on.point: Int?) {
+  live latest = advice.latest_comparison(state.plan, tray.progress)
 
   <li
     class="tray-row"
-    on.pointerenter={on.point(batch.id)}
+    on.pointerenter={on.point(tray.id)}
     on.pointerleave={on.point(none)}
-    on.focusin={on.point(batch.id)}
+    on.focusin={on.point(tray.id)}
     on.focusout={on.point(none)}
   >
     <div>
-      <a href="/trays/{batch.id}"><b>{batch.label.name}</b>" {batch.label.flock}"</a>
+      <a href="/trays/{tray.id}"><b>{tray.label.name}</b>" {tray.label.flock}"</a>
       <small>
-        "Day {batch.progress.day_of(state.today)} · {egg_count(batch.progress.tally.remaining)}"
+        "Day {tray.progress.day_of(state.today)} · {egg_count(tray.progress.tally.remaining)}"
       </small>
     </div>
     if @latest is some(latest) { <Loss found={latest}/> }
     <StandingBadge standing={@latest?.standing}/>
-    <DryingLine plan={state.plan} progress={batch.progress}/>
+    <DryingLine plan={state.plan} progress={tray.progress}/>
   </li>
 }
 

@@ -6,7 +6,7 @@ import extra/data_table { column }
 import ../forms/opened { Form }
 import ../rules/entries { Check }
 import ../rules/findings
-import ../rules/hatchery { Batch }
+import ../rules/hatchery { Tray }
 import ../rules/program { Program, Standing }
 import ../rules/progress { Progress }
 import ../state
@@ -110,8 +110,8 @@ fn removals_of(check: Check) -> Text {
   kinds.filter(((count, _)) => count > 0).map(((count, kind)) => "{count} {kind}").join(", ")
 }
 
-pub view History(batch: Batch) {
-  live lines = lines_of(state.plan, batch.progress)
+pub view History(tray: Tray) {
+  live lines = lines_of(state.plan, tray.progress)
   live columns = [
     column("date", "Date"),
     column("entry", "Entry", sortable: false),
@@ -128,10 +128,10 @@ pub view History(batch: Batch) {
   <data_table.Table table={@table} label="Entries" cards={false} class="pin-first">
     view cell(line, field) {
       match field {
-        "date" => "{wording.short_date(line.date)}, day {batch.progress.day_of(line.date)}"
+        "date" => "{wording.short_date(line.date)}, day {tray.progress.day_of(line.date)}"
         "removed" if line.assumes_average => "{line.removed} *"
         "loss" => <b data-standing={line.standing}>{line.loss}</b>
-        "actions" => <EditButton batch={batch} line={line}/>
+        "actions" => <EditButton tray={tray} line={line}/>
         else => "{@table.cell_text(line, field)}"
       }
     }
@@ -142,12 +142,12 @@ pub view History(batch: Batch) {
   }
 }
 
-view EditButton(batch: Batch, line: Line) {
+view EditButton(tray: Tray, line: Line) {
   chosen: Form = match line.kind {
-    :setting => :tray(batch)
-    :check => :check(batch, :correction(line.position))
-    :transfer => :transfer(batch)
-    :hatch => :hatch(batch)
+    :setting => :tray(tray)
+    :check => :check(tray, :correction(line.position))
+    :transfer => :transfer(tray)
+    :hatch => :hatch(tray)
   }
 
   <button

@@ -3,7 +3,7 @@ import icons { Icon }
 import ../charts/drift_chart { DriftChart }
 import ../forms/opened
 import ../rules/advice
-import ../rules/cohorts
+import ../rules/batches
 import ../rules/hatchery { Incubator }
 import ../state
 import ./advice_note { AdviceNote }
@@ -11,8 +11,8 @@ import ./batch_list { BatchList }
 
 pub view IncubatorCard(incubator: Incubator) {
   var pointed_at: Int? = none
-  live batches =
-    state.log.batches_in(incubator.id).sorted_by(batch => batch.progress.entries.setting.date)
+  live trays =
+    state.log.trays_in(incubator.id).sorted_by(tray => tray.progress.entries.setting.date)
 
   <article class="card incubator" aria-label={incubator.name}>
     <header>
@@ -27,10 +27,10 @@ pub view IncubatorCard(incubator: Incubator) {
       </button>
     </header>
     <AdviceNote given={advice.advise(state.log, incubator.id)} incubator={incubator}/>
-    if not @batches.is_empty() {
-      <DriftChart plan={state.plan} batches={@batches} highlighted={@pointed_at}/>
+    if not @trays.is_empty() {
+      <DriftChart plan={state.plan} trays={@trays} highlighted={@pointed_at}/>
       <BatchList
-        listed={cohorts.in_place(state.log, :incubator(incubator.id))}
+        listed={batches.in_place(state.log, :incubator(incubator.id))}
         on.point={@pointed_at = value}
       />
     }

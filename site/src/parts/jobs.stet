@@ -1,7 +1,7 @@
 // Jobs, as buttons that open a tray's form or a batch's round.
 import ../forms/opened
 import ../forms/round_sheet
-import ../rules/hatchery { Batch }
+import ../rules/hatchery { Tray }
 import ../rules/schedule { Listing, Work }
 import ../state
 import ../wording
@@ -15,13 +15,13 @@ pub view Jobs(listings: [Listing]) {
   </ul>
 }
 
-fn begin(work: Work, trays: [Batch]) {
+fn begin(work: Work, trays: [Tray]) {
   if trays is [only] { opened.begin(work, only) } else { round_sheet.begin(work, trays) }
 }
 
 view JobButton(listing: Listing) {
   live work = listing.occasion.work
-  live trays = listing.jobs.map(job => job.batch)
+  live trays = listing.jobs.map(job => job.tray)
   live days_late = listing.days_late()
 
   <button class="plain job" on.click={begin(@work, @trays)}>

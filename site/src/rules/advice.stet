@@ -1,14 +1,14 @@
 // What to do about an incubator's humidity. Damp air slows drying, so eggs that have lost too much
 // need more humidity, and eggs that have lost too little need less.
 import time { Date }
-import ./hatchery { Batch, Hatchery, Humidity, Incubator }
+import ./hatchery { Tray, Hatchery, Humidity, Incubator }
 import ./program { Comparison, Program, Standing }
 import ./progress { Progress, has_weight }
 
 pub type Verdict = empty | unweighed | hold | more_humidity | less_humidity | conflict
 
 // `dry` and `wet` are the trays that the verdict rests on.
-pub data Advice { verdict: Verdict, dry: List<Batch>, wet: List<Batch> }
+pub data Advice { verdict: Verdict, dry: List<Tray>, wet: List<Tray> }
 
 // Humidity is changed by this many points at a time, and the next weighing shows if that was
 // enough.
@@ -59,54 +59,54 @@ spec fn is_too_wet(plan: Program, progress: Progress) -> Bool {
   excess_loss(plan, progress) < -plan.tolerance.units
 }
 
-spec fn is_in(batch: Batch, incubator: Int) -> Bool {
-  batch.label.incubator == incubator
-    and batch.progress.entries.transfer is none
-    and batch.progress.tally.remaining > 0
+spec fn is_in(tray: Tray, incubator: Int) -> Bool {
+  tray.label.incubator == incubator
+    and tray.progress.entries.transfer is none
+    and tray.progress.tally.remaining > 0
 }
 
 pub fn advise(log: Hatchery, incubator: Int) -> Advice {
-  spec inside = log.batches.filter(batch => is_in(batch, incubator))
+  spec inside = log.trays.filter(tray => is_in(tray, incubator))
 
   // The trays that are named are all of those that are off target, and no others.
-  claim identical(result.dry, inside.filter(batch => is_too_dry(log.program, batch.progress)))
-  claim identical(result.wet, inside.filter(batch => is_too_wet(log.program, batch.progress)))
+  claim identical(result.dry, inside.filter(tray => is_too_dry(log.program, tray.progress)))
+  claim identical(result.wet, inside.filter(tray => is_too_wet(log.program, tray.progress)))
   claim (result.verdict == :conflict) == (result.dry.size > 0 and result.wet.size > 0)
   claim (result.verdict == :more_humidity) == (result.dry.size > 0 and result.wet.size == 0)
   claim (result.verdict == :less_humidity) == (result.wet.size > 0 and result.dry.size == 0)
 
   // With none off target, it only says to keep the humidity if there's a weighing to go by.
-  spec has_weighing = any batch in inside { is_weighed(batch.progress) }
+  spec has_weighing = any tray in inside { is_weighed(tray.progress) }
   claim (result.verdict == :empty) == (inside.size == 0)
   claim (result.verdict == :unweighed) == (inside.size > 0 and not has_weighing)
   claim (result.verdict == :hold) == (has_weighing and result.dry.size + result.wet.size == 0)
 
   // No suggestion pushes a tray that's off target further off.
-  claim every batch in inside {
-    if is_too_wet(log.program, batch.progress) { result.verdict != :more_humidity }
+  claim every tray in inside {
+    if is_too_wet(log.program, tray.progress) { result.verdict != :more_humidity }
   }
 
-  claim every batch in inside {
-    if is_too_dry(log.program, batch.progress) { result.verdict != :less_humidity }
+  claim every tray in inside {
+    if is_too_dry(log.program, tray.progress) { result.verdict != :less_humidity }
   }
 
-  batches = log.batches_in(incubator)
-  prove identical(batches, inside)
-  dry = batches.filter(batch => standing(log.program, batch.progress) == :dry)
-  wet = batches.filter(batch => standing(log.program, batch.progress) == :wet)
+  trays = log.trays_in(incubator)
+  prove identical(trays, inside)
+  dry = trays.filter(tray => standing(log.program, tray.progress) == :dry)
+  wet = trays.filter(tray => standing(log.program, tray.progress) == :wet)
   proof filter_same(
-    batches,
-    batch => standing(log.program, batch.progress) == :dry,
-    batch => is_too_dry(log.program, batch.progress),
+    trays,
+    tray => standing(log.program, tray.progress) == :dry,
+    tray => is_too_dry(log.program, tray.progress),
   )
   proof filter_same(
-    batches,
-    batch => standing(log.program, batch.progress) == :wet,
-    batch => is_too_wet(log.program, batch.progress),
+    trays,
+    tray => standing(log.program, tray.progress) == :wet,
+    tray => is_too_wet(log.program, tray.progress),
   )
 
-  is_any_weighed = batches.any(batch => standing(log.program, batch.progress) is not none)
-  verdict = decide(dry.size > 0, wet.size > 0, is_any_weighed, batches.size > 0)
+  is_any_weighed = trays.any(tray => standing(log.program, tray.progress) is not none)
+  verdict = decide(dry.size > 0, wet.size > 0, is_any_weighed, trays.size > 0)
   Advice { verdict, dry, wet }
 }
 
@@ -123,26 +123,26 @@ pub proof fn sides_share_no_name(log: Hatchery, incubator: Int) {
   hatchery.id_picks_one_tray(log)
   prove if advise(log, incubator) returns given {
     every dry in given.dry {
-      log.batches.has(dry) and is_in(dry, incubator) and is_too_dry(log.program, dry.progress)
+      log.trays.has(dry) and is_in(dry, incubator) and is_too_dry(log.program, dry.progress)
     }
   }
 
   prove if advise(log, incubator) returns given {
     every wet in given.wet {
-      log.batches.has(wet) and is_in(wet, incubator) and is_too_wet(log.program, wet.progress)
+      log.trays.has(wet) and is_in(wet, incubator) and is_too_wet(log.program, wet.progress)
     }
   }
 
-  prove every dry in log.batches {
-    every wet in log.batches {
+  prove every dry in log.trays {
+    every wet in log.trays {
       if is_too_dry(log.program, dry.progress) and is_too_wet(log.program, wet.progress) {
         dry.id != wet.id
       }
     }
   }
 
-  prove every dry in log.batches {
-    every wet in log.batches {
+  prove every dry in log.trays {
+    every wet in log.trays {
       if is_in(dry, incubator) and is_in(wet, incubator) and dry.id != wet.id {
         dry.label.name != wet.label.name
       }
@@ -161,36 +161,36 @@ table decide(has_dry: Bool, has_wet: Bool, has_weights: Bool, has_trays: Bool) -
 
 // The latest day on which an off-target tray was last weighed.
 pub fn Advice.weighed_on(self) -> Date? {
-  (@dry + @wet).map(batch => batch.progress.last_weighed_on()).max()
+  (@dry + @wet).map(tray => tray.progress.last_weighed_on()).max()
 }
 
 // Where a tray that's now in `present` was at the start of the day of its last weighing. If an
 // earlier version deleted that incubator, nothing is known of it, and the tray counts as never
 // moved.
-pub fn weighed_in(log: Hatchery, batch: Batch, present: Incubator) -> Incubator {
-  id = batch.incubator_at_start_of(batch.progress.last_weighed_on())
-  if id == batch.label.incubator { present } else { log.incubator_even_if_deleted(id) else present }
+pub fn weighed_in(log: Hatchery, tray: Tray, present: Incubator) -> Incubator {
+  id = tray.incubator_at_start_of(tray.progress.last_weighed_on())
+  if id == tray.label.incubator { present } else { log.incubator_even_if_deleted(id) else present }
 }
 
 // The humidity that a tray's last weight tells of. A few hours at another can't show in a weight.
-pub fn humidity_had(log: Hatchery, batch: Batch, present: Incubator) -> Humidity {
-  spec date = batch.progress.last_weighed_on()
-  claim if log.incubator(batch.label.incubator) == present
-      and log.incubator_even_if_deleted(batch.incubator_at_start_of(date)) is some(then) {
+pub fn humidity_had(log: Hatchery, tray: Tray, present: Incubator) -> Humidity {
+  spec date = tray.progress.last_weighed_on()
+  claim if log.incubator(tray.label.incubator) == present
+      and log.incubator_even_if_deleted(tray.incubator_at_start_of(date)) is some(then) {
     result == then.humidity_at_start_of(date)
   }
 
   // It only differs from the present humidity if that has changed since, or the tray has moved.
   claim result == present.humidity
     or (any change in present.adjustments() { change.date >= date })
-    or any departure in batch.departures { departure.date >= date }
+    or any departure in tray.departures { departure.date >= date }
 
-  weighed_in(log, batch, present).humidity_at_start_of(batch.progress.last_weighed_on())
+  weighed_in(log, tray, present).humidity_at_start_of(tray.progress.last_weighed_on())
 }
 
-spec fn is_latest(advice: Advice, batch: Batch) -> Bool {
+spec fn is_latest(advice: Advice, tray: Tray) -> Bool {
   every other in advice.dry + advice.wet {
-    other.progress.last_weighed_on() <= batch.progress.last_weighed_on()
+    other.progress.last_weighed_on() <= tray.progress.last_weighed_on()
   }
 }
 
@@ -199,36 +199,36 @@ spec fn is_latest(advice: Advice, batch: Batch) -> Bool {
 pub fn Advice.unsuited_humidity(self, log: Hatchery, incubator: Incubator) -> Humidity? {
   claim (result is none) == (@dry.size + @wet.size == 0)
   claim if result is some(unsuited) {
-    any batch in @dry + @wet {
-      is_latest(self, batch) and unsuited == humidity_had(log, batch, incubator)
+    any tray in @dry + @wet {
+      is_latest(self, tray) and unsuited == humidity_had(log, tray, incubator)
     }
   }
 
-  claim every batch in @dry + @wet {
-    had = humidity_had(log, batch, incubator)
-    if is_latest(self, batch) and result is some(unsuited) {
+  claim every tray in @dry + @wet {
+    had = humidity_had(log, tray, incubator)
+    if is_latest(self, tray) and result is some(unsuited) {
       if @verdict == :more_humidity { had <= unsuited } else { had >= unsuited }
     }
   }
 
   date = try @weighed_on()
-  latest = (@dry + @wet).filter(batch => batch.progress.last_weighed_on() == date)
-  prove every batch in @dry + @wet {
-    is_latest(self, batch) == (batch.progress.last_weighed_on() == date)
+  latest = (@dry + @wet).filter(tray => tray.progress.last_weighed_on() == date)
+  prove every tray in @dry + @wet {
+    is_latest(self, tray) == (tray.progress.last_weighed_on() == date)
   }
 
-  humidities = latest.map(batch => humidity_had(log, batch, incubator))
+  humidities = latest.map(tray => humidity_had(log, tray, incubator))
   if @verdict == :more_humidity { humidities.max() } else { humidities.min() }
 }
 
 // It's better for each of the latest day's off-target trays than what that tray had, wherever it
 // was.
 spec fn is_better(advice: Advice, log: Hatchery, incubator: Incubator, humidity: Int) -> Bool {
-  advice.dry.size + advice.wet.size > 0 and every batch in advice.dry + advice.wet {
-    if is_latest(advice, batch) {
+  advice.dry.size + advice.wet.size > 0 and every tray in advice.dry + advice.wet {
+    if is_latest(advice, tray) {
       match advice.verdict {
-        :more_humidity => humidity > humidity_had(log, batch, incubator)
-        :less_humidity => humidity < humidity_had(log, batch, incubator)
+        :more_humidity => humidity > humidity_had(log, tray, incubator)
+        :less_humidity => humidity < humidity_had(log, tray, incubator)
         else => false
       }
     }
@@ -277,18 +277,18 @@ pub fn Advice.is_followed(self, log: Hatchery, incubator: Incubator) -> Bool {
   }
 
   unsuited = @unsuited_humidity(log, incubator) else return false
-  prove every batch in @dry + @wet {
+  prove every tray in @dry + @wet {
     every date: Date {
-      date < batch.progress.last_weighed_on()
-        or not is_weighed_after(batch.progress, batch.progress.day_of(date))
+      date < tray.progress.last_weighed_on()
+        or not is_weighed_after(tray.progress, tray.progress.day_of(date))
     }
   } by {
-    no_weighing_after_the_last(batch.progress)
+    no_weighing_after_the_last(tray.progress)
   }
 
-  prove every batch in @dry + @wet {
+  prove every tray in @dry + @wet {
     every date: Date {
-      if is_latest(self, batch) and date >= batch.progress.last_weighed_on() {
+      if is_latest(self, tray) and date >= tray.progress.last_weighed_on() {
         has_no_weighing_after(self, date)
       }
     }
@@ -299,8 +299,8 @@ pub fn Advice.is_followed(self, log: Hatchery, incubator: Incubator) -> Bool {
 }
 
 spec fn has_no_weighing_after(advice: Advice, date: Date) -> Bool {
-  every batch in advice.dry + advice.wet {
-    not is_weighed_after(batch.progress, batch.progress.day_of(date))
+  every tray in advice.dry + advice.wet {
+    not is_weighed_after(tray.progress, tray.progress.day_of(date))
   }
 }
 
@@ -310,7 +310,7 @@ proof fn no_weighing_after_the_last(progress: Progress) {
   }
 }
 
-pub data Move { batch: Batch, to: Incubator }
+pub data Move { tray: Tray, to: Incubator }
 
 // A way out of a conflict is to move a tray to an incubator whose trays need the same change, or
 // failing that to an empty one. Only the smaller side is offered the empty one, or the conflict
@@ -319,14 +319,14 @@ pub fn ways_out(log: Hatchery, advice: Advice, from: Incubator) -> List<Move> {
   // A tray is never sent to join trays that need the opposite change.
   claim every move in result {
     there = advise(log, move.to.id)
-    (advice.dry.has(move.batch) and there.wet.size == 0)
-      or (advice.wet.has(move.batch) and there.dry.size == 0)
+    (advice.dry.has(move.tray) and there.wet.size == 0)
+      or (advice.wet.has(move.tray) and there.dry.size == 0)
   }
 
   // Nor is it sent to drier air if it needs more humidity, or to damper air if it needs less.
   claim every move in result {
-    (advice.dry.has(move.batch) and move.to.humidity >= from.humidity)
-      or (advice.wet.has(move.batch) and move.to.humidity <= from.humidity)
+    (advice.dry.has(move.tray) and move.to.humidity >= from.humidity)
+      or (advice.wet.has(move.tray) and move.to.humidity <= from.humidity)
   }
 
   if advice.verdict != :conflict { return [] }
@@ -338,9 +338,9 @@ pub fn ways_out(log: Hatchery, advice: Advice, from: Incubator) -> List<Move> {
     + moves(advice.wet, choose(log, no_damper, :less_humidity, not is_dry_smaller))
 }
 
-fn moves(batches: [Batch], place: Incubator?) -> List<Move> {
+fn moves(trays: [Tray], place: Incubator?) -> List<Move> {
   to = place else return []
-  batches.map(batch => Move { batch, to })
+  trays.map(tray => Move { tray, to })
 }
 
 fn choose(log: Hatchery, places: [Incubator], need: Verdict, may_use_empty: Bool) -> Incubator? {

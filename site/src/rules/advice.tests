@@ -4,11 +4,11 @@ import ./examples { add, day, three_incubators, progress_at, progress_with }
 import ./hatchery { Label }
 import ./restoring
 
-fn names(batches: [Batch]) -> List<Text> { batches.map(batch => batch.label.name) }
+fn names(trays: [Tray]) -> List<Text> { trays.map(tray => tray.label.name) }
 
 fn offered_moves(log: Hatchery) -> List<Text> {
   ways_out(log, advise(log, 1), log.incubators[0])
-    .map(move => "{move.batch.label.name} to {move.to.name}")
+    .map(move => "{move.tray.label.name} to {move.to.name}")
 }
 
 test "there's no advice until a tray has been weighed" {
@@ -148,7 +148,7 @@ test "after any moves, even by a wrong clock, a tray had the humidity of that mo
 ) {
   var log = dry_in_left(weighed_on), mornings = List.filled(13, 1)
   for (age, to) in moves {
-    if to == log.batches[0].label.incubator { continue }
+    if to == log.trays[0].label.incubator { continue }
     move(edit log, to, age)
     mornings[age + 1..].fill(to)
   }

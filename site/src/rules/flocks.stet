@@ -1,6 +1,6 @@
 // How well each parent flock's eggs hatch.
 import ./eggs { Tally }
-import ./hatchery { Batch, Hatchery }
+import ./hatchery { Tray, Hatchery }
 import ./moisture { Percent }
 
 // The totals over some finished trays. `lost` eggs died, cracked or were left after the hatch.
@@ -9,15 +9,15 @@ pub data Outcome { trays: Int, set: Int, infertile: Int, lost: Int, hatched: Int
 pub data Flock { key name: Text, outcome: Outcome, eggs_in_progress: Int }
 
 // A tray that's still going is left out, or its eggs would count as having failed.
-pub fn outcome_of(batches: [Batch]) -> Outcome {
-  spec finished = batches.filter(batch => batch.progress.tally.remaining == 0)
-  claim result.set == finished.sum(batch => batch.progress.tally.set)
-  claim result.hatched == finished.sum(batch => batch.progress.tally.hatched)
+pub fn outcome_of(trays: [Tray]) -> Outcome {
+  spec finished = trays.filter(tray => tray.progress.tally.remaining == 0)
+  claim result.set == finished.sum(tray => tray.progress.tally.set)
+  claim result.hatched == finished.sum(tray => tray.progress.tally.hatched)
   claim result.set == result.infertile + result.lost + result.hatched
 
   var total = Outcome { trays: 0, set: 0, infertile: 0, lost: 0, hatched: 0 }
-  for batch in batches {
-    if batch.progress.stage() == :finished { total.add(batch.progress.tally) }
+  for tray in trays {
+    if tray.progress.stage() == :finished { total.add(tray.progress.tally) }
   }
 
   total
@@ -52,20 +52,20 @@ pub fn percent(part: Int, whole: Int) -> Percent? {
 
 // The best hatch rate comes first, and flocks that have no result yet come last.
 pub fn ranked(log: Hatchery) -> List<Flock> {
-  claim every batch in log.batches {
-    any flock in result { flock.name == batch.label.flock }
+  claim every tray in log.trays {
+    any flock in result { flock.name == tray.label.flock }
   }
 
   claim every flock in result {
-    flock.outcome == outcome_of(log.batches.filter(batch => batch.label.flock == flock.name))
+    flock.outcome == outcome_of(log.trays.filter(tray => tray.label.flock == flock.name))
   }
 
   var flocks = log.flock_names().map(name => {
-    own = log.batches.filter(batch => batch.label.flock == name)
+    own = log.trays.filter(tray => tray.label.flock == name)
     Flock {
       name,
       outcome: outcome_of(own),
-      eggs_in_progress: own.sum(batch => batch.progress.tally.remaining),
+      eggs_in_progress: own.sum(tray => tray.progress.tally.remaining),
     }
   })
 

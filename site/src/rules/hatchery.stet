@@ -65,13 +65,12 @@ fn Incubator.set_humidity(edit self, humidity: Humidity, today: Date) {
 // A day on which a tray was moved, and the incubator that it was in at the start of that day.
 pub data Departure { date: Date, from: Int }
 
-// A Batch is one tray, with what it's called, whose eggs it has and where it is. What the screens
-// call a batch is a Cohort.
+// What a tray is called, whose eggs it has and where it is.
 pub data Label { name: Text, flock: Text, incubator: Int }
 
 // An old log has neither the day that a tray was entered nor its departures, which are oldest
 // first.
-pub data Batch {
+pub data Tray {
   key id: Int,
   label: Label,
   progress: Progress,
@@ -79,14 +78,14 @@ pub data Batch {
   departures: List<Departure> = [],
 }
 
-Batch is Json { progress as "tray" }
+Tray is Json { progress as "tray" }
 
-pub fn Batch.incubator_at_start_of(self, date: Date) -> Int {
+pub fn Tray.incubator_at_start_of(self, date: Date) -> Int {
   @departures.first_where(departure => departure.date >= date)?.from else @label.incubator
 }
 
 // Any moves that a wrong clock dated after today become part of today's.
-fn Batch.departures_after_going(self, to: Int, today: Date) -> List<Departure> {
+fn Tray.departures_after_going(self, to: Int, today: Date) -> List<Departure> {
   if to == @label.incubator { return @departures }
 
   earlier = @departures.find_where(departure => departure.date >= today) else @departures.size
@@ -97,7 +96,7 @@ fn Batch.departures_after_going(self, to: Int, today: Date) -> List<Departure> {
 // it to another tray.
 pub data Identity { id: Int, name: Text, setting: Setting }
 
-pub fn Batch.identity(self) -> Identity {
+pub fn Tray.identity(self) -> Identity {
   Identity { id: @id, name: @label.name, setting: @progress.entries.setting }
 }
 
@@ -115,22 +114,22 @@ pub type Refusal =
 pub type Hatchery {
   pub readonly program: Program,
   pub readonly incubators: List<Incubator> = [],
-  pub readonly batches: List<Batch> = [],
+  pub readonly trays: List<Tray> = [],
   pub readonly is_sample: Bool = false,
   next_id: Int = 1,
   // A tray that has been moved may have been weighed in one of these.
   deleted: List<Incubator> = [],
 }
   // Ids only rise, so no two trays share one, and nor do two incubators.
-  claim every i in 1..@batches.size { @batches[i - 1].id < @batches[i].id }
+  claim every i in 1..@trays.size { @trays[i - 1].id < @trays[i].id }
   claim every i in 1..@incubators.size { @incubators[i - 1].id < @incubators[i].id }
-  claim every batch in @batches { batch.id < @next_id }
+  claim every tray in @trays { tray.id < @next_id }
   claim every incubator in @incubators { incubator.id < @next_id }
   // No incubating tray is left without an incubator, where it would get no advice.
   // allow(slow-guard): a hatchery has only a few incubators.
-  claim every batch in @batches {
-    if batch.progress.stage() == :incubating {
-      @incubators.any(incubator => incubator.id == batch.label.incubator)
+  claim every tray in @trays {
+    if tray.progress.stage() == :incubating {
+      @incubators.any(incubator => incubator.id == tray.label.incubator)
     }
   }
   // The first release restored backups that weren't orderly, and those logs still have to open.
@@ -138,13 +137,13 @@ pub type Hatchery {
     if is_orderly(old self) { is_orderly(self) }
   }
 
-pub Hatchery is Json
+pub Hatchery is Json { trays as "batches" }
 
 // The program's days are in order, and a name picks out one incubator, or one tray that has eggs.
 pub spec fn is_orderly(log: Hatchery) -> Bool {
   log.program.is_in_order()
     and every incubator in log.incubators { has_own_name(incubator, log.incubators) }
-    and every batch in log.batches { is_unmistakable(batch, log.batches) }
+    and every tray in log.trays { is_unmistakable(tray, log.trays) }
 }
 
 pub spec fn has_own_name(incubator: Incubator, all: [Incubator]) -> Bool {
@@ -153,19 +152,19 @@ pub spec fn has_own_name(incubator: Incubator, all: [Incubator]) -> Bool {
   }
 }
 
-pub spec fn is_unmistakable(batch: Batch, all: [Batch]) -> Bool {
+pub spec fn is_unmistakable(tray: Tray, all: [Tray]) -> Bool {
   every other in all {
-    if other.id != batch.id
+    if other.id != tray.id
         and other.progress.tally.remaining > 0
-        and batch.progress.tally.remaining > 0 {
-      unicode.name_key(other.label.name) != unicode.name_key(batch.label.name)
+        and tray.progress.tally.remaining > 0 {
+      unicode.name_key(other.label.name) != unicode.name_key(tray.label.name)
     }
   }
 }
 
 pub proof fn id_picks_one_tray(log: Hatchery) {
-  claim every later in 0..log.batches.size {
-    every earlier in 0..later { log.batches[earlier].id < log.batches[later].id }
+  claim every later in 0..log.trays.size {
+    every earlier in 0..later { log.trays[earlier].id < log.trays[later].id }
   }
 }
 
@@ -175,10 +174,10 @@ pub fn Hatchery.new(is_sample: Bool = false) -> Hatchery {
   Hatchery { program: program.common_duck, is_sample }
 }
 
-pub fn Hatchery.batch(self, id: Int) -> Batch? { @batches.first_where(batch => batch.id == id) }
+pub fn Hatchery.tray(self, id: Int) -> Tray? { @trays.first_where(tray => tray.id == id) }
 
-pub fn Hatchery.find_again(self, seen: Identity) -> Batch? {
-  now = try @batch(seen.id)
+pub fn Hatchery.find_again(self, seen: Identity) -> Tray? {
+  now = try @tray(seen.id)
   if now.identity() == seen { now } else { none }
 }
 
@@ -192,28 +191,26 @@ pub fn Hatchery.incubator_even_if_deleted(self, id: Int) -> Incubator? {
 }
 
 // A tray that has been transferred or emptied no longer shares the incubator's air.
-pub fn Hatchery.batches_in(self, incubator: Int) -> List<Batch> {
-  @batches.filter(
-    batch => batch.label.incubator == incubator and batch.progress.stage() == :incubating
-  )
+pub fn Hatchery.trays_in(self, incubator: Int) -> List<Tray> {
+  @trays.filter(tray => tray.label.incubator == incubator and tray.progress.stage() == :incubating)
 }
 
 // The trays that still have eggs, oldest first.
-pub fn Hatchery.unfinished(self) -> List<Batch> {
-  claim every batch in @batches { batch.progress.tally.remaining == 0 or result.has(batch) }
-  claim every batch in result { batch.progress.tally.remaining > 0 and @batches.has(batch) }
+pub fn Hatchery.unfinished(self) -> List<Tray> {
+  claim every tray in @trays { tray.progress.tally.remaining == 0 or result.has(tray) }
+  claim every tray in result { tray.progress.tally.remaining > 0 and @trays.has(tray) }
 
-  @batches
-    .filter(batch => batch.progress.stage() != :finished)
-    .sorted_by(batch => batch.progress.entries.setting.date)
+  @trays
+    .filter(tray => tray.progress.stage() != :finished)
+    .sorted_by(tray => tray.progress.entries.setting.date)
 }
 
 pub fn Hatchery.flock_names(self) -> List<Text> {
-  claim every batch in @batches { result.has(batch.label.flock) }
+  claim every tray in @trays { result.has(tray.label.flock) }
 
   var names = List<Text>()
-  for batch in @batches {
-    if not names.has(batch.label.flock) { names.push(batch.label.flock) }
+  for tray in @trays {
+    if not names.has(tray.label.flock) { names.push(tray.label.flock) }
   }
 
   names
@@ -233,7 +230,7 @@ pub fn Hatchery.add_incubator(
   humidity: Humidity,
   today: Date,
 ) -> ignorable Int {
-  claim identical(@batches, old @batches) and identical(@program, old @program)
+  claim identical(@trays, old @trays) and identical(@program, old @program)
   claim if succeeds {
     @incubators.last() is some(added)
       and added.id == result
@@ -304,7 +301,7 @@ pub fn Hatchery.remove_incubator(edit self, id: Int) {
     @incubators == (old @incubators).filter(incubator => incubator.id != id)
   }
 
-  if not @batches_in(id).is_empty() { fail Refusal.incubator_in_use }
+  if not @trays_in(id).is_empty() { fail Refusal.incubator_in_use }
   position = @incubators.find_where(incubator => incubator.id == id) else return
   @deleted.push(@incubators.remove(position))
 }
@@ -312,17 +309,17 @@ pub fn Hatchery.remove_incubator(edit self, id: Int) {
 pub fn Hatchery.set_tray(edit self, label: Label, setting: Setting, today: Date) -> ignorable Int {
   claim if fails { identical(self, old self) }
   claim if succeeds {
-    @batches.last() is some(added)
-      and identical(self, Hatchery { ..old self, batches: @batches, next_id: @next_id })
-      and identical(@batches, old @batches + [added])
+    @trays.last() is some(added)
+      and identical(self, Hatchery { ..old self, trays: @trays, next_id: @next_id })
+      and identical(@trays, old @trays + [added])
       and added.progress.entries == Entries { setting }
       and added.entered_on == today
       and every date: Date { added.incubator_at_start_of(date) == label.incubator }
   }
 
   id = @next_id
-  made = @make_batch(id, label, Entries { setting }, today, Keys())
-  @batches.push(Batch { ..made, entered_on: today })
+  made = @make_tray(id, label, Entries { setting }, today, Keys())
+  @trays.push(Tray { ..made, entered_on: today })
   @next_id += 1
   id
 }
@@ -338,19 +335,19 @@ pub fn Hatchery.change_tray(
 ) {
   claim if fails { identical(self, old self) }
   claim if succeeds {
-    every saved in @batches { saved.id != id or is_unmistakable(saved, @batches) }
+    every saved in @trays { saved.id != id or is_unmistakable(saved, @trays) }
   }
 
   // Nothing changes but the one tray.
-  claim identical(self, Hatchery { ..old self, batches: @batches })
-  claim @batches.size == old @batches.size and every i, was in old @batches {
-    @batches[i].id == was.id and (was.id == id or identical(@batches[i], was))
+  claim identical(self, Hatchery { ..old self, trays: @trays })
+  claim @trays.size == old @trays.size and every i, was in old @trays {
+    @trays[i].id == was.id and (was.id == id or identical(@trays[i], was))
   }
 
   // Every day so far keeps the incubator that it began in. After a move, later ones get the new
   // one.
-  claim every i, was in old @batches {
-    now = @batches[i]
+  claim every i, was in old @trays {
+    now = @trays[i]
     now.entered_on == was.entered_on
       and if now.label.incubator == was.label.incubator {
         now.departures == was.departures
@@ -363,28 +360,28 @@ pub fn Hatchery.change_tray(
   }
 
   proof id_picks_one_tray(self)
-  position = @batches.find_where(batch => batch.id == id) else fail Refusal.gone
-  var label = copy @batches[position].label, entries = copy @batches[position].progress.entries
+  position = @trays.find_where(tray => tray.id == id) else fail Refusal.gone
+  var label = copy @trays[position].label, entries = copy @trays[position].progress.entries
   change(edit label, edit entries)
-  @batches[position] = Batch {
-    ..@make_batch(id, label, entries, today, keys),
-    entered_on: @batches[position].entered_on,
-    departures: @batches[position].departures_after_going(label.incubator, today),
+  @trays[position] = Tray {
+    ..@make_tray(id, label, entries, today, keys),
+    entered_on: @trays[position].entered_on,
+    departures: @trays[position].departures_after_going(label.incubator, today),
   }
 }
 
 // What a tray's form saves. On the day that it was entered, a new incubator is a correction.
 pub fn Hatchery.edit_tray(edit self, id: Int, label: Label, setting: Setting, today: Date) {
   claim if fails { identical(self, old self) }
-  claim identical(self, Hatchery { ..old self, batches: @batches })
-  claim @batches.size == old @batches.size and every i, was in old @batches {
-    @batches[i].id == was.id and (was.id == id or identical(@batches[i], was))
+  claim identical(self, Hatchery { ..old self, trays: @trays })
+  claim @trays.size == old @trays.size and every i, was in old @trays {
+    @trays[i].id == was.id and (was.id == id or identical(@trays[i], was))
   }
 
   // A correction records no move. Any other edit leaves the days so far where they began.
   claim if succeeds {
-    every i, was in old @batches {
-      now = @batches[i]
+    every i, was in old @trays {
+      now = @trays[i]
       was.id != id
         or (now.label.incubator == label.incubator
           and if was.entered_on == today {
@@ -398,50 +395,50 @@ pub fn Hatchery.edit_tray(edit self, id: Int, label: Label, setting: Setting, to
   }
 
   proof id_picks_one_tray(self)
-  position = @batches.find_where(batch => batch.id == id) else fail Refusal.gone
-  departures = copy @batches[position].departures
+  position = @trays.find_where(tray => tray.id == id) else fail Refusal.gone
+  departures = copy @trays[position].departures
   @change_tray(id, today, (labeled, written) => {
     labeled = label
     written.setting = setting
   })
 
-  if @batches[position].entered_on == today { @batches[position].departures = departures }
+  if @trays[position].entered_on == today { @trays[position].departures = departures }
 }
 
 pub fn Hatchery.remove_tray(edit self, id: Int) {
-  claim identical(self, Hatchery { ..old self, batches: @batches })
-  claim identical(@batches, (old @batches).filter(batch => batch.id != id))
+  claim identical(self, Hatchery { ..old self, trays: @trays })
+  claim identical(@trays, (old @trays).filter(tray => tray.id != id))
 
-  position = @batches.find_where(batch => batch.id == id) else return
+  position = @trays.find_where(tray => tray.id == id) else return
   proof id_picks_one_tray(self)
-  _ = @batches.remove(position)
+  _ = @trays.remove(position)
 }
 
-fn Hatchery.make_batch(
+fn Hatchery.make_tray(
   self,
   id: Int,
   label: Label,
   entries: Entries,
   today: Date,
   keys: Keys,
-) -> Batch {
+) -> Tray {
   claim if succeeds {
     result.id == id
       and identical(result.progress.entries, entries)
       and result.label.incubator == label.incubator
   }
 
-  claim if succeeds { is_unmistakable(result, @batches) }
+  claim if succeeds { is_unmistakable(result, @trays) }
 
-  verify_not_future(entries.dates(), today, known: @batch(id)?.progress.entries.dates() else [])
-  batch = Batch { id, label: @tidy(id, label, keys), progress: Progress(entries) }
-  if batch.progress.stage() == :incubating and @incubator(label.incubator) is none {
+  verify_not_future(entries.dates(), today, known: @tray(id)?.progress.entries.dates() else [])
+  tray = Tray { id, label: @tidy(id, label, keys), progress: Progress(entries) }
+  if tray.progress.stage() == :incubating and @incubator(label.incubator) is none {
     fail Refusal.no_incubator
   }
 
-  if @is_name_taken(batch, keys) { fail Refusal.name_taken(batch.label.name) }
+  if @is_name_taken(tray, keys) { fail Refusal.name_taken(tray.label.name) }
 
-  batch
+  tray
 }
 
 // A clock that has been put back leaves `known` dates in the future. Those pass, or else none of
@@ -455,12 +452,12 @@ pub fn verify_not_future(dates: [Date], today: Date, known: [Date] = []) {
 }
 
 // A tray's name can be used again once it's empty.
-fn Hatchery.is_name_taken(self, batch: Batch, keys: Keys) -> Bool {
-  if batch.progress.stage() == :finished { return false }
+fn Hatchery.is_name_taken(self, tray: Tray, keys: Keys) -> Bool {
+  if tray.progress.stage() == :finished { return false }
 
-  key = unicode.name_key(batch.label.name)
-  @batches.any(other => {
-    other.id != batch.id
+  key = unicode.name_key(tray.label.name)
+  @trays.any(other => {
+    other.id != tray.id
       and other.progress.stage() != :finished
       and keys.is_key_of(key, other.label.name)
   })
@@ -475,8 +472,8 @@ fn Hatchery.tidy(self, id: Int, label: Label, keys: Keys) -> Label {
   verify_length(flock, longest_name)
 
   key = unicode.name_key(flock)
-  kin = @batches.find_where(other => other.id != id and keys.is_key_of(key, other.label.flock))
-  Label { ..label, name, flock: kin.map(position => @batches[position].label.flock) else flock }
+  kin = @trays.find_where(other => other.id != id and keys.is_key_of(key, other.label.flock))
+  Label { ..label, name, flock: kin.map(position => @trays[position].label.flock) else flock }
 }
 
 fn Hatchery.incubator_name(self, id: Int, typed: Str) -> Text {

@@ -71,11 +71,11 @@ fn candle(edit hatchery: Hatchery, age: Int, today: Int) {
 test "a removal that's written down late mends the weighings after it" {
   var hatchery = with_one_tray()
   hatchery.change_tray(2, day(10), (_, log) => log.add_check(Check { date: day(10), before: 6485 }))
-  expect hatchery.batches[0].progress.latest().loss() == 14.5
+  expect hatchery.trays[0].progress.latest().loss() == 14.5
 
   removal = Check { date: day(7), removed: Removed { infertile: 10 } }
   hatchery.change_tray(2, day(10), (_, log) => log.add_check(removal))
-  expect hatchery.batches[0].progress.latest().loss() == 5.0
+  expect hatchery.trays[0].progress.latest().loss() == 5.0
 }
 
 test "an incubating tray is never left without an incubator" {
@@ -109,7 +109,7 @@ const first_release: [u8] = embed "golden/first_release.json"
 
 test "a log that the first release saved reads with the same figures" {
   hatchery = json.decode<Hatchery>(first_release)
-  saved = hatchery.batches[0].progress
+  saved = hatchery.trays[0].progress
   expect saved.points.map(point => point.reading.loss()) == [0.0, 5.0, 5.0]
   expect (saved.tally.remaining, saved.tally.removed(), saved.tally.hatched) == (0, 20, 80)
   expect hatchery.incubators[0].adjusted == Adjustment { date: day(10), from: 55 }

@@ -1,21 +1,21 @@
 // The lanes of Calendar's timeline. Their marks come from the jobs that Calendar lists.
 import time { Date }
-import ./cohorts { Cohort }
+import ./batches { Batch }
 import ./hatchery { Hatchery }
 import ./schedule { Occasion }
 
-pub data Lane { cohort: Cohort, marks: List<Occasion> }
+pub data Lane { batch: Batch, marks: List<Occasion> }
 
 pub fn of(log: Hatchery, today: Date) -> List<Lane> {
-  // Each cohort has a lane, and they keep their order.
-  claim if cohorts.everywhere(log) returns all { result.map(lane => lane.cohort) == all }
+  // Each batch has a lane, and they keep their order.
+  claim if batches.everywhere(log) returns all { result.map(lane => lane.batch) == all }
 
-  // A lane's marks are just the jobs that are listed for its cohort, each once and on its day.
+  // A lane's marks are just the jobs that are listed for its batch, each once and on its day.
   claim if schedule.listings(log, today) returns listings {
     every lane in result {
       lane.marks == listings
         .map(listing => listing.occasion)
-        .filter(occasion => occasion.kinship == lane.cohort.kinship)
+        .filter(occasion => occasion.kinship == lane.batch.kinship)
     }
   }
 
@@ -27,19 +27,17 @@ pub fn of(log: Hatchery, today: Date) -> List<Lane> {
   }
 
   claim every later in 0..result.size {
-    every earlier in 0..later {
-      result[earlier].cohort.kinship != result[later].cohort.kinship
-    }
+    every earlier in 0..later { result[earlier].batch.kinship != result[later].batch.kinship }
   }
 
   listed = schedule.listings(log, today).map(listing => listing.occasion)
-  going = cohorts.everywhere(log)
+  going = batches.everywhere(log)
   prove every occasion in listed {
-    any cohort in going { cohort.kinship == occasion.kinship }
+    any batch in going { batch.kinship == occasion.kinship }
   }
 
-  going.map(cohort => Lane {
-    cohort,
-    marks: listed.filter(occasion => occasion.kinship == cohort.kinship),
+  going.map(batch => Lane {
+    batch,
+    marks: listed.filter(occasion => occasion.kinship == batch.kinship),
   })
 }

@@ -49,7 +49,7 @@ test "a sheet has from 2 to 60 trays" {
 
   for (name, count) in [("A", 2), ("B", 60)] { sheet_from(name, count).save_in(edit log, day(0)) }
 
-  expect log.batches.size == 62
+  expect log.trays.size == 62
 }
 
 test "a name that's counted past its length is refused, even while the date is in question" {

@@ -2,7 +2,7 @@
 // put through the forms' other rules before it replaces the log.
 import time { Date }
 import ./entries { Mistake }
-import ./hatchery { Batch, Hatchery, Incubator, Refusal, has_own_name, is_orderly, is_unmistakable }
+import ./hatchery { Tray, Hatchery, Incubator, Refusal, has_own_name, is_orderly, is_unmistakable }
 import ./names { Keys }
 
 // A check that has nothing in it, or a second weight with no removal to account for it.
@@ -27,23 +27,23 @@ pub fn from_backup(backup: Hatchery, today: Date) -> Hatchery {
     log.adjust_incubator(incubator.id, incubator.name, incubator.humidity, today)
   }
 
-  keys = Keys(names: backup.batches.flat_map(batch => [batch.label.name, batch.label.flock]))
-  for done, batch in backup.batches {
+  keys = Keys(names: backup.trays.flat_map(tray => [tray.label.name, tray.label.flock]))
+  for done, tray in backup.trays {
     invariant identical(log.program, backup.program) and has_same_trays(log, backup)
     invariant every saved in log.incubators { has_own_name(saved, log.incubators) }
-    invariant every i, saved in log.batches { i >= done or is_unmistakable(saved, log.batches) }
+    invariant every i, saved in log.trays { i >= done or is_unmistakable(saved, log.trays) }
 
-    verify_checks(batch)
-    hatchery.verify_not_future(batch.progress.entries.dates(), today)
-    log.change_tray(batch.id, today, (_, _) => {}, keys: keys)
+    verify_checks(tray)
+    hatchery.verify_not_future(tray.progress.entries.dates(), today)
+    log.change_tray(tray.id, today, (_, _) => {}, keys: keys)
   }
 
   log
 }
 
 spec fn has_same_trays(log: Hatchery, backup: Hatchery) -> Bool {
-  log.batches.size == backup.batches.size and every i, was in backup.batches {
-    now = log.batches[i]
+  log.trays.size == backup.trays.size and every i, was in backup.trays {
+    now = log.trays[i]
     now.id == was.id
       and now.label.incubator == was.label.incubator
       and now.entered_on == was.entered_on
@@ -60,10 +60,10 @@ fn verify_adjustments(incubator: Incubator, today: Date) {
   }
 }
 
-fn verify_checks(batch: Batch) {
-  for check in batch.progress.entries.checks {
+fn verify_checks(tray: Tray) {
+  for check in tray.progress.entries.checks {
     if check.is_blank() or (check.after is not none and check.removed.total() == 0) {
-      fail HalfCheck { tray: batch.label.name, date: check.date }
+      fail HalfCheck { tray: tray.label.name, date: check.date }
     }
   }
 }

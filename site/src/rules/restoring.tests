@@ -90,8 +90,8 @@ type Step =
 fn take_step(edit log: Hatchery, step: Step) {
   match step {
     :set(name, flock) => _ = log.set_tray(label_of(name, flock), setting(), day(28))
-    :change(slot, chosen) => make_edit(edit log, log.batches.get(slot)?.id else return, chosen)
-    :delete(slot) => log.remove_tray(log.batches.get(slot)?.id else return)
+    :change(slot, chosen) => make_edit(edit log, log.trays.get(slot)?.id else return, chosen)
+    :delete(slot) => log.remove_tray(log.trays.get(slot)?.id else return)
     :rename_incubator(slot, name) => log.adjust_incubator(slot + 1, name.typed, 60, day(28))
     :delete_incubator(slot) => log.remove_incubator(slot + 1)
   }
@@ -147,5 +147,5 @@ test "each tray in turn takes the spelling of the first other tray of its flock"
   }
 
   restored = from_backup(json.decode<Hatchery>(text), day(27))
-  expect restored.batches.map(batch => batch.label.flock) == model
+  expect restored.trays.map(tray => tray.label.flock) == model
 }

@@ -3,7 +3,7 @@ import time { Date }
 import ./doubts { Doubt }
 import ./eggs { Removed }
 import ./entries { Check, Hatch }
-import ./hatchery { Batch, Hatchery, Identity }
+import ./hatchery { Tray, Hatchery, Identity }
 import ./program { Program }
 import ./schedule { Work }
 import ./steps { Entry, Intent, Unsaved }
@@ -17,8 +17,8 @@ pub data Round { work: Work, date: Date?, rows: List<Row> }
 
 pub const removal_fields: List<Field> = [:infertile, :dead, :cracked]
 
-pub fn Round.new(work: Work, trays: [Batch], today: Date) -> Round {
-  rows = trays.map(batch => Row { tray: batch.identity(), is_ticked: work == :transfer })
+pub fn Round.new(work: Work, trays: [Tray], today: Date) -> Round {
+  rows = trays.map(tray => Row { tray: tray.identity(), is_ticked: work == :transfer })
   Round { work, date: today, rows }
 }
 
@@ -112,14 +112,14 @@ fn Row.intent(self, work: Work, date: Date, log: Hatchery, today: Date) -> Inten
 
   typed = @entry(work, date) catch slip { return :faulty(:slipped(slip)) }
   entry = typed else return :skipped
-  batch = log.find_again(@tray) else return :faulty(:refused(:gone))
-  if would_overwrite(entry, batch.progress) { return :faulty(:refused(:gone)) }
+  tray = log.find_again(@tray) else return :faulty(:refused(:gone))
+  if would_overwrite(entry, tray.progress) { return :faulty(:refused(:gone)) }
 
-  is_doubted = not doubts_about(log.program, batch.progress, entry, today).is_empty()
+  is_doubted = not doubts_about(log.program, tray.progress, entry, today).is_empty()
   if is_doubted and not @is_vouched {
     :faulty(:questioned)
   } else {
-    :ready(:record(batch.id, entry))
+    :ready(:record(tray.id, entry))
   }
 }
 

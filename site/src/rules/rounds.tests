@@ -12,7 +12,7 @@ fn two_trays() -> Hatchery {
 test "typing ticks a candling but not a weighing, and rubbing it out leaves the row blank" {
   var log = two_trays()
   work: Work = each(:weigh, :candle)
-  var round = Round(work, log.batches, day(7))
+  var round = Round(work, log.trays, day(7))
   round.type_in(1, :dead, "2")
   round.type_in(1, :after, "7120")
   expect round.rows.map(row => row.is_ticked) == [false, work == :candle]
@@ -23,15 +23,15 @@ test "typing ticks a candling but not a weighing, and rubbing it out leaves the 
 
 test "a candling with nothing to weigh or remove is saved by its tick alone" {
   var log = two_trays()
-  var round = Round(:candle, log.batches, day(7))
+  var round = Round(:candle, log.trays, day(7))
   round.tick(1, true)
   round.save_in(edit log, day(7))
-  expect log.batches[0].progress.entries.checks == []
-  expect log.batches[1].progress.entries.checks == [Check { date: day(7), is_candled: true }]
+  expect log.trays[0].progress.entries.checks == []
+  expect log.trays[1].progress.entries.checks == [Check { date: day(7), is_candled: true }]
 }
 
 test "a row is no longer vouched for once it or the date has changed" {
-  var round = Round(:weigh, two_trays().batches, day(7))
+  var round = Round(:weigh, two_trays().trays, day(7))
   for edit row in round.rows { row.is_vouched = true }
   if each(true, false) { round.type_in(0, :before, "6900") } else { round.tick(0, true) }
   expect round.rows.map(row => row.is_vouched) == [false, true]
@@ -42,7 +42,7 @@ test "a row is no longer vouched for once it or the date has changed" {
 
 test "text that isn't a number is never taken for a blank row" {
   var log = two_trays()
-  var round = Round(:hatch, log.batches, day(28))
+  var round = Round(:hatch, log.trays, day(28))
   round.type_in(0, :ducklings, "80")
   round.type_in(1, :ducklings, "8o")
   expect round.save_in(edit log, day(28)) fails :at_fault([
@@ -54,7 +54,7 @@ type Meddling = renamed | reset | deleted | done
 
 test "a row is refused if its tray has changed since the sheet opened, until it's left blank" {
   var log = two_trays()
-  var round = Round(each(Work.transfer, Work.hatch), log.batches, day(28))
+  var round = Round(each(Work.transfer, Work.hatch), log.trays, day(28))
   for position in 0..2 { round.type_in(position, :ducklings, "80") }
 
   match each(Meddling.all) {

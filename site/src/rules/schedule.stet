@@ -1,7 +1,7 @@
 // What has to be done to each tray, and when.
 import time { Date }
-import ./cohorts { Kinship }
-import ./hatchery { Batch, Hatchery }
+import ./batches { Kinship }
+import ./hatchery { Tray, Hatchery }
 import ./program { Program }
 import ./progress { Stage, Progress }
 
@@ -14,7 +14,7 @@ pub table Work | verb: Str {
 }
 
 pub data Milestone { work: Work, day: Int, is_done: Bool }
-pub data Job { date: Date, work: Work, batch: Batch }
+pub data Job { date: Date, work: Work, tray: Tray }
 
 pub fn days_after(date: Date, days: Int) -> Date {
   date.plus_days(days) else panic("the calendar runs to the year 9999")
@@ -57,12 +57,12 @@ pub table is_offered(stage: Stage, work: Work) -> Bool {
 }
 
 // What's still to do for one tray, soonest first. A job stays until it's done, however late.
-pub fn jobs_for(plan: Program, batch: Batch, today: Date) -> List<Job> {
+pub fn jobs_for(plan: Program, tray: Tray, today: Date) -> List<Job> {
   claim every job in result {
-    identical(job.batch, batch) and batch.progress.stage() != :finished
+    identical(job.tray, tray) and tray.progress.stage() != :finished
   }
 
-  progress = batch.progress
+  progress = tray.progress
   var open = milestones(plan, progress)
   open.retain(due => not due.is_done and is_still_needed(progress.stage(), due.work))
   merge_missed_candlings(edit open, progress.day_of(today))
@@ -75,7 +75,7 @@ pub fn jobs_for(plan: Program, batch: Batch, today: Date) -> List<Job> {
   open.map(due => Job {
     date: days_after(progress.entries.setting.date, due.day),
     work: due.work,
-    batch,
+    tray,
   })
 }
 
@@ -94,29 +94,29 @@ fn next_weighing(plan: Program, progress: Progress, open: [Milestone], today: Da
 }
 
 pub fn jobs(log: Hatchery, today: Date) -> List<Job> {
-  claim every batch in log.batches {
-    if jobs_for(log.program, batch, today) returns due {
+  claim every tray in log.trays {
+    if jobs_for(log.program, tray, today) returns due {
       every job in due { result.has(job) }
     }
   }
 
-  claim every job in result { is_in_log(log, cohorts.kinship_of(job.batch)) }
+  claim every job in result { is_in_log(log, batches.kinship_of(job.tray)) }
 
-  log.batches
-    .flat_map(batch => jobs_for(log.program, batch, today))
+  log.trays
+    .flat_map(tray => jobs_for(log.program, tray, today))
     .sorted_by(job => (job.date, Int(job.work)))
 }
 
 spec fn is_in_log(log: Hatchery, kinship: Kinship) -> Bool {
-  any batch in log.batches {
-    batch.progress.stage() != :finished and cohorts.kinship_of(batch) == kinship
+  any tray in log.trays {
+    tray.progress.stage() != :finished and batches.kinship_of(tray) == kinship
   }
 }
 
 // What the jobs that are listed as one have in common. A job that's late is listed under today.
 pub data Occasion { date: Date, work: Work, kinship: Kinship }
 
-// One cohort's jobs for one day and kind of work, in the order of their trays' names.
+// One batch's jobs for one day and kind of work, in the order of their trays' names.
 pub data Listing { occasion: Occasion, jobs: List<Job> }
 
 pub fn Listing.days_late(self) -> Int {
@@ -127,13 +127,13 @@ pub fn Listing.days_late(self) -> Int {
 // The most overdue comes first.
 pub fn listings(log: Hatchery, today: Date) -> List<Listing> {
   // Every tray's job is in exactly one listing.
-  claim every batch in log.batches {
-    if jobs_for(log.program, batch, today) returns due {
+  claim every tray in log.trays {
+    if jobs_for(log.program, tray, today) returns due {
       every job in due { is_listed_once(job, result) }
     }
   }
 
-  // Each listing is for a cohort that's in the log.
+  // Each listing is for a batch that's in the log.
   claim every listing in result { is_in_log(log, listing.occasion.kinship) }
 
   gather(jobs(log, today), today)
@@ -173,9 +173,9 @@ fn gather(all: [Job], today: Date) -> List<Listing> {
 fn in_name_order(due: [Job]) -> List<Job> {
   claim is_permutation(result, due)
 
-  due.sorted_by(job => cohorts.name_order(job.batch))
+  due.sorted_by(job => batches.name_order(job.tray))
 }
 
 fn occasion_of(job: Job, today: Date) -> Occasion {
-  Occasion { date: max(job.date, today), work: job.work, kinship: cohorts.kinship_of(job.batch) }
+  Occasion { date: max(job.date, today), work: job.work, kinship: batches.kinship_of(job.tray) }
 }

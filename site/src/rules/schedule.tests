@@ -101,9 +101,9 @@ test "two jobs are listed as one just if they're one day's like work for one bat
   (all, found) = (jobs(log, day(today)), listings(log, day(today)))
   expect found.sum(listing => listing.jobs.size) == all.size
   for job in all {
-    own = stories[job.batch.id - 4]
+    own = stories[job.tray.id - 4]
     fellows = all.filter(other => {
-      story = stories[other.batch.id - 4]
+      story = stories[other.tray.id - 4]
       is_same_day = other.date == job.date or (other.date <= day(today) and job.date <= day(today))
       is_same_place =
         story.is_moved_on == own.is_moved_on and (own.is_moved_on or story.home == own.home)
@@ -111,6 +111,6 @@ test "two jobs are listed as one just if they're one day's like work for one bat
     })
 
     holders = found.filter(listing => listing.jobs.has(job))
-    expect holders.map(listing => listing.jobs) == [fellows.sorted_by(other => -other.batch.id)]
+    expect holders.map(listing => listing.jobs) == [fellows.sorted_by(other => -other.tray.id)]
   }
 }

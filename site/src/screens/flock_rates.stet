@@ -37,7 +37,7 @@ fn rates_of(flock: Flock) -> Rates {
 
 view FlockRates() at "/flocks" in Layout {
   live ranked = flocks.ranked(state.log)
-  live overall = flocks.outcome_of(state.log.batches)
+  live overall = flocks.outcome_of(state.log.trays)
 
   <title>"Flocks · Duck Egg Log"</title>
   <header>

@@ -7,14 +7,14 @@ import ../layout { Layout }
 import ../parts/batch_list { BatchList }
 import ../parts/incubator_card { IncubatorCard }
 import ../parts/jobs { Jobs }
-import ../rules/cohorts
+import ../rules/batches
 import ../rules/schedule
 import ../state
 import ../wording
 
 view Today() at "/" in Layout {
   live going = state.log.unfinished()
-  live eggs = @going.sum(batch => batch.progress.tally.remaining)
+  live eggs = @going.sum(tray => tray.progress.tally.remaining)
 
   <title>"Today · Duck Egg Log"</title>
   <header>
@@ -72,7 +72,7 @@ view Incubators() {
 }
 
 view Hatcher() {
-  live inside = cohorts.in_place(state.log, :hatcher)
+  live inside = batches.in_place(state.log, :hatcher)
 
   if not @inside.is_empty() {
     <article class="card" aria-label="Hatcher">

@@ -10,57 +10,55 @@ import ../parts/history { History }
 import ../parts/milestones { Milestones }
 import ../parts/standing_badge { StandingBadge }
 import ../rules/advice
-import ../rules/hatchery { Batch }
+import ../rules/hatchery { Tray }
 import ../rules/schedule { Work }
 import ../rules/progress { Progress }
 import ../state
 import ../wording
 
 view TrayScreen(id: Int) at "/trays/{id}" in Layout {
-  if state.log.batch(id) is some(batch) {
-    <Details batch={batch}/>
+  if state.log.tray(id) is some(tray) {
+    <Details tray={tray}/>
   } else {
     <NotFound what="tray"/>
   }
 }
 
-view Details(batch: Batch) {
-  <title>"Tray {batch.label.name} · Duck Egg Log"</title>
+view Details(tray: Tray) {
+  <title>"Tray {tray.label.name} · Duck Egg Log"</title>
   <header>
     <hgroup>
-      <h1>"Tray {batch.label.name}"</h1>
+      <h1>"Tray {tray.label.name}"</h1>
       <p>
-        "{batch.label.flock} · {wording.whereabouts(state.log, batch)} · "
-        "Set on {locale.date(batch.progress.entries.setting.date)}"
-        if batch.progress.stage() != :finished { " · Day {batch.progress.day_of(state.today)}" }
+        "{tray.label.flock} · {wording.whereabouts(state.log, tray)} · "
+        "Set on {locale.date(tray.progress.entries.setting.date)}"
+        if tray.progress.stage() != :finished { " · Day {tray.progress.day_of(state.today)}" }
       </p>
     </hgroup>
-    <Buttons batch={batch}/>
+    <Buttons tray={tray}/>
   </header>
   <div class="columns">
-    <Moisture progress={batch.progress}/>
+    <Moisture progress={tray.progress}/>
     <article class="card stack">
       <h2>"Eggs"</h2>
-      <EggTray tally={batch.progress.tally}/>
+      <EggTray tally={tray.progress.tally}/>
     </article>
   </div>
-  <div class="card"><Milestones plan={state.plan} progress={batch.progress}/></div>
+  <div class="card"><Milestones plan={state.plan} progress={tray.progress}/></div>
   <article class="card stack">
     <h2>"Entries"</h2>
-    <History batch={batch}/>
+    <History tray={tray}/>
   </article>
 }
 
-view Buttons(batch: Batch) {
-  live next = schedule.jobs_for(state.plan, batch, state.today).first()?.work
+view Buttons(tray: Tray) {
+  live next = schedule.jobs_for(state.plan, tray, state.today).first()?.work
 
   <div class="row">
-    for work in Work.all if schedule.is_offered(batch.progress.stage(), work) {
-      <button class.primary={@next == work} on.click={opened.begin(work, batch)}>
-        {work.verb}
-      </button>
+    for work in Work.all if schedule.is_offered(tray.progress.stage(), work) {
+      <button class.primary={@next == work} on.click={opened.begin(work, tray)}>{work.verb}</button>
     }
-    <button class="ghost" on.click={opened.open(:tray(batch))}>
+    <button class="ghost" on.click={opened.open(:tray(tray))}>
       <Icon name={icons.pencil}/>"Edit tray"
     </button>
   </div>

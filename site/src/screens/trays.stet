@@ -6,7 +6,7 @@ import extra/data_table { DataTable, column }
 import ../forms/setting_sheet { SetButtons }
 import ../layout { Layout }
 import ../rules/advice
-import ../rules/hatchery { Batch, Hatchery }
+import ../rules/hatchery { Tray, Hatchery }
 import ../rules/moisture { Percent }
 import ../state
 import ../wording
@@ -27,15 +27,15 @@ pub data Summary {
 
 pub Summary is fields.Fields
 
-fn summarize(log: Hatchery, batch: Batch) -> Summary {
-  tally = batch.progress.tally
-  latest = advice.latest_comparison(log.program, batch.progress)
+fn summarize(log: Hatchery, tray: Tray) -> Summary {
+  tally = tray.progress.tally
+  latest = advice.latest_comparison(log.program, tray.progress)
   Summary {
-    id: batch.id,
-    tray: batch.label.name,
-    flock: batch.label.flock,
-    place: wording.whereabouts(log, batch),
-    set_on: batch.progress.entries.setting.date,
+    id: tray.id,
+    tray: tray.label.name,
+    flock: tray.label.flock,
+    place: wording.whereabouts(log, tray),
+    set_on: tray.progress.entries.setting.date,
     set: tally.set,
     remaining: tally.remaining,
     removed: tally.removed(),
@@ -46,7 +46,7 @@ fn summarize(log: Hatchery, batch: Batch) -> Summary {
 }
 
 view Trays() at "/trays" in Layout {
-  live rows = state.log.batches.map(batch => summarize(state.log, batch))
+  live rows = state.log.trays.map(tray => summarize(state.log, tray))
   live columns = [
     column("tray", "Tray"),
     column("flock", "Flock", filter: true),

@@ -4,10 +4,10 @@ import ./examples { add, day, setting, three_incubators, progress_at, progress_w
 import ./progress { Progress }
 
 fn names_in(log: Hatchery, place: Place) -> List<Text> {
-  in_place(log, place).map(cohort => cohort.trays.map(batch => batch.label.name).join(" "))
+  in_place(log, place).map(batch => batch.trays.map(tray => tray.label.name).join(" "))
 }
 
-test "a cohort is in name order, and follows moves, corrections, transfers and hatches" {
+test "a batch is in name order, and follows moves, corrections, transfers and hatches" {
   var log = three_incubators()
   for name in ["A10", "a2", "A1", "A3"] { add(edit log, name, progress_with([])) }
   expect names_in(log, :incubator(1)) == ["A1 a2 A3 A10"]
@@ -58,7 +58,7 @@ fn Story.progress(self) -> Progress {
   })
 }
 
-test "a cohort's loss agrees with a list of every egg that was set on the latest day's trays" (
+test "a batch's loss agrees with a list of every egg that was set on the latest day's trays" (
   stories: [Story; 4],
 ) {
   found = average_of(stories.map(story => story.progress()))
