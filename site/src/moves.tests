@@ -1,7 +1,8 @@
 // The advice for a tray that has been moved. It's day 7, unless a test waits.
 import test_tabs { BrowserTab, css, open_tab }
 import ./rules/examples { add }
-import ./rules/hatchery { Hatchery, Humidity }
+import ./rules/hatchery { Hatchery }
+import ./rules/incubator { Humidity }
 import ./visits {
   add_incubator, advice_for, aged, before_histories, come_back, days_ago, edit_humidity, open_saved,
   open_with, restore_on_phone, set_tray, submit_for, take_backup, weigh,

@@ -3,10 +3,11 @@
 import time { Date }
 import ./rules/eggs { Count, EggCount, Removed }
 import ./rules/entries { Check, Entries, Hatch, Setting }
-import ./rules/hatchery { Hatchery, Label }
+import ./rules/hatchery { Hatchery }
 import ./rules/moisture { Grams }
 import ./rules/program { common_duck }
 import ./rules/schedule { days_after }
+import ./rules/tray { Label }
 
 const tare = 1150
 const weighing_days = [4, 7, 10, 14, 17, 20, 23, 25]

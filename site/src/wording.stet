@@ -1,10 +1,11 @@
 // Words that several screens share.
 import locale
 import time { Date }
-import ./rules/hatchery { Tray, Hatchery }
+import ./rules/hatchery { Hatchery }
 import ./rules/moisture { Percent }
 import ./rules/program { Comparison }
 import ./rules/progress { Progress }
+import ./rules/tray { Tray }
 
 pub const assumed_average =
   "Without both weights, the removed eggs are taken to have been of average weight."

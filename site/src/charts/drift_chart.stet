@@ -1,8 +1,8 @@
 // How far each of an incubator's trays has drifted from its target. Plotting the gap, and not the
 // loss, puts trays of every age on one scale.
-import ../rules/hatchery { Tray }
 import ../rules/moisture { Percent }
 import ../rules/program { Comparison, Program }
+import ../rules/tray { Tray }
 import ./plot { DayAxis, Level, Plot }
 
 data Trace { key id: Int, name: Text, days: List<Comparison> }

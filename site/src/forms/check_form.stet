@@ -2,9 +2,9 @@
 import time { Date }
 import ../rules/eggs { Count, Removed }
 import ../rules/entries { Check, Entries }
-import ../rules/hatchery { Tray }
 import ../rules/moisture { Grams }
 import ../rules/progress { Progress }
+import ../rules/tray { Tray }
 import ../state
 import ../wording { egg_count }
 import ./check_preview { CheckPreview }

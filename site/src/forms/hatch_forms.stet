@@ -3,7 +3,7 @@ import time { Date }
 import ../rules/eggs { Count }
 import ../rules/entries { Entries, Hatch }
 import ../rules/flocks
-import ../rules/hatchery { Tray }
+import ../rules/tray { Tray }
 import ../state
 import ../wording { egg_count }
 import ./check_preview { Doubts }

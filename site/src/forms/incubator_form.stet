@@ -1,4 +1,5 @@
-import ../rules/hatchery { Humidity, Incubator }
+import ../rules/hatchery
+import ../rules/incubator { Humidity, Incubator }
 import ../state
 import ./opened { FormDialog }
 

@@ -3,11 +3,13 @@ import router
 import time { Date }
 import widgets/dialog
 import ../rules/entries { Entries, Mistake }
-import ../rules/hatchery { Tray, Hatchery, Incubator, Refusal }
+import ../rules/hatchery { Hatchery, Refusal }
+import ../rules/incubator { Incubator }
 import ../rules/openings { Opening }
 import ../rules/program { Program }
 import ../rules/schedule { Work }
 import ../explain
+import ../rules/tray { Tray }
 import ../state
 import ./check_preview { OpeningDoubt }
 

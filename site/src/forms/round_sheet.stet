@@ -1,10 +1,10 @@
 // Weighs, candles, transfers or hatches several trays of a batch.
 import time { Date }
-import ../rules/hatchery { Tray }
 import ../rules/rounds { Round, Row }
 import ../rules/schedule { Work }
 import ../rules/steps { Entry }
 import ../rules/progress { Progress }
+import ../rules/tray { Tray }
 import ../rules/typing { Field }
 import ../state
 import ../wording

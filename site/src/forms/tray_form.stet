@@ -8,8 +8,9 @@ import widgets/dialog
 import ../rules/doubts { Doubt }
 import ../rules/eggs { EggCount }
 import ../rules/entries { Entries, Setting, Tare }
-import ../rules/hatchery { Tray, Label }
+import ../rules/hatchery
 import ../rules/moisture { Grams }
+import ../rules/tray { Label, Tray }
 import ../state
 import ../wording
 import ./check_preview { Doubts }

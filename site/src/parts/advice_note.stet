@@ -2,7 +2,9 @@
 import icons { Icon }
 import ../forms/opened
 import ../rules/advice { Advice, Move, Verdict }
-import ../rules/hatchery { Tray, Hatchery, Humidity, Incubator }
+import ../rules/hatchery { Hatchery }
+import ../rules/incubator { Humidity, Incubator }
+import ../rules/tray { Tray }
 import ../state
 import ../wording
 
@@ -97,7 +99,7 @@ fn change_since_weighing(given: Advice, log: Hatchery, incubator: Incubator) -> 
   }
 
   weighed = wording.short_date(date)
-  changed = wording.short_date(try incubator.adjustments().last()?.date)
+  changed = wording.short_date(try incubator.adjustments.last()?.date)
   "The humidity was {unsuited}% at the start of {weighed}, the day of the weighing, and went to {incubator.humidity}% on {changed}."
 }
 

@@ -2,9 +2,9 @@
 import ../forms/round_sheet
 import ../rules/advice
 import ../rules/batches { Batch }
-import ../rules/hatchery { Tray }
 import ../rules/program { Comparison }
 import ../rules/schedule { Work }
+import ../rules/tray { Tray }
 import ../state
 import ../wording { egg_count, tray_count }
 import ./drying_line { DryingLine }

@@ -6,9 +6,9 @@ import extra/data_table { column }
 import ../forms/opened { Form }
 import ../rules/entries { Check }
 import ../rules/findings
-import ../rules/hatchery { Tray }
 import ../rules/program { Program, Standing }
 import ../rules/progress { Progress }
+import ../rules/tray { Tray }
 import ../state
 import ../wording { grams }
 

@@ -4,7 +4,7 @@ import ../charts/drift_chart { DriftChart }
 import ../forms/opened
 import ../rules/advice
 import ../rules/batches
-import ../rules/hatchery { Incubator }
+import ../rules/incubator { Incubator }
 import ../state
 import ./advice_note { AdviceNote }
 import ./batch_list { BatchList }

@@ -1,8 +1,8 @@
 // Jobs, as buttons that open a tray's form or a batch's round.
 import ../forms/opened
 import ../forms/round_sheet
-import ../rules/hatchery { Tray }
 import ../rules/schedule { Listing, Work }
+import ../rules/tray { Tray }
 import ../state
 import ../wording
 import ./milestones { WorkMark }

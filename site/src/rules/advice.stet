@@ -1,9 +1,11 @@
 // What to do about an incubator's humidity. Damp air slows drying, so eggs that have lost too much
 // need more humidity, and eggs that have lost too little need less.
 import time { Date }
-import ./hatchery { Tray, Hatchery, Humidity, Incubator }
+import ./hatchery { Hatchery }
+import ./incubator { Humidity, Incubator }
 import ./program { Comparison, Program, Standing }
 import ./progress { Progress, has_weight }
+import ./tray { Tray }
 
 pub type Verdict = empty | unweighed | hold | more_humidity | less_humidity | conflict
 
@@ -182,7 +184,7 @@ pub fn humidity_had(log: Hatchery, tray: Tray, present: Incubator) -> Humidity {
 
   // It only differs from the present humidity if that has changed since, or the tray has moved.
   claim result == present.humidity
-    or (any change in present.adjustments() { change.date >= date })
+    or (any change in present.adjustments { change.date >= date })
     or any departure in tray.departures { departure.date >= date }
 
   weighed_in(log, tray, present).humidity_at_start_of(tray.progress.last_weighed_on())
@@ -270,7 +272,7 @@ pub fn Advice.is_followed(self, log: Hatchery, incubator: Incubator) -> Bool {
   // The page shows this in place of the verdict, so it mustn't hide a conflict or a newer weighing.
   claim if result { @verdict == :more_humidity or @verdict == :less_humidity }
   claim if result {
-    (any change in incubator.adjustments() { has_no_weighing_after(self, change.date) })
+    (any change in incubator.adjustments { has_no_weighing_after(self, change.date) })
       or any moved in @dry + @wet {
         any departure in moved.departures { has_no_weighing_after(self, departure.date) }
       }

@@ -1,8 +1,8 @@
 import json
 import ./entries { Check }
 import ./examples { add, day, three_incubators, progress_at, progress_with }
-import ./hatchery { Label }
 import ./restoring
+import ./tray { Label }
 
 fn names(trays: [Tray]) -> List<Text> { trays.map(tray => tray.label.name) }
 

@@ -2,9 +2,10 @@
 // out afresh from the log, so it follows moves and corrections.
 import time { Date }
 import extra/text_order
-import ./hatchery { Tray, Hatchery }
+import ./hatchery { Hatchery }
 import ./moisture { Percent }
 import ./program { Comparison, Program }
+import ./tray { Tray }
 
 pub type Place = incubator(Int) | hatcher
 

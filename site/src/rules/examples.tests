@@ -1,8 +1,9 @@
 // Round numbers for the tests of the rules, so that each answer can be worked out by hand.
 import time { Date }
 import ./entries { Check, Entries, Hatch, Setting }
-import ./hatchery { Hatchery, Label }
+import ./hatchery { Hatchery }
 import ./progress { Progress }
+import ./tray { Label }
 
 // Day 0 is the first of February.
 pub fn day(number: Int) -> Date {

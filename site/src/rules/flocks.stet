@@ -1,7 +1,8 @@
 // How well each parent flock's eggs hatch.
 import ./eggs { Tally }
-import ./hatchery { Tray, Hatchery }
+import ./hatchery { Hatchery }
 import ./moisture { Percent }
+import ./tray { Tray }
 
 // The totals over some finished trays. `lost` eggs died, cracked or were left after the hatch.
 pub data Outcome { trays: Int, set: Int, infertile: Int, lost: Int, hatched: Int }

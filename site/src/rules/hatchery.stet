@@ -2,103 +2,17 @@
 import json { Json }
 import time { Date }
 import unicode
+import ./changes
 import ./entries { Entries, Setting }
+import ./incubator { Humidity, Incubator }
 import ./names { Keys }
 import ./program { Program }
 import ./progress { Progress }
+import ./tray { Identity, Label, Tray }
 
 // These count characters. A tray's name is shorter, since it's written on the charts.
 pub const longest_name = 40
 pub const longest_tray_name = 16
-
-pub type Humidity = Int where 1 <= it <= 99, "Enter a whole percentage from 1 to 99."
-
-// A day on which the humidity was changed, and what it was at the start of that day.
-pub data Adjustment { date: Date, from: Humidity }
-
-// `adjusted` is the latest such day, and the only one that an old log has. `earlier` has the rest.
-// An old log doesn't have the day that an incubator was added either.
-pub data Incubator {
-  key id: Int,
-  name: Text,
-  humidity: Humidity,
-  adjusted: Adjustment? = none,
-  earlier: List<Adjustment> = [],
-  added_on: Date? = none,
-}
-
-// While this holds, a new humidity on its form is a correction.
-pub fn Incubator.is_new(self, today: Date) -> Bool { @added_on == today }
-
-// These are oldest first.
-pub fn Incubator.adjustments(self) -> List<Adjustment> {
-  if @adjusted is some(latest) { @earlier + [latest] } else { @earlier }
-}
-
-// A day before the earliest known humidity is taken to have had that one.
-pub fn Incubator.humidity_at_start_of(self, date: Date) -> Humidity {
-  @adjustments().first_where(change => change.date >= date)?.from else @humidity
-}
-
-// Any changes that a wrong clock dated after today become part of today's.
-fn Incubator.set_humidity(edit self, humidity: Humidity, today: Date) {
-  claim @humidity == humidity and @added_on == old @added_on
-  claim if humidity == old @humidity { identical(self, old self) }
-
-  // Every day so far keeps the humidity that it began with, and the later ones get the new one.
-  claim if humidity != old @humidity {
-    every date: Date {
-      @humidity_at_start_of(date)
-        == if date <= today { (old self).humidity_at_start_of(date) } else { humidity }
-    }
-  }
-
-  if humidity == @humidity { return }
-
-  from = @humidity_at_start_of(today)
-  known = @adjustments()
-  @earlier = known[..(known.find_where(change => change.date >= today) else known.size)]
-  @adjusted = Adjustment { date: today, from }
-  @humidity = humidity
-}
-
-// A day on which a tray was moved, and the incubator that it was in at the start of that day.
-pub data Departure { date: Date, from: Int }
-
-// What a tray is called, whose eggs it has and where it is.
-pub data Label { name: Text, flock: Text, incubator: Int }
-
-// An old log has neither the day that a tray was entered nor its departures, which are oldest
-// first.
-pub data Tray {
-  key id: Int,
-  label: Label,
-  progress: Progress,
-  entered_on: Date? = none,
-  departures: List<Departure> = [],
-}
-
-Tray is Json { progress as "tray" }
-
-pub fn Tray.incubator_at_start_of(self, date: Date) -> Int {
-  @departures.first_where(departure => departure.date >= date)?.from else @label.incubator
-}
-
-// Any moves that a wrong clock dated after today become part of today's.
-fn Tray.departures_after_going(self, to: Int, today: Date) -> List<Departure> {
-  if to == @label.incubator { return @departures }
-
-  earlier = @departures.find_where(departure => departure.date >= today) else @departures.size
-  @departures[..earlier] + [Departure { date: today, from: @incubator_at_start_of(today) }]
-}
-
-// What a form or a sheet knows a tray by. The id isn't enough, since a restored log may have given
-// it to another tray.
-pub data Identity { id: Int, name: Text, setting: Setting }
-
-pub fn Tray.identity(self) -> Identity {
-  Identity { id: @id, name: @label.name, setting: @progress.entries.setting }
-}
 
 pub type Refusal =
   | no_name
@@ -260,7 +174,7 @@ pub fn Hatchery.adjust_incubator(edit self, id: Int, name: Str, humidity: Humidi
   tidy_name = @incubator_name(id, name)
   edit incubator = @incubators[position]
   incubator.name = tidy_name
-  incubator.set_humidity(humidity, today)
+  incubator.change_humidity(humidity, today)
 }
 
 // What an incubator's form saves. On the day that it was added, a new humidity is a correction.
@@ -284,10 +198,7 @@ pub fn Hatchery.edit_incubator(edit self, id: Int, name: Str, humidity: Humidity
   position = @incubators.find_where(incubator => incubator.id == id) else fail Refusal.gone
   is_mended = @incubators[position].is_new(today) and humidity != @incubators[position].humidity
   @adjust_incubator(id, name, humidity, today)
-  if is_mended {
-    @incubators[position].adjusted = none
-    @incubators[position].earlier = []
-  }
+  if is_mended { @incubators[position].adjustments = [] }
 }
 
 pub fn Hatchery.remove_incubator(edit self, id: Int) {
@@ -366,7 +277,12 @@ pub fn Hatchery.change_tray(
   @trays[position] = Tray {
     ..@make_tray(id, label, entries, today, keys),
     entered_on: @trays[position].entered_on,
-    departures: @trays[position].departures_after_going(label.incubator, today),
+    departures: changes.after_change(
+      @trays[position].departures,
+      @trays[position].label.incubator,
+      label.incubator,
+      today,
+    ),
   }
 }
 

@@ -1,3 +1,4 @@
+import ./changes { Change }
 import ./eggs { Removed }
 import ./entries { Check, Hatch, Mistake }
 import ./examples { day, setting }
@@ -94,7 +95,7 @@ test "two changes of humidity on one day count as one" {
   var hatchery = with_one_tray()
   hatchery.adjust_incubator(1, "Left", 85, day(3))
   hatchery.adjust_incubator(1, "Left", 58, day(3))
-  expect hatchery.incubators[0].adjusted == Adjustment { date: day(3), from: 55 }
+  expect hatchery.incubators[0].adjustments == [Change { date: day(3), from: 55 }]
 }
 
 test "a saved log reads back, unless its eggs don't add up" {
@@ -105,6 +106,18 @@ test "a saved log reads back, unless its eggs don't add up" {
   expect json.try_decode<Hatchery>(saved.replace(`"ducklings":80`, `"ducklings":101`)) is none
 }
 
+test "an incubator's changes are saved with the latest apart, and read back in order" {
+  var hatchery = with_one_tray()
+  for (age, humidity) in [(3, 58), (4, 61), (5, 64)] {
+    hatchery.adjust_incubator(1, "Left", humidity, day(age))
+  }
+
+  saved = json.encode(hatchery)
+  expect saved.contains(`"humidity":64,"adjusted":{"date":"2027-02-06","from":61},"earlier":[`)
+  expect saved.contains(`[{"date":"2027-02-04","from":55},{"date":"2027-02-05","from":58}]`)
+  expect json.try_decode<Hatchery>(saved) == hatchery
+}
+
 const first_release: [u8] = embed "golden/first_release.json"
 
 test "a log that the first release saved reads with the same figures" {
@@ -112,6 +125,6 @@ test "a log that the first release saved reads with the same figures" {
   saved = hatchery.trays[0].progress
   expect saved.points.map(point => point.reading.loss()) == [0.0, 5.0, 5.0]
   expect (saved.tally.remaining, saved.tally.removed(), saved.tally.hatched) == (0, 20, 80)
-  expect hatchery.incubators[0].adjusted == Adjustment { date: day(10), from: 55 }
+  expect hatchery.incubators[0].adjustments == [Change { date: day(10), from: 55 }]
   expect hatchery.program == program.common_duck
 }

@@ -4,9 +4,10 @@ import unicode
 import ./doubts { Doubt }
 import ./eggs { EggCount }
 import ./entries { Setting, Tare }
-import ./hatchery { Hatchery, Label }
+import ./hatchery { Hatchery }
 import ./program { Program }
 import ./steps { Intent, Step, Unsaved }
+import ./tray { Label }
 import ./typing { Slip, Typed }
 
 pub const fewest = 2

@@ -2,8 +2,10 @@
 // put through the forms' other rules before it replaces the log.
 import time { Date }
 import ./entries { Mistake }
-import ./hatchery { Tray, Hatchery, Incubator, Refusal, has_own_name, is_orderly, is_unmistakable }
+import ./hatchery { Hatchery, Refusal, has_own_name, is_orderly, is_unmistakable }
+import ./incubator { Incubator }
 import ./names { Keys }
+import ./tray { Tray }
 
 // A check that has nothing in it, or a second weight with no removal to account for it.
 pub data HalfCheck { tray: Text, date: Date }
@@ -53,7 +55,7 @@ spec fn has_same_trays(log: Hatchery, backup: Hatchery) -> Bool {
 }
 
 fn verify_adjustments(incubator: Incubator, today: Date) {
-  changes = incubator.adjustments()
+  changes = incubator.adjustments
   for i, change in changes {
     if change.date > today { fail Refusal.in_the_future(change.date) }
     if i > 0 and change.date <= changes[i - 1].date { fail Mistake.out_of_order }

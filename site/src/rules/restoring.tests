@@ -2,7 +2,7 @@ import json
 import ./eggs { Removed }
 import ./entries { Check, Hatch }
 import ./examples { add, day, setting, three_incubators, progress_at, progress_with }
-import ./hatchery { Label }
+import ./tray { Label }
 
 fn sound_log() -> Hatchery {
   var log = three_incubators()

@@ -3,11 +3,12 @@ import time { Date }
 import ./doubts { Doubt }
 import ./eggs { Removed }
 import ./entries { Check, Hatch }
-import ./hatchery { Tray, Hatchery, Identity }
+import ./hatchery { Hatchery }
 import ./program { Program }
 import ./schedule { Work }
 import ./steps { Entry, Intent, Unsaved }
 import ./progress { Progress }
+import ./tray { Identity, Tray }
 import ./typing { Field, Typed }
 
 // `is_ticked` is a check's "I candled it", or says that the tray is being transferred.

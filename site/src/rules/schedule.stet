@@ -1,9 +1,10 @@
 // What has to be done to each tray, and when.
 import time { Date }
 import ./batches { Kinship }
-import ./hatchery { Tray, Hatchery }
+import ./hatchery { Hatchery }
 import ./program { Program }
 import ./progress { Stage, Progress }
+import ./tray { Tray }
 
 // These are in the order that they're done in, when several fall on one day.
 pub table Work | verb: Str {

@@ -1,7 +1,8 @@
 // Entering a sheet's rows in the log: all of them, or none.
 import time { Date }
 import ./entries { Check, Entries, Hatch, Mistake, Setting }
-import ./hatchery { Hatchery, Label, Refusal }
+import ./hatchery { Hatchery, Refusal }
+import ./tray { Label }
 import ./typing { Slip }
 
 pub type Entry = check(Check) | transfer(Date) | hatch(Hatch)

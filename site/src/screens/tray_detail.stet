@@ -10,9 +10,9 @@ import ../parts/history { History }
 import ../parts/milestones { Milestones }
 import ../parts/standing_badge { StandingBadge }
 import ../rules/advice
-import ../rules/hatchery { Tray }
 import ../rules/schedule { Work }
 import ../rules/progress { Progress }
+import ../rules/tray { Tray }
 import ../state
 import ../wording
 

@@ -6,8 +6,9 @@ import extra/data_table { DataTable, column }
 import ../forms/setting_sheet { SetButtons }
 import ../layout { Layout }
 import ../rules/advice
-import ../rules/hatchery { Tray, Hatchery }
+import ../rules/hatchery { Hatchery }
 import ../rules/moisture { Percent }
+import ../rules/tray { Tray }
 import ../state
 import ../wording
 
