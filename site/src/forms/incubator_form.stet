@@ -15,7 +15,7 @@ pub view IncubatorForm(saved: Incubator?) {
     id = saved?.id
     @problem = opened.save("Saved {typed_name}.", (log, today) => {
       match id {
-        some(known) => log.edit_incubator(known, typed_name, percent, today)
+        some(known) => log.correct_or_change_incubator(known, typed_name, percent, today)
         none => _ = log.add_incubator(typed_name, percent, today)
       }
     })

@@ -75,7 +75,7 @@ pub view TrayForm(saved: Tray?) {
     @problem = opened.save("Saved tray {label.name}.", (log, today) => {
       match id {
         none => _ = log.set_tray(label, setting, today)
-        some(known) => log.edit_tray(known, label, setting, today)
+        some(known) => log.correct_or_change_tray(known, label, setting, today)
       }
     })
   }

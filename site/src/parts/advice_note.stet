@@ -113,7 +113,7 @@ view HumidityStep(given: Advice, incubator: Incubator) {
   fn record(humidity: Humidity) {
     (id, name) = (incubator.id, copy incubator.name)
     state.show_problem(state.save("{name} is now at {humidity}%.", (log, today) => {
-      log.adjust_incubator(id, name, humidity, today)
+      log.change_incubator(id, name, humidity, today)
     }))
   }
 

@@ -51,7 +51,7 @@ test "moving a tray ends a conflict, and Undo brings it back" {
 
 test "a change on the morning of a weighing isn't blamed for it, but counts at the next one" {
   var log = three_incubators()
-  log.adjust_incubator(1, "Left", 58, days_ago(0))
+  log.change_incubator(1, "Left", 58, days_ago(0))
   add(edit log, "A1", aged(10, checks: [Check { date: days_ago(0), before: 7220 }]))
   tab = open_with(log)
   expect tab.is_visible("Lower the humidity to 52%")
@@ -70,7 +70,7 @@ test "a change on the morning of a weighing isn't blamed for it, but counts at t
 test "a humidity that's no better than the one that didn't suit isn't kept" {
   var log = three_incubators()
   add(edit log, "A1", weighed(11, 60))
-  log.adjust_incubator(1, "Left", 45, days_ago(1))
+  log.change_incubator(1, "Left", 45, days_ago(1))
   tab = open_with(log)
   submit(tab, "Edit Left, 45% humidity", [("Relative humidity (%)", "50")])
   expected: List<Text> = [
@@ -120,7 +120,7 @@ test "after any changes, advice goes by the humidity that the last off-target we
   for age in 0..=12 {
     mornings.push(present)
     for (_, humidity) in changes.filter(change => change.0 == age) {
-      log.adjust_incubator(1, "Left", humidity, day(age))
+      log.change_incubator(1, "Left", humidity, day(age))
       present = humidity
     }
   }

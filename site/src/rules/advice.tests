@@ -59,9 +59,9 @@ test "a tray that's elsewhere causes no conflict" {
 test "advice that has been followed waits for a later weighing" {
   var log = three_incubators()
   add(edit log, "Dry", progress_at(6, 50))
-  log.adjust_incubator(1, "Left", 52, day(6))
+  log.change_incubator(1, "Left", 52, day(6))
   expect not advise(log, 1).is_followed(log, log.incubators[0])
-  log.adjust_incubator(1, "Left", 58, day(6))
+  log.change_incubator(1, "Left", 58, day(6))
   expect advise(log, 1).is_followed(log, log.incubators[0])
   add(edit log, "Still dry", progress_at(7, 60))
   expect not advise(log, 1).is_followed(log, log.incubators[0])
@@ -71,7 +71,7 @@ test "a step stops at the end of the range" {
   (humidity, tenths, expected): (Humidity, Int, Humidity?) =
     each((96, 62, 99), (98, 62, 99), (99, 62, none), (4, 38, 1), (2, 38, 1), (1, 38, none))
   var log = three_incubators()
-  log.adjust_incubator(1, "Left", humidity, day(0))
+  log.change_incubator(1, "Left", humidity, day(0))
   add(edit log, "Off", progress_at(10, tenths))
   expect advise(log, 1).suggested_humidity(log, log.incubators[0]) == expected
 }
@@ -86,11 +86,11 @@ test "whatever changes came first, making the suggested one ends the suggestions
   var log = three_incubators()
   add(edit log, "Off", progress_at(10, if is_dry { 62 } else { 38 }))
   for (age, humidity) in changes.sorted_by(change => change.0) {
-    log.adjust_incubator(1, "Left", humidity, day(age))
+    log.change_incubator(1, "Left", humidity, day(age))
   }
 
   if advise(log, 1).suggested_humidity(log, log.incubators[0]) is some(suggested) {
-    log.adjust_incubator(1, "Left", suggested, day(11))
+    log.change_incubator(1, "Left", suggested, day(11))
   }
 
   expect advise(log, 1).is_followed(log, log.incubators[0])
@@ -113,8 +113,8 @@ test "a tray isn't offered an incubator whose air is further from what it needs"
   add(edit log, "Dry", progress_at(6, 50))
   add(edit log, "Wet", progress_at(14, 50))
   add(edit log, "Also wet", progress_at(14, 50), incubator: 2)
-  log.adjust_incubator(2, "Right", 62, day(0))
-  log.adjust_incubator(3, "Spare", 40, day(0))
+  log.change_incubator(2, "Right", 62, day(0))
+  log.change_incubator(3, "Spare", 40, day(0))
   expect offered_moves(log) == []
 
   log.add_incubator("Damp", 60, day(0))
@@ -125,7 +125,7 @@ test "a tray isn't offered an incubator whose air is further from what it needs"
 fn dry_in_left(weighed_on: Int) -> Hatchery {
   var log = three_incubators()
   for (id, name, humidity) in [(1, "Left", 60), (2, "Right", 50), (3, "Spare", 40)] {
-    log.edit_incubator(id, name, humidity, day(0))
+    log.correct_or_change_incubator(id, name, humidity, day(0))
   }
 
   add(edit log, "Dry", progress_at(weighed_on, 5 * weighed_on + 12))
@@ -173,7 +173,7 @@ test "a correction of a tray's incubator leaves a move that was made earlier tha
     labeled.incubator = 2
   })
 
-  log.edit_tray(id, Label { ..label, incubator: 3 }, dry.entries.setting, day(10))
+  log.correct_or_change_tray(id, Label { ..label, incubator: 3 }, dry.entries.setting, day(10))
   expect suggestion_for(log, 3) == 63
 }
 

@@ -2,7 +2,6 @@
 import json { Json }
 import time { Date }
 import unicode
-import ./changes
 import ./entries { Entries, Setting }
 import ./incubator { Humidity, Incubator }
 import ./names { Keys }
@@ -159,8 +158,8 @@ pub fn Hatchery.add_incubator(
   id
 }
 
-// Renames an incubator, and notes the day if its humidity has changed.
-pub fn Hatchery.adjust_incubator(edit self, id: Int, name: Str, humidity: Humidity, today: Date) {
+// A new humidity is a real change, even on the day that the incubator was added.
+pub fn Hatchery.change_incubator(edit self, id: Int, name: Str, humidity: Humidity, today: Date) {
   claim identical(self, Hatchery { ..old self, incubators: @incubators })
   claim @incubators.size == old @incubators.size and every i, was in old @incubators {
     @incubators[i].id == was.id and (was.id == id or identical(@incubators[i], was))
@@ -170,15 +169,18 @@ pub fn Hatchery.adjust_incubator(edit self, id: Int, name: Str, humidity: Humidi
     every saved in @incubators { saved.id != id or has_own_name(saved, @incubators) }
   }
 
-  position = @incubators.find_where(incubator => incubator.id == id) else fail Refusal.gone
-  tidy_name = @incubator_name(id, name)
-  edit incubator = @incubators[position]
-  incubator.name = tidy_name
-  incubator.change_humidity(humidity, today)
+  position = @rename_incubator(id, name)
+  @incubators[position].change_humidity(humidity, today)
 }
 
 // What an incubator's form saves. On the day that it was added, a new humidity is a correction.
-pub fn Hatchery.edit_incubator(edit self, id: Int, name: Str, humidity: Humidity, today: Date) {
+pub fn Hatchery.correct_or_change_incubator(
+  edit self,
+  id: Int,
+  name: Str,
+  humidity: Humidity,
+  today: Date,
+) {
   claim identical(self, Hatchery { ..old self, incubators: @incubators })
   claim @incubators.size == old @incubators.size and every i, was in old @incubators {
     @incubators[i].id == was.id and (was.id == id or identical(@incubators[i], was))
@@ -195,10 +197,20 @@ pub fn Hatchery.edit_incubator(edit self, id: Int, name: Str, humidity: Humidity
     }
   }
 
+  position = @rename_incubator(id, name)
+  edit incubator = @incubators[position]
+  if incubator.is_new(today) {
+    incubator.correct_humidity(humidity)
+  } else {
+    incubator.change_humidity(humidity, today)
+  }
+}
+
+// Returns the incubator's position.
+fn Hatchery.rename_incubator(edit self, id: Int, typed: Str) -> Size {
   position = @incubators.find_where(incubator => incubator.id == id) else fail Refusal.gone
-  is_mended = @incubators[position].is_new(today) and humidity != @incubators[position].humidity
-  @adjust_incubator(id, name, humidity, today)
-  if is_mended { @incubators[position].adjustments = [] }
+  @incubators[position].name = @incubator_name(id, typed)
+  position
 }
 
 pub fn Hatchery.remove_incubator(edit self, id: Int) {
@@ -235,8 +247,8 @@ pub fn Hatchery.set_tray(edit self, label: Label, setting: Setting, today: Date)
   id
 }
 
-// Every later change to a tray goes through here, so a refused one leaves nothing half done, and a
-// new incubator is noted as a move.
+// The change is made to copies, so a refused one leaves nothing half done. A new incubator is a
+// move, even on the day that the tray was entered.
 pub fn Hatchery.change_tray(
   edit self,
   id: Int,
@@ -272,22 +284,20 @@ pub fn Hatchery.change_tray(
 
   proof id_picks_one_tray(self)
   position = @trays.find_where(tray => tray.id == id) else fail Refusal.gone
-  var label = copy @trays[position].label, entries = copy @trays[position].progress.entries
+  was = @trays[position]
+  var label = copy was.label, entries = copy was.progress.entries
   change(edit label, edit entries)
-  @trays[position] = Tray {
-    ..@make_tray(id, label, entries, today, keys),
-    entered_on: @trays[position].entered_on,
-    departures: changes.after_change(
-      @trays[position].departures,
-      @trays[position].label.incubator,
-      label.incubator,
-      today,
-    ),
-  }
+  @trays[position] = was.changed_to(@make_tray(id, label, entries, today, keys), today)
 }
 
 // What a tray's form saves. On the day that it was entered, a new incubator is a correction.
-pub fn Hatchery.edit_tray(edit self, id: Int, label: Label, setting: Setting, today: Date) {
+pub fn Hatchery.correct_or_change_tray(
+  edit self,
+  id: Int,
+  label: Label,
+  setting: Setting,
+  today: Date,
+) {
   claim if fails { identical(self, old self) }
   claim identical(self, Hatchery { ..old self, trays: @trays })
   claim @trays.size == old @trays.size and every i, was in old @trays {
@@ -312,13 +322,13 @@ pub fn Hatchery.edit_tray(edit self, id: Int, label: Label, setting: Setting, to
 
   proof id_picks_one_tray(self)
   position = @trays.find_where(tray => tray.id == id) else fail Refusal.gone
-  departures = copy @trays[position].departures
-  @change_tray(id, today, (labeled, written) => {
-    labeled = label
-    written.setting = setting
-  })
-
-  if @trays[position].entered_on == today { @trays[position].departures = departures }
+  was = @trays[position]
+  made = @make_tray(id, label, Entries { ..was.progress.entries, setting }, today, Keys())
+  @trays[position] = if was.is_new(today) {
+    was.corrected_to(made)
+  } else {
+    was.changed_to(made, today)
+  }
 }
 
 pub fn Hatchery.remove_tray(edit self, id: Int) {

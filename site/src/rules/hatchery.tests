@@ -93,8 +93,8 @@ test "an incubating tray is never left without an incubator" {
 
 test "two changes of humidity on one day count as one" {
   var hatchery = with_one_tray()
-  hatchery.adjust_incubator(1, "Left", 85, day(3))
-  hatchery.adjust_incubator(1, "Left", 58, day(3))
+  hatchery.change_incubator(1, "Left", 85, day(3))
+  hatchery.change_incubator(1, "Left", 58, day(3))
   expect hatchery.incubators[0].adjustments == [Change { date: day(3), from: 55 }]
 }
 
@@ -109,7 +109,7 @@ test "a saved log reads back, unless its eggs don't add up" {
 test "an incubator's changes are saved with the latest apart, and read back in order" {
   var hatchery = with_one_tray()
   for (age, humidity) in [(3, 58), (4, 61), (5, 64)] {
-    hatchery.adjust_incubator(1, "Left", humidity, day(age))
+    hatchery.change_incubator(1, "Left", humidity, day(age))
   }
 
   saved = json.encode(hatchery)

@@ -36,6 +36,14 @@ pub fn Incubator.change_humidity(edit self, humidity: Humidity, today: Date) {
   @humidity = humidity
 }
 
+// A new humidity is what the incubator has had all along, so it replaces any changes.
+pub fn Incubator.correct_humidity(edit self, humidity: Humidity) {
+  if humidity == @humidity { return }
+
+  @adjustments = []
+  @humidity = humidity
+}
+
 // The first release only kept the latest change, so that one is still saved apart from the rest.
 pub data SavedIncubator {
   id: Int,

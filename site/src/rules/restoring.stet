@@ -26,7 +26,7 @@ pub fn from_backup(backup: Hatchery, today: Date) -> Hatchery {
     }
 
     verify_adjustments(incubator, today)
-    log.adjust_incubator(incubator.id, incubator.name, incubator.humidity, today)
+    log.change_incubator(incubator.id, incubator.name, incubator.humidity, today)
   }
 
   keys = Keys(names: backup.trays.flat_map(tray => [tray.label.name, tray.label.flock]))

@@ -6,8 +6,8 @@ import ./tray { Label }
 
 fn sound_log() -> Hatchery {
   var log = three_incubators()
-  log.adjust_incubator(1, "Left", 52, day(9))
-  log.adjust_incubator(1, "Left", 58, day(12))
+  log.change_incubator(1, "Left", 52, day(9))
+  log.change_incubator(1, "Left", 58, day(12))
   add(edit log, "T4", progress_with([], hatch: Hatch { date: day(27), ducklings: 80 }))
   add(edit log, "T4", progress_at(6, 50))
   candling = Check { date: day(14), before: 7150, removed: Removed { dead: 10 }, after: 6485 }
@@ -54,7 +54,7 @@ test "changes of humidity have to be in order, with one to a day" {
 test "the next change of humidity mends those that a wrong clock put in the future" {
   var log = sound_log()
   for (age, humidity) in [(400, 60), (401, 61), (27, 62)] {
-    log.adjust_incubator(1, "Left", humidity, day(age))
+    log.change_incubator(1, "Left", humidity, day(age))
   }
 
   left = from_backup(log, day(27)).incubators[0]
@@ -92,7 +92,7 @@ fn take_step(edit log: Hatchery, step: Step) {
     :set(name, flock) => _ = log.set_tray(label_of(name, flock), setting(), day(28))
     :change(slot, chosen) => make_edit(edit log, log.trays.get(slot)?.id else return, chosen)
     :delete(slot) => log.remove_tray(log.trays.get(slot)?.id else return)
-    :rename_incubator(slot, name) => log.adjust_incubator(slot + 1, name.typed, 60, day(28))
+    :rename_incubator(slot, name) => log.change_incubator(slot + 1, name.typed, 60, day(28))
     :delete_incubator(slot) => log.remove_incubator(slot + 1)
   }
 }
