@@ -1,8 +1,8 @@
 // Why something wasn't saved, and what to look at.
 import locale
 import ./rules/entries { Mistake }
-import ./rules/hatchery { Refusal }
 import ./rules/new_trays
+import ./rules/refusals { Refusal }
 import ./rules/restoring { HalfCheck }
 import ./rules/steps { Objection, Unsaved }
 import ./rules/typing { Field }

@@ -5,7 +5,8 @@ import time { Date }
 import widgets/toasts
 import ./explain
 import ./rules/entries { Mistake }
-import ./rules/hatchery { Hatchery, Refusal }
+import ./rules/hatchery { Hatchery }
+import ./rules/refusals { Refusal }
 import ./sample
 
 const storage_key = "hatchery"

@@ -1,5 +1,6 @@
 import ../rules/hatchery
 import ../rules/incubator { Humidity, Incubator }
+import ../rules/names
 import ../state
 import ./opened { FormDialog }
 
@@ -33,7 +34,7 @@ pub view IncubatorForm(saved: Incubator?) {
     on.save={save()}
     on.delete={delete()}
   >
-    <label>"Name" <input value={edit @name} required maxlength={hatchery.longest_name}/></label>
+    <label>"Name" <input value={edit @name} required maxlength={names.longest_name}/></label>
     <label>
       "Relative humidity (%)"
       <input inputmode="numeric" value={edit @humidity} required autofocus={saved is not none}/>

@@ -3,10 +3,11 @@ import router
 import time { Date }
 import widgets/dialog
 import ../rules/entries { Entries, Mistake }
-import ../rules/hatchery { Hatchery, Refusal }
+import ../rules/hatchery { Hatchery }
 import ../rules/incubator { Incubator }
 import ../rules/openings { Opening }
 import ../rules/program { Program }
+import ../rules/refusals { Refusal }
 import ../rules/schedule { Work }
 import ../explain
 import ../rules/tray { Tray }

@@ -2,6 +2,7 @@
 import icons { Icon }
 import time { Date }
 import ../rules/hatchery
+import ../rules/names
 import ../rules/new_trays { NewTrays }
 import ../rules/typing { Field, Typed }
 import ../state
@@ -122,7 +123,7 @@ view NameField(label: Str, name: Str, row: Str? = none, on.type: Text) {
     <input
       autocomplete="off"
       enterkeyhint="next"
-      maxlength={hatchery.longest_tray_name}
+      maxlength={names.longest_tray_name}
       aria-label={wording.label_in_row(label, row)}
       value={name}
       on.input={on.type(value)}

@@ -10,6 +10,7 @@ import ../rules/eggs { EggCount }
 import ../rules/entries { Entries, Setting, Tare }
 import ../rules/hatchery
 import ../rules/moisture { Grams }
+import ../rules/names
 import ../rules/tray { Label, Tray }
 import ../state
 import ../wording
@@ -99,7 +100,7 @@ pub view TrayForm(saved: Tray?) {
   >
     <div class="fields">
       <label>
-        "Tray name" <input value={edit @name} required maxlength={hatchery.longest_tray_name}/>
+        "Tray name" <input value={edit @name} required maxlength={names.longest_tray_name}/>
       </label>
       <FlockField flock={@flock} on.type={@flock = value}/>
     </div>
@@ -136,7 +137,7 @@ pub view FlockField(flock: Str, row: Str? = none, on.type: Text) {
         text={flock}
         options={state.log.flock_names().filter(name => text_search.contains(name, flock))}
         required
-        maxlength={hatchery.longest_name}
+        maxlength={names.longest_name}
         on.input={on.type(value)}
         on.pick={on.type(value)}
       >

@@ -8,7 +8,8 @@ import widgets/dialog
 import widgets/toasts
 import ../explain
 import ../rules/entries { Mistake }
-import ../rules/hatchery { Hatchery, Refusal }
+import ../rules/hatchery { Hatchery }
+import ../rules/refusals { Refusal }
 import ../rules/restoring { HalfCheck }
 import ../state
 

@@ -4,25 +4,11 @@ import time { Date }
 import unicode
 import ./entries { Entries, Setting }
 import ./incubator { Humidity, Incubator }
-import ./names { Keys }
+import ./names
 import ./program { Program }
 import ./progress { Progress }
+import ./refusals { Refusal }
 import ./tray { Identity, Label, Tray }
-
-// These count characters. A tray's name is shorter, since it's written on the charts.
-pub const longest_name = 40
-pub const longest_tray_name = 16
-
-pub type Refusal =
-  | no_name
-  | no_flock
-  | no_incubator
-  | name_taken(Text)
-  | name_too_long(limit: Int)
-  | in_the_future(Date)
-  | incubator_in_use
-  | days_out_of_order
-  | gone
 
 pub type Hatchery {
   pub readonly program: Program,
@@ -75,6 +61,18 @@ pub spec fn is_unmistakable(tray: Tray, all: [Tray]) -> Bool {
   }
 }
 
+// Only their names and flocks may differ.
+pub spec fn has_same_trays(later: [Tray], earlier: [Tray]) -> Bool {
+  later.size == earlier.size and every i, was in earlier {
+    now = later[i]
+    now.id == was.id
+      and now.label.incubator == was.label.incubator
+      and now.entered_on == was.entered_on
+      and now.departures == was.departures
+      and identical(now.progress, was.progress)
+  }
+}
+
 pub proof fn id_picks_one_tray(log: Hatchery) {
   claim every later in 0..log.trays.size {
     every earlier in 0..later { log.trays[earlier].id < log.trays[later].id }
@@ -121,12 +119,12 @@ pub fn Hatchery.unfinished(self) -> List<Tray> {
 pub fn Hatchery.flock_names(self) -> List<Text> {
   claim every tray in @trays { result.has(tray.label.flock) }
 
-  var names = List<Text>()
+  var found = List<Text>()
   for tray in @trays {
-    if not names.has(tray.label.flock) { names.push(tray.label.flock) }
+    if not found.has(tray.label.flock) { found.push(tray.label.flock) }
   }
 
-  names
+  found
 }
 
 pub fn Hatchery.set_program(edit self, chosen: Program) {
@@ -153,7 +151,13 @@ pub fn Hatchery.add_incubator(
   }
 
   id = @next_id
-  @incubators.push(Incubator { id, name: @incubator_name(id, name), humidity, added_on: today })
+  @incubators.push(Incubator {
+    id,
+    name: names.for_incubator(id, name, @incubators),
+    humidity,
+    added_on: today,
+  })
+
   @next_id += 1
   id
 }
@@ -209,7 +213,7 @@ pub fn Hatchery.correct_or_change_incubator(
 // Returns the incubator's position.
 fn Hatchery.rename_incubator(edit self, id: Int, typed: Str) -> Size {
   position = @incubators.find_where(incubator => incubator.id == id) else fail Refusal.gone
-  @incubators[position].name = @incubator_name(id, typed)
+  @incubators[position].name = names.for_incubator(id, typed, @incubators)
   position
 }
 
@@ -241,7 +245,7 @@ pub fn Hatchery.set_tray(edit self, label: Label, setting: Setting, today: Date)
   }
 
   id = @next_id
-  made = @make_tray(id, label, Entries { setting }, today, Keys())
+  made = @make_tray(id, label, Entries { setting }, today)
   @trays.push(Tray { ..made, entered_on: today })
   @next_id += 1
   id
@@ -254,7 +258,6 @@ pub fn Hatchery.change_tray(
   id: Int,
   today: Date,
   change: fn(edit Label, edit Entries) fails Refusal,
-  keys: Keys = Keys(),
 ) {
   claim if fails { identical(self, old self) }
   claim if succeeds {
@@ -287,7 +290,7 @@ pub fn Hatchery.change_tray(
   was = @trays[position]
   var label = copy was.label, entries = copy was.progress.entries
   change(edit label, edit entries)
-  @trays[position] = was.changed_to(@make_tray(id, label, entries, today, keys), today)
+  @trays[position] = was.changed_to(@make_tray(id, label, entries, today), today)
 }
 
 // What a tray's form saves. On the day that it was entered, a new incubator is a correction.
@@ -323,12 +326,20 @@ pub fn Hatchery.correct_or_change_tray(
   proof id_picks_one_tray(self)
   position = @trays.find_where(tray => tray.id == id) else fail Refusal.gone
   was = @trays[position]
-  made = @make_tray(id, label, Entries { ..was.progress.entries, setting }, today, Keys())
+  made = @make_tray(id, label, Entries { ..was.progress.entries, setting }, today)
   @trays[position] = if was.is_new(today) {
     was.corrected_to(made)
   } else {
     was.changed_to(made, today)
   }
+}
+
+// A restore tidies every tray's names at once.
+pub fn Hatchery.rename_trays(edit self, take renamed: List<Tray>) {
+  proved require has_same_trays(renamed, @trays)
+  proved require every tray in renamed { is_unmistakable(tray, renamed) }
+
+  @trays = renamed
 }
 
 pub fn Hatchery.remove_tray(edit self, id: Int) {
@@ -340,14 +351,7 @@ pub fn Hatchery.remove_tray(edit self, id: Int) {
   _ = @trays.remove(position)
 }
 
-fn Hatchery.make_tray(
-  self,
-  id: Int,
-  label: Label,
-  entries: Entries,
-  today: Date,
-  keys: Keys,
-) -> Tray {
+fn Hatchery.make_tray(self, id: Int, label: Label, entries: Entries, today: Date) -> Tray {
   claim if succeeds {
     result.id == id
       and identical(result.progress.entries, entries)
@@ -356,65 +360,16 @@ fn Hatchery.make_tray(
 
   claim if succeeds { is_unmistakable(result, @trays) }
 
-  verify_not_future(entries.dates(), today, known: @tray(id)?.progress.entries.dates() else [])
-  tray = Tray { id, label: @tidy(id, label, keys), progress: Progress(entries) }
+  refusals.verify_not_future(
+    entries.dates(),
+    today,
+    known: @tray(id)?.progress.entries.dates() else [],
+  )
+  tray = Tray { id, label: names.tidy_label(id, label, @trays), progress: Progress(entries) }
   if tray.progress.stage() == :incubating and @incubator(label.incubator) is none {
     fail Refusal.no_incubator
   }
 
-  if @is_name_taken(tray, keys) { fail Refusal.name_taken(tray.label.name) }
-
+  names.verify_not_taken(tray, @trays)
   tray
 }
-
-// A clock that has been put back leaves `known` dates in the future. Those pass, or else none of
-// them could be corrected while another was left.
-pub fn verify_not_future(dates: [Date], today: Date, known: [Date] = []) {
-  for date in dates {
-    if date > today and dates.count(other => other == date) > known.count(other => other == date) {
-      fail Refusal.in_the_future(date)
-    }
-  }
-}
-
-// A tray's name can be used again once it's empty.
-fn Hatchery.is_name_taken(self, tray: Tray, keys: Keys) -> Bool {
-  if tray.progress.stage() == :finished { return false }
-
-  key = unicode.name_key(tray.label.name)
-  @trays.any(other => {
-    other.id != tray.id
-      and other.progress.stage() != :finished
-      and keys.is_key_of(key, other.label.name)
-  })
-}
-
-// A flock keeps the spelling that its other trays have, so that its hatches are counted together.
-fn Hatchery.tidy(self, id: Int, label: Label, keys: Keys) -> Label {
-  (name, flock) = (unicode.trim(label.name), unicode.trim(label.flock))
-  if name.is_empty() { fail Refusal.no_name }
-  if flock.is_empty() { fail Refusal.no_flock }
-  verify_length(name, longest_tray_name)
-  verify_length(flock, longest_name)
-
-  key = unicode.name_key(flock)
-  kin = @trays.find_where(other => other.id != id and keys.is_key_of(key, other.label.flock))
-  Label { ..label, name, flock: kin.map(position => @trays[position].label.flock) else flock }
-}
-
-fn Hatchery.incubator_name(self, id: Int, typed: Str) -> Text {
-  name = unicode.trim(typed)
-  if name.is_empty() { fail Refusal.no_name }
-  verify_length(name, longest_name)
-  if @incubators.any(other => other.id != id and is_same_name(other.name, name)) {
-    fail Refusal.name_taken(name)
-  }
-
-  name
-}
-
-fn verify_length(name: Str, limit: Int) {
-  if name.char_count() > limit { fail Refusal.name_too_long(limit) }
-}
-
-fn is_same_name(a: Str, b: Str) -> Bool { unicode.name_key(a) == unicode.name_key(b) }

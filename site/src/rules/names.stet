@@ -1,20 +1,55 @@
-// Telling whether two names are the same. Working out a name's key is slow, above all in Thai, so
-// whatever compares every tray with every other works the keys out beforehand.
+// The rules for the names of incubators, trays and flocks. Two names are the same if they have one
+// key, which ignores case and the spaces around them. Each rule passes over the one of the `others`
+// that has the same id.
 import unicode
+import ./incubator { Incubator }
+import ./refusals { Refusal }
+import ./tray { Label, Tray }
 
-pub type Keys { known: Map<Text, Text> }
-  claim every name, key in @known { key == unicode.name_key(name) }
+// These count characters. A tray's name is shorter, since it's written on the charts.
+pub const longest_name = 40
+pub const longest_tray_name = 16
 
-pub fn Keys.new(names: [Text] = []) -> Keys {
-  var known = Map<Text, Text>()
-  for name in names { known[name] = unicode.name_key(name) }
+pub fn for_incubator(id: Int, typed: Str, others: [Incubator]) -> Text {
+  name = unicode.trim(typed)
+  if name.is_empty() { fail Refusal.no_name }
+  verify_length(name, longest_name)
 
-  Keys { known }
+  key = unicode.name_key(name)
+  if others.any(other => other.id != id and unicode.name_key(other.name) == key) {
+    fail Refusal.name_taken(name)
+  }
+
+  name
 }
 
-pub fn Keys.is_key_of(self, key: Str, name: Str) -> Bool {
-  // Knowing a name beforehand changes only the speed.
-  claim result == (unicode.name_key(name) == key)
+// A flock keeps the spelling that its other trays have, so that its hatches are counted together.
+pub fn tidy_label(id: Int, typed: Label, others: [Tray]) -> Label {
+  (name, flock) = (unicode.trim(typed.name), unicode.trim(typed.flock))
+  if name.is_empty() { fail Refusal.no_name }
+  if flock.is_empty() { fail Refusal.no_flock }
+  verify_length(name, longest_tray_name)
+  verify_length(flock, longest_name)
 
-  if @known.get(name) is some(found) { found == key } else { unicode.name_key(name) == key }
+  key = unicode.name_key(flock)
+  kin = others.find_where(other => other.id != id and unicode.name_key(other.label.flock) == key)
+  Label { ..typed, name, flock: kin.map(position => others[position].label.flock) else flock }
+}
+
+// A tray's name can be used again once it's empty.
+pub fn verify_not_taken(tray: Tray, others: [Tray]) {
+  if tray.progress.stage() == :finished { return }
+
+  key = unicode.name_key(tray.label.name)
+  is_taken = others.any(other => {
+    other.id != tray.id
+      and other.progress.stage() != :finished
+      and unicode.name_key(other.label.name) == key
+  })
+
+  if is_taken { fail Refusal.name_taken(tray.label.name) }
+}
+
+fn verify_length(name: Str, limit: Int) {
+  if name.char_count() > limit { fail Refusal.name_too_long(limit) }
 }

@@ -1,21 +1,22 @@
 // A backup is a file that anyone can edit. Reading it only checks each tray's own figures, so it's
 // put through the forms' other rules before it replaces the log.
 import time { Date }
+import unicode
 import ./entries { Mistake }
-import ./hatchery { Hatchery, Refusal, has_own_name, is_orderly, is_unmistakable }
+import ./hatchery { Hatchery, has_own_name, has_same_trays, is_orderly, is_unmistakable }
 import ./incubator { Incubator }
-import ./names { Keys }
+import ./names
+import ./refusals { Refusal }
 import ./tray { Tray }
 
 // A check that has nothing in it, or a second weight with no removal to account for it.
 pub data HalfCheck { tray: Text, date: Date }
 
-// Saves each part again, as its form would with nothing changed. So a rule that's added for a form
-// applies here too, and names are tidied in the same way.
+// This comes to the same as saving each part again on its form, with nothing changed.
 pub fn from_backup(backup: Hatchery, today: Date) -> Hatchery {
   claim if succeeds { is_orderly(result) }
   claim if succeeds {
-    result.program == backup.program and has_same_trays(result, backup)
+    result.program == backup.program and has_same_trays(result.trays, backup.trays)
   }
 
   var log = copy backup
@@ -29,29 +30,68 @@ pub fn from_backup(backup: Hatchery, today: Date) -> Hatchery {
     log.change_incubator(incubator.id, incubator.name, incubator.humidity, today)
   }
 
-  keys = Keys(names: backup.trays.flat_map(tray => [tray.label.name, tray.label.flock]))
-  for done, tray in backup.trays {
-    invariant identical(log.program, backup.program) and has_same_trays(log, backup)
-    invariant every saved in log.incubators { has_own_name(saved, log.incubators) }
-    invariant every i, saved in log.trays { i >= done or is_unmistakable(saved, log.trays) }
-
-    verify_checks(tray)
-    hatchery.verify_not_future(tray.progress.entries.dates(), today)
-    log.change_tray(tray.id, today, (_, _) => {}, keys: keys)
-  }
-
+  log.rename_trays(tidy_trays(backup.trays, today))
   log
 }
 
-spec fn has_same_trays(log: Hatchery, backup: Hatchery) -> Bool {
-  log.trays.size == backup.trays.size and every i, was in backup.trays {
-    now = log.trays[i]
-    now.id == was.id
-      and now.label.incubator == was.label.incubator
-      and now.entered_on == was.entered_on
-      and now.departures == was.departures
-      and identical(now.progress.entries, was.progress.entries)
+// Working out a name's key is slow, above all in Thai, so a tray isn't compared with every other.
+// The trays are grouped by their keys first, and each rule is given just those that it could pick.
+fn tidy_trays(backup: [Tray], today: Date) -> List<Tray> {
+  claim if succeeds {
+    has_same_trays(result, backup) and every tray in result { is_unmistakable(tray, result) }
   }
+
+  by_flock = positions_by_key(backup.map(tray => some(tray.label.flock)))
+  by_name = positions_by_key(backup.map(name_in_use))
+  var trays: List<Tray> = backup
+  for done, tray in backup {
+    invariant has_same_trays(trays, backup)
+    invariant every i in 0..done { trays[i].label.name == unicode.trim(backup[i].label.name) }
+    invariant every i in 0..done { is_unmistakable(trays[i], trays[..done]) }
+
+    verify_checks(tray)
+    refusals.verify_not_future(tray.progress.entries.dates(), today)
+
+    // The spelling is that of the flock's first other tray, which is one of its first two.
+    kin = by_flock.get(unicode.name_key(tray.label.flock)) else panic("every flock has its group")
+    first_two = kin[..min(kin.size, 2)].map(position => trays[position])
+    trays[done].label = names.tidy_label(tray.id, tray.label, first_two)
+
+    namesakes = by_name.get(unicode.name_key(tray.label.name)) else []
+    names.verify_not_taken(trays[done], namesakes.map(position => trays[position]))
+    prove every i in namesakes { is_unmistakable(trays[done], [trays[i]]) }
+    prove is_unmistakable(trays[done], trays[..done])
+  }
+
+  trays
+}
+
+fn name_in_use(tray: Tray) -> Text? {
+  if tray.progress.stage() == :finished { none } else { tray.label.name }
+}
+
+fn positions_by_key(listed: [Text?]) -> Map<Text, List<Int>> {
+  // Each group has all of the names that have its key and no others, in their order.
+  claim every i, found in listed {
+    if found is some(name) {
+      result.get(unicode.name_key(name)) is some(group) and group.has(i)
+    }
+  }
+
+  claim every key, group in result {
+    (every i in group {
+      listed.get(i) is some(some(name)) and unicode.name_key(name) == key
+    }) and every later in 1..group.size { group[later - 1] < group[later] }
+  }
+
+  var groups = Map<Text, List<Int>>()
+  for position, found in listed {
+    if found is some(name) {
+      groups.get_or_insert(unicode.name_key(name), []).push(position)
+    }
+  }
+
+  groups
 }
 
 fn verify_adjustments(incubator: Incubator, today: Date) {

@@ -149,3 +149,44 @@ test "each tray in turn takes the spelling of the first other tray of its flock"
   restored = from_backup(json.decode<Hatchery>(text), day(27))
   expect restored.trays.map(tray => tray.label.flock) == model
 }
+
+type Outcome = restored(Hatchery) | refused(Refusal)
+
+// The model saves each tray again, as its form would, and so compares it with every other. A rule
+// that's added for a tray's form and not for a restore belongs in this test.
+fn saved_in_turn(backup: Hatchery) -> Outcome {
+  var log = copy backup
+  for tray in backup.trays {
+    log.change_tray(tray.id, day(28), (_, _) => {}) catch Refusal(reason) {
+      return :refused(reason)
+    }
+  }
+
+  :restored(log)
+}
+
+fn restored_at_once(backup: Hatchery) -> Outcome {
+  :restored(from_backup(backup, day(28)) catch Refusal(reason) { return :refused(reason) })
+}
+
+data Labeled { name: Name, flock: Spelling, is_finished: Bool }
+
+test "a restore tidies and refuses trays just as saving each on its form would" (
+  labels: List<Labeled>,
+  with_no_flock: Slot?,
+) {
+  var log = three_incubators()
+  for i, label in labels {
+    hatch: Hatch? = if label.is_finished { Hatch { date: day(28), ducklings: 80 } } else { none }
+    add(edit log, "[{i}]", progress_with([], hatch: hatch), flock: "<{i}>")
+  }
+
+  var text = json.encode(log)
+  for i, label in labels {
+    flock = if with_no_flock == i { " " } else { label.flock.typed }
+    text = text.replace("[{i}]", label.name.typed).replace("<{i}>", flock)
+  }
+
+  backup = json.decode<Hatchery>(text)
+  expect restored_at_once(backup) == saved_in_turn(backup)
+}

@@ -1,7 +1,8 @@
 // Entering a sheet's rows in the log: all of them, or none.
 import time { Date }
 import ./entries { Check, Entries, Hatch, Mistake, Setting }
-import ./hatchery { Hatchery, Refusal }
+import ./hatchery { Hatchery }
+import ./refusals { Refusal }
 import ./tray { Label }
 import ./typing { Slip }
 
