@@ -1,13 +1,14 @@
 // Records a weighing, a candling or a removal, or corrects one.
 import time { Date }
 import ../rules/eggs { Count, Removed }
-import ../rules/entries { Check, Entries }
+import ../rules/entries { Check, Entry }
 import ../rules/moisture { Grams }
 import ../rules/progress { Progress }
 import ../rules/tray { Tray }
+import ../rules/trials { Trial }
 import ../state
 import ../wording { egg_count }
-import ./check_preview { CheckPreview }
+import ./check_preview { Doubts, Figures }
 import ./opened { FormDialog, Visit }
 
 fn first_draft(tray: Tray, visit: Visit, today: Date) -> Check {
@@ -18,17 +19,8 @@ fn first_draft(tray: Tray, visit: Visit, today: Date) -> Check {
   }
 }
 
-// Returns the check's position.
-fn write(edit written: Entries, visit: Visit, check: Check) -> ignorable Size {
-  :correction(position) = visit else return written.add_check(check)
-  written.correct_check(position, check)
-}
-
-// The entries as they'd be after a save, and the check's position among them.
-fn try_out(newest: Progress, visit: Visit, check: Check) -> (Entries, Size) {
-  var written = copy newest.entries
-  position = write(edit written, visit, check)
-  (written, position)
+fn entry_for(visit: Visit, check: Check) -> Entry {
+  if visit is :correction(position) { :correction(position, check) } else { :check(check) }
 }
 
 pub view CheckForm(tray: Tray, visit: Visit) {
@@ -51,43 +43,32 @@ pub view CheckForm(tray: Tray, visit: Visit) {
     cracked: @cracked else 0,
   }
 
-  live has_removal = @removed.total() > 0
-  live check = Check {
-    date: @date else state.today,
-    before: @before,
-    removed: @removed,
-    after: if @has_removal { @after } else { none },
-    is_candled: @is_candled,
-  }
-
+  live check =
+    Check.from_fields(@date else state.today, @before, @removed, @is_candled, () => @after)
+  live entry = entry_for(visit, @check)
   live newest = (state.log.tray(tray.id) else tray).progress
   live is_fresh = opened.Form.check(tray, visit).is_fresh(state.log)
-  live trial = if @is_fresh { some(try_out(@newest, visit, @check)) } else { none }
-  live eggs_found = @trial.map(((written, position)) => written.eggs_before(position))
-  live preview = if @trial is some((written, position)) {
-    check_preview.of(state.plan, @newest, written, position)
+  live trial = if @is_fresh {
+    trials.of(state.plan, @newest, @entry, state.today)
   } else {
-    none
+    Trial {}
   }
 
   fn save() {
     if @check.is_blank() {
       @problem = "Enter a weight, or the eggs that you removed."
-    } else if @preview is some(preview) and not preview.doubts.is_empty() and @confirmed != @check {
+    } else if not @trial.doubts.is_empty() and @confirmed != @check {
       @problem = "Check the tray, and then tick the box above."
       check_preview.point_out_doubts()
     } else {
-      (kind, typed) = (copy visit, @check)
-      @problem = opened.save_entries(tray, "Saved the entry", written => {
-        write(edit written, kind, typed)
-      })
+      typed = @entry
+      @problem = opened.save_entries(tray, "Saved the entry", written => written.write(typed))
     }
   }
 
   fn delete() {
     :correction(position) = visit else return
-    if @is_fresh
-        and check_preview.doubt_about_deleting(state.plan, @newest, position) is some(doubt) {
+    if @is_fresh and trials.shortfall_after_deleting(state.plan, @newest, position) is some(doubt) {
       detail = check_preview.question(doubt)
       if not await opened.confirm_deletion("Delete this entry?", detail) { return }
     }
@@ -114,7 +95,7 @@ pub view CheckForm(tray: Tray, visit: Visit) {
     <fieldset>
       <legend>
         "1. Weigh it as you found it"
-        if @eggs_found is some(count) { ", with {egg_count(count)}" }
+        if @trial.eggs_found is some(count) { ", with {egg_count(count)}" }
       </legend>
       <label class="weight">
         "Tray weight (g)" <input inputmode="numeric" value={edit @before} autofocus/>
@@ -131,7 +112,7 @@ pub view CheckForm(tray: Tray, visit: Visit) {
         <CountField label="Cracked" count={edit @cracked}/>
       </div>
     </fieldset>
-    if @has_removal {
+    if @removed.total() > 0 {
       <fieldset>
         <legend>"3. Weigh it again without them"</legend>
         <label class="weight">
@@ -139,13 +120,12 @@ pub view CheckForm(tray: Tray, visit: Visit) {
         </label>
       </fieldset>
     }
-    if @preview is some(preview) {
-      <CheckPreview
-        preview={preview}
-        is_confirmed={@confirmed == @check}
-        on.confirm={@confirmed = if value { @check } else { none }}
-      />
-    }
+    if @trial.finding is some(finding) { <Figures finding={finding}/> }
+    <Doubts
+      found={@trial.doubts}
+      is_confirmed={@confirmed == @check}
+      on.confirm={@confirmed = if value { @check } else { none }}
+    />
   </FormDialog>
 }
 

@@ -1,6 +1,6 @@
 import json
 import test_tabs { css, open_tab }
-import ../rules/entries { Setting }
+import ../rules/entries { Entries, Setting }
 import ../rules/examples { add, three_incubators }
 import ../visits {
   aged, candled, days_ago, fill, open_tray, problems, saved_log, store_log, submit, vouch,

@@ -10,43 +10,6 @@ import ../rules/progress { Progress }
 import ../state
 import ../wording { egg_count, grams, short_date }
 
-pub data Preview { finding: Finding, doubts: List<Doubt> }
-
-// This is none for entries that would be refused. The reason waits for Save, since every weight is
-// impossible until its last digit has been typed.
-pub fn of(plan: Program, was: Progress, written: Entries, position: Size) -> Preview? {
-  tried = Progress(written) catch _ { return none }
-  found = doubts.about_typed_check(plan, was, tried, position)
-  Preview { finding: findings.of_check(plan, tried, position), doubts: found }
-}
-
-pub fn of_new(plan: Program, was: Progress, check: Check) -> Preview? {
-  var written = copy was.entries
-  position = written.add_check(check)
-  of(plan, was, written, position)
-}
-
-pub fn doubt_about_deleting(plan: Program, was: Progress, position: Size) -> Doubt? {
-  var written = copy was.entries
-  _ = written.checks.remove(position)
-  doubt_about_change(plan, was, written)
-}
-
-pub fn doubt_about_change(plan: Program, was: Progress, written: Entries) -> Doubt? {
-  tried = Progress(written) catch _ { return none }
-  doubts.about_other_checks(plan, was, tried, none)
-}
-
-pub fn doubts_about_dates(
-  plan: Program,
-  was: Entries?,
-  written: Entries,
-  today: Date,
-) -> List<Doubt> {
-  _ = Progress(written) catch _ { return [] }
-  doubts.about_dates(plan, was, written, today)
-}
-
 pub fn question(doubt: Doubt) -> Text {
   match doubt {
     :eggs_missing(count) => "The tray is about {egg_count(count)} lighter than expected. If eggs are already gone, count them in step 2, and move this weight to step 3."
@@ -63,11 +26,6 @@ pub fn question(doubt: Doubt) -> Text {
 pub const unconfirmed_date = "Check the date, and then tick the box above."
 
 pub fn point_out_doubts() { Window.scroll_to("doubts") }
-
-pub view CheckPreview(preview: Preview, is_confirmed: Bool, on.confirm: Bool) {
-  <Figures finding={preview.finding}/>
-  <Doubts found={preview.doubts} is_confirmed={is_confirmed} on.confirm={on.confirm(value)}/>
-}
 
 pub view Figures(finding: Finding) {
   <div class="preview" role="status">

@@ -1,9 +1,10 @@
 // The last two steps for a tray.
 import time { Date }
 import ../rules/eggs { Count }
-import ../rules/entries { Entries, Hatch }
+import ../rules/entries { Hatch }
 import ../rules/flocks
 import ../rules/tray { Tray }
+import ../rules/trials
 import ../state
 import ../wording { egg_count }
 import ./check_preview { Doubts }
@@ -42,13 +43,9 @@ pub view HatchForm(tray: Tray) {
 
   live eggs = tray.progress.entries.eggs_before(tray.progress.entries.checks.size)
   live typed = typed_hatch()
-  live newest = (state.log.tray(tray.id) else tray).progress.entries
-  live doubts = check_preview.doubts_about_dates(
-    state.plan,
-    @newest,
-    Entries { ..@newest, hatch: @typed },
-    state.today,
-  )
+  live newest = (state.log.tray(tray.id) else tray).progress
+  live doubts =
+    @typed.map(hatch => trials.of(state.plan, @newest, :hatch(hatch), state.today))?.doubts else []
 
   fn typed_hatch() -> Hatch? { Hatch { date: try @date, ducklings: try @ducklings } }
 

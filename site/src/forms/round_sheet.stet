@@ -1,10 +1,11 @@
 // Weighs, candles, transfers or hatches several trays of a batch.
 import time { Date }
+import ../rules/entries { Entry }
 import ../rules/rounds { Round, Row }
 import ../rules/schedule { Work }
-import ../rules/steps { Entry }
 import ../rules/progress { Progress }
 import ../rules/tray { Tray }
+import ../rules/trials
 import ../rules/typing { Field }
 import ../state
 import ../wording
@@ -69,12 +70,10 @@ view RoundRow(work: Work, date: Date?, position: Size, row: Row) {
       </div>
     }
     if @progress is some(progress) and @entry is some(entry) {
-      if entry is :check(check)
-          and check_preview.of_new(state.plan, progress, check) is some(preview) {
-        <Figures finding={preview.finding}/>
-      }
+      trial = trials.of(state.plan, progress, entry, state.today)
+      if trial.finding is some(finding) { <Figures finding={finding}/> }
       <Doubts
-        found={rounds.doubts_about(state.plan, progress, entry, state.today)}
+        found={trial.doubts}
         row={row.tray.name}
         is_confirmed={row.is_vouched}
         on.confirm={vouch(position, value)}

@@ -7,11 +7,12 @@ import widgets/combobox
 import widgets/dialog
 import ../rules/doubts { Doubt }
 import ../rules/eggs { EggCount }
-import ../rules/entries { Entries, Setting, Tare }
+import ../rules/entries { Setting, Tare }
 import ../rules/hatchery
 import ../rules/moisture { Grams }
 import ../rules/names
 import ../rules/tray { Label, Tray }
+import ../rules/trials
 import ../state
 import ../wording
 import ./check_preview { Doubts }
@@ -24,8 +25,7 @@ pub view SetTrayButton() {
 // Asks first if the new setting would leave one of the tray's weighings short of eggs.
 fn confirm_setting(id: Int, setting: Setting) -> Bool {
   was = state.log.tray(id)?.progress else return true
-  written = Entries { ..was.entries, setting }
-  doubt = check_preview.doubt_about_change(state.plan, was, written) else return true
+  doubt = trials.shortfall_after_setting(state.plan, was, setting) else return true
   await dialog.confirm(
     "Save this correction?",
     detail: check_preview.question(doubt),
@@ -37,8 +37,7 @@ fn confirm_setting(id: Int, setting: Setting) -> Bool {
 fn doubts_about_setting(saved: Tray?, typed: Setting?) -> List<Doubt> {
   setting = typed else return []
   was = saved.map(tray => (state.log.tray(tray.id) else tray).progress.entries)
-  written = Entries { ..(was else Entries { setting }), setting }
-  check_preview.doubts_about_dates(state.plan, was, written, state.today)
+  trials.doubts_about_setting_date(state.plan, was, setting, state.today)
 }
 
 pub view TrayForm(saved: Tray?) {

@@ -17,6 +17,19 @@ pub data Check {
   is_candled: Bool = false,
 }
 
+// A form or a row only shows the weight afterward while eggs are being removed. So that field is
+// only read then, and whatever is left in it otherwise doesn't count.
+pub fn Check.from_fields<E>(
+  date: Date,
+  before: Grams?,
+  removed: Removed,
+  is_candled: Bool,
+  read_after: fn() -> Grams? fails E,
+) -> Check fails E {
+  after = if removed.total() > 0 { read_after() } else { none }
+  Check { date, before, removed, after, is_candled }
+}
+
 pub fn Check.is_blank(self) -> Bool {
   @before is none and @removed.total() == 0 and not @is_candled
 }
@@ -29,6 +42,13 @@ pub data Entries {
   transfer: Date? = none,
   hatch: Hatch? = none,
 }
+
+// One thing to write down. A `correction` takes the place of the check at its position.
+pub type Entry =
+  | check(Check)
+  | correction(position: Size, check: Check)
+  | transfer(Date)
+  | hatch(Hatch)
 
 // Why a tray's entries can't all be true.
 pub type Mistake =
@@ -86,6 +106,18 @@ pub fn Entries.verify_dates(self) {
     if date < @setting.date { fail Mistake.before_setting(date) }
     if @hatch is some(hatch) and date > hatch.date { fail Mistake.after_hatch(date) }
   }
+}
+
+// Returns the position of the check, if that's what was written.
+pub fn Entries.write(edit self, entry: Entry) -> ignorable Size? {
+  match entry {
+    :check(check) => return @add_check(check)
+    :correction(position, check) => return @correct_check(position, check)
+    :transfer(date) => @transfer = date
+    :hatch(hatch) => @hatch = hatch
+  }
+
+  none
 }
 
 // A check goes after any others of its date, since that's the order in which they were made.

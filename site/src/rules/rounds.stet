@@ -1,14 +1,13 @@
 // A round is a sheet for one kind of work, with one date and a row for each tray.
 import time { Date }
-import ./doubts { Doubt }
 import ./eggs { Removed }
-import ./entries { Check, Hatch }
+import ./entries { Check, Entry, Hatch }
 import ./hatchery { Hatchery }
-import ./program { Program }
 import ./schedule { Work }
-import ./steps { Entry, Intent, Unsaved }
+import ./steps { Intent, Unsaved }
 import ./progress { Progress }
 import ./tray { Identity, Tray }
+import ./trials
 import ./typing { Field, Typed }
 
 // `is_ticked` is a check's "I candled it", or says that the tray is being transferred.
@@ -43,23 +42,20 @@ pub fn Round.tick(edit self, position: Size, is_ticked: Bool) {
   @rows[position].is_vouched = false
 }
 
-// The weight afterward is only asked for, and only counts, while eggs are being removed.
+// Whether to show the weight afterward. A slip in another field mustn't hide it.
 pub fn Row.has_removal(self) -> Bool {
   removal_fields.any(field => typing.whole_number(@typed.text(field)) is some(eggs) and eggs > 0)
 }
 
 fn Row.check(self, date: Date) -> Check {
-  Check {
-    date,
-    before: @typed.grams(:before),
-    removed: Removed {
-      infertile: @typed.count(:infertile) else 0,
-      dead: @typed.count(:dead) else 0,
-      cracked: @typed.count(:cracked) else 0,
-    },
-    after: if @has_removal() { @typed.grams(:after) } else { none },
-    is_candled: @is_ticked,
+  before = @typed.grams(:before)
+  removed = Removed {
+    infertile: @typed.count(:infertile) else 0,
+    dead: @typed.count(:dead) else 0,
+    cracked: @typed.count(:cracked) else 0,
   }
+
+  Check.from_fields(date, before, removed, @is_ticked, () => @typed.grams(:after))
 }
 
 // This is none for a row that's to be skipped.
@@ -74,28 +70,11 @@ pub fn Row.entry(self, work: Work, date: Date) -> Entry? {
   }
 }
 
-// There are none about an entry that the tray would refuse.
-pub fn doubts_about(plan: Program, was: Progress, entry: Entry, today: Date) -> List<Doubt> {
-  var written = copy was.entries
-  match entry {
-    :check(check) => {
-      position = written.add_check(check)
-      tried = Progress(written) catch _ { return [] }
-      doubts.about_typed_check(plan, was, tried, position)
-    }
-    :transfer(_) => []
-    :hatch(hatch) => {
-      written.hatch = hatch
-      tried = Progress(written) catch _ { return [] }
-      doubts.about_dates(plan, copy was.entries, tried.entries, today)
-    }
-  }
-}
-
 // Another tab may have recorded a tray's transfer or hatch since the sheet opened.
 fn would_overwrite(entry: Entry, progress: Progress) -> Bool {
   match entry {
     :check(_) => false
+    :correction(_, _) => true
     :transfer(_) => progress.entries.transfer is not none
     :hatch(_) => progress.entries.hatch is not none
   }
@@ -108,7 +87,7 @@ fn Row.intent(self, work: Work, date: Date, log: Hatchery, today: Date) -> Inten
       and id == @tray.id
       and @entry(work, date) == entry
       and log.find_again(@tray) is some(found)
-      and (@is_vouched or doubts_about(log.program, found.progress, entry, today).is_empty())
+      and (@is_vouched or trials.of(log.program, found.progress, entry, today).doubts.is_empty())
   }
 
   typed = @entry(work, date) catch slip { return :faulty(:slipped(slip)) }
@@ -116,7 +95,7 @@ fn Row.intent(self, work: Work, date: Date, log: Hatchery, today: Date) -> Inten
   tray = log.find_again(@tray) else return :faulty(:refused(:gone))
   if would_overwrite(entry, tray.progress) { return :faulty(:refused(:gone)) }
 
-  is_doubted = not doubts_about(log.program, tray.progress, entry, today).is_empty()
+  is_doubted = not trials.of(log.program, tray.progress, entry, today).doubts.is_empty()
   if is_doubted and not @is_vouched {
     :faulty(:questioned)
   } else {

@@ -1,12 +1,10 @@
 // Entering a sheet's rows in the log: all of them, or none.
 import time { Date }
-import ./entries { Check, Entries, Hatch, Mistake, Setting }
+import ./entries { Entry, Mistake, Setting }
 import ./hatchery { Hatchery }
 import ./refusals { Refusal }
 import ./tray { Label }
 import ./typing { Slip }
-
-pub type Entry = check(Check) | transfer(Date) | hatch(Hatch)
 
 // What one tray's form does when it's saved.
 pub type Step = set(Label, Setting) | record(id: Int, entry: Entry)
@@ -21,18 +19,10 @@ pub data Fault { row: Size, objection: Objection }
 // Why a sheet wasn't saved.
 pub type Unsaved = no_date | old_date | left_open | no_count | blank | at_fault(List<Fault>)
 
-fn write(edit written: Entries, entry: Entry) {
-  match entry {
-    :check(check) => _ = written.add_check(check)
-    :transfer(date) => written.transfer = date
-    :hatch(hatch) => written.hatch = hatch
-  }
-}
-
 fn take_step(edit log: Hatchery, step: Step, today: Date) {
   match step {
     :set(label, setting) => _ = log.set_tray(label, setting, today)
-    :record(id, entry) => log.change_tray(id, today, (_, written) => write(edit written, entry))
+    :record(id, entry) => log.change_tray(id, today, (_, written) => written.write(entry))
   }
 }
 
