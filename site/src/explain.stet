@@ -74,12 +74,15 @@ pub fn objection(reason: Objection) -> Text {
   }
 }
 
+// A form and a sheet both say this once they've been left open overnight.
+pub const left_open = "Check the date, and then tick the box at the top."
+
 // `names` has the tray of each row.
 pub fn unsaved(reason: Unsaved, names: [Text]) -> Text {
   match reason {
     :no_date => "Enter the date."
     :old_date => "Check the date, and then tick the box below it."
-    :left_open => "Check the date, and then tick the box at the top."
+    :left_open => left_open
     :no_count => "Enter a number of trays from {new_trays.fewest} to {new_trays.most}."
     :blank => "Every row would be skipped, so there's nothing to save."
     :at_fault(faults) => {

@@ -8,8 +8,11 @@ import ../rules/tray { Tray }
 import ../rules/trials { Trial }
 import ../state
 import ../wording { egg_count }
-import ./check_preview { Doubts, Figures }
-import ./opened { FormDialog, Visit }
+import ./check_preview { CheckPreview }
+import ./dialog_parts
+import ./form_dialog { FormDialog }
+import ./opened { Visit }
+import ./questions { Doubts }
 
 fn first_draft(tray: Tray, visit: Visit, today: Date) -> Check {
   match visit {
@@ -59,7 +62,7 @@ pub view CheckForm(tray: Tray, visit: Visit) {
       @problem = "Enter a weight, or the eggs that you removed."
     } else if not @trial.doubts.is_empty() and @confirmed != @check {
       @problem = "Check the tray, and then tick the box above."
-      check_preview.point_out_doubts()
+      questions.point_out()
     } else {
       typed = @entry
       @problem = opened.save_entries(tray, "Saved the entry", written => written.write(typed))
@@ -69,8 +72,8 @@ pub view CheckForm(tray: Tray, visit: Visit) {
   fn delete() {
     :correction(position) = visit else return
     if @is_fresh and trials.shortfall_after_deleting(state.plan, @newest, position) is some(doubt) {
-      detail = check_preview.question(doubt)
-      if not await opened.confirm_deletion("Delete this entry?", detail) { return }
+      detail = questions.about(doubt)
+      if not await dialog_parts.confirm_deletion("Delete this entry?", detail) { return }
     }
 
     @problem = opened.save_entries(tray, "Deleted the entry", written => {
@@ -120,7 +123,7 @@ pub view CheckForm(tray: Tray, visit: Visit) {
         </label>
       </fieldset>
     }
-    if @trial.finding is some(finding) { <Figures finding={finding}/> }
+    if @trial.finding is some(finding) { <CheckPreview finding={finding}/> }
     <Doubts
       found={@trial.doubts}
       is_confirmed={@confirmed == @check}

@@ -7,8 +7,9 @@ import ../rules/tray { Tray }
 import ../rules/trials
 import ../state
 import ../wording { egg_count }
-import ./check_preview { Doubts }
-import ./opened { FormDialog }
+import ./form_dialog { FormDialog }
+import ./opened
+import ./questions { Doubts }
 
 pub view TransferForm(tray: Tray) {
   var date: Date? = tray.progress.entries.transfer else state.today
@@ -55,8 +56,8 @@ pub view HatchForm(tray: Tray) {
 
   fn save() {
     if not @doubts.is_empty() and @confirmed != @typed {
-      @problem = check_preview.unconfirmed_date
-      return check_preview.point_out_doubts()
+      @problem = questions.unconfirmed_date
+      return questions.point_out()
     }
 
     store("Saved the hatch", @typed else return)

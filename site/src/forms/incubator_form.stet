@@ -2,7 +2,8 @@ import ../rules/hatchery
 import ../rules/incubator { Humidity, Incubator }
 import ../rules/names
 import ../state
-import ./opened { FormDialog }
+import ./form_dialog { FormDialog }
+import ./opened
 
 const usual_humidity = 55
 

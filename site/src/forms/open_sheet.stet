@@ -5,8 +5,9 @@ import ../rules/openings { Opening }
 import ../rules/sheets { Sheet }
 import ../rules/steps { Objection, Unsaved }
 import ../state
-import ./check_preview
-import ./opened
+import ./dialog_parts
+import ./left_open
+import ./questions
 
 data Kept { sheet: Sheet? = none, has_typed: Bool = false, opening: Opening? = none }
 
@@ -70,8 +71,8 @@ pub fn save(notice: Str) {
   (sheet, begun) = (copy (@current else return), @opening)
   state.save_or_fail(notice, (log, today) => sheet.save_in(edit log, begun, today)) catch why {
     if why is :at_fault([first, ..]) { Window.scroll_to("row-{first.row}") }
-    if why is :old_date { check_preview.point_out_doubts() }
-    if why is :left_open { check_preview.point_out_opening() }
+    if why is :old_date { questions.point_out() }
+    if why is :left_open { left_open.point_out() }
     @unsaved = why
     return
   }
@@ -82,5 +83,5 @@ pub fn save(notice: Str) {
 pub action leave() {
   skip if running
 
-  if not @slot.value.has_typed or await opened.confirm_discarding() { close() }
+  if not @slot.value.has_typed or await dialog_parts.confirm_discarding() { close() }
 }

@@ -1,18 +1,14 @@
-// Which form is open, and the dialog that each of them is drawn in.
+// Which form is open, and how it's saved.
 import router
 import time { Date }
-import widgets/dialog
 import ../rules/entries { Entries, Mistake }
 import ../rules/hatchery { Hatchery }
 import ../rules/incubator { Incubator }
-import ../rules/openings { Opening }
 import ../rules/program { Program }
 import ../rules/refusals { Refusal }
 import ../rules/schedule { Work }
-import ../explain
 import ../rules/tray { Tray }
 import ../state
-import ./check_preview { OpeningDoubt }
 
 // A form holds what it's about as that was when it opened. None stands for a new one.
 pub type Form =
@@ -81,109 +77,8 @@ pub fn save_entries(tray: Tray, done: Str, change: pure fn(edit Entries)) -> Tex
   })
 }
 
-pub fn confirm_deletion(title: Str, detail: Str) -> Bool {
-  await dialog.confirm(
-    title,
-    detail: detail,
-    accept: "Delete it",
-    decline: "Keep it",
-    is_destructive: true,
-  )
-}
-
 task close_on_leaving {
   restart on router.url
 
   close()
-}
-
-const discard_question = "Discard what you've typed?"
-
-pub fn confirm_discarding() -> Bool {
-  await dialog.confirm(discard_question, accept: "Discard", decline: "Go back")
-}
-
-// A weight can't be taken again once eggs are out. So a click outside doesn't close this, and only
-// Cancel drops what has been typed without asking. `new_date` is none unless the form is for a new
-// entry that has a date.
-pub view FormDialog(
-  title: Str,
-  edit problem: Text?,
-  can_delete: Bool = false,
-  new_date: Date? = none,
-  children: view(),
-  on.save,
-  on.delete,
-) {
-  var has_typed = false
-  var opening = Opening { date: state.today }
-
-  task guard_typing {
-    run while @has_typed
-
-    await router.ask_before_leaving(discard_question)
-  }
-
-  action dismiss() {
-    skip if running
-
-    if not @has_typed or await confirm_discarding() { close() }
-  }
-
-  fn submit() {
-    state.refresh_today()
-    if not @opening.awaits_tick(new_date, state.today) { return on.save() }
-
-    @problem = explain.unsaved(:left_open, [])
-    check_preview.point_out_opening()
-  }
-
-  <dialog.AlertDialog aria-label={title} on.close={dismiss()}>
-    <form
-      on.submit={submit()}
-      on.input={
-        @problem = none
-        @has_typed = true
-      }
-    >
-      <h2>{title}</h2>
-      <OpeningDoubt opening={@opening} entered={new_date} on.confirm={@opening.is_vouched = value}/>
-      children()
-      <Footer problem={@problem}>
-        if can_delete {
-          <button type="button" class="ghost danger delete" on.click={on.delete()}>"Delete"</button>
-        }
-        <button type="button" on.click={close()}>"Cancel"</button>
-        <button class="primary">"Save"</button>
-      </Footer>
-    </form>
-  </dialog.AlertDialog>
-}
-
-data Press { x: F64, y: F64, at: F64 }
-
-var last_press: Press? = none
-
-// A tap this near to a dialog's last one, in pixels and in milliseconds, is taken to repeat it.
-const repeat_distance = 24.0
-const repeat_time = 5000.0
-
-// A button that saves at one tap has to ask this, since it may have been under a dialog's Save.
-pub fn is_second_tap(tap: PointerEvent) -> Bool {
-  first = @last_press else return false
-  distance = max((tap.client_x - first.x).abs(), (tap.client_y - first.y).abs())
-  distance < repeat_distance and tap.time_stamp - first.at < repeat_time
-}
-
-pub view Footer(problem: Text?, children: view()) {
-  <footer
-    on.pointerdown={@last_press = Press {
-      x: event.client_x,
-      y: event.client_y,
-      at: event.time_stamp,
-    }}
-  >
-    if problem is some(reason) { <p class="alert danger" role="alert">{reason}</p> }
-    children()
-  </footer>
 }

@@ -1,6 +1,7 @@
 import ../rules/program { Day, Program, TargetLoss, Tolerance }
 import ../state
-import ./opened { FormDialog }
+import ./form_dialog { FormDialog }
+import ./opened
 
 // Reads days such as "14, 7 25", and puts them in order without repeats.
 fn read_days(typed: Str) -> List<Day>? {

@@ -9,8 +9,9 @@ import ../rules/trials
 import ../rules/typing { Field }
 import ../state
 import ../wording
-import ./check_preview { Doubts, Figures }
+import ./check_preview { CheckPreview }
 import ./open_sheet
+import ./questions { Doubts }
 import ./sheet_parts { DateField, NumberField, SheetDialog, SheetRow }
 
 pub fn begin(work: Work, trays: [Tray]) {
@@ -71,7 +72,7 @@ view RoundRow(work: Work, date: Date?, position: Size, row: Row) {
     }
     if @progress is some(progress) and @entry is some(entry) {
       trial = trials.of(state.plan, progress, entry, state.today)
-      if trial.finding is some(finding) { <Figures finding={finding}/> }
+      if trial.finding is some(finding) { <CheckPreview finding={finding}/> }
       <Doubts
         found={trial.doubts}
         row={row.tray.name}

@@ -7,8 +7,8 @@ import ../rules/new_trays { NewTrays }
 import ../rules/typing { Field, Typed }
 import ../state
 import ../wording
-import ./check_preview { Doubts }
 import ./open_sheet
+import ./questions { Doubts }
 import ./sheet_parts { DateField, NumberField, SheetDialog, SheetRow }
 import ./tray_form { FlockField, IncubatorField, SetTrayButton }
 

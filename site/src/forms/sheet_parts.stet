@@ -5,9 +5,9 @@ import widgets/dialog
 import ../explain
 import ../rules/typing { Field }
 import ../wording
-import ./check_preview { OpeningDoubt }
+import ./dialog_parts { Footer }
+import ./left_open { OpeningDoubt }
 import ./open_sheet
-import ./opened { Footer }
 
 const all_fields = ".sheet-fields :is(input, select)"
 

@@ -15,8 +15,10 @@ import ../rules/tray { Label, Tray }
 import ../rules/trials
 import ../state
 import ../wording
-import ./check_preview { Doubts }
-import ./opened { FormDialog }
+import ./dialog_parts
+import ./form_dialog { FormDialog }
+import ./opened
+import ./questions { Doubts }
 
 pub view SetTrayButton() {
   <button on.click={opened.open(:tray(none))}><Icon name={icons.plus}/>"Set a tray"</button>
@@ -28,7 +30,7 @@ fn confirm_setting(id: Int, setting: Setting) -> Bool {
   doubt = trials.shortfall_after_setting(state.plan, was, setting) else return true
   await dialog.confirm(
     "Save this correction?",
-    detail: check_preview.question(doubt),
+    detail: questions.about(doubt),
     accept: "Save it",
     decline: "Go back",
   )
@@ -65,8 +67,8 @@ pub view TrayForm(saved: Tray?) {
     setting = typed_setting() else return
     label = Label { name: @name, flock: @flock, incubator: @incubator else return }
     if not @doubts.is_empty() and @confirmed != setting {
-      @problem = check_preview.unconfirmed_date
-      return check_preview.point_out_doubts()
+      @problem = questions.unconfirmed_date
+      return questions.point_out()
     }
 
     id = saved?.id
@@ -83,7 +85,7 @@ pub view TrayForm(saved: Tray?) {
   fn delete() {
     gone = copy (saved else return)
     detail = "All of its entries will go, and it will no longer count in its flock's hatch rate."
-    if not await opened.confirm_deletion("Delete tray {gone.label.name}?", detail) { return }
+    if not await dialog_parts.confirm_deletion("Delete tray {gone.label.name}?", detail) { return }
 
     @problem = opened.save("Deleted tray {gone.label.name}.", (log, _) => log.remove_tray(gone.id))
     if @problem is none { router.replace("/trays") }

@@ -1,12 +1,12 @@
 // An incubator's advice, in words, with buttons to act on it.
 import icons { Icon }
-import ../forms/opened
 import ../rules/advice { Advice, Move, Verdict }
 import ../rules/hatchery { Hatchery }
 import ../rules/incubator { Humidity, Incubator }
 import ../rules/tray { Tray }
 import ../state
 import ../wording
+import ./second_tap
 
 table headline(verdict: Verdict) -> Str {
   :empty         => "Empty"
@@ -104,7 +104,7 @@ fn change_since_weighing(given: Advice, log: Hatchery, incubator: Incubator) -> 
 }
 
 view StepButton(children: view(), on.press) {
-  <button class="small" on.click={if not opened.is_second_tap(event) { on.press() }}>
+  <button class="small" on.click={if not second_tap.is_repeat(event) { on.press() }}>
     children()
   </button>
 }

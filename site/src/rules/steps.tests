@@ -1,3 +1,4 @@
+import ./entries { Hatch }
 import ./examples { add, day, setting, three_incubators, progress_with }
 
 fn set_as(name: Str) -> Intent {
@@ -16,7 +17,7 @@ test "every row at fault is named, even for a clash with an earlier row, and non
   var log = three_incubators()
   add(edit log, "A1", progress_with([]))
   untouched = copy log
-  too_many: Intent = :ready(:record(4, :hatch(entries.Hatch { date: day(28), ducklings: 101 })))
+  too_many: Intent = :ready(:record(4, :hatch(Hatch { date: day(28), ducklings: 101 })))
   enter_all(
     edit log,
     [set_as("B1"), too_many, :faulty(:questioned), set_as("b1")],

@@ -1,5 +1,3 @@
-form { overflow-wrap: anywhere; }
-
 /* The buttons and any problem stay in sight while a long form scrolls. */
 footer {
   position: sticky;
@@ -11,4 +9,3 @@ footer {
 }
 
 .alert { flex-basis: 100%; max-height: 25dvh; margin: 0; overflow-y: auto; }
-.delete { margin-inline-end: auto; }

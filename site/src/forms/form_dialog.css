@@ -1,0 +1,2 @@
+form { overflow-wrap: anywhere; }
+.delete { margin-inline-end: auto; }
