@@ -3,7 +3,6 @@ import time { Date }
 import ../rules/eggs { Count, Removed }
 import ../rules/entries { Check, Entry }
 import ../rules/moisture { Grams }
-import ../rules/progress { Progress }
 import ../rules/tray { Tray }
 import ../rules/trials { Trial }
 import ../state
@@ -12,7 +11,8 @@ import ./check_preview { CheckPreview }
 import ./dialog_parts
 import ./form_dialog { FormDialog }
 import ./opened { Visit }
-import ./questions { Doubts }
+import ./questions
+import ./ticks { FormDoubts, Tick }
 
 fn first_draft(tray: Tray, visit: Visit, today: Date) -> Check {
   match visit {
@@ -36,9 +36,7 @@ pub view CheckForm(tray: Tray, visit: Visit) {
   var dead: Count? = blank_if_zero(@start.removed.dead)
   var cracked: Count? = blank_if_zero(@start.removed.cracked)
   var problem: Text? = none
-
-  // This is the check that the worker vouched for, so any further edit takes the tick away.
-  var confirmed: Check? = none
+  var tick = Tick<Check>()
 
   live removed = Removed {
     infertile: @infertile else 0,
@@ -60,9 +58,8 @@ pub view CheckForm(tray: Tray, visit: Visit) {
   fn save() {
     if @check.is_blank() {
       @problem = "Enter a weight, or the eggs that you removed."
-    } else if not @trial.doubts.is_empty() and @confirmed != @check {
-      @problem = "Check the tray, and then tick the box above."
-      questions.point_out()
+    } else if @tick.holds_up_save(@trial.doubts, @check) {
+      @problem = ticks.check_the_tray
     } else {
       typed = @entry
       @problem = opened.save_entries(tray, "Saved the entry", written => written.write(typed))
@@ -124,11 +121,7 @@ pub view CheckForm(tray: Tray, visit: Visit) {
       </fieldset>
     }
     if @trial.finding is some(finding) { <CheckPreview finding={finding}/> }
-    <Doubts
-      found={@trial.doubts}
-      is_confirmed={@confirmed == @check}
-      on.confirm={@confirmed = if value { @check } else { none }}
-    />
+    <FormDoubts found={@trial.doubts} typed={@check} tick={edit @tick}/>
   </FormDialog>
 }
 

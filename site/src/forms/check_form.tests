@@ -5,6 +5,7 @@ import ../rules/examples { add, three_incubators }
 import ../visits {
   aged, candled, days_ago, fill, open_tray, problems, saved_log, store_log, submit, vouch,
 }
+import ../rules/progress { Progress }
 
 with test_tabs
 

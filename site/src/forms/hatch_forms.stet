@@ -9,7 +9,7 @@ import ../state
 import ../wording { egg_count }
 import ./form_dialog { FormDialog }
 import ./opened
-import ./questions { Doubts }
+import ./ticks { FormDoubts, Tick }
 
 pub view TransferForm(tray: Tray) {
   var date: Date? = tray.progress.entries.transfer else state.today
@@ -38,15 +38,16 @@ pub view HatchForm(tray: Tray) {
   var date: Date? = tray.progress.entries.hatch?.date else state.today
   var ducklings: Count? = tray.progress.entries.hatch?.ducklings
   var problem: Text? = none
-
-  // This is the hatch that the worker vouched for, so any further edit takes the tick away.
-  var confirmed: Hatch? = none
+  var tick = Tick<Hatch>()
 
   live eggs = tray.progress.entries.eggs_before(tray.progress.entries.checks.size)
   live typed = typed_hatch()
   live newest = (state.log.tray(tray.id) else tray).progress
-  live doubts =
-    @typed.map(hatch => trials.of(state.plan, @newest, :hatch(hatch), state.today))?.doubts else []
+  live doubts = if @typed is some(hatch) {
+    trials.of(state.plan, @newest, :hatch(hatch), state.today).doubts
+  } else {
+    []
+  }
 
   fn typed_hatch() -> Hatch? { Hatch { date: try @date, ducklings: try @ducklings } }
 
@@ -55,12 +56,12 @@ pub view HatchForm(tray: Tray) {
   }
 
   fn save() {
-    if not @doubts.is_empty() and @confirmed != @typed {
-      @problem = questions.unconfirmed_date
-      return questions.point_out()
+    hatch = @typed else return
+    if @tick.holds_up_save(@doubts, hatch) {
+      @problem = ticks.check_the_date
+    } else {
+      store("Saved the hatch", hatch)
     }
-
-    store("Saved the hatch", @typed else return)
   }
 
   <FormDialog
@@ -85,10 +86,6 @@ pub view HatchForm(tray: Tray) {
         "The tray has {egg_count(@eggs)}. Count its ducklings once the hatch is over."
       }
     </p>
-    <Doubts
-      found={@doubts}
-      is_confirmed={@confirmed == @typed}
-      on.confirm={@confirmed = if value { @typed } else { none }}
-    />
+    <FormDoubts found={@doubts} typed={@typed} tick={edit @tick}/>
   </FormDialog>
 }

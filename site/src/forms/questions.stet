@@ -15,8 +15,6 @@ pub fn about(doubt: Doubt) -> Text {
   }
 }
 
-pub const unconfirmed_date = "Check the date, and then tick the box above."
-
 pub fn point_out() { Window.scroll_to("doubts") }
 
 const vouching = "I've checked, and these numbers are right"

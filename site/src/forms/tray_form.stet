@@ -18,7 +18,8 @@ import ../wording
 import ./dialog_parts
 import ./form_dialog { FormDialog }
 import ./opened
-import ./questions { Doubts }
+import ./questions
+import ./ticks { FormDoubts, Tick }
 
 pub view SetTrayButton() {
   <button on.click={opened.open(:tray(none))}><Icon name={icons.plus}/>"Set a tray"</button>
@@ -53,9 +54,7 @@ pub view TrayForm(saved: Tray?) {
   // A hatchery's trays are mostly alike, so a new one starts with the last one's empty weight.
   var tare: Tare? = (saved else state.log.trays.last())?.progress.entries.setting.tare
   var problem: Text? = none
-
-  // This is the setting that the worker vouched for, so any edit to it takes the tick away.
-  var confirmed: Setting? = none
+  var tick = Tick<Setting>()
 
   live doubts = doubts_about_setting(saved, typed_setting())
 
@@ -66,9 +65,9 @@ pub view TrayForm(saved: Tray?) {
   fn save() {
     setting = typed_setting() else return
     label = Label { name: @name, flock: @flock, incubator: @incubator else return }
-    if not @doubts.is_empty() and @confirmed != setting {
-      @problem = questions.unconfirmed_date
-      return questions.point_out()
+    if @tick.holds_up_save(@doubts, setting) {
+      @problem = ticks.check_the_date
+      return
     }
 
     id = saved?.id
@@ -121,11 +120,7 @@ pub view TrayForm(saved: Tray?) {
         "If you zero the scale with an empty tray on it, enter 0 for the empty tray."
       }
     </p>
-    <Doubts
-      found={@doubts}
-      is_confirmed={@confirmed == typed_setting()}
-      on.confirm={@confirmed = if value { typed_setting() } else { none }}
-    />
+    <FormDoubts found={@doubts} typed={typed_setting()} tick={edit @tick}/>
   </FormDialog>
 }
 
