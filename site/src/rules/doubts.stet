@@ -26,23 +26,13 @@ pub type Doubt =
   | old_setting(age: Int, hatch_day: Int)
   | early_hatch(age: Int, hatch_day: Int)
 
-// What one egg is taken to weigh, in a count of missing ones. Whether to ask goes by an egg as it
-// was last weighed, but those that have gone would have dried since.
-pub type Egg = as_last_weighed | as_expected
-
 // The doubts about the check at this position.
-pub fn about_check(
-  plan: Program,
-  progress: Progress,
-  position: Size,
-  egg: Egg = :as_expected,
-) -> List<Doubt> {
-  found = progress.points_of(position).filter_map(i => {
-    (earlier, later) = (progress.points[i - 1].reading, progress.points[i].reading)
+pub fn about_check(plan: Program, progress: Progress, position: Size) -> List<Doubt> {
+  found = steps_to(progress, position).filter_map(((earlier, later)) => {
     if moisture.is_reweighing(earlier.weighing, later.weighing) {
       about_removal(earlier, later)
     } else {
-      about_drying(plan, earlier, later, egg)
+      about_drying(plan, earlier, later)
     }
   })
 
@@ -51,6 +41,12 @@ pub fn about_check(
   }
 
   found
+}
+
+// Each of a check's readings, after the one that came before it.
+fn steps_to(progress: Progress, position: Size) -> List<(Reading, Reading)> {
+  progress.points_of(position)
+    .map(i => (progress.points[i - 1].reading, progress.points[i].reading))
 }
 
 // All that's asked when a check is typed, on a tray's form or in a round.
@@ -66,24 +62,38 @@ pub fn about_typed_check(
   found
 }
 
+// The eggs that a day's weighing is short of, counted in two ways. The page says how many `eggs`,
+// each as light as it should have been by that day. But whether to ask, and whether to ask again,
+// goes by an egg as it was last weighed.
+data Shortfall { day: Int, eggs: Int, as_last_weighed: Int }
+
+fn Shortfall.is_same_as(self, other: Shortfall) -> Bool {
+  @day == other.day and @as_last_weighed == other.as_last_weighed
+}
+
 // Correcting or deleting a removal can leave another weighing short of eggs, and a new date can put
 // the removal after that weighing. So this looks at every check but the one that was `typed`. It
 // passes over a shortfall that the tray already had.
 pub fn about_other_checks(plan: Program, was: Progress, now: Progress, typed: Size?) -> Doubt? {
-  known = shortfalls(plan, was, none, :as_last_weighed)
-  at = try shortfalls(plan, now, typed, :as_last_weighed).find_where(doubt => not known.has(doubt))
-  shortfalls(plan, now, typed, :as_expected)[at]
+  known = shortfalls(plan, was, none)
+  fresh = try shortfalls(plan, now, typed)
+    .first_where(found => { not known.any(other => other.is_same_as(found)) })
+
+  :missing_later(fresh.day, fresh.eggs)
 }
 
-fn shortfalls(plan: Program, progress: Progress, skipped: Size?, egg: Egg) -> List<Doubt> {
-  var found = List<Doubt>()
-  for position in 0..progress.entries.checks.size {
+fn shortfalls(plan: Program, progress: Progress, skipped: Size?) -> List<Shortfall> {
+  var found = List<Shortfall>()
+  for position, check in progress.entries.checks {
     if skipped == position { continue }
-    day = progress.day_of(progress.entries.checks[position].date)
-    for doubt in about_check(plan, progress, position, egg) {
-      if doubt is :eggs_missing(count) | :already_gone(count) {
-        found.push(:missing_later(day, count))
-      }
+
+    for (earlier, later) in steps_to(progress, position) {
+      if shortfall_between(plan, earlier, later) is some(shortfall) { found.push(shortfall) }
+    }
+
+    // These eggs were counted as they came out, so there's only the one count.
+    if about_check(plan, progress, position) is [:already_gone(eggs)] {
+      found.push(Shortfall { day: progress.day_of(check.date), eggs, as_last_weighed: eggs })
     }
   }
 
@@ -98,20 +108,25 @@ fn about_removal(earlier: Reading, later: Reading) -> Doubt? {
   :odd_removal(grams_each, usual)
 }
 
-fn about_drying(plan: Program, earlier: Reading, later: Reading, egg: Egg) -> Doubt? {
+fn about_drying(plan: Program, earlier: Reading, later: Reading) -> Doubt? {
   if later.loss() < earlier.loss() { return :gained }
-
-  (lost, expected) = (earlier.kept - later.kept, expected_loss(plan, earlier, later))
-  shortfall = (lost - expected) * later.weighing.eggs
-  if lost * 100 <= expected * fastest_pace or 2 * shortfall < earlier.kept { return none }
-
-  one_egg: Int = match egg {
-    :as_last_weighed => earlier.kept
-    :as_expected => earlier.kept - expected
-  }
-
-  :eggs_missing((shortfall + one_egg / 2) / one_egg)
+  :eggs_missing(try shortfall_between(plan, earlier, later)?.eggs)
 }
+
+// This is none for a gain or a new starting point too, since neither shows a loss.
+fn shortfall_between(plan: Program, earlier: Reading, later: Reading) -> Shortfall? {
+  (lost, expected) = (earlier.kept - later.kept, expected_loss(plan, earlier, later))
+  missing = (lost - expected) * later.weighing.eggs
+  if lost * 100 <= expected * fastest_pace or 2 * missing < earlier.kept { return none }
+
+  Shortfall {
+    day: later.day(),
+    eggs: nearest_count(missing, earlier.kept - expected),
+    as_last_weighed: nearest_count(missing, earlier.kept),
+  }
+}
+
+fn nearest_count(weight: Int, one_egg: Int) -> Int { (weight + one_egg / 2) / one_egg }
 
 // With no weight after a removal, nothing shows that the day's weight still had those eggs. It's
 // doubted if the tray would be nearer to the target's pace without them, however few they are.
