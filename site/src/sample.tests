@@ -3,10 +3,10 @@ import ./rules/examples { day }
 
 test "the sample shows a conflict, a change and a steady incubator" {
   log = hatchery_on(day(0))
-  verdicts = log.incubators.map(incubator => advise(log, incubator.id).verdict)
+  verdicts = log.incubators.map(incubator => advise(log, incubator).verdict)
   expect verdicts == [:conflict, :less_humidity, :hold]
 
-  moves = advice.ways_out(log, advise(log, 1), log.incubators[0])
+  moves = advice.ways_out(log, log.incubators[0])
   expect moves.map(move => move.to.name) == ["Incubator B"]
 }
 

@@ -1,7 +1,6 @@
 // An incubator's advice, in words, with buttons to act on it.
 import icons { Icon }
 import ../rules/advice { Advice, Move, Verdict }
-import ../rules/hatchery { Hatchery }
 import ../rules/incubator { Humidity, Incubator }
 import ../rules/tray { Tray }
 import ../state
@@ -26,9 +25,9 @@ table symbol(verdict: Verdict) -> icons.Drawing {
   :conflict      => icons.triangle_alert
 }
 
-fn heading(given: Advice, log: Hatchery, incubator: Incubator) -> Text {
-  if given.is_followed(log, incubator) { return "Keep the new humidity for now" }
-  humidity = given.suggested_humidity(log, incubator) else return headline(given.verdict)
+fn heading(given: Advice) -> Text {
+  if given.is_followed() { return "Keep the new humidity for now" }
+  humidity = given.suggested_humidity() else return headline(given.verdict)
   "{headline(given.verdict)} to {humidity}%"
 }
 
@@ -37,11 +36,11 @@ fn need(trays: [Tray], lost: Str, change: Str) -> Text {
   "{wording.tray_names(trays)} {has} lost {lost} moisture, and {needs} {change} humidity."
 }
 
-pub view AdviceNote(given: Advice, incubator: Incubator) {
+pub view AdviceNote(given: Advice) {
   <div class="advice" data-verdict={given.verdict}>
     <Icon name={symbol(given.verdict)}/>
     <div>
-      <h4>{heading(given, state.log, incubator)}</h4>
+      <h4>{heading(given)}</h4>
       match given.verdict {
         :empty => <p>"No trays are incubating here."</p>
         :unweighed => <p>"There will be advice once a tray has been weighed again."</p>
@@ -50,13 +49,13 @@ pub view AdviceNote(given: Advice, incubator: Incubator) {
           if not given.dry.is_empty() { <p>{need(given.dry, "too much", "more")}</p> }
           if not given.wet.is_empty() { <p>{need(given.wet, "too little", "less")}</p> }
           for tray in given.dry + given.wet { <EstimateNote tray={tray}/> }
-          for i, note in weighed_elsewhere(given, state.log, incubator) key i {
+          for i, note in weighed_elsewhere(given) key i {
             <p class="next-step">{note}</p>
           }
           if given.verdict == :conflict {
-            <WaysOut given={given} incubator={incubator}/>
+            <WaysOut from={given.incubator}/>
           } else {
-            <HumidityStep given={given} incubator={incubator}/>
+            <HumidityStep given={given}/>
           }
         }
       }
@@ -72,16 +71,14 @@ view EstimateNote(tray: Tray) {
 }
 
 // A sentence for each other incubator and day that the off-target trays' last weights are from.
-fn weighed_elsewhere(given: Advice, log: Hatchery, incubator: Incubator) -> List<Text> {
+fn weighed_elsewhere(given: Advice) -> List<Text> {
   var groups = Map<Text, List<Tray>>()
-  for tray in given.dry + given.wet {
-    other = advice.weighed_in(log, tray, incubator)
-    if other.id == incubator.id { continue }
+  for had in given.exposures {
+    if had.place.id == given.incubator.id { continue }
 
-    name = if log.incubator(other.id) is none { "{other.name} (since deleted)" } else { other.name }
-    humidity = advice.humidity_had(log, tray, incubator)
-    weighed = wording.short_date(tray.progress.last_weighed_on())
-    groups.get_or_insert("{name}, at {humidity}%, at the start of {weighed}", []).push(tray)
+    name = if had.is_place_deleted { "{had.place.name} (since deleted)" } else { had.place.name }
+    place = "{name}, at {had.humidity}%, at the start of {wording.short_date(had.date())}"
+    groups.get_or_insert(place, []).push(had.tray)
   }
 
   groups.map((place, trays) => {
@@ -92,8 +89,9 @@ fn weighed_elsewhere(given: Advice, log: Hatchery, incubator: Incubator) -> List
 
 // This is none while the humidity is still the one that didn't suit the trays, or if that was only
 // another incubator's.
-fn change_since_weighing(given: Advice, log: Hatchery, incubator: Incubator) -> Text? {
-  (unsuited, date) = (try given.unsuited_humidity(log, incubator), try given.weighed_on())
+fn change_since_weighing(given: Advice) -> Text? {
+  incubator = given.incubator
+  (unsuited, date) = (try given.unsuited_humidity(), try given.weighed_on())
   if unsuited == incubator.humidity or unsuited != incubator.humidity_at_start_of(date) {
     return none
   }
@@ -109,28 +107,28 @@ view StepButton(children: view(), on.press) {
   </button>
 }
 
-view HumidityStep(given: Advice, incubator: Incubator) {
+view HumidityStep(given: Advice) {
   fn record(humidity: Humidity) {
-    (id, name) = (incubator.id, copy incubator.name)
+    (id, name) = (given.incubator.id, copy given.incubator.name)
     state.show_problem(state.save("{name} is now at {humidity}%.", (log, today) => {
       log.change_incubator(id, name, humidity, today)
     }))
   }
 
-  if change_since_weighing(given, state.log, incubator) is some(change) {
+  if change_since_weighing(given) is some(change) {
     <p class="next-step">{change}</p>
   }
-  if given.is_followed(state.log, incubator) {
+  if given.is_followed() {
     <p>"Wait for the next weighing before you change it again."</p>
-  } else if given.suggested_humidity(state.log, incubator) is some(humidity) {
+  } else if given.suggested_humidity() is some(humidity) {
     <div class="row next-step">
       <StepButton on.press={record(humidity)}>"I've set it to {humidity}%"</StepButton>
     </div>
   }
 }
 
-view WaysOut(given: Advice, incubator: Incubator) {
-  live moves = advice.ways_out(state.log, given, incubator)
+view WaysOut(from: Incubator) {
+  live moves = advice.ways_out(state.log, from)
 
   <p class="next-step">"No single humidity suits them all, so separate them if you can."</p>
   if not @moves.is_empty() {

@@ -135,6 +135,6 @@ test "after any changes, advice goes by the humidity that the last off-target we
     "{verb} the humidity"
   }
 
-  expect heading(advice.advise(log, 1), log, log.incubators[0]) == expected
+  expect heading(advice.advise(log, log.incubators[0])) == expected
   expect restoring.from_backup(json.decode<Hatchery>(json.encode(log)), day(12)) == log
 }

@@ -26,7 +26,7 @@ pub view IncubatorCard(incubator: Incubator) {
         <Icon name={icons.pencil}/>
       </button>
     </header>
-    <AdviceNote given={advice.advise(state.log, incubator.id)} incubator={incubator}/>
+    <AdviceNote given={advice.advise(state.log, incubator)}/>
     if not @trays.is_empty() {
       <DriftChart plan={state.plan} trays={@trays} highlighted={@pointed_at}/>
       <BatchList

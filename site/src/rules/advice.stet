@@ -9,8 +9,29 @@ import ./tray { Tray }
 
 pub type Verdict = empty | unweighed | hold | more_humidity | less_humidity | conflict
 
-// `dry` and `wet` are the trays that the verdict rests on.
-pub data Advice { verdict: Verdict, dry: List<Tray>, wet: List<Tray> }
+// The air that an off-target tray's last weight tells of. It was in `place`, at that `humidity`, at
+// the start of the day on which it was weighed. A few hours at another can't show in a weight.
+pub data Exposure { tray: Tray, place: Incubator, is_place_deleted: Bool, humidity: Humidity }
+
+// `dry` and `wet` are the trays that the verdict rests on. Only `advise` makes one of these, and it
+// puts in all that the methods need, so they can't be given another log or incubator.
+pub type Advice {
+  pub readonly incubator: Incubator,
+  pub readonly verdict: Verdict,
+  pub readonly dry: List<Tray>,
+  pub readonly wet: List<Tray>,
+  pub readonly exposures: List<Exposure>,
+}
+  claim identical(@exposures.map(exposure => exposure.tray), @dry + @wet)
+  claim every exposure in @exposures { is_accounted_for(exposure, @incubator) }
+
+// A tray's humidity only differs from the present one if that has changed since, or it has moved.
+spec fn is_accounted_for(exposure: Exposure, present: Incubator) -> Bool {
+  date = exposure.tray.progress.last_weighed_on()
+  exposure.humidity == present.humidity
+    or (any change in present.adjustments { change.date >= date })
+    or any departure in exposure.tray.departures { departure.date >= date }
+}
 
 // Humidity is changed by this many points at a time, and the next weighing shows if that was
 // enough.
@@ -67,8 +88,14 @@ spec fn is_in(tray: Tray, incubator: Int) -> Bool {
     and tray.progress.tally.remaining > 0
 }
 
-pub fn advise(log: Hatchery, incubator: Int) -> Advice {
-  spec inside = log.trays.filter(tray => is_in(tray, incubator))
+pub fn advise(log: Hatchery, incubator: Incubator) -> Advice {
+  spec inside = log.trays.filter(tray => is_in(tray, incubator.id))
+
+  // It's all about this incubator, and each tray's humidity is the one in this log.
+  claim identical(result.incubator, incubator)
+  claim every exposure in result.exposures {
+    identical(exposure, exposure_of(log, exposure.tray, incubator))
+  }
 
   // The trays that are named are all of those that are off target, and no others.
   claim identical(result.dry, inside.filter(tray => is_too_dry(log.program, tray.progress)))
@@ -92,7 +119,7 @@ pub fn advise(log: Hatchery, incubator: Int) -> Advice {
     if is_too_dry(log.program, tray.progress) { result.verdict != :less_humidity }
   }
 
-  trays = log.trays_in(incubator)
+  trays = log.trays_in(incubator.id)
   prove identical(trays, inside)
   dry = trays.filter(tray => standing(log.program, tray.progress) == :dry)
   wet = trays.filter(tray => standing(log.program, tray.progress) == :wet)
@@ -109,11 +136,12 @@ pub fn advise(log: Hatchery, incubator: Int) -> Advice {
 
   is_any_weighed = trays.any(tray => standing(log.program, tray.progress) is not none)
   verdict = decide(dry.size > 0, wet.size > 0, is_any_weighed, trays.size > 0)
-  Advice { verdict, dry, wet }
+  exposures = (dry + wet).map(tray => exposure_of(log, tray, incubator))
+  Advice { incubator, verdict, dry, wet, exposures }
 }
 
 // A conflict can't be acted on if one name is said to need both more humidity and less.
-pub proof fn sides_share_no_name(log: Hatchery, incubator: Int) {
+pub proof fn sides_share_no_name(log: Hatchery, incubator: Incubator) {
   require hatchery.is_orderly(log)
 
   claim if advise(log, incubator) returns given {
@@ -125,13 +153,13 @@ pub proof fn sides_share_no_name(log: Hatchery, incubator: Int) {
   hatchery.id_picks_one_tray(log)
   prove if advise(log, incubator) returns given {
     every dry in given.dry {
-      log.trays.has(dry) and is_in(dry, incubator) and is_too_dry(log.program, dry.progress)
+      log.trays.has(dry) and is_in(dry, incubator.id) and is_too_dry(log.program, dry.progress)
     }
   }
 
   prove if advise(log, incubator) returns given {
     every wet in given.wet {
-      log.trays.has(wet) and is_in(wet, incubator) and is_too_wet(log.program, wet.progress)
+      log.trays.has(wet) and is_in(wet, incubator.id) and is_too_wet(log.program, wet.progress)
     }
   }
 
@@ -145,7 +173,7 @@ pub proof fn sides_share_no_name(log: Hatchery, incubator: Int) {
 
   prove every dry in log.trays {
     every wet in log.trays {
-      if is_in(dry, incubator) and is_in(wet, incubator) and dry.id != wet.id {
+      if is_in(dry, incubator.id) and is_in(wet, incubator.id) and dry.id != wet.id {
         dry.label.name != wet.label.name
       }
     }
@@ -161,76 +189,73 @@ table decide(has_dry: Bool, has_wet: Bool, has_weights: Bool, has_trays: Bool) -
   false | false | false | false => :empty
 }
 
-// The latest day on which an off-target tray was last weighed.
-pub fn Advice.weighed_on(self) -> Date? {
-  (@dry + @wet).map(tray => tray.progress.last_weighed_on()).max()
-}
-
-// Where a tray that's now in `present` was at the start of the day of its last weighing. If an
-// earlier version deleted that incubator, nothing is known of it, and the tray counts as never
-// moved.
-pub fn weighed_in(log: Hatchery, tray: Tray, present: Incubator) -> Incubator {
-  id = tray.incubator_at_start_of(tray.progress.last_weighed_on())
-  if id == tray.label.incubator { present } else { log.incubator_even_if_deleted(id) else present }
-}
-
-// The humidity that a tray's last weight tells of. A few hours at another can't show in a weight.
-pub fn humidity_had(log: Hatchery, tray: Tray, present: Incubator) -> Humidity {
-  spec date = tray.progress.last_weighed_on()
+// `present` is the incubator that the tray is in now. If an earlier version deleted the one that it
+// was weighed in, nothing is known of that, and the tray counts as never moved.
+fn exposure_of(log: Hatchery, tray: Tray, present: Incubator) -> Exposure {
+  spec morning = tray.progress.last_weighed_on()
   claim if log.incubator(tray.label.incubator) == present
-      and log.incubator_even_if_deleted(tray.incubator_at_start_of(date)) is some(then) {
-    result == then.humidity_at_start_of(date)
+      and log.incubator_even_if_deleted(tray.incubator_at_start_of(morning)) is some(then) {
+    result.place == then and result.humidity == then.humidity_at_start_of(morning)
   }
 
-  // It only differs from the present humidity if that has changed since, or the tray has moved.
-  claim result == present.humidity
-    or (any change in present.adjustments { change.date >= date })
-    or any departure in tray.departures { departure.date >= date }
+  claim identical(result.tray, tray) and is_accounted_for(result, present)
 
-  weighed_in(log, tray, present).humidity_at_start_of(tray.progress.last_weighed_on())
+  date = tray.progress.last_weighed_on()
+  id = tray.incubator_at_start_of(date)
+  place = if id == tray.label.incubator {
+    present
+  } else {
+    log.incubator_even_if_deleted(id) else present
+  }
+
+  Exposure {
+    tray,
+    place,
+    is_place_deleted: log.incubator(place.id) is none,
+    humidity: place.humidity_at_start_of(date),
+  }
 }
 
+pub fn Exposure.date(self) -> Date { @tray.progress.last_weighed_on() }
+
+// The latest day on which an off-target tray was last weighed.
+pub fn Advice.weighed_on(self) -> Date? { @exposures.map(exposure => exposure.date()).max() }
+
 spec fn is_latest(advice: Advice, tray: Tray) -> Bool {
-  every other in advice.dry + advice.wet {
-    other.progress.last_weighed_on() <= tray.progress.last_weighed_on()
+  every other in advice.exposures {
+    other.tray.progress.last_weighed_on() <= tray.progress.last_weighed_on()
   }
 }
 
 // The humidity that didn't suit the trays. Of those from the latest day, it's the highest if they
 // need more, and otherwise the lowest.
-pub fn Advice.unsuited_humidity(self, log: Hatchery, incubator: Incubator) -> Humidity? {
+pub fn Advice.unsuited_humidity(self) -> Humidity? {
   claim (result is none) == (@dry.size + @wet.size == 0)
   claim if result is some(unsuited) {
-    any tray in @dry + @wet {
-      is_latest(self, tray) and unsuited == humidity_had(log, tray, incubator)
-    }
+    any had in @exposures { is_latest(self, had.tray) and unsuited == had.humidity }
   }
 
-  claim every tray in @dry + @wet {
-    had = humidity_had(log, tray, incubator)
-    if is_latest(self, tray) and result is some(unsuited) {
-      if @verdict == :more_humidity { had <= unsuited } else { had >= unsuited }
+  claim every had in @exposures {
+    if is_latest(self, had.tray) and result is some(unsuited) {
+      if @verdict == :more_humidity { had.humidity <= unsuited } else { had.humidity >= unsuited }
     }
   }
 
   date = try @weighed_on()
-  latest = (@dry + @wet).filter(tray => tray.progress.last_weighed_on() == date)
-  prove every tray in @dry + @wet {
-    is_latest(self, tray) == (tray.progress.last_weighed_on() == date)
-  }
+  prove every had in @exposures { is_latest(self, had.tray) == (had.date() == date) }
 
-  humidities = latest.map(tray => humidity_had(log, tray, incubator))
+  humidities = @exposures.filter(had => had.date() == date).map(had => had.humidity)
   if @verdict == :more_humidity { humidities.max() } else { humidities.min() }
 }
 
 // It's better for each of the latest day's off-target trays than what that tray had, wherever it
 // was.
-spec fn is_better(advice: Advice, log: Hatchery, incubator: Incubator, humidity: Int) -> Bool {
-  advice.dry.size + advice.wet.size > 0 and every tray in advice.dry + advice.wet {
-    if is_latest(advice, tray) {
+spec fn is_better(advice: Advice, humidity: Int) -> Bool {
+  advice.dry.size + advice.wet.size > 0 and every had in advice.exposures {
+    if is_latest(advice, had.tray) {
       match advice.verdict {
-        :more_humidity => humidity > humidity_had(log, tray, incubator)
-        :less_humidity => humidity < humidity_had(log, tray, incubator)
+        :more_humidity => humidity > had.humidity
+        :less_humidity => humidity < had.humidity
         else => false
       }
     }
@@ -238,23 +263,23 @@ spec fn is_better(advice: Advice, log: Hatchery, incubator: Incubator, humidity:
 }
 
 // A step stops at the end of the range, and there's none to suggest from there.
-pub fn Advice.suggested_humidity(self, log: Hatchery, incubator: Incubator) -> Humidity? {
+pub fn Advice.suggested_humidity(self) -> Humidity? {
   claim if result is some(humidity) {
-    (@verdict == :more_humidity and humidity > incubator.humidity)
-      or (@verdict == :less_humidity and humidity < incubator.humidity)
+    (@verdict == :more_humidity and humidity > @incubator.humidity)
+      or (@verdict == :less_humidity and humidity < @incubator.humidity)
   }
 
   // It's never a humidity that's no better than the one that didn't suit the trays.
-  claim if result is some(humidity) { is_better(self, log, incubator, humidity) }
+  claim if result is some(humidity) { is_better(self, humidity) }
 
   // Until that one has been passed, the step is 3 points from it, or as many as the range has left.
-  claim if @unsuited_humidity(log, incubator) is some(was) and not @is_followed(log, incubator) {
+  claim if @unsuited_humidity() is some(was) and not @is_followed() {
     (@verdict != :more_humidity or was == 99 or (result is some(to) and to == min(was + 3, 99)))
       and (@verdict != :less_humidity or was == 1 or (result is some(to) and to == max(was - 3, 1)))
   }
 
-  if @is_followed(log, incubator) { return none }
-  unsuited = try @unsuited_humidity(log, incubator)
+  if @is_followed() { return none }
+  unsuited = try @unsuited_humidity()
   humidity: Humidity = match @verdict {
     :more_humidity => min(unsuited + humidity_step, highest_humidity)
     :less_humidity => max(unsuited - humidity_step, lowest_humidity)
@@ -266,19 +291,19 @@ pub fn Advice.suggested_humidity(self, log: Hatchery, incubator: Incubator) -> H
 
 // Whether the humidity is already past the one that didn't suit, in the direction that's needed.
 // Without this, the same weighings would go on asking for a step that had been made.
-pub fn Advice.is_followed(self, log: Hatchery, incubator: Incubator) -> Bool {
-  claim result == is_better(self, log, incubator, incubator.humidity)
+pub fn Advice.is_followed(self) -> Bool {
+  claim result == is_better(self, @incubator.humidity)
 
   // The page shows this in place of the verdict, so it mustn't hide a conflict or a newer weighing.
   claim if result { @verdict == :more_humidity or @verdict == :less_humidity }
   claim if result {
-    (any change in incubator.adjustments { has_no_weighing_after(self, change.date) })
+    (any change in @incubator.adjustments { has_no_weighing_after(self, change.date) })
       or any moved in @dry + @wet {
         any departure in moved.departures { has_no_weighing_after(self, departure.date) }
       }
   }
 
-  unsuited = @unsuited_humidity(log, incubator) else return false
+  unsuited = @unsuited_humidity() else return false
   prove every tray in @dry + @wet {
     every date: Date {
       date < tray.progress.last_weighed_on()
@@ -296,8 +321,8 @@ pub fn Advice.is_followed(self, log: Hatchery, incubator: Incubator) -> Bool {
     }
   }
 
-  (@verdict == :more_humidity and incubator.humidity > unsuited)
-    or (@verdict == :less_humidity and incubator.humidity < unsuited)
+  (@verdict == :more_humidity and @incubator.humidity > unsuited)
+    or (@verdict == :less_humidity and @incubator.humidity < unsuited)
 }
 
 spec fn has_no_weighing_after(advice: Advice, date: Date) -> Bool {
@@ -317,20 +342,23 @@ pub data Move { tray: Tray, to: Incubator }
 // A way out of a conflict is to move a tray to an incubator whose trays need the same change, or
 // failing that to an empty one. Only the smaller side is offered the empty one, or the conflict
 // could move there with them.
-pub fn ways_out(log: Hatchery, advice: Advice, from: Incubator) -> List<Move> {
+pub fn ways_out(log: Hatchery, from: Incubator) -> List<Move> {
+  spec here = advise(log, from)
+
   // A tray is never sent to join trays that need the opposite change.
   claim every move in result {
-    there = advise(log, move.to.id)
-    (advice.dry.has(move.tray) and there.wet.size == 0)
-      or (advice.wet.has(move.tray) and there.dry.size == 0)
+    there = advise(log, move.to)
+    (here.dry.has(move.tray) and there.wet.size == 0)
+      or (here.wet.has(move.tray) and there.dry.size == 0)
   }
 
   // Nor is it sent to drier air if it needs more humidity, or to damper air if it needs less.
   claim every move in result {
-    (advice.dry.has(move.tray) and move.to.humidity >= from.humidity)
-      or (advice.wet.has(move.tray) and move.to.humidity <= from.humidity)
+    (here.dry.has(move.tray) and move.to.humidity >= from.humidity)
+      or (here.wet.has(move.tray) and move.to.humidity <= from.humidity)
   }
 
+  advice = advise(log, from)
   if advice.verdict != :conflict { return [] }
 
   no_drier = log.incubators.filter(other => other.humidity >= from.humidity)
@@ -351,5 +379,5 @@ fn choose(log: Hatchery, places: [Incubator], need: Verdict, may_use_empty: Bool
 }
 
 fn first_with(log: Hatchery, places: [Incubator], verdict: Verdict) -> Incubator? {
-  places.first_where(incubator => advise(log, incubator.id).verdict == verdict)
+  places.first_where(incubator => advise(log, incubator).verdict == verdict)
 }

@@ -6,25 +6,26 @@ import ./tray { Label }
 
 fn names(trays: [Tray]) -> List<Text> { trays.map(tray => tray.label.name) }
 
+fn for_left(log: Hatchery) -> Advice { advise(log, log.incubators[0]) }
+
 fn offered_moves(log: Hatchery) -> List<Text> {
-  ways_out(log, advise(log, 1), log.incubators[0])
-    .map(move => "{move.tray.label.name} to {move.to.name}")
+  ways_out(log, log.incubators[0]).map(move => "{move.tray.label.name} to {move.to.name}")
 }
 
 test "there's no advice until a tray has been weighed" {
   var log = three_incubators()
-  expect advise(log, 1).verdict == :empty
+  expect for_left(log).verdict == :empty
   add(edit log, "New", progress_with([]))
-  expect advise(log, 1).verdict == :unweighed
+  expect for_left(log).verdict == :unweighed
   add(edit log, "Fine", progress_at(10, 50))
-  expect advise(log, 1).verdict == :hold
+  expect for_left(log).verdict == :hold
 }
 
 test "a weight on the day of setting, or a visit with no weight, gives no advice" {
   check = each(Check { date: day(0), before: 7400 }, Check { date: day(7), is_candled: true })
   var log = three_incubators()
   add(edit log, "New", progress_with([check]))
-  expect advise(log, 1).verdict == :unweighed
+  expect for_left(log).verdict == :unweighed
 }
 
 test "the advice rests on the latest weighing, and not on the one that was typed last" {
@@ -32,19 +33,19 @@ test "the advice rests on the latest weighing, and not on the one that was typed
   add(edit log, "Fine", progress_at(10, 50))
   forgotten = Check { date: day(6), before: 7200 }
   log.change_tray(4, day(10), (_, written) => written.add_check(forgotten))
-  expect advise(log, 1).verdict == :hold
+  expect for_left(log).verdict == :hold
 }
 
 test "the same loss is too much for a young tray and too little for an old one" {
   var log = three_incubators()
   add(edit log, "Young", progress_at(6, 50))
   add(edit log, "Fine", progress_at(10, 50))
-  expect advise(log, 1).suggested_humidity(log, log.incubators[0]) == 58
+  expect for_left(log).suggested_humidity() == 58
 
   add(edit log, "Old", progress_at(14, 50))
   add(edit log, "Older", progress_at(18, 50))
-  advice = advise(log, 1)
-  expect advice.verdict == :conflict and advice.suggested_humidity(log, log.incubators[0]) is none
+  advice = for_left(log)
+  expect advice.verdict == :conflict and advice.suggested_humidity() is none
   expect names(advice.dry) == ["Young"] and names(advice.wet) == ["Old", "Older"]
 }
 
@@ -53,18 +54,18 @@ test "a tray that's elsewhere causes no conflict" {
   add(edit log, "Wet", progress_at(14, 50))
   add(edit log, "Next door", progress_at(6, 50), incubator: 2)
   add(edit log, "Transferred", progress_with(progress_at(6, 50).entries.checks, transfer: day(25)))
-  expect advise(log, 1).suggested_humidity(log, log.incubators[0]) == 52
+  expect for_left(log).suggested_humidity() == 52
 }
 
 test "advice that has been followed waits for a later weighing" {
   var log = three_incubators()
   add(edit log, "Dry", progress_at(6, 50))
   log.change_incubator(1, "Left", 52, day(6))
-  expect not advise(log, 1).is_followed(log, log.incubators[0])
+  expect not for_left(log).is_followed()
   log.change_incubator(1, "Left", 58, day(6))
-  expect advise(log, 1).is_followed(log, log.incubators[0])
+  expect for_left(log).is_followed()
   add(edit log, "Still dry", progress_at(7, 60))
-  expect not advise(log, 1).is_followed(log, log.incubators[0])
+  expect not for_left(log).is_followed()
 }
 
 test "a step stops at the end of the range" {
@@ -73,7 +74,7 @@ test "a step stops at the end of the range" {
   var log = three_incubators()
   log.change_incubator(1, "Left", humidity, day(0))
   add(edit log, "Off", progress_at(10, tenths))
-  expect advise(log, 1).suggested_humidity(log, log.incubators[0]) == expected
+  expect for_left(log).suggested_humidity() == expected
 }
 
 type Usual = Int where 45 <= it <= 65
@@ -89,12 +90,12 @@ test "whatever changes came first, making the suggested one ends the suggestions
     log.change_incubator(1, "Left", humidity, day(age))
   }
 
-  if advise(log, 1).suggested_humidity(log, log.incubators[0]) is some(suggested) {
+  if for_left(log).suggested_humidity() is some(suggested) {
     log.change_incubator(1, "Left", suggested, day(11))
   }
 
-  expect advise(log, 1).is_followed(log, log.incubators[0])
-  expect advise(log, 1).suggested_humidity(log, log.incubators[0]) is none
+  expect for_left(log).is_followed()
+  expect for_left(log).suggested_humidity() is none
 }
 
 test "a tray in a conflict is offered an incubator that suits it" {
@@ -137,7 +138,7 @@ fn move(edit log: Hatchery, to: Int, age: Int) {
 }
 
 fn suggestion_for(log: Hatchery, id: Int) -> Humidity? {
-  advise(log, id).suggested_humidity(log, try log.incubator(id))
+  advise(log, try log.incubator(id)).suggested_humidity()
 }
 
 type Place = Int where 1 <= it <= 3
@@ -158,7 +159,7 @@ test "after any moves, even by a wrong clock, a tray had the humidity of that mo
     if id != present.id { log.remove_incubator(id) }
   }
 
-  expect advise(log, present.id).unsuited_humidity(log, present) == 70 - 10 * mornings[weighed_on]
+  expect advise(log, present).unsuited_humidity() == 70 - 10 * mornings[weighed_on]
   expect restoring.from_backup(json.decode<Hatchery>(json.encode(log)), day(weighed_on)) == log
 }
 
