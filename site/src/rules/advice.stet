@@ -163,6 +163,7 @@ pub proof fn sides_share_no_name(log: Hatchery, incubator: Incubator) {
     }
   }
 
+  // No tray is on both sides, and then two trays don't share a name.
   prove every dry in log.trays {
     every wet in log.trays {
       if is_too_dry(log.program, dry.progress) and is_too_wet(log.program, wet.progress) {

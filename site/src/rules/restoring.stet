@@ -59,7 +59,6 @@ fn tidy_trays(backup: [Tray], today: Date) -> List<Tray> {
 
     namesakes = by_name.get(unicode.name_key(tray.label.name)) else []
     names.verify_not_taken(trays[done], namesakes.map(position => trays[position]))
-    prove every i in namesakes { is_unmistakable(trays[done], [trays[i]]) }
     prove is_unmistakable(trays[done], trays[..done])
   }
 
