@@ -3,7 +3,9 @@ import json
 import test_tabs { BoundingBox, BrowserTab, css, open_blank_tab, wait }
 import ./rules/examples { add, three_incubators }
 import ./rules/hatchery { Hatchery }
-import ./visits { aged, choose_backup, fill, saved_log, store_log, take_backup, weighed }
+import ./visits {
+  aged, choose_backup, due_for_candling, fill, saved_log, store_log, take_backup, weighed,
+}
 
 with test_tabs
 
@@ -14,13 +16,6 @@ fn open_phone(log: Hatchery, width: Int, height: Int) -> BrowserTab {
   tab.visit("/")
   store_log(tab, json.encode(log))
   tab
-}
-
-fn due_for_candling(trays: Int) -> Hatchery {
-  var log = three_incubators()
-  for number in 1..=trays { add(edit log, "A{number}", aged(7)) }
-
-  log
 }
 
 // Taps Save, with these shares of it to the left of the finger and above it. Returns that spot.

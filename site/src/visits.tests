@@ -86,10 +86,10 @@ pub fn batch_of(a1: Progress, a2: Progress, a10: Progress) -> Hatchery {
 
 pub fn batch_aged(age: Int) -> Hatchery { batch_of(aged(age), aged(age), aged(age)) }
 
-// A log whose trays are A1 and A2, in the incubator Left. Their ids are 4 and 5.
-pub fn two_trays_aged(age: Int) -> Hatchery {
+// A log whose trays are A1, A2 and so on, on day 7 in the incubator Left. Their ids start at 4.
+pub fn due_for_candling(trays: Int) -> Hatchery {
   var log = three_incubators()
-  for name in ["A1", "A2"] { add(edit log, name, aged(age)) }
+  for number in 1..=trays { add(edit log, "A{number}", aged(7)) }
 
   log
 }

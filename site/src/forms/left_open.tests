@@ -5,8 +5,8 @@ import ../rules/entries { Check, Hatch }
 import ../rules/examples { add, three_incubators }
 import ../rules/hatchery { Hatchery }
 import ../visits {
-  advice_for, aged, days_ago, fill, open_round, open_with, problems, questions, saved_log,
-  saved_sheet, store_sheet, two_trays_aged, vouch,
+  advice_for, aged, days_ago, due_for_candling, fill, open_round, open_with, problems, questions,
+  saved_log, saved_sheet, store_sheet, vouch,
 }
 
 with test_tabs
@@ -181,7 +181,7 @@ const tick_the_date = "Check the date, and then tick the box at the top."
 
 test "a form asks about its date before it refuses its entry" {
   wait_until_late()
-  tab = open_with(two_trays_aged(7), address: "/trays/4")
+  tab = open_with(due_for_candling(2), address: "/trays/4")
   tab.click("Weigh")
   wait(15m)
   tab.type("Dead", "101")
@@ -193,7 +193,7 @@ test "a form asks about its date before it refuses its entry" {
 
 test "a sheet names its rows at fault before it asks about its date" {
   wait_until_late()
-  tab = open_round(two_trays_aged(7), "Weigh", [])
+  tab = open_round(due_for_candling(2), "Weigh", [])
   wait(15m)
   tab.type("Dead for A1", "101")
   tab.click("Save")

@@ -1,7 +1,7 @@
 import test_tabs { BrowserTab, css, open_tab, wait }
 import ../visits {
-  batch_aged, batch_lines, fill, open_round, open_with, problems, saved_log, saved_sheet, store_log,
-  store_sheet, two_trays_aged, vouch,
+  batch_aged, batch_lines, due_for_candling, fill, open_round, open_with, problems, saved_log,
+  saved_sheet, store_log, store_sheet, vouch,
 }
 
 with test_tabs
@@ -48,12 +48,12 @@ const kept_round: Str = embed "golden/kept_round.json"
 
 test "a round is kept as it always was, and one that was kept then comes back as typed" {
   typed: [(Str, Str)] = [("Tray weight (g) for A1", "6900"), ("Dead for A2", "1o")]
-  first = open_round(two_trays_aged(7), "Candle", typed)
+  first = open_round(due_for_candling(2), "Candle", typed)
   first.click("{vouch}: A1")
   expect saved_sheet(first) == kept_round
 
   tab = open_tab("/", browser: "phone")
-  store_log(tab, json.encode(two_trays_aged(7)))
+  store_log(tab, json.encode(due_for_candling(2)))
   store_sheet(tab, kept_round)
   tab.reload()
   expect shows(tab, typed) and tab.is_checked("{vouch}: A1")

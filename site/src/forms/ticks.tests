@@ -2,14 +2,14 @@
 import test_tabs { css }
 import ../rules/examples { three_incubators }
 import ../visits {
-  batch_lines, days_ago, fill, open_round, open_with, problems, questions, submit, two_trays_aged,
+  batch_lines, days_ago, due_for_candling, fill, open_round, open_with, problems, questions, submit,
   vouch,
 }
 
 with test_tabs
 
 test "a form's tick comes back with the weight that it was given for" {
-  tab = open_with(two_trays_aged(7), address: "/trays/4")
+  tab = open_with(due_for_candling(2), address: "/trays/4")
   fill(tab, "Weigh", [("Tray weight (g)", "6900")])
   expect questions(tab)[0].contains("about 5 eggs lighter")
   tab.click(vouch)
@@ -22,7 +22,7 @@ test "a form's tick comes back with the weight that it was given for" {
 }
 
 test "a row's tick doesn't come back" {
-  tab = open_round(two_trays_aged(7), "Weigh", [("Tray weight (g) for A1", "6900")])
+  tab = open_round(due_for_candling(2), "Weigh", [("Tray weight (g) for A1", "6900")])
   tab.click("{vouch}: A1")
   for grams in ["6901", "6900"] {
     tab.type("Tray weight (g) for A1", grams)
@@ -70,7 +70,7 @@ test "a new count of eggs leaves a sheet's tick for an old setting date" {
 }
 
 test "a correction that's blank is refused as blank, though it's questioned too" {
-  tab = open_with(two_trays_aged(7), address: "/trays/4")
+  tab = open_with(due_for_candling(2), address: "/trays/4")
   submit(tab, "Weigh", [("Date", "{days_ago(1)}"), ("Dead", "10")])
   submit(tab, "Weigh", [("Tray weight (g)", "6580")])
   submit(tab, "Edit Removal on Feb 28", [("Dead", "")])
